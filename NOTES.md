@@ -1,0 +1,43 @@
+# Notes
+
+## Open questions
+- **Does someone who lived there for only part of a bill pay a full part of its fixed charge?** We decided not: it's divided by the nights that each person lived there, home or away. That's an equal part each unless someone moved in or out.
+- **If nobody was home, does that person pay an even part?** We follow the brief's "evenly", so they do, even if they lived there for one night of it.
+- **Was somebody home if only a guest was?** We decided yes. A guest in the room of a host who's away counts against that host.
+- **Can a closed bill be corrected?** We decided not. It can't be reopened or deleted, so the organizer is asked before closing it.
+
+## Rules that always hold
+Who may see and do what:
+- Anyone can create an account and start a house, which makes them its organizer. Nobody runs the site as a whole.
+- A stranger sees nothing of a house, and changes nothing in it. Someone who holds an invitation sees only who and what it's for.
+- A housemate sees who lives in the house, the bills that they have a share of, with everyone's nights on those bills, and who's home on the nights of their own stay.
+- The organizer sees every bill and every night of the house.
+- Only the organizer can enter, change, delete or close a bill, say who lives there and when, or rename or hand over the house.
+- Nobody can change someone else's nights away or guests, not even the organizer.
+- Once someone has taken their place in a house, it never passes to another account.
+- Only the person who owes a share, or the one it's owed to, can say whether it's paid.
+
+The money:
+- A bill's shares add up to the bill, to the cent, and no share is negative.
+- The fixed charge is divided among everyone living there, whether or not they were home.
+- The charge for use is divided by nights slept in the house. Each guest's night counts against their host.
+- If nobody was home, the whole bill is split evenly.
+- Nobody pays for a bill from before they moved in or after they moved out.
+- Every bill has someone to pay it.
+- A closed bill keeps its shares, and the calendars that explain them.
+- A house's currency never changes.
+
+## Other rules
+- A night goes by the date of its evening. A bill, a stay and an absence each include their first and last nights.
+- Everyone counts as home until they say otherwise, including a housemate who hasn't joined yet.
+- A cent that's left over goes to the share that lost most by rounding down. In a tie, it goes to whoever was added to the house first.
+- An invitation is a link for one housemate's place, and works once. Making a new link, or handing over the house, ends the old one.
+- Someone can be in several houses, with one place in each.
+- Nights can be recorded ahead of time or afterward, but only within one's stay, and with up to 9 guests.
+- Nights that a closed bill covers can still be changed, since an open bill may cover them too.
+- A bill, or one change to a calendar, covers at most 366 nights. Dates are in the years 2000 to 2099.
+- Each of a bill's two charges is from 0 to 1,000,000, and they can't both be 0. There are no credits.
+- A bill can't be closed before the date of its last night, in UTC, or if it has changed since the organizer looked.
+- Shares are owed to the organizer who closed the bill, whose own share counts as paid.
+- A housemate who has a share of a closed bill can't be removed, but can be given a last night. The organizer can't be removed.
+- A removed housemate's nights are kept but not shown, and count again if they rejoin.
