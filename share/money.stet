@@ -1,0 +1,11 @@
+// Amounts of money. Each of these currencies has a hundred cents to its unit.
+
+pub table Currency | code: Str | label: Str {
+  usd              | "USD"     | "US dollars"
+  eur              | "EUR"     | "Euros"
+  gbp              | "GBP"     | "Pounds sterling"
+  cad              | "CAD"     | "Canadian dollars"
+  aud              | "AUD"     | "Australian dollars"
+  nzd              | "NZD"     | "New Zealand dollars"
+  chf              | "CHF"     | "Swiss francs"
+}

@@ -1,0 +1,45 @@
+// Someone's houses, and the form that starts one.
+import ../../share/money { Currency }
+import ../../src/houses { ListedHouse }
+import ./layout { AccountLayout, Field }
+
+view FirstScreen() at "/" in AccountLayout {
+  live mine = await Server.houses.mine()
+
+  <Houses mine={@mine}/>
+}
+
+view HousesScreen() at "/houses" in AccountLayout {
+  live mine = await Server.houses.mine()
+
+  <Houses mine={@mine}/>
+}
+
+view Houses(mine: List<ListedHouse>) {
+  <title>"Your houses"</title>
+  <h1>"Your houses"</h1>
+  if mine.is_empty() {
+    <p class="muted">
+      "You aren't in a house yet. If someone else looks after your bills, ask them for an invitation link. If that's your job, start here."
+    </p>
+  } else {
+    <ul class="list">
+      for house in mine { <li>{house.name}</li> }
+    </ul>
+  }
+  <NewHouseForm/>
+}
+
+view NewHouseForm() {
+  <form class="card" on.submit={_ = await Server.houses.start(form)}>
+    <h2>"Start a house"</h2>
+    <Field label="House name" name="name" placeholder="14 Elm Street" required/>
+    <label>
+      "Currency"
+      <select name="currency" value="usd">
+        for currency in Currency.all { <option value={currency.name}>{currency.label}</option> }
+      </select>
+    </label>
+    <button class="primary">"Start the house"</button>
+  </form>
+}

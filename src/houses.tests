@@ -1,0 +1,14 @@
+import test_tabs { css, open_tab }
+import server/scenarios
+import ./account { join_by_form }
+import ./main { play }
+
+test "someone joins and starts a house" with scenarios, test_tabs {
+  play(() => {
+    tab = open_tab("/")
+    join_by_form(tab, "Ann")
+    tab.type("House name", "Elm Street")
+    tab.click("Start the house")
+    expect tab.texts(css("main li")) == ["Elm Street"]
+  })
+}
