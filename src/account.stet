@@ -1,11 +1,14 @@
 // Joining, signing in, and a user's own account.
 import server/backend { Password, Session, User }
 import ./account_mail
-import ./state { database, Name, State }
+import ./rows { Name }
+import ./state { database, State }
 
-export query my_name(user: User, db: State) -> Text {
+pub fn name_of(db: State, user: User) -> Name {
   db.names.get(user.id) else panic("joining saves a name")
 }
+
+export query my_name(user: User, db: State) -> Text { name_of(db, user) }
 
 // The page calls this twice: the first call mails a code, and the second brings it. Without that, a
 // stranger could take someone's address. The function that's passed last runs in the transaction

@@ -8,6 +8,7 @@ test "someone joins and starts a house" with scenarios, test_tabs {
     tab = open_tab("/")
     join_by_form(tab, "Ann")
     tab.type("House name", "Elm Street")
+    tab.type("Your first night there", "2027-01-01")
     tab.click("Start the house")
     expect tab.texts(css("main li")) == ["Elm Street"]
   })

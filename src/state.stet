@@ -3,18 +3,16 @@
 import server/members
 import server/saved_state
 import server/store
-import ../share/money { Currency }
-
-// A form shows the message that follows each `where`.
-pub type Name = Text
-  where not it.is_blank() and it.char_count() <= 60, "Enter a name of up to 60 characters."
-
-// `organizer` is an account's id.
-pub data House { name: Name, currency: Currency, organizer: Text }
+import ./rows { House, Housemate, HousemateIndexes, Name }
+import ./rules
 
 pub type State {
   pub names: store.Table<Text, Name> = store.Table(),  // by account
   pub houses: store.Table<Text, House> = store.Table(),
+
+  // By house and id.
+  pub housemates: store.Table<(Text, Text), Housemate, store.InMemory, HousemateIndexes> =
+    store.Table(),
 }
 
 pub State is store.Tables
@@ -30,22 +28,37 @@ pub State is saved_state.Stored {
   keeps_members = true
   keeps_jobs = true
 
-  // This runs after every change. If a rule is broken, nothing is saved.
+  // These are proved for every mutation, and are also checked before each change is saved.
   fn rules(before: State, after: State, edit tx: saved_state.Tx) {
-    State { names, houses } = after
+    State { names: _, houses: _, housemates: _ } = after  // A new table needs a rule too.
+    account = copy tx.user_id
 
-    only_own_name = names.all_changes(before.names, (account, _, _) => account == tx.user_id)
-    tx.guard_rule("nobody can name someone else's account", only_own_name)
+    kept_names = tx.keeps_rule(
+      "nobody can name someone else's account",
+      rules.only_own_name(before, after, account),
+    )
+    proved require kept_names
 
-    only_own_house = houses.all_old_rows(before.houses, house => house.organizer == tx.user_id)
-    kept_house = tx.keeps_rule("only its organizer can change a house", only_own_house)
-    proved require kept_house
+    kept_houses = tx.keeps_rule(
+      "only its organizer can change a house",
+      rules.only_own_house(before, after, account),
+    )
+    proved require kept_houses
 
-    same_currency = houses.all_changes(before.houses, (_, was, now) => {
-      was is none or was?.currency == now?.currency
-    })
-
-    kept_currency = tx.keeps_rule("a house's currency never changes", same_currency)
+    kept_currency =
+      tx.keeps_rule("a house's currency never changes", rules.currency_is_kept(before, after))
     proved require kept_currency
+
+    kept_housemates = tx.keeps_rule(
+      "only the organizer can say who lives there and when",
+      rules.organizer_sets_housemates(before, after, account),
+    )
+    proved require kept_housemates
+
+    kept_places = tx.keeps_rule(
+      "people take their own places, which never pass to another account",
+      rules.places_are_kept(before, after, account),
+    )
+    proved require kept_places
   }
 }

@@ -1,12 +1,20 @@
 // These tests break each rule on purpose. The mutations never do, so nothing else would notice if a
 // rule were weakened or removed.
+import ../share/dates { Stay, day }
+import ./rows { Place }
 
 const elm = House { name: "Elm Street", currency: :usd, organizer: "ann" }
 
-// Ann organizes the house.
+fn housemate(place: Place, since_month: Int = 1) -> Housemate {
+  Housemate { name: "Someone", stay: Stay { first: day(since_month, 1) }, place }
+}
+
+// Ann organizes the house. Bo has taken his place in it, and Cy's is waiting.
 fn sample_state() -> State {
   var db = State {}
   db.houses.insert("elm", elm)
+  db.housemates.insert(("elm", "b"), housemate(:taken("bo")))
+  db.housemates.insert(("elm", "c"), housemate(:invited("code")))
   db
 }
 
@@ -31,4 +39,21 @@ test "only its organizer can change a house" {
 
 test "a house's currency never changes" {
   expect not is_allowed("ann", db => db.houses.put("elm", House { ..elm, currency: :eur }))
+}
+
+test "only the organizer can say who lives there and when" {
+  moved = housemate(:taken("bo"), since_month: 2)
+  expect is_allowed("ann", db => db.housemates.put(("elm", "b"), moved))
+  expect not is_allowed("bo", db => db.housemates.put(("elm", "b"), moved))
+  expect not is_allowed("bo", db => db.housemates.remove(("elm", "c")))
+  expect not is_allowed("mal", db => db.housemates.put(("elm", "m"), housemate(:taken("mal"))))
+  moving_in_late = housemate(:taken("cy"), since_month: 2)
+  expect not is_allowed("cy", db => db.housemates.put(("elm", "c"), moving_in_late))
+}
+
+test "people take their own places, which never pass to another account" {
+  expect is_allowed("cy", db => db.housemates.put(("elm", "c"), housemate(:taken("cy"))))
+  expect not is_allowed("ann", db => db.housemates.put(("elm", "c"), housemate(:taken("cy"))))
+  expect not is_allowed("ann", db => db.housemates.put(("elm", "b"), housemate(:taken("ann"))))
+  expect not is_allowed("ann", db => db.housemates.put(("elm", "b"), housemate(:invited("new"))))
 }

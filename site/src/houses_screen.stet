@@ -34,6 +34,13 @@ view NewHouseForm() {
   <form class="card" on.submit={_ = await Server.houses.start(form)}>
     <h2>"Start a house"</h2>
     <Field label="House name" name="name" placeholder="14 Elm Street" required/>
+    <Field
+      label="Your first night there"
+      hint="You'll only share bills from this night on."
+      name="first_night"
+      type="date"
+      required
+    />
     <label>
       "Currency"
       <select name="currency" value="usd">

@@ -1,7 +1,7 @@
 // Signing in and joining. Either one loads the page afresh, at the same address.
 import calls
 import ../../src/account
-import ../../src/state { Name }
+import ../../src/rows { Name }
 import ./layout { Field }
 
 pub view SignInForm() {

@@ -1,0 +1,11 @@
+// Runs of nights. A night goes by the date of its evening, and a run includes both of its ends.
+import time { Date }
+
+// The limits catch a mistyped year.
+pub type Day = Date where 2000 <= it.year <= 2099, "Enter a date from 2000 to 2099."
+
+// When someone lives in the house. It has no last night until they're moving out.
+pub data Stay { first: Day, last: Day? = none }
+  where (last else first) >= first, "The last night can't be before the first."
+
+pub fn Stay.has(self, night: Date) -> Bool { @first <= night and night <= (@last else night) }

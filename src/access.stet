@@ -1,0 +1,51 @@
+// Who may see and do what. Queries and mutations get their rows from these functions, and don't
+// test the user themselves.
+import calls
+import server/backend { User }
+import ./rows { House, Housemate }
+import ./state { State }
+
+// Someone who has a place in a house. Only `viewer_for` can make one. `id` is their id as a
+// housemate, which isn't their account's.
+pub check Viewer {
+  pub readonly house_id: Text,
+  pub readonly house: House,
+  pub readonly id: Text,
+  pub readonly housemate: Housemate,
+  pub readonly is_organizer: Bool,
+}
+
+// A stranger gets the same refusal whether or not there's such a house.
+pub fn viewer_for(db: State, user: User, house_id: Str) -> Viewer {
+  (key, housemate) = db.housemates.find(it => it.account, (user.id, house_id))
+    else fail calls.not_found("That isn't one of your houses.")
+  house = db.houses.get(house_id) else panic("a housemate's house exists")
+  Viewer { house_id, house, id: key.1, housemate, is_organizer: house.organizer == user.id }
+}
+
+pub fn organizer_for(db: State, user: User, house_id: Str) -> Viewer {
+  viewer = viewer_for(db, user, house_id)
+  if not viewer.is_organizer {
+    fail calls.forbidden("Only the house's organizer can do that.")
+  }
+
+  viewer
+}
+
+// The houses in which the user has a place, with their ids.
+pub fn houses(db: State, user: User) -> List<(Text, House)> {
+  places = db.housemates.all_by(it => it.account).under(user.id).keys()
+  db.houses.get_all(places.map(((house_id, _)) => house_id))
+}
+
+// ## Housemates
+
+// Everyone who lives or has lived in the house, with their ids, in the order that they were added.
+pub fn housemates(db: State, viewer: Viewer) -> List<(Text, Housemate)> {
+  db.housemates.all().under(viewer.house_id).map(row => (row.key().1, row.value()))
+}
+
+pub fn housemate(db: State, viewer: Viewer, id: Str) -> Housemate {
+  db.housemates.get((viewer.house_id, id))
+    else fail calls.not_found("That housemate has been removed.")
+}

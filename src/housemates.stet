@@ -1,0 +1,75 @@
+// Who lives in a house, and when. The organizer keeps this list.
+import calls { Edit, Seen }
+import unicode
+import server/backend { Tx, User }
+import ../share/dates { Stay }
+import ./access { Viewer }
+import ./rows { Housemate, Name }
+import ./state { State }
+
+pub data Details { name: Name, stay: Stay }
+
+pub data Person { key id: Text, details: Details, has_joined: Bool, is_organizer: Bool }
+
+fn Person.new(viewer: Viewer, id: Str, saved: Housemate) -> Person {
+  Person {
+    id,
+    details: Details { name: saved.name, stay: saved.stay },
+    has_joined: saved.account() is not none,
+    is_organizer: saved.account() == viewer.house.organizer,
+  }
+}
+
+export query list(user: User, db: State, house_id: Text) -> List<Person> {
+  viewer = access.viewer_for(db, user, house_id)
+  access.housemates(db, viewer).map(((id, saved)) => Person(viewer, id, saved))
+}
+
+export mutation add(
+  user: User,
+  edit db: State,
+  edit tx: Tx,
+  house_id: Text,
+  details: Details,
+) -> Text {
+  organizer = access.organizer_for(db, user, house_id)
+  Details { name, stay } = details
+  id = tx.new_id()
+  check_name_is_free(db, organizer, id, name)
+  db.housemates.insert((house_id, id), Housemate { name, stay, place: :invited(tx.new_id()) })
+  id
+}
+
+export mutation update(
+  user: User,
+  edit db: State,
+  house_id: Text,
+  id: Text,
+  change: Edit<Details>,
+) -> Details {
+  organizer = access.organizer_for(db, user, house_id)
+  saved = access.housemate(db, organizer, id)
+  details = change.over(Person(organizer, id, saved).details)
+  check_name_is_free(db, organizer, id, details.name)
+  db.housemates.put((house_id, id), Housemate { ..saved, name: details.name, stay: details.stay })
+  details
+}
+
+// This is for someone who was added by mistake. Someone who moves out is given a last night.
+export mutation remove(user: User, edit db: State, house_id: Text, seen: Seen<Person>) {
+  organizer = access.organizer_for(db, user, house_id)
+  id = seen.value.id
+  person = Person(organizer, id, access.housemate(db, organizer, id))
+  seen.check_unchanged(person)
+  if person.is_organizer { fail calls.invalid("Make someone else the organizer first.") }
+  db.housemates.remove((house_id, id))
+}
+
+// Shares are listed by name, so two people with the same one couldn't tell which was theirs.
+fn check_name_is_free(db: State, viewer: Viewer, id: Str, name: Str) {
+  for (other_id, other) in access.housemates(db, viewer) {
+    if other_id != id and unicode.name_key(other.name) == unicode.name_key(name) {
+      fail calls.invalid("Another housemate has that name. Try adding an initial.", field: "name")
+    }
+  }
+}

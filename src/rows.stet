@@ -1,0 +1,31 @@
+// The rows that the server saves. A form shows the message that follows each `where`.
+import server/store
+import ../share/dates { Stay }
+import ../share/money { Currency }
+
+pub type Name = Text
+  where not it.is_blank() and it.char_count() <= 60, "Enter a name of up to 60 characters."
+
+// `organizer` is an account's id.
+pub data House { name: Name, currency: Currency, organizer: Text }
+
+// A housemate shares the bills as soon as they're added, even before they have an account.
+pub data Housemate { name: Name, stay: Stay, place: Place }
+
+pub type Place = invited(code: Text) | taken(account: Text)
+
+pub fn Housemate.account(self) -> Text? {
+  if @place is :taken(account) { account } else { none }
+}
+
+// `account` has an account's id and then a house's, so nobody can have two places in one house.
+pub data HousemateIndexes { account: store.Index<(Text, Text)>, code: store.Index<Text> }
+
+pub HousemateIndexes is store.Indexes<(Text, Text), Housemate> {
+  fn add_keys(edit self, key: (Text, Text), housemate: Housemate) {
+    match housemate.place {
+      :invited(code) => @code.add_unique(code)
+      :taken(account) => @account.add_unique((account, key.0))
+    }
+  }
+}

@@ -1,0 +1,43 @@
+// What each of the rules in `State.rules` means. Each compares the State before a change with the
+// State after it, and `account` is whoever made the change.
+import ./rows { Housemate }
+import ./state { State }
+
+fn organizes(db: State, account: Str, house_id: Str) -> Bool {
+  db.houses.get(house_id) is some(house) and house.organizer == account
+}
+
+pub fn only_own_name(before: State, after: State, account: Str) -> Bool {
+  after.names.all_changes(before.names, (named, _, _) => named == account)
+}
+
+pub fn only_own_house(before: State, after: State, account: Str) -> Bool {
+  after.houses.all_old_rows(before.houses, house => house.organizer == account)
+}
+
+pub fn currency_is_kept(before: State, after: State) -> Bool {
+  after.houses.all_changes(before.houses, (_, was, now) => {
+    was is none or was?.currency == now?.currency
+  })
+}
+
+// Anyone else can only take a place that's waiting for them.
+pub fn organizer_sets_housemates(before: State, after: State, account: Str) -> Bool {
+  after.housemates.all_changes(before.housemates, ((house_id, _), was, now) => {
+    organizes(before, account, house_id)
+      or (not before.houses.has(house_id) and organizes(after, account, house_id))
+      or (was is some(invited)
+        and invited.place is :invited(_)
+        and now == Housemate { ..invited, place: :taken(account) })
+  })
+}
+
+pub fn places_are_kept(before: State, after: State, account: Str) -> Bool {
+  after.housemates.all_changes(before.housemates, (_, was, now) => {
+    match (was?.place, now?.place) {
+      (some(:taken(holder)), some(place)) => place == :taken(holder)
+      (_, some(:taken(taker))) => taker == account
+      else => true
+    }
+  })
+}
