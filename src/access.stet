@@ -49,3 +49,20 @@ pub fn housemate(db: State, viewer: Viewer, id: Str) -> Housemate {
   db.housemates.get((viewer.house_id, id))
     else fail calls.not_found("That housemate has been removed.")
 }
+
+// ## Invitations
+
+// Whoever has a code can take that place, so only the organizer is told it.
+pub fn invitation_code(viewer: Viewer, saved: Housemate) -> Text? {
+  if viewer.is_organizer and saved.place is :invited(code) { code } else { none }
+}
+
+pub data Invited { key: (Text, Text), housemate: Housemate, house_name: Text }
+
+pub fn invited(db: State, code: Str) -> Invited {
+  (key, saved) = db.housemates.find(it => it.code, code) else fail calls.not_found(
+    "That invitation has been used or replaced. Ask the organizer for a new link."
+  )
+  house = db.houses.get(key.0) else panic("a housemate's house exists")
+  Invited { key, housemate: saved, house_name: house.name }
+}

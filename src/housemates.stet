@@ -9,7 +9,13 @@ import ./state { State }
 
 pub data Details { name: Name, stay: Stay }
 
-pub data Person { key id: Text, details: Details, has_joined: Bool, is_organizer: Bool }
+pub data Person {
+  key id: Text,
+  details: Details,
+  has_joined: Bool,
+  is_organizer: Bool,
+  invitation: Text?,
+}
 
 fn Person.new(viewer: Viewer, id: Str, saved: Housemate) -> Person {
   Person {
@@ -17,6 +23,7 @@ fn Person.new(viewer: Viewer, id: Str, saved: Housemate) -> Person {
     details: Details { name: saved.name, stay: saved.stay },
     has_joined: saved.account() is not none,
     is_organizer: saved.account() == viewer.house.organizer,
+    invitation: access.invitation_code(viewer, saved),
   }
 }
 

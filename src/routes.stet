@@ -5,6 +5,7 @@ import ./account
 import ./account_mail
 import ./housemates
 import ./houses
+import ./invitations
 import ./reset
 import ./state { database }
 
@@ -19,6 +20,7 @@ pub fn add(edit router: backend.Router) {
   account.add_routes(edit router)
   housemates.add_routes(edit router)
   houses.add_routes(edit router)
+  invitations.add_routes(edit router)
   reset.add_routes(edit router)
   backend.add_sign_out(edit router, database)
   router.background(() => account_mail.send_codes(database))
