@@ -9,6 +9,8 @@
 }
 
 .field { display: grid; gap: .3rem; align-content: start }
+.field-pair { display: grid; gap: 1rem; grid-template-columns: repeat(auto-fit, minmax(9rem, 1fr)) }
+.invitation-link { padding: .75rem; overflow-wrap: anywhere; user-select: all }
 
 /* Signing in */
 .sign-in { width: 100%; max-width: 24rem; margin-inline: auto }

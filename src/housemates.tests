@@ -1,8 +1,9 @@
+import test_tabs { css }
 import server/scenarios
 import ../share/dates { day }
 import ./account { joined }
 import ./main { play }
-import ./sample_house { person, since_january, start_house }
+import ./sample_house { elm_street, person, since_january, start_house }
 import ./houses
 
 with scenarios
@@ -47,5 +48,43 @@ test "a stranger can't tell that a house exists" {
       expect stranger.send(Server.housemates.list(id)) fails e
         and e.message == "That isn't one of your houses."
     }
+  })
+}
+
+// ## Through the page
+
+test "the organizer is told if a stay ends before it begins, and can correct it" with test_tabs {
+  play(() => {
+    (ann, house) = start_house()
+    tab = ann.open_tab("/houses/{house}/housemates")
+    tab.click("Add a housemate")
+    tab.type("Name", "Bo")
+    tab.type("First night", "2027-02-10")
+    tab.type("Last night", "2027-02-09")
+    tab.click("Add")
+    expect tab.has_text(css("dialog"), "The last night can't be before the first.")
+    tab.type("Last night", "2027-04-09")
+    tab.click("Add")
+    expect tab.texts(css(".person"))[1] == "Bo Feb 10, 2027 to Apr 9, 2027"
+
+    tab.click("Change Bo")
+    tab.click("Edit name and dates")
+    tab.type("Last night", "")
+    tab.click("Save")
+    expect tab.texts(css(".person"))[1] == "Bo From Feb 10, 2027"
+
+    tab.click("Change Bo")
+    tab.click("Remove")
+    tab.click("Remove them")
+    expect tab.count(css(".person")) == 1
+  })
+}
+
+test "a housemate sees the list without its buttons" with test_tabs {
+  play(() => {
+    elm = elm_street()
+    tab = elm.bo.open_tab("/houses/{elm.id}/housemates")
+    expect tab.texts(css(".person strong")) == ["Ann", "Bo", "Cy"]
+    expect tab.count(css("main button")) == 0
   })
 }

@@ -1,7 +1,8 @@
 import calls { Edit, Seen }
 import tasks
-import server/scenarios
-import ./account { joined }
+import test_tabs { css, open_tab }
+import server/scenarios { becomes_true }
+import ./account { join_by_form, joined }
 import ./housemates
 import ./houses
 import ./main { play }
@@ -55,5 +56,24 @@ test "a housemate can't see an invitation, or change who lives there" {
     expect elm.bo.post_call(Server.housemates.update(elm.id, di.id, renaming)).status() == 403
     expect elm.bo.post_call(Server.housemates.remove(elm.id, Seen.of(di))).status() == 403
     expect elm.bo.post_call(Server.invitations.renew(elm.id, di.id)).status() == 403
+  })
+}
+
+test "someone with no account follows a link, joins and takes their place" with test_tabs {
+  play(() => {
+    (ann, house) = start_house()
+    code = invite(ann, house, since_january("Bo"))
+    anns_tab = ann.open_tab("/houses/{house}/housemates")
+    anns_tab.click("Invite Bo")
+    anns_tab.click("Copy link")
+    expect anns_tab.copied()?.ends_with("/join#{code}") == true
+
+    tab = open_tab("/join#{code}", browser: "phone")
+    join_by_form(tab, "Robert")
+    tab.click("Join as Bo")
+    expect tab.address().starts_with("/houses/{house}")
+    expect becomes_true(5s, () => not anns_tab.is_visible("Hasn't joined"))
+    tab.visit("/join#{code}")
+    expect tab.has_text(css("main"), "That invitation has been used or replaced.")
   })
 }

@@ -3,7 +3,9 @@ import calls { CallError }
 import site
 import ./layout { Layout }
 import ./account_screen
+import ./housemates_screen
 import ./houses_screen
+import ./invitation_screens
 import ./reset_screens
 import ./welcome { Welcome }
 

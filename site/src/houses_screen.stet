@@ -1,4 +1,6 @@
 // Someone's houses, and the form that starts one.
+import icons { Icon }
+import router
 import ../../share/money { Currency }
 import ../../src/houses { ListedHouse }
 import ./layout { AccountLayout, Field }
@@ -24,14 +26,22 @@ view Houses(mine: List<ListedHouse>) {
     </p>
   } else {
     <ul class="list">
-      for house in mine { <li>{house.name}</li> }
+      for house in mine {
+        <li><Icon name={icons.house}/><a href="/houses/{house.id}/housemates">{house.name}</a></li>
+      }
     </ul>
   }
   <NewHouseForm/>
 }
 
 view NewHouseForm() {
-  <form class="card" on.submit={_ = await Server.houses.start(form)}>
+  <form
+    class="card"
+    on.submit={
+      house_id = await Server.houses.start(form)
+      router.push("/houses/{house_id}/housemates")
+    }
+  >
     <h2>"Start a house"</h2>
     <Field label="House name" name="name" placeholder="14 Elm Street" required/>
     <Field

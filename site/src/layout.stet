@@ -1,7 +1,9 @@
-// The frames that go around the screens.
+// The frames that go around the screens, and the parts that their forms share.
 import avatar { Avatar }
 import icons { Icon }
+import widgets/dialog
 import widgets/menus
+import widgets/toasts
 import ../../src/account
 import ./sign_in { SignInAgain }
 
@@ -12,6 +14,8 @@ pub view Layout(children: view()) {
 
   // An invisible screen keeps its typing and its scroll position.
   <div class.signed-out={Server.session_ended}>children()</div>
+  <dialog.ConfirmDialog/>
+  <toasts.ToastList/>
 
   // The last title wins, and the screen's may be private.
   if Server.session_ended { <title>"Sign in again"</title> }
@@ -52,4 +56,11 @@ pub view Field(label: Str, hint: Str = "", ...input) {
     <label>{label} <input .../></label>
     if not hint.is_empty() { <small class="muted">{hint}</small> }
   </div>
+}
+
+pub view FormButtons(submit: Str, on.cancel) {
+  <footer>
+    <button type="button" on.click={on.cancel()}>"Cancel"</button>
+    <button class="primary">{submit}</button>
+  </footer>
 }

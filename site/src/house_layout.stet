@@ -1,0 +1,30 @@
+// The frame around one house's screens.
+import icons { Icon }
+import router
+import ../../src/houses
+import ./layout { AccountMenu, Layout }
+
+pub view HouseLayout(house_id: Text, children: view()) at "/houses/{house_id}" in Layout {
+  live house = await Server.houses.one(house_id)
+  live section = router.segments().get(2) else "bills"
+
+  task live { await Server.follow_changes() }
+
+  <div class="shell">
+    <header>
+      <a class="brand" href="/houses/{house_id}/housemates">
+        <Icon name={icons.moon_star}/>{@house.name}
+      </a>
+      <nav>
+        <a
+          href="/houses/{house_id}/housemates"
+          aria-current={if @section == "housemates" { "page" }}
+        >
+          <Icon name={icons.users}/>"Housemates"
+        </a>
+      </nav>
+      <AccountMenu name={@house.my_name}/>
+    </header>
+    <main class="flow">children()</main>
+  </div>
+}
