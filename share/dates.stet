@@ -4,6 +4,14 @@ import time { Date }
 // The limits catch a mistyped year.
 pub type Day = Date where 2000 <= it.year <= 2099, "Enter a date from 2000 to 2099."
 
+pub data Period { first: Day, last: Day }
+  where first <= last, "The last night can't be before the first.",
+    time.days_between(first, last) < 366, "That's more than a year of nights."
+
+pub fn Period.dates(self) -> List<Date> { @first.through(@last) }
+
+pub fn Period.night_count(self) -> Int { time.days_between(@first, @last) + 1 }
+
 // When someone lives in the house. It has no last night until they're moving out.
 pub data Stay { first: Day, last: Day? = none }
   where (last else first) >= first, "The last night can't be before the first."

@@ -1,7 +1,7 @@
 // How a bill is divided. This knows nothing of dates, accounts or the store.
 import decimal
 import ./money { Cents }
-import ./nights { Calendar }
+import ./calendar { Calendar }
 
 // Someone who lived in the house during a bill, with their calendar for the bill's nights.
 pub data Sharer { id: Text, name: Text, calendar: Calendar } where calendar.lived() > 0

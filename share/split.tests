@@ -1,4 +1,4 @@
-import ./nights { Night }
+import ./calendar { Night }
 
 // Each letter is a night: `h` at home, `a` away, `g` home with a guest, `l` away with the room lent
 // to two guests, and `.` not living there.

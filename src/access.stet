@@ -1,7 +1,10 @@
 // Who may see and do what. Queries and mutations get their rows from these functions, and don't
 // test the user themselves.
 import calls
+import time { Date }
 import server/backend { User }
+import server/private_rows { Private, Reader }
+import ../share/calendar { Calendar, Night }
 import ./rows { House, Housemate }
 import ./state { State }
 
@@ -13,14 +16,26 @@ pub check Viewer {
   pub readonly id: Text,
   pub readonly housemate: Housemate,
   pub readonly is_organizer: Bool,
+  reader: Reader,
 }
 
 // A stranger gets the same refusal whether or not there's such a house.
 pub fn viewer_for(db: State, user: User, house_id: Str) -> Viewer {
-  (key, housemate) = db.housemates.find(it => it.account, (user.id, house_id))
-    else fail calls.not_found("That isn't one of your houses.")
+  // This is the only way to a house's private rows, and it takes a place in that house.
+  claim if succeeds { result.reader.owner == house_id }
+  claim succeeds == (db.place_of(user.id, house_id) is not none)
+
+  (key, housemate) =
+    db.place_of(user.id, house_id) else fail calls.not_found("That isn't one of your houses.")
   house = db.houses.get(house_id) else panic("a housemate's house exists")
-  Viewer { house_id, house, id: key.1, housemate, is_organizer: house.organizer == user.id }
+  Viewer {
+    house_id,
+    house,
+    id: key.1,
+    housemate,
+    is_organizer: house.organizer == user.id,
+    reader: private_rows.read_as(house_id),
+  }
 }
 
 pub fn organizer_for(db: State, user: User, house_id: Str) -> Viewer {
@@ -30,6 +45,10 @@ pub fn organizer_for(db: State, user: User, house_id: Str) -> Viewer {
   }
 
   viewer
+}
+
+fn Viewer.open<T: Copy>(self, stored: Private<T>) -> T {
+  stored.read(@reader) else panic("a row is private to the house in its key")
 }
 
 // The houses in which the user has a place, with their ids.
@@ -65,4 +84,31 @@ pub fn invited(db: State, code: Str) -> Invited {
   )
   house = db.houses.get(key.0) else panic("a housemate's house exists")
   Invited { key, housemate: saved, house_name: house.name }
+}
+
+// ## Nights
+
+fn night_of(db: State, viewer: Viewer, sleeper: Housemate, date: Date) -> Night {
+  account = sleeper.account() else return Night {}
+  stored = db.nights.get((viewer.house_id, account, date)) else return Night {}
+  viewer.open(stored)
+}
+
+pub fn own_night(db: State, viewer: Viewer, date: Date) -> Night {
+  night_of(db, viewer, viewer.housemate, date)
+}
+
+// Someone who has moved out has no business knowing when the house is empty, so this leaves out
+// the nights beyond the viewer's own stay.
+pub fn visible_calendar(db: State, viewer: Viewer, sleeper: Housemate, days: [Date]) -> Calendar {
+  nights = days.map(date => {
+    is_visible = viewer.is_organizer or viewer.housemate.stay.has(date)
+    if is_visible and sleeper.stay.has(date) {
+      some(night_of(db, viewer, sleeper, date))
+    } else {
+      none
+    }
+  })
+
+  Calendar { nights }
 }

@@ -1,11 +1,13 @@
 import calls { Edit, Seen }
 import server/access_test { Customer }
-import server/scenarios { TestClient }
-import ../share/dates { Stay, day }
+import server/scenarios { TestClient, anonymous }
+import server/two_worlds
+import ../share/dates { Stay, day, february }
 import ./account { joined }
 import ./housemates { Details }
 import ./invitations
 import ./main { play }
+import ./nights
 import ./sample_house { invite, move_in, person, since_january, start_house }
 
 // This finds each export by itself, and fails if one house can use it to see or change another.
@@ -19,12 +21,34 @@ test "each route keeps houses apart" with scenarios {
   ])
 }
 
+test "neither a stranger nor someone who has moved out can tell when the house is empty"
+    with scenarios {
+  set_time_limit(5m)
+  two_worlds.run(play, worlds => {
+    (ann, house) = start_house()
+    di = move_in(ann, house, Details {
+      name: "Di",
+      stay: Stay { first: day(1, 1), last: day(2, 9) },
+    })
+
+    _ = worlds.secretly(
+      owner: ann,
+      outsiders: [copy di, joined("Mal"), anonymous()],
+      () => ann.post_call(Server.nights.set_away(house, true, february(10, 20))),
+    )
+    for asker in [ann, di] {
+      _ = asker.send(Server.nights.in_month(house, day(2, 1).year_month()))
+    }
+  })
+}
+
 fn set_up_house(name: Str) -> Customer {
   ((organizer, house), signed_out) = (start_house(name), joined("old-{name}"))
   expect signed_out.post("/_calls/sign_out", "").status() == 204
   resident = move_in(organizer, house, since_january("mate-{name}"))
   leaver = move_in(organizer, house, since_january("left-{name}"))
   change_housemates(organizer, house, name)
+  _ = organizer.send(Server.nights.in_month(house, day(2, 1).year_month()))
 
   removing = Server.housemates.remove(house, Seen.of(person(organizer, house, "left-{name}")))
   Customer {

@@ -6,6 +6,7 @@ import ./account_mail
 import ./housemates
 import ./houses
 import ./invitations
+import ./nights
 import ./reset
 import ./state { database }
 
@@ -21,6 +22,7 @@ pub fn add(edit router: backend.Router) {
   housemates.add_routes(edit router)
   houses.add_routes(edit router)
   invitations.add_routes(edit router)
+  nights.add_routes(edit router)
   reset.add_routes(edit router)
   backend.add_sign_out(edit router, database)
   router.background(() => account_mail.send_codes(database))

@@ -41,3 +41,9 @@ pub fn places_are_kept(before: State, after: State, account: Str) -> Bool {
     }
   })
 }
+
+pub fn only_own_nights(before: State, after: State, account: Str) -> Bool {
+  after.nights.all_changes(before.nights, ((house_id, sleeper, _), _, _) => {
+    sleeper == account and before.place_of(account, house_id) is not none
+  })
+}

@@ -1,8 +1,11 @@
 // What the server saves, and the rules that it follows. Rows are held in memory, and each change is
 // synced to a log on disk before the reply is sent.
+import time { Date }
 import server/members
+import server/private_rows { Private }
 import server/saved_state
 import server/store
+import ../share/calendar { Night }
 import ./rows { House, Housemate, HousemateIndexes, Name }
 import ./rules
 
@@ -13,9 +16,18 @@ pub type State {
   // By house and id.
   pub housemates: store.Table<(Text, Text), Housemate, store.InMemory, HousemateIndexes> =
     store.Table(),
+
+  // By house, account and date. A night at home with no guests has no row. These say when a house
+  // is empty, so each is private to its house.
+  pub nights: store.Table<(Text, Text, Date), Private<Night>> = store.Table(),
 }
 
 pub State is store.Tables
+
+// The key and the row of the housemate whose place this account has taken, if it has one there.
+pub fn State.place_of(self, account: Str, house_id: Str) -> ((Text, Text), Housemate)? {
+  @housemates.find(it => it.account, (account, house_id))
+}
 
 pub const database = saved_state.Database<State>.new()
 
@@ -30,7 +42,8 @@ pub State is saved_state.Stored {
 
   // These are proved for every mutation, and are also checked before each change is saved.
   fn rules(before: State, after: State, edit tx: saved_state.Tx) {
-    State { names: _, houses: _, housemates: _ } = after  // A new table needs a rule too.
+    // A new table won't compile until it's listed here, as a reminder to give it a rule.
+    State { names: _, houses: _, housemates: _, nights: _ } = after
     account = copy tx.user_id
 
     kept_names = tx.keeps_rule(
@@ -60,5 +73,11 @@ pub State is saved_state.Stored {
       rules.places_are_kept(before, after, account),
     )
     proved require kept_places
+
+    kept_nights = tx.keeps_rule(
+      "housemates can change only their own nights",
+      rules.only_own_nights(before, after, account),
+    )
+    proved require kept_nights
   }
 }

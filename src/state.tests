@@ -13,8 +13,10 @@ fn housemate(place: Place, since_month: Int = 1) -> Housemate {
 fn sample_state() -> State {
   var db = State {}
   db.houses.insert("elm", elm)
+  db.housemates.insert(("elm", "a"), housemate(:taken("ann")))
   db.housemates.insert(("elm", "b"), housemate(:taken("bo")))
   db.housemates.insert(("elm", "c"), housemate(:invited("code")))
+  db.nights.insert(("elm", "bo", day(2, 1)), Private("elm", Night { is_away: true }))
   db
 }
 
@@ -54,6 +56,14 @@ test "only the organizer can say who lives there and when" {
 test "people take their own places, which never pass to another account" {
   expect is_allowed("cy", db => db.housemates.put(("elm", "c"), housemate(:taken("cy"))))
   expect not is_allowed("ann", db => db.housemates.put(("elm", "c"), housemate(:taken("cy"))))
-  expect not is_allowed("ann", db => db.housemates.put(("elm", "b"), housemate(:taken("ann"))))
+  expect not is_allowed("ann", db => db.housemates.put(("elm", "b"), housemate(:taken("mal"))))
   expect not is_allowed("ann", db => db.housemates.put(("elm", "b"), housemate(:invited("new"))))
+}
+
+test "housemates can change only their own nights" {
+  away = Private("elm", Night { is_away: true })
+  expect is_allowed("bo", db => db.nights.put(("elm", "bo", day(2, 2)), away))
+  expect not is_allowed("ann", db => db.nights.put(("elm", "bo", day(2, 2)), away))
+  expect not is_allowed("ann", db => db.nights.remove(("elm", "bo", day(2, 1))))
+  expect not is_allowed("mal", db => db.nights.put(("elm", "mal", day(2, 2)), away))
 }

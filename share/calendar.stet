@@ -1,4 +1,5 @@
 // What one housemate did on each night.
+import json { Json }
 
 pub const max_guests = 9
 
@@ -6,6 +7,9 @@ pub type Guests = Int where 0 <= it <= max_guests, "Enter from 0 to 9 guests."
 
 // Until they say otherwise, a housemate is home with no guests.
 pub data Night { is_away: Bool = false, guests: Guests = 0 }
+
+// This is saved as a row, and all of it is meant for the page.
+pub Night is Json
 
 // How many people slept in the house on this housemate's account.
 pub fn Night.sleepers(self) -> Int {

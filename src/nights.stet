@@ -1,0 +1,79 @@
+// Nights away and guests. No mutation here says whose calendar to change, since it's always the
+// user's own.
+import calls
+import time { YearMonth }
+import server/backend { User }
+import server/private_rows { Private }
+import ../share/calendar { Calendar, Guests, Night }
+import ../share/dates { Period }
+import ./access
+import ./state { State }
+
+pub data PersonMonth { key id: Text, name: Text, calendar: Calendar }
+pub data HouseMonth { month: YearMonth, people: List<PersonMonth> }
+
+// The calendars of those who live in the house that month, as far as the user may see them.
+export query in_month(user: User, db: State, house_id: Text, month: YearMonth) -> HouseMonth {
+  viewer = access.viewer_for(db, user, house_id)
+  days = month.first_day().through(month.last_day())
+  people = access.housemates(db, viewer).map(((id, housemate)) => PersonMonth {
+    id,
+    name: housemate.name,
+    calendar: access.visible_calendar(db, viewer, housemate, days),
+  })
+
+  HouseMonth { month, people: people.filter(person => person.calendar.lived() > 0) }
+}
+
+// Absences and guests are set separately, so that a screen that's behind on one can't undo it by
+// saving the other.
+export mutation set_away(
+  user: User,
+  edit db: State,
+  house_id: Text,
+  is_away: Bool,
+  period: Period,
+) {
+  change_own(edit db, user, house_id, period, night => Night { ..night, is_away })
+}
+
+export mutation set_guests(
+  user: User,
+  edit db: State,
+  house_id: Text,
+  guests: Guests,
+  period: Period,
+) {
+  change_own(edit db, user, house_id, period, night => Night { ..night, guests })
+}
+
+fn change_own(
+  edit db: State,
+  user: User,
+  house_id: Str,
+  period: Period,
+  change: fn(Night) -> Night,
+) {
+  viewer = access.viewer_for(db, user, house_id)
+  stay = viewer.housemate.stay
+  if not (stay.has(period.first) and stay.has(period.last)) {
+    fail calls.invalid(
+      "Some of those nights are outside your stay. The organizer can change its dates."
+    )
+  }
+
+  spec before = db.nights
+  for date in period.dates() {
+    // Every night that isn't the user's own, in this house, is as it was.
+    invariant every key: (Text, Text, time.Date) {
+      (key.0 == house_id and key.1 == user.id) or identical(db.nights.row(key), before.row(key))
+    }
+
+    night = change(access.own_night(db, viewer, date))
+    if night == Night {} {
+      db.nights.remove((house_id, user.id, date))
+    } else {
+      db.nights.put((house_id, user.id, date), Private(house_id, night))
+    }
+  }
+}
