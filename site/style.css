@@ -6,11 +6,61 @@
   --radius: .7rem;
   --font-size: 15px;
   --font-heading: "Iowan Old Style", "Palatino Linotype", Charter, Georgia, serif;
+  --home: light-dark(#e2e0fa, #322e6b);
+  --home-text: light-dark(#2f2984, #dedcff);
+  --guest: #fcd34d;
+  --guest-text: #422006;
 }
 
 .field { display: grid; gap: .3rem; align-content: start }
-.field-pair { display: grid; gap: 1rem; grid-template-columns: repeat(auto-fit, minmax(9rem, 1fr)) }
+.field-pair { display: grid; gap: 1rem; grid-template-columns: repeat(auto-fit, minmax(8.5rem, 1fr)) }
 .invitation-link { padding: .75rem; overflow-wrap: anywhere; user-select: all }
+.with-aside { display: grid; gap: 1.5rem 2rem; align-items: start; grid-template-columns: minmax(0, 1fr) }
+@media (min-width: 56rem) { .with-aside { grid-template-columns: minmax(0, 1fr) 23rem } }
+
+/* Calendars */
+.month-picker h2 { min-width: 9.5rem; text-align: center }
+.weeks { display: grid; gap: .3rem; grid-template-columns: repeat(7, minmax(0, 1fr)) }
+.weekday { padding-inline: .4rem; font-size: .8rem; color: var(--muted-foreground) }
+
+.night {
+  display: flex;
+  flex-direction: column;
+  align-items: start;
+  justify-content: space-between;
+  gap: .2rem;
+  min-height: 4rem;
+  padding: .4rem .5rem;
+  border-radius: .55rem;
+  font-variant-numeric: tabular-nums;
+}
+
+.home { color: var(--home-text); background: var(--home) }
+.outside { color: var(--muted-foreground); border: 1px dashed var(--border) }
+
+.away {
+  color: var(--muted-foreground);
+  background: repeating-linear-gradient(135deg, var(--muted) 0 4px, transparent 4px 8px);
+  box-shadow: inset 0 0 0 1px var(--border);
+}
+
+button.night:enabled:hover { box-shadow: inset 0 0 0 1.5px var(--primary-text) }
+button.night:enabled[aria-pressed=true] { box-shadow: inset 0 0 0 3px var(--primary-text) }
+.night .date { font-size: .85rem; font-weight: 600; white-space: nowrap }
+.night[aria-current] .date { padding-inline: .45rem; border-radius: 1rem; color: var(--primary-foreground); background: var(--primary) }
+.marks { display: flex; gap: .25rem; align-items: center }
+.marks svg { flex: none; width: .9rem; height: .9rem }
+.guests { padding-inline: .3rem; border-radius: 1rem; font-size: .72rem; font-weight: 700; color: var(--guest-text); background: var(--guest) }
+.legend { display: flex; flex-wrap: wrap; gap: .4rem 1.1rem; font-size: .85rem; color: var(--muted-foreground) }
+.legend > span { display: flex; gap: .4rem; align-items: center }
+.swatch { width: 1rem; height: 1rem; border-radius: .25rem }
+
+@media (max-width: 36rem) {
+  .weeks { gap: .15rem }
+  .night { min-height: 3.1rem; padding: .25rem }
+  .night .date { font-size: .72rem }
+  .marks { gap: .1rem }
+}
 
 /* Signing in */
 .sign-in { width: 100%; max-width: 24rem; margin-inline: auto }

@@ -1,4 +1,5 @@
 import calls { Seen }
+import test_tabs { css }
 import server/scenarios { TestClient }
 import ../share/dates { Stay, day, february }
 import ./housemates { Details }
@@ -66,5 +67,59 @@ test "the organizer can't wipe someone's nights by removing them and inviting th
     expect first_nights(elm.cy, elm.id) fails e and e.kind is :not_found
     _ = elm.cy.send(Server.invitations.accept(invite(elm.ann, elm.id, since_january("Cy"))))
     expect first_nights(elm.cy, elm.id)[2] == "Cy 001111"
+  })
+}
+
+// ## Through the page
+
+test "a housemate picks nights on the calendar, from either end and across months" with test_tabs {
+  play(() => {
+    (ann, house) = start_house()
+    tab = ann.open_tab("/houses/{house}/nights")
+    tab.click("Mar 2: home")
+    tab.click("Previous month")
+    tab.click("Feb 27: home")
+    expect tab.texts(css("[aria-pressed=true] .date")) == ["27", "28"]
+    tab.click("I'm away")
+    expect tab.is_visible("Saved 4 nights away: Feb 27 to Mar 2, 2027.")
+    expect tab.texts(css(".night.away .date")) == ["27", "28"]
+
+    tab.click("Next month")
+    tab.click("Mar 2: away")
+    tab.click("I'm home")
+    tab.click("Mar 1: away")
+    tab.type("Guests each night", "2 guests")
+    tab.click("Save guests")
+    expect tab.texts(css(".night.away .date")) == ["1"] and tab.is_visible("Mar 1: away, 2 guests")
+  })
+}
+
+test "a month starts under its weekday, and nights before moving in can't be picked"
+    with test_tabs {
+  play(() => {
+    (ann, house) = start_house()
+    tab = ann.open_tab("/houses/{house}/nights?month=2027-01")
+
+    // January 1, 2027 is a Friday.
+    expect tab.texts(css(".weekday"))[tab.count(css(".blank"))] == "Fri"
+    tab.click("Previous month")
+    expect tab.is_disabled("Dec 31: not living here")
+  })
+}
+
+test "mistyped dates are explained" with test_tabs {
+  play(() => {
+    (ann, house) = start_house()
+    tab = ann.open_tab("/houses/{house}/nights")
+    for (last, reason) in [
+      ("2027-03-04", "The last night can't be before the first."),
+      ("2029-03-06", "That's more than a year of nights."),
+      ("2207-03-06", "Enter a date from 2000 to 2099."),
+    ] {
+      tab.type("First night", "2027-03-05")
+      tab.type("Last night", last)
+      tab.click("I'm away")
+      expect tab.has_text(css("form"), reason)
+    }
   })
 }

@@ -6,6 +6,7 @@ import ./account_screen
 import ./housemates_screen
 import ./houses_screen
 import ./invitation_screens
+import ./nights_screen
 import ./reset_screens
 import ./welcome { Welcome }
 

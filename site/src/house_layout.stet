@@ -16,6 +16,9 @@ pub view HouseLayout(house_id: Text, children: view()) at "/houses/{house_id}" i
         <Icon name={icons.moon_star}/>{@house.name}
       </a>
       <nav>
+        <a href="/houses/{house_id}/nights" aria-current={if @section == "nights" { "page" }}>
+          <Icon name={icons.calendar_days}/>"Nights"
+        </a>
         <a
           href="/houses/{house_id}/housemates"
           aria-current={if @section == "housemates" { "page" }}
