@@ -4,6 +4,8 @@ import time { Date }
 // The limits catch a mistyped year.
 pub type Day = Date where 2000 <= it.year <= 2099, "Enter a date from 2000 to 2099."
 
+pub fn in_month(month: time.YearMonth) -> List<Date> { month.first_day().through(month.last_day()) }
+
 pub data Period { first: Day, last: Day }
   where first <= last, "The last night can't be before the first.",
     time.days_between(first, last) < 366, "That's more than a year of nights."

@@ -14,6 +14,7 @@
 
 .field { display: grid; gap: .3rem; align-content: start }
 .field-pair { display: grid; gap: 1rem; grid-template-columns: repeat(auto-fit, minmax(8.5rem, 1fr)) }
+form hr { margin-block: 0 }
 .invitation-link { padding: .75rem; overflow-wrap: anywhere; user-select: all }
 .with-aside { display: grid; gap: 1.5rem 2rem; align-items: start; grid-template-columns: minmax(0, 1fr) }
 @media (min-width: 56rem) { .with-aside { grid-template-columns: minmax(0, 1fr) 23rem } }

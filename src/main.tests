@@ -1,6 +1,6 @@
 // Scenes run the real main on a simulated network, disk and clock. Each starts on March 1, 2027.
 import server/scenarios
-import ./account { joined }  // so that stet eval has it
+import ./sample_house { elm_street }  // so that stet eval has it
 
 // Starts the server and runs a scene.
 pub fn play(scene: fn()) {

@@ -15,7 +15,7 @@ pub data HouseMonth { month: YearMonth, people: List<PersonMonth> }
 // The calendars of those who live in the house that month, as far as the user may see them.
 export query in_month(user: User, db: State, house_id: Text, month: YearMonth) -> HouseMonth {
   viewer = access.viewer_for(db, user, house_id)
-  days = month.first_day().through(month.last_day())
+  days = dates.in_month(month)
   people = access.housemates(db, viewer).map(((id, housemate)) => PersonMonth {
     id,
     name: housemate.name,

@@ -123,3 +123,16 @@ test "mistyped dates are explained" with test_tabs {
     }
   })
 }
+
+test "the house's strips follow what the others record" with test_tabs {
+  play(() => {
+    elm = elm_street()
+    tab = elm.cy.open_tab("/houses/{elm.id}/nights?month=2027-02")
+    elm.bo.send(Server.nights.set_away(elm.id, true, february(9, 9)))
+    elm.bo.send(Server.nights.set_guests(elm.id, 2, february(20, 22)))
+    expect scenarios.becomes_true(5s, () => tab.texts(css(".strip b")) == ["2", "2", "2"])
+    expect tab.attribute(css(".strip .away"), "data-tip") == "Feb 9: away"
+    expect tab.name_of(css(".strip:has(.away)")) == "Bo's nights: 27 home, 1 away, 6 for guests"
+    expect tab.count(css(".night.away")) == 0
+  })
+}

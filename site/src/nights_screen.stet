@@ -1,14 +1,16 @@
-// A housemate's own calendar for one month.
+// A housemate's own calendar for one month, and the rest of the house's beneath it.
 import calls
 import icons { Icon }
 import locale
 import time { Date, YearMonth }
 import ../../share/calendar { Night }
+import ../../share/dates
 import ../../src/houses
 import ../../src/nights { HouseMonth }
 import ./calendar_parts { Legend, NightFace, Weeks, night_class }
 import ./house_layout { HouseLayout }
 import ./nights_form { NightsForm, Selection }
+import ./timeline { Strip, Timeline }
 import ./today
 import ./words
 
@@ -47,6 +49,15 @@ view NightsScreen(
       <OwnMonth shown={shown} my_id={@house.my_id} selection={edit @selection}/>
       <NightsForm house_id={house_id} selection={edit @selection}/>
     </div>
+    if not shown.people.is_empty() {
+      <section>
+        <h2>"Who's home"</h2>
+        <Timeline
+          days={dates.in_month(shown.month)}
+          strips={shown.people.map(it => Strip { id: it.id, name: it.name, calendar: it.calendar })}
+        />
+      </section>
+    }
   }
 }
 
@@ -54,7 +65,7 @@ view OwnMonth(shown: HouseMonth, my_id: Text, edit selection: Selection) {
   live mine: List<Night?> = shown.people.first_where(it => it.id == my_id)?.calendar.nights else []
 
   <div class="stack">
-    <Weeks days={shown.month.first_day().through(shown.month.last_day())}>
+    <Weeks days={dates.in_month(shown.month)}>
       view cell(i, date) {
         night = @mine.get(i) else none
         <button
