@@ -19,3 +19,7 @@ pub data Stay { first: Day, last: Day? = none }
   where (last else first) >= first, "The last night can't be before the first."
 
 pub fn Stay.has(self, night: Date) -> Bool { @first <= night and night <= (@last else night) }
+
+pub fn Stay.overlaps(self, period: Period) -> Bool {
+  @first <= period.last and period.first <= (@last else period.first)
+}

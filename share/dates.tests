@@ -17,3 +17,9 @@ test "a stay includes its first and last nights" {
   expect [2, 3, 5, 6].map(number => stay.has(day(2, number))) == [false, true, true, false]
   expect Stay { first: day(2, 3) }.has(day(12, 31))
 }
+
+test "a stay overlaps a period if it has any of its nights" {
+  first = each(1..8)
+  stay = Stay { first: day(2, first), last: each(none, some(day(2, first + 1))) }
+  expect stay.overlaps(february(4, 6)) == february(4, 6).dates().any(date => stay.has(date))
+}

@@ -8,14 +8,14 @@ pub data Sharer { id: Text, name: Text, calendar: Calendar } where calendar.live
 
 pub type Charge = by_nights(fixed: Cents, usage: Cents) | even(total: Cents)
 
-pub data Share { sharer: Sharer, charge: Charge }
-
-pub fn Share.total(self) -> Int {
-  match @charge {
+pub fn Charge.total(self) -> Int {
+  match self {
     :by_nights(fixed, usage) => fixed + usage
     :even(total) => total
   }
 }
+
+pub data Share { sharer: Sharer, charge: Charge }
 
 // Whether `part` is less than a cent from `amount * weight / whole`.
 spec fn is_in_proportion(part: Int, amount: Int, weight: Int, whole: Int) -> Bool {
@@ -31,7 +31,7 @@ pub fn split(fixed: Cents, usage: Cents, sharers: [Sharer]) -> List<Share> {
   // Everyone gets one share, and the shares add up to the bill.
   claim result.size == sharers.size
   claim every i, share in result { share.sharer == sharers[i] }
-  claim result.sum(share => share.total()) == fixed + usage
+  claim result.sum(share => share.charge.total()) == fixed + usage
 
   // The fixed charge goes by nights lived there and the rest by nights slept there, unless nobody
   // was home. Then the whole bill is split evenly.

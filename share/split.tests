@@ -15,7 +15,7 @@ pub fn sharer(letters: Str) -> Sharer {
 }
 
 fn totals(fixed: Cents, usage: Cents, calendars: [Str]) -> List<Int> {
-  split(fixed, usage, calendars.map(letters => sharer(letters))).map(share => share.total())
+  split(fixed, usage, calendars.map(letters => sharer(letters))).map(share => share.charge.total())
 }
 
 test "someone who was away still pays toward the fixed charge, and for nothing else" {

@@ -4,7 +4,10 @@ import calls
 import time { Date }
 import server/backend { User }
 import server/private_rows { Private, Reader }
+import ../share/bill { Bill }
 import ../share/calendar { Calendar, Night }
+import ../share/dates { Period }
+import ../share/split { Share, Sharer }
 import ./rows { House, Housemate }
 import ./state { State }
 
@@ -98,17 +101,82 @@ pub fn own_night(db: State, viewer: Viewer, date: Date) -> Night {
   night_of(db, viewer, viewer.housemate, date)
 }
 
-// Someone who has moved out has no business knowing when the house is empty, so this leaves out
-// the nights beyond the viewer's own stay.
-pub fn visible_calendar(db: State, viewer: Viewer, sleeper: Housemate, days: [Date]) -> Calendar {
-  nights = days.map(date => {
-    is_visible = viewer.is_organizer or viewer.housemate.stay.has(date)
-    if is_visible and sleeper.stay.has(date) {
-      some(night_of(db, viewer, sleeper, date))
-    } else {
-      none
-    }
+fn whole_calendar(db: State, viewer: Viewer, sleeper: Housemate, days: [Date]) -> Calendar {
+  nights = days.map(date => if sleeper.stay.has(date) {
+    some(night_of(db, viewer, sleeper, date))
+  } else {
+    none
   })
 
   Calendar { nights }
+}
+
+// Someone who has moved out has no business knowing when the house is empty, so this leaves out
+// the nights beyond the viewer's own stay.
+fn within_stay(viewer: Viewer, whole: Calendar, days: [Date]) -> Calendar {
+  if viewer.is_organizer { return whole }
+  stay = viewer.housemate.stay
+  Calendar {
+    nights: List.filled_by(days.size, i => if stay.has(days[i]) { whole.nights[i] } else { none }),
+  }
+}
+
+pub fn visible_calendar(db: State, viewer: Viewer, sleeper: Housemate, days: [Date]) -> Calendar {
+  within_stay(viewer, whole_calendar(db, viewer, sleeper, days), days)
+}
+
+// People always see all of the calendar that explains their own share.
+pub fn visible_part(viewer: Viewer, sharer: Sharer, period: Period) -> Calendar {
+  if sharer.id == viewer.id { return sharer.calendar }
+  within_stay(viewer, sharer.calendar, period.dates())
+}
+
+// ## Bills
+
+// The shares have whole calendars, so pass one through `visible_part` before showing it.
+pub data DividedBill { id: Text, bill: Bill, shares: List<Share> }
+
+pub fn DividedBill.share_of(self, housemate_id: Str) -> Share? {
+  @shares.first_where(share => share.sharer.id == housemate_id)
+}
+
+fn current_shares(db: State, viewer: Viewer, bill: Bill) -> List<Share> {
+  days = bill.period.dates()
+  residents = housemates(db, viewer).filter(((_, it)) => it.stay.overlaps(bill.period))
+  sharers = residents.map(((id, resident)) => Sharer {
+    id,
+    name: resident.name,
+    calendar: whole_calendar(db, viewer, resident, days),
+  })
+
+  split.split(bill.fixed.units, bill.usage.units, sharers)
+}
+
+fn find_bill(db: State, viewer: Viewer, id: Str) -> DividedBill? {
+  bill = viewer.open(try db.open_bills.get((viewer.house_id, id))).bill
+  DividedBill { id, bill, shares: current_shares(db, viewer, bill) }
+}
+
+fn visible_bill(db: State, viewer: Viewer, id: Str) -> DividedBill? {
+  found = try find_bill(db, viewer, id)
+  if viewer.is_organizer or found.share_of(viewer.id) is not none { found } else { none }
+}
+
+pub fn divided_bill(db: State, viewer: Viewer, id: Str) -> DividedBill {
+  visible_bill(db, viewer, id)
+    else fail calls.not_found("That bill has been deleted, or isn't one of yours.")
+}
+
+pub fn divided_bills(db: State, viewer: Viewer) -> List<DividedBill> {
+  keys = db.open_bills.all().under(viewer.house_id).keys()
+  keys.filter_map(((_, id)) => visible_bill(db, viewer, id))
+}
+
+// A bill for the organizer to change.
+pub fn open_bill(db: State, organizer: Viewer, id: Str) -> Bill {
+  proved require organizer.is_organizer
+
+  stored = db.open_bills.get((organizer.house_id, id))
+    else fail calls.not_found("That bill has been deleted.")
+  organizer.open(stored).bill
 }

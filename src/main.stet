@@ -16,8 +16,8 @@ import ./access
 import ./routes
 import ./state { database }
 
-// Only someone who has a place in a house can look inside its private rows.
-claim never uses private_rows.read_as except [access.viewer_for]
+// Apart from the rules, only someone who has a place in a house can look inside its private rows.
+claim never uses private_rows.read_as except [access.viewer_for, state.State.rules]
 
 fn main() {
   system.private_file_modes()  // so that this machine's other users can't read what it saves

@@ -3,12 +3,14 @@ import server/backend
 import server/http
 import ./account
 import ./account_mail
+import ./bills
 import ./housemates
 import ./houses
 import ./invitations
 import ./nights
 import ./reset
 import ./state { database }
+import ./statements
 
 pub fn config() -> http.Config {
   http.Config {
@@ -19,11 +21,13 @@ pub fn config() -> http.Config {
 // A file's add_routes serves its queries and mutations.
 pub fn add(edit router: backend.Router) {
   account.add_routes(edit router)
+  bills.add_routes(edit router)
   housemates.add_routes(edit router)
   houses.add_routes(edit router)
   invitations.add_routes(edit router)
   nights.add_routes(edit router)
   reset.add_routes(edit router)
+  statements.add_routes(edit router)
   backend.add_sign_out(edit router, database)
   router.background(() => account_mail.send_codes(database))
   router.background(() => account_mail.send_links(database))

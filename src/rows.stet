@@ -1,5 +1,6 @@
 // The rows that the server saves. A form shows the message that follows each `where`.
 import server/store
+import ../share/bill { Bill }
 import ../share/dates { Stay }
 import ../share/money { Currency }
 
@@ -29,3 +30,6 @@ pub HousemateIndexes is store.Indexes<(Text, Text), Housemate> {
     }
   }
 }
+
+// An open bill's shares aren't saved, since they follow the calendars.
+pub data OpenBill { bill: Bill }

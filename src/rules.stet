@@ -1,6 +1,7 @@
 // What each of the rules in `State.rules` means. Each compares the State before a change with the
 // State after it, and `account` is whoever made the change.
-import ./rows { Housemate }
+import server/private_rows { Private }
+import ./rows { Housemate, OpenBill }
 import ./state { State }
 
 fn organizes(db: State, account: Str, house_id: Str) -> Bool {
@@ -45,5 +46,30 @@ pub fn places_are_kept(before: State, after: State, account: Str) -> Bool {
 pub fn only_own_nights(before: State, after: State, account: Str) -> Bool {
   after.nights.all_changes(before.nights, ((house_id, sleeper, _), _, _) => {
     sleeper == account and before.place_of(account, house_id) is not none
+  })
+}
+
+pub fn organizer_sets_bills(before: State, after: State, account: Str) -> Bool {
+  after.open_bills.all_changes(before.open_bills, (key, _, _) => organizes(before, account, key.0))
+}
+
+fn has_payer(db: State, house_id: Str, stored: Private<OpenBill>) -> Bool {
+  open = stored.read(private_rows.read_as(house_id)) else return false
+  db.housemates.all().under(house_id).values().any(it => it.stay.overlaps(open.bill.period))
+}
+
+pub fn new_bills_have_payers(before: State, after: State) -> Bool {
+  after.open_bills.all_changes(before.open_bills, ((house_id, _), _, now) => {
+    stored = now else return true
+    has_payer(after, house_id, stored)
+  })
+}
+
+pub fn bills_keep_payers(before: State, after: State) -> Bool {
+  after.housemates.all_changes(before.housemates, ((house_id, _), _, _) => {
+    after.open_bills.all()
+      .under(house_id)
+      .values()
+      .all(stored => has_payer(after, house_id, stored))
   })
 }

@@ -1,10 +1,15 @@
 // The house that most scenes start from.
 import server/scenarios { TestClient }
-import ../share/dates { Stay, day }
+import ../share/bill { Bill }
+import ../share/dates { Stay, day, february }
+import ../share/money { Money }
 import ./account { joined }
+import ./bills
 import ./housemates { Details, Person }
 import ./houses
 import ./invitations
+import ./nights
+import ./statements
 
 pub data ElmStreet { id: Text, ann: TestClient, bo: TestClient, cy: TestClient }
 
@@ -40,4 +45,22 @@ pub fn move_in(organizer: TestClient, house: Str, details: Details) -> TestClien
   newcomer = joined(details.name)
   _ = newcomer.send(Server.invitations.accept(invite(organizer, house, details)))
   newcomer
+}
+
+pub const february_bill = Bill { period: february(1, 28), fixed: 30, usage: 120 }
+
+// Ann is home for all 28 nights, Bo for 18, and Cy for 28 with 6 more for guests. That's 80 nights
+// at $1.50, and $10 each of the fixed charge, so their shares are $52, $37 and $61.
+pub fn busy_february() -> (ElmStreet, Text) {
+  elm = elm_street()
+  id = elm.ann.send(Server.bills.add(elm.id, february_bill))
+  elm.bo.send(Server.nights.set_away(elm.id, true, february(5, 14)))
+  elm.cy.send(Server.nights.set_guests(elm.id, 2, february(19, 21)))
+  (elm, id)
+}
+
+// Each share of a bill, as in "Ann 52.00".
+pub fn amounts(asker: TestClient, house: Str, id: Str) -> List<Text> {
+  shares = asker.send(Server.statements.one(house, id)).shares
+  shares.map(share => "{share.name} {Money.units(share.charge.total())}")
 }

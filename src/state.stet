@@ -6,7 +6,7 @@ import server/private_rows { Private }
 import server/saved_state
 import server/store
 import ../share/calendar { Night }
-import ./rows { House, Housemate, HousemateIndexes, Name }
+import ./rows { House, Housemate, HousemateIndexes, Name, OpenBill }
 import ./rules
 
 pub type State {
@@ -20,6 +20,9 @@ pub type State {
   // By house, account and date. A night at home with no guests has no row. These say when a house
   // is empty, so each is private to its house.
   pub nights: store.Table<(Text, Text, Date), Private<Night>> = store.Table(),
+
+  // By house and id. Each is private to its house.
+  pub open_bills: store.Table<(Text, Text), Private<OpenBill>> = store.Table(),
 }
 
 pub State is store.Tables
@@ -40,11 +43,24 @@ pub State is saved_state.Stored {
   keeps_members = true
   keeps_jobs = true
 
-  // These are proved for every mutation, and are also checked before each change is saved.
+  // Each rule is checked before a change is saved. Those that say `proved` are also proved for
+  // every mutation.
   fn rules(before: State, after: State, edit tx: saved_state.Tx) {
     // A new table won't compile until it's listed here, as a reminder to give it a rule.
-    State { names: _, houses: _, housemates: _, nights: _ } = after
+    State { names: _, houses: _, housemates: _, nights: _, open_bills: _ } = after
     account = copy tx.user_id
+
+    // The mutations leave it to these two to refuse them.
+    tx.guard_rule(
+      "someone lives in the house during each bill",
+      rules.new_bills_have_payers(before, after),
+      message: "Nobody lived here on those nights. Check the bill's dates, or the housemates'.",
+    )
+    tx.guard_rule(
+      "a bill never loses the last person to pay it",
+      rules.bills_keep_payers(before, after),
+      message: "That would leave an open bill with nobody to pay it. Change or delete the bill first.",
+    )
 
     kept_names = tx.keeps_rule(
       "nobody can name someone else's account",
@@ -79,5 +95,11 @@ pub State is saved_state.Stored {
       rules.only_own_nights(before, after, account),
     )
     proved require kept_nights
+
+    kept_bills = tx.keeps_rule(
+      "only the organizer can change the bills",
+      rules.organizer_sets_bills(before, after, account),
+    )
+    proved require kept_bills
   }
 }

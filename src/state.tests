@@ -2,6 +2,7 @@
 // rule were weakened or removed.
 import ../share/dates { Stay, day }
 import ./rows { Place }
+import ./sample_house { february_bill }
 
 const elm = House { name: "Elm Street", currency: :usd, organizer: "ann" }
 
@@ -17,6 +18,7 @@ fn sample_state() -> State {
   db.housemates.insert(("elm", "b"), housemate(:taken("bo")))
   db.housemates.insert(("elm", "c"), housemate(:invited("code")))
   db.nights.insert(("elm", "bo", day(2, 1)), Private("elm", Night { is_away: true }))
+  db.open_bills.insert(("elm", "open"), Private("elm", OpenBill { bill: february_bill }))
   db
 }
 
@@ -66,4 +68,11 @@ test "housemates can change only their own nights" {
   expect not is_allowed("ann", db => db.nights.put(("elm", "bo", day(2, 2)), away))
   expect not is_allowed("ann", db => db.nights.remove(("elm", "bo", day(2, 1))))
   expect not is_allowed("mal", db => db.nights.put(("elm", "mal", day(2, 2)), away))
+}
+
+test "only the organizer can change the bills" {
+  another = Private("elm", OpenBill { bill: february_bill })
+  expect is_allowed("ann", db => db.open_bills.put(("elm", "new"), another))
+  expect not is_allowed("bo", db => db.open_bills.put(("elm", "new"), another))
+  expect not is_allowed("bo", db => db.open_bills.remove(("elm", "open")))
 }

@@ -1,0 +1,61 @@
+import server/scenarios
+import ../share/dates { Stay, day, february }
+import ./bills
+import ./housemates { Details }
+import ./main { play }
+import ./nights
+import ./sample_house {
+  amounts, busy_february, elm_street, february_bill, invite, move_in, start_house,
+}
+
+with scenarios
+
+test "an open bill follows the nights within its dates, and no others" {
+  play(() => {
+    (elm, id) = busy_february()
+    elm.ann.send(Server.nights.set_guests(elm.id, 9, Period {
+      first: day(1, 31),
+      last: day(1, 31),
+    }))
+
+    elm.ann.send(Server.nights.set_away(elm.id, true, Period { first: day(3, 1), last: day(3, 9) }))
+    expect amounts(elm.bo, elm.id, id) == ["Ann 52.00", "Bo 37.00", "Cy 61.00"]
+  })
+}
+
+test "someone who moves in partway has a share before they've joined" {
+  play(() => {
+    (ann, house) = start_house()
+    id = ann.send(Server.bills.add(house, february_bill))
+    _ = invite(ann, house, Details { name: "Di", stay: Stay { first: day(2, 15) } })
+    expect amounts(ann, house, id) == ["Ann 100.00", "Di 50.00"]
+  })
+}
+
+test "nobody pays for or sees a bill from outside their stay" {
+  play(() => {
+    (ann, house) = start_house()
+    stay = each(Stay { first: day(1, 1), last: day(1, 31) }, Stay { first: day(3, 1) })
+    di = move_in(ann, house, Details { name: "Di", stay })
+    id = ann.send(Server.bills.add(house, february_bill))
+    expect amounts(ann, house, id) == ["Ann 150.00"]
+    expect di.send(Server.statements.list(house)).is_empty()
+    expect amounts(di, house, id) fails e and e.kind is :not_found
+  })
+}
+
+test "someone's last bill doesn't tell them which nights the house was empty after they left" {
+  play(() => {
+    (ann, house) = start_house()
+    di = move_in(ann, house, Details {
+      name: "Di",
+      stay: Stay { first: day(1, 1), last: day(2, 9) },
+    })
+
+    id = ann.send(Server.bills.add(house, february_bill))
+    ann.send(Server.nights.set_away(house, true, february(9, 20)))
+    anns = copy di.send(Server.statements.one(house, id)).shares[0]
+    expect anns.at_home == 16 and anns.calendar.away() == 1
+    expect anns.calendar.nights[9..].all(night => night is none)
+  })
+}
