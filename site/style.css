@@ -19,6 +19,29 @@ form hr { margin-block: 0 }
 .with-aside { display: grid; gap: 1.5rem 2rem; align-items: start; grid-template-columns: minmax(0, 1fr) }
 @media (min-width: 56rem) { .with-aside { grid-template-columns: minmax(0, 1fr) 23rem } }
 
+/* Bills */
+.titled { display: flex; gap: .75rem; align-items: center }
+.titled small { display: block; font-weight: 400; white-space: normal; overflow-wrap: anywhere }
+
+.utility {
+  display: grid;
+  flex: none;
+  place-items: center;
+  width: 2.3rem;
+  height: 2.3rem;
+  border-radius: .65rem;
+  color: light-dark(oklch(.45 .12 var(--hue)), oklch(.88 .1 var(--hue)));
+  background: light-dark(oklch(.94 .05 var(--hue)), oklch(.35 .06 var(--hue)));
+}
+
+.utility-electricity { --hue: 90 }
+.utility-gas { --hue: 50 }
+.utility-water { --hue: 235 }
+.utility-heating { --hue: 15 }
+.utility-internet { --hue: 300 }
+.utility-trash { --hue: 150 }
+.utility-other { --hue: 195 }
+
 /* Calendars */
 .month-picker h2 { min-width: 9.5rem; text-align: center }
 .weeks { display: grid; gap: .3rem; grid-template-columns: repeat(7, minmax(0, 1fr)) }

@@ -1,3 +1,4 @@
+import test_tabs { BrowserTab, css }
 import server/scenarios
 import ../share/dates { Period, Stay, day, february }
 import ./housemates { Details }
@@ -41,5 +42,55 @@ test "a bill is never left with nobody to pay it" {
       and e.message.starts_with("Nobody lived here")
     one_more_night = Bill { ..february_bill, period: Period { first: day(2, 1), last: day(3, 1) } }
     expect amounts(ann, house, ann.send(Server.bills.add(house, one_more_night))) == ["Ann 150.00"]
+  })
+}
+
+// ## Through the page
+
+fn fill_in(tab: BrowserTab, fixed: Str, usage: Str) {
+  tab.type("Utility", "Water")
+  tab.type("First night", "2027-01-20")
+  tab.type("Last night", "2027-02-18")
+  tab.type("Fixed charge", fixed)
+  tab.type("Charge for use", usage)
+}
+
+test "the organizer enters a bill, and each person's list has their own share" with test_tabs {
+  play(() => {
+    elm = elm_street()
+    (anns, bos) = (elm.ann.open_tab("/"), elm.bo.open_tab("/"))
+    expect bos.is_visible("No bills yet") and not bos.is_visible("Add a bill")
+    anns.click("Add a bill")
+    fill_in(anns, "10", "60.30")
+    expect anns.is_visible("That's $70.30 for 30 nights.")
+    anns.click("Add")
+    _ = elm.ann.send(Server.bills.add(elm.id, february_bill))
+
+    anns.click("Bills")
+    expect scenarios.becomes_true(5s, () => bos.count(css("tbody tr")) == 2)
+    expect anns.texts(css("tbody strong")) == ["$50.00", "$23.44"]
+    expect bos.texts(css("tbody tr")) == [
+      "Electricity Feb 1 to Feb 28, 2027 $150.00 $50.00",
+      "Water Jan 20 to Feb 18, 2027 $70.30 $23.43",
+    ]
+  })
+}
+
+test "a mistaken amount is explained, and nothing is saved" with test_tabs {
+  play(() => {
+    (ann, house) = start_house()
+    tab = ann.open_tab("/")
+    tab.click("Add a bill")
+    for (fixed, reason) in [
+      ("-5", "Enter an amount from 0 to 1,000,000."),
+      ("0", "Enter a fixed charge, a charge for use, or both."),
+      ("1.234", "decimal"),
+    ] {
+      fill_in(tab, fixed, "0")
+      tab.click("Add")
+      expect tab.has_text(css("dialog"), reason)
+    }
+
+    expect ann.send(Server.statements.list(house)).is_empty()
   })
 }

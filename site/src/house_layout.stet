@@ -12,10 +12,13 @@ pub view HouseLayout(house_id: Text, children: view()) at "/houses/{house_id}" i
 
   <div class="shell">
     <header>
-      <a class="brand" href="/houses/{house_id}/housemates">
+      <a class="brand" href="/houses/{house_id}">
         <Icon name={icons.moon_star}/>{@house.name}
       </a>
       <nav>
+        <a href="/houses/{house_id}" aria-current={if @section == "bills" { "page" }}>
+          <Icon name={icons.receipt_text}/>"Bills"
+        </a>
         <a href="/houses/{house_id}/nights" aria-current={if @section == "nights" { "page" }}>
           <Icon name={icons.calendar_days}/>"Nights"
         </a>

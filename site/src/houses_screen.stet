@@ -8,6 +8,10 @@ import ./layout { AccountLayout, Field }
 view FirstScreen() at "/" in AccountLayout {
   live mine = await Server.houses.mine()
 
+  task go_to_only_house {
+    if @mine is [only] { router.replace("/houses/{only.id}") }
+  }
+
   <Houses mine={@mine}/>
 }
 
@@ -27,7 +31,7 @@ view Houses(mine: List<ListedHouse>) {
   } else {
     <ul class="list">
       for house in mine {
-        <li><Icon name={icons.house}/><a href="/houses/{house.id}/housemates">{house.name}</a></li>
+        <li><Icon name={icons.house}/><a href="/houses/{house.id}">{house.name}</a></li>
       }
     </ul>
   }

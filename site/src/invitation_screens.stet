@@ -47,7 +47,7 @@ view JoinScreen() at "/join" in AccountLayout {
 
   fn accept() {
     house_id = await Server.invitations.accept(@code)
-    router.replace("/houses/{house_id}/housemates")
+    router.replace("/houses/{house_id}")
   }
 
   <title>"Your invitation"</title>

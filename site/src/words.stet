@@ -2,6 +2,9 @@
 import locale
 import ../../share/calendar { Night }
 import ../../share/dates { Period }
+import ../../share/money { Currency }
+
+pub fn money(cents: Int, currency: Currency) -> Text { locale.money_minor(cents, currency.code) }
 
 pub fn nights(count: Int) -> Text { count.with_noun("night", "nights") }
 

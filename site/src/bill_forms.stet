@@ -1,0 +1,67 @@
+// The dialogs that add a bill and edit one.
+import editing { Draft }
+import widgets/dialog { Dialog }
+import ../../share/bill { Bill, Utility }
+import ../../share/money { Currency }
+import ../../src/bills
+import ../../src/houses { MyHouse }
+import ./layout { Field, FormButtons }
+import ./words
+
+pub view NewBill(house: MyHouse, on.close) {
+  var draft = Draft<Bill>.blank()
+
+  <Dialog aria-label="New bill" on.close={on.close()}>
+    <form
+      edits={edit @draft}
+      key={house.id}
+      on.submit={
+        _ = await Server.bills.add(house.id, form)
+        await on.close()
+      }
+    >
+      <h2>"New bill"</h2>
+      <BillFields bill={edit @draft} currency={house.currency}/>
+      <FormButtons submit="Add" on.cancel={on.close()}/>
+    </form>
+  </Dialog>
+}
+
+view BillFields(edit bill: Draft<Bill>, currency: Currency) {
+  <label>
+    "Utility"
+    <select value={edit @bill.utility}>
+      for utility in Utility.all { <option value={utility.name}>{utility.label}</option> }
+    </select>
+  </label>
+  <div class="field-pair">
+    <Field label="First night" type="date" value={edit @bill.period.first} required/>
+    <Field label="Last night" type="date" value={edit @bill.period.last} required/>
+  </div>
+  <div class="field-pair">
+    <Field
+      label="Fixed charge"
+      hint="Shared by all who live here."
+      inputmode="decimal"
+      value={edit @bill.fixed}
+      required
+    />
+    <Field
+      label="Charge for use"
+      hint="Shared by nights slept here."
+      inputmode="decimal"
+      value={edit @bill.usage}
+      required
+    />
+  </div>
+  <Field label="Note (optional)" value={edit @bill.note}/>
+
+  // The total lets the organizer check what they've typed against the bill itself.
+  <p class="muted" role="status">
+    if @bill.value() is some(entered) {
+      "That's {words.money(entered.total(), currency)} for {words.nights(entered.period.night_count())}."
+    } else {
+      "If the bill has only one of these charges, enter 0 for the other."
+    }
+  </p>
+}

@@ -1,0 +1,43 @@
+// A house's first screen, which lists its bills.
+import icons { Icon }
+import ../../src/houses { MyHouse }
+import ../../src/statements
+import ./bill_forms { NewBill }
+import ./bills_table { BillsTable }
+import ./house_layout { HouseLayout }
+
+view BillsScreen(house_id: Text) at "/houses/{house_id}" in HouseLayout {
+  live house = await Server.houses.one(house_id)
+  live bills = await Server.statements.list(house_id)
+  var is_adding = false
+
+  <title>"Bills at {@house.name}"</title>
+  <header>
+    <h1>"Bills"</h1>
+    if @house.is_organizer {
+      <button class="primary" on.click={@is_adding = true}>
+        <Icon name={icons.plus}/>"Add a bill"
+      </button>
+    }
+  </header>
+  if @bills.is_empty() {
+    <NoBills house={@house}/>
+  } else {
+    <BillsTable house={@house} bills={@bills}/>
+  }
+  if @is_adding { <NewBill house={@house} on.close={@is_adding = false}/> }
+}
+
+view NoBills(house: MyHouse) {
+  <div class="empty">
+    <Icon name={icons.receipt_text}/>
+    <h2>"No bills yet"</h2>
+    if house.is_organizer {
+      <p>"Add your housemates first, and then each bill as it arrives."</p>
+      <a class="button" href="/houses/{house.id}/housemates">"Add your housemates"</a>
+    } else {
+      <p>"You'll see your share here once the organizer enters a bill from your stay."</p>
+      <a class="button" href="/houses/{house.id}/nights">"Record your nights"</a>
+    }
+  </div>
+}
