@@ -94,3 +94,20 @@ test "a mistaken amount is explained, and nothing is saved" with test_tabs {
     expect ann.send(Server.statements.list(house)).is_empty()
   })
 }
+
+test "the organizer corrects a bill, and then deletes it" with test_tabs {
+  play(() => {
+    elm = elm_street()
+    _ = elm.ann.send(Server.bills.add(elm.id, february_bill))
+    tab = elm.ann.open_tab("/")
+    tab.click("Electricity, Feb 1 to Feb 28, 2027")
+    tab.click("Edit")
+    fill_in(tab, "3", "9")
+    tab.click("Save")
+    expect tab.texts(css(".stats dd")) == ["$4.00", "$12.00", "$3.00", "$9.00"]
+    expect tab.is_visible("Jan 20 to Feb 18, 2027 · 30 nights")
+    tab.click("Delete")
+    tab.click("Delete it")
+    expect tab.is_visible("No bills yet")
+  })
+}

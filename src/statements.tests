@@ -1,3 +1,4 @@
+import test_tabs { css }
 import server/scenarios
 import ../share/dates { Stay, day, february }
 import ./bills
@@ -57,5 +58,22 @@ test "someone's last bill doesn't tell them which nights the house was empty aft
     anns = copy di.send(Server.statements.one(house, id)).shares[0]
     expect anns.at_home == 16 and anns.calendar.away() == 1
     expect anns.calendar.nights[9..].all(night => night is none)
+  })
+}
+
+// ## Through the page
+
+test "a bill shows everyone's nights and share" with test_tabs {
+  play(() => {
+    (elm, id) = busy_february()
+    tab = elm.bo.open_tab("/houses/{elm.id}/bills/{id}")
+    expect tab.texts(css(".stats dd")) == ["$37.00", "$150.00", "$30.00", "$120.00"]
+    expect tab.texts(css("tbody tr")) == [
+      "A Ann 28 0 0 $10.00 $42.00 $52.00",
+      "B Bo 18 10 0 $10.00 $27.00 $37.00",
+      "C Cy 28 0 6 $10.00 $51.00 $61.00",
+    ]
+    expect tab.count(css(".strip .away")) == 10 and tab.count(css(".strip b")) == 3
+    expect not tab.is_visible("Edit") and not tab.is_visible("Delete")
   })
 }

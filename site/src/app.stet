@@ -3,6 +3,7 @@ import calls { CallError }
 import site
 import ./layout { Layout }
 import ./account_screen
+import ./bill_screen
 import ./bills_screen
 import ./housemates_screen
 import ./houses_screen

@@ -27,6 +27,25 @@ pub view NewBill(house: MyHouse, on.close) {
   </Dialog>
 }
 
+pub view BillEditor(house: MyHouse, id: Text, bill: Bill, on.close) {
+  var draft = Draft.of(bill)
+
+  <Dialog aria-label="Edit bill" on.close={on.close()}>
+    <form
+      edits={edit @draft}
+      key={id}
+      on.submit={
+        await Server.bills.update(house.id, id, form)
+        await on.close()
+      }
+    >
+      <h2>"Edit bill"</h2>
+      <BillFields bill={edit @draft} currency={house.currency}/>
+      <FormButtons submit="Save" on.cancel={on.close()}/>
+    </form>
+  </Dialog>
+}
+
 view BillFields(edit bill: Draft<Bill>, currency: Currency) {
   <label>
     "Utility"

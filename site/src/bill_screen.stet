@@ -1,0 +1,56 @@
+// One bill, and everyone's share of it.
+import ../../src/houses
+import ../../src/statements
+import ./bill_buttons { OrganizerButtons }
+import ./bills_table { UtilityIcon }
+import ./house_layout { HouseLayout }
+import ./shares_table { SharesTable }
+import ./timeline { Strip, Timeline }
+import ./words { money }
+
+view BillScreen(house_id: Text, id: Text) at "/houses/{house_id}/bills/{id}" in HouseLayout {
+  live house = await Server.houses.one(house_id)
+  live statement = await Server.statements.one(house_id, id)
+  live bill = @statement.bill
+  live mine = @statement.shares.first_where(share => share.id == @house.my_id)
+
+  <title>"{@bill.utility.label}, {words.period(@bill.period)}"</title>
+  <header>
+    <div class="titled">
+      <UtilityIcon utility={@bill.utility}/>
+      <hgroup>
+        <h1>{@bill.utility.label}</h1>
+        <p>"{words.period(@bill.period)} · {words.nights(@bill.period.night_count())}"</p>
+        if not @bill.note.is_blank() { <p>{@bill.note}</p> }
+      </hgroup>
+    </div>
+    if @house.is_organizer {
+      <OrganizerButtons house={@house} statement={@statement}/>
+    }
+  </header>
+  <dl class="stats">
+    if @mine is some(mine) {
+      <div>
+        <dt>"Your share"</dt><dd class="primary">{money(mine.charge.total(), @house.currency)}</dd>
+      </div>
+    }
+    <div><dt>"Whole bill"</dt><dd>{money(@bill.total(), @house.currency)}</dd></div>
+    <div><dt>"Fixed"</dt><dd>{money(@bill.fixed.units, @house.currency)}</dd></div>
+    <div><dt>"For use"</dt><dd>{money(@bill.usage.units, @house.currency)}</dd></div>
+  </dl>
+  <section>
+    <h2>"Everyone's share"</h2>
+    <SharesTable house={@house} statement={@statement}/>
+  </section>
+  <section>
+    <h2>"Who was home"</h2>
+    <Timeline
+      days={@bill.period.dates()}
+      strips={@statement.shares.map(it => Strip {
+        id: it.id,
+        name: it.name,
+        calendar: it.calendar,
+      })}
+    />
+  </section>
+}

@@ -1,0 +1,67 @@
+// Everyone's nights and share of one bill.
+import avatar { Avatar }
+import fields
+import extra/data_table { column }
+import ../../src/houses { MyHouse }
+import ../../src/statements { ShownShare, Statement }
+import ./words { money }
+
+data Row {
+  id: Text,
+  name: Text,
+  at_home: Int,
+  away: Int,
+  guest_nights: Int,
+  fixed: Int,
+  usage: Int,
+  total: Int,
+}
+
+Row is fields.Fields
+
+fn Row.new(share: ShownShare) -> Row {
+  // An even share has no such parts, and their columns are hidden.
+  (fixed, usage) = match share.charge {
+    :by_nights(fixed_part, usage_part) => (Int(fixed_part), Int(usage_part))
+    :even(_) => (0, 0)
+  }
+
+  ShownShare { id, name, lived, at_home, guest_nights, .. } = share
+  Row {
+    id,
+    name,
+    at_home,
+    away: lived - at_home,
+    guest_nights,
+    fixed,
+    usage,
+    total: share.charge.total(),
+  }
+}
+
+pub view SharesTable(house: MyHouse, statement: Statement) {
+  live is_even = statement.shares.any(share => share.charge is :even(_))
+  live columns = [
+    column("name", "Housemate"),
+    column("at_home", "Nights home", numeric: true),
+    column("away", "Nights away", numeric: true),
+    column("guest_nights", "Guest nights", numeric: true),
+    column("fixed", "Fixed", hidden: @is_even, numeric: true),
+    column("usage", "For use", hidden: @is_even, numeric: true),
+    column("total", "Share", numeric: true),
+  ]
+  live rows = statement.shares.map(share => Row(share))
+  live table = data_table.table(@rows, row => row.id, @columns, is_paged: false)
+
+  <data_table.Table table={@table} label="Shares">
+    view cell(row, field) {
+      match field {
+        "name" => <span class="titled"><Avatar name={row.name}/>{row.name}</span>
+        "fixed" => "{money(row.fixed, house.currency)}"
+        "usage" => "{money(row.usage, house.currency)}"
+        "total" => <strong>{money(row.total, house.currency)}</strong>
+        else => "{@table.cell_text(row, field)}"
+      }
+    }
+  </data_table.Table>
+}
