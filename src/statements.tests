@@ -77,3 +77,54 @@ test "a bill shows everyone's nights and share" with test_tabs {
     expect not tab.is_visible("Edit") and not tab.is_visible("Delete")
   })
 }
+
+test "a calendar and its sums explain each share" with test_tabs {
+  play(() => {
+    (elm, id) = busy_february()
+    tab = elm.bo.open_tab("/houses/{elm.id}/bills/{id}")
+
+    // $10 over 28 nights is 36 cents for the first 20 and 35 for the rest. A night home adds $1.50.
+    runs: List<(Int, Text)> = [(4, "$1.86"), (10, "$0.36"), (6, "$1.86"), (8, "$1.85")]
+    expect tab.texts(css(".cost")) == runs.flat_map(((count, cost)) => List.filled(count, cost))
+    expect tab.texts(css(".night.away .date")).join(" ") == "5 6 7 8 9 10 11 12 13 14"
+
+    tab.click(css("[role=tab]", text: "Cy"))
+    expect tab.texts(css(".night:has(.guests) .cost")) == ["$4.86", "$4.86", "$4.85"]
+    expect tab.texts(css(".sums dd")) == [
+      "$10.00",
+      "28 of the 84 nights that housemates lived here, home or away, so 28/84 of $30.00.",
+      "$51.00",
+      "34 of the 80 nights slept here, counting 6 for guests, so 34/80 of $120.00.",
+      "$61.00",
+    ]
+  })
+}
+
+test "an open screen turns to an even split once everyone has said they were away" with test_tabs {
+  play(() => {
+    elm = elm_street()
+    id = elm.ann.send(Server.bills.add(elm.id, february_bill))
+    tab = elm.bo.open_tab("/houses/{elm.id}/bills/{id}")
+    for housemate in [elm.ann, elm.bo, elm.cy] {
+      housemate.send(Server.nights.set_away(elm.id, true, february(1, 28)))
+    }
+
+    expect scenarios.becomes_true(5s, () => tab.is_visible("An even split"))
+    expect tab.texts(css(".sums dd"))
+      == ["$50.00", "Nobody was home, so 1/3 of the whole $150.00.", "$50.00"]
+    expect tab.texts(css("tbody tr"))[1] == "B Bo 0 28 0 $50.00"
+  })
+}
+
+test "someone who moved in partway sees a cost for each night from then on" with test_tabs {
+  play(() => {
+    (ann, house) = start_house()
+    di = move_in(ann, house, Details { name: "Di", stay: Stay { first: day(2, 27) } })
+    id = ann.send(Server.bills.add(house, february_bill))
+    tab = di.open_tab("/houses/{house}/bills/{id}")
+    expect tab.texts(css(".cost")) == ["$5.00", "$5.00"] and tab.count(css(".night.outside")) == 26
+    expect tab.texts(css("[role=tab]")) == ["You"]
+    expect tab.texts(css("tbody tr"))
+      == ["A Ann 28 0 0 $28.00 $112.00 $140.00", "D Di 2 0 0 $2.00 $8.00 $10.00"]
+  })
+}
