@@ -39,5 +39,5 @@ The money:
 - Each of a bill's two charges is from 0 to 1,000,000, and they can't both be 0. There are no credits.
 - A bill can't be closed before the date of its last night, in UTC, or if it has changed since the organizer looked.
 - Shares are owed to the organizer who closed the bill, whose own share counts as paid.
-- A housemate who has a share of a closed bill can't be removed, but can be given a last night. The organizer can't be removed.
+- Removing a housemate shuts them out and takes them off the open bills, but their shares of closed bills are still owed. The organizer can't be removed.
 - A removed housemate's nights are kept but not shown, and count again if they rejoin.

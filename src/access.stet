@@ -8,7 +8,7 @@ import ../share/bill { Bill }
 import ../share/calendar { Calendar, Night }
 import ../share/dates { Period }
 import ../share/split { Share, Sharer }
-import ./rows { House, Housemate }
+import ./rows { House, Housemate, Payee }
 import ./state { State }
 
 // Someone who has a place in a house. Only `viewer_for` can make one. `id` is their id as a
@@ -133,8 +133,9 @@ pub fn visible_part(viewer: Viewer, sharer: Sharer, period: Period) -> Calendar 
 
 // ## Bills
 
-// The shares have whole calendars, so pass one through `visible_part` before showing it.
-pub data DividedBill { id: Text, bill: Bill, shares: List<Share> }
+// The shares have whole calendars, so pass one through `visible_part` before showing it. Only a
+// closed bill has a payee.
+pub data DividedBill { id: Text, bill: Bill, shares: List<Share>, payee: Payee? }
 
 pub fn DividedBill.share_of(self, housemate_id: Str) -> Share? {
   @shares.first_where(share => share.sharer.id == housemate_id)
@@ -153,8 +154,13 @@ fn current_shares(db: State, viewer: Viewer, bill: Bill) -> List<Share> {
 }
 
 fn find_bill(db: State, viewer: Viewer, id: Str) -> DividedBill? {
+  if db.closed_bills.get((viewer.house_id, id)) is some(stored) {
+    closed = viewer.open(stored)
+    return DividedBill { id, bill: closed.bill, shares: closed.shares, payee: closed.payee }
+  }
+
   bill = viewer.open(try db.open_bills.get((viewer.house_id, id))).bill
-  DividedBill { id, bill, shares: current_shares(db, viewer, bill) }
+  DividedBill { id, bill, shares: current_shares(db, viewer, bill), payee: none }
 }
 
 fn visible_bill(db: State, viewer: Viewer, id: Str) -> DividedBill? {
@@ -169,12 +175,17 @@ pub fn divided_bill(db: State, viewer: Viewer, id: Str) -> DividedBill {
 
 pub fn divided_bills(db: State, viewer: Viewer) -> List<DividedBill> {
   keys = db.open_bills.all().under(viewer.house_id).keys()
+    + db.closed_bills.all().under(viewer.house_id).keys()
   keys.filter_map(((_, id)) => visible_bill(db, viewer, id))
 }
 
 // A bill for the organizer to change.
 pub fn open_bill(db: State, organizer: Viewer, id: Str) -> Bill {
   proved require organizer.is_organizer
+
+  if db.closed_bills.has((organizer.house_id, id)) {
+    fail calls.invalid("That bill has been closed, so it can't be changed.")
+  }
 
   stored = db.open_bills.get((organizer.house_id, id))
     else fail calls.not_found("That bill has been deleted.")

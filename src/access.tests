@@ -2,13 +2,17 @@ import calls { Edit, Seen }
 import server/access_test { Customer }
 import server/scenarios { TestClient, anonymous }
 import server/two_worlds
+import ../share/bill { Bill }
 import ../share/dates { Stay, day, february }
 import ./account { joined }
+import ./bills
 import ./housemates { Details }
 import ./invitations
 import ./main { play }
 import ./nights
-import ./sample_house { invite, move_in, person, since_january, start_house }
+import ./sample_house {
+  closing, february_bill, invite, move_in, person, since_january, start_house,
+}
 
 // This finds each export by itself, and fails if one house can use it to see or change another.
 test "each route keeps houses apart" with scenarios {
@@ -48,6 +52,7 @@ fn set_up_house(name: Str) -> Customer {
   resident = move_in(organizer, house, since_january("mate-{name}"))
   leaver = move_in(organizer, house, since_january("left-{name}"))
   change_housemates(organizer, house, name)
+  change_bills(organizer, house, name)
   _ = organizer.send(Server.nights.in_month(house, day(2, 1).year_month()))
 
   removing = Server.housemates.remove(house, Seen.of(person(organizer, house, "left-{name}")))
@@ -68,4 +73,12 @@ fn change_housemates(organizer: TestClient, house: Str, name: Str) {
   organizer.send(Server.invitations.renew(house, waiting.id))
   _ = invite(organizer, house, since_january("gone-{name}"))
   organizer.send(Server.housemates.remove(house, Seen.of(person(organizer, house, "gone-{name}"))))
+}
+
+fn change_bills(organizer: TestClient, house: Str, name: Str) {
+  noted = Bill { ..february_bill, note: "for {name}" }
+  _ = organizer.send(Server.bills.add(house, noted))
+  id = organizer.send(Server.bills.add(house, february_bill))
+  _ = organizer.send(Server.bills.update(house, id, Edit.of(february_bill, noted)))
+  organizer.send(closing(organizer, house, id))
 }

@@ -1,11 +1,13 @@
 // What the organizer does to bills.
 import calls { Edit, Seen }
+import time
 import server/backend { Tx, User }
 import server/private_rows { Private }
 import ../share/bill { Bill }
 import ./access
-import ./rows { OpenBill }
+import ./rows { ClosedBill, OpenBill, Payee }
 import ./state { State }
+import ./statements { Review }
 
 export mutation add(user: User, edit db: State, edit tx: Tx, house_id: Text, bill: Bill) -> Text {
   organizer = access.organizer_for(db, user, house_id)
@@ -31,4 +33,27 @@ export mutation delete(user: User, edit db: State, house_id: Text, id: Text, see
   organizer = access.organizer_for(db, user, house_id)
   seen.check_unchanged(access.open_bill(db, organizer, id))
   db.open_bills.remove((house_id, id))
+}
+
+// Saves the shares for good, provided that they're the ones that the organizer was looking at.
+export mutation close(
+  user: User,
+  edit db: State,
+  edit tx: Tx,
+  house_id: Text,
+  id: Text,
+  seen: Seen<Review>,
+) {
+  organizer = access.organizer_for(db, user, house_id)
+  bill = access.open_bill(db, organizer, id)
+  if time.date(tx.now) < bill.period.last {
+    fail calls.invalid("This bill can't be closed until its last night, since plans may change.")
+  }
+
+  divided = access.divided_bill(db, organizer, id)
+  seen.check_unchanged(statements.review_of(divided))
+  db.open_bills.remove((house_id, id))
+  payee = Payee { id: organizer.id, name: organizer.housemate.name }
+  closed = ClosedBill { bill, shares: divided.shares, payee }
+  db.closed_bills.insert((house_id, id), Private(house_id, closed))
 }

@@ -3,7 +3,11 @@ import server/scenarios
 import ../share/dates { Period, Stay, day, february }
 import ./housemates { Details }
 import ./main { play }
-import ./sample_house { amounts, elm_street, february_bill, person, start_house }
+import ./nights
+import ./sample_house {
+  amounts, busy_february, closing, invite, since_january, elm_street, february_bill, person,
+  start_house,
+}
 import ./statements
 
 with scenarios
@@ -45,6 +49,46 @@ test "a bill is never left with nobody to pay it" {
   })
 }
 
+test "a closed bill keeps its shares and calendars, whatever happens afterward" {
+  play(() => {
+    (elm, id) = busy_february()
+    close_it = closing(elm.ann, elm.id, id)
+    expect elm.bo.send(close_it) fails e and e.kind is :forbidden
+    elm.ann.send(close_it)
+    as_closed = elm.ann.send(Server.statements.one(elm.id, id))
+
+    elm.bo.send(Server.nights.set_away(elm.id, true, february(1, 28)))
+    _ = invite(elm.ann, elm.id, since_january("Di"))
+    cy = person(elm.ann, elm.id, "Cy")
+    from_march = Details { name: "Cy", stay: Stay { first: day(3, 1) } }
+    elm.ann.send(Server.housemates.remove(elm.id, Seen.of(person(elm.ann, elm.id, "Bo"))))
+    _ = elm.ann.send(Server.housemates.update(elm.id, cy.id, Edit.of(cy.details, from_march)))
+
+    dearer = Edit.of(february_bill, Bill { ..february_bill, fixed: 60 })
+    refusal = "That bill has been closed, so it can't be changed."
+    expect elm.ann.send(Server.bills.update(elm.id, id, dearer)) fails e and e.message == refusal
+    expect elm.ann.send(Server.bills.delete(elm.id, id, Seen.of(february_bill))) fails e
+      and e.message == refusal
+    expect elm.ann.send(close_it) fails e and e.message == refusal
+
+    scenarios.kill()
+    scenarios.start([])
+    expect elm.ann.send(Server.statements.one(elm.id, id)) == as_closed
+    expect amounts(elm.cy, elm.id, id) == ["Ann 52.00", "Bo 37.00", "Cy 61.00"]
+  })
+}
+
+test "a bill can be closed on the date of its last night, and not before" {
+  play(() => {
+    (ann, house) = start_house()
+    unfinished = Bill { ..february_bill, period: Period { first: day(2, 1), last: day(3, 2) } }
+    close_it = closing(ann, house, ann.send(Server.bills.add(house, unfinished)))
+    expect ann.send(close_it) fails e and e.message.contains("until its last night")
+    scenarios.wait(24h)
+    ann.send(close_it)
+  })
+}
+
 // ## Through the page
 
 fn fill_in(tab: BrowserTab, fixed: Str, usage: Str) {
@@ -70,8 +114,8 @@ test "the organizer enters a bill, and each person's list has their own share" w
     expect scenarios.becomes_true(5s, () => bos.count(css("tbody tr")) == 2)
     expect anns.texts(css("tbody strong")) == ["$50.00", "$23.44"]
     expect bos.texts(css("tbody tr")) == [
-      "Electricity Feb 1 to Feb 28, 2027 $150.00 $50.00",
-      "Water Jan 20 to Feb 18, 2027 $70.30 $23.43",
+      "Electricity Feb 1 to Feb 28, 2027 Open $150.00 $50.00",
+      "Water Jan 20 to Feb 18, 2027 Open $70.30 $23.43",
     ]
   })
 }
@@ -109,5 +153,25 @@ test "the organizer corrects a bill, and then deletes it" with test_tabs {
     tab.click("Delete")
     tab.click("Delete it")
     expect tab.is_visible("No bills yet")
+  })
+}
+
+test "closing is stopped if the shares change while the organizer is deciding" with test_tabs {
+  play(() => {
+    (elm, id) = busy_february()
+    tab = elm.ann.open_tab("/houses/{elm.id}/bills/{id}")
+    tab.click("Close the bill")
+    elm.cy.send(Server.nights.set_away(elm.id, true, february(1, 20)))
+    tab.click("Close it")
+    expect tab.has_text(css("body"), "changed") and tab.is_visible("Open")
+
+    scenarios.wait(2s)
+    tab.click("Close the bill")
+    tab.click("Close it")
+    expect tab.texts(css(".stage")) == ["Closed These shares are final, and go to Ann."]
+    expect tab.texts(css("tbody strong")) == ["$66.00", "$46.00", "$38.00"]
+    expect not tab.is_visible("Edit")
+    tab.click("Bills")
+    expect tab.texts(css("tbody .badge")) == ["Closed"]
   })
 }

@@ -3,6 +3,7 @@ import server/store
 import ../share/bill { Bill }
 import ../share/dates { Stay }
 import ../share/money { Currency }
+import ../share/split { Share }
 
 pub type Name = Text
   where not it.is_blank() and it.char_count() <= 60, "Enter a name of up to 60 characters."
@@ -33,3 +34,10 @@ pub HousemateIndexes is store.Indexes<(Text, Text), Housemate> {
 
 // An open bill's shares aren't saved, since they follow the calendars.
 pub data OpenBill { bill: Bill }
+
+// The housemate whom a bill's shares are owed to, who was the organizer when it was closed.
+pub data Payee { id: Text, name: Text }
+
+// This has its own copy of every name and calendar, so nothing that happens later can change it.
+pub data ClosedBill { bill: Bill, shares: List<Share>, payee: Payee }
+  where shares.sum(share => share.charge.total()) == bill.total()

@@ -51,6 +51,14 @@ pub fn only_own_nights(before: State, after: State, account: Str) -> Bool {
 
 pub fn organizer_sets_bills(before: State, after: State, account: Str) -> Bool {
   after.open_bills.all_changes(before.open_bills, (key, _, _) => organizes(before, account, key.0))
+    and after.closed_bills.all_changes(
+      before.closed_bills,
+      (key, _, _) => organizes(before, account, key.0),
+    )
+}
+
+pub fn closed_bills_are_kept(before: State, after: State) -> Bool {
+  after.closed_bills.all_old_rows(before.closed_bills, _ => false)
 }
 
 fn has_payer(db: State, house_id: Str, stored: Private<OpenBill>) -> Bool {

@@ -1,4 +1,5 @@
 // The house that most scenes start from.
+import calls { ExportCall, Seen }
 import server/scenarios { TestClient }
 import ../share/bill { Bill }
 import ../share/dates { Stay, day, february }
@@ -63,4 +64,10 @@ pub fn busy_february() -> (ElmStreet, Text) {
 pub fn amounts(asker: TestClient, house: Str, id: Str) -> List<Text> {
   shares = asker.send(Server.statements.one(house, id)).shares
   shares.map(share => "{share.name} {Money.units(share.charge.total())}")
+}
+
+// The call that closes a bill as it is now.
+pub fn closing(asker: TestClient, house: Str, id: Str) -> ExportCall<()> {
+  :open(review) = asker.send(Server.statements.one(house, id)).stage else panic("it's closed")
+  Server.bills.close(house, id, Seen.of(review))
 }

@@ -6,7 +6,7 @@ import server/private_rows { Private }
 import server/saved_state
 import server/store
 import ../share/calendar { Night }
-import ./rows { House, Housemate, HousemateIndexes, Name, OpenBill }
+import ./rows { ClosedBill, House, Housemate, HousemateIndexes, Name, OpenBill }
 import ./rules
 
 pub type State {
@@ -23,6 +23,7 @@ pub type State {
 
   // By house and id. Each is private to its house.
   pub open_bills: store.Table<(Text, Text), Private<OpenBill>> = store.Table(),
+  pub closed_bills: store.Table<(Text, Text), Private<ClosedBill>> = store.Table(),
 }
 
 pub State is store.Tables
@@ -47,7 +48,7 @@ pub State is saved_state.Stored {
   // every mutation.
   fn rules(before: State, after: State, edit tx: saved_state.Tx) {
     // A new table won't compile until it's listed here, as a reminder to give it a rule.
-    State { names: _, houses: _, housemates: _, nights: _, open_bills: _ } = after
+    State { names: _, houses: _, housemates: _, nights: _, open_bills: _, closed_bills: _ } = after
     account = copy tx.user_id
 
     // The mutations leave it to these two to refuse them.
@@ -101,5 +102,9 @@ pub State is saved_state.Stored {
       rules.organizer_sets_bills(before, after, account),
     )
     proved require kept_bills
+
+    kept_closed_bills =
+      tx.keeps_rule("a closed bill keeps its shares", rules.closed_bills_are_kept(before, after))
+    proved require kept_closed_bills
   }
 }

@@ -1,13 +1,23 @@
 // These tests break each rule on purpose. The mutations never do, so nothing else would notice if a
 // rule were weakened or removed.
 import ../share/dates { Stay, day }
-import ./rows { Place }
+import ../share/split { Share, sharer }
+import ./rows { Payee, Place }
 import ./sample_house { february_bill }
 
 const elm = House { name: "Elm Street", currency: :usd, organizer: "ann" }
 
 fn housemate(place: Place, since_month: Int = 1) -> Housemate {
   Housemate { name: "Someone", stay: Stay { first: day(since_month, 1) }, place }
+}
+
+fn closed_bill(letters: Str) -> Private<ClosedBill> {
+  whole = Share { sharer: sharer(letters), charge: :even(15_000) }
+  Private("elm", ClosedBill {
+    bill: february_bill,
+    shares: [whole],
+    payee: Payee { id: "a", name: "Ann" },
+  })
 }
 
 // Ann organizes the house. Bo has taken his place in it, and Cy's is waiting.
@@ -19,6 +29,7 @@ fn sample_state() -> State {
   db.housemates.insert(("elm", "c"), housemate(:invited("code")))
   db.nights.insert(("elm", "bo", day(2, 1)), Private("elm", Night { is_away: true }))
   db.open_bills.insert(("elm", "open"), Private("elm", OpenBill { bill: february_bill }))
+  db.closed_bills.insert(("elm", "closed"), closed_bill("a"))
   db
 }
 
@@ -75,4 +86,11 @@ test "only the organizer can change the bills" {
   expect is_allowed("ann", db => db.open_bills.put(("elm", "new"), another))
   expect not is_allowed("bo", db => db.open_bills.put(("elm", "new"), another))
   expect not is_allowed("bo", db => db.open_bills.remove(("elm", "open")))
+  expect is_allowed("ann", db => db.closed_bills.put(("elm", "new"), closed_bill("a")))
+  expect not is_allowed("bo", db => db.closed_bills.put(("elm", "new"), closed_bill("a")))
+}
+
+test "a closed bill keeps its shares" {
+  expect not is_allowed("ann", db => db.closed_bills.put(("elm", "closed"), closed_bill("aa")))
+  expect not is_allowed("ann", db => db.closed_bills.remove(("elm", "closed")))
 }

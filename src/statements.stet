@@ -4,7 +4,7 @@ import ../share/bill { Bill }
 import ../share/calendar { Calendar }
 import ../share/dates { Period }
 import ../share/split { Charge, Share }
-import ./access { Viewer }
+import ./access { DividedBill, Viewer }
 import ./state { State }
 
 // The counts cover the whole bill, though the calendar has only the nights that the user may see.
@@ -18,10 +18,15 @@ pub data ShownShare {
   charge: Charge,
 }
 
-pub data Statement { id: Text, bill: Bill, shares: List<ShownShare> }
+// What the organizer agrees to by closing a bill. `amounts` has each housemate's id and cents.
+pub data Review { bill: Bill, amounts: List<(Text, Int)> }
+
+pub type Stage = open(Review) | closed(payee_name: Text)
+
+pub data Statement { id: Text, bill: Bill, shares: List<ShownShare>, stage: Stage }
 
 // `my_share` is in cents. An organizer who didn't live in the house at the time has none.
-pub data ListedBill { key id: Text, bill: Bill, my_share: Int? }
+pub data ListedBill { key id: Text, bill: Bill, my_share: Int?, is_closed: Bool }
 
 export query list(user: User, db: State, house_id: Text) -> List<ListedBill> {
   viewer = access.viewer_for(db, user, house_id)
@@ -29,6 +34,7 @@ export query list(user: User, db: State, house_id: Text) -> List<ListedBill> {
     id: divided.id,
     bill: divided.bill,
     my_share: divided.share_of(viewer.id)?.charge.total(),
+    is_closed: divided.payee is not none,
   })
 }
 
@@ -45,6 +51,17 @@ export query one(user: User, db: State, house_id: Text, id: Text) -> Statement {
     id,
     bill: divided.bill,
     shares: divided.shares.map(share => shown(viewer, share, divided.bill.period)),
+    stage: match divided.payee {
+      some(payee) => :closed(payee.name)
+      none => :open(review_of(divided))
+    },
+  }
+}
+
+pub fn review_of(divided: DividedBill) -> Review {
+  Review {
+    bill: divided.bill,
+    amounts: divided.shares.map(share => (share.sharer.id, share.charge.total())),
   }
 }
 

@@ -1,19 +1,28 @@
 // What the organizer can do to an open bill.
 import calls
+import icons { Icon }
 import router
 import widgets/dialog
 import ../../src/bills
 import ../../src/houses { MyHouse }
-import ../../src/statements { Statement }
+import ../../src/statements { Review }
 import ./bill_forms { BillEditor }
 
-pub view OrganizerButtons(house: MyHouse, statement: Statement) {
-  live deleting = calls.deciding_on(statement.bill)
+pub view OrganizerButtons(house: MyHouse, id: Text, review: Review) {
+  live deleting = calls.deciding_on(review.bill)
+  live closing = calls.deciding_on(review)
   var is_editing = false
+
+  fn close() {
+    detail = "Its shares become final, and it can't be reopened. Check that everyone has recorded their nights."
+    if await dialog.confirm("Close this bill?", detail, accept: "Close it") {
+      await Server.bills.close(house.id, id, @closing.seen)
+    }
+  }
 
   fn delete() {
     if await dialog.confirm("Delete this bill?", accept: "Delete it", is_destructive: true) {
-      await Server.bills.delete(house.id, statement.id, @deleting.seen)
+      await Server.bills.delete(house.id, id, @deleting.seen)
       router.replace("/houses/{house.id}")
     }
   }
@@ -21,13 +30,11 @@ pub view OrganizerButtons(house: MyHouse, statement: Statement) {
   <div class="row end">
     <button class="ghost" on.click={await delete()}>"Delete"</button>
     <button class="ghost" on.click={@is_editing = true}>"Edit"</button>
+    <button class="primary" on.click={await close()}>
+      <Icon name={icons.lock}/>"Close the bill"
+    </button>
   </div>
   if @is_editing {
-    <BillEditor
-      house={house}
-      id={statement.id}
-      bill={statement.bill}
-      on.close={@is_editing = false}
-    />
+    <BillEditor house={house} id={id} bill={review.bill} on.close={@is_editing = false}/>
   }
 }

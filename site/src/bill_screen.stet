@@ -25,10 +25,22 @@ view BillScreen(house_id: Text, id: Text) at "/houses/{house_id}/bills/{id}" in 
         if not @bill.note.is_blank() { <p>{@bill.note}</p> }
       </hgroup>
     </div>
-    if @house.is_organizer {
-      <OrganizerButtons house={@house} statement={@statement}/>
+    if @house.is_organizer and @statement.stage is :open(review) {
+      <OrganizerButtons house={@house} id={id} review={review}/>
     }
   </header>
+  <p class="stage">
+    match @statement.stage {
+      :open(_) => {
+        <span class="badge warning">"Open"</span>
+        " Shares follow everyone's nights until the organizer closes this bill."
+      }
+      :closed(payee_name) => {
+        <span class="badge success">"Closed"</span>
+        " These shares are final, and go to {payee_name}."
+      }
+    }
+  </p>
   <dl class="stats">
     if @mine is some(mine) {
       <div>

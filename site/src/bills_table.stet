@@ -15,6 +15,8 @@ data Row {
   note: Text,
   ends: Date,
   period: Text,
+  is_open: Bool,
+  status: Text,
   total: Int,
   my_share: Int?,
 }
@@ -30,6 +32,8 @@ fn Row.new(listed: ListedBill) -> Row {
     note: entered.note,
     ends: entered.period.last,
     period: words.period(entered.period),
+    is_open: not listed.is_closed,
+    status: if listed.is_closed { "Closed" } else { "Open" },
     total: entered.total(),
     my_share: listed.my_share,
   }
@@ -39,6 +43,7 @@ pub view BillsTable(house: MyHouse, bills: List<ListedBill>) {
   live columns = [
     column("name", "Utility", filter: true, also_shows: ["note"]),
     column("ends", "Dates", also_shows: ["period"]),
+    column("status", "Status", filter: true),
     column("total", "Total", numeric: true, searchable: false),
     column("my_share", "Your share", numeric: true, searchable: false),
   ]
@@ -50,6 +55,7 @@ pub view BillsTable(house: MyHouse, bills: List<ListedBill>) {
       match field {
         "name" => <BillLink house_id={house.id} row={row}/>
         "ends" => "{row.period}"
+        "status" => <span class="badge" class.warning={row.is_open}>{row.status}</span>
         "total" => "{words.money(row.total, house.currency)}"
         else => <strong>
           {row.my_share.map(cents => words.money(cents, house.currency)) else "None"}
