@@ -10,7 +10,7 @@
 Who may see and do what:
 - Anyone can create an account and start a house, which makes them its organizer. Nobody runs the site as a whole.
 - A stranger sees nothing of a house, and changes nothing in it. Someone who holds an invitation sees only who and what it's for.
-- A housemate sees who lives in the house, the bills that they have a share of, with everyone's nights on those bills, and who's home on the nights of their own stay.
+- A housemate sees who lives in the house, and the bills that they share or are owed, with everyone's share and count of nights. They see which nights others were home only within their own stay.
 - The organizer sees every bill and every night of the house.
 - Only the organizer can enter, change, delete or close a bill, say who lives there and when, or rename or hand over the house.
 - Nobody can change someone else's nights away or guests, not even the organizer.

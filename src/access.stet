@@ -165,7 +165,8 @@ fn find_bill(db: State, viewer: Viewer, id: Str) -> DividedBill? {
 
 fn visible_bill(db: State, viewer: Viewer, id: Str) -> DividedBill? {
   found = try find_bill(db, viewer, id)
-  if viewer.is_organizer or found.share_of(viewer.id) is not none { found } else { none }
+  is_involved = found.share_of(viewer.id) is not none or found.payee?.id == viewer.id
+  if viewer.is_organizer or is_involved { found } else { none }
 }
 
 pub fn divided_bill(db: State, viewer: Viewer, id: Str) -> DividedBill {
@@ -190,4 +191,9 @@ pub fn open_bill(db: State, organizer: Viewer, id: Str) -> Bill {
   stored = db.open_bills.get((organizer.house_id, id))
     else fail calls.not_found("That bill has been deleted.")
   organizer.open(stored).bill
+}
+
+// Whether the viewer is the one who owes this share, or the one who is owed it.
+pub fn is_party(viewer: Viewer, divided: DividedBill, debtor_id: Str) -> Bool {
+  viewer.id == debtor_id or divided.payee?.id == viewer.id
 }

@@ -10,6 +10,7 @@ import ./housemates { Details }
 import ./invitations
 import ./main { play }
 import ./nights
+import ./payments
 import ./sample_house {
   closing, february_bill, invite, move_in, person, since_january, start_house,
 }
@@ -81,4 +82,6 @@ fn change_bills(organizer: TestClient, house: Str, name: Str) {
   id = organizer.send(Server.bills.add(house, february_bill))
   _ = organizer.send(Server.bills.update(house, id, Edit.of(february_bill, noted)))
   organizer.send(closing(organizer, house, id))
+  debtor = person(organizer, house, "mate-{name}")
+  organizer.send(Server.payments.set_paid(house, id, debtor.id, true))
 }

@@ -8,6 +8,7 @@ import ./housemates
 import ./houses
 import ./invitations
 import ./nights
+import ./payments
 import ./reset
 import ./state { database }
 import ./statements
@@ -26,6 +27,7 @@ pub fn add(edit router: backend.Router) {
   houses.add_routes(edit router)
   invitations.add_routes(edit router)
   nights.add_routes(edit router)
+  payments.add_routes(edit router)
   reset.add_routes(edit router)
   statements.add_routes(edit router)
   backend.add_sign_out(edit router, database)

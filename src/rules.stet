@@ -81,3 +81,11 @@ pub fn bills_keep_payers(before: State, after: State) -> Bool {
       .all(stored => has_payer(after, house_id, stored))
   })
 }
+
+pub fn only_own_payments(before: State, after: State, account: Str) -> Bool {
+  after.payments.all_changes(before.payments, ((house_id, bill_id, debtor_id), _, _) => {
+    ((_, id), _) = before.place_of(account, house_id) else return false
+    stored = before.closed_bills.get((house_id, bill_id)) else return false
+    id == debtor_id or stored.read(private_rows.read_as(house_id))?.payee.id == id
+  })
+}

@@ -24,6 +24,9 @@ pub type State {
   // By house and id. Each is private to its house.
   pub open_bills: store.Table<(Text, Text), Private<OpenBill>> = store.Table(),
   pub closed_bills: store.Table<(Text, Text), Private<ClosedBill>> = store.Table(),
+
+  // When each share was marked as paid, by house, bill and housemate.
+  pub payments: store.Table<(Text, Text, Text), Moment> = store.Table(),
 }
 
 pub State is store.Tables
@@ -48,8 +51,22 @@ pub State is saved_state.Stored {
   // every mutation.
   fn rules(before: State, after: State, edit tx: saved_state.Tx) {
     // A new table won't compile until it's listed here, as a reminder to give it a rule.
-    State { names: _, houses: _, housemates: _, nights: _, open_bills: _, closed_bills: _ } = after
+    State {
+      names: _,
+      houses: _,
+      housemates: _,
+      nights: _,
+      open_bills: _,
+      closed_bills: _,
+      payments: _,
+    } = after
+
     account = copy tx.user_id
+
+    tx.guard_rule(
+      "only those who owe or are owed a share can say if it's paid",
+      rules.only_own_payments(before, after, account),
+    )
 
     // The mutations leave it to these two to refuse them.
     tx.guard_rule(

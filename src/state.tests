@@ -94,3 +94,10 @@ test "a closed bill keeps its shares" {
   expect not is_allowed("ann", db => db.closed_bills.put(("elm", "closed"), closed_bill("aa")))
   expect not is_allowed("ann", db => db.closed_bills.remove(("elm", "closed")))
 }
+
+test "only those who owe or are owed a share can say if it's paid" {
+  now = Moment.epoch()
+  expect is_allowed(each("ann", "bo"), db => db.payments.put(("elm", "closed", "b"), now))
+  expect not is_allowed(each("bo", "mal"), db => db.payments.put(("elm", "closed", "c"), now))
+  expect not is_allowed("bo", db => db.payments.put(("elm", "open", "b"), now))
+}
