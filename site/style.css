@@ -20,6 +20,7 @@ form hr { margin-block: 0 }
 @media (min-width: 56rem) { .with-aside { grid-template-columns: minmax(0, 1fr) 23rem } }
 
 /* Bills */
+.debts { display: grid; gap: 1rem; grid-template-columns: repeat(auto-fill, minmax(min(20rem, 100%), 1fr)) }
 .titled { display: flex; gap: .75rem; align-items: center }
 .titled small { display: block; font-weight: 400; white-space: normal; overflow-wrap: anywhere }
 

@@ -14,6 +14,7 @@ pub data Debt {
   bill: Bill,
   debtor_id: Text,
   debtor_name: Text,
+  payee_id: Text,
   payee_name: Text,
   cents: Int,
 }
@@ -38,6 +39,7 @@ export query outstanding(user: User, db: State, house_id: Text) -> List<Debt> {
         bill: divided.bill,
         debtor_id: share.sharer.id,
         debtor_name: share.sharer.name,
+        payee_id: payee.id,
         payee_name: payee.name,
         cents: share.charge.total(),
       })

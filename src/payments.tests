@@ -1,6 +1,8 @@
+import test_tabs { css }
 import server/scenarios
+import ./bills
 import ./main { play }
-import ./sample_house { busy_february, closing, person }
+import ./sample_house { busy_february, closing, february_bill, person }
 
 with scenarios
 
@@ -22,5 +24,44 @@ test "only the two people concerned can say that a share is paid, once its bill 
     expect elm.ann.send(asking).map(debt => debt.cents) == [6100]
     elm.ann.send(Server.payments.set_paid(elm.id, id, bo_id, false))
     expect elm.bo.send(asking).map(debt => debt.cents) == [3700]
+  })
+}
+
+// ## Through the page
+
+test "the first screen adds up what's unpaid, apart from what's still open" with test_tabs {
+  play(() => {
+    (elm, id) = busy_february()
+    internet = Bill { ..february_bill, utility: :internet, fixed: 45, usage: 0 }
+    elm.ann.send(closing(elm.ann, elm.id, id))
+    elm.ann.send(closing(elm.ann, elm.id, elm.ann.send(Server.bills.add(elm.id, internet))))
+    _ = elm.ann.send(Server.bills.add(elm.id, Bill { ..february_bill, utility: :gas, usage: 8 }))
+
+    (anns, bos) = (elm.ann.open_tab("/"), elm.bo.open_tab("/"))
+    expect anns.texts(css(".stats div"))
+      == ["Owed to you $128.00", "Your share of open bills $12.80"]
+    expect anns.texts(css(".debts h3")) == ["Bo owes you $52.00", "Cy owes you $76.00"]
+    expect bos.texts(css(".stats div")) == ["You owe $52.00", "Your share of open bills $11.80"]
+    expect bos.texts(css(".debts li div"))
+      == ["Electricity, $37.00 Feb 1 to Feb 28, 2027", "Internet, $15.00 Feb 1 to Feb 28, 2027"]
+
+    bos.click("Mark paid: Bo, Electricity, Feb 1 to Feb 28, 2027")
+    expect bos.texts(css(".debts h3")) == ["You owe Ann $15.00"]
+    expect scenarios.becomes_true(5s, () => anns.texts(css(".stats dd"))[0] == "$91.00")
+    bos.click("Undo")
+    expect bos.texts(css(".debts h3")) == ["You owe Ann $52.00"]
+  })
+}
+
+test "a closed bill shows who has paid, with a button on just the reader's own share"
+    with test_tabs {
+  play(() => {
+    (elm, id) = busy_february()
+    elm.ann.send(closing(elm.ann, elm.id, id))
+    tab = elm.bo.open_tab("/houses/{elm.id}/bills/{id}")
+    tab.click("Mark paid: Bo")
+    expect tab.texts(css("tbody td:last-child")) == ["Nothing due", "Paid Mark unpaid", "Unpaid"]
+    tab.click("Mark unpaid: Bo")
+    expect tab.texts(css("tbody .badge")) == ["Unpaid", "Unpaid"]
   })
 }

@@ -2,9 +2,9 @@
 import server/backend { User }
 import ../share/bill { Bill }
 import ../share/calendar { Calendar }
-import ../share/dates { Period }
 import ../share/split { Charge, Share }
 import ./access { DividedBill, Viewer }
+import ./payments { Payment }
 import ./state { State }
 
 // The counts cover the whole bill, though the calendar has only the nights that the user may see.
@@ -16,6 +16,8 @@ pub data ShownShare {
   guest_nights: Int,
   calendar: Calendar,
   charge: Charge,
+  payment: Payment,
+  may_mark_paid: Bool,
 }
 
 // What the organizer agrees to by closing a bill. `amounts` has each housemate's id and cents.
@@ -50,7 +52,7 @@ export query one(user: User, db: State, house_id: Text, id: Text) -> Statement {
   Statement {
     id,
     bill: divided.bill,
-    shares: divided.shares.map(share => shown(viewer, share, divided.bill.period)),
+    shares: divided.shares.map(share => shown(db, viewer, divided, share)),
     stage: match divided.payee {
       some(payee) => :closed(payee.name)
       none => :open(review_of(divided))
@@ -65,7 +67,9 @@ pub fn review_of(divided: DividedBill) -> Review {
   }
 }
 
-fn shown(viewer: Viewer, share: Share, period: Period) -> ShownShare {
+fn shown(db: State, viewer: Viewer, divided: DividedBill, share: Share) -> ShownShare {
+  claim result.charge == share.charge
+
   whole = share.sharer.calendar
   ShownShare {
     id: share.sharer.id,
@@ -73,7 +77,9 @@ fn shown(viewer: Viewer, share: Share, period: Period) -> ShownShare {
     lived: whole.lived(),
     at_home: whole.at_home(),
     guest_nights: whole.guest_nights(),
-    calendar: access.visible_part(viewer, share.sharer, period),
+    calendar: access.visible_part(viewer, share.sharer, divided.bill.period),
     charge: share.charge,
+    payment: payments.status(db, viewer, divided, share),
+    may_mark_paid: access.is_party(viewer, divided, share.sharer.id),
   }
 }

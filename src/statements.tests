@@ -1,6 +1,6 @@
 import test_tabs { css }
 import server/scenarios
-import ../share/dates { Stay, day, february }
+import ../share/dates { Period, Stay, day, february }
 import ./bills
 import ./housemates { Details }
 import ./main { play }

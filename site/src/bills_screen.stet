@@ -1,14 +1,17 @@
 // A house's first screen, which lists its bills.
 import icons { Icon }
 import ../../src/houses { MyHouse }
+import ../../src/payments
 import ../../src/statements
 import ./bill_forms { NewBill }
 import ./bills_table { BillsTable }
+import ./debts { Debts, Totals }
 import ./house_layout { HouseLayout }
 
 view BillsScreen(house_id: Text) at "/houses/{house_id}" in HouseLayout {
   live house = await Server.houses.one(house_id)
   live bills = await Server.statements.list(house_id)
+  live unpaid = await Server.payments.outstanding(house_id)
   var is_adding = false
 
   <title>"Bills at {@house.name}"</title>
@@ -23,7 +26,12 @@ view BillsScreen(house_id: Text) at "/houses/{house_id}" in HouseLayout {
   if @bills.is_empty() {
     <NoBills house={@house}/>
   } else {
-    <BillsTable house={@house} bills={@bills}/>
+    <Totals house={@house} bills={@bills} debts={@unpaid}/>
+    if not @unpaid.is_empty() { <Debts house={@house} debts={@unpaid}/> }
+    <section>
+      <h2>"Every bill"</h2>
+      <BillsTable house={@house} bills={@bills}/>
+    </section>
   }
   if @is_adding { <NewBill house={@house} on.close={@is_adding = false}/> }
 }

@@ -3,6 +3,7 @@ import avatar { Avatar }
 import fields
 import extra/data_table { column }
 import ../../src/houses { MyHouse }
+import ../../src/payments { Payment }
 import ../../src/statements { ShownShare, Statement }
 import ./words { money }
 
@@ -15,6 +16,8 @@ data Row {
   fixed: Int,
   usage: Int,
   total: Int,
+  payment: Payment,
+  may_mark_paid: Bool,
 }
 
 Row is fields.Fields
@@ -36,6 +39,8 @@ fn Row.new(share: ShownShare) -> Row {
     fixed,
     usage,
     total: share.charge.total(),
+    payment: share.payment,
+    may_mark_paid: share.may_mark_paid,
   }
 }
 
@@ -49,6 +54,7 @@ pub view SharesTable(house: MyHouse, statement: Statement) {
     column("fixed", "Fixed", hidden: @is_even, numeric: true),
     column("usage", "For use", hidden: @is_even, numeric: true),
     column("total", "Share", numeric: true),
+    column("payment", "Payment", hidden: statement.stage is :open(_)),
   ]
   live rows = statement.shares.map(share => Row(share))
   live table = data_table.table(@rows, row => row.id, @columns, is_paged: false)
@@ -60,8 +66,33 @@ pub view SharesTable(house: MyHouse, statement: Statement) {
         "fixed" => "{money(row.fixed, house.currency)}"
         "usage" => "{money(row.usage, house.currency)}"
         "total" => <strong>{money(row.total, house.currency)}</strong>
+        "payment" => <PaymentCell house_id={house.id} bill_id={statement.id} row={row}/>
         else => "{@table.cell_text(row, field)}"
       }
     }
   </data_table.Table>
+}
+
+view PaymentCell(house_id: Text, bill_id: Text, row: Row) {
+  live is_paid = row.payment == :paid
+  live verb = if @is_paid { "Mark unpaid" } else { "Mark paid" }
+
+  if row.payment == :not_due {
+    <span class="muted">"Nothing due"</span>
+  } else {
+    <span class="row">
+      <span class="badge" class.success={@is_paid} class.warning={not @is_paid}>
+        if @is_paid { "Paid" } else { "Unpaid" }
+      </span>
+      if row.may_mark_paid {
+        <button
+          class="small ghost"
+          aria-label="{@verb}: {row.name}"
+          on.click={await Server.payments.set_paid(house_id, bill_id, row.id, not @is_paid)}
+        >
+          {@verb}
+        </button>
+      }
+    </span>
+  }
 }
