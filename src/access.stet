@@ -135,7 +135,13 @@ pub fn visible_part(viewer: Viewer, sharer: Sharer, period: Period) -> Calendar 
 
 // The shares have whole calendars, so pass one through `visible_part` before showing it. Only a
 // closed bill has a payee.
-pub data DividedBill { id: Text, bill: Bill, shares: List<Share>, payee: Payee? }
+pub type DividedBill {
+  pub readonly id: Text,
+  pub readonly bill: Bill,
+  pub readonly shares: List<Share>,
+  pub readonly payee: Payee?,
+}
+  claim @shares.sum(share => share.charge.total()) == @bill.total()
 
 pub fn DividedBill.share_of(self, housemate_id: Str) -> Share? {
   @shares.first_where(share => share.sharer.id == housemate_id)

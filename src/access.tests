@@ -7,6 +7,7 @@ import ../share/dates { Stay, day, february }
 import ./account { joined }
 import ./bills
 import ./housemates { Details }
+import ./houses
 import ./invitations
 import ./main { play }
 import ./nights
@@ -52,6 +53,7 @@ fn set_up_house(name: Str) -> Customer {
   expect signed_out.post("/_calls/sign_out", "").status() == 204
   resident = move_in(organizer, house, since_january("mate-{name}"))
   leaver = move_in(organizer, house, since_january("left-{name}"))
+  organizer.send(Server.houses.hand_over(house, person(organizer, house, name).id))
   change_housemates(organizer, house, name)
   change_bills(organizer, house, name)
   _ = organizer.send(Server.nights.in_month(house, day(2, 1).year_month()))

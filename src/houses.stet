@@ -1,4 +1,5 @@
-// Starting a house, and finding one's own.
+// Starting a house, finding one's own, renaming it and handing it over.
+import calls { Edit }
 import server/backend { Tx, User }
 import ../share/dates { Day, Stay }
 import ../share/money { Currency }
@@ -55,4 +56,39 @@ export mutation start(
   })
 
   house_id
+}
+
+export mutation rename(user: User, edit db: State, house_id: Text, change: Edit<Name>) -> Name {
+  house = access.organizer_for(db, user, house_id).house
+  name = change.over(house.name)
+  db.houses.put(house_id, House { ..house, name })
+  name
+}
+
+export mutation hand_over(user: User, edit db: State, edit tx: Tx, house_id: Text, id: Text) {
+  organizer = access.organizer_for(db, user, house_id)
+  successor = access.housemate(db, organizer, id)
+  account_id = successor.account() else fail calls.invalid("{successor.name} has to join first.")
+  db.houses.put(house_id, House { ..organizer.house, organizer: account_id })
+
+  // The old organizer knows every link that's waiting, and may no longer let anyone in.
+  renew_invitations(edit db, edit tx, house_id)
+}
+
+fn renew_invitations(edit db: State, edit tx: Tx, house_id: Str) {
+  spec before = db.housemates
+  for (_, id) in db.housemates.all().under(house_id).keys() {
+    // Only the places that are waiting in this house have changed, and they're still waiting.
+    invariant every key: (Text, Text) {
+      identical(db.housemates.row(key), before.row(key))
+        or (key.0 == house_id
+          and before.row(key)?.place is some(:invited(_))
+          and db.housemates.row(key)?.place is some(:invited(_)))
+    }
+
+    housemate = db.housemates.get((house_id, id)) else continue
+    if housemate.place is :invited(_) {
+      db.housemates.put((house_id, id), Housemate { ..housemate, place: :invited(tx.new_id()) })
+    }
+  }
 }

@@ -1,7 +1,12 @@
 import test_tabs { css, open_tab }
 import server/scenarios
-import ./account { join_by_form }
+import ./account { join_by_form, joined }
+import ./bills
+import ./invitations
 import ./main { play }
+import ./sample_house {
+  busy_february, closing, elm_street, february_bill, invite, person, since_january,
+}
 
 test "someone joins and starts a house" with scenarios, test_tabs {
   play(() => {
@@ -13,5 +18,44 @@ test "someone joins and starts a house" with scenarios, test_tabs {
     expect tab.texts(css(".person")) == ["Ann (you) From Jan 1, 2027"]
     tab.visit("/houses")
     expect tab.texts(css("main li")) == ["Elm Street"]
+  })
+}
+
+test "the organizer renames the house and hands it over, but is still owed for old bills"
+    with scenarios, test_tabs {
+  play(() => {
+    (elm, id) = busy_february()
+    elm.ann.send(closing(elm.ann, elm.id, id))
+    tab = elm.ann.open_tab("/houses/{elm.id}/housemates")
+    tab.type("House name", "The Elms")
+    tab.click("Rename")
+    expect tab.texts(css(".brand")) == ["The Elms"]
+    tab.click("Change Bo")
+    tab.click("Make organizer")
+    tab.click("Hand over")
+    expect not tab.is_visible("Add a housemate")
+
+    adding = Server.bills.add(elm.id, february_bill)
+    expect elm.ann.send(adding) fails e and e.kind is :forbidden
+    elm.bo.send(closing(elm.bo, elm.id, elm.bo.send(adding)))
+    tab.click("Bills")
+    expect tab.texts(css(".debts h3"))
+      == ["Bo owes you $37.00", "Cy owes you $61.00", "You owe Bo $52.00"]
+  })
+}
+
+test "only the organizer can rename the house or hand it over, which ends old links"
+    with scenarios {
+  play(() => {
+    elm = elm_street()
+    code = invite(elm.ann, elm.id, since_january("Di"))
+    to_bo = Server.houses.hand_over(elm.id, person(elm.ann, elm.id, "Bo").id)
+    to_di = Server.houses.hand_over(elm.id, person(elm.ann, elm.id, "Di").id)
+    renaming = Server.houses.rename(elm.id, Edit.of("Elm Street", "Bo's"))
+    expect elm.bo.send(renaming) fails e and e.kind is :forbidden
+    expect elm.bo.send(to_bo) fails e and e.kind is :forbidden
+    expect elm.ann.send(to_di) fails e and e.message == "Di has to join first."
+    elm.ann.send(to_bo)
+    expect joined("Di").send(Server.invitations.accept(code)) fails e and e.kind is :not_found
   })
 }

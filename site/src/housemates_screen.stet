@@ -1,10 +1,12 @@
 // Who lives in the house. The organizer adds, invites and edits them here.
 import avatar { Avatar }
 import calls
+import editing { Draft }
 import icons { Icon }
 import locale
 import widgets/dialog
 import widgets/menus
+import widgets/toasts
 import ../../share/dates { Stay }
 import ../../src/housemates { Person }
 import ../../src/houses { MyHouse }
@@ -34,9 +36,30 @@ view HousematesScreen(house_id: Text) at "/houses/{house_id}/housemates" in Hous
   <ul class="list">
     for person in @people { <PersonRow house={@house} person={person}/> }
   </ul>
+  if @house.is_organizer { <HouseName house={@house}/> }
   if @is_adding {
     <NewHousemate house_id={house_id} on.close={@is_adding = false}/>
   }
+}
+
+view HouseName(house: MyHouse) {
+  var draft = Draft.of(house.name)
+
+  <section>
+    <h2>"The house's name"</h2>
+    <form
+      class="row"
+      edits={edit @draft}
+      key={house.id}
+      on.submit={
+        await Server.houses.rename(house.id, form)
+        toasts.show("The name has been saved.", kind: :success)
+      }
+    >
+      <div><input aria-label="House name" value={edit @draft} required/></div>
+      <button>"Rename"</button>
+    </form>
+  </section>
 }
 
 fn stay_text(stay: Stay) -> Text {
@@ -65,6 +88,13 @@ view PersonButtons(house_id: Text, person: Person) {
   live decision = calls.deciding_on(person)
   var open: Task? = none
 
+  fn hand_over() {
+    detail = "They'll look after the bills and housemates in your place. Unused invitation links will stop working."
+    if await dialog.confirm("Make {@name} the organizer?", detail, accept: "Hand over") {
+      await Server.houses.hand_over(house_id, person.id)
+    }
+  }
+
   fn remove() {
     detail = "They'll be taken off every open bill, as if they'd never lived here. If they're moving out, give them a last night instead."
     if await dialog.confirm(
@@ -85,6 +115,9 @@ view PersonButtons(house_id: Text, person: Person) {
   <menus.Menu aria-label="Change {@name}" class="ghost icon">
     view label() { <Icon name={icons.ellipsis}/> }
     <menus.MenuItem on.click={@open = :editing}>"Edit name and dates"</menus.MenuItem>
+    if person.has_joined and not person.is_organizer {
+      <menus.MenuItem on.click={await hand_over()}>"Make organizer"</menus.MenuItem>
+    }
     if not person.is_organizer {
       <menus.MenuItem on.click={await remove()}>"Remove"</menus.MenuItem>
     }
