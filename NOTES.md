@@ -37,6 +37,7 @@ The money:
 - Nights that a closed bill covers can still be changed, since an open bill may cover them too.
 - A bill, or one change to a calendar, covers at most 366 nights. Dates are in the years 2000 to 2099.
 - Each of a bill's two charges is from 0 to 1,000,000, and they can't both be 0. There are no credits.
+- Two bills for one utility may cover the same night, but the organizer is warned.
 - A bill can't be closed before the date of its last night, in UTC, or if it has changed since the organizer looked.
 - Shares are owed to the organizer who closed the bill, whose own share counts as paid.
 - Removing a housemate shuts them out and takes them off the open bills, but their shares of closed bills are still owed. The organizer can't be removed.

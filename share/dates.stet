@@ -14,6 +14,10 @@ pub fn Period.dates(self) -> List<Date> { @first.through(@last) }
 
 pub fn Period.night_count(self) -> Int { time.days_between(@first, @last) + 1 }
 
+pub fn Period.overlaps(self, other: Period) -> Bool {
+  @first <= other.last and other.first <= @last
+}
+
 // When someone lives in the house. It has no last night until they're moving out.
 pub data Stay { first: Day, last: Day? = none }
   where (last else first) >= first, "The last night can't be before the first."

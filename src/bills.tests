@@ -175,3 +175,20 @@ test "closing is stopped if the shares change while the organizer is deciding" w
     expect tab.texts(css("tbody .badge")) == ["Closed"]
   })
 }
+
+test "the organizer is warned of a bill that shares a night with another for its utility"
+    with test_tabs {
+  play(() => {
+    (ann, house) = start_house()
+    _ = ann.send(Server.bills.add(house, february_bill))
+    tab = ann.open_tab("/")
+    tab.click("Add a bill")
+    tab.type("First night", "2027-03-01")
+    tab.type("Last night", "2027-03-31")
+    expect tab.is_visible("The latest bill for this utility covers Feb 1 to Feb 28, 2027.")
+    tab.type("First night", "2027-02-28")
+    expect tab.is_visible("Another bill for this utility covers Feb 1 to Feb 28, 2027.")
+    tab.type(css("dialog select"), "Gas")
+    expect not tab.has_text(css("dialog"), "for this utility")
+  })
+}

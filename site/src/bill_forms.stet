@@ -2,9 +2,10 @@
 import editing { Draft }
 import widgets/dialog { Dialog }
 import ../../share/bill { Bill, Utility }
-import ../../share/money { Currency }
+import ../../share/dates { Period }
 import ../../src/bills
 import ../../src/houses { MyHouse }
+import ../../src/statements
 import ./layout { Field, FormButtons }
 import ./words
 
@@ -21,7 +22,7 @@ pub view NewBill(house: MyHouse, on.close) {
       }
     >
       <h2>"New bill"</h2>
-      <BillFields bill={edit @draft} currency={house.currency}/>
+      <BillFields bill={edit @draft} house={house}/>
       <FormButtons submit="Add" on.cancel={on.close()}/>
     </form>
   </Dialog>
@@ -40,13 +41,13 @@ pub view BillEditor(house: MyHouse, id: Text, bill: Bill, on.close) {
       }
     >
       <h2>"Edit bill"</h2>
-      <BillFields bill={edit @draft} currency={house.currency}/>
+      <BillFields bill={edit @draft} house={house} id={id}/>
       <FormButtons submit="Save" on.cancel={on.close()}/>
     </form>
   </Dialog>
 }
 
-view BillFields(edit bill: Draft<Bill>, currency: Currency) {
+view BillFields(edit bill: Draft<Bill>, house: MyHouse, id: Text? = none) {
   <label>
     "Utility"
     <select value={edit @bill.utility}>
@@ -57,6 +58,12 @@ view BillFields(edit bill: Draft<Bill>, currency: Currency) {
     <Field label="First night" type="date" value={edit @bill.period.first} required/>
     <Field label="Last night" type="date" value={edit @bill.period.last} required/>
   </div>
+  <DatesAdvice
+    house_id={house.id}
+    id={id}
+    utility={@bill.utility.value()}
+    period={@bill.period.value()}
+  />
   <div class="field-pair">
     <Field
       label="Fixed charge"
@@ -78,9 +85,24 @@ view BillFields(edit bill: Draft<Bill>, currency: Currency) {
   // The total lets the organizer check what they've typed against the bill itself.
   <p class="muted" role="status">
     if @bill.value() is some(entered) {
-      "That's {words.money(entered.total(), currency)} for {words.nights(entered.period.night_count())}."
+      "That's {words.money(entered.total(), house.currency)} for {words.nights(entered.period.night_count())}."
     } else {
       "If the bill has only one of these charges, enter 0 for the other."
     }
   </p>
+}
+
+// This helps the organizer not to enter a bill twice. It doesn't refuse one, since a supplier can
+// send a second bill for the same nights.
+view DatesAdvice(house_id: Text, id: Text?, utility: Utility?, period: Period?) {
+  live listed = Server.statements.list(house_id)
+  live others = (@listed else [])
+    .filter(it => it.id != id and it.bill.utility == utility)
+    .map(it => it.bill.period)
+
+  if @others.first_where(other => period?.overlaps(other) == true) is some(other) {
+    <p class="alert warning">"Another bill for this utility covers {words.period(other)}."</p>
+  } else if id is none and @others.max_by(other => other.last) is some(latest) {
+    <small class="muted">"The latest bill for this utility covers {words.period(latest)}."</small>
+  }
 }
