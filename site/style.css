@@ -6,6 +6,7 @@
   --radius: .7rem;
   --font-size: 15px;
   --font-heading: "Iowan Old Style", "Palatino Linotype", Charter, Georgia, serif;
+  --night-sky: linear-gradient(165deg, #15143a, #37308f 75%, #6b4a9c);
   --home: light-dark(#e2e0fa, #322e6b);
   --home-text: light-dark(#2f2984, #dedcff);
   --guest: #fcd34d;
@@ -14,15 +15,24 @@
 
 .field { display: grid; gap: .3rem; align-content: start }
 .field-pair { display: grid; gap: 1rem; grid-template-columns: repeat(auto-fit, minmax(8.5rem, 1fr)) }
+.narrow > form.card { max-width: none }
 form hr { margin-block: 0 }
 .invitation-link { padding: .75rem; overflow-wrap: anywhere; user-select: all }
 .with-aside { display: grid; gap: 1.5rem 2rem; align-items: start; grid-template-columns: minmax(0, 1fr) }
 @media (min-width: 56rem) { .with-aside { grid-template-columns: minmax(0, 1fr) 23rem } }
+.house-link { display: flex; gap: .75rem; align-items: center; font-weight: 600; text-decoration: none }
+.person small { white-space: normal }
 
 /* Bills */
+.stage { margin-bottom: 1.25rem }
+.totals { margin-bottom: 1.25rem; padding: clamp(1rem, 3vw, 1.75rem); border-radius: 1.1rem; background: var(--night-sky) }
+.totals > div { align-self: end; padding: 0; border: 0 }
+.totals dt { color: #d9d6ff }
+.totals dd { color: white }
+.totals > :first-child dd { color: var(--guest) }
 .debts { display: grid; gap: 1rem; grid-template-columns: repeat(auto-fill, minmax(min(20rem, 100%), 1fr)) }
-.titled { display: flex; gap: .75rem; align-items: center }
-.titled small { display: block; font-weight: 400; white-space: normal; overflow-wrap: anywhere }
+.titled { display: flex; gap: .75rem; align-items: center; padding-block: .2rem; white-space: normal; overflow-wrap: anywhere }
+.titled small { display: block; font-weight: 400 }
 
 .utility {
   display: grid;

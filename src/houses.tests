@@ -17,7 +17,7 @@ test "someone joins and starts a house" with scenarios, test_tabs {
     tab.click("Start the house")
     expect tab.texts(css(".person")) == ["Ann (you) From Jan 1, 2027"]
     tab.visit("/houses")
-    expect tab.texts(css("main li")) == ["Elm Street"]
+    expect tab.texts(css(".house-link")) == ["Elm Street"]
   })
 }
 

@@ -97,6 +97,10 @@ test "a calendar and its sums explain each share" with test_tabs {
       "34 of the 80 nights slept here, counting 6 for guests, so 34/80 of $120.00.",
       "$61.00",
     ]
+
+    tab.click("You")
+    tab.click("Change your nights")
+    expect tab.is_visible("Feb 5: away")
   })
 }
 
@@ -124,6 +128,7 @@ test "someone who moved in partway sees a cost for each night from then on" with
     tab = di.open_tab("/houses/{house}/bills/{id}")
     expect tab.texts(css(".cost")) == ["$5.00", "$5.00"] and tab.count(css(".night.outside")) == 26
     expect tab.texts(css("[role=tab]")) == ["You"]
+    expect tab.is_visible("This shows only the nights of your own stay.")
     expect tab.texts(css("tbody tr"))
       == ["A Ann 28 0 0 $28.00 $112.00 $140.00", "D Di 2 0 0 $2.00 $8.00 $10.00"]
   })

@@ -58,6 +58,9 @@ view BillScreen(house_id: Text, id: Text) at "/houses/{house_id}/bills/{id}" in 
   </section>
   <section>
     <h2>"Who was home"</h2>
+    if @statement.shares.any(share => share.calendar.lived() < share.lived) {
+      <p class="muted">"This shows only the nights of your own stay."</p>
+    }
     <Timeline
       days={@bill.period.dates()}
       strips={@statement.shares.map(it => Strip {

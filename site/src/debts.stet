@@ -10,7 +10,7 @@ pub view Totals(house: MyHouse, bills: List<ListedBill>, debts: List<Debt>) {
   live owed = debts.filter(debt => debt.payee_id == house.my_id).sum(debt => debt.cents)
   live coming = bills.filter(bill => not bill.is_closed).sum(bill => bill.my_share else 0)
 
-  <dl class="stats">
+  <dl class="stats totals">
     if @owing > 0 or not house.is_organizer {
       <div><dt>"You owe"</dt><dd>{money(@owing, house.currency)}</dd></div>
     }

@@ -1,6 +1,7 @@
 .cost { font-size: .85rem; font-weight: 600 }
 .night { position: relative }
 .sums { display: grid; gap: .15rem 0; grid-template-columns: 1fr auto; font-weight: 600 }
+dt, dd { margin: 0 }
 dt { color: inherit; font: inherit }
 dd { text-align: end; font-variant-numeric: tabular-nums }
 .why { grid-column: 1 / -1; margin-bottom: .9rem; text-align: start; font-weight: 400; color: var(--muted-foreground) }

@@ -36,7 +36,13 @@ pub view Explanation(house: MyHouse, statement: Statement) {
   </tabs.Tabs>
   <tabs.Panel id="whose" class="with-aside">
     <CostCalendar statement={statement} share={share} currency={house.currency}/>
-    <Sums statement={statement} share={share} currency={house.currency}/>
+    <div class="stack">
+      <Sums statement={statement} share={share} currency={house.currency}/>
+      if share.id == house.my_id and statement.stage is :open(_) {
+        month = statement.bill.period.first.year_month()
+        <a class="button" href="/houses/{house.id}/nights?month={month}">"Change your nights"</a>
+      }
+    </div>
   </tabs.Panel>
 }
 

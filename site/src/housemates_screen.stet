@@ -76,7 +76,9 @@ view PersonRow(house: MyHouse, person: Person) {
       <small>{stay_text(person.details.stay)}</small>
     </div>
     if person.is_organizer { <span class="badge primary">"Organizer"</span> }
-    if not person.has_joined { <span class="badge warning">"Hasn't joined"</span> }
+    if not person.has_joined {
+      <span class="badge warning" class.wide-only={house.is_organizer}>"Hasn't joined"</span>
+    }
     if house.is_organizer { <PersonButtons house_id={house.id} person={person}/> }
   </li>
 }
@@ -96,7 +98,7 @@ view PersonButtons(house_id: Text, person: Person) {
   }
 
   fn remove() {
-    detail = "They'll be taken off every open bill, as if they'd never lived here. If they're moving out, give them a last night instead."
+    detail = "They'll no longer see the house, and the others will cover their share of every open bill. If they're moving out, give them a last night instead."
     if await dialog.confirm(
       "Remove {@name}?",
       detail,

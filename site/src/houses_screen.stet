@@ -29,11 +29,11 @@ view Houses(mine: List<ListedHouse>) {
       "You aren't in a house yet. If someone else looks after your bills, ask them for an invitation link. If that's your job, start here."
     </p>
   } else {
-    <ul class="list">
-      for house in mine {
-        <li><Icon name={icons.house}/><a href="/houses/{house.id}">{house.name}</a></li>
-      }
-    </ul>
+    for house in mine {
+      <a class="card house-link" href="/houses/{house.id}">
+        <Icon name={icons.house}/>{house.name}
+      </a>
+    }
   }
   <NewHouseForm/>
 }

@@ -5,6 +5,7 @@
 .scale { font-size: .75rem; color: var(--muted-foreground); white-space: nowrap }
 .strip > span { display: grid; align-content: end; height: 1.9rem; overflow: hidden; border-radius: .25rem }
 .dense .strip > span { border: 0; border-radius: 0 }
+.strip > .outside { border: 0 }
 .strip > .home { background: light-dark(#aca7ee, #5951b8) }
 b { height: .95rem; font-size: .7rem; line-height: .95rem; text-align: center; color: var(--guest-text); background: var(--guest) }
 .dense b { font-size: 0 }

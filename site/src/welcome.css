@@ -7,12 +7,12 @@
   align-content: center;
   padding: clamp(1.5rem, 6vw, 5rem);
   color: white;
-  background: linear-gradient(165deg, #15143a, #37308f 75%, #6b4a9c);
+  background: var(--night-sky);
 }
 
 h1 { font-size: clamp(1.9rem, 4vw, 3.2rem); line-height: 1.1 }
 ul { display: grid; gap: .8rem; padding: 0; list-style: none; font-size: 1.05rem }
 li { display: flex; gap: .75rem; align-items: center }
-.pitch :global(svg) { flex: none; color: #fcd34d }
+.pitch :global(svg) { flex: none; color: var(--guest) }
 
 @media (min-width: 52rem) { .welcome { grid-template-columns: 1.1fr 1fr } }

@@ -1,5 +1,6 @@
 // What a visitor sees in place of any screen that needs an account.
 import icons { Icon }
+import router
 import ./sign_in { SignInForm }
 
 pub view Welcome() {
@@ -14,6 +15,11 @@ pub view Welcome() {
         <li><Icon name={icons.calendar_days}/>"A calendar explains your share, to the cent."</li>
       </ul>
     </section>
-    <div class="door"><SignInForm/></div>
+    <div class="door">
+      if router.segments() == ["join"] {
+        <p class="alert primary sign-in">"To see your invitation, sign in or create an account."</p>
+      }
+      <SignInForm/>
+    </div>
   </main>
 }
