@@ -1,5 +1,6 @@
 import calls { Edit, Seen }
 import server/access_test { Customer }
+import server/request_search
 import server/scenarios { TestClient, anonymous }
 import server/two_worlds
 import ../share/bill { Bill }
@@ -46,6 +47,11 @@ test "neither a stranger nor someone who has moved out can tell when the house i
       _ = asker.send(Server.nights.in_month(house, day(2, 1).year_month()))
     }
   })
+}
+
+test "no request breaks a rule or panics" (seed: request_search.Seed) with scenarios {
+  set_time_limit(10m)
+  request_search.run(play, seed, set_up_house)
 }
 
 fn set_up_house(name: Str) -> Customer {
