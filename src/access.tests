@@ -60,6 +60,7 @@ fn set_up_house(name: Str) -> Customer {
   resident = move_in(organizer, house, since_january("mate-{name}"))
   leaver = move_in(organizer, house, since_january("left-{name}"))
   organizer.send(Server.houses.hand_over(house, person(organizer, house, name).id))
+  _ = organizer.send(Server.houses.rename(house, Edit.of("Elm Street", "{name} House")))
   change_housemates(organizer, house, name)
   change_bills(organizer, house, name)
   _ = organizer.send(Server.nights.in_month(house, day(2, 1).year_month()))

@@ -26,6 +26,8 @@ test "only the organizer can enter, change or delete a bill" {
     _ = elm.ann.send(changing)
     expect amounts(elm.bo, elm.id, id) == ["Ann 60.00", "Bo 60.00", "Cy 60.00"]
     expect elm.bo.send(deleting) fails e and e.kind is :forbidden
+    expect elm.ann.send(Server.bills.delete(elm.id, id, Seen.of(february_bill))) fails e
+      and e.code == "changed_elsewhere"
     elm.ann.send(deleting)
     expect elm.bo.send(Server.statements.list(elm.id)).is_empty()
   })
@@ -74,6 +76,8 @@ test "a closed bill keeps its shares and calendars, whatever happens afterward" 
     scenarios.kill()
     scenarios.start([])
     expect elm.ann.send(Server.statements.one(elm.id, id)) == as_closed
+    expect elm.cy.send(Server.statements.one(elm.id, id)).shares[2].calendar
+      == as_closed.shares[2].calendar
     expect amounts(elm.cy, elm.id, id) == ["Ann 52.00", "Bo 37.00", "Cy 61.00"]
   })
 }
@@ -146,6 +150,7 @@ test "the organizer corrects a bill, and then deletes it" with test_tabs {
     tab = elm.ann.open_tab("/")
     tab.click("Electricity, Feb 1 to Feb 28, 2027")
     tab.click("Edit")
+    expect not tab.has_text(css("dialog"), "Another bill")
     fill_in(tab, "3", "9")
     tab.click("Save")
     expect tab.texts(css(".stats dd")) == ["$4.00", "$12.00", "$3.00", "$9.00"]

@@ -2,6 +2,7 @@ import calls { Seen }
 import test_tabs { css }
 import server/scenarios { TestClient }
 import ../share/dates { Stay, day, february }
+import ./account { sign_in_by_form }
 import ./housemates { Details }
 import ./invitations
 import ./main { play }
@@ -134,5 +135,20 @@ test "the house's strips follow what the others record" with test_tabs {
     expect tab.attribute(css(".strip .away"), "data-tip") == "Feb 9: away"
     expect tab.name_of(css(".strip:has(.away)")) == "Bo's nights: 27 home, 1 away, 6 for guests"
     expect tab.count(css(".night.away")) == 0
+  })
+}
+
+test "the calendar opens on the reader's own today, and moves on at midnight" with test_tabs {
+  play(() => {
+    (_, house) = start_house()
+    tab = test_tabs.open_blank_tab()
+
+    // It's 11 at night on February 28 there.
+    tab.set_time_zone("Pacific/Honolulu")
+    tab.visit("/houses/{house}/nights")
+    sign_in_by_form(tab, "Ann", "a-password")
+    expect tab.name_of(css(".night[aria-current]")) == "Feb 28: home"
+    scenarios.wait(61m)
+    expect tab.name_of(css(".night[aria-current]")) == "Mar 1: home"
   })
 }

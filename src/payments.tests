@@ -1,8 +1,13 @@
+import calls { Edit }
 import test_tabs { css }
 import server/scenarios
+import ../share/dates { Stay, day, february }
 import ./bills
+import ./housemates { Details }
+import ./houses
 import ./main { play }
-import ./sample_house { busy_february, closing, february_bill, person }
+import ./nights
+import ./sample_house { busy_february, closing, elm_street, february_bill, person }
 
 with scenarios
 
@@ -24,6 +29,28 @@ test "only the two people concerned can say that a share is paid, once its bill 
     expect elm.ann.send(asking).map(debt => debt.cents) == [6100]
     elm.ann.send(Server.payments.set_paid(elm.id, id, bo_id, false))
     expect elm.bo.send(asking).map(debt => debt.cents) == [3700]
+  })
+}
+
+test "a share of nothing isn't a debt" {
+  play(() => {
+    elm = elm_street()
+    elm.bo.send(Server.nights.set_away(elm.id, true, february(1, 28)))
+    id = elm.ann.send(Server.bills.add(elm.id, Bill { ..february_bill, fixed: 0 }))
+    elm.ann.send(closing(elm.ann, elm.id, id))
+    expect elm.ann.send(Server.payments.outstanding(elm.id)).map(it => it.debtor_name) == ["Cy"]
+  })
+}
+
+test "a former organizer is still owed for a bill that they had no share of" {
+  play(() => {
+    elm = elm_street()
+    ann = person(elm.ann, elm.id, "Ann")
+    from_march = Details { name: "Ann", stay: Stay { first: day(3, 1) } }
+    _ = elm.ann.send(Server.housemates.update(elm.id, ann.id, Edit.of(ann.details, from_march)))
+    elm.ann.send(closing(elm.ann, elm.id, elm.ann.send(Server.bills.add(elm.id, february_bill))))
+    elm.ann.send(Server.houses.hand_over(elm.id, person(elm.ann, elm.id, "Bo").id))
+    expect elm.ann.send(Server.payments.outstanding(elm.id)).map(it => it.cents) == [7500, 7500]
   })
 }
 
