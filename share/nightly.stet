@@ -1,6 +1,7 @@
 // What each night of a share came to, for the calendar that explains it.
 import ./calendar { Calendar }
-import ./split { Charge, divide }
+import ./rounding { divide }
+import ./split { Charge }
 
 // The costs are in cents, and are rounded so that they add up to the share.
 pub fn costs(charge: Charge, calendar: Calendar) -> List<Int> {

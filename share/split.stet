@@ -1,7 +1,7 @@
 // How a bill is divided. This knows nothing of dates, accounts or the store.
-import decimal
 import ./money { Cents }
 import ./calendar { Calendar }
+import ./rounding { divide, is_in_proportion, odd_cents_go_by_loss }
 
 // Someone who lived in the house during a bill, with their calendar for the bill's nights.
 pub data Sharer { id: Text, name: Text, calendar: Calendar } where calendar.lived() > 0
@@ -15,12 +15,21 @@ pub fn Charge.total(self) -> Int {
   }
 }
 
-pub data Share { sharer: Sharer, charge: Charge }
-
-// Whether `part` is less than a cent from `amount * weight / whole`.
-spec fn is_in_proportion(part: Int, amount: Int, weight: Int, whole: Int) -> Bool {
-  -whole < part * whole - amount * weight < whole
+// What's paid for living there, home or away. That's all of an even share.
+pub fn Charge.for_living(self) -> Int {
+  match self {
+    :by_nights(fixed, _) => fixed
+    :even(total) => total
+  }
 }
+
+pub fn Charge.for_use(self) -> Int {
+  claim @for_living() + result == @total()
+
+  if self is :by_nights(_, usage) { usage } else { 0 }
+}
+
+pub data Share { sharer: Sharer, charge: Charge }
 
 pub fn split(fixed: Cents, usage: Cents, sharers: [Sharer]) -> List<Share> {
   require not sharers.is_empty()
@@ -51,6 +60,31 @@ pub fn split(fixed: Cents, usage: Cents, sharers: [Sharer]) -> List<Share> {
     }
   }
 
+  // Each charge's odd cents go to those who lost most by rounding down, and in a tie to the first.
+  claim if all_slept == 0 {
+    odd_cents_go_by_loss(result.map(it => it.charge.total()), fixed + usage, sharers.map(_ => 1))
+  } else {
+    odd_cents_go_by_loss(
+      result.map(share => share.charge.for_living()),
+      fixed,
+      sharers.map(sharer => sharer.calendar.lived()),
+    )
+      and odd_cents_go_by_loss(
+        result.map(share => share.charge.for_use()),
+        usage,
+        sharers.map(sharer => sharer.calendar.slept()),
+      )
+  }
+
+  // Rounding never has someone pay more for use than a housemate who slept there more.
+  claim every lighter in result {
+    every heavier in result {
+      if lighter.sharer.calendar.slept() < heavier.sharer.calendar.slept() {
+        lighter.charge.for_use() <= heavier.charge.for_use()
+      }
+    }
+  }
+
   slept = sharers.map(sharer => sharer.calendar.slept())
   if slept.sum() == 0 {
     // Dividing each charge by itself could give the same person both odd cents.
@@ -64,14 +98,4 @@ pub fn split(fixed: Cents, usage: Cents, sharers: [Sharer]) -> List<Share> {
     sharer: sharers[i],
     charge: :by_nights(fixed_parts[i], usage_parts[i]),
   })
-}
-
-// The cents that are left over go to the parts that lost most by rounding down.
-pub fn divide(amount: Cents, weights: [Int]) -> List<Int> {
-  require weights.all(weight => weight >= 0) and weights.sum() > 0
-  claim result.size == weights.size and result.sum() == amount
-  claim every i, part in result { is_in_proportion(part, amount, weights[i], weights.sum()) }
-  claim every part in result { 0 <= part <= amount }
-
-  decimal.split_by_weights(amount, weights) else never
 }
