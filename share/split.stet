@@ -31,49 +31,55 @@ pub fn Charge.for_use(self) -> Int {
 
 pub data Share { sharer: Sharer, charge: Charge }
 
+// The fixed charge goes by nights lived there and the rest by nights slept there, unless nobody was
+// home. Then the whole bill is split evenly.
+spec fn are_in_proportion(shares: [Share], fixed: Int, usage: Int) -> Bool {
+  all_lived = shares.sum(share => share.sharer.calendar.lived())
+  all_slept = shares.sum(share => share.sharer.calendar.slept())
+  every share in shares {
+    match share.charge {
+      :by_nights(fixed_part, usage_part) => all_slept > 0
+        and is_in_proportion(fixed_part, fixed, share.sharer.calendar.lived(), all_lived)
+        and is_in_proportion(usage_part, usage, share.sharer.calendar.slept(), all_slept)
+      :even(total) => all_slept == 0 and is_in_proportion(total, fixed + usage, 1, shares.size)
+    }
+  }
+}
+
+// Each charge's odd cents go to those who lost most by rounding down, and in a tie to the first.
+spec fn are_rounded_by_loss(shares: [Share], fixed: Int, usage: Int) -> Bool {
+  lived = shares.map(share => share.sharer.calendar.lived())
+  slept = shares.map(share => share.sharer.calendar.slept())
+  if slept.sum() == 0 {
+    odd_cents_go_by_loss(shares.map(it => it.charge.total()), fixed + usage, shares.map(_ => 1))
+  } else {
+    odd_cents_go_by_loss(shares.map(it => it.charge.for_living()), fixed, lived)
+      and odd_cents_go_by_loss(shares.map(it => it.charge.for_use()), usage, slept)
+  }
+}
+
+pub spec fn is_fair(shares: [Share], fixed: Int, usage: Int) -> Bool {
+  opaque
+
+  shares.sum(share => share.charge.total()) == fixed + usage
+    and are_in_proportion(shares, fixed, usage) and are_rounded_by_loss(shares, fixed, usage)
+}
+
 pub fn split(fixed: Cents, usage: Cents, sharers: [Sharer]) -> List<Share> {
   require not sharers.is_empty()
   require fixed + usage <= 200_000_000
-  spec all_lived = sharers.sum(sharer => sharer.calendar.lived())
-  spec all_slept = sharers.sum(sharer => sharer.calendar.slept())
 
   // Everyone gets one share, and the shares add up to the bill.
   claim result.size == sharers.size
   claim every i, share in result { share.sharer == sharers[i] }
   claim result.sum(share => share.charge.total()) == fixed + usage
-
-  // The fixed charge goes by nights lived there and the rest by nights slept there, unless nobody
-  // was home. Then the whole bill is split evenly.
-  claim every share in result {
-    match share.charge {
-      :by_nights(fixed_part, usage_part) => all_slept > 0
-        and is_in_proportion(fixed_part, fixed, share.sharer.calendar.lived(), all_lived)
-        and is_in_proportion(usage_part, usage, share.sharer.calendar.slept(), all_slept)
-      :even(total) => all_slept == 0 and is_in_proportion(total, fixed + usage, 1, sharers.size)
-    }
-  }
+  claim is_fair(result, fixed, usage)
 
   // Someone who was away throughout, with no guests, doesn't pay a cent for what others used.
   claim every share in result {
     if share.charge is :by_nights(_, usage_part) and share.sharer.calendar.slept() == 0 {
       usage_part == 0
     }
-  }
-
-  // Each charge's odd cents go to those who lost most by rounding down, and in a tie to the first.
-  claim if all_slept == 0 {
-    odd_cents_go_by_loss(result.map(it => it.charge.total()), fixed + usage, sharers.map(_ => 1))
-  } else {
-    odd_cents_go_by_loss(
-      result.map(share => share.charge.for_living()),
-      fixed,
-      sharers.map(sharer => sharer.calendar.lived()),
-    )
-      and odd_cents_go_by_loss(
-        result.map(share => share.charge.for_use()),
-        usage,
-        sharers.map(sharer => sharer.calendar.slept()),
-      )
   }
 
   // Rounding never has someone pay more for use than a housemate who slept there more.

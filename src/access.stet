@@ -8,6 +8,7 @@ import ../share/bill { Bill }
 import ../share/calendar { Calendar, Night }
 import ../share/dates { Period }
 import ../share/split { Share, Sharer }
+import ./ledger
 import ./rows { House, Housemate, Payee }
 import ./state { State }
 
@@ -21,12 +22,17 @@ pub check Viewer {
   pub readonly is_organizer: Bool,
   reader: Reader,
 }
+  where reader.owner == house_id
 
 // A stranger gets the same refusal whether or not there's such a house.
 pub fn viewer_for(db: State, user: User, house_id: Str) -> Viewer {
   // This is the only way to a house's private rows, and it takes a place in that house.
   claim if succeeds { result.reader.owner == house_id }
   claim succeeds == (db.place_of(user.id, house_id) is not none)
+  claim if succeeds {
+    ledger.holds_place(db, house_id, result.id, user.id)
+      and db.housemates.row((house_id, result.id)) == result.housemate
+  }
 
   (key, housemate) =
     db.place_of(user.id, house_id) else fail calls.not_found("That isn't one of your houses.")
@@ -64,7 +70,13 @@ pub fn houses(db: State, user: User) -> List<(Text, House)> {
 
 // Everyone who lives or has lived in the house, with their ids, in the order that they were added.
 pub fn housemates(db: State, viewer: Viewer) -> List<(Text, Housemate)> {
-  db.housemates.all().under(viewer.house_id).map(row => (row.key().1, row.value()))
+  claim every (id, saved) in result { db.housemates.row((viewer.house_id, id)) == saved }
+  claim every id: Text {
+    if db.housemates.row((viewer.house_id, id)) is some(saved) { result.has((id, saved)) }
+  }
+  claim every later, (id, _) in result { every earlier in 0..later { result[earlier].0 < id } }
+
+  db.housemates.all().under(viewer.house_id).to_list().map(((key, saved)) => (key.1, saved))
 }
 
 pub fn housemate(db: State, viewer: Viewer, id: Str) -> Housemate {
@@ -102,6 +114,9 @@ pub fn own_night(db: State, viewer: Viewer, date: Date) -> Night {
 }
 
 fn whole_calendar(db: State, viewer: Viewer, sleeper: Housemate, days: [Date]) -> Calendar {
+  claim result.nights.size == days.size
+  claim every i, date in days { result.nights[i] == ledger.night(db, viewer.house_id, sleeper, date) }
+
   nights = days.map(date => if sleeper.stay.has(date) {
     some(night_of(db, viewer, sleeper, date))
   } else {
@@ -147,7 +162,14 @@ pub fn DividedBill.share_of(self, housemate_id: Str) -> Share? {
   @shares.first_where(share => share.sharer.id == housemate_id)
 }
 
+pub spec fn DividedBill.is_as_saved(self, db: State, house_id: Str) -> Bool {
+  ledger.has_bill(db, house_id, @id, @bill, @shares)
+    and @payee == ledger.closed_bill(db, house_id, @id)?.payee
+}
+
 fn current_shares(db: State, viewer: Viewer, bill: Bill) -> List<Share> {
+  claim ledger.are_current_shares(db, viewer.house_id, bill, result)
+
   days = bill.period.dates()
   residents = housemates(db, viewer).filter(((_, it)) => it.stay.overlaps(bill.period))
   sharers = residents.map(((id, resident)) => Sharer {
@@ -160,6 +182,8 @@ fn current_shares(db: State, viewer: Viewer, bill: Bill) -> List<Share> {
 }
 
 fn find_bill(db: State, viewer: Viewer, id: Str) -> DividedBill? {
+  claim if result is some(found) { found.id == id and found.is_as_saved(db, viewer.house_id) }
+
   if db.closed_bills.get((viewer.house_id, id)) is some(stored) {
     closed = viewer.open(stored)
     return DividedBill { id, bill: closed.bill, shares: closed.shares, payee: closed.payee }
@@ -181,6 +205,8 @@ pub fn divided_bill(db: State, viewer: Viewer, id: Str) -> DividedBill {
 }
 
 pub fn divided_bills(db: State, viewer: Viewer) -> List<DividedBill> {
+  claim every divided in result { divided.is_as_saved(db, viewer.house_id) }
+
   keys = db.open_bills.all().under(viewer.house_id).keys()
     + db.closed_bills.all().under(viewer.house_id).keys()
   keys.filter_map(((_, id)) => visible_bill(db, viewer, id))

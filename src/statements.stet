@@ -4,6 +4,7 @@ import ../share/bill { Bill }
 import ../share/calendar { Calendar }
 import ../share/split { Charge, Share }
 import ./access { DividedBill, Viewer }
+import ./ledger
 import ./payments { Payment }
 import ./state { State }
 
@@ -31,6 +32,11 @@ pub data Statement { id: Text, bill: Bill, shares: List<ShownShare>, stage: Stag
 pub data ListedBill { key id: Text, bill: Bill, my_share: Int?, is_closed: Bool }
 
 export query list(user: User, db: State, house_id: Text) -> List<ListedBill> {
+  // Each bill is listed with the user's own share of it.
+  claim if succeeds and db.place_of(user.id, house_id) is some(((_, my_id), _)) {
+    every listed in result { is_listed_truly(db, house_id, my_id, listed) }
+  }
+
   viewer = access.viewer_for(db, user, house_id)
   access.divided_bills(db, viewer).map(divided => ListedBill {
     id: divided.id,
@@ -40,11 +46,26 @@ export query list(user: User, db: State, house_id: Text) -> List<ListedBill> {
   })
 }
 
+spec fn is_listed_truly(db: State, house_id: Str, my_id: Str, listed: ListedBill) -> Bool {
+  listed.is_closed == (ledger.closed_bill(db, house_id, listed.id) is not none)
+    and any shares: List<Share> {
+      ledger.has_bill(db, house_id, listed.id, listed.bill, shares)
+        and listed.my_share == shares.first_where(share => share.sharer.id == my_id)?.charge.total()
+    }
+}
+
 export query one(user: User, db: State, house_id: Text, id: Text) -> Statement {
   // The shares that reach the page add up to the bill.
   claim if succeeds {
     result.shares.sum(share => share.charge.total())
       == result.bill.fixed.units + result.bill.usage.units
+  }
+
+  // They're the shares that the saved rows give, each with its own person's name and counts.
+  claim if succeeds {
+    any shares: List<Share> {
+      ledger.has_bill(db, house_id, id, result.bill, shares) and reports(result.shares, shares)
+    }
   }
 
   viewer = access.viewer_for(db, user, house_id)
@@ -57,6 +78,18 @@ export query one(user: User, db: State, house_id: Text, id: Text) -> Statement {
       some(payee) => :closed(payee.name)
       none => :open(review_of(divided))
     },
+  }
+}
+
+spec fn reports(shown_shares: [ShownShare], shares: [Share]) -> Bool {
+  shown_shares.size == shares.size and every i, share in shares {
+    (it, whole) = (shown_shares[i], share.sharer.calendar)
+    it.id == share.sharer.id
+      and it.name == share.sharer.name
+      and it.charge == share.charge
+      and it.lived == whole.lived()
+      and it.at_home == whole.at_home()
+      and it.guest_nights == whole.guest_nights()
   }
 }
 

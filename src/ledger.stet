@@ -1,0 +1,85 @@
+// What the saved rows mean, for claims to compare the replies with. None of this runs. It reads the
+// tables itself and calls nothing in access.stet, so that a slip there can't be here too.
+import time { Date }
+import server/private_rows
+import ../share/bill { Bill }
+import ../share/calendar { Night }
+import ../share/dates { Period }
+import ../share/split { Share, Sharer }
+import ./rows { ClosedBill, Housemate }
+import ./state { State }
+
+// ## People
+
+pub spec fn holds_place(db: State, house_id: Str, housemate_id: Str, account: Str) -> Bool {
+  db.housemates.row((house_id, housemate_id))?.place is some(:taken(holder)) and holder == account
+}
+
+// ## Nights
+
+pub spec fn lives_there(housemate: Housemate, date: Date) -> Bool {
+  date >= housemate.stay.first and not (housemate.stay.last is some(last) and date > last)
+}
+
+// It's none outside their stay. Within it, they're home alone unless they've said otherwise.
+pub spec fn night(db: State, house_id: Str, housemate: Housemate, date: Date) -> Night? {
+  if not lives_there(housemate, date) { return none }
+  if housemate.place is :taken(account) and db.nights.row((house_id, account, date)) is some(row) {
+    return row.read(private_rows.read_as(house_id))
+  }
+
+  Night { is_away: false, guests: 0 }
+}
+
+// ## Bills
+
+pub spec fn open_bill(db: State, house_id: Str, id: Str) -> Bill? {
+  row = try db.open_bills.row((house_id, id))
+  row.read(private_rows.read_as(house_id))?.bill
+}
+
+pub spec fn closed_bill(db: State, house_id: Str, id: Str) -> ClosedBill? {
+  row = try db.closed_bills.row((house_id, id))
+  row.read(private_rows.read_as(house_id))
+}
+
+// Whether this is one of the house's housemates, with their own name and their own nights.
+spec fn is_housemate(db: State, house_id: Str, period: Period, sharer: Sharer) -> Bool {
+  housemate = db.housemates.row((house_id, sharer.id)) else return false
+  days = period.first.through(period.last)
+  sharer.name == housemate.name and sharer.calendar.nights.size == days.size
+    and every i, date in days { sharer.calendar.nights[i] == night(db, house_id, housemate, date) }
+}
+
+// Whether these are the shares that the saved stays and nights give a bill.
+pub spec fn are_current_shares(db: State, house_id: Str, bill: Bill, shares: [Share]) -> Bool {
+  opaque
+
+  leaves_nobody_out = every id: Text {
+    every date: Date {
+      if db.housemates.row((house_id, id)) is some(housemate)
+          and bill.period.first <= date and date <= bill.period.last
+          and lives_there(housemate, date) {
+        any share in shares { share.sharer.id == id }
+      }
+    }
+  }
+
+  // Ids sort in the order that they were made, and that order settles a tie for an odd cent.
+  has_nobody_twice = every later, share in shares {
+    every earlier in 0..later { shares[earlier].sharer.id < share.sharer.id }
+  }
+
+  leaves_nobody_out and has_nobody_twice
+    and shares.all(share => is_housemate(db, house_id, bill.period, share.sharer))
+    and split.is_fair(shares, bill.fixed.units, bill.usage.units)
+}
+
+// Whether the house has this bill with these shares: the saved ones if it's closed, and otherwise
+// the current ones.
+pub spec fn has_bill(db: State, house_id: Str, id: Str, bill: Bill, shares: [Share]) -> Bool {
+  match closed_bill(db, house_id, id) {
+    some(closed) => bill == closed.bill and shares == closed.shares
+    none => open_bill(db, house_id, id) == bill and are_current_shares(db, house_id, bill, shares)
+  }
+}
