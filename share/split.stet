@@ -62,7 +62,8 @@ pub spec fn is_fair(shares: [Share], fixed: Int, usage: Int) -> Bool {
   opaque
 
   shares.sum(share => share.charge.total()) == fixed + usage
-    and are_in_proportion(shares, fixed, usage) and are_rounded_by_loss(shares, fixed, usage)
+    and are_in_proportion(shares, fixed, usage)
+    and are_rounded_by_loss(shares, fixed, usage)
 }
 
 pub fn split(fixed: Cents, usage: Cents, sharers: [Sharer]) -> List<Share> {

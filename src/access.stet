@@ -21,8 +21,12 @@ pub check Viewer {
   pub readonly housemate: Housemate,
   pub readonly is_organizer: Bool,
   reader: Reader,
+} where reader.owner == house_id
+
+pub spec fn Viewer.is_as_saved(self, db: State) -> Bool {
+  db.housemates.row((@house_id, @id)) == @housemate
+    and @is_organizer == ledger.organizes(db, @house_id, @id)
 }
-  where reader.owner == house_id
 
 // A stranger gets the same refusal whether or not there's such a house.
 pub fn viewer_for(db: State, user: User, house_id: Str) -> Viewer {
@@ -30,8 +34,7 @@ pub fn viewer_for(db: State, user: User, house_id: Str) -> Viewer {
   claim if succeeds { result.reader.owner == house_id }
   claim succeeds == (db.place_of(user.id, house_id) is not none)
   claim if succeeds {
-    ledger.holds_place(db, house_id, result.id, user.id)
-      and db.housemates.row((house_id, result.id)) == result.housemate
+    ledger.holds_place(db, house_id, result.id, user.id) and result.is_as_saved(db)
   }
 
   (key, housemate) =
@@ -74,7 +77,10 @@ pub fn housemates(db: State, viewer: Viewer) -> List<(Text, Housemate)> {
   claim every id: Text {
     if db.housemates.row((viewer.house_id, id)) is some(saved) { result.has((id, saved)) }
   }
-  claim every later, (id, _) in result { every earlier in 0..later { result[earlier].0 < id } }
+
+  claim every later, (id, _) in result {
+    every earlier in 0..later { result[earlier].0 < id }
+  }
 
   db.housemates.all().under(viewer.house_id).to_list().map(((key, saved)) => (key.1, saved))
 }
@@ -115,7 +121,9 @@ pub fn own_night(db: State, viewer: Viewer, date: Date) -> Night {
 
 fn whole_calendar(db: State, viewer: Viewer, sleeper: Housemate, days: [Date]) -> Calendar {
   claim result.nights.size == days.size
-  claim every i, date in days { result.nights[i] == ledger.night(db, viewer.house_id, sleeper, date) }
+  claim every i, date in days {
+    result.nights[i] == ledger.night(db, viewer.house_id, sleeper, date)
+  }
 
   nights = days.map(date => if sleeper.stay.has(date) {
     some(night_of(db, viewer, sleeper, date))
@@ -182,6 +190,11 @@ fn current_shares(db: State, viewer: Viewer, bill: Bill) -> List<Share> {
 }
 
 fn find_bill(db: State, viewer: Viewer, id: Str) -> DividedBill? {
+  claim if result is none {
+    ledger.closed_bill(db, viewer.house_id, id) is none
+      and ledger.open_bill(db, viewer.house_id, id) is none
+  }
+
   claim if result is some(found) { found.id == id and found.is_as_saved(db, viewer.house_id) }
 
   if db.closed_bills.get((viewer.house_id, id)) is some(stored) {
@@ -193,28 +206,67 @@ fn find_bill(db: State, viewer: Viewer, id: Str) -> DividedBill? {
   DividedBill { id, bill, shares: current_shares(db, viewer, bill), payee: none }
 }
 
+spec fn Viewer.may_see(self, db: State, bill_id: Str) -> Bool {
+  opaque
+
+  ledger.may_see_bill(db, @house_id, @id, bill_id)
+}
+
 fn visible_bill(db: State, viewer: Viewer, id: Str) -> DividedBill? {
+  claim if result is some(found) { found.id == id and found.is_as_saved(db, viewer.house_id) }
+  claim if viewer.is_as_saved(db) { (result is not none) == viewer.may_see(db, id) }
+
   found = try find_bill(db, viewer, id)
   is_involved = found.share_of(viewer.id) is not none or found.payee?.id == viewer.id
   if viewer.is_organizer or is_involved { found } else { none }
 }
 
 pub fn divided_bill(db: State, viewer: Viewer, id: Str) -> DividedBill {
+  claim if succeeds { result.id == id and result.is_as_saved(db, viewer.house_id) }
+  claim if viewer.is_as_saved(db) {
+    succeeds == ledger.may_see_bill(db, viewer.house_id, viewer.id, id)
+  }
+
   visible_bill(db, viewer, id)
     else fail calls.not_found("That bill has been deleted, or isn't one of yours.")
 }
 
 pub fn divided_bills(db: State, viewer: Viewer) -> List<DividedBill> {
+  proved require viewer.is_as_saved(db)
   claim every divided in result { divided.is_as_saved(db, viewer.house_id) }
+  claim every id: Text {
+    result.any(divided => divided.id == id) == viewer.may_see(db, id)
+  }
 
   keys = db.open_bills.all().under(viewer.house_id).keys()
     + db.closed_bills.all().under(viewer.house_id).keys()
-  keys.filter_map(((_, id)) => visible_bill(db, viewer, id))
+  var visible = List<DividedBill>()
+  for done, (_, id) in keys {
+    invariant every divided in visible {
+      divided.is_as_saved(db, viewer.house_id) and viewer.may_see(db, divided.id)
+    }
+
+    invariant every i in 0..done {
+      if viewer.may_see(db, keys[i].1) { visible.any(divided => divided.id == keys[i].1) }
+    }
+
+    if visible_bill(db, viewer, id) is some(divided) { visible.push(divided) }
+  }
+
+  prove every id: Text {
+    if viewer.may_see(db, id) { keys.has((viewer.house_id, id)) }
+  }
+
+  visible
 }
 
 // A bill for the organizer to change.
 pub fn open_bill(db: State, organizer: Viewer, id: Str) -> Bill {
   proved require organizer.is_organizer
+  claim if succeeds {
+    ledger.open_bill(db, organizer.house_id, id) == result
+      and db.closed_bills.row((organizer.house_id, id)) is none
+  }
 
   if db.closed_bills.has((organizer.house_id, id)) {
     fail calls.invalid("That bill has been closed, so it can't be changed.")

@@ -5,6 +5,7 @@ import server/backend { Tx, User }
 import server/private_rows { Private }
 import ../share/bill { Bill }
 import ./access
+import ./ledger
 import ./rows { ClosedBill, OpenBill, Payee }
 import ./state { State }
 import ./statements { Review }
@@ -44,6 +45,22 @@ export mutation close(
   id: Text,
   seen: Seen<Review>,
 ) {
+  // What's saved is the bill and the amounts that the organizer saw.
+  claim if succeeds {
+    ledger.closed_bill(db, house_id, id) is some(saved)
+      and saved.bill == seen.value.bill
+      and saved.shares.map(share => (share.sharer.id, share.charge.total())) == seen.value.amounts
+  }
+
+  // Its shares and calendars are the ones that it had while open, and are owed to whoever closed
+  // it.
+  claim if succeeds {
+    ledger.closed_bill(db, house_id, id) is some(saved)
+      and ledger.has_bill(old db, house_id, id, saved.bill, saved.shares)
+      and ledger.holds_place(db, house_id, saved.payee.id, user.id)
+      and db.open_bills.row((house_id, id)) is none
+  }
+
   organizer = access.organizer_for(db, user, house_id)
   bill = access.open_bill(db, organizer, id)
   if time.date(tx.now) < bill.period.last {
@@ -52,8 +69,16 @@ export mutation close(
 
   divided = access.divided_bill(db, organizer, id)
   seen.check_unchanged(statements.review_of(divided))
+  prove seen.value.bill == bill
+  prove seen.value.amounts == divided.shares.map(share => (share.sharer.id, share.charge.total()))
+  prove ledger.has_bill(db, house_id, id, bill, divided.shares)
   db.open_bills.remove((house_id, id))
   payee = Payee { id: organizer.id, name: organizer.housemate.name }
+
+  // allow(slow-guard): It adds up one share for each housemate, once.
   closed = ClosedBill { bill, shares: divided.shares, payee }
+  spec was = closed
   db.closed_bills.insert((house_id, id), Private(house_id, closed))
+  prove db.closed_bills.row((house_id, id)) is some(row) and row.owner == house_id
+  prove ledger.closed_bill(db, house_id, id) is some(saved) and identical(saved, was)
 }

@@ -15,10 +15,25 @@ pub spec fn holds_place(db: State, house_id: Str, housemate_id: Str, account: St
   db.housemates.row((house_id, housemate_id))?.place is some(:taken(holder)) and holder == account
 }
 
+pub spec fn organizes(db: State, house_id: Str, housemate_id: Str) -> Bool {
+  db.houses.row(house_id) is some(house)
+    and holds_place(db, house_id, housemate_id, house.organizer)
+}
+
 // ## Nights
 
 pub spec fn lives_there(housemate: Housemate, date: Date) -> Bool {
   date >= housemate.stay.first and not (housemate.stay.last is some(last) and date > last)
+}
+
+pub spec fn lives_there_during(housemate: Housemate, period: Period) -> Bool {
+  opaque
+
+  claim result == housemate.stay.overlaps(period)
+
+  any date: Date {
+    period.first <= date and date <= period.last and lives_there(housemate, date)
+  }
 }
 
 // It's none outside their stay. Within it, they're home alone unless they've said otherwise.
@@ -43,12 +58,16 @@ pub spec fn closed_bill(db: State, house_id: Str, id: Str) -> ClosedBill? {
   row.read(private_rows.read_as(house_id))
 }
 
-// Whether this is one of the house's housemates, with their own name and their own nights.
-spec fn is_housemate(db: State, house_id: Str, period: Period, sharer: Sharer) -> Bool {
+// Whether this is someone who lived there then, with their own name and their own nights.
+spec fn is_resident(db: State, house_id: Str, period: Period, sharer: Sharer) -> Bool {
   housemate = db.housemates.row((house_id, sharer.id)) else return false
   days = period.first.through(period.last)
-  sharer.name == housemate.name and sharer.calendar.nights.size == days.size
-    and every i, date in days { sharer.calendar.nights[i] == night(db, house_id, housemate, date) }
+  lives_there_during(housemate, period)
+    and sharer.name == housemate.name
+    and sharer.calendar.nights.size == days.size
+    and every i, date in days {
+      sharer.calendar.nights[i] == night(db, house_id, housemate, date)
+    }
 }
 
 // Whether these are the shares that the saved stays and nights give a bill.
@@ -56,12 +75,9 @@ pub spec fn are_current_shares(db: State, house_id: Str, bill: Bill, shares: [Sh
   opaque
 
   leaves_nobody_out = every id: Text {
-    every date: Date {
-      if db.housemates.row((house_id, id)) is some(housemate)
-          and bill.period.first <= date and date <= bill.period.last
-          and lives_there(housemate, date) {
-        any share in shares { share.sharer.id == id }
-      }
+    if db.housemates.row((house_id, id)) is some(housemate)
+        and lives_there_during(housemate, bill.period) {
+      any share in shares { share.sharer.id == id }
     }
   }
 
@@ -70,8 +86,9 @@ pub spec fn are_current_shares(db: State, house_id: Str, bill: Bill, shares: [Sh
     every earlier in 0..later { shares[earlier].sharer.id < share.sharer.id }
   }
 
-  leaves_nobody_out and has_nobody_twice
-    and shares.all(share => is_housemate(db, house_id, bill.period, share.sharer))
+  leaves_nobody_out
+    and has_nobody_twice
+    and shares.all(share => is_resident(db, house_id, bill.period, share.sharer))
     and split.is_fair(shares, bill.fixed.units, bill.usage.units)
 }
 
@@ -82,4 +99,27 @@ pub spec fn has_bill(db: State, house_id: Str, id: Str, bill: Bill, shares: [Sha
     some(closed) => bill == closed.bill and shares == closed.shares
     none => open_bill(db, house_id, id) == bill and are_current_shares(db, house_id, bill, shares)
   }
+}
+
+// The organizer sees every bill, and anyone else the ones that they share or are owed.
+pub spec fn may_see_bill(db: State, house_id: Str, viewer_id: Str, id: Str) -> Bool {
+  if closed_bill(db, house_id, id) is some(closed) {
+    return organizes(db, house_id, viewer_id)
+      or closed.payee.id == viewer_id
+      or closed.shares.any(share => share.sharer.id == viewer_id)
+  }
+
+  bill = open_bill(db, house_id, id) else return false
+  viewer = db.housemates.row((house_id, viewer_id)) else return false
+  organizes(db, house_id, viewer_id) or lives_there_during(viewer, bill.period)
+}
+
+// ## Debts
+
+// Whether this share of a closed bill is for something, is someone else's than the payee's, and
+// hasn't been marked as paid.
+pub spec fn is_unpaid(db: State, house_id: Str, bill_id: Str, payee_id: Str, share: Share) -> Bool {
+  share.charge.total() > 0
+    and share.sharer.id != payee_id
+    and db.payments.row((house_id, bill_id, share.sharer.id)) is none
 }

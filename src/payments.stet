@@ -4,6 +4,7 @@ import server/backend { Tx, User }
 import ../share/bill { Bill }
 import ../share/split { Share }
 import ./access { DividedBill, Viewer }
+import ./ledger
 import ./state { State }
 
 // Nothing is due on an open bill, on a share of nothing, or from the payee themselves.
@@ -27,26 +28,67 @@ pub fn status(db: State, viewer: Viewer, divided: DividedBill, share: Share) -> 
 
 // The unpaid shares that the user owes or is owed.
 export query outstanding(user: User, db: State, house_id: Text) -> List<Debt> {
-  viewer = access.viewer_for(db, user, house_id)
-  var debts = List<Debt>()
-  for divided in access.divided_bills(db, viewer) {
-    payee = divided.payee else continue
-    for share in divided.shares {
-      if not access.is_party(viewer, divided, share.sharer.id) { continue }
-      if status(db, viewer, divided, share) != :unpaid { continue }
-      debts.push(Debt {
-        bill_id: divided.id,
-        bill: divided.bill,
-        debtor_id: share.sharer.id,
-        debtor_name: share.sharer.name,
-        payee_id: payee.id,
-        payee_name: payee.name,
-        cents: share.charge.total(),
-      })
-    }
+  // Each debt is a saved share that's unpaid, and is the user's own business.
+  claim if succeeds and db.place_of(user.id, house_id) is some(((_, my_id), _)) {
+    every debt in result { is_saved(db, house_id, my_id, debt) }
   }
 
-  debts
+  // No such share is left out.
+  claim if succeeds and db.place_of(user.id, house_id) is some(((_, my_id), _)) {
+    every bill_id: Text { has_debts_of(db, house_id, my_id, bill_id, result) }
+  }
+
+  viewer = access.viewer_for(db, user, house_id)
+  access.divided_bills(db, viewer).flat_map(divided => debts_on(db, viewer, divided))
+}
+
+fn debts_on(db: State, viewer: Viewer, divided: DividedBill) -> List<Debt> {
+  claim if divided.is_as_saved(db, viewer.house_id) {
+    result.all(debt => is_saved(db, viewer.house_id, viewer.id, debt))
+      and has_debts_of(db, viewer.house_id, viewer.id, divided.id, result)
+  }
+
+  payee = divided.payee else return []
+  unpaid = divided.shares.filter(share => {
+    access.is_party(viewer, divided, share.sharer.id)
+      and status(db, viewer, divided, share) == :unpaid
+  })
+
+  unpaid.map(share => Debt {
+    bill_id: divided.id,
+    bill: divided.bill,
+    debtor_id: share.sharer.id,
+    debtor_name: share.sharer.name,
+    payee_id: payee.id,
+    payee_name: payee.name,
+    cents: share.charge.total(),
+  })
+}
+
+spec fn is_saved(db: State, house_id: Str, my_id: Str, debt: Debt) -> Bool {
+  closed = ledger.closed_bill(db, house_id, debt.bill_id) else return false
+  (debt.debtor_id == my_id or debt.payee_id == my_id)
+    and debt.bill == closed.bill
+    and debt.payee_id == closed.payee.id
+    and debt.payee_name == closed.payee.name
+    and any share in closed.shares {
+      debt.debtor_id == share.sharer.id
+        and debt.debtor_name == share.sharer.name
+        and debt.cents == share.charge.total()
+        and ledger.is_unpaid(db, house_id, debt.bill_id, closed.payee.id, share)
+    }
+}
+
+spec fn has_debts_of(db: State, house_id: Str, my_id: Str, bill_id: Str, debts: [Debt]) -> Bool {
+  closed = ledger.closed_bill(db, house_id, bill_id) else return true
+  every share in closed.shares {
+    if (share.sharer.id == my_id or closed.payee.id == my_id)
+        and ledger.is_unpaid(db, house_id, bill_id, closed.payee.id, share) {
+      any debt in debts {
+        debt.bill_id == bill_id and debt.debtor_id == share.sharer.id
+      }
+    }
+  }
 }
 
 export mutation set_paid(

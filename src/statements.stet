@@ -37,6 +37,14 @@ export query list(user: User, db: State, house_id: Text) -> List<ListedBill> {
     every listed in result { is_listed_truly(db, house_id, my_id, listed) }
   }
 
+  // It has all the bills that they may see, and no others.
+  claim succeeds == (db.place_of(user.id, house_id) is not none)
+  claim if succeeds and db.place_of(user.id, house_id) is some(((_, my_id), _)) {
+    every id: Text {
+      result.any(listed => listed.id == id) == ledger.may_see_bill(db, house_id, my_id, id)
+    }
+  }
+
   viewer = access.viewer_for(db, user, house_id)
   access.divided_bills(db, viewer).map(divided => ListedBill {
     id: divided.id,
@@ -55,6 +63,11 @@ spec fn is_listed_truly(db: State, house_id: Str, my_id: Str, listed: ListedBill
 }
 
 export query one(user: User, db: State, house_id: Text, id: Text) -> Statement {
+  // It's shown to all those who may see it, and nobody else.
+  claim succeeds
+    == (db.place_of(user.id, house_id) is some(((_, my_id), _))
+      and ledger.may_see_bill(db, house_id, my_id, id))
+
   // The shares that reach the page add up to the bill.
   claim if succeeds {
     result.shares.sum(share => share.charge.total())
@@ -65,6 +78,16 @@ export query one(user: User, db: State, house_id: Text, id: Text) -> Statement {
   claim if succeeds {
     any shares: List<Share> {
       ledger.has_bill(db, house_id, id, result.bill, shares) and reports(result.shares, shares)
+    }
+  }
+
+  // The Review that closes a bill has the very amounts that are shown beside it.
+  claim if succeeds {
+    match result.stage {
+      :open(review) => ledger.closed_bill(db, house_id, id) is none
+        and review.bill == result.bill
+        and review.amounts == result.shares.map(share => (share.id, share.charge.total()))
+      :closed(payee_name) => ledger.closed_bill(db, house_id, id)?.payee.name == payee_name
     }
   }
 
