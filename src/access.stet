@@ -1,5 +1,7 @@
 // Who may see and do what. Queries and mutations get their rows from these functions, and don't
 // test the user themselves.
+part privacy
+
 import calls
 import time { Date }
 import server/backend { User }
@@ -137,6 +139,16 @@ fn whole_calendar(db: State, viewer: Viewer, sleeper: Housemate, days: [Date]) -
 // Someone who has moved out has no business knowing when the house is empty, so this leaves out
 // the nights beyond the viewer's own stay.
 fn within_stay(viewer: Viewer, whole: Calendar, days: [Date]) -> Calendar {
+  claim if viewer.is_organizer { result == whole } else { result.nights.size == days.size }
+  claim every i, date in days {
+    result.nights.get(i)
+      == if viewer.is_organizer or ledger.lives_there(viewer.housemate, date) {
+        whole.nights.get(i)
+      } else {
+        some(none)
+      }
+  }
+
   if viewer.is_organizer { return whole }
   stay = viewer.housemate.stay
   Calendar {
@@ -145,6 +157,15 @@ fn within_stay(viewer: Viewer, whole: Calendar, days: [Date]) -> Calendar {
 }
 
 pub fn visible_calendar(db: State, viewer: Viewer, sleeper: Housemate, days: [Date]) -> Calendar {
+  claim result.nights.size == days.size
+  claim every i, date in days {
+    if viewer.is_organizer or ledger.lives_there(viewer.housemate, date) {
+      result.nights[i] == ledger.night(db, viewer.house_id, sleeper, date)
+    } else {
+      result.nights[i] is none
+    }
+  }
+
   within_stay(viewer, whole_calendar(db, viewer, sleeper, days), days)
 }
 
@@ -178,15 +199,29 @@ pub spec fn DividedBill.is_as_saved(self, db: State, house_id: Str) -> Bool {
 fn current_shares(db: State, viewer: Viewer, bill: Bill) -> List<Share> {
   claim ledger.are_current_shares(db, viewer.house_id, bill, result)
 
-  days = bill.period.dates()
-  residents = housemates(db, viewer).filter(((_, it)) => it.stay.overlaps(bill.period))
-  sharers = residents.map(((id, resident)) => Sharer {
+  split.split(bill.fixed.units, bill.usage.units, sharers(db, viewer, bill.period))
+}
+
+fn sharers(db: State, viewer: Viewer, period: Period) -> List<Sharer> {
+  claim ledger.are_the_residents(db, viewer.house_id, period, result)
+
+  days = period.dates()
+  residents = housemates(db, viewer).filter(((_, it)) => it.stay.overlaps(period))
+  prove every later, (id, _) in residents {
+    every earlier in 0..later { residents[earlier].0 < id }
+  }
+
+  prove every id: Text {
+    if db.housemates.row((viewer.house_id, id)) is some(it) and it.stay.overlaps(period) {
+      residents.has((id, it))
+    }
+  }
+
+  residents.map(((id, resident)) => Sharer {
     id,
     name: resident.name,
     calendar: whole_calendar(db, viewer, resident, days),
   })
-
-  split.split(bill.fixed.units, bill.usage.units, sharers)
 }
 
 fn find_bill(db: State, viewer: Viewer, id: Str) -> DividedBill? {

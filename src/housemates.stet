@@ -28,6 +28,20 @@ fn Person.new(viewer: Viewer, id: Str, saved: Housemate) -> Person {
 }
 
 export query list(user: User, db: State, house_id: Text) -> List<Person> {
+  claim succeeds == (db.place_of(user.id, house_id) is not none)
+
+  // The organizer is sent the link for each place that's waiting, and nobody else is sent any.
+  claim if succeeds {
+    every person in result {
+      if db.houses.row(house_id)?.organizer == user.id
+          and db.housemates.row((house_id, person.id))?.place is some(:invited(code)) {
+        person.invitation == code
+      } else {
+        person.invitation is none
+      }
+    }
+  }
+
   viewer = access.viewer_for(db, user, house_id)
   access.housemates(db, viewer).map(((id, saved)) => Person(viewer, id, saved))
 }

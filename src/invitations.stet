@@ -14,6 +14,12 @@ export query look_at(_user: User, db: State, code: Text) -> Invitation {
 
 // Returns the house's id.
 export mutation accept(user: User, edit db: State, code: Text) -> Text {
+  // The only place that it can change is the one that was waiting with this code.
+  claim every key: (Text, Text) {
+    identical(db.housemates.row(key), (old db).housemates.row(key))
+      or ((old db).housemates.row(key)?.place is some(:invited(waiting)) and waiting == code)
+  }
+
   access.Invited { key, housemate, .. } = access.invited(db, code)
   if access.houses(db, user).any(((house_id, _)) => house_id == key.0) {
     fail calls.invalid("You're already in this house. Send this link to {housemate.name}.")

@@ -46,6 +46,12 @@ pub spec fn night(db: State, house_id: Str, housemate: Housemate, date: Date) ->
   Night { is_away: false, guests: 0 }
 }
 
+// The organizer sees every night, and anyone else those of their own stay.
+pub spec fn may_see_night(db: State, house_id: Str, viewer_id: Str, date: Date) -> Bool {
+  organizes(db, house_id, viewer_id)
+    or (db.housemates.row((house_id, viewer_id)) is some(viewer) and lives_there(viewer, date))
+}
+
 // ## Bills
 
 pub spec fn open_bill(db: State, house_id: Str, id: Str) -> Bill? {
@@ -60,6 +66,8 @@ pub spec fn closed_bill(db: State, house_id: Str, id: Str) -> ClosedBill? {
 
 // Whether this is someone who lived there then, with their own name and their own nights.
 spec fn is_resident(db: State, house_id: Str, period: Period, sharer: Sharer) -> Bool {
+  opaque
+
   housemate = db.housemates.row((house_id, sharer.id)) else return false
   days = period.first.through(period.last)
   lives_there_during(housemate, period)
@@ -70,31 +78,38 @@ spec fn is_resident(db: State, house_id: Str, period: Period, sharer: Sharer) ->
     }
 }
 
-// Whether these are the shares that the saved stays and nights give a bill.
-pub spec fn are_current_shares(db: State, house_id: Str, bill: Bill, shares: [Share]) -> Bool {
+// Whether these are all those who lived there then, once each, and nobody else.
+pub spec fn are_the_residents(db: State, house_id: Str, period: Period, sharers: [Sharer]) -> Bool {
   opaque
 
   leaves_nobody_out = every id: Text {
     if db.housemates.row((house_id, id)) is some(housemate)
-        and lives_there_during(housemate, bill.period) {
-      any share in shares { share.sharer.id == id }
+        and lives_there_during(housemate, period) {
+      any sharer in sharers { sharer.id == id }
     }
   }
 
   // Ids sort in the order that they were made, and that order settles a tie for an odd cent.
-  has_nobody_twice = every later, share in shares {
-    every earlier in 0..later { shares[earlier].sharer.id < share.sharer.id }
+  are_in_order = every later, sharer in sharers {
+    every earlier in 0..later { sharers[earlier].id < sharer.id }
   }
 
-  leaves_nobody_out
-    and has_nobody_twice
-    and shares.all(share => is_resident(db, house_id, bill.period, share.sharer))
+  leaves_nobody_out and are_in_order and sharers.all(it => is_resident(db, house_id, period, it))
+}
+
+// Whether these are the shares that the saved stays and nights give a bill.
+pub spec fn are_current_shares(db: State, house_id: Str, bill: Bill, shares: [Share]) -> Bool {
+  opaque
+
+  are_the_residents(db, house_id, bill.period, shares.map(share => share.sharer))
     and split.is_fair(shares, bill.fixed.units, bill.usage.units)
 }
 
 // Whether the house has this bill with these shares: the saved ones if it's closed, and otherwise
 // the current ones.
 pub spec fn has_bill(db: State, house_id: Str, id: Str, bill: Bill, shares: [Share]) -> Bool {
+  opaque
+
   match closed_bill(db, house_id, id) {
     some(closed) => bill == closed.bill and shares == closed.shares
     none => open_bill(db, house_id, id) == bill and are_current_shares(db, house_id, bill, shares)
@@ -103,6 +118,8 @@ pub spec fn has_bill(db: State, house_id: Str, id: Str, bill: Bill, shares: [Sha
 
 // The organizer sees every bill, and anyone else the ones that they share or are owed.
 pub spec fn may_see_bill(db: State, house_id: Str, viewer_id: Str, id: Str) -> Bool {
+  opaque
+
   if closed_bill(db, house_id, id) is some(closed) {
     return organizes(db, house_id, viewer_id)
       or closed.payee.id == viewer_id

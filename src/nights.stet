@@ -7,6 +7,7 @@ import server/private_rows { Private }
 import ../share/calendar { Calendar, Guests, Night }
 import ../share/dates { Period }
 import ./access
+import ./ledger
 import ./state { State }
 
 pub data PersonMonth { key id: Text, name: Text, calendar: Calendar }
@@ -14,6 +15,11 @@ pub data HouseMonth { month: YearMonth, people: List<PersonMonth> }
 
 // The calendars of those who live in the house that month, as far as the user may see them.
 export query in_month(user: User, db: State, house_id: Text, month: YearMonth) -> HouseMonth {
+  claim succeeds == (db.place_of(user.id, house_id) is not none)
+  claim if succeeds and db.place_of(user.id, house_id) is some(((_, my_id), _)) {
+    every person in result.people { shows_visible_nights(db, house_id, my_id, month, person) }
+  }
+
   viewer = access.viewer_for(db, user, house_id)
   days = dates.in_month(month)
   people = access.housemates(db, viewer).map(((id, housemate)) => PersonMonth {
@@ -23,6 +29,25 @@ export query in_month(user: User, db: State, house_id: Text, month: YearMonth) -
   })
 
   HouseMonth { month, people: people.filter(person => person.calendar.lived() > 0) }
+}
+
+// Whether it has that person's saved night on each date that the viewer may see, and no other.
+spec fn shows_visible_nights(
+  db: State,
+  house_id: Str,
+  my_id: Str,
+  month: YearMonth,
+  person: PersonMonth,
+) -> Bool {
+  housemate = db.housemates.row((house_id, person.id)) else return false
+  days = dates.in_month(month)
+  person.calendar.nights.size == days.size and every i, date in days {
+    if ledger.may_see_night(db, house_id, my_id, date) {
+      person.calendar.nights[i] == ledger.night(db, house_id, housemate, date)
+    } else {
+      person.calendar.nights[i] is none
+    }
+  }
 }
 
 // Absences and guests are set separately, so that a screen that's behind on one can't undo it by

@@ -6,6 +6,7 @@ import server/private_rows { Private }
 import server/saved_state
 import server/store
 import ../share/calendar { Night }
+import ./ledger
 import ./rows { ClosedBill, House, Housemate, HousemateIndexes, Name, OpenBill }
 import ./rules
 
@@ -33,6 +34,17 @@ pub State is store.Tables
 
 // The key and the row of the housemate whose place this account has taken, if it has one there.
 pub fn State.place_of(self, account: Str, house_id: Str) -> ((Text, Text), Housemate)? {
+  // The code, the rules and the claims all call this, so only these would notice a mistake in it.
+  claim if result is some((key, housemate)) {
+    key.0 == house_id
+      and @housemates.row(key) == housemate
+      and ledger.holds_place(self, house_id, key.1, account)
+  }
+
+  claim if result is none {
+    every id: Text { not ledger.holds_place(self, house_id, id, account) }
+  }
+
   @housemates.find(it => it.account, (account, house_id))
 }
 

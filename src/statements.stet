@@ -6,6 +6,7 @@ import ../share/split { Charge, Share }
 import ./access { DividedBill, Viewer }
 import ./ledger
 import ./payments { Payment }
+import ./rows { Housemate }
 import ./state { State }
 
 // The counts cover the whole bill, though the calendar has only the nights that the user may see.
@@ -81,6 +82,15 @@ export query one(user: User, db: State, house_id: Text, id: Text) -> Statement {
     }
   }
 
+  // Another person's calendar has no night that the user may not see.
+  claim if succeeds and db.place_of(user.id, house_id) is some(((_, my_id), me)) {
+    every share in result.shares {
+      ledger.organizes(db, house_id, my_id)
+        or share.id == my_id
+        or is_within_stay(share.calendar, result.bill, me)
+    }
+  }
+
   // The Review that closes a bill has the very amounts that are shown beside it.
   claim if succeeds {
     match result.stage {
@@ -92,11 +102,19 @@ export query one(user: User, db: State, house_id: Text, id: Text) -> Statement {
   }
 
   viewer = access.viewer_for(db, user, house_id)
-  divided = access.divided_bill(db, viewer, id)
+  statement_of(db, viewer, access.divided_bill(db, viewer, id))
+}
+
+pub fn statement_of(db: State, viewer: Viewer, divided: DividedBill) -> Statement {
+  claim result.bill == divided.bill and reports(result.shares, divided.shares)
+  claim result.shares.sum(share => share.charge.total()) == divided.bill.total()
+
   Statement {
-    id,
+    id: divided.id,
     bill: divided.bill,
-    shares: divided.shares.map(share => shown(db, viewer, divided, share)),
+    shares: divided.shares.map(share => {
+      shown(viewer, divided, share, payments.status(db, viewer, divided, share))
+    }),
     stage: match divided.payee {
       some(payee) => :closed(payee.name)
       none => :open(review_of(divided))
@@ -105,6 +123,8 @@ export query one(user: User, db: State, house_id: Text, id: Text) -> Statement {
 }
 
 spec fn reports(shown_shares: [ShownShare], shares: [Share]) -> Bool {
+  opaque
+
   shown_shares.size == shares.size and every i, share in shares {
     (it, whole) = (shown_shares[i], share.sharer.calendar)
     it.id == share.sharer.id
@@ -116,6 +136,15 @@ spec fn reports(shown_shares: [ShownShare], shares: [Share]) -> Bool {
   }
 }
 
+spec fn is_within_stay(calendar: Calendar, bill: Bill, viewer: Housemate) -> Bool {
+  opaque
+
+  days = bill.period.first.through(bill.period.last)
+  calendar.nights.size == days.size and every i, date in days {
+    calendar.nights[i] is none or ledger.lives_there(viewer, date)
+  }
+}
+
 pub fn review_of(divided: DividedBill) -> Review {
   Review {
     bill: divided.bill,
@@ -123,8 +152,11 @@ pub fn review_of(divided: DividedBill) -> Review {
   }
 }
 
-fn shown(db: State, viewer: Viewer, divided: DividedBill, share: Share) -> ShownShare {
-  claim result.charge == share.charge
+fn shown(viewer: Viewer, divided: DividedBill, share: Share, payment: Payment) -> ShownShare {
+  claim result.charge == share.charge and result.id == share.sharer.id
+  claim viewer.is_organizer
+    or result.id == viewer.id
+    or is_within_stay(result.calendar, divided.bill, viewer.housemate)
 
   whole = share.sharer.calendar
   ShownShare {
@@ -135,7 +167,7 @@ fn shown(db: State, viewer: Viewer, divided: DividedBill, share: Share) -> Shown
     guest_nights: whole.guest_nights(),
     calendar: access.visible_part(viewer, share.sharer, divided.bill.period),
     charge: share.charge,
-    payment: payments.status(db, viewer, divided, share),
+    payment,
     may_mark_paid: access.is_party(viewer, divided, share.sharer.id),
   }
 }
