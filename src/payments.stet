@@ -100,6 +100,13 @@ export mutation set_paid(
   debtor_id: Text,
   is_paid: Bool,
 ) {
+  // It records what was said about that share, and leaves every other alone.
+  claim if succeeds {
+    (db.payments.row((house_id, bill_id, debtor_id)) is not none) == is_paid
+  }
+
+  claim db.payments.differs_only_at((old db).payments, (house_id, bill_id, debtor_id))
+
   viewer = access.viewer_for(db, user, house_id)
   divided = access.divided_bill(db, viewer, bill_id)
   share = divided.share_of(debtor_id) else fail calls.not_found("They have no share of that bill.")

@@ -54,6 +54,18 @@ test "a former organizer is still owed for a bill that they had no share of" {
   })
 }
 
+test "a new organizer can't mark a share that's owed to the old one" {
+  play(() => {
+    (elm, id) = busy_february()
+    elm.ann.send(closing(elm.ann, elm.id, id))
+    elm.ann.send(Server.houses.hand_over(elm.id, person(elm.ann, elm.id, "Bo").id))
+    paying = Server.payments.set_paid(elm.id, id, person(elm.ann, elm.id, "Cy").id, true)
+    expect elm.bo.send(paying) fails e and e.kind is :forbidden
+    elm.ann.send(paying)
+    expect elm.cy.send(Server.payments.outstanding(elm.id)).is_empty()
+  })
+}
+
 // ## Through the page
 
 test "the first screen adds up what's unpaid, apart from what's still open" with test_tabs {

@@ -75,10 +75,11 @@ pub State is saved_state.Stored {
 
     account = copy tx.user_id
 
-    tx.guard_rule(
+    kept_payments = tx.keeps_rule(
       "only those who owe or are owed a share can say if it's paid",
       rules.only_own_payments(before, after, account),
     )
+    proved require kept_payments
 
     // The mutations leave it to these two to refuse them.
     tx.guard_rule(

@@ -30,6 +30,7 @@ fn sample_state() -> State {
   db.nights.insert(("elm", "bo", day(2, 1)), Private("elm", Night { is_away: true }))
   db.open_bills.insert(("elm", "open"), Private("elm", OpenBill { bill: february_bill }))
   db.closed_bills.insert(("elm", "closed"), closed_bill("a"))
+  db.payments.insert(("elm", "closed", "d"), Moment.epoch())
   db
 }
 
@@ -100,4 +101,6 @@ test "only those who owe or are owed a share can say if it's paid" {
   expect is_allowed(each("ann", "bo"), db => db.payments.put(("elm", "closed", "b"), now))
   expect not is_allowed(each("bo", "mal"), db => db.payments.put(("elm", "closed", "c"), now))
   expect not is_allowed("bo", db => db.payments.put(("elm", "open", "b"), now))
+  expect is_allowed("ann", db => db.payments.remove(("elm", "closed", "d")))
+  expect not is_allowed("bo", db => db.payments.remove(("elm", "closed", "d")))
 }
