@@ -92,6 +92,12 @@ pub fn housemate(db: State, viewer: Viewer, id: Str) -> Housemate {
     else fail calls.not_found("That housemate has been removed.")
 }
 
+pub fn has_resident(db: State, viewer: Viewer, period: Period) -> Bool {
+  claim result == ledger.has_resident(db.housemates, viewer.house_id, period)
+
+  housemates(db, viewer).any(((_, it)) => it.stay.overlaps(period))
+}
+
 // ## Invitations
 
 // Whoever has a code can take that place, so only the organizer is told it.
@@ -310,6 +316,18 @@ pub fn open_bill(db: State, organizer: Viewer, id: Str) -> Bill {
   stored = db.open_bills.get((organizer.house_id, id))
     else fail calls.not_found("That bill has been deleted.")
   organizer.open(stored).bill
+}
+
+pub fn open_bills_have_payers(db: State, organizer: Viewer) -> Bool {
+  proved require organizer.is_organizer
+  claim every id: Text {
+    if result and ledger.open_bill(db, organizer.house_id, id) is some(bill) {
+      ledger.has_resident(db.housemates, organizer.house_id, bill.period)
+    }
+  }
+
+  stored = db.open_bills.all().under(organizer.house_id).to_list()
+  stored.all(((_, row)) => has_resident(db, organizer, organizer.open(row).bill.period))
 }
 
 // Whether the viewer is the one who owes this share, or the one who is owed it.

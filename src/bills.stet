@@ -4,7 +4,7 @@ import time
 import server/backend { Tx, User }
 import server/private_rows { Private }
 import ../share/bill { Bill }
-import ./access
+import ./access { Viewer }
 import ./ledger
 import ./rows { ClosedBill, OpenBill, Payee }
 import ./state { State }
@@ -12,6 +12,7 @@ import ./statements { Review }
 
 export mutation add(user: User, edit db: State, edit tx: Tx, house_id: Text, bill: Bill) -> Text {
   organizer = access.organizer_for(db, user, house_id)
+  check_someone_pays(db, organizer, bill)
   id = tx.new_id()
   db.open_bills.insert((organizer.house_id, id), Private(house_id, OpenBill { bill }))
   id
@@ -26,8 +27,17 @@ export mutation update(
 ) -> Bill {
   organizer = access.organizer_for(db, user, house_id)
   bill = change.over(access.open_bill(db, organizer, id))
+  check_someone_pays(db, organizer, bill)
   db.open_bills.put((house_id, id), Private(house_id, OpenBill { bill }))
   bill
+}
+
+fn check_someone_pays(db: State, organizer: Viewer, bill: Bill) {
+  if not access.has_resident(db, organizer, bill.period) {
+    fail calls.invalid(
+      "Nobody lived here on those nights. Check the bill's dates, or the housemates'."
+    )
+  }
 }
 
 export mutation delete(user: User, edit db: State, house_id: Text, id: Text, seen: Seen<Bill>) {

@@ -1,6 +1,6 @@
 import test_tabs { BrowserTab, css }
 import server/scenarios
-import ../share/dates { Period, Stay, day, february }
+import ../share/dates { Day, Period, Stay, day, february }
 import ./housemates { Details }
 import ./main { play }
 import ./nights
@@ -48,6 +48,23 @@ test "a bill is never left with nobody to pay it" {
       and e.message.starts_with("Nobody lived here")
     one_more_night = Bill { ..february_bill, period: Period { first: day(2, 1), last: day(3, 1) } }
     expect amounts(ann, house, ann.send(Server.bills.add(house, one_more_night))) == ["Ann 150.00"]
+  })
+}
+
+test "a bill can't be moved to nights when nobody lived there, or have its only payer removed" {
+  play(() => {
+    (ann, house) = start_house()
+    new_years_eve: Day = day(1, 1).plus_days(-1) else never
+    earlier = Bill { ..february_bill, period: Period { first: new_years_eve, last: new_years_eve } }
+    id = ann.send(Server.bills.add(house, february_bill))
+    redating = Server.bills.update(house, id, Edit.of(february_bill, earlier))
+    expect ann.send(redating) fails e and e.message.starts_with("Nobody lived here")
+
+    _ = invite(ann, house, Details { name: "Di", stay: Stay { first: new_years_eve } })
+    _ = ann.send(redating)
+    expect ann.send(Server.housemates.remove(house, Seen.of(person(ann, house, "Di")))) fails e
+      and e.message.starts_with("That would leave an open bill")
+    expect amounts(ann, house, id) == ["Di 150.00"]
   })
 }
 

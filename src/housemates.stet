@@ -73,6 +73,7 @@ export mutation update(
   details = change.over(Person(organizer, id, saved).details)
   check_name_is_free(db, organizer, id, details.name)
   db.housemates.put((house_id, id), Housemate { ..saved, name: details.name, stay: details.stay })
+  check_bills_keep_payers(db, organizer)
   details
 }
 
@@ -84,6 +85,18 @@ export mutation remove(user: User, edit db: State, house_id: Text, seen: Seen<Pe
   seen.check_unchanged(person)
   if person.is_organizer { fail calls.invalid("Make someone else the organizer first.") }
   db.housemates.remove((house_id, id))
+  check_bills_keep_payers(db, organizer)
+}
+
+// Call this after the change, which a failure undoes.
+fn check_bills_keep_payers(db: State, organizer: Viewer) {
+  proved require organizer.is_organizer
+
+  if not access.open_bills_have_payers(db, organizer) {
+    fail calls.invalid(
+      "That would leave an open bill with nobody to pay it. Change or delete the bill first."
+    )
+  }
 }
 
 // Shares are listed by name, so two people with the same one couldn't tell which was theirs.

@@ -2,11 +2,12 @@
 // tables itself and calls nothing in access.stet, so that a slip there can't be here too.
 import time { Date }
 import server/private_rows
+import server/store
 import ../share/bill { Bill }
 import ../share/calendar { Night }
 import ../share/dates { Period }
 import ../share/split { Share, Sharer }
-import ./rows { ClosedBill, Housemate }
+import ./rows { ClosedBill, Housemate, HousemateIndexes }
 import ./state { State }
 
 // ## People
@@ -129,6 +130,27 @@ pub spec fn may_see_bill(db: State, house_id: Str, viewer_id: Str, id: Str) -> B
   bill = open_bill(db, house_id, id) else return false
   viewer = db.housemates.row((house_id, viewer_id)) else return false
   organizes(db, house_id, viewer_id) or lives_there_during(viewer, bill.period)
+}
+
+pub type Housemates = store.Table<(Text, Text), Housemate, store.InMemory, HousemateIndexes>
+
+pub spec fn has_resident(housemates: Housemates, house_id: Str, period: Period) -> Bool {
+  opaque
+
+  any key: (Text, Text) {
+    key.0 == house_id
+      and housemates.row(key) is some(housemate)
+      and lives_there_during(housemate, period)
+  }
+}
+
+pub spec fn has_payer(db: State, key: (Text, Text)) -> Bool {
+  open_bill(db, key.0, key.1) is some(bill) and has_resident(db.housemates, key.0, bill.period)
+}
+
+// Whether someone lived in the house during each open bill.
+pub spec fn bills_have_payers(db: State) -> Bool {
+  every key: (Text, Text) { db.open_bills.row(key) is none or has_payer(db, key) }
 }
 
 // ## Debts

@@ -17,7 +17,11 @@ import ./routes
 import ./state { database }
 
 // Apart from the rules, only someone who has a place in a house can look inside its private rows.
-claim never uses private_rows.read_as except [access.viewer_for, state.State.rules]
+claim never uses private_rows.read_as except [
+  access.viewer_for,
+  state.State.rules,
+  state.State.invariants,
+]
 
 fn main() {
   system.private_file_modes()  // so that this machine's other users can't read what it saves

@@ -1,6 +1,7 @@
-// What each of the rules in `State.rules` means. Each compares the State before a change with the
+// What each of the rules in state.stet means. Each compares the State before a change with the
 // State after it, and `account` is whoever made the change.
 import server/private_rows { Private }
+import ./ledger
 import ./rows { Housemate, OpenBill }
 import ./state { State }
 
@@ -62,8 +63,12 @@ pub fn closed_bills_are_kept(before: State, after: State) -> Bool {
 }
 
 fn has_payer(db: State, house_id: Str, stored: Private<OpenBill>) -> Bool {
+  claim result
+    == (stored.read(private_rows.read_as(house_id)) is some(it)
+      and ledger.has_resident(db.housemates, house_id, it.bill.period))
+
   open = stored.read(private_rows.read_as(house_id)) else return false
-  db.housemates.all().under(house_id).values().any(it => it.stay.overlaps(open.bill.period))
+  db.housemates.all().under(house_id).to_list().any(((_, it)) => it.stay.overlaps(open.bill.period))
 }
 
 pub fn new_bills_have_payers(before: State, after: State) -> Bool {
@@ -71,6 +76,13 @@ pub fn new_bills_have_payers(before: State, after: State) -> Bool {
     stored = now else return true
     has_payer(after, house_id, stored)
   })
+}
+
+// This reads every open bill, so it's for a start.
+pub fn all_bills_have_payers(db: State) -> Bool {
+  claim if result { ledger.bills_have_payers(db) }
+
+  db.open_bills.all().to_list().all(((key, stored)) => has_payer(db, key.0, stored))
 }
 
 pub fn bills_keep_payers(before: State, after: State) -> Bool {

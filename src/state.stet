@@ -59,8 +59,7 @@ pub State is saved_state.Stored {
   keeps_members = true
   keeps_jobs = true
 
-  // Each rule is checked before a change is saved. Those that say `proved` are also proved for
-  // every mutation.
+  // Each rule is checked before a change is saved. Each is also proved for every mutation.
   fn rules(before: State, after: State, edit tx: saved_state.Tx) {
     // A new table won't compile until it's listed here, as a reminder to give it a rule.
     State {
@@ -80,18 +79,6 @@ pub State is saved_state.Stored {
       rules.only_own_payments(before, after, account),
     )
     proved require kept_payments
-
-    // The mutations leave it to these two to refuse them.
-    tx.guard_rule(
-      "someone lives in the house during each bill",
-      rules.new_bills_have_payers(before, after),
-      message: "Nobody lived here on those nights. Check the bill's dates, or the housemates'.",
-    )
-    tx.guard_rule(
-      "a bill never loses the last person to pay it",
-      rules.bills_keep_payers(before, after),
-      message: "That would leave an open bill with nobody to pay it. Change or delete the bill first.",
-    )
 
     kept_names = tx.keeps_rule(
       "nobody can name someone else's account",
@@ -136,5 +123,31 @@ pub State is saved_state.Stored {
     kept_closed_bills =
       tx.keeps_rule("a closed bill keeps its shares", rules.closed_bills_are_kept(before, after))
     proved require kept_closed_bills
+
+    // No mutation relies on `invariants` to refuse it.
+    if not tx.skips_proof {
+      proved require if ledger.bills_have_payers(before) { ledger.bills_have_payers(after) }
+    }
+  }
+
+  // These are checked on each change too, and on the rows that a new release starts with.
+  fn invariants(before: State, after: State, edit checks: saved_state.Checks) {
+    // A start comes from an empty State, and its proof needs a walk over the rows.
+    have_payers = if before.open_bills.size() == 0 {
+      rules.all_bills_have_payers(after)
+    } else {
+      rules.new_bills_have_payers(before, after)
+    }
+
+    checks.guard_rule("someone lives in the house during each bill", have_payers)
+    checks.guard_rule(
+      "a bill never loses the last person to pay it",
+      rules.bills_keep_payers(before, after),
+    )
+    proved require if ledger.bills_have_payers(before) and have_payers and checks.have_passed() {
+      ledger.bills_have_payers(after)
+    }
   }
 }
+
+pub proof fn a_new_state_has_payers() { claim ledger.bills_have_payers(State {}) }

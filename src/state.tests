@@ -1,6 +1,7 @@
 // These tests break each rule on purpose. The mutations never do, so nothing else would notice if a
 // rule were weakened or removed.
-import ../share/dates { Stay, day }
+import ../share/bill { Bill }
+import ../share/dates { Day, Period, Stay, day }
 import ../share/split { Share, sharer }
 import ./rows { Payee, Place }
 import ./sample_house { february_bill }
@@ -103,4 +104,15 @@ test "only those who owe or are owed a share can say if it's paid" {
   expect not is_allowed("bo", db => db.payments.put(("elm", "open", "b"), now))
   expect is_allowed("ann", db => db.payments.remove(("elm", "closed", "d")))
   expect not is_allowed("bo", db => db.payments.remove(("elm", "closed", "d")))
+}
+
+test "an open bill always has someone to pay it" {
+  expect not is_allowed("ann", db => {
+    for id in ["a", "b", "c"] { db.housemates.remove(("elm", id)) }
+  })
+
+  new_years_eve: Day = day(1, 1).plus_days(-1) else never
+  earlier = Bill { ..february_bill, period: Period { first: new_years_eve, last: new_years_eve } }
+  (id, unpayable) = (each("new", "open"), Private("elm", OpenBill { bill: earlier }))
+  expect not is_allowed("ann", db => db.open_bills.put(("elm", id), unpayable))
 }
