@@ -4,7 +4,7 @@ import server/request_search
 import server/scenarios { TestClient, anonymous }
 import server/two_worlds
 import ../share/bill { Bill }
-import ../share/dates { Stay, day, february }
+import ../share/dates { Period, Stay, day, february }
 import ./account { joined }
 import ./bills
 import ./housemates { Details }
@@ -13,6 +13,7 @@ import ./invitations
 import ./main { play }
 import ./nights
 import ./payments
+import ./reset { reset_code }
 import ./sample_house {
   closing, february_bill, invite, move_in, person, since_january, start_house,
 }
@@ -54,11 +55,24 @@ test "no request breaks a rule or panics" (seed: request_search.Seed) with scena
   request_search.run(play, seed, set_up_house)
 }
 
+// A new export is for the organizer alone until it's listed here.
+const not_for_housemates: Text = "/_calls/* except "
+  + [
+    "account/*", "reset/*", "session", "sign_out", "houses/mine", "houses/one", "houses/start",
+    "housemates/list", "invitations/look_at", "invitations/accept", "nights/in_month",
+    "nights/set_away", "nights/set_guests", "statements/list", "statements/one",
+    "payments/outstanding", "payments/set_paid",
+  ]
+    .map(path => "/_calls/{path}")
+    .join(" ")
+
 fn set_up_house(name: Str) -> Customer {
   ((organizer, house), signed_out) = (start_house(name), joined("old-{name}"))
   expect signed_out.post("/_calls/sign_out", "").status() == 204
+  reset_password("old-{name}")
   resident = move_in(organizer, house, since_january("mate-{name}"))
-  leaver = move_in(organizer, house, since_january("left-{name}"))
+  leaver =
+    move_in(organizer, house, Details { name: "left-{name}", stay: Stay { first: day(2, 1) } })
   organizer.send(Server.houses.hand_over(house, person(organizer, house, name).id))
   _ = organizer.send(Server.houses.rename(house, Edit.of("Elm Street", "{name} House")))
   change_housemates(organizer, house, name)
@@ -68,7 +82,7 @@ fn set_up_house(name: Str) -> Customer {
   removing = Server.housemates.remove(house, Seen.of(person(organizer, house, "left-{name}")))
   Customer {
     people: [organizer, resident],
-    refused: [(signed_out, "/_calls/account/my_name")],
+    refused: [(signed_out, "/_calls/account/my_name"), (copy resident, not_for_housemates)],
     leavers: [(leaver, organizer.new_call(removing))],
   }
 }
@@ -88,9 +102,20 @@ fn change_housemates(organizer: TestClient, house: Str, name: Str) {
 fn change_bills(organizer: TestClient, house: Str, name: Str) {
   noted = Bill { ..february_bill, note: "for {name}" }
   _ = organizer.send(Server.bills.add(house, noted))
+  mistake = organizer.send(Server.bills.add(house, noted))
+  organizer.send(Server.bills.delete(house, mistake, Seen.of(noted)))
+
+  // The leaver has no share of January, so the call that closes it still works once they've gone.
+  january = Bill { ..noted, period: Period { first: day(1, 1), last: day(1, 31) } }
   id = organizer.send(Server.bills.add(house, february_bill))
-  _ = organizer.send(Server.bills.update(house, id, Edit.of(february_bill, noted)))
+  _ = organizer.send(Server.bills.update(house, id, Edit.of(february_bill, january)))
   organizer.send(closing(organizer, house, id))
   debtor = person(organizer, house, "mate-{name}")
   organizer.send(Server.payments.set_paid(house, id, debtor.id, true))
+}
+
+// A link works only once, so this also shows the search one that hasn't been used up.
+fn reset_password(name: Str) {
+  anonymous().send(Server.reset.set_password(reset_code(name), "another-password"))
+  expect anonymous().send(Server.reset.set_password(reset_code(name), "short")) fails _
 }

@@ -1,12 +1,13 @@
 import test_tabs { BrowserTab, css }
-import server/scenarios
+import server/scenarios { anonymous }
 import ../share/dates { Day, Period, Stay, day, february }
 import ./housemates { Details }
+import ./houses
 import ./main { play }
 import ./nights
 import ./sample_house {
-  amounts, busy_february, closing, invite, since_january, elm_street, february_bill, person,
-  start_house,
+  amounts, busy_february, closing, invite, move_in, since_january, elm_street, february_bill,
+  person, start_house,
 }
 import ./statements
 
@@ -30,6 +31,40 @@ test "only the organizer can enter, change or delete a bill" {
       and e.code == "changed_elsewhere"
     elm.ann.send(deleting)
     expect elm.bo.send(Server.statements.list(elm.id)).is_empty()
+  })
+}
+
+test "nobody else can correct or close a bill, even with the call that works for the organizer" {
+  play(() => {
+    (elm, id) = busy_february()
+    ((neighbor, next_door), removed) =
+      (start_house("Mal"), move_in(elm.ann, elm.id, since_january("Di")))
+    elm.ann.send(Server.housemates.remove(elm.id, Seen.of(person(elm.ann, elm.id, "Di"))))
+    elm.ann.send(Server.houses.hand_over(elm.id, person(elm.ann, elm.id, "Bo").id))
+    asking = Server.statements.one(elm.id, id)
+    as_entered = elm.bo.send(asking)
+    :open(review) = as_entered.stage else never
+    dearer = Edit.of(february_bill, Bill { ..february_bill, fixed: 60 })
+    (changing, close_it) =
+      (Server.bills.update(elm.id, id, dearer), Server.bills.close(elm.id, id, Seen.of(review)))
+
+    for (caller, status) in [
+      (elm.ann, 403),
+      (elm.cy, 403),
+      (removed, 404),
+      (neighbor, 404),
+      (anonymous(), 401),
+    ] {
+      expect caller.post_call(changing).status() == status
+      expect caller.post_call(close_it).status() == status
+    }
+
+    // Organizing another house is no way in.
+    expect neighbor.post_call(Server.bills.update(next_door, id, dearer)).status() == 404
+    expect neighbor.post_call(Server.bills.close(next_door, id, Seen.of(review))).status() == 404
+    expect elm.bo.send(asking) == as_entered
+    reply = if each(true, false) { elm.bo.post_call(changing) } else { elm.bo.post_call(close_it) }
+    expect reply.status() == 200 and elm.bo.send(asking) != as_entered
   })
 }
 
