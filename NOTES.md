@@ -5,12 +5,15 @@
 - **If nobody was home, does that person pay an even part?** We follow the brief's "evenly", so they do, even if they lived there for one night of it.
 - **Was somebody home if only a guest was?** We decided yes. A guest in the room of a host who's away counts against that host.
 - **Can a closed bill be corrected?** We decided not. It can't be reopened or deleted, so the organizer is asked before closing it.
+- **May a bill's counts give away a night?** The ticket says that they stay, since they explain the share. If Cy's last night is February 27, Ann's count for February 1 to 28 tells Cy whether she was home on the 28th. A count of none, or two bills that overlap, can tell more.
 
 ## Rules that always hold
 Who may see and do what:
 - Anyone can create an account and start a house, which makes them its organizer. Nobody runs the site as a whole.
 - A stranger sees nothing of a house, and changes nothing in it. Someone who holds an invitation sees only who and what it's for.
-- A housemate sees who lives in the house, and the bills that they share or are owed, with everyone's share and count of nights. They see which nights others were home only within their own stay.
+- A housemate sees who lives in the house, and the bills that they share or are owed, with everyone's share, counts of nights, and whether they've paid. They see nothing of any other bill.
+- On other people's calendars, a housemate is shown only the nights within their own stay. But the counts and shares of a bill that they see cover all of its nights, so they can sometimes work out one beyond their stay.
+- Only the organizer is shown invitation links.
 - The organizer sees every bill and every night of the house.
 - Only the organizer can enter, change, delete or close a bill, say who lives there and when, or rename or hand over the house.
 - Nobody can change someone else's nights away or guests, not even the organizer.

@@ -2,7 +2,6 @@ import calls { Edit, Seen }
 import server/access_test { Customer }
 import server/request_search
 import server/scenarios { TestClient, anonymous }
-import server/two_worlds
 import ../share/bill { Bill }
 import ../share/dates { Period, Stay, day, february }
 import ./account { joined }
@@ -27,27 +26,6 @@ test "each route keeps houses apart" with scenarios {
     :shared_input("/_calls/invitations/look_at", "code"),
     :shared_input("/_calls/invitations/accept", "code"),
   ])
-}
-
-test "neither a stranger nor someone who has moved out can tell when the house is empty"
-    with scenarios {
-  set_time_limit(5m)
-  two_worlds.run(play, worlds => {
-    (ann, house) = start_house()
-    di = move_in(ann, house, Details {
-      name: "Di",
-      stay: Stay { first: day(1, 1), last: day(2, 9) },
-    })
-
-    _ = worlds.secretly(
-      owner: ann,
-      outsiders: [copy di, joined("Mal"), anonymous()],
-      () => ann.post_call(Server.nights.set_away(house, true, february(10, 20))),
-    )
-    for asker in [ann, di] {
-      _ = asker.send(Server.nights.in_month(house, day(2, 1).year_month()))
-    }
-  })
 }
 
 test "no request breaks a rule or panics" (seed: request_search.Seed) with scenarios {

@@ -61,6 +61,20 @@ test "someone's last bill doesn't tell them which nights the house was empty aft
   })
 }
 
+test "a bill's counts cover all of its nights, even where that gives a hidden one away" {
+  play(() => {
+    (ann, house) = start_house()
+    stay = Stay { first: day(1, 1), last: day(2, 27) }
+    cy = move_in(ann, house, Details { name: "Cy", stay })
+    asking = Server.statements.one(house, ann.send(Server.bills.add(house, february_bill)))
+    if_home = copy cy.send(asking).shares[0]
+    ann.send(Server.nights.set_away(house, true, february(28, 28)))
+    if_away = copy cy.send(asking).shares[0]
+    expect if_home.calendar == if_away.calendar and if_away.calendar.nights[27] is none
+    expect (if_home.at_home, if_away.at_home) == (28, 27)
+  })
+}
+
 // ## Through the page
 
 test "a bill shows everyone's nights and share" with test_tabs {

@@ -1,0 +1,143 @@
+// Each of these runs in two worlds that differ in one secret, and fails if someone who may not know
+// it can tell them apart by any query or mutation.
+import calls { Edit, Seen }
+import server/scenarios { Reply, TestClient, anonymous }
+import server/two_worlds
+import ../share/bill { Bill }
+import ../share/dates { Period, Stay, day, february }
+import ./account { joined }
+import ./bills
+import ./housemates { Details }
+import ./houses
+import ./invitations
+import ./main { play }
+import ./nights
+import ./reset { reset_code }
+import ./sample_house {
+  closing, february_bill, invite, move_in, person, since_january, start_house,
+}
+
+with scenarios
+
+// Ann is the organizer, Di lived there from February 5 to 9, and Mal is a stranger.
+data Cast { house: Text, ann: TestClient, di: TestClient, mal: TestClient }
+
+fn Cast.new() -> Cast {
+  (ann, house) = start_house()
+  stay = Stay { first: day(2, 5), last: day(2, 9) }
+  di = move_in(ann, house, Details { name: "Di", stay })
+  Cast { house, ann, di, mal: joined("Mal") }
+}
+
+fn Cast.outsiders(self) -> List<TestClient> { [@di, @mal, anonymous()] }
+
+fn Cast.ann_is_away(self, period: Period) -> Reply {
+  @ann.post_call(Server.nights.set_away(@house, true, period))
+}
+
+// Sends the calls whose arguments two_worlds couldn't make up.
+fn Cast.pry(self, bill_id: Str, bill: Bill) {
+  month = Server.nights.in_month(@house, day(2, 1).year_month())
+  changing = Server.bills.update(@house, bill_id, Edit.of(bill, Bill { ..bill, fixed: 1 }))
+  close_it = closing(@ann, @house, bill_id)
+  _ = joined("Flo")
+  resetting = Server.reset.set_password(reset_code("Flo"), "another-password")
+  _ = @ann.send(month)
+  for outsider in @outsiders() {
+    _ = [outsider.post_call(month), outsider.post_call(changing), outsider.post_call(close_it)]
+    _ = outsider.post_call(Server.houses.rename(@house, Edit.of("Elm Street", "Mine")))
+  }
+
+  for outsider in @outsiders() { _ = outsider.post_call(resetting) }
+}
+
+test "neither a stranger nor someone who wasn't living there can tell when the house is empty" {
+  set_time_limit(5m)
+  absence = each(february(1, 4), february(10, 20))
+  two_worlds.run(play, worlds => {
+    (cast, bill) = (Cast(), Bill { ..february_bill, period: february(5, 9) })
+    id = cast.ann.send(Server.bills.add(cast.house, bill))
+    _ = worlds.secretly(
+      owner: cast.ann,
+      outsiders: cast.outsiders(),
+      () => cast.ann_is_away(absence),
+    )
+    cast.pry(id, bill)
+  })
+}
+
+test "a bill that runs beyond someone's stay doesn't say which of those nights were away" {
+  set_time_limit(5m)
+  two_worlds.run(play, worlds => {
+    cast = Cast()
+    id = cast.ann.send(Server.bills.add(cast.house, february_bill))
+    to_close = cast.ann.send(Server.bills.add(cast.house, february_bill))
+    _ = worlds.secretly_either(
+      owner: cast.ann,
+      outsiders: cast.outsiders(),
+      () => cast.ann_is_away(february(2, 4)),
+      () => cast.ann_is_away(february(10, 12)),
+    )
+    cast.ann.send(closing(cast.ann, cast.house, to_close))
+    cast.pry(id, february_bill)
+  })
+}
+
+test "someone who doesn't share a bill can't tell what it's for, even by a right guess" {
+  set_time_limit(5m)
+  is_closed = each(false, true)
+  two_worlds.run(play, worlds => {
+    (cast, bill) = (Cast(), Bill { ..february_bill, period: february(10, 28) })
+    other = Bill { utility: :gas, period: february(1, 4), fixed: 5, usage: 7 }
+    id = cast.ann.send(Server.bills.add(cast.house, bill))
+    _ = worlds.secretly(owner: cast.ann, outsiders: cast.outsiders(), () => {
+      cast.ann.post_call(Server.bills.update(cast.house, id, Edit.of(bill, other)))
+    })
+
+    cast.pry(id, bill)
+    if is_closed { cast.ann.send(closing(cast.ann, cast.house, id)) }
+  })
+}
+
+test "someone who doesn't share a bill can't tell that there is one" {
+  set_time_limit(5m)
+  two_worlds.run(play, worlds => {
+    (cast, hidden) = (Cast(), Bill { ..february_bill, period: february(10, 28) })
+    _ = worlds.secretly(owner: cast.ann, outsiders: cast.outsiders(), () => {
+      cast.ann.post_call(Server.bills.add(cast.house, hidden))
+    })
+
+    cast.pry(cast.ann.send(Server.bills.add(cast.house, february_bill)), february_bill)
+  })
+}
+
+test "only the organizer can tell one invitation link from another" {
+  set_time_limit(5m)
+  two_worlds.run(play, worlds => {
+    cast = Cast()
+    _ = invite(cast.ann, cast.house, since_january("Ed"))
+    id = cast.ann.send(Server.bills.add(cast.house, february_bill))
+    ed = person(cast.ann, cast.house, "Ed")
+    renewing = Server.invitations.renew(cast.house, ed.id)
+    _ = worlds.secretly(
+      owner: cast.ann,
+      outsiders: cast.outsiders(),
+      () => cast.ann.post_call(renewing),
+    )
+    for asker in [cast.ann] + cast.outsiders() {
+      _ = asker.post_call(Server.housemates.list(cast.house))
+    }
+
+    // A refusal mustn't say whether the link in `ed` is still the right one.
+    renaming =
+      Server.housemates.update(cast.house, ed.id, Edit.of(ed.details, since_january("Ted")))
+    for outsider in cast.outsiders() {
+      _ = outsider.post_call(Server.housemates.remove(cast.house, Seen.of(ed)))
+      _ = outsider.post_call(renaming)
+    }
+
+    // two_worlds goes on to hand everyone the link, which would rightly work for them.
+    cast.ann.send(renewing)
+    cast.pry(id, february_bill)
+  })
+}
