@@ -1,0 +1,149 @@
+// Plays generated histories on the server and on model.tests, and compares what each person sees.
+import calls { Edit, Seen }
+import server/scenarios { TestClient }
+import ../share/bill { Bill }
+import ../share/dates { Stay, day, february }
+import ../share/money { Money }
+import ./bills
+import ./housemates { Details }
+import ./houses
+import ./main { play }
+import ./model { Action, Charges, PlainHouse, Span, Who }
+import ./nights
+import ./payments
+import ./sample_house { elm_street, february_bill, person }
+import ./statements { Review }
+
+// With no actor, it's the organizer. `bill` picks one of the house's bills.
+data Step { actor: Who?, action: Action, bill: u8 = 0 }
+
+data LiveHouse { id: Text, clients: List<TestClient>, ids: List<Text> }
+
+fn bill_of(charges: Charges) -> Bill {
+  Bill {
+    period: february(charges.span.first, charges.span.last),
+    fixed: Money.units(charges.fixed),
+    usage: Money.units(charges.usage),
+  }
+}
+
+// Sends the action with up-to-date arguments, and returns the id of the bill that it's about.
+fn LiveHouse.send(self, organizer: Who, actor: Who, action: Action, id: Str) -> Text {
+  (insider, client) = (@clients[Int(organizer)], @clients[Int(actor)])
+  people = insider.send(Server.housemates.list(@id))
+  stage = some(insider.send(Server.statements.one(@id, id)).stage) catch _ { none }
+  review = if stage is some(:open(it)) { it } else { Review { bill: february_bill, amounts: [] } }
+  match action {
+    :set_away(span, is_away) =>
+      client.send(Server.nights.set_away(@id, is_away, february(span.first, span.last)))
+    :set_guests(span, count) =>
+      client.send(Server.nights.set_guests(@id, count, february(span.first, span.last)))
+    :set_stay(who, span) => {
+      moved = Details {
+        name: who.label,
+        stay: Stay { first: day(2, span.first), last: day(2, span.last) },
+      }
+
+      was = people.first_where(it => it.id == @ids[Int(who)])?.details else moved
+      _ = client.send(Server.housemates.update(@id, @ids[Int(who)], Edit.of(was, moved)))
+    }
+    :remove(who) => {
+      seen = people.first_where(it => it.id == @ids[Int(who)])
+        else housemates.Person { ..people[0], id: @ids[Int(who)] }
+      client.send(Server.housemates.remove(@id, Seen.of(seen)))
+    }
+    :hand_over(who) => client.send(Server.houses.hand_over(@id, @ids[Int(who)]))
+    :add(charges) => return client.send(Server.bills.add(@id, bill_of(charges)))
+    :correct(charges) =>
+      _ = client.send(Server.bills.update(@id, id, Edit.of(review.bill, bill_of(charges))))
+    :delete => client.send(Server.bills.delete(@id, id, Seen.of(review.bill)))
+    :close => client.send(Server.bills.close(@id, id, Seen.of(review)))
+    :set_paid(who, is_paid) =>
+      client.send(Server.payments.set_paid(@id, id, @ids[Int(who)], is_paid))
+  }
+
+  id
+}
+
+fn LiveHouse.expect_bills(self, plain: PlainHouse, viewer: Who) {
+  (client, visible) = (@clients[Int(viewer)], plain.bills_seen_by(viewer))
+  listed = client.send(Server.statements.list(@id)).sorted_by(it => it.id)
+  expect listed.map(it => (it.id, it.bill, it.is_closed))
+    == visible.map(it => (it.id, bill_of(it.charges), it.payee is not none))
+  for i, bill in visible {
+    shares = plain.shares(bill)
+    expect listed[i].my_share == shares.first_where(it => it.who == viewer)?.cents
+    shown = client.send(Server.statements.one(@id, bill.id)).shares
+    expect shown.map(
+      it => "{it.name} {it.lived} {it.at_home + it.guest_nights} {it.charge.total()}"
+    ) == shares.map(it => "{it.who.label} {it.lived} {it.slept} {it.cents}")
+    expect shown.map(it => (it.payment != :not_due, it.payment == :paid))
+      == shares.map(it => (bill.is_due(it.who), bill.paid.has(it.who)))
+  }
+}
+
+fn LiveHouse.expect_debts(self, plain: PlainHouse, viewer: Who) {
+  var expected = List<Text>()
+  for bill in plain.bills {
+    payee = bill.payee else continue
+    for share in bill.kept {
+      if bill.is_due(share.who)
+          and not bill.paid.has(share.who)
+          and [share.who, payee].has(viewer) {
+        expected.push("{bill.id} {share.who.label} {payee.label} {share.cents}")
+      }
+    }
+  }
+
+  debts = @clients[Int(viewer)].send(Server.payments.outstanding(@id))
+  expect debts.map(it => "{it.bill_id} {it.debtor_name} {it.payee_name} {it.cents}") == expected
+}
+
+fn LiveHouse.expect_nights(self, plain: PlainHouse, viewer: Who) {
+  month = @clients[Int(viewer)].send(Server.nights.in_month(@id, day(2, 1).year_month()))
+  for who in Who.all {
+    shown = month.people.first_where(it => it.name == who.label)
+    for night in 1..=28 {
+      is_visible =
+        plain.lives(who, night) and (viewer == plain.organizer or plain.lives(viewer, night))
+      sleepers = if shown is some(it) { it.calendar.nights[night - 1]?.sleepers() } else { none }
+      expect sleepers == if is_visible { some(plain.sleepers(who, night)) } else { none }
+    }
+  }
+}
+
+test "the server agrees with a plain house after any history" (
+  stays: [Span; 3],
+  charges: Charges,
+  steps: [Step; 24],
+) with scenarios {
+  set_time_limit(5m)
+  opening = Who.all.map(who => Action.set_stay(who, stays[Int(who)]))
+    + [:add(charges), :close, :add(charges)]
+  play(() => {
+    elm = elm_street()
+    ids = Who.all.map(who => person(elm.ann, elm.id, who.label).id)
+    house = LiveHouse { id: elm.id, clients: [elm.ann, elm.bo, elm.cy], ids }
+    var plain = PlainHouse {}
+    for done, step in opening.map(action => Step { actor: none, action }) + steps.list() {
+      actor = step.actor else plain.organizer
+      id = copy plain.bills.get(step.bill % max(plain.bills.size, 1))?.id else "no-such-bill"
+      acted_on = some(house.send(plain.organizer, actor, step.action, id)) catch refusal {
+        expect refusal.kind is :forbidden | :not_found | :invalid
+        none
+      }
+
+      next = plain.after(actor, step.action, acted_on else id)
+      expect (acted_on is none) == (next is none)
+      plain = next else plain
+
+      // The two only have the same stays once the opening has set them.
+      if done < 2 { continue }
+      for viewer in plain.stays.keys() {
+        house.expect_bills(plain, viewer)
+        house.expect_debts(plain, viewer)
+        house.expect_nights(plain, viewer)
+      }
+    }
+  })
+}
