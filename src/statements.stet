@@ -75,7 +75,7 @@ export query one(user: User, db: State, house_id: Text, id: Text) -> Statement {
       == result.bill.fixed.units + result.bill.usage.units
   }
 
-  // They're the shares that the saved rows give, each with its own person's name and counts.
+  // They're the shares that the saved rows give, with each person's own name, counts and nights.
   claim if succeeds {
     any shares: List<Share> {
       ledger.has_bill(db, house_id, id, result.bill, shares) and reports(result.shares, shares)
@@ -133,6 +133,15 @@ spec fn reports(shown_shares: [ShownShare], shares: [Share]) -> Bool {
       and it.lived == whole.lived()
       and it.at_home == whole.at_home()
       and it.guest_nights == whole.guest_nights()
+      and is_part_of(it.calendar, whole)
+  }
+}
+
+spec fn is_part_of(part: Calendar, whole: Calendar) -> Bool {
+  opaque
+
+  every i, night in part.nights {
+    night is none or (i < whole.nights.size and night == whole.nights[i])
   }
 }
 
@@ -154,6 +163,7 @@ pub fn review_of(divided: DividedBill) -> Review {
 
 fn shown(viewer: Viewer, divided: DividedBill, share: Share, payment: Payment) -> ShownShare {
   claim result.charge == share.charge and result.id == share.sharer.id
+  claim is_part_of(result.calendar, share.sharer.calendar)
   claim viewer.is_organizer
     or result.id == viewer.id
     or is_within_stay(result.calendar, divided.bill, viewer.housemate)
