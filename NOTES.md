@@ -6,6 +6,7 @@
 - **Was somebody home if only a guest was?** We decided yes. A guest in the room of a host who's away counts against that host.
 - **Can a closed bill be corrected?** We decided not. It can't be reopened or deleted, so the organizer is asked before closing it.
 - **May a bill's counts give away a night?** The ticket says that they stay, since they explain the share. If Cy's last night is February 27, Ann's count for February 1 to 28 tells Cy whether she was home on the 28th. A count of none, or two bills that overlap, can tell more.
+- **Should someone who is removed and invited back get their closed bills back?** Today they don't, since they come back to a new place. What they owed or were owed stays with the old place, and only the other party can mark it as paid.
 
 ## Rules that always hold
 Who may see and do what:
@@ -33,7 +34,7 @@ The money:
 ## Other rules
 - A night goes by the date of its evening. A bill, a stay and an absence each include their first and last nights.
 - Everyone counts as home until they say otherwise, including a housemate who hasn't joined yet.
-- A cent that's left over goes to the share that lost most by rounding down. In a tie, it goes to whoever was added to the house first.
+- Each charge is rounded by itself. A cent that's left over goes to the share that lost most by rounding down. In a tie, it goes to whoever was added to the house first.
 - An invitation is a link for one housemate's place, and works once. Making a new link, or handing over the house, ends the old one.
 - Someone can be in several houses, with one place in each.
 - Nights can be recorded ahead of time or afterward, but only within one's stay, and with up to 9 guests.

@@ -1,13 +1,16 @@
-import calls { Edit }
+import calls { Edit, Seen }
 import test_tabs { css }
 import server/scenarios
 import ../share/dates { Stay, day, february }
 import ./bills
 import ./housemates { Details }
 import ./houses
+import ./invitations
 import ./main { play }
 import ./nights
-import ./sample_house { busy_february, closing, elm_street, february_bill, person }
+import ./sample_house {
+  busy_february, closing, elm_street, february_bill, invite, person, since_january,
+}
 
 with scenarios
 
@@ -63,6 +66,21 @@ test "a new organizer can't mark a share that's owed to the old one" {
     expect elm.bo.send(paying) fails e and e.kind is :forbidden
     elm.ann.send(paying)
     expect elm.cy.send(Server.payments.outstanding(elm.id)).is_empty()
+  })
+}
+
+test "a debt stays with the old place of someone who is removed and invited back" {
+  play(() => {
+    (elm, id) = busy_february()
+    elm.ann.send(closing(elm.ann, elm.id, id))
+    cy = person(elm.ann, elm.id, "Cy")
+    elm.ann.send(Server.housemates.remove(elm.id, Seen.of(cy)))
+    _ = elm.cy.send(Server.invitations.accept(invite(elm.ann, elm.id, since_january("Cy"))))
+    expect elm.ann.send(Server.payments.outstanding(elm.id)).map(it => it.cents) == [3700, 6100]
+    expect elm.cy.send(Server.payments.outstanding(elm.id)).is_empty()
+    paying = Server.payments.set_paid(elm.id, id, cy.id, true)
+    expect elm.cy.send(paying) fails e and e.kind is :not_found
+    elm.ann.send(paying)
   })
 }
 
