@@ -9,30 +9,55 @@ Housemates split utility bills by who was home. The organizer enters each bill, 
 Create an account, start a house, add your housemates, and send each their link. One server can hold many houses, and has no admin. [NOTES.md](NOTES.md) has the rules and the open questions.
 
 ## Where to start reading
-- share/split.stet divides a bill.
+- share/split.stet divides a bill, and share/rounding.stet hands out its odd cents.
 - src/state.stet has the tables and the rules that every change follows, and src/access.stet says who may see what. The files that src/routes.stet lists export what the page calls.
+- src/ledger.stet says what the saved rows mean, for the exports' claims, and src/privacy.stet has the proofs about what's hidden. Neither runs.
 - site/src/app.stet lists the screens. Their tests are beside the server's, in src/.
 
 ## What's proved
-- Given everyone's counts of nights, each gets one share, and the shares add up to the bill. A share's fixed part is less than a cent from its exact proportion by nights lived there, and its part for use from its proportion by nights slept there, guests included. If nobody slept there, each share is less than a cent from an even split.
-- If anyone was home, someone who was away throughout and had no guests pays nothing for use.
-- The shares that the server sends for a bill add up to that bill, and the nightly costs that are worked out for a calendar add up to their share.
-- No mutation changes or removes a closed bill's saved shares, or changes anyone's saved nights but the caller's.
-- No mutation lets anyone but the organizer change a house, its bills or its housemates, except to take a place that's waiting. A place that's taken never passes to another account, and a house's currency never changes.
+The shares:
+- An open bill has one share for each person whose saved stay has any of its nights, and none for anyone else. Each is worked out from that person's own saved nights, and is sent with their own name and counts.
+- The shares add up to the bill. A share's fixed part is less than a cent from its exact proportion by nights lived there, and its part for use from its proportion by nights slept there, guests included. If nobody slept there, each share is less than a cent from an even split.
+- Each charge's odd cents go to those who lost most by rounding down, and in a tie to the one who is listed first. An even split is rounded once, as a whole.
+- If anyone was home, someone who was away throughout and had no guests pays nothing for use. Nobody pays more for use than someone with more nights slept there.
+- The nightly costs that are worked out for a calendar add up to their share, and none is negative. A night outside the stay costs nothing. Any other costs an equal part of the fixed charge or the even share, and a part of the charge for use for each person who slept there, each to within a cent. So a night away with no guests has no charge for use.
+
+Closed bills:
+- Closing saves the bill and the amounts that the organizer saw, provided that the page sends back the summary that came with them. The saved shares and calendars are the ones that the open bill had, and are owed to whoever closed it.
+- No mutation changes or removes a closed bill. The bill, the list and the debts are then sent its saved shares.
+- Someone's debts have every unpaid share that they owe or are owed, and no other.
+
+Who may change what, by any mutation:
+- Nobody can change anyone's saved nights but their own.
+- Nobody but the organizer can change a house, its bills or its housemates, except to take a place that's waiting. A place that's taken never passes to another account, and a house's currency never changes.
+- Only the one who owes a share, or is owed it, can mark it as paid or unpaid.
+- An open bill is never left with nobody to pay it.
+
+Who may see what:
+- A bill is sent, and listed, to the organizer and to those who share it or are owed it. Anyone else who asks for it gets the same refusal as if it didn't exist.
+- Unless you're the organizer, a night outside your stay makes no difference to the month's calendars that you're sent, and is left off other people's calendars on a bill.
+- A bill that's sent depends on no saved night outside its dates, and a closed one has the counts that it closed with. The counts and shares do cover all of its nights, so they can give one away ([NOTES.md](NOTES.md)).
+- The list of housemates has invitation links only for the organizer, and accepting a link can only take the place that it's for.
 - Apart from the rules, code can only look inside a house's saved nights and bills for an account that has a place in it.
 
-These proofs assume that Stet's store works as it says. They're about calls that succeed, so it's the tests that show that people can do what they should.
+### Where the proofs stop
+- They assume that Stet's store and sign-in work as they say, and they don't cover a call that panics.
+- The rules about who may change what cover mutations that are added later. The claims about closing, and about what's sent, cover only today's exports.
+- They don't say that a valid change is accepted, so it's the tests that show that people can do what they should.
+- They end at the server's replies, and at the function that works out the nightly costs. They don't cover what the page draws or sends back.
 
-## What's checked on every change, and tested
-- An open bill always has someone to pay it.
-- Only those who owe or are owed a share can mark it as paid.
+## What's checked as it runs
+Each change is also checked against the rules about who may change what, and that a closed bill is kept. A release won't start on saved rows in which an open bill has nobody to pay it.
 
 ## What's only tested
-- Finding who lived there on a bill's dates, and counting their nights.
-- That closing saves the shares that the organizer saw, and that those are the ones shown afterward.
-- That taking a place needs its link, that houses can't see each other's housemates or payments, and which bills and nights each housemate sees.
-- Who owes whom, and everything that the page draws.
-- Races, lost replies, crashes and restarts, in simulation. A script runs a house of 20 with ten years of bills through the built server.
+- That entering a bill, a stay, an absence or a guest saves what was asked for. Generated histories compare the server with a plain model of a house of three.
+- That no bill or debt is listed twice, that no calendar leaves out a person or a night that may be seen, and which shares a bill shows as paid.
+- That housemates are listed in the order that they were added, which settles a tie for a cent.
+- That no other reply or refusal gives away a hidden night, bill or link. src/secrets.tests compares two worlds for each.
+- That houses can't see each other's housemates or payments, that a new link ends the old one, and that a bill can't be closed early.
+- Accounts and password resets, and everything that the page draws.
+- Races, lost replies, crashes and restarts, in simulation. Three races each get 200 generated timings in a thorough run, and two simulations try a few orders more.
+- A house of 20 with ten years of bills, which a script runs through the built server.
 
 ## The page's parts
 It uses Stet's look, data tables, dialogs, menus, tabs, toasts, tooltips, avatars and icons. The calendars and the strips of nights are drawn by hand, since there's no part for them, and they have nothing for a data table to sort or filter. Each choice is from ten options or fewer, so it's a plain select and not a combobox.
