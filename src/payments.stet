@@ -39,7 +39,15 @@ export query outstanding(user: User, db: State, house_id: Text) -> List<Debt> {
   }
 
   viewer = access.viewer_for(db, user, house_id)
-  access.divided_bills(db, viewer).flat_map(divided => debts_on(db, viewer, divided))
+  visible = access.divided_bills(db, viewer)
+  debts = visible.flat_map(divided => debts_on(db, viewer, divided))
+  prove every divided in visible { has_debts_of(db, house_id, viewer.id, divided.id, debts) }
+  prove every id: Text {
+    ledger.may_see_bill(db, house_id, viewer.id, id)
+      or has_debts_of(db, house_id, viewer.id, id, debts)
+  }
+
+  debts
 }
 
 fn debts_on(db: State, viewer: Viewer, divided: DividedBill) -> List<Debt> {
@@ -80,6 +88,8 @@ spec fn is_saved(db: State, house_id: Str, my_id: Str, debt: Debt) -> Bool {
 }
 
 spec fn has_debts_of(db: State, house_id: Str, my_id: Str, bill_id: Str, debts: [Debt]) -> Bool {
+  opaque
+
   closed = ledger.closed_bill(db, house_id, bill_id) else return true
   every share in closed.shares {
     if (share.sharer.id == my_id or closed.payee.id == my_id)

@@ -77,6 +77,14 @@ pub fn other_nights_change_no_bill(
     proof shares_follow_their_nights(one, other, viewer, open.bill)
   }
 
+  prove if find_bill(one, viewer, id) returns a and find_bill(other, viewer, id) returns b {
+    identical(a, b)
+  }
+
+  prove if visible_bill(one, viewer, id) returns a and visible_bill(other, viewer, id) returns b {
+    identical(a, b)
+  }
+
   first_bill = outcome(() => divided_bill(one, viewer, id))
   second_bill = outcome(() => divided_bill(other, viewer, id))
   prove identical(first_bill, second_bill)
