@@ -3,7 +3,7 @@
 import calendar
 import time
 
-from served import add_and_close, call, signed_in_server
+from served import add_and_close, call, gas_bill, signed_in_server
 
 
 def check_large_house():
@@ -28,5 +28,17 @@ def check_large_house():
     assert len(call("payments/outstanding", house_id=house)) == 121 * 19
 
 
+def check_handing_over():
+    """Handing over makes a new link for each of those who moved out without ever joining."""
+    house = call("houses/start", name="Hostel", currency="usd", first_night="2011-01-01")
+    for number in range(400):
+        details = {"name": f"Lodger {number}", "stay": {"first": "2011-01-01", "last": "2011-01-31"}}
+        call("housemates/add", house_id=house, details=details)
+    for _ in range(800):
+        call("bills/add", house_id=house, bill=gas_bill("2020-01-01", "2020-01-31"))
+    call("houses/hand_over", house_id=house, id=call("houses/one", house_id=house)["my_id"])
+
+
 with signed_in_server():
     check_large_house()
+    check_handing_over()
