@@ -326,8 +326,11 @@ pub fn open_bills_have_payers(db: State, organizer: Viewer) -> Bool {
     }
   }
 
-  stored = db.open_bills.all().under(organizer.house_id).to_list()
-  stored.all(((_, row)) => has_resident(db, organizer, organizer.open(row).bill.period))
+  everyone = housemates(db, organizer)
+  db.open_bills.all().under(organizer.house_id).to_list().all(((_, row)) => {
+    period = organizer.open(row).bill.period
+    everyone.any(((_, it)) => it.stay.overlaps(period))
+  })
 }
 
 // Whether the viewer is the one who owes this share, or the one who is owed it.

@@ -85,12 +85,24 @@ pub fn all_bills_have_payers(db: State) -> Bool {
   db.open_bills.all().to_list().all(((key, stored)) => has_payer(db, key.0, stored))
 }
 
+// One change can renew every link in a house, so this only reads the bills if a stay has changed.
 pub fn bills_keep_payers(before: State, after: State) -> Bool {
-  after.housemates.all_changes(before.housemates, ((house_id, _), _, _) => {
-    after.open_bills.all()
-      .under(house_id)
-      .values()
-      .all(stored => has_payer(after, house_id, stored))
+  after.housemates.all_changes(before.housemates, ((house_id, _), was, now) => {
+    was is none or was?.stay == now?.stay or house_has_payers(after, house_id)
+  })
+}
+
+fn house_has_payers(db: State, house_id: Str) -> Bool {
+  claim every id: Text {
+    if result and db.open_bills.row((house_id, id)) is not none {
+      ledger.has_payer(db, (house_id, id))
+    }
+  }
+
+  everyone = db.housemates.all().under(house_id).to_list()
+  db.open_bills.all().under(house_id).to_list().all(((_, stored)) => {
+    open = stored.read(private_rows.read_as(house_id)) else return false
+    everyone.any(((_, it)) => it.stay.overlaps(open.bill.period))
   })
 }
 
