@@ -5,7 +5,7 @@ import re
 import time
 from pathlib import Path
 
-from served import Refused, call, gas_bill, signed_in_server
+from served import Refused, add_and_close, call, gas_bill, signed_in_server
 
 # Every other change waits for a mutation, and the other requests on its core wait for a query.
 MAX_SECONDS = 1
@@ -88,7 +88,19 @@ def house_exports():
     }
 
 
+def close_huge_bills():
+    house = start_house(400, YEAR, 0, YEAR)
+    try:
+        for _ in range(50):
+            add_and_close(house, **YEAR)
+    except Refused as refusal:
+        assert "has room for" in str(refusal)
+    else:
+        raise AssertionError("One account saved 7 million nights of calendars.")
+
+
 with signed_in_server() as server:
+    close_huge_bills()
     time_every_export(start_house(498, LONG_AGO, 1999, NIGHT))
     assert set(slowest) == house_exports(), f"Time these too: {house_exports() - set(slowest)}"
     worst = max(slowest, key=slowest.get)
