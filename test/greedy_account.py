@@ -1,5 +1,5 @@
 #!/usr/bin/env python3
-"""Anyone can create an account, so nothing that one can do may hold up the other houses."""
+"""Anyone can create an account, so nothing that one can do may fill the server or hold it up."""
 import os
 import re
 import time
@@ -13,6 +13,7 @@ NIGHT = {"first": "2020-01-01", "last": "2020-01-01"}
 YEAR = {"first": "2020-01-01", "last": "2020-12-31"}
 LONG_AGO = {"first": "2000-01-01", "last": "2000-12-31"}
 slowest = {}
+unlimited = []
 
 
 def processor_seconds():
@@ -88,20 +89,68 @@ def house_exports():
     }
 
 
-def close_huge_bills():
+def fill(what, at_most, save):
+    """Calls `save` with 0, 1, 2 and so on, and checks that the room runs out in time."""
+    for number in range(at_most + 1):
+        try:
+            save(number)
+        except Refused as refusal:
+            assert "has room for" in str(refusal), refusal
+            return
+    unlimited.append(what)
+
+
+def fill_in_every_way():
+    def add_lodger(number, stay=LONG_AGO):
+        call("housemates/add", house_id=house, details={"name": f"Extra {number}", "stay": stay})
+
+    def add_bill(period):
+        call("bills/add", house_id=house, bill=gas_bill(**period))
+
+    def lengthen_stay(number):
+        was = people[number + 1]["details"]
+        change = {"was": was, "now": was | {"stay": YEAR}}
+        call("housemates/update", house_id=house, id=people[number + 1]["id"], change=change)
+
+    def lengthen_bill(number):
+        change = {"was": gas_bill(**NIGHT), "now": gas_bill(**YEAR)}
+        call("bills/update", house_id=house, id=bills[number]["id"], change=change)
+
+    def year(number):
+        return {"first": f"{2030 + number}-01-01", "last": f"{2030 + number}-12-31"}
+
+    # The most housemates and bills.
+    house = start_house(498, LONG_AGO, 1999, NIGHT)
+    time_every_export(house)
+    fill("housemates", 1, add_lodger)
+    fill("bills", 0, lambda _: add_bill(NIGHT))
+
+    # The most shares.
+    house = start_house(98, YEAR, 288, NIGHT)
+    time_every_export(house)
+    bills = call("statements/list", house_id=house)
+    fill("longer bills", 1, lengthen_bill)
+
+    # The most nights on the bills' calendars.
+    house = start_house(48, YEAR, 49, YEAR)
+    time_every_export(house)
+    fill("open bills", 1, lambda _: add_bill(YEAR))
+    fill("more sharers", 0, lambda number: add_lodger(number, YEAR))
+
+    house = start_house(30, LONG_AGO, 100, YEAR)
+    people = call("housemates/list", house_id=house)
+    fill("longer stays", 24, lengthen_stay)
+
     house = start_house(400, YEAR, 0, YEAR)
-    try:
-        for _ in range(50):
-            add_and_close(house, **YEAR)
-    except Refused as refusal:
-        assert "has room for" in str(refusal)
-    else:
-        raise AssertionError("One account saved 7 million nights of calendars.")
+    fill("closed bills", 6, lambda _: add_and_close(house, **YEAR))
+    fill("nights away", 55, lambda n: call("nights/set_away", house_id=house, is_away=True, period=year(n)))
+    fill("guests", 0, lambda _: call("nights/set_guests", house_id=house, guests=1, period=year(60)))
+    fill("houses", 5, lambda _: start_house(0, YEAR, 0, YEAR))
 
 
 with signed_in_server() as server:
-    close_huge_bills()
-    time_every_export(start_house(498, LONG_AGO, 1999, NIGHT))
+    fill_in_every_way()
+    assert not unlimited, f"The room didn't run out for: {', '.join(unlimited)}"
     assert set(slowest) == house_exports(), f"Time these too: {house_exports() - set(slowest)}"
     worst = max(slowest, key=slowest.get)
     print(f"The slowest call was {worst}, at {slowest[worst]:.2f} seconds.")
