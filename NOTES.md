@@ -7,6 +7,7 @@
 - **Can a closed bill be corrected?** We decided not. It can't be reopened or deleted, so the organizer is asked before closing it.
 - **May a bill's counts give away a night?** The ticket says that they stay, since they explain the share. If Cy's last night is February 27, Ann's count for February 1 to 28 tells Cy whether she was home on the 28th. A count of none, or two bills that overlap, can tell more.
 - **Should someone who is removed and invited back get their closed bills back?** Today they don't, since they come back to a new place. What they owed or were owed stays with the old place, and only the other party can mark it as paid.
+- **Are the limits under "Other rules" high enough, and should just anyone be able to create an account?** The brief gives no limits. Ours fit 30 people with seven bills a month for ten years, and stop one account from filling the server. Someone who creates many accounts still can. A house can't be deleted, so one that's started by mistake counts for good.
 
 ## Rules that always hold
 Who may see and do what:
@@ -41,6 +42,8 @@ The money:
 - Nights that a closed bill covers can still be changed, since an open bill may cover them too.
 - A bill, or one change to a calendar, covers at most 366 nights. Dates are in the years 2000 to 2099.
 - Each of a bill's two charges is from 0 to 1,000,000, and they can't both be 0. There are no credits.
+- An account can organize 10 houses, and record 20,000 nights away or with guests.
+- A house has room for 500 housemates, past and present, 2,000 bills and 30,000 shares. A share counts once for each 31 nights of its bill, or part of that. A house that's full can still close, settle and delete its bills.
 - Two bills for one utility may cover the same night, but the organizer is warned.
 - A bill can't be closed before the date of its last night, in UTC, or if it has changed since the organizer looked.
 - Shares are owed to the organizer who closed the bill, whose own share counts as paid.

@@ -47,7 +47,7 @@ Who may see what:
 - They end at the server's replies, and at the function that works out the nightly costs. They don't cover what the page draws or sends back.
 
 ## What's checked as it runs
-Each change is also checked against the rules about who may change what, and that a closed bill is kept. A release won't start on saved rows in which an open bill has nobody to pay it.
+Each change is also checked against the rules about who may change what, and that a closed bill is kept. It's refused if it goes over a limit in src/room.stet. A release won't start on saved rows in which an open bill has nobody to pay it.
 
 ## What's only tested
 - That entering a bill, a stay, an absence or a guest saves what was asked for. Generated histories compare the server with a plain model of a house of three.
@@ -57,7 +57,7 @@ Each change is also checked against the rules about who may change what, and tha
 - That houses can't see each other's housemates or payments, that a new link ends the old one, and that a bill can't be closed early.
 - Accounts and password resets, and everything that the page draws.
 - Races, lost replies, crashes and restarts, in simulation. Three races each get 200 generated timings in a thorough run, and two simulations try a few orders more.
-- A house of 20 with ten years of bills, which a script runs through the built server.
+- That a house of 30 with ten years of bills fits, that one account runs out of room however it saves, and that no call takes a second in a full house. Scripts run these through the built server.
 
 ## The page's parts
 It uses Stet's look, data tables, dialogs, menus, tabs, toasts, tooltips, avatars and icons. The calendars and the strips of nights are drawn by hand, since there's no part for them, and they have nothing for a data table to sort or filter. Each choice is from ten options or fewer, so it's a plain select and not a combobox.

@@ -1,7 +1,10 @@
 // The rows that the server saves. A form shows the message that follows each `where`.
+import time { Date }
+import server/private_rows { Private }
 import server/store
 import ../share/bill { Bill }
-import ../share/dates { Stay }
+import ../share/calendar { Night }
+import ../share/dates { Period, Stay }
 import ../share/money { Currency }
 import ../share/split { Share }
 
@@ -10,6 +13,12 @@ pub type Name = Text
 
 // `organizer` is an account's id.
 pub data House { name: Name, currency: Currency, organizer: Text }
+
+pub data HouseIndexes { organizer: store.Index<Text> }
+
+pub HouseIndexes is store.Indexes<Text, House> {
+  fn add_keys(edit self, _id: Text, house: House) { @organizer.add(house.organizer) }
+}
 
 // A housemate shares the bills as soon as they're added, even before they have an account.
 pub data Housemate { name: Name, stay: Stay, place: Place }
@@ -32,6 +41,12 @@ pub HousemateIndexes is store.Indexes<(Text, Text), Housemate> {
   }
 }
 
+pub data NightIndexes { account: store.Index<Text> }
+
+pub NightIndexes is store.Indexes<(Text, Text, Date), Private<Night>> {
+  fn add_keys(edit self, key: (Text, Text, Date), _night: Private<Night>) { @account.add(key.1) }
+}
+
 // An open bill's shares aren't saved, since they follow the calendars.
 pub data OpenBill { bill: Bill }
 
@@ -41,3 +56,19 @@ pub data Payee { id: Text, name: Text }
 // This has its own copy of every name and calendar, so nothing that happens later can change it.
 pub data ClosedBill { bill: Bill, shares: List<Share>, payee: Payee }
   where shares.sum(share => share.charge.total()) == bill.total()
+
+// A share has a calendar, so it counts once for each 31 nights of its bill, or part of that.
+pub fn room_for_shares(count: Int, period: Period) -> Int {
+  count * period.night_count().ceil_div(31)
+}
+
+// `shares` adds up the room that each house's closed bills take.
+pub data ClosedBillIndexes { shares: store.Index<Text> }
+
+pub ClosedBillIndexes is store.Indexes<(Text, Text), Private<ClosedBill>> {
+  fn add_keys(edit self, key: (Text, Text), stored: Private<ClosedBill>) {
+    closed = stored.read_for_index(@shares)
+    room = room_for_shares(closed.shares.size, closed.bill.period)
+    @shares.add_amount(key.0, room)
+  }
+}

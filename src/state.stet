@@ -7,12 +7,16 @@ import server/saved_state
 import server/store
 import ../share/calendar { Night }
 import ./ledger
-import ./rows { ClosedBill, House, Housemate, HousemateIndexes, Name, OpenBill }
+import ./room
+import ./rows {
+  ClosedBill, ClosedBillIndexes, House, HouseIndexes, Housemate, HousemateIndexes, Name,
+  NightIndexes, OpenBill,
+}
 import ./rules
 
 pub type State {
   pub names: store.Table<Text, Name> = store.Table(),  // by account
-  pub houses: store.Table<Text, House> = store.Table(),
+  pub houses: store.Table<Text, House, store.InMemory, HouseIndexes> = store.Table(),
 
   // By house and id.
   pub housemates: store.Table<(Text, Text), Housemate, store.InMemory, HousemateIndexes> =
@@ -20,11 +24,15 @@ pub type State {
 
   // By house, account and date. A night at home with no guests has no row. These say when a house
   // is empty, so each is private to its house.
-  pub nights: store.Table<(Text, Text, Date), Private<Night>> = store.Table(),
+  pub nights: store.Table<(Text, Text, Date), Private<Night>, store.InMemory, NightIndexes> =
+    store.Table(),
 
   // By house and id. Each is private to its house.
   pub open_bills: store.Table<(Text, Text), Private<OpenBill>> = store.Table(),
-  pub closed_bills: store.Table<(Text, Text), Private<ClosedBill>> = store.Table(),
+  pub closed_bills: store.Table<(
+    Text,
+    Text,
+  ), Private<ClosedBill>, store.InMemory, ClosedBillIndexes> = store.Table(),
 
   // When each share was marked as paid, by house, bill and housemate.
   pub payments: store.Table<(Text, Text, Text), Moment> = store.Table(),
@@ -59,7 +67,8 @@ pub State is saved_state.Stored {
   keeps_members = true
   keeps_jobs = true
 
-  // Each rule is checked before a change is saved. Each is also proved for every mutation.
+  // Each rule is checked before a change is saved. Each but the limits on room is also proved for
+  // every mutation.
   fn rules(before: State, after: State, edit tx: saved_state.Tx) {
     // A new table won't compile until it's listed here, as a reminder to give it a rule.
     State {
@@ -123,6 +132,8 @@ pub State is saved_state.Stored {
     kept_closed_bills =
       tx.keeps_rule("a closed bill keeps its shares", rules.closed_bills_are_kept(before, after))
     proved require kept_closed_bills
+
+    room.guard(before, after, edit tx)
 
     // No mutation relies on `invariants` to refuse it.
     if not tx.skips_proof {

@@ -1,5 +1,5 @@
 #!/usr/bin/env python3
-"""Runs the built server with a house of 20 people, ten years of bills, and the largest bill."""
+"""Runs the built server with the largest houses that are likely, and the largest bill."""
 import calendar
 import time
 
@@ -28,6 +28,22 @@ def check_large_house():
     assert len(call("payments/outstanding", house_id=house)) == 121 * 19
 
 
+def check_room_for_a_decade():
+    """Thirty people, who all change each year, share seven utilities a month for ten years."""
+    house = call("houses/start", name="Students", currency="usd", first_night="2011-01-01")
+    for year in range(2011, 2021):
+        stay = {"first": f"{year}-01-01", "last": f"{year}-12-31"}
+        call("nights/set_away", house_id=house, is_away=True, period=stay)
+        for number in range(29):
+            call("housemates/add", house_id=house, details={"name": f"{year} {number}", "stay": stay})
+        for month in range(1, 13):
+            days = calendar.monthrange(year, month)[1]
+            for _ in range(7):
+                add_and_close(house, f"{year}-{month:02}-01", f"{year}-{month:02}-{days}")
+    assert len(call("statements/list", house_id=house)) == 840
+    assert len(call("payments/outstanding", house_id=house)) == 840 * 29
+
+
 def check_handing_over():
     """Handing over makes a new link for each of those who moved out without ever joining."""
     house = call("houses/start", name="Hostel", currency="usd", first_night="2011-01-01")
@@ -41,4 +57,5 @@ def check_handing_over():
 
 with signed_in_server():
     check_large_house()
+    check_room_for_a_decade()
     check_handing_over()

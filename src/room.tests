@@ -1,0 +1,54 @@
+// test/greedy_account.py meets each limit through the mutations. These try a house that's over one.
+import server/private_rows { Private }
+import ../share/dates { Stay, day }
+import ../share/split { sharer }
+import ./rows { ClosedBill, House, Housemate, OpenBill, Payee }
+import ./sample_house { february_bill }
+
+const open_bill = Private("elm", OpenBill { bill: february_bill })
+
+// Each bill has 100 shares.
+fn house_with(bills: Int) -> State {
+  var db = State {}
+  db.houses.insert("elm", House { name: "Elm Street", currency: :usd, organizer: "ann" })
+  for i in 0..100 {
+    stay = Stay { first: day(1, 1) }
+    db.housemates.insert(("elm", "{i}"), Housemate { name: "Bo", stay, place: :invited("{i}") })
+  }
+
+  for i in 0..bills { db.open_bills.insert(("elm", "{i}"), open_bill) }
+
+  db
+}
+
+fn has_room(before: State, change: fn(edit State)) -> Bool {
+  var after = copy before, tx = saved_state.fake_tx("ann", Moment.epoch())
+  change(edit after)
+  guard(before, after, edit tx)
+  tx.broken_rule is none
+}
+
+test "a house takes bills up to its limit of shares, and no further" {
+  bills = each(299, 300, 400)
+  expect has_room(house_with(bills), db => db.open_bills.insert(("elm", "new"), open_bill))
+    == (bills < 300)
+}
+
+test "a house that's at or over its limit can still close and delete its bills" {
+  full = house_with(each(300, 400))
+  shares = split.split(3_000, 12_000, List.filled(100, sharer("a")))
+  closed = ClosedBill { bill: february_bill, shares, payee: Payee { id: "0", name: "Bo" } }
+  expect has_room(full, db => db.open_bills.remove(("elm", "0")))
+  expect has_room(full, db => {
+    db.open_bills.remove(("elm", "0"))
+    db.closed_bills.insert(("elm", "0"), Private("elm", closed))
+  })
+}
+
+test "a house can't be handed to someone who organizes ten" {
+  var before = house_with(0)
+  (house, count) = (House { name: "Bo's", currency: :usd, organizer: "bo" }, each(9, 10))
+  for i in 0..count { before.houses.insert("{i}", house) }
+
+  expect has_room(before, db => db.houses.put("elm", house)) == (count < 10)
+}
