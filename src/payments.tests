@@ -69,7 +69,7 @@ test "a new organizer can't mark a share that's owed to the old one" {
   })
 }
 
-test "a debt stays with the old place of someone who is removed and invited back" {
+test "someone who is removed and invited back can still see and settle what they owe" {
   play(() => {
     (elm, id) = busy_february()
     elm.ann.send(closing(elm.ann, elm.id, id))
@@ -77,10 +77,9 @@ test "a debt stays with the old place of someone who is removed and invited back
     elm.ann.send(Server.housemates.remove(elm.id, Seen.of(cy)))
     _ = elm.cy.send(Server.invitations.accept(invite(elm.ann, elm.id, since_january("Cy"))))
     expect elm.ann.send(Server.payments.outstanding(elm.id)).map(it => it.cents) == [3700, 6100]
-    expect elm.cy.send(Server.payments.outstanding(elm.id)).is_empty()
-    paying = Server.payments.set_paid(elm.id, id, cy.id, true)
-    expect elm.cy.send(paying) fails e and e.kind is :not_found
-    elm.ann.send(paying)
+    expect elm.cy.send(Server.payments.outstanding(elm.id)).map(it => it.cents) == [6100]
+    elm.cy.send(Server.payments.set_paid(elm.id, id, cy.id, true))
+    expect elm.ann.send(Server.payments.outstanding(elm.id)).map(it => it.cents) == [3700]
   })
 }
 
