@@ -11,11 +11,16 @@ import ./main { play }
 import ./model { Action, Charges, PlainHouse, Span, Who }
 import ./nights
 import ./payments
-import ./sample_house { elm_street, february_bill, person }
+import ./sample_house { elm_street, february_bill, invite, person }
 import ./statements { Review }
+import ./invitations
 
 // With no actor, it's the organizer. `bill` picks one of the house's bills.
 data Step { actor: Who?, action: Action, bill: u8 = 0 }
+
+fn by_organizer(actions: [Action]) -> List<Step> {
+  actions.map(action => Step { actor: none, action })
+}
 
 data LiveHouse { id: Text, clients: List<TestClient>, ids: List<Text> }
 
@@ -27,11 +32,16 @@ fn bill_of(charges: Charges) -> Bill {
   }
 }
 
+fn details_of(who: Who, span: Span) -> Details {
+  Details { name: who.label, stay: Stay { first: day(2, span.first), last: day(2, span.last) } }
+}
+
 // Sends the action with up-to-date arguments, and returns the id of the bill that it's about.
-fn LiveHouse.send(self, organizer: Who, actor: Who, action: Action, id: Str) -> Text {
+fn LiveHouse.send(edit self, organizer: Who, actor: Who, action: Action, id: Str) -> Text {
   (insider, client) = (@clients[Int(organizer)], @clients[Int(actor)])
   people = insider.send(Server.housemates.list(@id))
-  stage = some(insider.send(Server.statements.one(@id, id)).stage) catch _ { none }
+  statement = some(insider.send(Server.statements.one(@id, id))) catch _ { none }
+  stage = statement?.stage
   review = if stage is some(:open(it)) { it } else { Review { bill: february_bill, amounts: [] } }
   match action {
     :set_away(span, is_away) =>
@@ -39,11 +49,7 @@ fn LiveHouse.send(self, organizer: Who, actor: Who, action: Action, id: Str) -> 
     :set_guests(span, count) =>
       client.send(Server.nights.set_guests(@id, count, february(span.first, span.last)))
     :set_stay(who, span) => {
-      moved = Details {
-        name: who.label,
-        stay: Stay { first: day(2, span.first), last: day(2, span.last) },
-      }
-
+      moved = details_of(who, span)
       was = people.first_where(it => it.id == @ids[Int(who)])?.details else moved
       _ = client.send(Server.housemates.update(@id, @ids[Int(who)], Edit.of(was, moved)))
     }
@@ -52,14 +58,21 @@ fn LiveHouse.send(self, organizer: Who, actor: Who, action: Action, id: Str) -> 
         else housemates.Person { ..people[0], id: @ids[Int(who)] }
       client.send(Server.housemates.remove(@id, Seen.of(seen)))
     }
+    :invite_back(who, span) => {
+      code = invite(client, @id, details_of(who, span))
+      _ = @clients[Int(who)].send(Server.invitations.accept(code))
+      @ids[Int(who)] = person(client, @id, who.label).id
+    }
     :hand_over(who) => client.send(Server.houses.hand_over(@id, @ids[Int(who)]))
     :add(charges) => return client.send(Server.bills.add(@id, bill_of(charges)))
     :correct(charges) =>
       _ = client.send(Server.bills.update(@id, id, Edit.of(review.bill, bill_of(charges))))
     :delete => client.send(Server.bills.delete(@id, id, Seen.of(review.bill)))
     :close => client.send(Server.bills.close(@id, id, Seen.of(review)))
-    :set_paid(who, is_paid) =>
-      client.send(Server.payments.set_paid(@id, id, @ids[Int(who)], is_paid))
+    :set_paid(who, is_paid) => {
+      share_id = (statement?.shares else []).first_where(it => it.name == who.label)?.id
+      client.send(Server.payments.set_paid(@id, id, share_id else @ids[Int(who)], is_paid))
+    }
   }
 
   id
@@ -120,12 +133,15 @@ test "the server agrees with a plain house after any history" (
   set_time_limit(5m)
   opening = Who.all.map(who => Action.set_stay(who, stays[Int(who)]))
     + [:add(charges), :close, :add(charges)]
+
+  // Few histories would have someone come back by chance.
+  ending = Who.all.flat_map(who => [Action.remove(who), :invite_back(who, stays[Int(who)])])
   play(() => {
     elm = elm_street()
     ids = Who.all.map(who => person(elm.ann, elm.id, who.label).id)
-    house = LiveHouse { id: elm.id, clients: [elm.ann, elm.bo, elm.cy], ids }
+    var house = LiveHouse { id: elm.id, clients: [elm.ann, elm.bo, elm.cy], ids }
     var plain = PlainHouse {}
-    for done, step in opening.map(action => Step { actor: none, action }) + steps.list() {
+    for done, step in by_organizer(opening) + steps.list() + by_organizer(ending) {
       actor = step.actor else plain.organizer
       id = copy plain.bills.get(step.bill % max(plain.bills.size, 1))?.id else "no-such-bill"
       acted_on = some(house.send(plain.organizer, actor, step.action, id)) catch refusal {

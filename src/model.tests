@@ -30,7 +30,7 @@ pub data PlainBill {
   paid: Set<Who> = Set(),
 }
 
-// Someone who has been removed has no stay.
+// The stays are in the order that people were added. Someone who has been removed has none.
 pub data PlainHouse {
   organizer: Who = :ann,
   stays: Map<Who, Span> = Map.of(Who.all, who => (who, Span.whole)),
@@ -48,7 +48,7 @@ pub fn PlainHouse.sleepers(self, who: Who, night: Int) -> Int {
 pub fn PlainHouse.shares(self, bill: PlainBill) -> List<PlainShare> {
   if bill.payee is not none { return bill.kept }
   var shares = List<PlainShare>()
-  for who in Who.all {
+  for who in @stays.keys() {
     lived = bill.charges.span.nights().filter(night => @lives(who, night))
     if lived.is_empty() { continue }
     shares.push(PlainShare { who, lived: lived.size, slept: lived.sum(it => @sleepers(who, it)) })
@@ -93,6 +93,7 @@ pub type Action =
   | set_guests(Span, Guests)
   | set_stay(Who, Span)
   | remove(Who)
+  | invite_back(Who, Span)
   | hand_over(Who)
   | add(Charges)
   | correct(Charges)
@@ -119,7 +120,8 @@ pub fn PlainHouse.after(self, actor: Who, action: Action, bill_id: Str) -> Plain
     :set_away(span, is_away) => for night in span.nights() { next.away[(actor, night)] = is_away }
     :set_guests(span, count) => for night in span.nights() { next.guests[(actor, night)] = count }
     :set_stay(who, span) => next.stays[who] = span
-    :remove(who) => if who == @organizer { return none } else { _ = next.stays.swap_remove(who) }
+    :remove(who) => if who == @organizer { return none } else { next.stays.retain((it, _) => it != who) }
+    :invite_back(who, span) => if @stays.has(who) { return none } else { next.stays[who] = span }
     :hand_over(who) => next.organizer = who
     :add(charges) => next.bills.push(PlainBill { id: bill_id, charges })
     :correct(charges) => next.bills[try open].charges = charges
