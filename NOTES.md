@@ -6,7 +6,6 @@
 - **Was somebody home if only a guest was?** We decided yes. A guest in the room of a host who's away counts against that host.
 - **Can a closed bill be corrected?** We decided not. It can't be reopened or deleted, so the organizer is asked before closing it.
 - **May a bill's counts give away a night?** The ticket says that they stay, since they explain the share. If Cy's last night is February 27, Ann's count for February 1 to 28 tells Cy whether she was home on the 28th. A count of none, or two bills that overlap, can tell more.
-- **Should someone who is removed and invited back get their closed bills back?** Today they don't, since they come back to a new place. What they owed or were owed stays with the old place, and only the other party can mark it as paid.
 - **Are the limits under "Other rules" high enough, and should just anyone be able to create an account?** The brief gives no limits. Ours fit 30 people with seven bills a month for ten years, and stop one account from filling the server. Someone who creates many accounts still can. A house can't be deleted, so one that's started by mistake counts for good.
 
 ## Rules that always hold
@@ -48,4 +47,4 @@ The money:
 - A bill can't be closed before the date of its last night, in UTC, or if it has changed since the organizer looked.
 - Shares are owed to the organizer who closed the bill, whose own share counts as paid.
 - Removing a housemate shuts them out and takes them off the open bills, but their shares of closed bills are still owed. The organizer can't be removed.
-- A removed housemate's nights are kept but not shown, and count again if they rejoin.
+- A removed housemate's nights are kept but not shown, and count again if they rejoin. They then also get back their closed bills and debts, unless they were removed by a release that kept no record of it.

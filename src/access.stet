@@ -65,6 +65,14 @@ fn Viewer.open<T: Copy>(self, stored: Private<T>) -> T {
   stored.read(@reader) else panic("a row is private to the house in its key")
 }
 
+// Someone who is removed and invited back has a new id, but their closed bills have the old one.
+pub fn Viewer.has_held(self, db: State, id: Str) -> Bool {
+  claim if @is_as_saved(db) { result == ledger.is_own_place(db, @house_id, @id, id) }
+
+  id == @id
+    or (db.past_places.get((@house_id, id)) is some(holder) and @housemate.account() == holder)
+}
+
 // The houses in which the user has a place, with their ids.
 pub fn houses(db: State, user: User) -> List<(Text, House)> {
   places = db.housemates.all_by(it => it.account).under(user.id).keys()
@@ -176,8 +184,8 @@ pub fn visible_calendar(db: State, viewer: Viewer, sleeper: Housemate, days: [Da
 }
 
 // People always see all of the calendar that explains their own share.
-pub fn visible_part(viewer: Viewer, sharer: Sharer, period: Period) -> Calendar {
-  if sharer.id == viewer.id { return sharer.calendar }
+pub fn visible_part(db: State, viewer: Viewer, sharer: Sharer, period: Period) -> Calendar {
+  if viewer.has_held(db, sharer.id) { return sharer.calendar }
   within_stay(viewer, sharer.calendar, period.dates())
 }
 
@@ -258,7 +266,8 @@ fn visible_bill(db: State, viewer: Viewer, id: Str) -> DividedBill? {
   claim if viewer.is_as_saved(db) { (result is not none) == viewer.may_see(db, id) }
 
   found = try find_bill(db, viewer, id)
-  is_involved = found.share_of(viewer.id) is not none or found.payee?.id == viewer.id
+  is_involved = found.shares.any(share => viewer.has_held(db, share.sharer.id))
+    or (found.payee is some(payee) and viewer.has_held(db, payee.id))
   if viewer.is_organizer or is_involved { found } else { none }
 }
 
@@ -334,6 +343,6 @@ pub fn open_bills_have_payers(db: State, organizer: Viewer) -> Bool {
 }
 
 // Whether the viewer is the one who owes this share, or the one who is owed it.
-pub fn is_party(viewer: Viewer, divided: DividedBill, debtor_id: Str) -> Bool {
-  viewer.id == debtor_id or divided.payee?.id == viewer.id
+pub fn is_party(db: State, viewer: Viewer, divided: DividedBill, debtor_id: Str) -> Bool {
+  viewer.has_held(db, debtor_id) or (divided.payee is some(payee) and viewer.has_held(db, payee.id))
 }

@@ -81,10 +81,12 @@ export mutation update(
 export mutation remove(user: User, edit db: State, house_id: Text, seen: Seen<Person>) {
   organizer = access.organizer_for(db, user, house_id)
   id = seen.value.id
-  person = Person(organizer, id, access.housemate(db, organizer, id))
+  saved = access.housemate(db, organizer, id)
+  person = Person(organizer, id, saved)
   seen.check_unchanged(person)
   if person.is_organizer { fail calls.invalid("Make someone else the organizer first.") }
   db.housemates.remove((house_id, id))
+  if saved.account() is some(holder) { db.past_places.insert((house_id, id), holder) }
   check_bills_keep_payers(db, organizer)
 }
 

@@ -21,6 +21,13 @@ pub spec fn organizes(db: State, house_id: Str, housemate_id: Str) -> Bool {
     and holds_place(db, house_id, housemate_id, house.organizer)
 }
 
+// Whether this is the viewer's place, or one that their account held before it was invited back.
+pub spec fn is_own_place(db: State, house_id: Str, viewer_id: Str, id: Str) -> Bool {
+  id == viewer_id
+    or (db.past_places.row((house_id, id)) is some(account)
+      and holds_place(db, house_id, viewer_id, account))
+}
+
 // ## Nights
 
 pub spec fn lives_there(housemate: Housemate, date: Date) -> Bool {
@@ -123,8 +130,8 @@ pub spec fn may_see_bill(db: State, house_id: Str, viewer_id: Str, id: Str) -> B
 
   if closed_bill(db, house_id, id) is some(closed) {
     return organizes(db, house_id, viewer_id)
-      or closed.payee.id == viewer_id
-      or closed.shares.any(share => share.sharer.id == viewer_id)
+      or is_own_place(db, house_id, viewer_id, closed.payee.id)
+      or closed.shares.any(share => is_own_place(db, house_id, viewer_id, share.sharer.id))
   }
 
   bill = open_bill(db, house_id, id) else return false

@@ -120,7 +120,11 @@ pub fn PlainHouse.after(self, actor: Who, action: Action, bill_id: Str) -> Plain
     :set_away(span, is_away) => for night in span.nights() { next.away[(actor, night)] = is_away }
     :set_guests(span, count) => for night in span.nights() { next.guests[(actor, night)] = count }
     :set_stay(who, span) => next.stays[who] = span
-    :remove(who) => if who == @organizer { return none } else { next.stays.retain((it, _) => it != who) }
+    :remove(who) => if who == @organizer {
+      return none
+    } else {
+      next.stays.retain((it, _) => it != who)
+    }
     :invite_back(who, span) => if @stays.has(who) { return none } else { next.stays[who] = span }
     :hand_over(who) => next.organizer = who
     :add(charges) => next.bills.push(PlainBill { id: bill_id, charges })

@@ -10,6 +10,7 @@ import ./state { State }
 // Nothing is due on an open bill, on a share of nothing, or from the payee themselves.
 pub type Payment = not_due | unpaid | paid
 
+// Either the user owes it, or it's owed to them.
 pub data Debt {
   bill_id: Text,
   bill: Bill,
@@ -18,6 +19,7 @@ pub data Debt {
   payee_id: Text,
   payee_name: Text,
   cents: Int,
+  is_owed_by_me: Bool,
 }
 
 pub fn status(db: State, viewer: Viewer, divided: DividedBill, share: Share) -> Payment {
@@ -51,14 +53,14 @@ export query outstanding(user: User, db: State, house_id: Text) -> List<Debt> {
 }
 
 fn debts_on(db: State, viewer: Viewer, divided: DividedBill) -> List<Debt> {
-  claim if divided.is_as_saved(db, viewer.house_id) {
+  claim if viewer.is_as_saved(db) and divided.is_as_saved(db, viewer.house_id) {
     result.all(debt => is_saved(db, viewer.house_id, viewer.id, debt))
       and has_debts_of(db, viewer.house_id, viewer.id, divided.id, result)
   }
 
   payee = divided.payee else return []
   unpaid = divided.shares.filter(share => {
-    access.is_party(viewer, divided, share.sharer.id)
+    access.is_party(db, viewer, divided, share.sharer.id)
       and status(db, viewer, divided, share) == :unpaid
   })
 
@@ -70,12 +72,14 @@ fn debts_on(db: State, viewer: Viewer, divided: DividedBill) -> List<Debt> {
     payee_id: payee.id,
     payee_name: payee.name,
     cents: share.charge.total(),
+    is_owed_by_me: viewer.has_held(db, share.sharer.id),
   })
 }
 
 spec fn is_saved(db: State, house_id: Str, my_id: Str, debt: Debt) -> Bool {
   closed = ledger.closed_bill(db, house_id, debt.bill_id) else return false
-  (debt.debtor_id == my_id or debt.payee_id == my_id)
+  debt.is_owed_by_me == ledger.is_own_place(db, house_id, my_id, debt.debtor_id)
+    and (debt.is_owed_by_me or ledger.is_own_place(db, house_id, my_id, debt.payee_id))
     and debt.bill == closed.bill
     and debt.payee_id == closed.payee.id
     and debt.payee_name == closed.payee.name
@@ -92,7 +96,8 @@ spec fn has_debts_of(db: State, house_id: Str, my_id: Str, bill_id: Str, debts: 
 
   closed = ledger.closed_bill(db, house_id, bill_id) else return true
   every share in closed.shares {
-    if (share.sharer.id == my_id or closed.payee.id == my_id)
+    if (ledger.is_own_place(db, house_id, my_id, share.sharer.id)
+          or ledger.is_own_place(db, house_id, my_id, closed.payee.id))
         and ledger.is_unpaid(db, house_id, bill_id, closed.payee.id, share) {
       any debt in debts {
         debt.bill_id == bill_id and debt.debtor_id == share.sharer.id
@@ -121,7 +126,7 @@ export mutation set_paid(
   divided = access.divided_bill(db, viewer, bill_id)
   share = divided.share_of(debtor_id) else fail calls.not_found("They have no share of that bill.")
   if status(db, viewer, divided, share) == :not_due { fail calls.invalid("That share isn't due.") }
-  if not access.is_party(viewer, divided, debtor_id) {
+  if not access.is_party(db, viewer, divided, debtor_id) {
     fail calls.forbidden("Only the person who owes a share, or is owed it, can say if it's paid.")
   }
 

@@ -2,14 +2,17 @@ import calls { Edit, Seen }
 import test_tabs { css }
 import server/scenarios
 import ../share/dates { Stay, day, february }
+import ./account { joined }
 import ./bills
+import ./statements
 import ./housemates { Details }
 import ./houses
 import ./invitations
 import ./main { play }
 import ./nights
 import ./sample_house {
-  busy_february, closing, elm_street, february_bill, invite, person, since_january,
+  busy_february, closing, elm_street, february_bill, invite, move_in, person, since_january,
+  start_house,
 }
 
 with scenarios
@@ -83,6 +86,18 @@ test "someone who is removed and invited back can still see and settle what they
   })
 }
 
+test "someone new gets nothing of a removed housemate's by having the same name" {
+  play(() => {
+    (elm, id) = busy_february()
+    elm.ann.send(closing(elm.ann, elm.id, id))
+    elm.ann.send(Server.housemates.remove(elm.id, Seen.of(person(elm.ann, elm.id, "Cy"))))
+    newcomer = joined("Cyril")
+    _ = newcomer.send(Server.invitations.accept(invite(elm.ann, elm.id, since_january("Cy"))))
+    expect newcomer.send(Server.payments.outstanding(elm.id)).is_empty()
+    expect newcomer.send(Server.statements.list(elm.id)).is_empty()
+  })
+}
+
 // ## Through the page
 
 test "the first screen adds up what's unpaid, apart from what's still open" with test_tabs {
@@ -119,5 +134,26 @@ test "a closed bill shows who has paid, with a button on just the reader's own s
     expect tab.texts(css("tbody td:last-child")) == ["Nothing due", "Paid Mark unpaid", "Unpaid"]
     tab.click("Mark unpaid: Bo")
     expect tab.texts(css("tbody .badge")) == ["Unpaid", "Unpaid"]
+  })
+}
+
+test "someone who has held two places is shown both shares of a closed bill" with test_tabs {
+  play(() => {
+    (ann, house) = start_house()
+    until_the_7th = Stay { first: day(1, 1), last: day(2, 7) }
+    bo = move_in(ann, house, Details { name: "Bo", stay: until_the_7th })
+    code = invite(ann, house, Details { name: "Bo again", stay: Stay { first: day(2, 14) } })
+    id = ann.send(Server.bills.add(house, february_bill))
+    ann.send(closing(ann, house, id))
+    ann.send(Server.housemates.remove(house, Seen.of(person(ann, house, "Bo"))))
+    _ = bo.send(Server.invitations.accept(code))
+
+    // That's 28, 7 and 15 nights, at $3 each.
+    tab = bo.open_tab("/")
+    expect tab.texts(css(".stats div"))[0] == "You owe $66.00"
+    expect tab.texts(css("tbody strong")) == ["$66.00"]
+    tab.visit("/houses/{house}/bills/{id}")
+    expect tab.texts(css(".stats div"))[0] == "Your share $66.00"
+    expect tab.texts(css("[role=tab]")) == ["You", "You"] and tab.count(css(".cost")) == 7
   })
 }

@@ -33,7 +33,7 @@ pub fn guard(before: State, after: State, edit tx: Tx) {
 fn guard_house(before: State, after: State, edit tx: Tx, house_id: Str) {
   tx.guard_rule(
     "a house's places fit",
-    fits(before, after, 500, db => db.housemates.count_under(house_id)),
+    fits(before, after, 500, db => place_count(db, house_id)),
     message: "A house has room for only 500 housemates, past and present.",
   )
   tx.guard_rule(
@@ -66,6 +66,10 @@ fn changed_houses(before: State, after: State) -> Set<Text> {
 fn note(edit ids: Set<Text>, house_id: Str) -> Bool {
   _ = ids.add(house_id)
   true
+}
+
+fn place_count(db: State, house_id: Str) -> Int {
+  db.housemates.count_under(house_id) + db.past_places.count_under(house_id)
 }
 
 fn bill_count(db: State, house_id: Str) -> Int {

@@ -44,6 +44,18 @@ pub fn places_are_kept(before: State, after: State, account: Str) -> Bool {
   })
 }
 
+// Each place that was taken is recorded as it's removed, and no record is made up, changed or lost.
+pub fn past_places_are_kept(before: State, after: State) -> Bool {
+  are_recorded = after.housemates.all_changes(before.housemates, (key, was, now) => {
+    some(:taken(holder)) = was?.place else return true
+    now is not none or after.past_places.get(key) == holder
+  })
+
+  are_recorded and after.past_places.all_changes(before.past_places, (key, was, now) => {
+    was is none and now is some(holder) and before.housemates.get(key)?.place == :taken(holder)
+  })
+}
+
 pub fn only_own_nights(before: State, after: State, account: Str) -> Bool {
   after.nights.all_changes(before.nights, ((house_id, sleeper, _), _, _) => {
     sleeper == account and before.place_of(account, house_id) is not none
@@ -110,6 +122,10 @@ pub fn only_own_payments(before: State, after: State, account: Str) -> Bool {
   after.payments.all_changes(before.payments, ((house_id, bill_id, debtor_id), _, _) => {
     ((_, id), _) = before.place_of(account, house_id) else return false
     stored = before.closed_bills.get((house_id, bill_id)) else return false
-    id == debtor_id or stored.read(private_rows.read_as(house_id))?.payee.id == id
+    payee_id = stored.read(private_rows.read_as(house_id))?.payee.id else return false
+    id == debtor_id
+      or id == payee_id
+      or before.past_places.get((house_id, debtor_id)) == account
+      or before.past_places.get((house_id, payee_id)) == account
   })
 }

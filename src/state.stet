@@ -22,6 +22,10 @@ pub type State {
   pub housemates: store.Table<(Text, Text), Housemate, store.InMemory, HousemateIndexes> =
     store.Table(),
 
+  // The account that held each place that was removed, by house and id. Closed bills go by those
+  // ids.
+  pub past_places: store.Table<(Text, Text), Text> = store.Table(),
+
   // By house, account and date. A night at home with no guests has no row. These say when a house
   // is empty, so each is private to its house.
   pub nights: store.Table<(Text, Text, Date), Private<Night>, store.InMemory, NightIndexes> =
@@ -75,6 +79,7 @@ pub State is saved_state.Stored {
       names: _,
       houses: _,
       housemates: _,
+      past_places: _,
       nights: _,
       open_bills: _,
       closed_bills: _,
@@ -116,6 +121,12 @@ pub State is saved_state.Stored {
       rules.places_are_kept(before, after, account),
     )
     proved require kept_places
+
+    kept_past_places = tx.keeps_rule(
+      "a place that's removed stays with the account that held it",
+      rules.past_places_are_kept(before, after),
+    )
+    proved require kept_past_places
 
     kept_nights = tx.keeps_rule(
       "housemates can change only their own nights",

@@ -21,13 +21,15 @@ fn closed_bill(letters: Str) -> Private<ClosedBill> {
   })
 }
 
-// Ann organizes the house. Bo has taken his place in it, and Cy's is waiting.
+// Ann organizes the house. Bo has taken his place in it, and Cy's is waiting. Bo has been
+// removed once before.
 fn sample_state() -> State {
   var db = State {}
   db.houses.insert("elm", elm)
   db.housemates.insert(("elm", "a"), housemate(:taken("ann")))
   db.housemates.insert(("elm", "b"), housemate(:taken("bo")))
   db.housemates.insert(("elm", "c"), housemate(:invited("code")))
+  db.past_places.insert(("elm", "old"), "bo")
   db.nights.insert(("elm", "bo", day(2, 1)), Private("elm", Night { is_away: true }))
   db.open_bills.insert(("elm", "open"), Private("elm", OpenBill { bill: february_bill }))
   db.closed_bills.insert(("elm", "closed"), closed_bill("a"))
@@ -75,6 +77,20 @@ test "people take their own places, which never pass to another account" {
   expect not is_allowed("ann", db => db.housemates.put(("elm", "b"), housemate(:invited("new"))))
 }
 
+test "a place that's removed stays with the account that held it" {
+  holder = each("bo", "ann")
+  is_recorded = is_allowed("ann", db => {
+    db.housemates.remove(("elm", "b"))
+    db.past_places.put(("elm", "b"), holder)
+  })
+
+  expect is_recorded == (holder == "bo")
+  expect not is_allowed("ann", db => db.housemates.remove(("elm", "b")))
+  expect not is_allowed("ann", db => db.past_places.remove(("elm", "old")))
+  expect not is_allowed("ann", db => db.past_places.put(("elm", "old"), "ann"))
+  expect not is_allowed("bo", db => db.past_places.put(("elm", "c"), "bo"))
+}
+
 test "housemates can change only their own nights" {
   away = Private("elm", Night { is_away: true })
   expect is_allowed("bo", db => db.nights.put(("elm", "bo", day(2, 2)), away))
@@ -102,6 +118,7 @@ test "only those who owe or are owed a share can say if it's paid" {
   expect is_allowed(each("ann", "bo"), db => db.payments.put(("elm", "closed", "b"), now))
   expect not is_allowed(each("bo", "mal"), db => db.payments.put(("elm", "closed", "c"), now))
   expect not is_allowed("bo", db => db.payments.put(("elm", "open", "b"), now))
+  expect is_allowed("bo", db => db.payments.put(("elm", "closed", "old"), now))
   expect is_allowed("ann", db => db.payments.remove(("elm", "closed", "d")))
   expect not is_allowed("bo", db => db.payments.remove(("elm", "closed", "d")))
 }
@@ -109,6 +126,8 @@ test "only those who owe or are owed a share can say if it's paid" {
 test "an open bill always has someone to pay it" {
   expect not is_allowed("ann", db => {
     for id in ["a", "b", "c"] { db.housemates.remove(("elm", id)) }
+    db.past_places.put(("elm", "a"), "ann")
+    db.past_places.put(("elm", "b"), "bo")
   })
 
   new_years_eve: Day = day(1, 1).plus_days(-1) else never

@@ -13,6 +13,7 @@ import ./state { State }
 pub data ShownShare {
   key id: Text,
   name: Text,
+  is_mine: Bool,
   lived: Int,
   at_home: Int,
   guest_nights: Int,
@@ -50,16 +51,34 @@ export query list(user: User, db: State, house_id: Text) -> List<ListedBill> {
   access.divided_bills(db, viewer).map(divided => ListedBill {
     id: divided.id,
     bill: divided.bill,
-    my_share: divided.share_of(viewer.id)?.charge.total(),
+    my_share: own_cents(db, viewer, divided.shares),
     is_closed: divided.payee is not none,
   })
+}
+
+// Someone who has held two places can have two shares of a closed bill.
+fn own_cents(db: State, viewer: Viewer, shares: [Share]) -> Int? {
+  claim if viewer.is_as_saved(db) { is_own_total(db, viewer.house_id, viewer.id, shares, result) }
+
+  if not shares.any(share => viewer.has_held(db, share.sharer.id)) { return none }
+  shares.sum(share => if viewer.has_held(db, share.sharer.id) { share.charge.total() } else { 0 })
+}
+
+spec fn is_own_total(db: State, house_id: Str, my_id: Str, shares: [Share], cents: Int?) -> Bool {
+  opaque
+
+  own = shares.filter(share => ledger.is_own_place(db, house_id, my_id, share.sharer.id))
+  match cents {
+    some(total) => not own.is_empty() and total == own.sum(share => share.charge.total())
+    none => own.is_empty()
+  }
 }
 
 spec fn is_listed_truly(db: State, house_id: Str, my_id: Str, listed: ListedBill) -> Bool {
   listed.is_closed == (ledger.closed_bill(db, house_id, listed.id) is not none)
     and any shares: List<Share> {
       ledger.has_bill(db, house_id, listed.id, listed.bill, shares)
-        and listed.my_share == shares.first_where(share => share.sharer.id == my_id)?.charge.total()
+        and is_own_total(db, house_id, my_id, shares, listed.my_share)
     }
 }
 
@@ -86,7 +105,7 @@ export query one(user: User, db: State, house_id: Text, id: Text) -> Statement {
   claim if succeeds and db.place_of(user.id, house_id) is some(((_, my_id), me)) {
     every share in result.shares {
       ledger.organizes(db, house_id, my_id)
-        or share.id == my_id
+        or ledger.is_own_place(db, house_id, my_id, share.id)
         or is_within_stay(share.calendar, result.bill, me)
     }
   }
@@ -113,7 +132,7 @@ pub fn statement_of(db: State, viewer: Viewer, divided: DividedBill) -> Statemen
     id: divided.id,
     bill: divided.bill,
     shares: divided.shares.map(share => {
-      shown(viewer, divided, share, payments.status(db, viewer, divided, share))
+      shown(db, viewer, divided, share, payments.status(db, viewer, divided, share))
     }),
     stage: match divided.payee {
       some(payee) => :closed(payee.name)
@@ -161,23 +180,30 @@ pub fn review_of(divided: DividedBill) -> Review {
   }
 }
 
-fn shown(viewer: Viewer, divided: DividedBill, share: Share, payment: Payment) -> ShownShare {
+fn shown(
+  db: State,
+  viewer: Viewer,
+  divided: DividedBill,
+  share: Share,
+  payment: Payment,
+) -> ShownShare {
   claim result.charge == share.charge and result.id == share.sharer.id
   claim is_part_of(result.calendar, share.sharer.calendar)
   claim viewer.is_organizer
-    or result.id == viewer.id
+    or viewer.has_held(db, result.id)
     or is_within_stay(result.calendar, divided.bill, viewer.housemate)
 
   whole = share.sharer.calendar
   ShownShare {
     id: share.sharer.id,
     name: share.sharer.name,
+    is_mine: viewer.has_held(db, share.sharer.id),
     lived: whole.lived(),
     at_home: whole.at_home(),
     guest_nights: whole.guest_nights(),
-    calendar: access.visible_part(viewer, share.sharer, divided.bill.period),
+    calendar: access.visible_part(db, viewer, share.sharer, divided.bill.period),
     charge: share.charge,
     payment,
-    may_mark_paid: access.is_party(viewer, divided, share.sharer.id),
+    may_mark_paid: access.is_party(db, viewer, divided, share.sharer.id),
   }
 }

@@ -13,7 +13,7 @@ view BillScreen(house_id: Text, id: Text) at "/houses/{house_id}/bills/{id}" in 
   live house = await Server.houses.one(house_id)
   live statement = await Server.statements.one(house_id, id)
   live bill = @statement.bill
-  live mine = @statement.shares.first_where(share => share.id == @house.my_id)
+  live mine = @statement.shares.filter(share => share.is_mine).map(share => share.charge.total())
 
   <title>"{@bill.utility.label}, {words.period(@bill.period)}"</title>
   <header>
@@ -42,9 +42,9 @@ view BillScreen(house_id: Text, id: Text) at "/houses/{house_id}/bills/{id}" in 
     }
   </p>
   <dl class="stats">
-    if @mine is some(mine) {
+    if not @mine.is_empty() {
       <div>
-        <dt>"Your share"</dt><dd class="primary">{money(mine.charge.total(), @house.currency)}</dd>
+        <dt>"Your share"</dt><dd class="primary">{money(@mine.sum(), @house.currency)}</dd>
       </div>
     }
     <div><dt>"Whole bill"</dt><dd>{money(@bill.total(), @house.currency)}</dd></div>

@@ -6,8 +6,8 @@ import ../../src/statements { ListedBill }
 import ./words { money }
 
 pub view Totals(house: MyHouse, bills: List<ListedBill>, debts: List<Debt>) {
-  live owing = debts.filter(debt => debt.debtor_id == house.my_id).sum(debt => debt.cents)
-  live owed = debts.filter(debt => debt.payee_id == house.my_id).sum(debt => debt.cents)
+  live owing = debts.filter(debt => debt.is_owed_by_me).sum(debt => debt.cents)
+  live owed = debts.filter(debt => not debt.is_owed_by_me).sum(debt => debt.cents)
   live coming = bills.filter(bill => not bill.is_closed).sum(bill => bill.my_share else 0)
 
   <dl class="stats totals">
@@ -42,7 +42,7 @@ view DebtCard(house: MyHouse, debts: List<Debt>) {
 
   <div class="card">
     <h3>
-      if first.debtor_id == house.my_id {
+      if first.is_owed_by_me {
         "You owe {first.payee_name} {@total}"
       } else {
         "{first.debtor_name} owes you {@total}"

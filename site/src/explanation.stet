@@ -11,13 +11,14 @@ import ./words
 // full.
 pub view Explanation(house: MyHouse, statement: Statement) {
   live complete = statement.shares.filter(share => share.calendar.lived() == share.lived)
-  var chosen_id = house.my_id
-  live chosen = @complete.get(@complete.find_where(share => share.id == @chosen_id) else 0)
+  var chosen_id: Text? = none
+  live own = @complete.find_where(share => share.is_mine) else 0
+  live chosen = @complete.get(@complete.find_where(share => @chosen_id == share.id) else @own)
 
   share = @chosen else return
 
   <h2>
-    if share.id == house.my_id {
+    if share.is_mine {
       "Your share, night by night"
     } else {
       "{share.name}'s share, night by night"
@@ -31,14 +32,14 @@ pub view Explanation(house: MyHouse, statement: Statement) {
     on.select={@chosen_id = value.id}
   >
     view label(other) {
-      if other.id == house.my_id { "You" } else { {other.name} }
+      if other.is_mine { "You" } else { {other.name} }
     }
   </tabs.Tabs>
   <tabs.Panel id="whose" class="with-aside">
     <CostCalendar statement={statement} share={share} currency={house.currency}/>
     <div class="stack">
       <Sums statement={statement} share={share} currency={house.currency}/>
-      if share.id == house.my_id and statement.stage is :open(_) {
+      if share.is_mine and statement.stage is :open(_) {
         month = statement.bill.period.first.year_month()
         <a class="button" href="/houses/{house.id}/nights?month={month}">"Change your nights"</a>
       }
