@@ -266,8 +266,13 @@ fn visible_bill(db: State, viewer: Viewer, id: Str) -> DividedBill? {
   claim if viewer.is_as_saved(db) { (result is not none) == viewer.may_see(db, id) }
 
   found = try find_bill(db, viewer, id)
-  is_involved = found.shares.any(share => viewer.has_held(db, share.sharer.id))
-    or (found.payee is some(payee) and viewer.has_held(db, payee.id))
+  proof ledger.residents_have_shares(db, viewer.house_id, found.bill, found.shares, viewer.id)
+  is_involved = match found.payee {
+    some(payee) => viewer.has_held(db, payee.id)
+      or found.shares.any(share => viewer.has_held(db, share.sharer.id))
+    none => found.share_of(viewer.id) is not none
+  }
+
   if viewer.is_organizer or is_involved { found } else { none }
 }
 
@@ -335,7 +340,7 @@ pub fn open_bills_have_payers(db: State, organizer: Viewer) -> Bool {
     }
   }
 
-  everyone = housemates(db, organizer)
+  everyone = db.housemates.all().under(organizer.house_id).to_list()
   db.open_bills.all().under(organizer.house_id).to_list().all(((_, row)) => {
     period = organizer.open(row).bill.period
     everyone.any(((_, it)) => it.stay.overlaps(period))
