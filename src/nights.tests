@@ -95,6 +95,18 @@ test "a housemate picks nights on the calendar, from either end and across month
   })
 }
 
+test "someone who chooses guests and presses Enter isn't saved as away" with test_tabs {
+  play(() => {
+    (ann, house) = start_house()
+    tab = ann.open_tab("/houses/{house}/nights")
+    tab.type("Guests each night", "2 guests")
+    tab.type("First night", "2027-02-02")
+    tab.type("Last night", "2027-02-03")
+    tab.press_in("Last night", "enter")
+    expect first_nights(ann, house) == ["Ann 111111"]
+  })
+}
+
 test "a month starts under its weekday, and nights before moving in can't be picked"
     with test_tabs {
   play(() => {
