@@ -95,15 +95,24 @@ test "a housemate picks nights on the calendar, from either end and across month
   })
 }
 
-test "someone who chooses guests and presses Enter isn't saved as away" with test_tabs {
+test "Enter saves what its button says, and in a field it saves nothing" with test_tabs {
+  (control, expected) = each(
+    ("First night", "101111"),
+    ("Last night", "101111"),
+    ("Guests each night", "101111"),
+    ("I'm away", "100111"),
+    ("I'm home", "111111"),
+    ("Save guests", "123111"),
+  )
   play(() => {
     (ann, house) = start_house()
+    ann.send(Server.nights.set_away(house, true, february(2, 2)))
     tab = ann.open_tab("/houses/{house}/nights")
     tab.type("Guests each night", "2 guests")
     tab.type("First night", "2027-02-02")
     tab.type("Last night", "2027-02-03")
-    tab.press_in("Last night", "enter")
-    expect first_nights(ann, house) == ["Ann 111111"]
+    tab.press_in(control, "enter")
+    expect first_nights(ann, house) == ["Ann {expected}"]
   })
 }
 
