@@ -55,6 +55,8 @@ pub view NightsForm(house_id: Text, edit selection: Selection) {
       <Field label="Last night" type="date" name="last" value={edit @selection.last} required/>
     </div>
     <div class="field-pair">
+      // Enter in a field presses a form's first button, and only the person knows which they mean.
+      <button hidden disabled>"Save"</button>
       <button class="primary" name="entry" value="away">
         <Icon name={icons.luggage}/>"I'm away"
       </button>
