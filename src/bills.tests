@@ -176,6 +176,19 @@ test "the organizer enters a bill, and each person's list has their own share" w
   })
 }
 
+test "a click beside the dialog doesn't lose a new bill" with test_tabs {
+  play(() => {
+    (ann, _) = start_house()
+    tab = ann.open_tab("/")
+    tab.click("Add a bill")
+    fill_in(tab, "10", "60.30")
+    tab.point_at(css("dialog"), -20.0, 20.0)
+    tab.pointer_down()
+    tab.pointer_up()
+    expect tab.is_visible("That's $70.30 for 30 nights.")
+  })
+}
+
 test "a mistaken amount is explained, and nothing is saved" with test_tabs {
   play(() => {
     (ann, house) = start_house()
