@@ -1,6 +1,6 @@
-// The dialogs that add a bill and edit one.
+// The dialogs that add a bill and edit one. A click outside an AlertDialog loses no typing.
 import editing { Draft }
-import widgets/dialog { Dialog }
+import widgets/dialog { AlertDialog }
 import ../../share/bill { Bill, Utility }
 import ../../share/dates { Period }
 import ../../src/bills
@@ -12,7 +12,7 @@ import ./words
 pub view NewBill(house: MyHouse, on.close) {
   var draft = Draft<Bill>.blank()
 
-  <Dialog aria-label="New bill" on.close={on.close()}>
+  <AlertDialog aria-label="New bill" on.close={on.close()}>
     <form
       edits={edit @draft}
       key={house.id}
@@ -25,13 +25,13 @@ pub view NewBill(house: MyHouse, on.close) {
       <BillFields bill={edit @draft} house={house}/>
       <FormButtons submit="Add" on.cancel={on.close()}/>
     </form>
-  </Dialog>
+  </AlertDialog>
 }
 
 pub view BillEditor(house: MyHouse, id: Text, bill: Bill, on.close) {
   var draft = Draft.of(bill)
 
-  <Dialog aria-label="Edit bill" on.close={on.close()}>
+  <AlertDialog aria-label="Edit bill" on.close={on.close()}>
     <form
       edits={edit @draft}
       key={id}
@@ -44,7 +44,7 @@ pub view BillEditor(house: MyHouse, id: Text, bill: Bill, on.close) {
       <BillFields bill={edit @draft} house={house} id={id}/>
       <FormButtons submit="Save" on.cancel={on.close()}/>
     </form>
-  </Dialog>
+  </AlertDialog>
 }
 
 view BillFields(edit bill: Draft<Bill>, house: MyHouse, id: Text? = none) {

@@ -1,13 +1,13 @@
-// The dialogs that add a housemate and edit one.
+// The dialogs that add a housemate and edit one. A click outside an AlertDialog loses no typing.
 import editing { Draft }
-import widgets/dialog { Dialog }
+import widgets/dialog { AlertDialog }
 import ../../src/housemates { Details, Person }
 import ./layout { Field, FormButtons }
 
 pub view NewHousemate(house_id: Text, on.close) {
   var draft = Draft<Details>.blank()
 
-  <Dialog aria-label="New housemate" on.close={on.close()}>
+  <AlertDialog aria-label="New housemate" on.close={on.close()}>
     <form
       edits={edit @draft}
       key={house_id}
@@ -20,13 +20,13 @@ pub view NewHousemate(house_id: Text, on.close) {
       <HousemateFields details={edit @draft}/>
       <FormButtons submit="Add" on.cancel={on.close()}/>
     </form>
-  </Dialog>
+  </AlertDialog>
 }
 
 pub view HousemateEditor(house_id: Text, person: Person, on.close) {
   var draft = Draft.of(person.details)
 
-  <Dialog aria-label="Edit housemate" on.close={on.close()}>
+  <AlertDialog aria-label="Edit housemate" on.close={on.close()}>
     <form
       edits={edit @draft}
       key={person.id}
@@ -42,7 +42,7 @@ pub view HousemateEditor(house_id: Text, person: Person, on.close) {
       </p>
       <FormButtons submit="Save" on.cancel={on.close()}/>
     </form>
-  </Dialog>
+  </AlertDialog>
 }
 
 view HousemateFields(edit details: Draft<Details>) {
