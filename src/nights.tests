@@ -173,3 +173,15 @@ test "the calendar opens on the reader's own today, and moves on at midnight" wi
     expect tab.name_of(css(".night[aria-current]")) == "Mar 1: home"
   })
 }
+
+test "someone with only a keyboard can find out when a housemate is away" with test_tabs {
+  play(() => {
+    elm = elm_street()
+    elm.bo.send(Server.nights.set_away(elm.id, true, february(9, 11)))
+    tab = elm.cy.open_tab("/houses/{elm.id}/nights?month=2027-02")
+    tab.press_in("List the dates", "enter")
+    expect tab.texts(css("details dt")) == ["Ann", "Bo", "Cy"]
+    expect tab.texts(css("details dd"))
+      == ["No absences or guests", "Feb 9 to Feb 11, 2027: away", "No absences or guests"]
+  })
+}
