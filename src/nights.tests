@@ -179,9 +179,38 @@ test "someone with only a keyboard can find out when a housemate is away" with t
     elm = elm_street()
     elm.bo.send(Server.nights.set_away(elm.id, true, february(9, 11)))
     tab = elm.cy.open_tab("/houses/{elm.id}/nights?month=2027-02")
-    tab.press_in("List the dates", "enter")
+    tab.press_in("List absences and guests", "enter")
     expect tab.texts(css("details dt")) == ["Ann", "Bo", "Cy"]
     expect tab.texts(css("details dd"))
-      == ["No absences or guests", "Feb 9 to Feb 11, 2027: away", "No absences or guests"]
+      == ["None to show", "Feb 9 to Feb 11, 2027: away", "None to show"]
+  })
+}
+
+// Turns "Feb 2 to Feb 3, 2027: away" into the tooltips "Feb 2: away" and "Feb 3: away".
+fn as_tooltips(line: Str) -> List<Text> {
+  (run, some(what)) = line.cut_text(", 2027: ") else return []
+  ends = run.words().list().filter_map(word => word.to_int())
+  List.filled_by(ends[ends.size - 1] - ends[0] + 1, i => "Feb {ends[0] + i}: {what}")
+}
+
+test "the list of dates says just what a strip's tooltips do" (marks: [(Bool, Bool); 5])
+    with test_tabs {
+  set_time_limit(5m)
+  play(() => {
+    (ann, house) = start_house()
+    for i, (is_away, has_guest) in marks {
+      night = february(24 + i, 24 + i)
+      ann.send(Server.nights.set_away(house, is_away, night))
+      ann.send(Server.nights.set_guests(house, Int(has_guest), night))
+    }
+
+    tab = ann.open_tab("/houses/{house}/nights?month=2027-02")
+    tab.press_in("List absences and guests", "enter")
+    tooltips = List.filled_by(
+      5,
+      i => tab.attribute(css(".strip > :nth-child({24 + i})"), "data-tip") else never,
+    )
+    expect tab.texts(css("details dd")).flat_map(line => as_tooltips(line))
+      == tooltips.filter(tip => not tip.ends_with("home"))
   })
 }
