@@ -9,3 +9,7 @@
 .strip > .home { background: light-dark(#aca7ee, #5951b8) }
 b { height: .95rem; font-size: .7rem; line-height: .95rem; text-align: center; color: var(--guest-text); background: var(--guest) }
 .dense b { font-size: 0 }
+details { margin-top: 1rem }
+dl { display: grid; align-items: baseline; gap: .2rem 1rem; grid-template-columns: fit-content(25%) minmax(0, 1fr) }
+dt { grid-column: 1; overflow-wrap: anywhere }
+dd { grid-column: 2; margin: 0 }

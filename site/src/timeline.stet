@@ -1,7 +1,7 @@
 // Several people's nights side by side, with a strip for each person.
 import locale
 import time { Date }
-import ../../share/calendar { Calendar }
+import ../../share/calendar { Calendar, Night }
 import ./calendar_parts { night_class }
 import ./words
 
@@ -25,6 +25,37 @@ pub view Timeline(days: List<Date>, strips: List<Strip>) {
       <Nights days={days} strip={strip}/>
     }
   </div>
+  // The strips' tooltips need a mouse.
+  <details>
+    <summary>"List absences and guests"</summary>
+    <dl>
+      for strip in strips {
+        runs = unusual_runs(days, strip.calendar)
+        <dt>{strip.name}</dt>
+        if runs.is_empty() { <dd class="muted">"None to show"</dd> }
+        for run in runs { <dd>"{words.date_range(run.first, run.last)}: {words.night(run.night)}"</dd> }
+      }
+    </dl>
+  </details>
+}
+
+// Nights in a row that are all alike.
+data Run { key first: Date, last: Date, night: Night }
+
+// The nights away or with guests.
+fn unusual_runs(days: [Date], calendar: Calendar) -> List<Run> {
+  var runs = List<Run>()
+  for i, date in days {
+    night = calendar.nights[i] else continue
+    if night == Night {} { continue }
+    if i > 0 and calendar.nights[i - 1] == night {
+      runs[runs.size - 1].last = date
+    } else {
+      runs.push(Run { first: date, last: date, night })
+    }
+  }
+
+  runs
 }
 
 view Nights(days: List<Date>, strip: Strip) {

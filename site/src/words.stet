@@ -1,5 +1,6 @@
 // How the screens put things into words.
 import locale
+import time { Date }
 import ../../share/calendar { Night }
 import ../../share/dates { Period }
 import ../../share/money { Currency }
@@ -10,11 +11,12 @@ pub fn nights(count: Int) -> Text { count.with_noun("night", "nights") }
 
 pub fn guests(count: Int) -> Text { count.with_noun("guest", "guests") }
 
-pub fn period(run: Period) -> Text {
-  if run.first == run.last { return locale.date(run.first) }
-  first =
-    locale.date(run.first, if run.first.year == run.last.year { :month_and_day } else { :medium })
-  "{first} to {locale.date(run.last)}"
+pub fn period(run: Period) -> Text { date_range(run.first, run.last) }
+
+pub fn date_range(first: Date, last: Date) -> Text {
+  if first == last { return locale.date(first) }
+  start = locale.date(first, if first.year == last.year { :month_and_day } else { :medium })
+  "{start} to {locale.date(last)}"
 }
 
 pub fn night(shown: Night?) -> Text {
