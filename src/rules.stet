@@ -17,6 +17,19 @@ pub fn only_own_house(before: State, after: State, account: Str) -> Bool {
   after.houses.all_old_rows(before.houses, house => house.organizer == account)
 }
 
+// Otherwise nobody could ever again enter or close one of the house's bills.
+pub fn organizer_keeps_a_place(before: State, after: State) -> Bool {
+  is_not_removed = after.housemates.all_changes(before.housemates, ((house_id, _), was, now) => {
+    some(:taken(holder)) = was?.place else return true
+    now is not none or not organizes(after, holder, house_id)
+  })
+
+  is_not_removed and after.houses.all_changes(before.houses, (house_id, was, now) => {
+    house = now else return true
+    was?.organizer == house.organizer or after.place_of(house.organizer, house_id) is not none
+  })
+}
+
 pub fn currency_is_kept(before: State, after: State) -> Bool {
   after.houses.all_changes(before.houses, (_, was, now) => {
     was is none or was?.currency == now?.currency

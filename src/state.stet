@@ -106,6 +106,12 @@ pub State is saved_state.Stored {
     )
     proved require kept_houses
 
+    kept_organizer = tx.keeps_rule(
+      "a house's organizer has a place in it",
+      rules.organizer_keeps_a_place(before, after),
+    )
+    proved require kept_organizer
+
     kept_currency =
       tx.keeps_rule("a house's currency never changes", rules.currency_is_kept(before, after))
     proved require kept_currency

@@ -56,6 +56,15 @@ test "only its organizer can change a house" {
   expect not is_allowed("bo", db => db.houses.put("elm", handed_over))
 }
 
+test "a house's organizer has a place in it" {
+  expect not is_allowed("ann", db => db.houses.put("elm", House { ..elm, organizer: "mal" }))
+  expect not is_allowed("mal", db => db.houses.put("oak", elm))
+  expect not is_allowed("ann", db => {
+    db.housemates.remove(("elm", "a"))
+    db.past_places.put(("elm", "a"), "ann")
+  })
+}
+
 test "a house's currency never changes" {
   expect not is_allowed("ann", db => db.houses.put("elm", House { ..elm, currency: :eur }))
 }
@@ -125,9 +134,15 @@ test "only those who owe or are owed a share can say if it's paid" {
 
 test "an open bill always has someone to pay it" {
   expect not is_allowed("ann", db => {
-    for id in ["a", "b", "c"] { db.housemates.remove(("elm", id)) }
-    db.past_places.put(("elm", "a"), "ann")
+    for id in ["b", "c"] { db.housemates.remove(("elm", id)) }
+    db.housemates.put(("elm", "a"), housemate(:taken("ann"), since_month: 3))
     db.past_places.put(("elm", "b"), "bo")
+  })
+
+  expect not is_allowed("ann", db => {
+    for id in ["a", "b", "c"] {
+      _ = db.housemates.update(("elm", id), it => { it.stay = Stay { first: day(3, 1) } })
+    }
   })
 
   new_years_eve: Day = day(1, 1).plus_days(-1) else never
