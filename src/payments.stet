@@ -36,6 +36,7 @@ export query outstanding(user: User, db: State, house_id: Text) -> List<Debt> {
   }
 
   // No such share is left out.
+  claim succeeds == (db.place_of(user.id, house_id) is not none)
   claim if succeeds and db.place_of(user.id, house_id) is some(((_, my_id), _)) {
     every bill_id: Text { has_debts_of(db, house_id, my_id, bill_id, result) }
   }

@@ -101,6 +101,14 @@ export query one(user: User, db: State, house_id: Text, id: Text) -> Statement {
     }
   }
 
+  // The user's own share is marked as theirs, and its calendar has every night that it counts.
+  claim if succeeds and db.place_of(user.id, house_id) is some(((_, my_id), _)) {
+    every share in result.shares {
+      share.is_mine == ledger.is_own_place(db, house_id, my_id, share.id)
+        and (not share.is_mine or share.calendar.lived() == share.lived)
+    }
+  }
+
   // Another person's calendar has no night that the user may not see.
   claim if succeeds and db.place_of(user.id, house_id) is some(((_, my_id), me)) {
     every share in result.shares {
@@ -189,6 +197,8 @@ fn shown(
 ) -> ShownShare {
   claim result.charge == share.charge and result.id == share.sharer.id
   claim is_part_of(result.calendar, share.sharer.calendar)
+  claim result.is_mine == viewer.has_held(db, result.id)
+  claim if result.is_mine { result.calendar.lived() == result.lived }
   claim viewer.is_organizer
     or viewer.has_held(db, result.id)
     or is_within_stay(result.calendar, divided.bill, viewer.housemate)
