@@ -25,6 +25,7 @@ pub view Timeline(days: List<Date>, strips: List<Strip>) {
       <Nights days={days} strip={strip}/>
     }
   </div>
+
   // The strips' tooltips need a mouse.
   <details>
     <summary>"List absences and guests"</summary>
@@ -33,7 +34,9 @@ pub view Timeline(days: List<Date>, strips: List<Strip>) {
         runs = unusual_runs(days, strip.calendar)
         <dt>{strip.name}</dt>
         if runs.is_empty() { <dd class="muted">"None to show"</dd> }
-        for run in runs { <dd>"{words.date_range(run.first, run.last)}: {words.night(run.night)}"</dd> }
+        for run in runs {
+          <dd>"{words.date_range(run.first, run.last)}: {words.night(run.night)}"</dd>
+        }
       }
     </dl>
   </details>
