@@ -54,6 +54,12 @@ pub spec fn night(db: State, house_id: Str, housemate: Housemate, date: Date) ->
   Night { is_away: false, guests: 0 }
 }
 
+// What an account has said of a night, whether or not that's within its stay.
+pub spec fn recorded(db: State, house_id: Str, account: Str, date: Date) -> Night? {
+  row = db.nights.row((house_id, account, date)) else return Night { is_away: false, guests: 0 }
+  row.read(private_rows.read_as(house_id))
+}
+
 // The organizer sees every night, and anyone else those of their own stay.
 pub spec fn may_see_night(db: State, house_id: Str, viewer_id: Str, date: Date) -> Bool {
   organizes(db, house_id, viewer_id)

@@ -59,6 +59,19 @@ export mutation set_away(
   is_away: Bool,
   period: Period,
 ) {
+  // It sets that on each of those nights, and changes nothing else on their calendar.
+  claim if succeeds {
+    every date: time.Date {
+      was = ledger.recorded(old db, house_id, user.id, date)
+      ledger.recorded(db, house_id, user.id, date)
+        == if period.first <= date and date <= period.last {
+          was.map(night => Night { ..night, is_away })
+        } else {
+          was
+        }
+    }
+  }
+
   change_own(edit db, user, house_id, period, night => Night { ..night, is_away })
 }
 
@@ -69,6 +82,19 @@ export mutation set_guests(
   guests: Guests,
   period: Period,
 ) {
+  // It sets that on each of those nights, and changes nothing else on their calendar.
+  claim if succeeds {
+    every date: time.Date {
+      was = ledger.recorded(old db, house_id, user.id, date)
+      ledger.recorded(db, house_id, user.id, date)
+        == if period.first <= date and date <= period.last {
+          was.map(night => Night { ..night, guests })
+        } else {
+          was
+        }
+    }
+  }
+
   change_own(edit db, user, house_id, period, night => Night { ..night, guests })
 }
 
@@ -77,8 +103,19 @@ fn change_own(
   user: User,
   house_id: Str,
   period: Period,
-  change: fn(Night) -> Night,
+  change: pure fn(Night) -> Night,
 ) {
+  claim if succeeds {
+    every date: time.Date {
+      was = ledger.recorded(old db, house_id, user.id, date)
+      if period.first <= date and date <= period.last {
+        was is some(night) and ledger.recorded(db, house_id, user.id, date) == change(night)
+      } else {
+        ledger.recorded(db, house_id, user.id, date) == was
+      }
+    }
+  }
+
   viewer = access.viewer_for(db, user, house_id)
   stay = viewer.housemate.stay
   if not (stay.has(period.first) and stay.has(period.last)) {
@@ -87,18 +124,43 @@ fn change_own(
     )
   }
 
-  spec before = db.nights
-  for date in period.dates() {
+  spec before = db
+  days = period.dates()
+  for done, date in days {
     // Every night that isn't the user's own, in this house, is as it was.
     invariant every key: (Text, Text, time.Date) {
-      (key.0 == house_id and key.1 == user.id) or identical(db.nights.row(key), before.row(key))
+      (key.0 == house_id and key.1 == user.id)
+        or identical(db.nights.row(key), before.nights.row(key))
+    }
+
+    invariant every other: time.Date {
+      if 0 <= time.days_between(period.first, other) < done {
+        ledger.recorded(before, house_id, user.id, other) is some(was)
+          and ledger.recorded(db, house_id, user.id, other) == change(was)
+      } else {
+        ledger.recorded(db, house_id, user.id, other)
+          == ledger.recorded(before, house_id, user.id, other)
+      }
     }
 
     night = change(access.own_night(db, viewer, date))
-    if night == Night {} {
-      db.nights.remove((house_id, user.id, date))
-    } else {
-      db.nights.put((house_id, user.id, date), Private(house_id, night))
+    prove time.days_between(period.first, date) == done
+    prove every other: time.Date {
+      (time.days_between(period.first, other) == done) == (other == date)
     }
+
+    prove ledger.recorded(before, house_id, user.id, date) is some(was) and night == change(was)
+    record(edit db, house_id, user.id, date, night)
+  }
+}
+
+fn record(edit db: State, house_id: Str, account: Str, date: time.Date, night: Night) {
+  claim ledger.recorded(db, house_id, account, date) == night
+
+  if night == Night {} {
+    db.nights.remove((house_id, account, date))
+  } else {
+    db.nights.put((house_id, account, date), Private(house_id, night))
+    prove db.nights.row((house_id, account, date)) is some(row) and row.owner == house_id
   }
 }
