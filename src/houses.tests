@@ -1,5 +1,6 @@
 import test_tabs { css, open_tab }
 import server/scenarios
+import ../share/dates { day }
 import ./account { join_by_form, joined }
 import ./bills
 import ./invitations
@@ -57,5 +58,21 @@ test "only the organizer can rename the house or hand it over, which ends old li
     expect elm.ann.send(to_di) fails e and e.message == "Di has to join first."
     elm.ann.send(to_bo)
     expect joined("Di").send(Server.invitations.accept(code)) fails e and e.kind is :not_found
+  })
+}
+
+test "someone who has no room for another house is told so" with scenarios, test_tabs {
+  play(() => {
+    ann = joined("Ann")
+    for i in 0..10 {
+      _ = ann.send(Server.houses.start("House {i}", :usd, day(1, 1)))
+    }
+
+    tab = ann.open_tab("/")
+    tab.type("House name", "Elm Street")
+    tab.type("Your first night there", "2027-01-01")
+    tab.click("Start the house")
+    expect tab.has_text(css("form"), "An organizer has room for only 10 houses.")
+    expect tab.value("House name") == "Elm Street" and tab.count(css(".house-link")) == 10
   })
 }
