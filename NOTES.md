@@ -2,11 +2,14 @@
 
 ## Open questions
 - **Does someone who lived there for only part of a bill pay a full part of its fixed charge?** We decided not: it's divided by the nights that each person lived there, home or away. That's an equal part each unless someone moved in or out.
-- **If nobody was home, does that person pay an even part?** We follow the brief's "evenly", so they do, even if they lived there for one night of it.
+- **If nobody was home, does that person pay an even part?** We follow the brief's "evenly", so they do, even if they lived there for one night of it. That can be $75 of a $150 bill, which falls to $1.03 if the other housemate has one guest. The alternative is to go by nights lived there.
 - **Was somebody home if only a guest was?** We decided yes. A guest in the room of a host who's away counts against that host.
-- **Can a closed bill be corrected?** We decided not. It can't be reopened or deleted, so the organizer is asked before closing it.
-- **May a bill's counts give away a night?** The ticket says that they stay, since they explain the share. If Cy's last night is February 27, Ann's count for February 1 to 28 tells Cy whether she was home on the 28th. A count of none, or two bills that overlap, can tell more.
-- **Are the limits under "Other rules" high enough, and should just anyone be able to create an account?** The brief gives no limits. Ours fit 30 people with seven bills a month for ten years, and stop one account from filling the server. Someone who creates many accounts still can. A house can't be deleted, so one that's started by mistake counts for good.
+- **Can a closed bill be corrected?** We decided not. It can't be reopened or deleted, so the organizer is asked before closing it. A mistaken one can only be marked as paid.
+- **May a bill's counts give away a night?** The ticket says that they stay, since they explain the share. If Cy's last night is February 27, Ann's count for February 1 to 28 tells Cy whether she was home on the 28th. A count of none, or two bills that overlap, can tell more: someone who left on February 1 can see that nobody was home for the rest of the month, and sees it as soon as it's recorded.
+- **May the organizer stop someone's absences from counting?** They can't edit them, but if they remove Bo and add him again, he counts as home until he uses the new link. A bill that's closed meanwhile keeps that share. Removal could be refused while he shares an open bill, but then an intruder who took a place couldn't be shut out.
+- **Should someone who is removed still see their debts?** They don't, unless they're invited back. So a new organizer can remove the old one, and mark what they owe them as paid unseen. The alternative is to leave them their closed bills.
+- **Can someone move out and back in?** They have only one stay. So they either pay the fixed charge for the gap, or are removed and invited back, which takes them off any bill that's still open from their first stay.
+- **Are the limits under "Other rules" high enough, and should just anyone be able to create an account?** The brief gives no limits. Ours fit 30 people with seven bills a month for ten years, and hold one account's houses to about 220 MB. Someone who creates many accounts can still fill the server. A house can't be deleted, so one that's started by mistake counts for good.
 
 ## Rules that always hold
 Who may see and do what:
@@ -19,6 +22,7 @@ Who may see and do what:
 - Only the organizer can enter, change, delete or close a bill, say who lives there and when, or rename or hand over the house.
 - Nobody can change someone else's nights away or guests, not even the organizer.
 - Once someone has taken their place in a house, it never passes to another account.
+- A house always has an organizer, who has a place in it.
 - Only the person who owes a share, or the one it's owed to, can say whether it's paid.
 
 The money:

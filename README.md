@@ -10,12 +10,13 @@ Create an account, start a house, add your housemates, and send each their link.
 
 ## Where to start reading
 - share/split.stet divides a bill, and share/rounding.stet hands out its odd cents.
-- src/state.stet has the tables and the rules that every change follows, and src/access.stet says who may see what. The files that src/routes.stet lists export what the page calls.
+- src/state.stet has the tables and the rules that every change follows, and src/access.stet says who may see what. src/room.stet limits how much can be saved. The files that src/routes.stet lists export what the page calls.
 - src/ledger.stet says what the saved rows mean, for the exports' claims, and src/privacy.stet has the proofs about what's hidden. Neither runs.
 - site/src/app.stet lists the screens. Their tests are beside the server's, in src/.
 
 ## What's proved
 The shares:
+- Recording an absence or guests sets that on each night that was asked for, and changes nothing else on that calendar.
 - An open bill has one share for each person whose saved stay has any of its nights, and none for anyone else. Each is worked out from that person's own saved nights, and is sent with their own name and counts.
 - The shares add up to the bill. A share's fixed part is less than a cent from its exact proportion by nights lived there, and its part for use from its proportion by nights slept there, guests included. If nobody slept there, each share is less than a cent from an even split.
 - Each charge's odd cents go to those who lost most by rounding down, and in a tie to the one who is listed first. An even split is rounded once, as a whole.
@@ -25,16 +26,19 @@ The shares:
 Closed bills:
 - Closing saves the bill and the amounts that the organizer saw, provided that the page sends back the summary that came with them. The saved shares and calendars are the ones that the open bill had, and are owed to whoever closed it.
 - No mutation changes or removes a closed bill. The bill, the list and the debts are then sent its saved shares.
-- Someone's debts have every unpaid share that they owe or are owed, and no other.
+- Someone's debts have every unpaid share that they owe or are owed, and no other, for as long as they have a place in the house.
+- Removing someone records whose place it was, for good. If they're invited back, that place counts as theirs in all that's said here.
 
 Who may change what, by any mutation:
 - Nobody can change anyone's saved nights but their own.
-- Nobody but the organizer can change a house, its bills or its housemates, except to take a place that's waiting. A place that's taken never passes to another account, and a house's currency never changes.
+- Nobody but the organizer can change a house, its bills or its housemates, except to take a place that's waiting. No change passes a place that's taken to another account, or changes a house's currency.
+- The organizer is never removed, and a house only goes to someone who has a place in it.
 - Only the one who owes a share, or is owed it, can mark it as paid or unpaid.
 - An open bill is never left with nobody to pay it.
 
 Who may see what:
 - A bill is sent, and listed, to the organizer and to those who share it or are owed it. Anyone else who asks for it gets the same refusal as if it didn't exist.
+- Your own share is sent marked as yours, with every night of its calendar.
 - Unless you're the organizer, a night outside your stay makes no difference to the month's calendars that you're sent, and is left off other people's calendars on a bill.
 - A bill that's sent depends on no saved night outside its dates, and a closed one has the counts that it closed with. The counts and shares do cover all of its nights, so they can give one away ([NOTES.md](NOTES.md)).
 - The list of housemates has invitation links only for the organizer, and accepting a link can only take the place that it's for.
@@ -43,14 +47,15 @@ Who may see what:
 ### Where the proofs stop
 - They assume that Stet's store and sign-in work as they say, and they don't cover a call that panics.
 - The rules about who may change what cover mutations that are added later. The claims about closing, and about what's sent, cover only today's exports.
+- The rules would let a new mutation take a waiting place without its link, or reuse a removed place's id. Today's don't.
 - They don't say that a valid change is accepted, so it's the tests that show that people can do what they should.
 - They end at the server's replies, and at the function that works out the nightly costs. They don't cover what the page draws or sends back.
 
 ## What's checked as it runs
-Each change is also checked against the rules about who may change what, and that a closed bill is kept. It's refused if it goes over a limit in src/room.stet. A release won't start on saved rows in which an open bill has nobody to pay it.
+Each change is also checked against the rules about who may change what, and that closed bills and removed places are kept. It's refused if it goes over a limit in src/room.stet. A release won't start on saved rows in which an open bill has nobody to pay it.
 
 ## What's only tested
-- That entering a bill, a stay, an absence or a guest saves what was asked for. Generated histories compare the server with a plain model of a house of three.
+- That entering a bill or a stay saves what was asked for. Generated histories compare the server with a plain model of a house of three.
 - That no bill or debt is listed twice, that no calendar leaves out a person or a night that may be seen, and which shares a bill shows as paid.
 - That housemates are listed in the order that they were added, which settles a tie for a cent.
 - That no other reply or refusal gives away a hidden night, bill or link. src/secrets.tests compares two worlds for each.
