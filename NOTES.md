@@ -1,22 +1,15 @@
 # Notes
 
 ## Open questions
-- **Does someone who lived there for only part of a bill pay a full part of its fixed charge?** We decided not: it's divided by the nights that each person lived there, home or away. That's an equal part each unless someone moved in or out.
-- **If nobody was home, does that person pay an even part?** We follow the brief's "evenly", so they do, even if they lived there for one night of it. That can be $75 of a $150 bill, which falls to $1.03 if the other housemate has one guest. The alternative is to go by nights lived there.
-- **Was somebody home if only a guest was?** We decided yes. A guest in the room of a host who's away counts against that host.
-- **Can a closed bill be corrected?** We decided not. It can't be reopened or deleted, so the organizer is asked before closing it. A mistaken one can only be marked as paid.
-- **May a bill's counts give away a night?** The ticket says that they stay, since they explain the share. If Cy's last night is February 27, Ann's count for February 1 to 28 tells Cy whether she was home on the 28th. A count of none, or two bills that overlap, can tell more: someone who left on February 1 can see that nobody was home for the rest of the month, and sees it as soon as it's recorded.
 - **May the organizer stop someone's absences from counting?** They can't edit them, but if they remove Bo and add him again, he counts as home until he uses the new link. A bill that's closed meanwhile keeps that share. Removal could be refused while he shares an open bill, but then an intruder who took a place couldn't be shut out.
 - **Should someone who is removed still see their debts?** They don't, unless they're invited back. So a new organizer can remove the old one, and mark what they owe them as paid unseen. The alternative is to leave them their closed bills.
-- **Can someone move out and back in?** They have only one stay. So they either pay the fixed charge for the gap, or are removed and invited back, which takes them off any bill that's still open from their first stay.
-- **Are the limits under "Other rules" high enough, and should just anyone be able to create an account?** The brief gives no limits. Ours fit 30 people with seven bills a month for ten years, and hold one account's houses to about 220 MB. Someone who creates many accounts can still fill the server. A house can't be deleted, so one that's started by mistake counts for good.
 
 ## Rules that always hold
 Who may see and do what:
 - Anyone can create an account and start a house, which makes them its organizer. Nobody runs the site as a whole.
 - A stranger sees nothing of a house, and changes nothing in it. Someone who holds an invitation sees only who and what it's for.
 - A housemate sees who lives in the house, and the bills that they share or are owed, with everyone's share, counts of nights, and whether they've paid. They see nothing of any other bill.
-- On other people's calendars, a housemate is shown only the nights within their own stay. But the counts and shares of a bill that they see cover all of its nights, so they can sometimes work out one beyond their stay.
+- On other people's calendars, a housemate is shown only the nights within their own stay. But the counts and shares of a bill that they see cover all of its nights, even where that gives away nights beyond their stay.
 - Only the organizer is shown invitation links.
 - The organizer sees every bill and every night of the house.
 - Only the organizer can enter, change, delete or close a bill, say who lives there and when, or rename or hand over the house.
@@ -27,12 +20,12 @@ Who may see and do what:
 
 The money:
 - A bill's shares add up to the bill, to the cent, and no share is negative.
-- The fixed charge is divided among everyone living there, whether or not they were home.
+- The fixed charge is divided by the nights that each person lived there, whether or not they were home.
 - The charge for use is divided by nights slept in the house. Each guest's night counts against their host.
-- If nobody was home, the whole bill is split evenly.
+- If nobody was home, the whole bill is split evenly, however short someone's stay. A guest alone counts as somebody home.
 - Nobody pays for a bill from before they moved in or after they moved out.
 - Every bill has someone to pay it.
-- A closed bill keeps its shares, and the calendars that explain them.
+- A closed bill keeps its shares, and the calendars that explain them. It's never reopened or deleted.
 - A house's currency never changes.
 
 ## Other rules
@@ -41,11 +34,12 @@ The money:
 - Each charge is rounded by itself. A cent that's left over goes to the share that lost most by rounding down. In a tie, it goes to whoever was added to the house first.
 - An invitation is a link for one housemate's place, and works once. Making a new link, or handing over the house, ends the old one.
 - Someone can be in several houses, with one place in each.
+- A housemate has one stay, so they can't move out and back in.
 - Nights can be recorded ahead of time or afterward, but only within one's stay, and with up to 9 guests.
 - Nights that a closed bill covers can still be changed, since an open bill may cover them too.
 - A bill, or one change to a calendar, covers at most 366 nights. Dates are in the years 2000 to 2099.
 - Each of a bill's two charges is from 0 to 1,000,000, and they can't both be 0. There are no credits.
-- An account can organize 10 houses, and record 20,000 nights away or with guests.
+- An account can organize 10 houses, and record 20,000 nights away or with guests. A house can't be deleted, so one that's started by mistake still counts.
 - A house has room for 500 housemates, past and present, 2,000 bills and 30,000 shares. A share counts once for each 31 nights of its bill, or part of that. A house that's full can still close, settle and delete its bills.
 - Two bills for one utility may cover the same night, but the organizer is warned.
 - A bill can't be closed before the date of its last night, in UTC, or if it has changed since the organizer looked.

@@ -40,7 +40,7 @@ Who may see what:
 - A bill is sent, and listed, to the organizer and to those who share it or are owed it. Anyone else who asks for it gets the same refusal as if it didn't exist.
 - Your own share is sent marked as yours, with every night of its calendar.
 - Unless you're the organizer, a night outside your stay makes no difference to the month's calendars that you're sent, and is left off other people's calendars on a bill.
-- A bill that's sent depends on no saved night outside its dates, and a closed one has the counts that it closed with. The counts and shares do cover all of its nights, so they can give one away ([NOTES.md](NOTES.md)).
+- A bill that's sent depends on no saved night outside its dates, and a closed one has the counts that it closed with. The counts and shares do cover all of its nights, so they can give away many nights beyond the reader's stay. Someone who left on February 1 can tell from a count of none that the house is empty for the rest of the month.
 - The list of housemates has invitation links only for the organizer, and accepting a link can only take the place that it's for.
 - Apart from the rules, code can only look inside a house's saved nights and bills for an account that has a place in it.
 
@@ -69,6 +69,8 @@ It uses Stet's look, data tables, dialogs, menus, tabs, toasts, tooltips, avatar
 
 ## Putting it online
 Stet's pages are experimental, and `stet doc KNOWN.pages` lists their known bugs.
+
+Anyone who can reach the server can create an account. The limits hold one account's houses to about 220 MB of memory, but nothing limits the number of accounts, so many accounts can fill the server. No house can save anything more then.
 
 For a hosting service, run `stet release --verify --target x86_64-linux-gnu` and then `stet deploy docker`, which adds a Dockerfile and out/backup. Ship everything in out/, and give it these settings. `stet doc DEPLOY BACKUPS` has the rest.
 - HOST=0.0.0.0 serves other machines, and PORT is 8080 by default. HOSTS lists the names that people call it by, separated by commas, such as notes.example.com or a router's nas.lan or nas.fritz.box. The server refuses any other, apart from an address or a local name such as localhost.
