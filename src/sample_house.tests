@@ -48,6 +48,10 @@ pub fn move_in(organizer: TestClient, house: Str, details: Details) -> TestClien
   newcomer
 }
 
+pub fn remove(organizer: TestClient, house: Str, name: Str) {
+  organizer.send(Server.housemates.remove(house, Seen.of(person(organizer, house, name))))
+}
+
 pub const february_bill = Bill { period: february(1, 28), fixed: 30, usage: 120 }
 
 // Ann is home for all 28 nights, Bo for 18, and Cy for 28 with 6 more for guests. That's 80 nights

@@ -1,0 +1,156 @@
+// What someone keeps of a house once they've been removed from it, and what they lose.
+import server/scenarios { TestClient }
+import ../share/bill { Bill }
+import ../share/dates { Period, day, february }
+import ./bills
+import ./housemates
+import ./houses
+import ./invitations
+import ./main { play }
+import ./nights
+import ./payments
+import ./sample_house {
+  ElmStreet, amounts, closing, elm_street, february_bill, invite, move_in, person, remove,
+  since_january,
+}
+import ./statements
+
+with scenarios
+
+const march_bill = Bill {
+  period: Period { first: day(3, 1), last: day(3, 31) },
+  fixed: 31,
+  usage: 62,
+}
+
+// Bo and Cy each owe Ann $50 for a closed bill. She has handed the house to Bo, who removed her.
+fn without_ann() -> (ElmStreet, Text) {
+  elm = elm_street()
+  id = elm.ann.send(Server.bills.add(elm.id, february_bill))
+  elm.ann.send(closing(elm.ann, elm.id, id))
+  elm.ann.send(Server.houses.hand_over(elm.id, person(elm.ann, elm.id, "Bo").id))
+  remove(elm.bo, elm.id, "Ann")
+  (elm, id)
+}
+
+// Bo was away for half of a closed bill, so he owes Ann $34 and Cy owes $58. She has removed Cy.
+fn without_cy() -> (ElmStreet, Text) {
+  elm = elm_street()
+  elm.bo.send(Server.nights.set_away(elm.id, true, february(1, 14)))
+  id = elm.ann.send(Server.bills.add(elm.id, february_bill))
+  elm.ann.send(closing(elm.ann, elm.id, id))
+  remove(elm.ann, elm.id, "Cy")
+  (elm, id)
+}
+
+fn debts(asker: TestClient, house: Str) -> List<Text> {
+  unpaid = asker.send(Server.payments.outstanding(house))
+  unpaid.map(it => "{it.debtor_name} owes {it.payee_name} {it.cents}")
+}
+
+fn mark(asker: TestClient, house: Str, id: Str, name: Str, is_paid: Bool) {
+  shares = asker.send(Server.statements.one(house, id)).shares
+  share = shares.first_where(it => it.name == name) else panic("nobody has that name")
+  asker.send(Server.payments.set_paid(house, id, share.id, is_paid))
+}
+
+fn house_names(asker: TestClient) -> List<Text> {
+  asker.send(Server.houses.mine()).map(it => it.name)
+}
+
+test "a removed organizer sees what they're owed, and can dispute a payment" {
+  restarts = each(false, true)
+  play(() => {
+    (elm, id) = without_ann()
+    restart_if(restarts)
+    expect house_names(elm.ann) == ["Elm Street"]
+    expect debts(elm.ann, elm.id) == ["Bo owes Ann 5000", "Cy owes Ann 5000"]
+
+    mark(elm.bo, elm.id, id, "Bo", true)
+    restart_if(restarts)
+    expect elm.ann.send(Server.statements.one(elm.id, id)).shares.map(it => it.payment)
+      == [:not_due, :paid, :unpaid]
+    expect debts(elm.ann, elm.id) == ["Cy owes Ann 5000"]
+
+    mark(elm.ann, elm.id, id, "Bo", false)
+    restart_if(restarts)
+    expect debts(elm.ann, elm.id) == ["Bo owes Ann 5000", "Cy owes Ann 5000"]
+  })
+}
+
+fn restart_if(restarts: Bool) {
+  if not restarts { return }
+  scenarios.kill()
+  scenarios.start([])
+}
+
+test "a removed housemate sees what they owe and their own nights, but can't say that it's paid" {
+  play(() => {
+    (elm, id) = without_cy()
+    expect debts(elm.cy, elm.id) == ["Cy owes Ann 5800"]
+    shares = elm.cy.send(Server.statements.one(elm.id, id)).shares
+    expect shares.map(it => (it.at_home, it.calendar.lived())) == [(28, 0), (14, 0), (28, 28)]
+    expect mark(elm.cy, elm.id, id, "Cy", true) fails e and e.kind is :forbidden
+
+    mark(elm.ann, elm.id, id, "Cy", true)
+    expect mark(elm.cy, elm.id, id, "Cy", false) fails e and e.kind is :forbidden
+    expect debts(elm.cy, elm.id).is_empty() and house_names(elm.cy) == ["Elm Street"]
+    expect amounts(elm.cy, elm.id, id) == ["Ann 58.00", "Bo 34.00", "Cy 58.00"]
+  })
+}
+
+test "a removed housemate sees no other bill, no housemates and no month, and records no nights" {
+  play(() => {
+    (elm, id) = without_cy()
+    march = elm.ann.send(Server.bills.add(elm.id, march_bill))
+    scenarios.wait(712h)  // until early on March 31, just before their sessions end
+    for is_closed in [false, true] {
+      if is_closed { elm.ann.send(closing(elm.ann, elm.id, march)) }
+      expect amounts(elm.ann, elm.id, march) == ["Ann 46.50", "Bo 46.50"]
+      expect elm.cy.send(Server.statements.list(elm.id)).map(it => it.id) == [id]
+      for hidden in [march, "no-such-bill"] {
+        expect elm.cy.send(Server.statements.one(elm.id, hidden)) fails e
+          and e.kind is :not_found
+          and e.message == "That bill has been deleted, or isn't one of yours."
+      }
+    }
+
+    for refusal in [
+      elm.cy.post_call(Server.housemates.list(elm.id)),
+      elm.cy.post_call(Server.nights.in_month(elm.id, day(2, 1).year_month())),
+      elm.cy.post_call(Server.nights.set_away(elm.id, true, february(1, 1))),
+    ] {
+      expect refusal.status() == 403
+    }
+  })
+}
+
+test "someone who is invited back has the house and their debt once, and can settle it" {
+  play(() => {
+    (elm, id) = without_cy()
+    for is_paid in [true, false] { mark(elm.ann, elm.id, id, "Cy", is_paid) }
+    _ = elm.cy.send(Server.invitations.accept(invite(elm.ann, elm.id, since_january("Cy"))))
+    expect house_names(elm.cy) == ["Elm Street"]
+    expect debts(elm.cy, elm.id) == ["Cy owes Ann 5800"]
+    mark(elm.cy, elm.id, id, "Cy", true)
+    expect debts(elm.cy, elm.id).is_empty()
+  })
+}
+
+test "someone who is removed with no closed bill is a stranger" {
+  play(() => {
+    (elm, id) = without_cy()
+    di = move_in(elm.ann, elm.id, since_january("Di"))
+    _ = elm.ann.send(Server.bills.add(elm.id, march_bill))
+    remove(elm.ann, elm.id, "Di")
+    expect house_names(di).is_empty()
+    for house in [elm.id, "no-such-house"] {
+      refusal = "That isn't one of your houses."
+      expect di.send(Server.houses.one(house)) fails e and e.message == refusal
+      expect di.send(Server.statements.list(house)) fails e and e.message == refusal
+      expect di.send(Server.housemates.list(house)) fails e and e.message == refusal
+      expect amounts(di, house, id) fails e and e.message == refusal
+      expect debts(di, house) fails e and e.message == refusal
+    }
+  })
+}
