@@ -92,6 +92,14 @@ fn LiveHouse.expect_bills(self, plain: PlainHouse, viewer: Who) {
     ) == shares.map(it => "{it.who.label} {it.lived} {it.slept} {it.cents}")
     expect shown.map(it => (it.payment != :not_due, it.payment == :paid))
       == shares.map(it => (bill.is_due(it.who), bill.paid.has(it.who)))
+    if not plain.stays.has(viewer) {
+      expect shown.map(it => it.calendar.lived())
+        == shares.map(it => if it.who == viewer { it.lived } else { 0 })
+    }
+  }
+
+  for bill in plain.bills.filter(other => not visible.any(it => it.id == other.id)) {
+    expect client.post_call(Server.statements.one(@id, bill.id)).status() == 404
   }
 }
 
@@ -125,6 +133,26 @@ fn LiveHouse.expect_nights(self, plain: PlainHouse, viewer: Who) {
   }
 }
 
+fn LiveHouse.expect_view(self, plain: PlainHouse, viewer: Who) {
+  (client, is_listed) = (@clients[Int(viewer)], plain.is_listed_for(viewer))
+  expect client.send(Server.houses.mine()).map(it => it.id) == if is_listed { [@id] } else { [] }
+  if is_listed {
+    @expect_bills(plain, viewer)
+    @expect_debts(plain, viewer)
+  } else {
+    expect client.post_call(Server.houses.one(@id)).status() == 404
+    expect client.post_call(Server.statements.list(@id)).status() == 404
+  }
+
+  if plain.stays.has(viewer) {
+    @expect_nights(plain, viewer)
+  } else {
+    refusal = if is_listed { 403 } else { 404 }
+    expect client.post_call(Server.housemates.list(@id)).status() == refusal
+    expect client.post_call(Server.nights.in_month(@id, day(2, 1).year_month())).status() == refusal
+  }
+}
+
 test "the server agrees with a plain house after any history" (
   stays: [Span; 3],
   charges: Charges,
@@ -134,14 +162,20 @@ test "the server agrees with a plain house after any history" (
   opening = Who.all.map(who => Action.set_stay(who, stays[Int(who)]))
     + [:add(charges), :close, :add(charges)]
 
-  // Few histories would have someone come back by chance.
-  ending = Who.all.flat_map(who => [Action.remove(who), :invite_back(who, stays[Int(who)])])
+  // Few histories would by chance have each person removed, try to settle up, and come back.
+  ending = Who.all.flat_map(who => {
+    next = Who.all[(Int(who) + 1) % 3]
+    by_organizer([:hand_over(next), :remove(who)])
+      + [who, next].map(debtor => Step { actor: who, action: :set_paid(debtor, true) })
+      + by_organizer([:invite_back(who, stays[Int(who)])])
+  })
+
   play(() => {
     elm = elm_street()
     ids = Who.all.map(who => person(elm.ann, elm.id, who.label).id)
     var house = LiveHouse { id: elm.id, clients: [elm.ann, elm.bo, elm.cy], ids }
     var plain = PlainHouse {}
-    for done, step in by_organizer(opening) + steps.list() + by_organizer(ending) {
+    for done, step in by_organizer(opening) + steps.list() + ending {
       actor = step.actor else plain.organizer
       id = copy plain.bills.get(step.bill % max(plain.bills.size, 1))?.id else "no-such-bill"
       acted_on = some(house.send(plain.organizer, actor, step.action, id)) catch refusal {
@@ -155,11 +189,7 @@ test "the server agrees with a plain house after any history" (
 
       // The two only have the same stays once the opening has set them.
       if done < 2 { continue }
-      for viewer in plain.stays.keys() {
-        house.expect_bills(plain, viewer)
-        house.expect_debts(plain, viewer)
-        house.expect_nights(plain, viewer)
-      }
+      for viewer in Who.all { house.expect_view(plain, viewer) }
     }
   })
 }

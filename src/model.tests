@@ -82,6 +82,11 @@ pub fn PlainHouse.bills_seen_by(self, who: Who) -> List<PlainBill> {
   )
 }
 
+// Someone who has been removed keeps the house for as long as they have a bill to see in it.
+pub fn PlainHouse.is_listed_for(self, who: Who) -> Bool {
+  @stays.has(who) or not @bills_seen_by(who).is_empty()
+}
+
 pub fn PlainBill.is_due(self, debtor: Who) -> Bool {
   @payee != debtor and @kept.any(share => share.who == debtor and share.cents > 0)
 }
@@ -104,7 +109,8 @@ pub type Action =
 // The house after an action on the bill with this id, or none if that has to be refused.
 pub fn PlainHouse.after(self, actor: Who, action: Action, bill_id: Str) -> PlainHouse? {
   is_personal = action is :set_away(_, _) | :set_guests(_, _) | :set_paid(_, _)
-  if not @stays.has(actor) or not (is_personal or actor == @organizer) { return none }
+  if not (is_personal or actor == @organizer) { return none }
+  if not @stays.has(actor) and action is not :set_paid(_, _) { return none }
   if action is :set_away(span, _) | :set_guests(span, _)
       and not span.nights().all(it => @lives(actor, it)) {
     return none
@@ -136,7 +142,8 @@ pub fn PlainHouse.after(self, actor: Who, action: Action, bill_id: Str) -> Plain
     }
     :set_paid(debtor, is_paid) => {
       edit bill = next.bills[try @bills.find_where(it => it.id == bill_id)]
-      if not bill.is_due(debtor) or not (actor == debtor or bill.payee == actor) { return none }
+      may_say = bill.payee == actor or (actor == debtor and @stays.has(actor))
+      if not bill.is_due(debtor) or not may_say { return none }
       _ = if is_paid { bill.paid.add(debtor) } else { bill.paid.swap_remove(debtor) }
     }
   }
