@@ -2,7 +2,6 @@
 
 ## Open questions
 - **May the organizer stop someone's absences from counting?** They can't edit them, but if they remove Bo and add him again, he counts as home until he uses the new link. A bill that's closed meanwhile keeps that share. Removal could be refused while he shares an open bill, but then an intruder who took a place couldn't be shut out.
-- **Should someone who is removed still see their debts?** They don't, unless they're invited back. So a new organizer can remove the old one, and mark what they owe them as paid unseen. The alternative is to leave them their closed bills.
 
 ## Rules that always hold
 Who may see and do what:
@@ -17,6 +16,8 @@ Who may see and do what:
 - Once someone has taken their place in a house, it never passes to another account.
 - A house always has an organizer, who has a place in it.
 - Only the person who owes a share, or the one it's owed to, can say whether it's paid.
+- Removing someone never hides a closed bill that they share or are owed, or whether it's paid.
+- Someone who has been removed sees no other bill, no list of housemates and no night of anyone else's. They change nothing but whether they've been paid, and so can't mark a share that they owe.
 
 The money:
 - A bill's shares add up to the bill, to the cent, and no share is negative.
@@ -44,5 +45,6 @@ The money:
 - Two bills for one utility may cover the same night, but the organizer is warned.
 - A bill can't be closed before the date of its last night, in UTC, or if it has changed since the organizer looked.
 - Shares are owed to the organizer who closed the bill, whose own share counts as paid.
-- Removing a housemate shuts them out and takes them off the open bills, but their shares of closed bills are still owed. The organizer can't be removed.
-- A removed housemate's nights are kept but not shown, and count again if they rejoin. They then also get back their closed bills and debts, unless they were removed by a release that kept no record of it.
+- Removing a housemate takes them off the open bills, but their shares of closed bills are still owed. The organizer can't be removed.
+- If they share or are owed a closed bill, paid or not, the house stays in their list, marked and after their other houses. They see its name, their debts, and those bills with everyone's share and counts and their own calendar. Otherwise they're a stranger, as is anyone removed by a release that kept no record of it.
+- A removed housemate's nights are kept but not shown, and count again if they rejoin. The house is then listed once, with no mark, and they can again mark what they owe as paid.

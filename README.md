@@ -26,23 +26,25 @@ The shares:
 Closed bills:
 - Closing saves the bill and the amounts that the organizer saw, provided that the page sends back the summary that came with them. The saved shares and calendars are the ones that the open bill had, and are owed to whoever closed it.
 - No mutation changes or removes a closed bill. The bill, the list and the debts are then sent its saved shares.
-- Someone's debts have every unpaid share that they owe or are owed, and no other, for as long as they have a place in the house.
-- Removing someone records whose place it was, for good. If they're invited back, that place counts as theirs in all that's said here.
+- Someone's debts have every unpaid share that they owe or are owed, and no other, even once they've been removed.
+- Removing someone records whose place it was, for good. That place counts as theirs in all that's said here, whether or not they're invited back.
 
 Who may change what, by any mutation:
 - Nobody can change anyone's saved nights but their own.
 - Nobody but the organizer can change a house, its bills or its housemates, except to take a place that's waiting. No change passes a place that's taken to another account, or changes a house's currency.
 - The organizer is never removed, and a house only goes to someone who has a place in it.
-- Only the one who owes a share, or is owed it, can mark it as paid or unpaid.
+- Only the one who owes a share, or is owed it, can mark it as paid or unpaid. Someone who has been removed can only mark one that's owed to them.
 - An open bill is never left with nobody to pay it.
 
 Who may see what:
-- A bill is sent, and listed, to the organizer and to those who share it or are owed it. Anyone else who asks for it gets the same refusal as if it didn't exist.
+- Your list has each house in which you have a place or a closed bill, and no other, and says which you've been removed from.
+- A bill is sent, and listed, to the organizer and to those who share it or are owed it. For someone who has been removed, that's only closed bills. Anyone else who asks for it gets the same refusal as if it didn't exist.
 - Your own share is sent marked as yours, with every night of its calendar.
 - Unless you're the organizer, a night outside your stay makes no difference to the month's calendars that you're sent, and is left off other people's calendars on a bill.
+- Once you've been removed, a bill has no night of anyone else's, and you're refused the month's calendars and the list of housemates.
 - A bill that's sent depends on no saved night outside its dates, and a closed one has the counts that it closed with. The counts and shares do cover all of its nights, so they can give away many nights beyond the reader's stay. Someone who left on February 1 can tell from a count of none that the house is empty for the rest of the month.
 - The list of housemates has invitation links only for the organizer, and accepting a link can only take the place that it's for.
-- Apart from the rules, code can only look inside a house's saved nights and bills for an account that has a place in it.
+- Apart from the rules, code can only look inside a house's saved nights and bills for an account that has a place in it or was removed from one.
 
 ### Where the proofs stop
 - They assume that Stet's store and sign-in work as they say, and they don't cover a call that panics.
@@ -56,7 +58,7 @@ Each change is also checked against the rules about who may change what, and tha
 
 ## What's only tested
 - That entering a bill or a stay saves what was asked for. Generated histories compare the server with a plain model of a house of three.
-- That no bill or debt is listed twice, that no calendar leaves out a person or a night that may be seen, and which shares a bill shows as paid.
+- That no house, bill or debt is listed twice, that no calendar leaves out a person or a night that may be seen, and which shares a bill shows as paid.
 - That housemates are listed in the order that they were added, which settles a tie for a cent.
 - That no other reply or refusal gives away a hidden night, bill or link. src/secrets.tests compares two worlds for each.
 - That houses can't see each other's housemates or payments, that a new link ends the old one, and that a bill can't be closed early.

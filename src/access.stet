@@ -14,8 +14,8 @@ import ./ledger
 import ./rows { House, Housemate, Payee }
 import ./state { State }
 
-// Someone who has a place in a house. Only `viewer_for` can make one. `id` is their id as a
-// housemate, which isn't their account's.
+// Someone who has a place in a house. `id` is their id as a housemate, which isn't their
+// account's.
 pub check Viewer {
   pub readonly house_id: Text,
   pub readonly house: House,
@@ -30,26 +30,66 @@ pub spec fn Viewer.is_as_saved(self, db: State) -> Bool {
     and @is_organizer == ledger.organizes(db, @house_id, @id)
 }
 
+// Someone who may see their own bills in a house. `place` is none if they've been removed from it,
+// and anything but a bill takes a place.
+pub check BillViewer {
+  pub readonly house_id: Text,
+  pub readonly house: House,
+  pub readonly account: Text,
+  pub readonly place: Viewer?,
+  reader: Reader,
+} where reader.owner == house_id
+
+pub spec fn BillViewer.is_as_saved(self, db: State) -> Bool {
+  match @place {
+    some(place) => place.house_id == @house_id and place.is_as_saved(db) and every id: Text {
+      ledger.holds_place(db, @house_id, id, @account) == (id == place.id)
+    }
+    none => not ledger.has_place(db, @house_id, @account)
+  }
+}
+
+// Nothing else makes a Viewer or a BillViewer, so this is the only way to a house's private rows.
+fn admit(db: State, user: User, house_id: Str) -> BillViewer? {
+  claim (result is not none) == ledger.may_see_house(db, house_id, user.id)
+  claim if result is some(viewer) {
+    viewer.house_id == house_id and viewer.account == user.id and viewer.is_as_saved(db)
+  }
+
+  found = db.place_of(user.id, house_id)
+  if found is none and db.past_places.count_by(it => it.account, (user.id, house_id)) == 0 {
+    return none
+  }
+
+  house = db.houses.get(house_id) else panic("a housemate's house exists")
+  reader = private_rows.read_as(house_id)
+  place = found.map(((key, housemate)) => Viewer {
+    house_id,
+    house,
+    id: key.1,
+    housemate,
+    is_organizer: house.organizer == user.id,
+    reader,
+  })
+
+  viewer = BillViewer { house_id, house, account: user.id, place, reader }
+  if viewer.place is not none or has_closed_bill(db, viewer) { viewer } else { none }
+}
+
 // A stranger gets the same refusal whether or not there's such a house.
+pub fn bill_viewer_for(db: State, user: User, house_id: Str) -> BillViewer {
+  admit(db, user, house_id) else fail calls.not_found("That isn't one of your houses.")
+}
+
 pub fn viewer_for(db: State, user: User, house_id: Str) -> Viewer {
-  // This is the only way to a house's private rows, and it takes a place in that house.
   claim if succeeds { result.reader.owner == house_id }
   claim succeeds == (db.place_of(user.id, house_id) is not none)
   claim if succeeds {
     ledger.holds_place(db, house_id, result.id, user.id) and result.is_as_saved(db)
   }
 
-  (key, housemate) =
-    db.place_of(user.id, house_id) else fail calls.not_found("That isn't one of your houses.")
-  house = db.houses.get(house_id) else panic("a housemate's house exists")
-  Viewer {
-    house_id,
-    house,
-    id: key.1,
-    housemate,
-    is_organizer: house.organizer == user.id,
-    reader: private_rows.read_as(house_id),
-  }
+  bill_viewer_for(db, user, house_id).place
+    else fail calls.forbidden("You've been removed from that house.")
 }
 
 pub fn organizer_for(db: State, user: User, house_id: Str) -> Viewer {
@@ -61,22 +101,49 @@ pub fn organizer_for(db: State, user: User, house_id: Str) -> Viewer {
   viewer
 }
 
-fn Viewer.open<T: Copy>(self, stored: Private<T>) -> T {
-  stored.read(@reader) else panic("a row is private to the house in its key")
+fn open<T: Copy>(stored: Private<T>, reader: Reader) -> T {
+  stored.read(reader) else panic("a row is private to the house in its key")
 }
 
-// Someone who is removed and invited back has a new id, but their closed bills have the old one.
-pub fn Viewer.has_held(self, db: State, id: Str) -> Bool {
-  claim if @is_as_saved(db) { result == ledger.is_own_place(db, @house_id, @id, id) }
+// Closed bills keep the id of a place that has been removed, and someone who is invited back has a
+// new one.
+pub fn BillViewer.has_held(self, db: State, id: Str) -> Bool {
+  claim if @is_as_saved(db) { result == ledger.is_own_place(db, @house_id, @account, id) }
 
-  id == @id
-    or (db.past_places.get((@house_id, id)) is some(holder) and @housemate.account() == holder)
+  (@place is some(place) and place.id == id) or db.past_places.get((@house_id, id)) == @account
 }
 
-// The houses in which the user has a place, with their ids.
-pub fn houses(db: State, user: User) -> List<(Text, House)> {
+// The houses in which the user has a place, and then those that they've been removed from but have
+// a closed bill in.
+pub fn houses(db: State, user: User) -> List<BillViewer> {
+  claim every viewer in result { viewer.account == user.id and viewer.is_as_saved(db) }
+  claim every id: Text {
+    result.any(viewer => viewer.house_id == id) == ledger.may_see_house(db, id, user.id)
+  }
+
   places = db.housemates.all_by(it => it.account).under(user.id).keys()
-  db.houses.get_all(places.map(((house_id, _)) => house_id))
+    + db.past_places.all_by(it => it.account).under(user.id).keys()
+  house_ids = Set.of(places.map(((house_id, _)) => house_id)).keys()
+  prove every key: (Text, Text) {
+    if ledger.is_own_place(db, key.0, user.id, key.1) { places.has(key) }
+  }
+
+  prove every id: Text {
+    if ledger.may_see_house(db, id, user.id) {
+      any place_id: Text { ledger.is_own_place(db, id, user.id, place_id) }
+    }
+  }
+
+  prove every (house_id, _) in places { house_ids.has(house_id) }
+  prove every id: Text {
+    if ledger.may_see_house(db, id, user.id) { house_ids.has(id) }
+  }
+
+  house_ids.filter_map(house_id => admit(db, user, house_id))
+}
+
+pub fn has_place(db: State, user: User, house_id: Str) -> Bool {
+  db.place_of(user.id, house_id) is not none
 }
 
 // ## Housemates
@@ -128,7 +195,7 @@ pub fn invited(db: State, code: Str) -> Invited {
 fn night_of(db: State, viewer: Viewer, sleeper: Housemate, date: Date) -> Night {
   account = sleeper.account() else return Night {}
   stored = db.nights.get((viewer.house_id, account, date)) else return Night {}
-  viewer.open(stored)
+  open(stored, viewer.reader)
 }
 
 pub fn own_night(db: State, viewer: Viewer, date: Date) -> Night {
@@ -183,10 +250,13 @@ pub fn visible_calendar(db: State, viewer: Viewer, sleeper: Housemate, days: [Da
   within_stay(viewer, whole_calendar(db, viewer, sleeper, days), days)
 }
 
-// People always see all of the calendar that explains their own share.
-pub fn visible_part(db: State, viewer: Viewer, sharer: Sharer, period: Period) -> Calendar {
+// People always see all of the calendar that explains their own share. Someone who has been removed
+// has no stay, and so sees no night of anyone else's.
+pub fn visible_part(db: State, viewer: BillViewer, sharer: Sharer, period: Period) -> Calendar {
   if viewer.has_held(db, sharer.id) { return sharer.calendar }
-  within_stay(viewer, sharer.calendar, period.dates())
+  days = period.dates()
+  place = viewer.place else return Calendar { nights: List.filled(days.size, none) }
+  within_stay(place, sharer.calendar, days)
 }
 
 // ## Bills
@@ -238,55 +308,78 @@ fn sharers(db: State, viewer: Viewer, period: Period) -> List<Sharer> {
   })
 }
 
-fn find_bill(db: State, viewer: Viewer, id: Str) -> DividedBill? {
-  claim if result is none {
+fn find_bill(db: State, viewer: BillViewer, id: Str) -> DividedBill? {
+  claim if result is none and viewer.is_as_saved(db) {
     ledger.closed_bill(db, viewer.house_id, id) is none
-      and ledger.open_bill(db, viewer.house_id, id) is none
+      and (viewer.place is none or ledger.open_bill(db, viewer.house_id, id) is none)
   }
 
-  claim if result is some(found) { found.id == id and found.is_as_saved(db, viewer.house_id) }
+  claim if result is some(found) and viewer.is_as_saved(db) {
+    found.id == id and found.is_as_saved(db, viewer.house_id)
+  }
 
   if db.closed_bills.get((viewer.house_id, id)) is some(stored) {
-    closed = viewer.open(stored)
+    closed = open(stored, viewer.reader)
     return DividedBill { id, bill: closed.bill, shares: closed.shares, payee: closed.payee }
   }
 
-  bill = viewer.open(try db.open_bills.get((viewer.house_id, id))).bill
-  DividedBill { id, bill, shares: current_shares(db, viewer, bill), payee: none }
+  place = try viewer.place
+  bill = open(try db.open_bills.get((viewer.house_id, id)), viewer.reader).bill
+  DividedBill { id, bill, shares: current_shares(db, place, bill), payee: none }
 }
 
-spec fn Viewer.may_see(self, db: State, bill_id: Str) -> Bool {
+fn BillViewer.shares_or_is_owed(self, db: State, shares: [Share], payee: Payee) -> Bool {
+  @has_held(db, payee.id) or shares.any(share => @has_held(db, share.sharer.id))
+}
+
+// Someone's list of houses asks this of each that they've left, so it copies no bill.
+fn has_closed_bill(db: State, viewer: BillViewer) -> Bool {
+  claim if viewer.is_as_saved(db) {
+    result == any id: Text {
+      ledger.is_own_closed_bill(db, viewer.house_id, viewer.account, id)
+    }
+  }
+
+  db.closed_bills.all().under(viewer.house_id).keys().any(key => {
+    is_own = db.closed_bills.read(key, stored => {
+      stored.read(viewer.reader) is some(it) and viewer.shares_or_is_owed(db, it.shares, it.payee)
+    })
+
+    is_own == true
+  })
+}
+
+spec fn BillViewer.may_see(self, db: State, bill_id: Str) -> Bool {
   opaque
 
-  ledger.may_see_bill(db, @house_id, @id, bill_id)
+  ledger.may_see_bill(db, @house_id, @account, bill_id)
 }
 
-fn visible_bill(db: State, viewer: Viewer, id: Str) -> DividedBill? {
+fn visible_bill(db: State, viewer: BillViewer, id: Str) -> DividedBill? {
+  proved require viewer.is_as_saved(db)
   claim if result is some(found) { found.id == id and found.is_as_saved(db, viewer.house_id) }
-  claim if viewer.is_as_saved(db) { (result is not none) == viewer.may_see(db, id) }
+  claim (result is not none) == viewer.may_see(db, id)
 
   found = try find_bill(db, viewer, id)
-  proof ledger.residents_have_shares(db, viewer.house_id, found.bill, found.shares, viewer.id)
-  is_involved = match found.payee {
-    some(payee) => viewer.has_held(db, payee.id)
-      or found.shares.any(share => viewer.has_held(db, share.sharer.id))
-    none => found.share_of(viewer.id) is not none
+  if found.payee is some(payee) and viewer.shares_or_is_owed(db, found.shares, payee) {
+    return found
   }
 
-  if viewer.is_organizer or is_involved { found } else { none }
+  place = try viewer.place
+  proof ledger.residents_have_shares(db, viewer.house_id, found.bill, found.shares, place.id)
+  if place.is_organizer or found.share_of(place.id) is not none { found } else { none }
 }
 
-pub fn divided_bill(db: State, viewer: Viewer, id: Str) -> DividedBill {
+pub fn divided_bill(db: State, viewer: BillViewer, id: Str) -> DividedBill {
+  proved require viewer.is_as_saved(db)
   claim if succeeds { result.id == id and result.is_as_saved(db, viewer.house_id) }
-  claim if viewer.is_as_saved(db) {
-    succeeds == ledger.may_see_bill(db, viewer.house_id, viewer.id, id)
-  }
+  claim succeeds == ledger.may_see_bill(db, viewer.house_id, viewer.account, id)
 
   visible_bill(db, viewer, id)
     else fail calls.not_found("That bill has been deleted, or isn't one of yours.")
 }
 
-pub fn divided_bills(db: State, viewer: Viewer) -> List<DividedBill> {
+pub fn divided_bills(db: State, viewer: BillViewer) -> List<DividedBill> {
   proved require viewer.is_as_saved(db)
   claim every divided in result { divided.is_as_saved(db, viewer.house_id) }
   claim every id: Text {
@@ -329,7 +422,7 @@ pub fn open_bill(db: State, organizer: Viewer, id: Str) -> Bill {
 
   stored = db.open_bills.get((organizer.house_id, id))
     else fail calls.not_found("That bill has been deleted.")
-  organizer.open(stored).bill
+  open(stored, organizer.reader).bill
 }
 
 pub fn open_bills_have_payers(db: State, organizer: Viewer) -> Bool {
@@ -342,12 +435,21 @@ pub fn open_bills_have_payers(db: State, organizer: Viewer) -> Bool {
 
   everyone = db.housemates.all().under(organizer.house_id).to_list()
   db.open_bills.all().under(organizer.house_id).to_list().all(((_, row)) => {
-    period = organizer.open(row).bill.period
+    period = open(row, organizer.reader).bill.period
     everyone.any(((_, it)) => it.stay.overlaps(period))
   })
 }
 
 // Whether the viewer is the one who owes this share, or the one who is owed it.
-pub fn is_party(db: State, viewer: Viewer, divided: DividedBill, debtor_id: Str) -> Bool {
-  viewer.has_held(db, debtor_id) or (divided.payee is some(payee) and viewer.has_held(db, payee.id))
+pub fn is_party(db: State, viewer: BillViewer, divided: DividedBill, debtor_id: Str) -> Bool {
+  viewer.has_held(db, debtor_id) or is_payee(db, viewer, divided)
+}
+
+fn is_payee(db: State, viewer: BillViewer, divided: DividedBill) -> Bool {
+  divided.payee is some(payee) and viewer.has_held(db, payee.id)
+}
+
+// Someone who has been removed may have been an intruder, so they can't say that they've paid.
+pub fn may_mark_paid(db: State, viewer: BillViewer, divided: DividedBill, debtor_id: Str) -> Bool {
+  (viewer.place is not none and viewer.has_held(db, debtor_id)) or is_payee(db, viewer, divided)
 }

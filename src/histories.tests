@@ -135,7 +135,8 @@ fn LiveHouse.expect_nights(self, plain: PlainHouse, viewer: Who) {
 
 fn LiveHouse.expect_view(self, plain: PlainHouse, viewer: Who) {
   (client, is_listed) = (@clients[Int(viewer)], plain.is_listed_for(viewer))
-  expect client.send(Server.houses.mine()).map(it => it.id) == if is_listed { [@id] } else { [] }
+  expect client.send(Server.houses.mine()).map(it => (it.id, it.is_removed))
+    == if is_listed { [(@id, not plain.stays.has(viewer))] } else { [] }
   if is_listed {
     @expect_bills(plain, viewer)
     @expect_debts(plain, viewer)

@@ -5,36 +5,54 @@ import ../share/dates { Day, Stay }
 import ../share/money { Currency }
 import ./access
 import ./account
+import ./ledger
 import ./rows { House, Housemate, Name }
 import ./state { State }
 
-pub data ListedHouse { key id: Text, name: Text }
+pub data ListedHouse { key id: Text, name: Text, is_removed: Bool }
 
-// A house, and the user's own place in it.
+// A house, and the user's own place in it. Someone who has been removed has no id or stay.
 pub data MyHouse {
   id: Text,
   name: Name,
   currency: Currency,
-  my_id: Text,
+  my_id: Text?,
   my_name: Text,
-  my_stay: Stay,
+  my_stay: Stay?,
   is_organizer: Bool,
+  is_removed: Bool,
 }
 
 export query mine(user: User, db: State) -> List<ListedHouse> {
-  access.houses(db, user).map(((id, house)) => ListedHouse { id, name: house.name })
+  // It has each house in which they have a place or a closed bill, and says if it's only a bill.
+  claim succeeds and every id: Text {
+    result.any(listed => listed.id == id) == ledger.may_see_house(db, id, user.id)
+  }
+
+  claim succeeds and every listed in result {
+    listed.is_removed != ledger.has_place(db, listed.id, user.id)
+  }
+
+  access.houses(db, user).map(viewer => ListedHouse {
+    id: viewer.house_id,
+    name: viewer.house.name,
+    is_removed: viewer.place is none,
+  })
 }
 
 export query one(user: User, db: State, house_id: Text) -> MyHouse {
-  viewer = access.viewer_for(db, user, house_id)
+  claim succeeds == ledger.may_see_house(db, house_id, user.id)
+
+  viewer = access.bill_viewer_for(db, user, house_id)
   MyHouse {
     id: house_id,
     name: viewer.house.name,
     currency: viewer.house.currency,
-    my_id: viewer.id,
-    my_name: viewer.housemate.name,
-    my_stay: viewer.housemate.stay,
-    is_organizer: viewer.is_organizer,
+    my_id: viewer.place?.id,
+    my_name: viewer.place?.housemate.name else account.name_of(db, user),
+    my_stay: viewer.place?.housemate.stay,
+    is_organizer: viewer.place?.is_organizer == true,
+    is_removed: viewer.place is none,
   }
 }
 

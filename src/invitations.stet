@@ -21,7 +21,7 @@ export mutation accept(user: User, edit db: State, code: Text) -> Text {
   }
 
   access.Invited { key, housemate, .. } = access.invited(db, code)
-  if access.houses(db, user).any(((house_id, _)) => house_id == key.0) {
+  if access.has_place(db, user, key.0) {
     fail calls.invalid("You're already in this house. Send this link to {housemate.name}.")
   }
 

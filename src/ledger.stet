@@ -16,16 +16,19 @@ pub spec fn holds_place(db: State, house_id: Str, housemate_id: Str, account: St
   db.housemates.row((house_id, housemate_id))?.place is some(:taken(holder)) and holder == account
 }
 
+pub spec fn has_place(db: State, house_id: Str, account: Str) -> Bool {
+  any id: Text { holds_place(db, house_id, id, account) }
+}
+
 pub spec fn organizes(db: State, house_id: Str, housemate_id: Str) -> Bool {
   db.houses.row(house_id) is some(house)
     and holds_place(db, house_id, housemate_id, house.organizer)
 }
 
-// Whether this is the viewer's place, or one that their account held before it was invited back.
-pub spec fn is_own_place(db: State, house_id: Str, viewer_id: Str, id: Str) -> Bool {
-  id == viewer_id
-    or (db.past_places.row((house_id, id)) is some(account)
-      and holds_place(db, house_id, viewer_id, account))
+// Whether this is the account's place, or one that it was removed from.
+pub spec fn is_own_place(db: State, house_id: Str, account: Str, id: Str) -> Bool {
+  holds_place(db, house_id, id, account)
+    or (db.past_places.row((house_id, id)) is some(holder) and holder == account)
 }
 
 // ## Nights
@@ -137,19 +140,37 @@ pub spec fn has_bill(db: State, house_id: Str, id: Str, bill: Bill, shares: [Sha
   }
 }
 
-// The organizer sees every bill, and anyone else the ones that they share or are owed.
-pub spec fn may_see_bill(db: State, house_id: Str, viewer_id: Str, id: Str) -> Bool {
+// Whether this is a closed bill that the account shares or is owed.
+pub spec fn is_own_closed_bill(db: State, house_id: Str, account: Str, id: Str) -> Bool {
   opaque
 
-  if closed_bill(db, house_id, id) is some(closed) {
-    return organizes(db, house_id, viewer_id)
-      or is_own_place(db, house_id, viewer_id, closed.payee.id)
-      or closed.shares.any(share => is_own_place(db, house_id, viewer_id, share.sharer.id))
-  }
+  closed = closed_bill(db, house_id, id) else return false
+  is_own_place(db, house_id, account, closed.payee.id)
+    or closed.shares.any(share => is_own_place(db, house_id, account, share.sharer.id))
+}
 
+// The organizer sees every bill, and anyone else the ones that they share or are owed. Someone who
+// has been removed shares no open bill.
+pub spec fn may_see_bill(db: State, house_id: Str, account: Str, id: Str) -> Bool {
+  opaque
+
+  is_own_closed_bill(db, house_id, account, id) or any viewer_id: Text {
+    holds_place(db, house_id, viewer_id, account) and comes_with_place(db, house_id, viewer_id, id)
+  }
+}
+
+spec fn comes_with_place(db: State, house_id: Str, viewer_id: Str, id: Str) -> Bool {
+  if closed_bill(db, house_id, id) is not none { return organizes(db, house_id, viewer_id) }
   bill = open_bill(db, house_id, id) else return false
   viewer = db.housemates.row((house_id, viewer_id)) else return false
   organizes(db, house_id, viewer_id) or lives_there_during(viewer, bill.period)
+}
+
+// Someone who has been removed keeps the house if they have a closed bill in it.
+pub spec fn may_see_house(db: State, house_id: Str, account: Str) -> Bool {
+  opaque
+
+  has_place(db, house_id, account) or any id: Text { is_own_closed_bill(db, house_id, account, id) }
 }
 
 pub type Housemates = store.Table<(Text, Text), Housemate, store.InMemory, HousemateIndexes>

@@ -16,9 +16,9 @@ import ./access
 import ./routes
 import ./state { database }
 
-// Apart from the rules, only someone who has a place in a house can look inside its private rows.
+// Apart from the rules, a house's private rows can only be opened for someone whom it admits.
 claim never uses private_rows.read_as except [
-  access.viewer_for,
+  access.admit,
   state.State.rules,
   state.State.invariants,
 ]

@@ -3,7 +3,7 @@ import calls
 import server/backend { Tx, User }
 import ../share/bill { Bill }
 import ../share/split { Share }
-import ./access { DividedBill, Viewer }
+import ./access { DividedBill, BillViewer }
 import ./ledger
 import ./state { State }
 
@@ -20,9 +20,10 @@ pub data Debt {
   payee_name: Text,
   cents: Int,
   is_owed_by_me: Bool,
+  may_mark_paid: Bool,
 }
 
-pub fn status(db: State, viewer: Viewer, divided: DividedBill, share: Share) -> Payment {
+pub fn status(db: State, viewer: BillViewer, divided: DividedBill, share: Share) -> Payment {
   payee = divided.payee else return :not_due
   if payee.id == share.sharer.id or share.charge.total() == 0 { return :not_due }
   if db.payments.has((viewer.house_id, divided.id, share.sharer.id)) { :paid } else { :unpaid }
@@ -31,32 +32,35 @@ pub fn status(db: State, viewer: Viewer, divided: DividedBill, share: Share) -> 
 // The unpaid shares that the user owes or is owed.
 export query outstanding(user: User, db: State, house_id: Text) -> List<Debt> {
   // Each debt is a saved share that's unpaid, and is the user's own business.
-  claim if succeeds and db.place_of(user.id, house_id) is some(((_, my_id), _)) {
-    every debt in result { is_saved(db, house_id, my_id, debt) }
+  claim if succeeds {
+    every debt in result { is_saved(db, house_id, user.id, debt) }
   }
 
   // No such share is left out.
-  claim succeeds == (db.place_of(user.id, house_id) is not none)
-  claim if succeeds and db.place_of(user.id, house_id) is some(((_, my_id), _)) {
-    every bill_id: Text { has_debts_of(db, house_id, my_id, bill_id, result) }
+  claim succeeds == ledger.may_see_house(db, house_id, user.id)
+  claim if succeeds {
+    every bill_id: Text { has_debts_of(db, house_id, user.id, bill_id, result) }
   }
 
-  viewer = access.viewer_for(db, user, house_id)
+  viewer = access.bill_viewer_for(db, user, house_id)
   visible = access.divided_bills(db, viewer)
   debts = visible.flat_map(divided => debts_on(db, viewer, divided))
-  prove every divided in visible { has_debts_of(db, house_id, viewer.id, divided.id, debts) }
+  prove every divided in visible {
+    has_debts_of(db, house_id, viewer.account, divided.id, debts)
+  }
+
   prove every id: Text {
-    ledger.may_see_bill(db, house_id, viewer.id, id)
-      or has_debts_of(db, house_id, viewer.id, id, debts)
+    ledger.may_see_bill(db, house_id, viewer.account, id)
+      or has_debts_of(db, house_id, viewer.account, id, debts)
   }
 
   debts
 }
 
-fn debts_on(db: State, viewer: Viewer, divided: DividedBill) -> List<Debt> {
+fn debts_on(db: State, viewer: BillViewer, divided: DividedBill) -> List<Debt> {
   claim if viewer.is_as_saved(db) and divided.is_as_saved(db, viewer.house_id) {
-    result.all(debt => is_saved(db, viewer.house_id, viewer.id, debt))
-      and has_debts_of(db, viewer.house_id, viewer.id, divided.id, result)
+    result.all(debt => is_saved(db, viewer.house_id, viewer.account, debt))
+      and has_debts_of(db, viewer.house_id, viewer.account, divided.id, result)
   }
 
   payee = divided.payee else return []
@@ -74,13 +78,14 @@ fn debts_on(db: State, viewer: Viewer, divided: DividedBill) -> List<Debt> {
     payee_name: payee.name,
     cents: share.charge.total(),
     is_owed_by_me: viewer.has_held(db, share.sharer.id),
+    may_mark_paid: access.may_mark_paid(db, viewer, divided, share.sharer.id),
   })
 }
 
-spec fn is_saved(db: State, house_id: Str, my_id: Str, debt: Debt) -> Bool {
+spec fn is_saved(db: State, house_id: Str, account: Str, debt: Debt) -> Bool {
   closed = ledger.closed_bill(db, house_id, debt.bill_id) else return false
-  debt.is_owed_by_me == ledger.is_own_place(db, house_id, my_id, debt.debtor_id)
-    and (debt.is_owed_by_me or ledger.is_own_place(db, house_id, my_id, debt.payee_id))
+  debt.is_owed_by_me == ledger.is_own_place(db, house_id, account, debt.debtor_id)
+    and (debt.is_owed_by_me or ledger.is_own_place(db, house_id, account, debt.payee_id))
     and debt.bill == closed.bill
     and debt.payee_id == closed.payee.id
     and debt.payee_name == closed.payee.name
@@ -92,13 +97,13 @@ spec fn is_saved(db: State, house_id: Str, my_id: Str, debt: Debt) -> Bool {
     }
 }
 
-spec fn has_debts_of(db: State, house_id: Str, my_id: Str, bill_id: Str, debts: [Debt]) -> Bool {
+spec fn has_debts_of(db: State, house_id: Str, account: Str, bill_id: Str, debts: [Debt]) -> Bool {
   opaque
 
   closed = ledger.closed_bill(db, house_id, bill_id) else return true
   every share in closed.shares {
-    if (ledger.is_own_place(db, house_id, my_id, share.sharer.id)
-          or ledger.is_own_place(db, house_id, my_id, closed.payee.id))
+    if (ledger.is_own_place(db, house_id, account, share.sharer.id)
+          or ledger.is_own_place(db, house_id, account, closed.payee.id))
         and ledger.is_unpaid(db, house_id, bill_id, closed.payee.id, share) {
       any debt in debts {
         debt.bill_id == bill_id and debt.debtor_id == share.sharer.id
@@ -123,12 +128,16 @@ export mutation set_paid(
 
   claim db.payments.differs_only_at((old db).payments, (house_id, bill_id, debtor_id))
 
-  viewer = access.viewer_for(db, user, house_id)
+  viewer = access.bill_viewer_for(db, user, house_id)
   divided = access.divided_bill(db, viewer, bill_id)
   share = divided.share_of(debtor_id) else fail calls.not_found("They have no share of that bill.")
   if status(db, viewer, divided, share) == :not_due { fail calls.invalid("That share isn't due.") }
   if not access.is_party(db, viewer, divided, debtor_id) {
     fail calls.forbidden("Only the person who owes a share, or is owed it, can say if it's paid.")
+  }
+
+  if not access.may_mark_paid(db, viewer, divided, debtor_id) {
+    fail calls.forbidden("You've been removed, so ask the person you owe to mark it.")
   }
 
   key: (Text, Text, Text) = (house_id, bill_id, debtor_id)

@@ -16,6 +16,11 @@ spec fn have_same_people(one: State, other: State) -> Bool {
   identical(one.houses, other.houses) and identical(one.housemates, other.housemates)
 }
 
+// Someone who has no place is refused in other words if they have a closed bill there.
+spec fn agree_on_house(one: State, other: State, user: User, house_id: Str) -> Bool {
+  ledger.may_see_house(one, house_id, user.id) == ledger.may_see_house(other, house_id, user.id)
+}
+
 // A month's calendars depend only on the nights that the user may see.
 pub fn hidden_nights_change_no_month(
   one: State,
@@ -25,6 +30,7 @@ pub fn hidden_nights_change_no_month(
   month: time.YearMonth,
 ) -> ProofOnly<Bool> fails nothing {
   proved require have_same_people(one, other)
+  proved require agree_on_house(one, other, user, house_id)
   proved require every key: (Text, Text, Date) {
     if one.place_of(user.id, house_id) is some(((_, my_id), _))
         and key.0 == house_id
@@ -70,11 +76,13 @@ pub fn other_nights_change_no_bill(
 
   first = outcome(() => statements.one(user, one, house_id, id))
   second = outcome(() => statements.one(user, other, house_id, id))
-  viewer = viewer_for(one, user, house_id) catch _ { return proof_only(identical(first, second)) }
-  prove viewer_for(other, user, house_id) returns same and identical(same, viewer)
-  if one.open_bills.get((house_id, id)) is some(stored)
-      and stored.read(viewer.reader) is some(open) {
-    proof shares_follow_their_nights(one, other, viewer, open.bill)
+  viewer = bill_viewer_for(one, user, house_id) catch _ {
+    return proof_only(identical(first, second))
+  }
+
+  prove bill_viewer_for(other, user, house_id) returns same and identical(same, viewer)
+  proof if viewer.place is some(place) and ledger.open_bill(one, house_id, id) is some(bill) {
+    shares_follow_their_nights(one, other, place, bill)
   }
 
   prove if find_bill(one, viewer, id) returns a and find_bill(other, viewer, id) returns b {
@@ -138,11 +146,9 @@ pub fn hidden_bills_are_refused_alike(
   id: Text,
 ) -> ProofOnly<Bool> fails nothing {
   proved require have_same_people(one, other)
-  proved require if one.place_of(user.id, house_id) is some(((_, my_id), _)) {
-    not ledger.may_see_bill(one, house_id, my_id, id)
-      and not ledger.may_see_bill(other, house_id, my_id, id)
-  }
-
+  proved require agree_on_house(one, other, user, house_id)
+  proved require not ledger.may_see_bill(one, house_id, user.id, id)
+  proved require not ledger.may_see_bill(other, house_id, user.id, id)
   claim result
 
   first = outcome(() => statements.one(user, one, house_id, id))

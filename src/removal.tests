@@ -55,7 +55,8 @@ fn mark(asker: TestClient, house: Str, id: Str, name: Str, is_paid: Bool) {
 }
 
 fn house_names(asker: TestClient) -> List<Text> {
-  asker.send(Server.houses.mine()).map(it => it.name)
+  asker.send(Server.houses.mine())
+    .map(it => if it.is_removed { "{it.name}, removed" } else { it.name })
 }
 
 test "a removed organizer sees what they're owed, and can dispute a payment" {
@@ -63,7 +64,7 @@ test "a removed organizer sees what they're owed, and can dispute a payment" {
   play(() => {
     (elm, id) = without_ann()
     restart_if(restarts)
-    expect house_names(elm.ann) == ["Elm Street"]
+    expect house_names(elm.ann) == ["Elm Street, removed"]
     expect debts(elm.ann, elm.id) == ["Bo owes Ann 5000", "Cy owes Ann 5000"]
 
     mark(elm.bo, elm.id, id, "Bo", true)
@@ -94,7 +95,7 @@ test "a removed housemate sees what they owe and their own nights, but can't say
 
     mark(elm.ann, elm.id, id, "Cy", true)
     expect mark(elm.cy, elm.id, id, "Cy", false) fails e and e.kind is :forbidden
-    expect debts(elm.cy, elm.id).is_empty() and house_names(elm.cy) == ["Elm Street"]
+    expect debts(elm.cy, elm.id).is_empty() and house_names(elm.cy) == ["Elm Street, removed"]
     expect amounts(elm.cy, elm.id, id) == ["Ann 58.00", "Bo 34.00", "Cy 58.00"]
   })
 }

@@ -41,6 +41,13 @@ pub HousemateIndexes is store.Indexes<(Text, Text), Housemate> {
   }
 }
 
+// `account` has an account's id and then a house's.
+pub data PastPlaceIndexes { account: store.Index<(Text, Text)> }
+
+pub PastPlaceIndexes is store.Indexes<(Text, Text), Text> {
+  fn add_keys(edit self, key: (Text, Text), account: Text) { @account.add((account, key.0)) }
+}
+
 pub data NightIndexes { account: store.Index<Text> }
 
 pub NightIndexes is store.Indexes<(Text, Text, Date), Private<Night>> {

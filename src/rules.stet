@@ -131,14 +131,13 @@ fn house_has_payers(db: State, house_id: Str) -> Bool {
   })
 }
 
+// Someone who has been removed can only say whether they've been paid.
 pub fn only_own_payments(before: State, after: State, account: Str) -> Bool {
   after.payments.all_changes(before.payments, ((house_id, bill_id, debtor_id), _, _) => {
-    ((_, id), _) = before.place_of(account, house_id) else return false
     stored = before.closed_bills.get((house_id, bill_id)) else return false
     payee_id = stored.read(private_rows.read_as(house_id))?.payee.id else return false
-    id == debtor_id
-      or id == payee_id
-      or before.past_places.get((house_id, debtor_id)) == account
-      or before.past_places.get((house_id, payee_id)) == account
+    if before.past_places.get((house_id, payee_id)) == account { return true }
+    ((_, id), _) = before.place_of(account, house_id) else return false
+    id == debtor_id or id == payee_id or before.past_places.get((house_id, debtor_id)) == account
   })
 }

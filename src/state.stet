@@ -10,7 +10,7 @@ import ./ledger
 import ./room
 import ./rows {
   ClosedBill, ClosedBillIndexes, House, HouseIndexes, Housemate, HousemateIndexes, Name,
-  NightIndexes, OpenBill,
+  NightIndexes, OpenBill, PastPlaceIndexes,
 }
 import ./rules
 
@@ -24,7 +24,8 @@ pub type State {
 
   // The account that held each place that was removed, by house and id. Closed bills go by those
   // ids.
-  pub past_places: store.Table<(Text, Text), Text> = store.Table(),
+  pub past_places: store.Table<(Text, Text), Text, store.InMemory, PastPlaceIndexes> =
+    store.Table(),
 
   // By house, account and date. A night at home with no guests has no row. These say when a house
   // is empty, so each is private to its house.
@@ -53,8 +54,8 @@ pub fn State.place_of(self, account: Str, house_id: Str) -> ((Text, Text), House
       and ledger.holds_place(self, house_id, key.1, account)
   }
 
-  claim if result is none {
-    every id: Text { not ledger.holds_place(self, house_id, id, account) }
+  claim every id: Text {
+    ledger.holds_place(self, house_id, id, account) == (result is some((key, _)) and key.1 == id)
   }
 
   @housemates.find(it => it.account, (account, house_id))

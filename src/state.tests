@@ -12,12 +12,12 @@ fn housemate(place: Place, since_month: Int = 1) -> Housemate {
   Housemate { name: "Someone", stay: Stay { first: day(since_month, 1) }, place }
 }
 
-fn closed_bill(letters: Str) -> Private<ClosedBill> {
+fn closed_bill(letters: Str, payee_id: Str = "a") -> Private<ClosedBill> {
   whole = Share { sharer: sharer(letters), charge: :even(15_000) }
   Private("elm", ClosedBill {
     bill: february_bill,
     shares: [whole],
-    payee: Payee { id: "a", name: "Ann" },
+    payee: Payee { id: payee_id, name: "Ann" },
   })
 }
 
@@ -38,7 +38,10 @@ fn sample_state() -> State {
 }
 
 fn is_allowed(account: Str, change: fn(edit State)) -> Bool {
-  before = sample_state()
+  is_allowed_from(sample_state(), account, change)
+}
+
+fn is_allowed_from(before: State, account: Str, change: fn(edit State)) -> Bool {
   var after = copy before, tx = saved_state.fake_tx(account, Moment.epoch())
   change(edit after)
   saved_state.run_rules(before, after, edit tx)
@@ -130,6 +133,19 @@ test "only those who owe or are owed a share can say if it's paid" {
   expect is_allowed("bo", db => db.payments.put(("elm", "closed", "old"), now))
   expect is_allowed("ann", db => db.payments.remove(("elm", "closed", "d")))
   expect not is_allowed("bo", db => db.payments.remove(("elm", "closed", "d")))
+}
+
+test "someone who has been removed can only say whether they've been paid" {
+  var before = sample_state()
+  before.past_places.insert(("elm", "h"), "di")
+  before.past_places.insert(("elm", "e"), "ed")
+  before.closed_bills.insert(("elm", "eds"), closed_bill("h", payee_id: "e"))
+  account = each("di", "ed")
+  is_recorded =
+    is_allowed_from(before, account, db => { db.payments.put(("elm", "eds", "h"), Moment.epoch()) })
+
+  expect is_recorded == (account == "ed")
+  expect not is_allowed_from(before, account, db => db.payments.remove(("elm", "closed", "d")))
 }
 
 test "an open bill always has someone to pay it" {

@@ -3,7 +3,7 @@ import server/backend { User }
 import ../share/bill { Bill }
 import ../share/calendar { Calendar }
 import ../share/split { Charge, Share }
-import ./access { DividedBill, Viewer }
+import ./access { DividedBill, BillViewer }
 import ./ledger
 import ./payments { Payment }
 import ./rows { Housemate }
@@ -35,19 +35,19 @@ pub data ListedBill { key id: Text, bill: Bill, my_share: Int?, is_closed: Bool 
 
 export query list(user: User, db: State, house_id: Text) -> List<ListedBill> {
   // Each bill is listed with the user's own share of it.
-  claim if succeeds and db.place_of(user.id, house_id) is some(((_, my_id), _)) {
-    every listed in result { is_listed_truly(db, house_id, my_id, listed) }
+  claim if succeeds {
+    every listed in result { is_listed_truly(db, house_id, user.id, listed) }
   }
 
   // It has all the bills that they may see, and no others.
-  claim succeeds == (db.place_of(user.id, house_id) is not none)
-  claim if succeeds and db.place_of(user.id, house_id) is some(((_, my_id), _)) {
+  claim succeeds == ledger.may_see_house(db, house_id, user.id)
+  claim if succeeds {
     every id: Text {
-      result.any(listed => listed.id == id) == ledger.may_see_bill(db, house_id, my_id, id)
+      result.any(listed => listed.id == id) == ledger.may_see_bill(db, house_id, user.id, id)
     }
   }
 
-  viewer = access.viewer_for(db, user, house_id)
+  viewer = access.bill_viewer_for(db, user, house_id)
   access.divided_bills(db, viewer).map(divided => ListedBill {
     id: divided.id,
     bill: divided.bill,
@@ -57,36 +57,36 @@ export query list(user: User, db: State, house_id: Text) -> List<ListedBill> {
 }
 
 // Someone who has held two places can have two shares of a closed bill.
-fn own_cents(db: State, viewer: Viewer, shares: [Share]) -> Int? {
-  claim if viewer.is_as_saved(db) { is_own_total(db, viewer.house_id, viewer.id, shares, result) }
+fn own_cents(db: State, viewer: BillViewer, shares: [Share]) -> Int? {
+  claim if viewer.is_as_saved(db) {
+    is_own_total(db, viewer.house_id, viewer.account, shares, result)
+  }
 
   if not shares.any(share => viewer.has_held(db, share.sharer.id)) { return none }
   shares.sum(share => if viewer.has_held(db, share.sharer.id) { share.charge.total() } else { 0 })
 }
 
-spec fn is_own_total(db: State, house_id: Str, my_id: Str, shares: [Share], cents: Int?) -> Bool {
+spec fn is_own_total(db: State, house_id: Str, account: Str, shares: [Share], cents: Int?) -> Bool {
   opaque
 
-  own = shares.filter(share => ledger.is_own_place(db, house_id, my_id, share.sharer.id))
+  own = shares.filter(share => ledger.is_own_place(db, house_id, account, share.sharer.id))
   match cents {
     some(total) => not own.is_empty() and total == own.sum(share => share.charge.total())
     none => own.is_empty()
   }
 }
 
-spec fn is_listed_truly(db: State, house_id: Str, my_id: Str, listed: ListedBill) -> Bool {
+spec fn is_listed_truly(db: State, house_id: Str, account: Str, listed: ListedBill) -> Bool {
   listed.is_closed == (ledger.closed_bill(db, house_id, listed.id) is not none)
     and any shares: List<Share> {
       ledger.has_bill(db, house_id, listed.id, listed.bill, shares)
-        and is_own_total(db, house_id, my_id, shares, listed.my_share)
+        and is_own_total(db, house_id, account, shares, listed.my_share)
     }
 }
 
 export query one(user: User, db: State, house_id: Text, id: Text) -> Statement {
   // It's shown to all those who may see it, and nobody else.
-  claim succeeds
-    == (db.place_of(user.id, house_id) is some(((_, my_id), _))
-      and ledger.may_see_bill(db, house_id, my_id, id))
+  claim succeeds == ledger.may_see_bill(db, house_id, user.id, id)
 
   // The shares that reach the page add up to the bill.
   claim if succeeds {
@@ -102,9 +102,9 @@ export query one(user: User, db: State, house_id: Text, id: Text) -> Statement {
   }
 
   // The user's own share is marked as theirs, and its calendar has every night that it counts.
-  claim if succeeds and db.place_of(user.id, house_id) is some(((_, my_id), _)) {
+  claim if succeeds {
     every share in result.shares {
-      share.is_mine == ledger.is_own_place(db, house_id, my_id, share.id)
+      share.is_mine == ledger.is_own_place(db, house_id, user.id, share.id)
         and (not share.is_mine or share.calendar.lived() == share.lived)
     }
   }
@@ -113,8 +113,15 @@ export query one(user: User, db: State, house_id: Text, id: Text) -> Statement {
   claim if succeeds and db.place_of(user.id, house_id) is some(((_, my_id), me)) {
     every share in result.shares {
       ledger.organizes(db, house_id, my_id)
-        or ledger.is_own_place(db, house_id, my_id, share.id)
+        or ledger.is_own_place(db, house_id, user.id, share.id)
         or is_within_stay(share.calendar, result.bill, me)
+    }
+  }
+
+  // Someone who has been removed is sent no night of anyone else's.
+  claim if succeeds and db.place_of(user.id, house_id) is none {
+    every share in result.shares {
+      ledger.is_own_place(db, house_id, user.id, share.id) or share.calendar.lived() == 0
     }
   }
 
@@ -128,11 +135,11 @@ export query one(user: User, db: State, house_id: Text, id: Text) -> Statement {
     }
   }
 
-  viewer = access.viewer_for(db, user, house_id)
+  viewer = access.bill_viewer_for(db, user, house_id)
   statement_of(db, viewer, access.divided_bill(db, viewer, id))
 }
 
-pub fn statement_of(db: State, viewer: Viewer, divided: DividedBill) -> Statement {
+pub fn statement_of(db: State, viewer: BillViewer, divided: DividedBill) -> Statement {
   claim result.bill == divided.bill and reports(result.shares, divided.shares)
   claim result.shares.sum(share => share.charge.total()) == divided.bill.total()
 
@@ -190,7 +197,7 @@ pub fn review_of(divided: DividedBill) -> Review {
 
 fn shown(
   db: State,
-  viewer: Viewer,
+  viewer: BillViewer,
   divided: DividedBill,
   share: Share,
   payment: Payment,
@@ -199,9 +206,11 @@ fn shown(
   claim is_part_of(result.calendar, share.sharer.calendar)
   claim result.is_mine == viewer.has_held(db, result.id)
   claim if result.is_mine { result.calendar.lived() == result.lived }
-  claim viewer.is_organizer
-    or viewer.has_held(db, result.id)
-    or is_within_stay(result.calendar, divided.bill, viewer.housemate)
+  claim viewer.has_held(db, result.id) or match viewer.place {
+    some(place) =>
+      place.is_organizer or is_within_stay(result.calendar, divided.bill, place.housemate)
+    none => result.calendar.lived() == 0
+  }
 
   whole = share.sharer.calendar
   ShownShare {
@@ -214,6 +223,6 @@ fn shown(
     calendar: access.visible_part(db, viewer, share.sharer, divided.bill.period),
     charge: share.charge,
     payment,
-    may_mark_paid: access.is_party(db, viewer, divided, share.sharer.id),
+    may_mark_paid: access.may_mark_paid(db, viewer, divided, share.sharer.id),
   }
 }

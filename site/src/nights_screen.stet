@@ -61,7 +61,7 @@ view NightsScreen(
   }
 }
 
-view OwnMonth(shown: HouseMonth, my_id: Text, edit selection: Selection) {
+view OwnMonth(shown: HouseMonth, my_id: Text?, edit selection: Selection) {
   live mine: List<Night?> = shown.people.first_where(it => it.id == my_id)?.calendar.nights else []
 
   <div class="stack">
