@@ -1,5 +1,6 @@
 // What someone keeps of a house once they've been removed from it, and what they lose.
-import server/scenarios { TestClient }
+import test_tabs { css }
+import server/scenarios { TestClient, becomes_true }
 import ../share/bill { Bill }
 import ../share/dates { Period, day, february }
 import ./bills
@@ -152,6 +153,77 @@ test "someone who is removed with no closed bill is a stranger" {
       expect di.send(Server.housemates.list(house)) fails e and e.message == refusal
       expect amounts(di, house, id) fails e and e.message == refusal
       expect debts(di, house) fails e and e.message == refusal
+    }
+  })
+}
+
+// ## Through the page
+
+test "a removed organizer finds the house in their list, and marks a share as unpaid"
+    with test_tabs {
+  play(() => {
+    (elm, id) = without_ann()
+    _ = elm.ann.send(Server.houses.start("Oak Lane", :usd, day(3, 1)))
+    tab = elm.ann.open_tab("/")
+    expect tab.texts(css(".house-link")) == ["Oak Lane", "Elm Street You've been removed"]
+    tab.click(css(".house-link", showing: "Elm Street"))
+    expect tab.texts(css(".stats div")) == ["You owe $0.00", "Owed to you $100.00"]
+    expect tab.texts(css(".debts button")) == ["Mark paid", "Mark paid"]
+
+    mark(elm.bo, elm.id, id, "Bo", true)
+    expect becomes_true(5s, () => tab.texts(css(".stats dd"))[1] == "$50.00")
+    tab.click("Electricity, Feb 1 to Feb 28, 2027")
+    expect tab.texts(css("tbody td:last-child"))
+      == ["Nothing due", "Paid Mark unpaid", "Unpaid Mark paid"]
+    tab.click("Mark unpaid: Bo")
+    tab.click("Bills")
+    expect tab.texts(css(".stats dd"))[1] == "$100.00"
+  })
+}
+
+test "a removed housemate is shown their debt and their bill, and nothing that they can't use"
+    with test_tabs {
+  play(() => {
+    (elm, _) = without_cy()
+    tab = elm.cy.open_tab("/")
+    expect tab.has_text(css("main"), "You've been removed from this house.")
+    expect tab.texts(css("header nav a")) == ["Bills"]
+    expect tab.texts(css(".stats div")) == ["You owe $58.00"]
+    expect tab.texts(css(".debts h3")) == ["You owe Ann $58.00"]
+    expect tab.count(css(".debts button")) == 0
+
+    tab.click("Electricity, Feb 1 to Feb 28, 2027")
+    expect tab.texts(css("tbody tr")) == [
+      "A Ann 28 0 0 $10.00 $48.00 $58.00 Nothing due",
+      "B Bo 14 14 0 $10.00 $24.00 $34.00 Unpaid",
+      "C Cy 28 0 0 $10.00 $48.00 $58.00 Unpaid",
+    ]
+    expect tab.texts(css("[role=tab]")) == ["You"] and tab.count(css(".night.home")) == 28
+    expect tab.count(css("main a, tbody button, .strip")) == 0
+
+    _ = elm.cy.send(Server.invitations.accept(invite(elm.ann, elm.id, since_january("Cy"))))
+    tab.visit("/houses")
+    expect tab.texts(css(".house-link")) == ["Elm Street"]
+    tab.click("Elm Street")
+    expect tab.texts(css("header nav a")) == ["Bills", "Nights", "Housemates"]
+    tab.click("Mark paid: Cy, Electricity, Feb 1 to Feb 28, 2027")
+    expect tab.texts(css(".stats dd"))[0] == "$0.00"
+  })
+}
+
+test "someone who is removed loses the calendars or the housemates on their screen" with test_tabs {
+  screen = each("nights?month=2027-02", "housemates")
+  play(() => {
+    elm = elm_street()
+    elm.ann.send(closing(elm.ann, elm.id, elm.ann.send(Server.bills.add(elm.id, february_bill))))
+    tab = elm.cy.open_tab("/houses/{elm.id}/{screen}")
+    expect tab.has_text(css("main"), "Bo")
+    remove(elm.ann, elm.id, "Cy")
+    expect becomes_true(5s, () => tab.screen().contains("You've been removed"))
+    for reloads in [false, true] {
+      if reloads { tab.reload() }
+      expect tab.has_text(css("main"), "You've been removed")
+      expect not tab.screen().contains("Bo") and tab.count(css("main button")) == 0
     }
   })
 }

@@ -56,18 +56,20 @@ view BillScreen(house_id: Text, id: Text) at "/houses/{house_id}/bills/{id}" in 
     <h2>"Everyone's share"</h2>
     <SharesTable house={@house} statement={@statement}/>
   </section>
-  <section>
-    <h2>"Who was home"</h2>
-    if @statement.shares.any(share => share.calendar.lived() < share.lived) {
-      <p class="muted">"This shows only the nights of your own stay."</p>
-    }
-    <Timeline
-      days={@bill.period.dates()}
-      strips={@statement.shares.map(it => Strip {
-        id: it.id,
-        name: it.name,
-        calendar: it.calendar,
-      })}
-    />
-  </section>
+  if not @house.is_removed {
+    <section>
+      <h2>"Who was home"</h2>
+      if @statement.shares.any(share => share.calendar.lived() < share.lived) {
+        <p class="muted">"This shows only the nights of your own stay."</p>
+      }
+      <Timeline
+        days={@bill.period.dates()}
+        strips={@statement.shares.map(it => Strip {
+          id: it.id,
+          name: it.name,
+          calendar: it.calendar,
+        })}
+      />
+    </section>
+  }
 }

@@ -17,7 +17,9 @@ pub view Totals(house: MyHouse, bills: List<ListedBill>, debts: List<Debt>) {
     if @owed > 0 or house.is_organizer {
       <div><dt>"Owed to you"</dt><dd>{money(@owed, house.currency)}</dd></div>
     }
-    <div><dt>"Your share of open bills"</dt><dd>{money(@coming, house.currency)}</dd></div>
+    if not house.is_removed {
+      <div><dt>"Your share of open bills"</dt><dd>{money(@coming, house.currency)}</dd></div>
+    }
   </dl>
 }
 
@@ -60,13 +62,15 @@ view DebtRow(house: MyHouse, debt: Debt) {
 
   <li>
     <div>"{@utility}, {money(debt.cents, house.currency)}"<small>{@period}</small></div>
-    <button
-      class="small"
-      aria-label="Mark paid: {debt.debtor_name}, {@utility}, {@period}"
-      on.click={mark_paid(house.id, debt)}
-    >
-      "Mark paid"
-    </button>
+    if debt.may_mark_paid {
+      <button
+        class="small"
+        aria-label="Mark paid: {debt.debtor_name}, {@utility}, {@period}"
+        on.click={mark_paid(house.id, debt)}
+      >
+        "Mark paid"
+      </button>
+    }
   </li>
 }
 

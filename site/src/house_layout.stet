@@ -19,18 +19,29 @@ pub view HouseLayout(house_id: Text, children: view()) at "/houses/{house_id}" i
         <a href="/houses/{house_id}" aria-current={if @section == "bills" { "page" }}>
           <Icon name={icons.receipt_text}/>"Bills"
         </a>
-        <a href="/houses/{house_id}/nights" aria-current={if @section == "nights" { "page" }}>
-          <Icon name={icons.calendar_days}/>"Nights"
-        </a>
-        <a
-          href="/houses/{house_id}/housemates"
-          aria-current={if @section == "housemates" { "page" }}
-        >
-          <Icon name={icons.users}/>"Housemates"
-        </a>
+        if not @house.is_removed {
+          <a href="/houses/{house_id}/nights" aria-current={if @section == "nights" { "page" }}>
+            <Icon name={icons.calendar_days}/>"Nights"
+          </a>
+          <a
+            href="/houses/{house_id}/housemates"
+            aria-current={if @section == "housemates" { "page" }}
+          >
+            <Icon name={icons.users}/>"Housemates"
+          </a>
+        }
       </nav>
       <AccountMenu name={@house.my_name}/>
     </header>
-    <main class="flow">children()</main>
+    <main class="flow">
+      if @house.is_removed {
+        <p class="alert warning">
+          "You've been removed from this house. You can still see the closed bills that you share or are owed."
+        </p>
+      }
+
+      // Any other screen would go on showing what it had last been sent.
+      if not @house.is_removed or @section == "bills" { children() }
+    </main>
   </div>
 }

@@ -32,6 +32,7 @@ view Houses(mine: List<ListedHouse>) {
     for house in mine {
       <a class="card house-link" href="/houses/{house.id}">
         <Icon name={icons.house}/>{house.name}
+        if house.is_removed { <span class="badge warning">"You've been removed"</span> }
       </a>
     }
   }
