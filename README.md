@@ -26,8 +26,9 @@ The shares:
 Closed bills:
 - Closing saves the bill and the amounts that the organizer saw, provided that the page sends back the summary that came with them. The saved shares and calendars are the ones that the open bill had, and are owed to whoever closed it.
 - No mutation changes or removes a closed bill. The bill, the list and the debts are then sent its saved shares.
+- A bill that's sent says truly which of its shares have been marked as paid.
 - Someone's debts have every unpaid share that they owe or are owed, and no other, even once they've been removed.
-- Removing someone records whose place it was, for good. That place counts as theirs in all that's said here, whether or not they're invited back.
+- Removing someone records whose place it was, for good. That place counts as theirs in all that's said here, whether or not they're invited back. So it hides no closed bill that they share or are owed.
 
 Who may change what, by any mutation:
 - Nobody can change anyone's saved nights but their own.
@@ -58,7 +59,7 @@ Each change is also checked against the rules about who may change what, and tha
 
 ## What's only tested
 - That entering a bill or a stay saves what was asked for. Generated histories compare the server with a plain model of a house of three.
-- That no house, bill or debt is listed twice, that no calendar leaves out a person or a night that may be seen, and which shares a bill shows as paid.
+- That no house, bill or debt is listed twice, and that no calendar leaves out a person or a night that may be seen.
 - That housemates are listed in the order that they were added, which settles a tie for a cent.
 - That no other reply or refusal gives away a hidden night, bill or link. src/secrets.tests compares two worlds for each.
 - That houses can't see each other's housemates or payments, that a new link ends the old one, and that a bill can't be closed early.

@@ -4,6 +4,7 @@ import unicode
 import server/backend { Tx, User }
 import ../share/dates { Stay }
 import ./access { Viewer }
+import ./ledger
 import ./rows { Housemate, Name }
 import ./state { State }
 
@@ -79,6 +80,15 @@ export mutation update(
 
 // This is for someone who was added by mistake. Someone who moves out is given a last night.
 export mutation remove(user: User, edit db: State, house_id: Text, seen: Seen<Person>) {
+  // It hides no closed bill from anyone who shares it or is owed it.
+  claim every account: Text {
+    every bill_id: Text {
+      if succeeds and ledger.is_own_closed_bill(old db, house_id, account, bill_id) {
+        ledger.may_see_bill(db, house_id, account, bill_id)
+      }
+    }
+  }
+
   organizer = access.organizer_for(db, user, house_id)
   id = seen.value.id
   saved = access.housemate(db, organizer, id)

@@ -13,8 +13,9 @@ import ./invitations
 import ./main { play }
 import ./nights
 import ./reset { reset_code }
+import ./statements
 import ./sample_house {
-  closing, february_bill, invite, move_in, person, since_january, start_house,
+  closing, february_bill, invite, move_in, person, remove, since_january, start_house,
 }
 
 with scenarios
@@ -108,6 +109,31 @@ test "someone who doesn't share a bill can't tell that there is one" {
     })
 
     cast.pry(cast.ann.send(Server.bills.add(cast.house, february_bill)), february_bill)
+  })
+}
+
+test "someone who was removed can't tell who lives there, or their nights or other bills" {
+  set_time_limit(5m)
+  two_worlds.run(play, worlds => {
+    cast = Cast()
+    kept = cast.ann.send(Server.bills.add(cast.house, february_bill))
+    cast.ann.send(closing(cast.ann, cast.house, kept))
+    remove(cast.ann, cast.house, "Di")
+    _ = move_in(cast.ann, cast.house, since_january("Ed"))
+    _ = worlds.secretly(owner: cast.ann, outsiders: cast.outsiders(), () => {
+      remove(cast.ann, cast.house, "Ed")
+      hidden = cast.ann.send(Server.bills.add(cast.house, Bill { ..february_bill, utility: :gas }))
+      cast.ann.send(closing(cast.ann, cast.house, hidden))
+      cast.ann_is_away(february(6, 7))
+    })
+
+    id = cast.ann.send(Server.bills.add(cast.house, february_bill))
+    statuses = cast.outsiders().flat_map(outsider => {
+      [kept, id].map(asked => outsider.post_call(Server.statements.one(cast.house, asked)).status())
+    })
+
+    expect statuses == [200, 404, 404, 404, 401, 401]
+    cast.pry(id, february_bill)
   })
 }
 

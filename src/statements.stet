@@ -125,6 +125,11 @@ export query one(user: User, db: State, house_id: Text, id: Text) -> Statement {
     }
   }
 
+  // Everyone who sees a bill is told truly which of its shares have been paid.
+  claim if succeeds {
+    every share in result.shares { shows_payment(db, house_id, id, share) }
+  }
+
   // The Review that closes a bill has the very amounts that are shown beside it.
   claim if succeeds {
     match result.stage {
@@ -169,6 +174,13 @@ spec fn reports(shown_shares: [ShownShare], shares: [Share]) -> Bool {
       and it.guest_nights == whole.guest_nights()
       and is_part_of(it.calendar, whole)
   }
+}
+
+spec fn shows_payment(db: State, house_id: Str, bill_id: Str, share: ShownShare) -> Bool {
+  closed = ledger.closed_bill(db, house_id, bill_id) else return share.payment == :not_due
+  if share.id == closed.payee.id or share.charge.total() == 0 { return share.payment == :not_due }
+  share.payment
+    == if db.payments.row((house_id, bill_id, share.id)) is none { :unpaid } else { :paid }
 }
 
 spec fn is_part_of(part: Calendar, whole: Calendar) -> Bool {
