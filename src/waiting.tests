@@ -1,0 +1,86 @@
+// The mark on a share whose place nobody has taken, which counts as home on every night.
+import test_tabs { BrowserTab, css }
+import server/scenarios { TestClient, becomes_true }
+import ../share/dates { february }
+import ./bills
+import ./invitations
+import ./main { play }
+import ./nights
+import ./sample_house {
+  closing, february_bill, invite, move_in, remove, since_january, start_house,
+}
+
+with scenarios, test_tabs
+
+data Pair { house: Text, bill: Text, ann: TestClient, bo: TestClient }
+
+// Bo was away for all of the open bill, so it's $135 for Ann and $15 for him.
+fn Pair.new() -> Pair {
+  (ann, house) = start_house()
+  bo = move_in(ann, house, since_january("Bo"))
+  bo.send(Server.nights.set_away(house, true, february(1, 28)))
+  Pair { house, bill: ann.send(Server.bills.add(house, february_bill)), ann, bo }
+}
+
+// Returns his new invitation's code.
+fn Pair.add_bo_again(self) -> Text {
+  remove(@ann, @house, "Bo")
+  invite(@ann, @house, since_january("Bo"))
+}
+
+fn Pair.open_bill(self, reader: TestClient) -> BrowserTab {
+  reader.open_tab("/houses/{@house}/bills/{@bill}")
+}
+
+fn shares(tab: BrowserTab) -> List<Text> {
+  totals = tab.texts(css("tbody strong"))
+  names = tab.texts(css("tbody .titled"))
+  List.filled_by(names.size, i => "{names[i]} {totals[i]}")
+}
+
+fn closing_question(tab: BrowserTab) -> Text {
+  tab.click("Close the bill")
+  question = tab.texts(css("dialog p")).join(" ")
+  tab.click("Cancel")
+  question
+}
+
+const warning = "Its shares become final, and it can't be reopened. Check that everyone has recorded their nights."
+
+test "an open bill, and the question before closing it, name someone until they've joined" {
+  play(() => {
+    pair = Pair()
+    tab = pair.open_bill(pair.ann)
+    expect shares(tab) == ["A Ann $135.00", "B Bo $15.00"]
+
+    code = pair.add_bo_again()
+    tab.reload()
+    expect shares(tab) == ["A Ann $75.00", "B Bo Hasn't joined, so counted as home $75.00"]
+    expect closing_question(tab) == "Bo hasn't joined, so is counted as home. {warning}"
+
+    _ = pair.bo.send(Server.invitations.accept(code))
+    expect becomes_true(5s, () => shares(tab) == ["A Ann $135.00", "B Bo $15.00"])
+    expect closing_question(tab) == warning
+  })
+}
+
+test "a closed bill goes on saying who hadn't joined" {
+  play(() => {
+    pair = Pair()
+    code = pair.add_bo_again()
+    tab = pair.open_bill(pair.ann)
+    tab.click("Close the bill")
+    tab.click("Close it")
+    _ = pair.bo.send(Server.invitations.accept(code))
+    if each(false, true) {
+      scenarios.kill()
+      scenarios.start([])
+    }
+
+    expect pair.bo.open_tab("/").texts(css(".debts h3")) == ["You owe Ann $75.00"]
+    for reader in [pair.ann, pair.bo] {
+      expect shares(pair.open_bill(reader))
+        == ["A Ann $75.00", "B Bo Hadn't joined, so counted as home $75.00"]
+    }
+  })
+}
