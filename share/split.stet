@@ -3,8 +3,10 @@ import ./money { Cents }
 import ./calendar { Calendar }
 import ./rounding { divide, is_in_proportion, odd_cents_go_by_loss }
 
-// Someone who lived in the house during a bill, with their calendar for the bill's nights.
-pub data Sharer { id: Text, name: Text, calendar: Calendar } where calendar.lived() > 0
+// Someone who lived in the house during a bill, with their calendar for the bill's nights. If
+// nobody has taken their place, it's waiting, and the calendar has them home on every night.
+pub data Sharer { id: Text, name: Text, calendar: Calendar, is_waiting: Bool = false }
+  where calendar.lived() > 0
 
 pub type Charge = by_nights(fixed: Cents, usage: Cents) | even(total: Cents)
 

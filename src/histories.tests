@@ -15,8 +15,9 @@ import ./sample_house { elm_street, february_bill, invite, person }
 import ./statements { Review }
 import ./invitations
 
-// With no actor, it's the organizer. `bill` picks one of the house's bills.
-data Step { actor: Who?, action: Action, bill: u8 = 0 }
+// With no actor, it's the organizer. `bill` picks one of the house's bills, or else it's the
+// newest.
+data Step { actor: Who?, action: Action, bill: u8? = 0 }
 
 fn by_organizer(actions: [Action]) -> List<Step> {
   actions.map(action => Step { actor: none, action })
@@ -63,6 +64,12 @@ fn LiveHouse.send(edit self, organizer: Who, actor: Who, action: Action, id: Str
       _ = @clients[Int(who)].send(Server.invitations.accept(code))
       @ids[Int(who)] = person(client, @id, who.label).id
     }
+    :add_back(who, span) =>
+      @ids[Int(who)] = client.send(Server.housemates.add(@id, details_of(who, span)))
+    :take_link(who) => {
+      code = people.first_where(it => it.id == @ids[Int(who)])?.invitation else "no-such-code"
+      _ = @clients[Int(who)].send(Server.invitations.accept(code))
+    }
     :hand_over(who) => client.send(Server.houses.hand_over(@id, @ids[Int(who)]))
     :add(charges) => return client.send(Server.bills.add(@id, bill_of(charges)))
     :correct(charges) =>
@@ -85,16 +92,17 @@ fn LiveHouse.expect_bills(self, plain: PlainHouse, viewer: Who) {
     == visible.map(it => (it.id, bill_of(it.charges), it.payee is not none))
   for i, bill in visible {
     shares = plain.shares(bill)
-    expect listed[i].my_share == shares.first_where(it => it.who == viewer)?.cents
+    expect listed[i].my_share == shares.first_where(it => it.belongs_to(viewer))?.cents
     shown = client.send(Server.statements.one(@id, bill.id)).shares
     expect shown.map(
       it => "{it.name} {it.lived} {it.at_home + it.guest_nights} {it.charge.total()}"
     ) == shares.map(it => "{it.who.label} {it.lived} {it.slept} {it.cents}")
     expect shown.map(it => (it.payment != :not_due, it.payment == :paid))
       == shares.map(it => (bill.is_due(it.who), bill.paid.has(it.who)))
-    if not plain.stays.has(viewer) {
+    expect shown.map(it => it.is_waiting) == shares.map(it => it.is_marked)
+    if not plain.has_joined(viewer) {
       expect shown.map(it => it.calendar.lived())
-        == shares.map(it => if it.who == viewer { it.lived } else { 0 })
+        == shares.map(it => if it.belongs_to(viewer) { it.lived } else { 0 })
     }
   }
 
@@ -110,7 +118,7 @@ fn LiveHouse.expect_debts(self, plain: PlainHouse, viewer: Who) {
     for share in bill.kept {
       if bill.is_due(share.who)
           and not bill.paid.has(share.who)
-          and [share.who, payee].has(viewer) {
+          and (share.belongs_to(viewer) or payee == viewer) {
         expected.push("{bill.id} {share.who.label} {payee.label} {share.cents}")
       }
     }
@@ -136,7 +144,7 @@ fn LiveHouse.expect_nights(self, plain: PlainHouse, viewer: Who) {
 fn LiveHouse.expect_view(self, plain: PlainHouse, viewer: Who) {
   (client, is_listed) = (@clients[Int(viewer)], plain.is_listed_for(viewer))
   expect client.send(Server.houses.mine()).map(it => (it.id, it.is_removed))
-    == if is_listed { [(@id, not plain.stays.has(viewer))] } else { [] }
+    == if is_listed { [(@id, not plain.has_joined(viewer))] } else { [] }
   if is_listed {
     @expect_bills(plain, viewer)
     @expect_debts(plain, viewer)
@@ -145,7 +153,7 @@ fn LiveHouse.expect_view(self, plain: PlainHouse, viewer: Who) {
     expect client.post_call(Server.statements.list(@id)).status() == 404
   }
 
-  if plain.stays.has(viewer) {
+  if plain.has_joined(viewer) {
     @expect_nights(plain, viewer)
   } else {
     refusal = if is_listed { 403 } else { 404 }
@@ -158,6 +166,7 @@ test "the server agrees with a plain house after any history" (
   stays: [Span; 3],
   charges: Charges,
   steps: [Step; 24],
+  takes_link: Bool,
 ) with scenarios {
   set_time_limit(5m)
   opening = Who.all.map(who => Action.set_stay(who, stays[Int(who)]))
@@ -171,14 +180,21 @@ test "the server agrees with a plain house after any history" (
       + by_organizer([:invite_back(who, stays[Int(who)])])
   })
 
+  // Nor would they close a bill while a place is waiting, and then have that taken or replaced.
+  waiting = by_organizer([:remove(:bo), :add_back(:bo, charges.span), :add(charges)])
+    + [Step { actor: none, action: :close, bill: none }]
+    + by_organizer(
+      if takes_link { [:take_link(:bo)] } else { [:remove(:bo), :invite_back(:bo, charges.span)] }
+    )
   play(() => {
     elm = elm_street()
     ids = Who.all.map(who => person(elm.ann, elm.id, who.label).id)
     var house = LiveHouse { id: elm.id, clients: [elm.ann, elm.bo, elm.cy], ids }
     var plain = PlainHouse {}
-    for done, step in by_organizer(opening) + steps.list() + ending {
+    for done, step in by_organizer(opening) + steps.list() + ending + waiting {
       actor = step.actor else plain.organizer
-      id = copy plain.bills.get(step.bill % max(plain.bills.size, 1))?.id else "no-such-bill"
+      picked = step.bill.map(it => it % max(plain.bills.size, 1)) else plain.bills.size - 1
+      id = copy plain.bills.get(picked)?.id else "no-such-bill"
       acted_on = some(house.send(plain.organizer, actor, step.action, id)) catch refusal {
         expect refusal.kind is :forbidden | :not_found | :invalid
         none

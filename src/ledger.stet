@@ -81,7 +81,8 @@ pub spec fn closed_bill(db: State, house_id: Str, id: Str) -> ClosedBill? {
   row.read(private_rows.read_as(house_id))
 }
 
-// Whether this is someone who lived there then, with their own name and their own nights.
+// Whether this is someone who lived there then, with their own name and their own nights, and
+// marked as waiting just if nobody has taken their place.
 spec fn is_resident(db: State, house_id: Str, period: Period, sharer: Sharer) -> Bool {
   opaque
 
@@ -89,6 +90,7 @@ spec fn is_resident(db: State, house_id: Str, period: Period, sharer: Sharer) ->
   days = period.first.through(period.last)
   lives_there_during(housemate, period)
     and sharer.name == housemate.name
+    and sharer.is_waiting == (housemate.place is :invited(_))
     and sharer.calendar.nights.size == days.size
     and every i, date in days {
       sharer.calendar.nights[i] == night(db, house_id, housemate, date)

@@ -20,7 +20,20 @@ fn Span.has(self, night: Int) -> Bool { @first <= night <= @last }
 pub fn Span.nights(self) -> List<Int> { List.filled_by(@last - @first + 1, i => @first + i) }
 
 pub data Charges { span: Span, fixed: u8, usage: u8 } where fixed > 0 or usage > 0
-pub data PlainShare { who: Who, lived: Int, slept: Int, cents: Int = 0 }
+
+// A share for a waiting place becomes theirs if they take it, and nobody's if it's removed first.
+pub type Holder = them | waiting | nobody
+
+pub data PlainShare {
+  who: Who,
+  holder: Holder,
+  is_marked: Bool,
+  lived: Int,
+  slept: Int,
+  cents: Int = 0,
+}
+
+pub fn PlainShare.belongs_to(self, who: Who) -> Bool { @who == who and @holder == :them }
 
 pub data PlainBill {
   id: Text,
@@ -34,14 +47,18 @@ pub data PlainBill {
 pub data PlainHouse {
   organizer: Who = :ann,
   stays: Map<Who, Span> = Map.of(Who.all, who => (who, Span.whole)),
+  waiting: Set<Who> = Set(),
   away: Map<(Who, Int), Bool> = Map(),
   guests: Map<(Who, Int), Int> = Map(),
   bills: List<PlainBill> = [],
 }
 
+pub fn PlainHouse.has_joined(self, who: Who) -> Bool { @stays.has(who) and not @waiting.has(who) }
+
 pub fn PlainHouse.lives(self, who: Who, night: Int) -> Bool { @stays.get(who)?.has(night) == true }
 
 pub fn PlainHouse.sleepers(self, who: Who, night: Int) -> Int {
+  if @waiting.has(who) { return 1 }
   (@guests.get((who, night)) else 0) + if @away.get((who, night)) == true { 0 } else { 1 }
 }
 
@@ -51,7 +68,15 @@ pub fn PlainHouse.shares(self, bill: PlainBill) -> List<PlainShare> {
   for who in @stays.keys() {
     lived = bill.charges.span.nights().filter(night => @lives(who, night))
     if lived.is_empty() { continue }
-    shares.push(PlainShare { who, lived: lived.size, slept: lived.sum(it => @sleepers(who, it)) })
+    is_marked = @waiting.has(who)
+    holder: Holder = if is_marked { :waiting } else { :them }
+    shares.push(PlainShare {
+      who,
+      holder,
+      is_marked,
+      lived: lived.size,
+      slept: lived.sum(it => @sleepers(who, it)),
+    })
   }
 
   (fixed, usage) = (Int(bill.charges.fixed), Int(bill.charges.usage))
@@ -78,13 +103,13 @@ fn deal(edit shares: [PlainShare], cents: Int, weight: fn(PlainShare) -> Int) {
 
 pub fn PlainHouse.bills_seen_by(self, who: Who) -> List<PlainBill> {
   @bills.filter(
-    bill => who == @organizer or bill.payee == who or @shares(bill).any(it => it.who == who)
+    bill => who == @organizer or bill.payee == who or @shares(bill).any(it => it.belongs_to(who))
   )
 }
 
 // Someone who has been removed keeps the house for as long as they have a bill to see in it.
 pub fn PlainHouse.is_listed_for(self, who: Who) -> Bool {
-  @stays.has(who) or not @bills_seen_by(who).is_empty()
+  @has_joined(who) or not @bills_seen_by(who).is_empty()
 }
 
 pub fn PlainBill.is_due(self, debtor: Who) -> Bool {
@@ -99,6 +124,8 @@ pub type Action =
   | set_stay(Who, Span)
   | remove(Who)
   | invite_back(Who, Span)
+  | add_back(Who, Span)
+  | take_link(Who)
   | hand_over(Who)
   | add(Charges)
   | correct(Charges)
@@ -106,11 +133,27 @@ pub type Action =
   | close
   | set_paid(Who, Bool)
 
+fn PlainHouse.ends_wait(self, who: Who, holder: Holder) -> PlainHouse {
+  var next = copy self
+  next.waiting.swap_remove(who)
+  for edit bill in next.bills {
+    for edit share in bill.kept {
+      if share.who == who and share.holder == :waiting { share.holder = holder }
+    }
+  }
+
+  next
+}
+
 // The house after an action on the bill with this id, or none if that has to be refused.
 pub fn PlainHouse.after(self, actor: Who, action: Action, bill_id: Str) -> PlainHouse? {
+  if action is :take_link(who) {
+    return if @waiting.has(who) { @ends_wait(who, :them) } else { none }
+  }
+
   is_personal = action is :set_away(_, _) | :set_guests(_, _) | :set_paid(_, _)
   if not (is_personal or actor == @organizer) { return none }
-  if not @stays.has(actor) and action is not :set_paid(_, _) { return none }
+  if not @has_joined(actor) and action is not :set_paid(_, _) { return none }
   if action is :set_away(span, _) | :set_guests(span, _)
       and not span.nights().all(it => @lives(actor, it)) {
     return none
@@ -129,10 +172,17 @@ pub fn PlainHouse.after(self, actor: Who, action: Action, bill_id: Str) -> Plain
     :remove(who) => if who == @organizer {
       return none
     } else {
+      next = @ends_wait(who, :nobody)
       next.stays.retain((it, _) => it != who)
     }
     :invite_back(who, span) => if @stays.has(who) { return none } else { next.stays[who] = span }
-    :hand_over(who) => next.organizer = who
+    :add_back(who, span) => {
+      if @stays.has(who) { return none }
+      next.stays[who] = span
+      next.waiting.add(who)
+    }
+    :take_link(_) => never
+    :hand_over(who) => if @waiting.has(who) { return none } else { next.organizer = who }
     :add(charges) => next.bills.push(PlainBill { id: bill_id, charges })
     :correct(charges) => next.bills[try open].charges = charges
     :delete => _ = next.bills.remove(try open)
@@ -142,7 +192,8 @@ pub fn PlainHouse.after(self, actor: Who, action: Action, bill_id: Str) -> Plain
     }
     :set_paid(debtor, is_paid) => {
       edit bill = next.bills[try @bills.find_where(it => it.id == bill_id)]
-      may_say = bill.payee == actor or (actor == debtor and @stays.has(actor))
+      may_say = bill.payee == actor
+        or (actor == debtor and @has_joined(actor) and bill.kept.any(it => it.belongs_to(actor)))
       if not bill.is_due(debtor) or not may_say { return none }
       _ = if is_paid { bill.paid.add(debtor) } else { bill.paid.swap_remove(debtor) }
     }

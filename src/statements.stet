@@ -14,6 +14,7 @@ pub data ShownShare {
   key id: Text,
   name: Text,
   is_mine: Bool,
+  is_waiting: Bool,
   lived: Int,
   at_home: Int,
   guest_nights: Int,
@@ -94,7 +95,7 @@ export query one(user: User, db: State, house_id: Text, id: Text) -> Statement {
       == result.bill.fixed.units + result.bill.usage.units
   }
 
-  // They're the shares that the saved rows give, with each person's own name, counts and nights.
+  // They're the shares that the saved rows give, with each person's name, mark, counts and nights.
   claim if succeeds {
     any shares: List<Share> {
       ledger.has_bill(db, house_id, id, result.bill, shares) and reports(result.shares, shares)
@@ -168,6 +169,7 @@ spec fn reports(shown_shares: [ShownShare], shares: [Share]) -> Bool {
     (it, whole) = (shown_shares[i], share.sharer.calendar)
     it.id == share.sharer.id
       and it.name == share.sharer.name
+      and it.is_waiting == share.sharer.is_waiting
       and it.charge == share.charge
       and it.lived == whole.lived()
       and it.at_home == whole.at_home()
@@ -229,6 +231,7 @@ fn shown(
     id: share.sharer.id,
     name: share.sharer.name,
     is_mine: viewer.has_held(db, share.sharer.id),
+    is_waiting: share.sharer.is_waiting,
     lived: whole.lived(),
     at_home: whole.at_home(),
     guest_nights: whole.guest_nights(),
