@@ -1,7 +1,7 @@
 # Notes
 
 ## Open questions
-- **May the organizer stop someone's absences from counting?** They can't edit them, but if they remove Bo and add him again, he counts as home until he uses the new link. A bill that's closed meanwhile keeps that share. Removal could be refused while he shares an open bill, but then an intruder who took a place couldn't be shut out.
+None.
 
 ## Rules that always hold
 Who may see and do what:
@@ -27,11 +27,14 @@ The money:
 - Nobody pays for a bill from before they moved in or after they moved out.
 - Every bill has someone to pay it.
 - A closed bill keeps its shares, and the calendars that explain them. It's never reopened or deleted.
+- A bill says who was counted as home because they hadn't joined, unless it was closed by a release that kept no record of that.
 - A house's currency never changes.
 
 ## Other rules
 - A night goes by the date of its evening. A bill, a stay and an absence each include their first and last nights.
 - Everyone counts as home until they say otherwise, including a housemate who hasn't joined yet.
+- On an open bill, a share whose place nobody has taken is marked "Hasn't joined, so counted as home", and the question before closing names those people. That changes no amount, and doesn't stop the bill being closed.
+- A closed bill keeps the marks that it had on closing, as "Hadn't joined, so counted as home". Someone who joins while the organizer is deciding has no mark, and only stops the closing if a share changes.
 - Each charge is rounded by itself. A cent that's left over goes to the share that lost most by rounding down. In a tie, it goes to whoever was added to the house first.
 - An invitation is a link for one housemate's place, and works once. Making a new link, or handing over the house, ends the old one.
 - Someone can be in several houses, with one place in each.

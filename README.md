@@ -6,7 +6,9 @@ Housemates split utility bills by who was home. The organizer enters each bill, 
     stet test           # needs Node 22.15 or later, and Chromium for some of the page's tests
     stet prove
 
-Create an account, start a house, add your housemates, and send each their link. One server can hold many houses, and has no admin. [NOTES.md](NOTES.md) has the rules and the open questions.
+Create an account, start a house, add your housemates, and send each their link. One server can hold many houses, and has no admin. [NOTES.md](NOTES.md) has the rules and any open questions.
+
+The organizer is trusted to say who lives there. They can't edit anyone's nights, but a place that nobody has taken counts as home, and the app can't know whom it's for. So if they remove someone and add them again, that person's absences don't count until they take the new link. The bill marks each such share, but can still be closed.
 
 ## Where to start reading
 - share/split.stet divides a bill, and share/rounding.stet hands out its odd cents.
@@ -18,13 +20,14 @@ Create an account, start a house, add your housemates, and send each their link.
 The shares:
 - Recording an absence or guests sets that on each night that was asked for, and changes nothing else on that calendar.
 - An open bill has one share for each person whose saved stay has any of its nights, and none for anyone else. Each is worked out from that person's own saved nights, and is sent with their own name and counts.
+- A share of an open bill is sent marked as "hasn't joined" just when nobody has taken its place.
 - The shares add up to the bill. A share's fixed part is less than a cent from its exact proportion by nights lived there, and its part for use from its proportion by nights slept there, guests included. If nobody slept there, each share is less than a cent from an even split.
 - Each charge's odd cents go to those who lost most by rounding down, and in a tie to the one who is listed first. An even split is rounded once, as a whole.
 - If anyone was home, someone who was away throughout and had no guests pays nothing for use. Nobody pays more for use than someone with more nights slept there.
 - The nightly costs that are worked out for a calendar add up to their share, and none is negative. A night outside the stay costs nothing. Any other costs an equal part of the fixed charge or the even share, and a part of the charge for use for each person who slept there, each to within a cent. So a night away with no guests has no charge for use.
 
 Closed bills:
-- Closing saves the bill and the amounts that the organizer saw, provided that the page sends back the summary that came with them. The saved shares and calendars are the ones that the open bill had, and are owed to whoever closed it.
+- Closing saves the bill and the amounts that the organizer saw, provided that the page sends back the summary that came with them. The saved shares, marks and calendars are the ones that the open bill had, and are owed to whoever closed it.
 - No mutation changes or removes a closed bill. The bill, the list and the debts are then sent its saved shares.
 - A bill that's sent says truly which of its shares have been marked as paid.
 - Someone's debts have every unpaid share that they owe or are owed, and no other, even once they've been removed.

@@ -305,6 +305,7 @@ fn sharers(db: State, viewer: Viewer, period: Period) -> List<Sharer> {
     id,
     name: resident.name,
     calendar: whole_calendar(db, viewer, resident, days),
+    is_waiting: resident.account() is none,
   })
 }
 

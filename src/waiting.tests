@@ -1,11 +1,14 @@
 // The mark on a share whose place nobody has taken, which counts as home on every night.
 import test_tabs { BrowserTab, css }
 import server/scenarios { TestClient, becomes_true }
-import ../share/dates { february }
+import ../share/dates { Stay, day, february }
+import ./account { joined }
 import ./bills
+import ./housemates { Details }
 import ./invitations
 import ./main { play }
 import ./nights
+import ./statements
 import ./sample_house {
   closing, february_bill, invite, move_in, remove, since_january, start_house,
 }
@@ -56,7 +59,7 @@ test "an open bill, and the question before closing it, name someone until they'
     code = pair.add_bo_again()
     tab.reload()
     expect shares(tab) == ["A Ann $75.00", "B Bo Hasn't joined, so counted as home $75.00"]
-    expect closing_question(tab) == "Bo hasn't joined, so is counted as home. {warning}"
+    expect closing_question(tab) == "{warning} Bo hasn't joined, so is counted as home."
 
     _ = pair.bo.send(Server.invitations.accept(code))
     expect becomes_true(5s, () => shares(tab) == ["A Ann $135.00", "B Bo $15.00"])
@@ -82,5 +85,37 @@ test "a closed bill goes on saying who hadn't joined" {
       expect shares(pair.open_bill(reader))
         == ["A Ann $75.00", "B Bo Hadn't joined, so counted as home $75.00"]
     }
+  })
+}
+
+test "everyone sees the marks, and the question names only those who share the bill" {
+  play(() => {
+    pair = Pair()
+    for name in ["Cy", "Di"] { _ = invite(pair.ann, pair.house, since_january(name)) }
+    _ = invite(pair.ann, pair.house, Details { name: "Ed", stay: Stay { first: day(3, 1) } })
+    expect shares(pair.open_bill(pair.bo)) == [
+      "A Ann $47.50",
+      "B Bo $7.50",
+      "C Cy Hasn't joined, so counted as home $47.50",
+      "D Di Hasn't joined, so counted as home $47.50",
+    ]
+    expect closing_question(pair.open_bill(pair.ann))
+      == "{warning} Cy and Di haven't joined, so are counted as home."
+  })
+}
+
+test "someone who joins while the organizer is deciding stops the closing only if a share changes" {
+  play(() => {
+    pair = Pair()
+    (bos_code, cys_code) = (pair.add_bo_again(), invite(pair.ann, pair.house, since_january("Cy")))
+    before_bo = closing(pair.ann, pair.house, pair.bill)
+    _ = pair.bo.send(Server.invitations.accept(bos_code))
+    expect pair.ann.send(before_bo) fails e and e.code == "changed_elsewhere"
+
+    before_cy = closing(pair.ann, pair.house, pair.bill)
+    _ = joined("Cy").send(Server.invitations.accept(cys_code))
+    pair.ann.send(before_cy)
+    closed = pair.ann.send(Server.statements.one(pair.house, pair.bill))
+    expect closed.shares.map(it => it.is_waiting) == [false, false, false]
   })
 }

@@ -1,6 +1,7 @@
 // What the organizer can do to an open bill.
 import calls
 import icons { Icon }
+import locale
 import router
 import widgets/dialog
 import ../../src/bills
@@ -8,13 +9,15 @@ import ../../src/houses { MyHouse }
 import ../../src/statements { Review }
 import ./bill_forms { BillEditor }
 
-pub view OrganizerButtons(house: MyHouse, id: Text, review: Review) {
+// `waiting` names those who share the bill but haven't joined.
+pub view OrganizerButtons(house: MyHouse, id: Text, review: Review, waiting: List<Text>) {
   live deleting = calls.deciding_on(review.bill)
   live closing = calls.deciding_on(review)
   var is_editing = false
 
   fn close() {
     detail = "Its shares become final, and it can't be reopened. Check that everyone has recorded their nights."
+      + waiting_notice(waiting)
     if await dialog.confirm("Close this bill?", detail, accept: "Close it") {
       await Server.bills.close(house.id, id, @closing.seen)
     }
@@ -36,5 +39,13 @@ pub view OrganizerButtons(house: MyHouse, id: Text, review: Review) {
   </div>
   if @is_editing {
     <BillEditor house={house} id={id} bill={review.bill} on.close={@is_editing = false}/>
+  }
+}
+
+fn waiting_notice(names: [Text]) -> Text {
+  match names {
+    [] => ""
+    [name] => " {name} hasn't joined, so is counted as home."
+    else => " {locale.list(names)} haven't joined, so are counted as home."
   }
 }

@@ -14,6 +14,7 @@ view BillScreen(house_id: Text, id: Text) at "/houses/{house_id}/bills/{id}" in 
   live statement = await Server.statements.one(house_id, id)
   live bill = @statement.bill
   live mine = @statement.shares.filter(share => share.is_mine).map(share => share.charge.total())
+  live waiting = @statement.shares.filter(share => share.is_waiting).map(share => share.name)
 
   <title>"{@bill.utility.label}, {words.period(@bill.period)}"</title>
   <header>
@@ -26,7 +27,7 @@ view BillScreen(house_id: Text, id: Text) at "/houses/{house_id}/bills/{id}" in 
       </hgroup>
     </div>
     if @house.is_organizer and @statement.stage is :open(review) {
-      <OrganizerButtons house={@house} id={id} review={review}/>
+      <OrganizerButtons house={@house} id={id} review={review} waiting={@waiting}/>
     }
   </header>
   <p class="stage">

@@ -10,6 +10,7 @@ import ./words { money }
 data Row {
   id: Text,
   name: Text,
+  is_waiting: Bool,
   at_home: Int,
   away: Int,
   guest_nights: Int,
@@ -29,10 +30,11 @@ fn Row.new(share: ShownShare) -> Row {
     :even(_) => (0, 0)
   }
 
-  ShownShare { id, name, lived, at_home, guest_nights, .. } = share
+  ShownShare { id, name, is_waiting, lived, at_home, guest_nights, .. } = share
   Row {
     id,
     name,
+    is_waiting,
     at_home,
     away: lived - at_home,
     guest_nights,
@@ -62,7 +64,7 @@ pub view SharesTable(house: MyHouse, statement: Statement) {
   <data_table.Table table={@table} label="Shares">
     view cell(row, field) {
       match field {
-        "name" => <span class="titled"><Avatar name={row.name}/>{row.name}</span>
+        "name" => <NameCell row={row} is_open={statement.stage is :open(_)}/>
         "fixed" => "{money(row.fixed, house.currency)}"
         "usage" => "{money(row.usage, house.currency)}"
         "total" => <strong>{money(row.total, house.currency)}</strong>
@@ -71,6 +73,24 @@ pub view SharesTable(house: MyHouse, statement: Statement) {
       }
     }
   </data_table.Table>
+}
+
+view NameCell(row: Row, is_open: Bool) {
+  <div class="titled">
+    <Avatar name={row.name}/>
+    <div>
+      {row.name}
+      if row.is_waiting {
+        <small class="warning">
+          if is_open {
+            "Hasn't joined, so counted as home"
+          } else {
+            "Hadn't joined, so counted as home"
+          }
+        </small>
+      }
+    </div>
+  </div>
 }
 
 view PaymentCell(house_id: Text, bill_id: Text, row: Row) {
