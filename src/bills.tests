@@ -34,6 +34,18 @@ test "only the organizer can enter, change or delete a bill" {
   })
 }
 
+test "correcting a bill saves its utility and its note" {
+  play(() => {
+    elm = elm_street()
+    estimated = Bill { ..february_bill, note: "Estimated" }
+    id = elm.ann.send(Server.bills.add(elm.id, estimated))
+    corrected = Bill { ..estimated, utility: :gas, note: "Meter read" }
+    _ = elm.ann.send(Server.bills.update(elm.id, id, Edit.of(estimated, corrected)))
+    expect elm.bo.send(Server.statements.one(elm.id, id)).bill == corrected
+    expect elm.bo.send(Server.statements.list(elm.id)).map(it => it.bill) == [corrected]
+  })
+}
+
 test "nobody else can correct or close a bill, even with the call that works for the organizer" {
   play(() => {
     (elm, id) = busy_february()

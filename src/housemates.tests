@@ -2,8 +2,11 @@ import test_tabs { css }
 import server/scenarios
 import ../share/dates { day }
 import ./account { joined }
+import ./bills
 import ./main { play }
-import ./sample_house { elm_street, person, since_january, start_house }
+import ./sample_house {
+  amounts, closing, elm_street, february_bill, person, since_january, start_house,
+}
 import ./houses
 
 with scenarios
@@ -17,6 +20,22 @@ test "the organizer adds a housemate, moves them out and removes them" {
     expect person(ann, house, "Bo").details == leaving
     ann.send(Server.housemates.remove(house, Seen.of(person(ann, house, "Bo"))))
     expect ann.send(Server.housemates.list(house)).map(it => it.details.name) == ["Ann"]
+  })
+}
+
+test "a new name shows in the list and on open bills, but not on a closed one" {
+  play(() => {
+    elm = elm_street()
+    adding = Server.bills.add(elm.id, february_bill)
+    (closed, open) = (elm.ann.send(adding), elm.ann.send(adding))
+    elm.ann.send(closing(elm.ann, elm.id, closed))
+    bo = person(elm.ann, elm.id, "Bo")
+    renaming = Edit.of(bo.details, since_january("Bo K"))
+    _ = elm.ann.send(Server.housemates.update(elm.id, bo.id, renaming))
+    expect elm.bo.send(Server.housemates.list(elm.id)).map(it => it.details)
+      == ["Ann", "Bo K", "Cy"].map(name => since_january(name))
+    expect amounts(elm.bo, elm.id, open) == ["Ann 50.00", "Bo K 50.00", "Cy 50.00"]
+    expect amounts(elm.bo, elm.id, closed) == ["Ann 50.00", "Bo 50.00", "Cy 50.00"]
   })
 }
 
