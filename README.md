@@ -17,6 +17,9 @@ The organizer is trusted to say who lives there. They can't edit anyone's nights
 - site/src/app.stet lists the screens. Their tests are beside the server's, in src/.
 
 ## What's proved
+What's saved:
+- Entering or correcting a bill saves all that was typed, and so does adding or editing a housemate, or starting or renaming a house. A bill and the list of housemates are sent as they were saved.
+
 The shares:
 - Recording an absence or guests sets that on each night that was asked for, and changes nothing else on that calendar.
 - An open bill has one share for each person whose saved stay has any of its nights, and none for anyone else. Each is worked out from that person's own saved nights, and is sent with their own name and counts.
@@ -52,7 +55,7 @@ Who may see what:
 
 ### Where the proofs stop
 - They assume that Stet's store and sign-in work as they say, and they don't cover a call that panics.
-- The rules about who may change what cover mutations that are added later. The claims about closing, and about what's sent, cover only today's exports.
+- The rules about who may change what cover mutations that are added later. The claims about closing, and about what's saved or sent, cover only today's exports.
 - The rules would let a new mutation take a waiting place without its link, or reuse a removed place's id. Today's don't.
 - They don't say that a valid change is accepted, so it's the tests that show that people can do what they should.
 - They end at the server's replies, and at the function that works out the nightly costs. They don't cover what the page draws or sends back.
@@ -61,7 +64,7 @@ Who may see what:
 Each change is also checked against the rules about who may change what, and that closed bills and removed places are kept. It's refused if it goes over a limit in src/room.stet. A release won't start on saved rows in which an open bill has nobody to pay it.
 
 ## What's only tested
-- That entering a bill or a stay saves what was asked for. Generated histories compare the server with a plain model of a house of three.
+- That entering or editing one bill or housemate leaves the others alone. Generated histories compare the server with a plain model of a house of three.
 - That no house, bill or debt is listed twice, and that no calendar leaves out a person or a night that may be seen.
 - That housemates are listed in the order that they were added, which settles a tie for a cent.
 - That no other reply or refusal gives away a hidden night, bill or link. src/secrets.tests compares two worlds for each.

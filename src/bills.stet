@@ -11,6 +11,8 @@ import ./state { State }
 import ./statements { Review }
 
 export mutation add(user: User, edit db: State, edit tx: Tx, house_id: Text, bill: Bill) -> Text {
+  claim if succeeds { ledger.open_bill(db, house_id, result) == bill }
+
   organizer = access.organizer_for(db, user, house_id)
   check_someone_pays(db, organizer, bill)
   id = tx.new_id()
@@ -25,6 +27,14 @@ export mutation update(
   id: Text,
   change: Edit<Bill>,
 ) -> Bill {
+  // It saves, and returns, all that was typed.
+  claim if succeeds {
+    ledger.open_bill(old db, house_id, id) is some(was)
+      and change.over(was) returns typed
+      and ledger.open_bill(db, house_id, id) == typed
+      and result == typed
+  }
+
   organizer = access.organizer_for(db, user, house_id)
   bill = change.over(access.open_bill(db, organizer, id))
   check_someone_pays(db, organizer, bill)

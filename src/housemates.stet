@@ -28,8 +28,18 @@ fn Person.new(viewer: Viewer, id: Str, saved: Housemate) -> Person {
   }
 }
 
+spec fn saved_details(db: State, house_id: Str, id: Str) -> Details? {
+  saved = try db.housemates.row((house_id, id))
+  Details { name: saved.name, stay: saved.stay }
+}
+
 export query list(user: User, db: State, house_id: Text) -> List<Person> {
   claim succeeds == (db.place_of(user.id, house_id) is not none)
+
+  // Each person is listed with their saved name and stay.
+  claim if succeeds {
+    every person in result { saved_details(db, house_id, person.id) == person.details }
+  }
 
   // The organizer is sent the link for each place that's waiting, and nobody else is sent any.
   claim if succeeds {
@@ -54,6 +64,8 @@ export mutation add(
   house_id: Text,
   details: Details,
 ) -> Text {
+  claim if succeeds { saved_details(db, house_id, result) == details }
+
   organizer = access.organizer_for(db, user, house_id)
   Details { name, stay } = details
   id = tx.new_id()
@@ -69,6 +81,14 @@ export mutation update(
   id: Text,
   change: Edit<Details>,
 ) -> Details {
+  // It saves, and returns, all that was typed.
+  claim if succeeds {
+    saved_details(old db, house_id, id) is some(was)
+      and change.over(was) returns typed
+      and saved_details(db, house_id, id) == typed
+      and result == typed
+  }
+
   organizer = access.organizer_for(db, user, house_id)
   saved = access.housemate(db, organizer, id)
   details = change.over(Person(organizer, id, saved).details)

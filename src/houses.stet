@@ -65,6 +65,13 @@ export mutation start(
   currency: Currency,
   first_night: Day,
 ) -> Text {
+  claim if succeeds {
+    db.houses.row(result) == House { name, currency, organizer: user.id } and any id: Text {
+      ledger.holds_place(db, result, id, user.id)
+        and db.housemates.row((result, id))?.stay == Stay { first: first_night }
+    }
+  }
+
   house_id = tx.new_id()
   db.houses.insert(house_id, House { name, currency, organizer: user.id })
   db.housemates.insert((house_id, tx.new_id()), Housemate {
@@ -77,6 +84,14 @@ export mutation start(
 }
 
 export mutation rename(user: User, edit db: State, house_id: Text, change: Edit<Name>) -> Name {
+  // It saves, and returns, what was typed.
+  claim if succeeds {
+    (old db).houses.row(house_id) is some(was)
+      and change.over(was.name) returns typed
+      and db.houses.row(house_id)?.name == typed
+      and result == typed
+  }
+
   house = access.organizer_for(db, user, house_id).house
   name = change.over(house.name)
   db.houses.put(house_id, House { ..house, name })
