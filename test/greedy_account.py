@@ -5,7 +5,7 @@ import re
 import time
 from pathlib import Path
 
-from served import Refused, add_and_close, call, gas_bill, signed_in_server
+from served import Refused, add_and_close, call, gas_bill, join, new_browser, signed_in_server
 
 # Every other change waits for a mutation, and the other requests on its core wait for a query.
 MAX_SECONDS = 1
@@ -145,10 +145,30 @@ def fill_in_every_way():
     fill("closed bills", 6, lambda _: add_and_close(house, **YEAR))
     fill("nights away", 55, lambda n: call("nights/set_away", house_id=house, is_away=True, period=year(n)))
     fill("guests", 0, lambda _: call("nights/set_guests", house_id=house, guests=1, period=year(60)))
-    fill("houses", 5, lambda _: start_house(0, YEAR, 0, YEAR))
+    fill("houses", 4, lambda _: start_house(0, YEAR, 0, YEAR))
+
+
+def time_a_removed_housemate():
+    """Bo only shares a full house's newest bill, so all the others are read to find it."""
+    bo = new_browser()
+    join("Bo", bo)
+    house = start_house(14, YEAR, 0, YEAR)
+    for _ in range(1999):
+        add_and_close(house, "2020-01-01", "2020-01-31")
+    call("housemates/add", house_id=house, details={"name": "Bo", "stay": LONG_AGO})
+    call("invitations/accept", bo, code=call("housemates/list", house_id=house)[-1]["invitation"])
+    add_and_close(house, "2000-01-01", "2000-01-31")
+    call("housemates/remove", house_id=house, seen=call("housemates/list", house_id=house)[-1])
+
+    assert [listed["is_removed"] for listed in timed("houses/mine", browser=bo)] == [True]
+    timed("houses/one", browser=bo, house_id=house)
+    [bill] = timed("statements/list", browser=bo, house_id=house)
+    timed("statements/one", browser=bo, house_id=house, id=bill["id"])
+    assert [debt["cents"] for debt in timed("payments/outstanding", browser=bo, house_id=house)] == [10_000]
 
 
 with signed_in_server() as server:
+    time_a_removed_housemate()
     fill_in_every_way()
     assert not unlimited, f"The room didn't run out for: {', '.join(unlimited)}"
     assert set(slowest) == house_exports(), f"Time these too: {house_exports() - set(slowest)}"

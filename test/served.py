@@ -12,16 +12,21 @@ from pathlib import Path
 
 URL = os.environ["URL"].rstrip("/")
 LOG = Path("server.log")
-browser = urllib.request.build_opener(
-    urllib.request.ProxyHandler({}), urllib.request.HTTPCookieProcessor(http.cookiejar.CookieJar())
-)
+
+
+def new_browser():
+    cookies = urllib.request.HTTPCookieProcessor(http.cookiejar.CookieJar())
+    return urllib.request.build_opener(urllib.request.ProxyHandler({}), cookies)
+
+
+ann = new_browser()
 
 
 class Refused(Exception):
     pass
 
 
-def call(export, **arguments):
+def call(export, browser=ann, **arguments):
     headers = {"Content-Type": "application/json", "Idempotency-Key": str(uuid.uuid4())}
     request = urllib.request.Request(f"{URL}/_calls/{export}", json.dumps(arguments).encode(), headers)
     try:
@@ -41,11 +46,12 @@ def wait_for(find):
     raise SystemExit(f"Gave up waiting. The server logged:\n{LOG.read_text()}")
 
 
-def join():
-    account = {"name": "Ann", "email": "ann@example.com", "password": "a-long-password"}
-    call("account/join", **account, code=None)
-    mail = wait_for(lambda: re.search(r"\b\w{4}-\w{4}-\w{4}\b", LOG.read_text()))
-    call("account/join", **account, code=mail[0])
+def join(name, browser):
+    account = {"name": name, "email": f"{name.lower()}@example.com", "password": "a-long-password"}
+    logged = len(LOG.read_text())
+    call("account/join", browser, **account, code=None)
+    mail = wait_for(lambda: re.search(r"(?<![\w-])\w{4}-\w{4}-\w{4}(?![\w-])", LOG.read_text()[logged:]))
+    call("account/join", browser, **account, code=mail[0])
 
 
 @contextlib.contextmanager
@@ -54,8 +60,8 @@ def signed_in_server():
         settings = os.environ | {"SMTP": "log"}
         server = subprocess.Popen([os.environ["PROGRAM"]], env=settings, stdout=log, stderr=log)
     try:
-        wait_for(lambda: browser.open(f"{URL}/healthz", timeout=5))
-        join()
+        wait_for(lambda: ann.open(f"{URL}/healthz", timeout=5))
+        join("Ann", ann)
         yield server
     finally:
         server.terminate()
