@@ -70,7 +70,7 @@ Each change is also checked against the rules about who may change what, and tha
 - That no other reply or refusal gives away a hidden night, bill or link. src/secrets.tests compares two worlds for each.
 - That houses can't see each other's housemates or payments, that a new link ends the old one, and that a bill can't be closed early.
 - Accounts and password resets, and everything that the page draws.
-- Races, lost replies, crashes and restarts, in simulation. Three races each get 200 generated timings in a thorough run, and two simulations try a few orders more.
+- Races, lost replies, crashes and restarts, in simulation. Four races each get 200 generated timings in a thorough run, and two simulations try a few orders more.
 - That a house of 30 with ten years of bills fits, that one account runs out of room however it saves, and that no call takes a second in a full house. Scripts run these through the built server.
 
 ## The page's parts

@@ -14,7 +14,7 @@ import ./invitations
 import ./main { play }
 import ./nights
 import ./sample_house {
-  amounts, closing, february_bill, invite, move_in, person, since_january, start_house,
+  amounts, closing, february_bill, invite, move_in, person, remove, since_january, start_house,
 }
 import ./statements
 
@@ -77,6 +77,26 @@ test "a bill closes as it was seen or stays open, in a race with an absence and 
     expect bo.send(Server.statements.list(house)).map(it => it.is_closed) == [done[0]]
     expected = if done[0] { "Ann 75.00, Bo 75.00" } else { "Ann 110.00, Bo 70.00" }
     expect amounts(bo, house, id).join(", ") == expected
+  })
+}
+
+test "a bill that's closed while someone joins has their mark, or stays open for their absence" (
+  starts: [Milliseconds; 2],
+) {
+  set_time_limit(5m)
+  play(() => {
+    (ann, house) = start_house()
+    bo = move_in(ann, house, since_january("Bo"))
+    bo.send(Server.nights.set_away(house, true, february(1, 28)))
+    remove(ann, house, "Bo")
+    accepting = Server.invitations.accept(invite(ann, house, since_january("Bo")))
+    id = ann.send(Server.bills.add(house, february_bill))
+    close_it = closing(ann, house, id)
+    done = race(starts, i => if i == 0 { ann.post_call(close_it) } else { bo.post_call(accepting) })
+
+    bos = copy bo.send(Server.statements.one(house, id)).shares[1]
+    expect done[1] and bos.is_waiting == done[0]
+    expect bos.charge.total() == if done[0] { 7500 } else { 1500 }
   })
 }
 
