@@ -1,10 +1,11 @@
 // What someone keeps of a house once they've been removed from it, and what they lose.
+import calls { Edit }
 import test_tabs { css }
 import server/scenarios { TestClient, becomes_true }
 import ../share/bill { Bill }
-import ../share/dates { Period, day, february }
+import ../share/dates { Period, Stay, day, february }
 import ./bills
-import ./housemates
+import ./housemates { Details }
 import ./houses
 import ./invitations
 import ./main { play }
@@ -178,6 +179,22 @@ test "a removed organizer finds the house in their list, and marks a share as un
     tab.click("Mark unpaid: Bo")
     tab.click("Bills")
     expect tab.texts(css(".stats dd"))[1] == "$100.00"
+  })
+}
+
+test "a removed organizer keeps a bill that they're owed but have no share of" with test_tabs {
+  play(() => {
+    elm = elm_street()
+    ann = person(elm.ann, elm.id, "Ann")
+    from_march = Details { name: "Ann", stay: Stay { first: day(3, 1) } }
+    _ = elm.ann.send(Server.housemates.update(elm.id, ann.id, Edit.of(ann.details, from_march)))
+    elm.ann.send(closing(elm.ann, elm.id, elm.ann.send(Server.bills.add(elm.id, february_bill))))
+    elm.ann.send(Server.houses.hand_over(elm.id, person(elm.ann, elm.id, "Bo").id))
+    remove(elm.bo, elm.id, "Ann")
+    tab = elm.ann.open_tab("/")
+    tab.click("Electricity, Feb 1 to Feb 28, 2027")
+    expect tab.texts(css("tbody strong")) == ["$75.00", "$75.00"]
+    expect tab.count(css("main section")) == 1
   })
 }
 

@@ -52,7 +52,7 @@ view BillScreen(house_id: Text, id: Text) at "/houses/{house_id}/bills/{id}" in 
     <div><dt>"Fixed"</dt><dd>{money(@bill.fixed.units, @house.currency)}</dd></div>
     <div><dt>"For use"</dt><dd>{money(@bill.usage.units, @house.currency)}</dd></div>
   </dl>
-  <section><Explanation house={@house} statement={@statement}/></section>
+  <Explanation house={@house} statement={@statement}/>
   <section>
     <h2>"Everyone's share"</h2>
     <SharesTable house={@house} statement={@statement}/>

@@ -17,34 +17,36 @@ pub view Explanation(house: MyHouse, statement: Statement) {
 
   share = @chosen else return
 
-  <h2>
-    if share.is_mine {
-      "Your share, night by night"
-    } else {
-      "{share.name}'s share, night by night"
-    }
-  </h2>
-  <tabs.Tabs
-    id="whose"
-    aria-label="Whose share"
-    items={@complete}
-    selected={share}
-    on.select={@chosen_id = value.id}
-  >
-    view label(other) {
-      if other.is_mine { "You" } else { {other.name} }
-    }
-  </tabs.Tabs>
-  <tabs.Panel id="whose" class="with-aside">
-    <CostCalendar statement={statement} share={share} currency={house.currency}/>
-    <div class="stack">
-      <Sums statement={statement} share={share} currency={house.currency}/>
-      if share.is_mine and statement.stage is :open(_) {
-        month = statement.bill.period.first.year_month()
-        <a class="button" href="/houses/{house.id}/nights?month={month}">"Change your nights"</a>
+  <section>
+    <h2>
+      if share.is_mine {
+        "Your share, night by night"
+      } else {
+        "{share.name}'s share, night by night"
       }
-    </div>
-  </tabs.Panel>
+    </h2>
+    <tabs.Tabs
+      id="whose"
+      aria-label="Whose share"
+      items={@complete}
+      selected={share}
+      on.select={@chosen_id = value.id}
+    >
+      view label(other) {
+        if other.is_mine { "You" } else { {other.name} }
+      }
+    </tabs.Tabs>
+    <tabs.Panel id="whose" class="with-aside">
+      <CostCalendar statement={statement} share={share} currency={house.currency}/>
+      <div class="stack">
+        <Sums statement={statement} share={share} currency={house.currency}/>
+        if share.is_mine and statement.stage is :open(_) {
+          month = statement.bill.period.first.year_month()
+          <a class="button" href="/houses/{house.id}/nights?month={month}">"Change your nights"</a>
+        }
+      </div>
+    </tabs.Panel>
+  </section>
 }
 
 view CostCalendar(statement: Statement, share: ShownShare, currency: Currency) {
