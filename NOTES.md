@@ -50,4 +50,5 @@ The money:
 - Shares are owed to the organizer who closed the bill, whose own share counts as paid.
 - Removing a housemate takes them off the open bills, but their shares of closed bills are still owed. The organizer can't be removed.
 - If they share or are owed a closed bill, paid or not, the house stays in their list, marked and after their other houses. They see its name, their debts, and those bills with everyone's share and counts and their own calendar. Otherwise they're a stranger, as is anyone removed by a release that kept no record of it.
+- A closed bill's share goes with its place. If that was waiting, the share belongs to whoever takes it, or to nobody if it's removed first.
 - A removed housemate's nights are kept but not shown, and count again if they rejoin. The house is then listed once, with no mark, and they can again mark what they owe as paid.

@@ -18,7 +18,7 @@ The organizer is trusted to say who lives there. They can't edit anyone's nights
 
 ## What's proved
 What's saved:
-- Entering or correcting a bill saves all that was typed, and so does adding or editing a housemate, or starting or renaming a house. A bill and the list of housemates are sent as they were saved.
+- Entering or correcting a bill saves all that was typed, and so does adding or editing a housemate, or starting or renaming a house. Each bill and housemate that's sent is as it was saved.
 
 The shares:
 - Recording an absence or guests sets that on each night that was asked for, and changes nothing else on that calendar.
@@ -51,7 +51,7 @@ Who may see what:
 - Once you've been removed, a bill has no night of anyone else's, and you're refused the month's calendars and the list of housemates.
 - A bill that's sent depends on no saved night outside its dates, and a closed one has the counts that it closed with. The counts and shares do cover all of its nights, so they can give away many nights beyond the reader's stay. Someone who left on February 1 can tell from a count of none that the house is empty for the rest of the month.
 - The list of housemates has invitation links only for the organizer, and accepting a link can only take the place that it's for.
-- Apart from the rules, code can only look inside a house's saved nights and bills for an account that has a place in it or was removed from one.
+- Apart from the rules, code can only look inside a house's saved nights and bills for an account that has a place or a closed bill in it.
 
 ### Where the proofs stop
 - They assume that Stet's store and sign-in work as they say, and they don't cover a call that panics.
@@ -66,7 +66,7 @@ Each change is also checked against the rules about who may change what, and tha
 ## What's only tested
 - That entering or editing one bill or housemate leaves the others alone. Generated histories compare the server with a plain model of a house of three.
 - That no house, bill or debt is listed twice, and that no calendar leaves out a person or a night that may be seen.
-- That housemates are listed in the order that they were added, which settles a tie for a cent.
+- That every housemate is listed, and in the order that they were added, which settles a tie for a cent.
 - That no other reply or refusal gives away a hidden night, bill or link. src/secrets.tests compares two worlds for each.
 - That houses can't see each other's housemates or payments, that a new link ends the old one, and that a bill can't be closed early.
 - Accounts and password resets, and everything that the page draws.

@@ -31,7 +31,7 @@ pub spec fn Viewer.is_as_saved(self, db: State) -> Bool {
 }
 
 // Someone who may see their own bills in a house. `place` is none if they've been removed from it,
-// and anything but a bill takes a place.
+// and then they get no Viewer, which is the way to everything else.
 pub check BillViewer {
   pub readonly house_id: Text,
   pub readonly house: House,
@@ -452,5 +452,5 @@ fn is_payee(db: State, viewer: BillViewer, divided: DividedBill) -> Bool {
 
 // Someone who has been removed may have been an intruder, so they can't say that they've paid.
 pub fn may_mark_paid(db: State, viewer: BillViewer, divided: DividedBill, debtor_id: Str) -> Bool {
-  (viewer.place is not none and viewer.has_held(db, debtor_id)) or is_payee(db, viewer, divided)
+  is_payee(db, viewer, divided) or (viewer.place is not none and viewer.has_held(db, debtor_id))
 }

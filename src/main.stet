@@ -16,7 +16,8 @@ import ./access
 import ./routes
 import ./state { database }
 
-// Apart from the rules, a house's private rows can only be opened for someone whom it admits.
+// Apart from the rules, only someone who has a place or a closed bill in a house can look inside
+// its private rows.
 claim never uses private_rows.read_as except [
   access.admit,
   state.State.rules,

@@ -133,7 +133,7 @@ pub type Action =
   | close
   | set_paid(Who, Bool)
 
-fn PlainHouse.ends_wait(self, who: Who, holder: Holder) -> PlainHouse {
+fn PlainHouse.after_waiting(self, who: Who, holder: Holder) -> PlainHouse {
   var next = copy self
   next.waiting.swap_remove(who)
   for edit bill in next.bills {
@@ -148,7 +148,7 @@ fn PlainHouse.ends_wait(self, who: Who, holder: Holder) -> PlainHouse {
 // The house after an action on the bill with this id, or none if that has to be refused.
 pub fn PlainHouse.after(self, actor: Who, action: Action, bill_id: Str) -> PlainHouse? {
   if action is :take_link(who) {
-    return if @waiting.has(who) { @ends_wait(who, :them) } else { none }
+    return if @waiting.has(who) { @after_waiting(who, :them) } else { none }
   }
 
   is_personal = action is :set_away(_, _) | :set_guests(_, _) | :set_paid(_, _)
@@ -172,7 +172,7 @@ pub fn PlainHouse.after(self, actor: Who, action: Action, bill_id: Str) -> Plain
     :remove(who) => if who == @organizer {
       return none
     } else {
-      next = @ends_wait(who, :nobody)
+      next = @after_waiting(who, :nobody)
       next.stays.retain((it, _) => it != who)
     }
     :invite_back(who, span) => if @stays.has(who) { return none } else { next.stays[who] = span }

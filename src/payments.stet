@@ -3,7 +3,7 @@ import calls
 import server/backend { Tx, User }
 import ../share/bill { Bill }
 import ../share/split { Share }
-import ./access { DividedBill, BillViewer }
+import ./access { BillViewer, DividedBill }
 import ./ledger
 import ./state { State }
 

@@ -16,7 +16,7 @@ spec fn have_same_people(one: State, other: State) -> Bool {
   identical(one.houses, other.houses) and identical(one.housemates, other.housemates)
 }
 
-// Someone who has no place is refused in other words if they have a closed bill there.
+// A stranger gets one refusal, and someone who was removed but has a closed bill gets another.
 spec fn agree_on_house(one: State, other: State, user: User, house_id: Str) -> Bool {
   ledger.may_see_house(one, house_id, user.id) == ledger.may_see_house(other, house_id, user.id)
 }
@@ -149,6 +149,7 @@ pub fn hidden_bills_are_refused_alike(
   proved require agree_on_house(one, other, user, house_id)
   proved require not ledger.may_see_bill(one, house_id, user.id, id)
   proved require not ledger.may_see_bill(other, house_id, user.id, id)
+
   claim result
 
   first = outcome(() => statements.one(user, one, house_id, id))

@@ -3,7 +3,7 @@ import server/backend { User }
 import ../share/bill { Bill }
 import ../share/calendar { Calendar }
 import ../share/split { Charge, Share }
-import ./access { DividedBill, BillViewer }
+import ./access { BillViewer, DividedBill }
 import ./ledger
 import ./payments { Payment }
 import ./rows { Housemate }
