@@ -426,7 +426,7 @@ pub fn open_bill(db: State, organizer: Viewer, id: Str) -> Bill {
   open(stored, organizer.reader).bill
 }
 
-pub fn open_bills_have_payers(db: State, organizer: Viewer) -> Bool {
+pub fn open_bills_have_sharers(db: State, organizer: Viewer) -> Bool {
   proved require organizer.is_organizer
   claim every id: Text {
     if result and ledger.open_bill(db, organizer.house_id, id) is some(bill) {

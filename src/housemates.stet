@@ -94,7 +94,7 @@ export mutation update(
   details = change.over(Person(organizer, id, saved).details)
   check_name_is_free(db, organizer, id, details.name)
   db.housemates.put((house_id, id), Housemate { ..saved, name: details.name, stay: details.stay })
-  check_bills_keep_payers(db, organizer)
+  check_bills_keep_sharers(db, organizer)
   details
 }
 
@@ -117,14 +117,14 @@ export mutation remove(user: User, edit db: State, house_id: Text, seen: Seen<Pe
   if person.is_organizer { fail calls.invalid("Make someone else the organizer first.") }
   db.housemates.remove((house_id, id))
   if saved.account() is some(holder) { db.past_places.insert((house_id, id), holder) }
-  check_bills_keep_payers(db, organizer)
+  check_bills_keep_sharers(db, organizer)
 }
 
 // Call this after the change, which a failure undoes.
-fn check_bills_keep_payers(db: State, organizer: Viewer) {
+fn check_bills_keep_sharers(db: State, organizer: Viewer) {
   proved require organizer.is_organizer
 
-  if not access.open_bills_have_payers(db, organizer) {
+  if not access.open_bills_have_sharers(db, organizer) {
     fail calls.invalid(
       "That would leave an open bill with nobody to pay it. Change or delete the bill first."
     )

@@ -187,13 +187,13 @@ pub spec fn has_resident(housemates: Housemates, house_id: Str, period: Period) 
   }
 }
 
-pub spec fn has_payer(db: State, key: (Text, Text)) -> Bool {
+pub spec fn has_sharer(db: State, key: (Text, Text)) -> Bool {
   open_bill(db, key.0, key.1) is some(bill) and has_resident(db.housemates, key.0, bill.period)
 }
 
 // Whether someone lived in the house during each open bill.
-pub spec fn bills_have_payers(db: State) -> Bool {
-  every key: (Text, Text) { db.open_bills.row(key) is none or has_payer(db, key) }
+pub spec fn bills_have_sharers(db: State) -> Bool {
+  every key: (Text, Text) { db.open_bills.row(key) is none or has_sharer(db, key) }
 }
 
 // ## Debts
@@ -203,5 +203,5 @@ pub spec fn bills_have_payers(db: State) -> Bool {
 pub spec fn is_unpaid(db: State, house_id: Str, bill_id: Str, payee_id: Str, share: Share) -> Bool {
   share.charge.total() > 0
     and share.sharer.id != payee_id
-    and db.payments.row((house_id, bill_id, share.sharer.id)) is none
+    and db.paid_shares.row((house_id, bill_id, share.sharer.id)) is none
 }

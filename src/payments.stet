@@ -26,7 +26,7 @@ pub data Debt {
 pub fn status(db: State, viewer: BillViewer, divided: DividedBill, share: Share) -> Payment {
   payee = divided.payee else return :not_due
   if payee.id == share.sharer.id or share.charge.total() == 0 { return :not_due }
-  if db.payments.has((viewer.house_id, divided.id, share.sharer.id)) { :paid } else { :unpaid }
+  if db.paid_shares.has((viewer.house_id, divided.id, share.sharer.id)) { :paid } else { :unpaid }
 }
 
 // The unpaid shares that the user owes or is owed.
@@ -123,10 +123,10 @@ export mutation set_paid(
 ) {
   // It records what was said about that share, and leaves every other alone.
   claim if succeeds {
-    (db.payments.row((house_id, bill_id, debtor_id)) is not none) == is_paid
+    (db.paid_shares.row((house_id, bill_id, debtor_id)) is not none) == is_paid
   }
 
-  claim db.payments.differs_only_at((old db).payments, (house_id, bill_id, debtor_id))
+  claim db.paid_shares.differs_only_at((old db).paid_shares, (house_id, bill_id, debtor_id))
 
   viewer = access.bill_viewer_for(db, user, house_id)
   divided = access.divided_bill(db, viewer, bill_id)
@@ -141,5 +141,5 @@ export mutation set_paid(
   }
 
   key: (Text, Text, Text) = (house_id, bill_id, debtor_id)
-  if is_paid { db.payments.put(key, tx.now) } else { db.payments.remove(key) }
+  if is_paid { db.paid_shares.put(key, tx.now) } else { db.paid_shares.remove(key) }
 }

@@ -87,7 +87,7 @@ pub fn closed_bills_are_kept(before: State, after: State) -> Bool {
   after.closed_bills.all_old_rows(before.closed_bills, _ => false)
 }
 
-fn has_payer(db: State, house_id: Str, stored: Private<OpenBill>) -> Bool {
+fn has_sharer(db: State, house_id: Str, stored: Private<OpenBill>) -> Bool {
   claim result
     == (stored.read(private_rows.read_as(house_id)) is some(it)
       and ledger.has_resident(db.housemates, house_id, it.bill.period))
@@ -96,31 +96,31 @@ fn has_payer(db: State, house_id: Str, stored: Private<OpenBill>) -> Bool {
   db.housemates.all().under(house_id).to_list().any(((_, it)) => it.stay.overlaps(open.bill.period))
 }
 
-pub fn new_bills_have_payers(before: State, after: State) -> Bool {
+pub fn new_bills_have_sharers(before: State, after: State) -> Bool {
   after.open_bills.all_changes(before.open_bills, ((house_id, _), _, now) => {
     stored = now else return true
-    has_payer(after, house_id, stored)
+    has_sharer(after, house_id, stored)
   })
 }
 
 // This reads every open bill, so it's for a start.
-pub fn all_bills_have_payers(db: State) -> Bool {
-  claim if result { ledger.bills_have_payers(db) }
+pub fn all_bills_have_sharers(db: State) -> Bool {
+  claim if result { ledger.bills_have_sharers(db) }
 
-  db.open_bills.all().to_list().all(((key, stored)) => has_payer(db, key.0, stored))
+  db.open_bills.all().to_list().all(((key, stored)) => has_sharer(db, key.0, stored))
 }
 
 // One change can renew every link in a house, so this only reads the bills if a stay has changed.
-pub fn bills_keep_payers(before: State, after: State) -> Bool {
+pub fn bills_keep_sharers(before: State, after: State) -> Bool {
   after.housemates.all_changes(before.housemates, ((house_id, _), was, now) => {
-    was is none or was?.stay == now?.stay or house_has_payers(after, house_id)
+    was is none or was?.stay == now?.stay or house_has_sharers(after, house_id)
   })
 }
 
-fn house_has_payers(db: State, house_id: Str) -> Bool {
+fn house_has_sharers(db: State, house_id: Str) -> Bool {
   claim every id: Text {
     if result and db.open_bills.row((house_id, id)) is not none {
-      ledger.has_payer(db, (house_id, id))
+      ledger.has_sharer(db, (house_id, id))
     }
   }
 
@@ -132,8 +132,8 @@ fn house_has_payers(db: State, house_id: Str) -> Bool {
 }
 
 // Someone who has been removed can only say whether they've been paid.
-pub fn only_own_payments(before: State, after: State, account: Str) -> Bool {
-  after.payments.all_changes(before.payments, ((house_id, bill_id, debtor_id), _, _) => {
+pub fn only_own_paid_shares(before: State, after: State, account: Str) -> Bool {
+  after.paid_shares.all_changes(before.paid_shares, ((house_id, bill_id, debtor_id), _, _) => {
     stored = before.closed_bills.get((house_id, bill_id)) else return false
     payee_id = stored.read(private_rows.read_as(house_id))?.payee.id else return false
     if before.past_places.get((house_id, payee_id)) == account { return true }

@@ -40,10 +40,10 @@ pub type State {
   ), Private<ClosedBill>, store.InMemory, ClosedBillIndexes> = store.Table(),
 
   // When each share was marked as paid, by house, bill and housemate.
-  pub payments: store.Table<(Text, Text, Text), Moment> = store.Table(),
+  pub paid_shares: store.Table<(Text, Text, Text), Moment> = store.Table(),
 }
 
-pub State is store.Tables
+pub State is store.Tables { paid_shares as "payments" }
 
 // The key and the row of the housemate whose place this account has taken, if it has one there.
 pub fn State.place_of(self, account: Str, house_id: Str) -> ((Text, Text), Housemate)? {
@@ -84,16 +84,16 @@ pub State is saved_state.Stored {
       nights: _,
       open_bills: _,
       closed_bills: _,
-      payments: _,
+      paid_shares: _,
     } = after
 
     account = copy tx.user_id
 
-    kept_payments = tx.keeps_rule(
+    kept_paid_shares = tx.keeps_rule(
       "only those who owe or are owed a share can say if it's paid",
-      rules.only_own_payments(before, after, account),
+      rules.only_own_paid_shares(before, after, account),
     )
-    proved require kept_payments
+    proved require kept_paid_shares
 
     kept_names = tx.keeps_rule(
       "nobody can name someone else's account",
@@ -155,28 +155,28 @@ pub State is saved_state.Stored {
 
     // No mutation relies on `invariants` to refuse it.
     if not tx.skips_proof {
-      proved require if ledger.bills_have_payers(before) { ledger.bills_have_payers(after) }
+      proved require if ledger.bills_have_sharers(before) { ledger.bills_have_sharers(after) }
     }
   }
 
   // These are checked on each change too, and on the rows that a new release starts with.
   fn invariants(before: State, after: State, edit checks: saved_state.Checks) {
     // A start comes from an empty State, and its proof needs a walk over the rows.
-    have_payers = if before.open_bills.size() == 0 {
-      rules.all_bills_have_payers(after)
+    have_sharers = if before.open_bills.size() == 0 {
+      rules.all_bills_have_sharers(after)
     } else {
-      rules.new_bills_have_payers(before, after)
+      rules.new_bills_have_sharers(before, after)
     }
 
-    checks.guard_rule("someone lives in the house during each bill", have_payers)
+    checks.guard_rule("someone lives in the house during each bill", have_sharers)
     checks.guard_rule(
       "a bill never loses the last person to pay it",
-      rules.bills_keep_payers(before, after),
+      rules.bills_keep_sharers(before, after),
     )
-    proved require if ledger.bills_have_payers(before) and have_payers and checks.have_passed() {
-      ledger.bills_have_payers(after)
+    proved require if ledger.bills_have_sharers(before) and have_sharers and checks.have_passed() {
+      ledger.bills_have_sharers(after)
     }
   }
 }
 
-pub proof fn a_new_state_has_payers() { claim ledger.bills_have_payers(State {}) }
+pub proof fn a_new_state_has_sharers() { claim ledger.bills_have_sharers(State {}) }

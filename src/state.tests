@@ -33,7 +33,7 @@ fn sample_state() -> State {
   db.nights.insert(("elm", "bo", day(2, 1)), Private("elm", Night { is_away: true }))
   db.open_bills.insert(("elm", "open"), Private("elm", OpenBill { bill: february_bill }))
   db.closed_bills.insert(("elm", "closed"), closed_bill("a"))
-  db.payments.insert(("elm", "closed", "d"), Moment.epoch())
+  db.paid_shares.insert(("elm", "closed", "d"), Moment.epoch())
   db
 }
 
@@ -127,12 +127,12 @@ test "a closed bill keeps its shares" {
 
 test "only those who owe or are owed a share can say if it's paid" {
   now = Moment.epoch()
-  expect is_allowed(each("ann", "bo"), db => db.payments.put(("elm", "closed", "b"), now))
-  expect not is_allowed(each("bo", "mal"), db => db.payments.put(("elm", "closed", "c"), now))
-  expect not is_allowed("bo", db => db.payments.put(("elm", "open", "b"), now))
-  expect is_allowed("bo", db => db.payments.put(("elm", "closed", "old"), now))
-  expect is_allowed("ann", db => db.payments.remove(("elm", "closed", "d")))
-  expect not is_allowed("bo", db => db.payments.remove(("elm", "closed", "d")))
+  expect is_allowed(each("ann", "bo"), db => db.paid_shares.put(("elm", "closed", "b"), now))
+  expect not is_allowed(each("bo", "mal"), db => db.paid_shares.put(("elm", "closed", "c"), now))
+  expect not is_allowed("bo", db => db.paid_shares.put(("elm", "open", "b"), now))
+  expect is_allowed("bo", db => db.paid_shares.put(("elm", "closed", "old"), now))
+  expect is_allowed("ann", db => db.paid_shares.remove(("elm", "closed", "d")))
+  expect not is_allowed("bo", db => db.paid_shares.remove(("elm", "closed", "d")))
 }
 
 test "someone who has been removed can only say whether they've been paid" {
@@ -141,11 +141,12 @@ test "someone who has been removed can only say whether they've been paid" {
   before.past_places.insert(("elm", "e"), "ed")
   before.closed_bills.insert(("elm", "eds"), closed_bill("h", payee_id: "e"))
   account = each("di", "ed")
-  is_recorded =
-    is_allowed_from(before, account, db => { db.payments.put(("elm", "eds", "h"), Moment.epoch()) })
+  is_recorded = is_allowed_from(before, account, db => {
+    db.paid_shares.put(("elm", "eds", "h"), Moment.epoch())
+  })
 
   expect is_recorded == (account == "ed")
-  expect not is_allowed_from(before, account, db => db.payments.remove(("elm", "closed", "d")))
+  expect not is_allowed_from(before, account, db => db.paid_shares.remove(("elm", "closed", "d")))
 }
 
 test "an open bill always has someone to pay it" {

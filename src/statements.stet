@@ -182,7 +182,7 @@ spec fn shows_payment(db: State, house_id: Str, bill_id: Str, share: ShownShare)
   closed = ledger.closed_bill(db, house_id, bill_id) else return share.payment == :not_due
   if share.id == closed.payee.id or share.charge.total() == 0 { return share.payment == :not_due }
   share.payment
-    == if db.payments.row((house_id, bill_id, share.id)) is none { :unpaid } else { :paid }
+    == if db.paid_shares.row((house_id, bill_id, share.id)) is none { :unpaid } else { :paid }
 }
 
 spec fn is_part_of(part: Calendar, whole: Calendar) -> Bool {
