@@ -14,12 +14,14 @@ pub table Utility | label: Str {
 
 pub type Note = Text where it.char_count() <= 200, "Keep the note to 200 characters."
 
+// `payer_id` is the housemate who paid it. A bill that names nobody goes to whoever closes it.
 pub data Bill {
   utility: Utility = :electricity,
   period: Period,
   fixed: Amount,
   usage: Amount,
   note: Note = "",
+  payer_id: Text? = none,
 } where fixed.units + usage.units > 0, "Enter a fixed charge, a charge for use, or both."
 
 // In cents.

@@ -6,7 +6,7 @@ import calls
 import time { Date }
 import server/backend { User }
 import server/private_rows { Private, Reader }
-import ../share/bill { Bill }
+import ../share/bill { Bill, Utility }
 import ../share/calendar { Calendar, Night }
 import ../share/dates { Period }
 import ../share/split { Share, Sharer }
@@ -165,6 +165,13 @@ pub fn housemates(db: State, viewer: Viewer) -> List<(Text, Housemate)> {
 pub fn housemate(db: State, viewer: Viewer, id: Str) -> Housemate {
   db.housemates.get((viewer.house_id, id))
     else fail calls.not_found("That housemate has been removed.")
+}
+
+// The place that whoever held this one has now. Someone who was invited back has a new one.
+fn present_place(db: State, house_id: Str, id: Str) -> Text? {
+  if db.housemates.has((house_id, id)) { return id }
+  (key, _) = try db.place_of(try db.past_places.get((house_id, id)), house_id)
+  key.1
 }
 
 pub fn has_resident(db: State, viewer: Viewer, period: Period) -> Bool {
@@ -368,7 +375,8 @@ fn visible_bill(db: State, viewer: BillViewer, id: Str) -> DividedBill? {
 
   place = try viewer.place
   proof ledger.residents_have_shares(db, viewer.house_id, found.bill, found.shares, place.id)
-  if place.is_organizer or found.share_of(place.id) is not none { found } else { none }
+  is_payer = found.payee is none and found.bill.payer_id == place.id
+  if place.is_organizer or is_payer or found.share_of(place.id) is not none { found } else { none }
 }
 
 pub fn divided_bill(db: State, viewer: BillViewer, id: Str) -> DividedBill {
@@ -407,6 +415,48 @@ pub fn divided_bills(db: State, viewer: BillViewer) -> List<DividedBill> {
   }
 
   visible
+}
+
+// Who paid a bill, unless it's open and names nobody.
+pub fn payer(db: State, viewer: BillViewer, divided: DividedBill) -> Payee? {
+  if divided.payee is not none { return divided.payee }
+  id = try divided.bill.payer_id
+  saved = db.housemates.get((viewer.house_id, id)) else panic("an open bill's payer lives there")
+  Payee { id, name: saved.name }
+}
+
+// The place that whoever paid each utility's last entered bill has now, if they have one.
+pub fn last_payers(db: State, organizer: Viewer) -> Map<Utility, Text?> {
+  proved require organizer.is_organizer
+
+  open_ones = db.open_bills.all().under(organizer.house_id).map(row => {
+    bill = open(row.value(), organizer.reader).bill
+    (row.key().1, bill.utility, bill.payer_id)
+  })
+
+  closed_ones = db.closed_bills.all().under(organizer.house_id).map(row => {
+    closed = open(row.value(), organizer.reader)
+    (row.key().1, closed.bill.utility, some(closed.payee.id))
+  })
+
+  // Ids sort in the order that they were made, and a bill keeps its own when it's closed.
+  var payers = Map<Utility, Text?>()
+  for (_, utility, payer_id) in (open_ones + closed_ones).sorted_by(it => it.0) {
+    payers[utility] = if payer_id is some(id) { present_place(db, organizer.house_id, id) } else { none }
+  }
+
+  payers
+}
+
+pub fn has_paid_open_bill(db: State, organizer: Viewer, id: Str) -> Bool {
+  proved require organizer.is_organizer
+  claim every bill_id: Text {
+    result or ledger.open_bill(db, organizer.house_id, bill_id)?.payer_id != id
+  }
+
+  db.open_bills.all().under(organizer.house_id).to_list().any(((_, row)) => {
+    open(row, organizer.reader).bill.payer_id == id
+  })
 }
 
 // A bill for the organizer to change.

@@ -3,7 +3,7 @@ import calls { Edit, Seen }
 import time
 import server/backend { Tx, User }
 import server/private_rows { Private }
-import ../share/bill { Bill }
+import ../share/bill { Bill, Utility }
 import ./access { Viewer }
 import ./ledger
 import ./rows { ClosedBill, OpenBill, Payee }
@@ -14,7 +14,8 @@ export mutation add(user: User, edit db: State, edit tx: Tx, house_id: Text, bil
   claim if succeeds { ledger.open_bill(db, house_id, result) == bill }
 
   organizer = access.organizer_for(db, user, house_id)
-  check_someone_pays(db, organizer, bill)
+  check_someone_shares(db, organizer, bill)
+  check_payer_has_joined(db, organizer, bill)
   id = tx.new_id()
   db.open_bills.insert((organizer.house_id, id), Private(house_id, OpenBill { bill }))
   id
@@ -37,17 +38,36 @@ export mutation update(
 
   organizer = access.organizer_for(db, user, house_id)
   bill = change.over(access.open_bill(db, organizer, id))
-  check_someone_pays(db, organizer, bill)
+  check_someone_shares(db, organizer, bill)
+  check_payer_has_joined(db, organizer, bill)
   db.open_bills.put((house_id, id), Private(house_id, OpenBill { bill }))
   bill
 }
 
-fn check_someone_pays(db: State, organizer: Viewer, bill: Bill) {
+fn check_someone_shares(db: State, organizer: Viewer, bill: Bill) {
   if not access.has_resident(db, organizer, bill.period) {
     fail calls.invalid(
       "Nobody lived here on those nights. Check the bill's dates, or the housemates'."
     )
   }
+}
+
+fn check_payer_has_joined(db: State, organizer: Viewer, bill: Bill) {
+  id = bill.payer_id else return
+  payer = access.housemate(db, organizer, id)
+  if payer.account() is none { fail calls.invalid("{payer.name} has to join first.") }
+}
+
+pub data Suggestion { utility: Utility, payer_id: Text }
+
+// Who is likely to have paid a new bill for each utility.
+export query suggested_payers(user: User, db: State, house_id: Text) -> List<Suggestion> {
+  organizer = access.organizer_for(db, user, house_id)
+  last_payers = access.last_payers(db, organizer)
+  Utility.all.map(utility => Suggestion {
+    utility,
+    payer_id: (last_payers.get(utility) else none) else organizer.id,
+  })
 }
 
 export mutation delete(user: User, edit db: State, house_id: Text, id: Text, seen: Seen<Bill>) {
@@ -72,13 +92,21 @@ export mutation close(
       and saved.shares.map(share => (share.sharer.id, share.charge.total())) == seen.value.amounts
   }
 
-  // Its shares and calendars are the ones that it had while open, and are owed to whoever closed
-  // it.
+  // Its shares and calendars are the ones that it had while open.
   claim if succeeds {
     ledger.closed_bill(db, house_id, id) is some(saved)
       and ledger.has_bill(old db, house_id, id, saved.bill, saved.shares)
-      and ledger.holds_place(db, house_id, saved.payee.id, user.id)
       and db.open_bills.row((house_id, id)) is none
+  }
+
+  // They're owed to the payer that the organizer saw, or to whoever closed it if there was none.
+  claim if succeeds {
+    ledger.closed_bill(db, house_id, id) is some(saved)
+      and db.housemates.row((house_id, saved.payee.id))?.name == saved.payee.name
+      and match seen.value.bill.payer_id {
+        some(payer_id) => saved.payee.id == payer_id
+        none => ledger.holds_place(db, house_id, saved.payee.id, user.id)
+      }
   }
 
   organizer = access.organizer_for(db, user, house_id)
@@ -93,7 +121,8 @@ export mutation close(
   prove seen.value.amounts == divided.shares.map(share => (share.sharer.id, share.charge.total()))
   prove ledger.has_bill(db, house_id, id, bill, divided.shares)
   db.open_bills.remove((house_id, id))
-  payee = Payee { id: organizer.id, name: organizer.housemate.name }
+  payer_id = bill.payer_id else organizer.id
+  payee = Payee { id: payer_id, name: access.housemate(db, organizer, payer_id).name }
 
   // allow(slow-guard): It adds up one share for each housemate, once.
   closed = ClosedBill { bill, shares: divided.shares, payee }

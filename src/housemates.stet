@@ -115,6 +115,10 @@ export mutation remove(user: User, edit db: State, house_id: Text, seen: Seen<Pe
   person = Person(organizer, id, saved)
   seen.check_unchanged(person)
   if person.is_organizer { fail calls.invalid("Make someone else the organizer first.") }
+  if access.has_paid_open_bill(db, organizer, id) {
+    fail calls.invalid("{saved.name} paid a bill that's still open. Close it, or change who paid it.")
+  }
+
   db.housemates.remove((house_id, id))
   if saved.account() is some(holder) { db.past_places.insert((house_id, id), holder) }
   check_bills_keep_sharers(db, organizer)

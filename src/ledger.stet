@@ -151,8 +151,8 @@ pub spec fn is_own_closed_bill(db: State, house_id: Str, account: Str, id: Str) 
     or closed.shares.any(share => is_own_place(db, house_id, account, share.sharer.id))
 }
 
-// The organizer sees every bill, and anyone else the ones that they share or are owed. Someone who
-// has been removed shares no open bill.
+// The organizer sees every bill, and anyone else the ones that they share or paid. Someone who has
+// been removed has no part in an open bill.
 pub spec fn may_see_bill(db: State, house_id: Str, account: Str, id: Str) -> Bool {
   opaque
 
@@ -165,7 +165,9 @@ spec fn comes_with_place(db: State, house_id: Str, viewer_id: Str, id: Str) -> B
   if closed_bill(db, house_id, id) is not none { return organizes(db, house_id, viewer_id) }
   bill = open_bill(db, house_id, id) else return false
   viewer = db.housemates.row((house_id, viewer_id)) else return false
-  organizes(db, house_id, viewer_id) or lives_there_during(viewer, bill.period)
+  organizes(db, house_id, viewer_id)
+    or bill.payer_id == viewer_id
+    or lives_there_during(viewer, bill.period)
 }
 
 // Someone who has been removed keeps the house if they have a closed bill in it.
@@ -189,6 +191,14 @@ pub spec fn has_resident(housemates: Housemates, house_id: Str, period: Period) 
 
 pub spec fn has_sharer(db: State, key: (Text, Text)) -> Bool {
   open_bill(db, key.0, key.1) is some(bill) and has_resident(db.housemates, key.0, bill.period)
+}
+
+// A closed bill has its own copy of its payer's name.
+pub spec fn payer_name(db: State, house_id: Str, id: Str) -> Text? {
+  if closed_bill(db, house_id, id) is some(closed) { return closed.payee.name }
+  bill = try open_bill(db, house_id, id)
+  housemate = try db.housemates.row((house_id, try bill.payer_id))
+  housemate.name
 }
 
 // Whether someone lived in the house during each open bill.

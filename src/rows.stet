@@ -57,7 +57,7 @@ pub NightIndexes is store.Indexes<(Text, Text, Date), Private<Night>> {
 // An open bill's shares aren't saved, since they follow the calendars.
 pub data OpenBill { bill: Bill }
 
-// The housemate whom a bill's shares are owed to, who was the organizer when it was closed.
+// The housemate who paid a closed bill, and so is owed its shares.
 pub data Payee { id: Text, name: Text }
 
 // This has its own copy of every name and calendar, so nothing that happens later can change it.

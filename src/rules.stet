@@ -83,6 +83,24 @@ pub fn organizer_sets_bills(before: State, after: State, account: Str) -> Bool {
     )
 }
 
+// Otherwise a bill could be closed in favor of someone who can't say whether they've been paid.
+pub fn payers_have_places(before: State, after: State) -> Bool {
+  have_joined = after.open_bills.all_changes(before.open_bills, ((house_id, _), _, now) => {
+    id = payer_of(house_id, now else return true) else return true
+    after.housemates.get((house_id, id))?.place is some(:taken(_))
+  })
+
+  have_joined and after.housemates.all_changes(before.housemates, ((house_id, id), _, now) => {
+    now is not none
+      or after.open_bills.all().under(house_id).to_list().all(((_, it)) => payer_of(house_id, it) != id)
+  })
+}
+
+fn payer_of(house_id: Str, stored: Private<OpenBill>) -> Text? {
+  open = try stored.read(private_rows.read_as(house_id))
+  open.bill.payer_id
+}
+
 pub fn closed_bills_are_kept(before: State, after: State) -> Bool {
   after.closed_bills.all_old_rows(before.closed_bills, _ => false)
 }

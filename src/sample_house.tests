@@ -1,9 +1,9 @@
 // The house that most scenes start from.
 import calls { ExportCall, Seen }
 import server/scenarios { TestClient }
-import ../share/bill { Bill }
+import ../share/bill { Bill, Utility }
 import ../share/dates { Stay, day, february }
-import ../share/money { Money }
+import ../share/money { Amount, Money }
 import ./account { joined }
 import ./bills
 import ./housemates { Details, Person }
@@ -62,6 +62,34 @@ pub fn busy_february() -> (ElmStreet, Text) {
   elm.bo.send(Server.nights.set_away(elm.id, true, february(5, 14)))
   elm.cy.send(Server.nights.set_guests(elm.id, 2, february(19, 21)))
   (elm, id)
+}
+
+pub fn since_march(name: Str) -> Details { Details { name, stay: Stay { first: day(3, 1) } } }
+
+pub fn fixed_bill(utility: Utility, fixed: Amount) -> Bill {
+  Bill { ..february_bill, utility, fixed, usage: 0 }
+}
+
+// Ann enters a bill that this housemate paid. Returns its id.
+pub fn ElmStreet.enter(self, bill: Bill, payer: Str) -> Text {
+  @ann.send(Server.bills.add(@id, Bill { ..bill, payer_id: person(@ann, @id, payer).id }))
+}
+
+pub fn ElmStreet.enter_and_close(self, bill: Bill, payer: Str) -> Text {
+  id = @enter(bill, payer)
+  @ann.send(closing(@ann, @id, id))
+  id
+}
+
+pub data ThreeBills { electricity: Text, gas: Text, internet: Text }
+
+// Each person's shares are $50 of Ann's electricity, $20 of Bo's gas and $15 of Cy's internet.
+pub fn three_bills() -> (ElmStreet, ThreeBills) {
+  elm = elm_street()
+  electricity = elm.enter_and_close(february_bill, "Ann")
+  gas = elm.enter_and_close(Bill { ..february_bill, utility: :gas, fixed: 15, usage: 45 }, "Bo")
+  internet = elm.enter_and_close(fixed_bill(:internet, 45), "Cy")
+  (elm, ThreeBills { electricity, gas, internet })
 }
 
 // Each share of a bill, as in "Ann 52.00".

@@ -147,6 +147,12 @@ pub State is saved_state.Stored {
     )
     proved require kept_bills
 
+    kept_payers = tx.keeps_rule(
+      "an open bill's payer has joined, and isn't removed",
+      rules.payers_have_places(before, after),
+    )
+    proved require kept_payers
+
     kept_closed_bills =
       tx.keeps_rule("a closed bill keeps its shares", rules.closed_bills_are_kept(before, after))
     proved require kept_closed_bills

@@ -120,6 +120,26 @@ test "only the organizer can change the bills" {
   expect not is_allowed("bo", db => db.closed_bills.put(("elm", "new"), closed_bill("a")))
 }
 
+fn paid_by(payer_id: Str) -> Private<OpenBill> {
+  Private("elm", OpenBill { bill: Bill { ..february_bill, payer_id } })
+}
+
+test "an open bill's payer has joined, and isn't removed" {
+  (id, payer_id) = (each("new", "open"), each("a", "b", "c", "old"))
+  is_saved = is_allowed("ann", db => db.open_bills.put(("elm", id), paid_by(payer_id)))
+  expect is_saved == (payer_id is "a" | "b")
+  if not is_saved { return }
+
+  var before = sample_state()
+  before.open_bills.put(("elm", id), paid_by(payer_id))
+  is_removed = is_allowed_from(before, "ann", db => {
+    db.housemates.remove(("elm", "b"))
+    db.past_places.put(("elm", "b"), "bo")
+  })
+
+  expect is_removed == (payer_id != "b")
+}
+
 test "a closed bill keeps its shares" {
   expect not is_allowed("ann", db => db.closed_bills.put(("elm", "closed"), closed_bill("aa")))
   expect not is_allowed("ann", db => db.closed_bills.remove(("elm", "closed")))

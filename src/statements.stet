@@ -27,15 +27,16 @@ pub data ShownShare {
 // What the organizer agrees to by closing a bill. `amounts` has each housemate's id and cents.
 pub data Review { bill: Bill, amounts: List<(Text, Int)> }
 
-pub type Stage = open(Review) | closed(payee_name: Text)
+pub type Stage = open(Review) | closed
 
-pub data Statement { id: Text, bill: Bill, shares: List<ShownShare>, stage: Stage }
+// An open bill that has no `payer_name` goes to whoever closes it.
+pub data Statement { id: Text, bill: Bill, payer_name: Text?, shares: List<ShownShare>, stage: Stage }
 
 // `my_share` is in cents. An organizer who didn't live in the house at the time has none.
-pub data ListedBill { key id: Text, bill: Bill, my_share: Int?, is_closed: Bool }
+pub data ListedBill { key id: Text, bill: Bill, payer_name: Text?, my_share: Int?, is_closed: Bool }
 
 export query list(user: User, db: State, house_id: Text) -> List<ListedBill> {
-  // Each bill is listed with the user's own share of it.
+  // Each bill is listed with its payer, and the user's own share of it.
   claim if succeeds {
     every listed in result { is_listed_truly(db, house_id, user.id, listed) }
   }
@@ -52,6 +53,7 @@ export query list(user: User, db: State, house_id: Text) -> List<ListedBill> {
   access.divided_bills(db, viewer).map(divided => ListedBill {
     id: divided.id,
     bill: divided.bill,
+    payer_name: access.payer(db, viewer, divided)?.name,
     my_share: own_cents(db, viewer, divided.shares),
     is_closed: divided.payee is not none,
   })
@@ -79,6 +81,7 @@ spec fn is_own_total(db: State, house_id: Str, account: Str, shares: [Share], ce
 
 spec fn is_listed_truly(db: State, house_id: Str, account: Str, listed: ListedBill) -> Bool {
   listed.is_closed == (ledger.closed_bill(db, house_id, listed.id) is not none)
+    and listed.payer_name == ledger.payer_name(db, house_id, listed.id)
     and any shares: List<Share> {
       ledger.has_bill(db, house_id, listed.id, listed.bill, shares)
         and is_own_total(db, house_id, account, shares, listed.my_share)
@@ -137,9 +140,11 @@ export query one(user: User, db: State, house_id: Text, id: Text) -> Statement {
       :open(review) => ledger.closed_bill(db, house_id, id) is none
         and review.bill == result.bill
         and review.amounts == result.shares.map(share => (share.id, share.charge.total()))
-      :closed(payee_name) => ledger.closed_bill(db, house_id, id)?.payee.name == payee_name
+      :closed => ledger.closed_bill(db, house_id, id) is not none
     }
   }
+
+  claim if succeeds { result.payer_name == ledger.payer_name(db, house_id, id) }
 
   viewer = access.bill_viewer_for(db, user, house_id)
   statement_of(db, viewer, access.divided_bill(db, viewer, id))
@@ -152,13 +157,11 @@ pub fn statement_of(db: State, viewer: BillViewer, divided: DividedBill) -> Stat
   Statement {
     id: divided.id,
     bill: divided.bill,
+    payer_name: access.payer(db, viewer, divided)?.name,
     shares: divided.shares.map(share => {
       shown(db, viewer, divided, share, payments.status(db, viewer, divided, share))
     }),
-    stage: match divided.payee {
-      some(payee) => :closed(payee.name)
-      none => :open(review_of(divided))
-    },
+    stage: if divided.payee is none { :open(review_of(divided)) } else { :closed },
   }
 }
 

@@ -36,9 +36,9 @@ view BillScreen(house_id: Text, id: Text) at "/houses/{house_id}/bills/{id}" in 
         <span class="badge warning">"Open"</span>
         " Shares follow everyone's nights until the organizer closes this bill."
       }
-      :closed(payee_name) => {
+      :closed => {
         <span class="badge success">"Closed"</span>
-        " These shares are final, and go to {payee_name}."
+        " These shares are final, and go to {@statement.payer_name else never}."
       }
     }
   </p>

@@ -1,0 +1,113 @@
+// Who paid a bill, and so is owed its shares.
+import calls { Edit }
+import server/scenarios
+import ../share/bill { Bill, Utility }
+import ../share/dates { february }
+import ./bills
+import ./houses
+import ./invitations
+import ./main { play }
+import ./payments
+import ./sample_house {
+  ElmStreet, amounts, closing, elm_street, february_bill, fixed_bill, invite, move_in, person,
+  remove, since_january, since_march, start_house, three_bills,
+}
+import ./statements
+import ./housemates
+
+with scenarios
+
+test "a payer who has no share sees the open bill, can't be removed, and is owed every share" {
+  play(() => {
+    elm = elm_street()
+    di = move_in(elm.ann, elm.id, since_march("Di"))
+    _ = invite(elm.ann, elm.id, since_march("Ed"))
+    expect elm.enter(february_bill, "Ed") fails e and e.message == "Ed has to join first."
+    id = elm.enter(february_bill, "Di")
+    _ = elm.enter(fixed_bill(:water, 30), "Ann")
+
+    expect di.send(Server.statements.list(elm.id)).map(it => (it.id, it.payer_name, it.my_share))
+      == [(id, some("Di"), none)]
+    expect amounts(di, elm.id, id) == ["Ann 50.00", "Bo 50.00", "Cy 50.00"]
+    expect di.send(Server.statements.one(elm.id, id)).shares.all(it => it.calendar.lived() == 0)
+    expect remove(elm.ann, elm.id, "Di") fails e and e.message.contains("still open")
+
+    elm.ann.send(Server.houses.hand_over(elm.id, person(elm.ann, elm.id, "Bo").id))
+    elm.bo.send(closing(elm.bo, elm.id, id))
+    remove(elm.bo, elm.id, "Di")
+    expect di.send(Server.payments.outstanding(elm.id)).map(it => "{it.debtor_name} {it.cents}")
+      == ["Ann 5000", "Bo 5000", "Cy 5000"]
+  })
+}
+
+test "a payer has to be a housemate of this house who has joined" {
+  play(() => {
+    (elm, (mal, next_door)) = (elm_street(), start_house("Mal"))
+    _ = invite(elm.ann, elm.id, since_march("Ed"))
+    unfit = [person(mal, next_door, "Mal").id, ""]
+      + ["Cy", "Ed"].map(it => person(elm.ann, elm.id, it).id)
+    remove(elm.ann, elm.id, "Cy")
+    id = elm.enter(february_bill, "Bo")
+    saved = elm.ann.send(Server.statements.one(elm.id, id)).bill
+    for payer_id in unfit {
+      bill = Bill { ..february_bill, payer_id }
+      expect elm.ann.send(Server.bills.add(elm.id, bill)) fails e
+        and e.kind is :not_found | :invalid
+      expect elm.ann.send(Server.bills.update(elm.id, id, Edit.of(saved, bill))) fails e
+        and e.kind is :not_found | :invalid
+    }
+  })
+}
+
+test "changing the payer takes the bill from the old one, and stops a closing that named them" {
+  play(() => {
+    elm = elm_street()
+    di = move_in(elm.ann, elm.id, since_march("Di"))
+    id = elm.enter(february_bill, "Di")
+    (close_it, was) =
+      (closing(elm.ann, elm.id, id), di.send(Server.statements.one(elm.id, id)).bill)
+    by_bo = Bill { ..was, payer_id: person(elm.ann, elm.id, "Bo").id }
+    _ = elm.ann.send(Server.bills.update(elm.id, id, Edit.of(was, by_bo)))
+    expect elm.ann.send(close_it) fails e and e.code == "changed_elsewhere"
+    expect di.send(Server.statements.list(elm.id)).is_empty()
+    remove(elm.ann, elm.id, "Di")
+  })
+}
+
+test "a bill that names no payer goes to whoever closes it" {
+  play(() => {
+    elm = elm_street()
+    id = elm.ann.send(Server.bills.add(elm.id, february_bill))
+    expect elm.cy.send(Server.statements.one(elm.id, id)).payer_name is none
+    elm.ann.send(Server.houses.hand_over(elm.id, person(elm.ann, elm.id, "Bo").id))
+    elm.bo.send(closing(elm.bo, elm.id, id))
+    expect elm.cy.send(Server.statements.one(elm.id, id)).payer_name == "Bo"
+  })
+}
+
+fn suggested(elm: ElmStreet, utility: Utility) -> Text {
+  suggestions = elm.ann.send(Server.bills.suggested_payers(elm.id))
+  id = suggestions.first_where(it => it.utility == utility)?.payer_id
+  elm.ann.send(Server.housemates.list(elm.id)).first_where(it => it.id == id)?.details.name
+    else panic("the suggestion isn't a housemate")
+}
+
+test "the suggested payer is that of the utility's last entered bill, if they're a housemate" {
+  play(() => {
+    (elm, _) = three_bills()
+    expect suggested(elm, :gas) == "Bo" and suggested(elm, :water) == "Ann"
+
+    // The order of entering counts, and not the order of the dates or of closing.
+    first = elm.enter(fixed_bill(:water, 30), "Bo")
+    second = elm.enter(Bill { ..fixed_bill(:water, 30), period: february(1, 2) }, "Cy")
+    elm.ann.send(closing(elm.ann, elm.id, first))
+    expect suggested(elm, :water) == "Cy"
+
+    elm.ann.send(closing(elm.ann, elm.id, second))
+    remove(elm.ann, elm.id, "Cy")
+    code = invite(elm.ann, elm.id, since_january("Cy"))
+    expect suggested(elm, :water) == "Ann"
+    _ = elm.cy.send(Server.invitations.accept(code))
+    expect suggested(elm, :water) == "Cy"
+  })
+}
