@@ -78,7 +78,7 @@ fn change_housemates(organizer: TestClient, house: Str, name: Str) {
 }
 
 fn change_bills(organizer: TestClient, house: Str, name: Str) {
-  noted = Bill { ..february_bill, note: "for {name}" }
+  noted = Bill { ..february_bill, note: "for {name}", payer_id: person(organizer, house, name).id }
   _ = organizer.send(Server.bills.add(house, noted))
   mistake = organizer.send(Server.bills.add(house, noted))
   organizer.send(Server.bills.delete(house, mistake, Seen.of(noted)))

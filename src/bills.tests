@@ -182,8 +182,8 @@ test "the organizer enters a bill, and each person's list has their own share" w
     expect scenarios.becomes_true(5s, () => bos.count(css("tbody tr")) == 2)
     expect anns.texts(css("tbody strong")) == ["$50.00", "$23.44"]
     expect bos.texts(css("tbody tr")) == [
-      "Electricity Feb 1 to Feb 28, 2027 Open $150.00 $50.00",
-      "Water Jan 20 to Feb 18, 2027 Open $70.30 $23.43",
+      "Electricity Feb 1 to Feb 28, 2027 Whoever closes it Open $150.00 $50.00",
+      "Water Jan 20 to Feb 18, 2027 Ann Open $70.30 $23.43",
     ]
   })
 }
@@ -270,7 +270,7 @@ test "the organizer is warned of a bill that shares a night with another for its
     expect tab.is_visible("The latest bill for this utility covers Feb 1 to Feb 28, 2027.")
     tab.type("First night", "2027-02-28")
     expect tab.is_visible("Another bill for this utility covers Feb 1 to Feb 28, 2027.")
-    tab.type(css("dialog select"), "Gas")
+    tab.type("Utility", "Gas")
     expect not tab.has_text(css("dialog"), "for this utility")
   })
 }

@@ -1,5 +1,6 @@
 // Who paid a bill, and so is owed its shares.
 import calls { Edit }
+import test_tabs { BrowserTab, css }
 import server/scenarios
 import ../share/bill { Bill, Utility }
 import ../share/dates { february }
@@ -109,5 +110,89 @@ test "the suggested payer is that of the utility's last entered bill, if they're
     expect suggested(elm, :water) == "Ann"
     _ = elm.cy.send(Server.invitations.accept(code))
     expect suggested(elm, :water) == "Cy"
+  })
+}
+
+// ## Through the page
+
+fn fill_in(tab: BrowserTab) {
+  tab.type("First night", "2027-02-01")
+  tab.type("Last night", "2027-02-28")
+  tab.type("Fixed charge", "30")
+  tab.type("Charge for use", "120")
+}
+
+test "the form's payer follows the utility, until one is picked" with test_tabs {
+  play(() => {
+    (elm, _) = three_bills()
+    [ann, bo, cy] = ["Ann", "Bo", "Cy"].map(name => person(elm.ann, elm.id, name).id) else never
+    tab = elm.ann.open_tab("/")
+    tab.click("Add a bill")
+    expect tab.value("Paid by") == ann
+    for (utility, payer) in [("Gas", bo), ("Water", ann), ("Internet", cy)] {
+      tab.type("Utility", utility)
+      expect tab.value("Paid by") == payer
+    }
+
+    fill_in(tab)
+    tab.click("Add")
+    tab.click("Add a bill")
+    tab.type("Paid by", "Bo")
+    tab.type("Utility", "Trash")
+    fill_in(tab)
+    tab.click("Add")
+    open = elm.ann.send(Server.statements.list(elm.id)).filter(it => not it.is_closed)
+    expect open.map(it => (it.bill.utility, it.payer_name))
+      == [(:internet, some("Cy")), (:trash, some("Bo"))]
+
+    tab.visit("/houses/{elm.id}/bills/{open[1].id}")
+    tab.click("Edit")
+    tab.type("Utility", "Internet")
+    expect tab.value("Paid by") == bo
+  })
+}
+
+test "the list, the bill and the question before closing name the payer" with test_tabs {
+  play(() => {
+    elm = elm_street()
+    di = move_in(elm.ann, elm.id, since_march("Di"))
+    _ = invite(elm.ann, elm.id, since_march("Ed"))
+    anns = elm.ann.open_tab("/")
+    anns.click("Add a bill")
+    expect anns.texts(css("dialog label:nth-child(2) option")) == ["Ann", "Bo", "Cy", "Di"]
+    anns.type("Paid by", "Di")
+    fill_in(anns)
+    anns.click("Add")
+
+    dis = di.open_tab("/")
+    expect dis.texts(css("tbody tr")) == ["Electricity Feb 1 to Feb 28, 2027 Di Open $150.00 None"]
+    dis.click("Electricity, Feb 1 to Feb 28, 2027")
+    expect dis.is_visible("Paid by Di") and dis.count(css("main .home")) == 0
+    expect dis.texts(css("tbody strong")) == ["$50.00", "$50.00", "$50.00"]
+
+    elm.ann.send(Server.houses.hand_over(elm.id, person(elm.ann, elm.id, "Bo").id))
+    bos = elm.bo.open_tab(dis.address())
+    bos.click("Close the bill")
+    expect bos.has_text(css("dialog"), "Its shares become final, and are owed to Di.")
+    bos.click("Close it")
+    expect bos.texts(css(".stage")) == ["Closed These shares are final, and go to Di."]
+  })
+}
+
+test "a bill that names no payer can be edited as it is, or be given one" with test_tabs {
+  play(() => {
+    elm = elm_street()
+    id = elm.ann.send(Server.bills.add(elm.id, february_bill))
+    tab = elm.ann.open_tab("/houses/{elm.id}/bills/{id}")
+    tab.click("Edit")
+    tab.type("Fixed charge", "60")
+    tab.click("Save")
+    expect tab.has_text(css(".stage"), "and go to whoever closes it.")
+    tab.click("Edit")
+    tab.type("Paid by", "Cy")
+    tab.click("Save")
+    expect tab.has_text(css(".stage"), "and go to Cy.")
+    tab.click("Edit")
+    expect not tab.has_text(css("dialog"), "Whoever closes it")
   })
 }

@@ -48,7 +48,7 @@ fn closing_question(tab: BrowserTab) -> Text {
   question
 }
 
-const warning = "Its shares become final, and it can't be reopened. Check that everyone has recorded their nights."
+const warning = "Its shares become final, and are owed to Ann. It can't be reopened. Check that everyone has recorded their nights."
 
 test "an open bill, and the question before closing it, name someone until they've joined" {
   play(() => {

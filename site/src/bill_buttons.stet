@@ -10,13 +10,13 @@ import ../../src/statements { Review }
 import ./bill_forms { BillEditor }
 
 // `waiting` names those who share the bill but haven't joined.
-pub view OrganizerButtons(house: MyHouse, id: Text, review: Review, waiting: List<Text>) {
+pub view OrganizerButtons(house: MyHouse, id: Text, review: Review, payer: Text, waiting: List<Text>) {
   live deleting = calls.deciding_on(review.bill)
   live closing = calls.deciding_on(review)
   var is_editing = false
 
   fn close() {
-    detail = "Its shares become final, and it can't be reopened. Check that everyone has recorded their nights."
+    detail = "Its shares become final, and are owed to {payer}. It can't be reopened. Check that everyone has recorded their nights."
       + waiting_notice(waiting)
     if await dialog.confirm("Close this bill?", detail, accept: "Close it") {
       await Server.bills.close(house.id, id, @closing.seen)

@@ -13,6 +13,7 @@ view BillScreen(house_id: Text, id: Text) at "/houses/{house_id}/bills/{id}" in 
   live house = await Server.houses.one(house_id)
   live statement = await Server.statements.one(house_id, id)
   live bill = @statement.bill
+  live payer = @statement.payer_name else "whoever closes it"
   live mine = @statement.shares.filter(share => share.is_mine).map(share => share.charge.total())
   live waiting = @statement.shares.filter(share => share.is_waiting).map(share => share.name)
 
@@ -23,22 +24,23 @@ view BillScreen(house_id: Text, id: Text) at "/houses/{house_id}/bills/{id}" in 
       <hgroup>
         <h1>{@bill.utility.label}</h1>
         <p>"{words.period(@bill.period)} · {words.nights(@bill.period.night_count())}"</p>
+        if @statement.payer_name is some(name) { <p>"Paid by {name}"</p> }
         if not @bill.note.is_blank() { <p>{@bill.note}</p> }
       </hgroup>
     </div>
     if @house.is_organizer and @statement.stage is :open(review) {
-      <OrganizerButtons house={@house} id={id} review={review} waiting={@waiting}/>
+      <OrganizerButtons house={@house} id={id} review={review} payer={@statement.payer_name else @house.my_name} waiting={@waiting}/>
     }
   </header>
   <p class="stage">
     match @statement.stage {
       :open(_) => {
         <span class="badge warning">"Open"</span>
-        " Shares follow everyone's nights until the organizer closes this bill."
+        " Shares follow everyone's nights until the organizer closes this bill, and go to {@payer}."
       }
       :closed => {
         <span class="badge success">"Closed"</span>
-        " These shares are final, and go to {@statement.payer_name else never}."
+        " These shares are final, and go to {@payer}."
       }
     }
   </p>

@@ -15,6 +15,7 @@ data Row {
   note: Text,
   ends: Date,
   period: Text,
+  payer: Text,
   is_open: Bool,
   status: Text,
   total: Int,
@@ -32,6 +33,7 @@ fn Row.new(listed: ListedBill) -> Row {
     note: entered.note,
     ends: entered.period.last,
     period: words.period(entered.period),
+    payer: words.payer(listed.payer_name),
     is_open: not listed.is_closed,
     status: if listed.is_closed { "Closed" } else { "Open" },
     total: entered.total(),
@@ -43,6 +45,7 @@ pub view BillsTable(house: MyHouse, bills: List<ListedBill>) {
   live columns = [
     column("name", "Utility", filter: true, also_shows: ["note"]),
     column("ends", "Dates", also_shows: ["period"]),
+    column("payer", "Paid by", filter: true),
     column("status", "Status", filter: true),
     column("total", "Total", numeric: true, searchable: false),
     column("my_share", "Your share", numeric: true, searchable: false),
@@ -55,6 +58,7 @@ pub view BillsTable(house: MyHouse, bills: List<ListedBill>) {
       match field {
         "name" => <BillLink house_id={house.id} row={row}/>
         "ends" => "{row.period}"
+        "payer" => "{row.payer}"
         "status" => <span class="badge" class.warning={row.is_open}>{row.status}</span>
         "total" => "{words.money(row.total, house.currency)}"
         else => <strong>

@@ -7,6 +7,8 @@ import ../../share/money { Currency }
 
 pub fn money(cents: Int, currency: Currency) -> Text { locale.money_minor(cents, currency.code) }
 
+pub fn payer(name: Text?) -> Text { name else "Whoever closes it" }
+
 pub fn nights(count: Int) -> Text { count.with_noun("night", "nights") }
 
 pub fn guests(count: Int) -> Text { count.with_noun("guest", "guests") }
