@@ -1,5 +1,6 @@
 // Who may see and do what. Queries and mutations get their rows from these functions, and don't
 // test the user themselves.
+part dealings
 part privacy
 
 import calls
@@ -442,7 +443,11 @@ pub fn last_payers(db: State, organizer: Viewer) -> Map<Utility, Text?> {
   // Ids sort in the order that they were made, and a bill keeps its own when it's closed.
   var payers = Map<Utility, Text?>()
   for (_, utility, payer_id) in (open_ones + closed_ones).sorted_by(it => it.0) {
-    payers[utility] = if payer_id is some(id) { present_place(db, organizer.house_id, id) } else { none }
+    payers[utility] = if payer_id is some(id) {
+      present_place(db, organizer.house_id, id)
+    } else {
+      none
+    }
   }
 
   payers
@@ -454,9 +459,10 @@ pub fn has_paid_open_bill(db: State, organizer: Viewer, id: Str) -> Bool {
     result or ledger.open_bill(db, organizer.house_id, bill_id)?.payer_id != id
   }
 
-  db.open_bills.all().under(organizer.house_id).to_list().any(((_, row)) => {
-    open(row, organizer.reader).bill.payer_id == id
-  })
+  db.open_bills.all()
+    .under(organizer.house_id)
+    .to_list()
+    .any(((_, row)) => { open(row, organizer.reader).bill.payer_id == id })
 }
 
 // A bill for the organizer to change.

@@ -39,7 +39,7 @@ const not_for_housemates: Text = "/_calls/* except "
     "account/*", "reset/*", "session", "sign_out", "houses/mine", "houses/one", "houses/start",
     "housemates/list", "invitations/look_at", "invitations/accept", "nights/in_month",
     "nights/set_away", "nights/set_guests", "statements/list", "statements/one",
-    "payments/outstanding", "payments/set_paid",
+    "balances/cards", "payments/set_paid",
   ]
     .map(path => "/_calls/{path}")
     .join(" ")

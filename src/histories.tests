@@ -11,7 +11,7 @@ import ./main { play }
 import ./model { Action, Charges, PlainHouse, Span, Who }
 import ./nights
 import ./payments
-import ./sample_house { elm_street, february_bill, invite, person }
+import ./sample_house { elm_street, february_bill, invite, person, unpaid }
 import ./statements { Review }
 import ./invitations
 
@@ -124,8 +124,12 @@ fn LiveHouse.expect_debts(self, plain: PlainHouse, viewer: Who) {
     }
   }
 
-  debts = @clients[Int(viewer)].send(Server.payments.outstanding(@id))
-  expect debts.map(it => "{it.bill_id} {it.debtor_name} {it.payee_name} {it.cents}") == expected
+  shown = unpaid(@clients[Int(viewer)], @id).map(it => {
+    :share(bill_id, _) = it.source else never
+    "{bill_id} {it.debtor.name} {it.creditor.name} {it.cents}"
+  })
+
+  expect shown.sorted() == expected.sorted()
 }
 
 fn LiveHouse.expect_nights(self, plain: PlainHouse, viewer: Who) {

@@ -116,7 +116,9 @@ export mutation remove(user: User, edit db: State, house_id: Text, seen: Seen<Pe
   seen.check_unchanged(person)
   if person.is_organizer { fail calls.invalid("Make someone else the organizer first.") }
   if access.has_paid_open_bill(db, organizer, id) {
-    fail calls.invalid("{saved.name} paid a bill that's still open. Close it, or change who paid it.")
+    fail calls.invalid(
+      "{saved.name} paid a bill that's still open. Close it, or change who paid it."
+    )
   }
 
   db.housemates.remove((house_id, id))

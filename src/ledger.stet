@@ -6,8 +6,9 @@ import server/store
 import ../share/bill { Bill }
 import ../share/calendar { Night }
 import ../share/dates { Period }
+import ../share/lines { Debt, LineKey, Party }
 import ../share/split { Share, Sharer }
-import ./rows { ClosedBill, Housemate, HousemateIndexes }
+import ./rows { ClosedBill, Holder, Housemate, HousemateIndexes }
 import ./state { State }
 
 // ## People
@@ -29,6 +30,12 @@ pub spec fn organizes(db: State, house_id: Str, housemate_id: Str) -> Bool {
 pub spec fn is_own_place(db: State, house_id: Str, account: Str, id: Str) -> Bool {
   holds_place(db, house_id, id, account)
     or (db.past_places.row((house_id, id)) is some(holder) and holder == account)
+}
+
+// Two places are one person's if they have the same holder.
+pub spec fn holder(db: State, house_id: Str, id: Str) -> Holder {
+  if db.housemates.row((house_id, id))?.place is some(:taken(account)) { return :account(account) }
+  if db.past_places.row((house_id, id)) is some(account) { :account(account) } else { :place(id) }
 }
 
 // ## Nights
@@ -208,10 +215,46 @@ pub spec fn bills_have_sharers(db: State) -> Bool {
 
 // ## Debts
 
-// Whether this share of a closed bill is for something, is someone else's than the payee's, and
-// hasn't been marked as paid.
-pub spec fn is_unpaid(db: State, house_id: Str, bill_id: Str, payee_id: Str, share: Share) -> Bool {
-  share.charge.total() > 0
-    and share.sharer.id != payee_id
-    and db.paid_shares.row((house_id, bill_id, share.sharer.id)) is none
+// What a line is for, whether or not it still stands.
+pub spec fn debt(db: State, house_id: Str, source: LineKey) -> Debt? {
+  opaque
+
+  match source {
+    :share(bill_id, debtor_id) => {
+      closed = try closed_bill(db, house_id, bill_id)
+      share = try closed.shares.first_where(it => it.sharer.id == debtor_id)
+      Debt {
+        source,
+        reason: :share(closed.bill.utility, closed.bill.period),
+        debtor: Party { id: debtor_id, name: share.sharer.name },
+        creditor: Party { id: closed.payee.id, name: closed.payee.name },
+        cents: share.charge.total(),
+      }
+    }
+  }
+}
+
+// Whether a share has been marked as paid.
+pub spec fn is_cleared(db: State, house_id: Str, source: LineKey) -> Bool {
+  match source {
+    :share(bill_id, debtor_id) => db.paid_shares.row((house_id, bill_id, debtor_id)) is not none
+  }
+}
+
+// Whether this line counts toward the balance of these two, whichever of them owes it.
+pub spec fn stands_between(
+  db: State,
+  house_id: Str,
+  source: LineKey,
+  one: Holder,
+  other: Holder,
+) -> Bool {
+  opaque
+
+  it = debt(db, house_id, source) else return false
+  ends = (holder(db, house_id, it.debtor.id), holder(db, house_id, it.creditor.id))
+  (ends == (one, other) or ends == (other, one))
+    and one != other
+    and it.cents > 0
+    and not is_cleared(db, house_id, source)
 }

@@ -8,10 +8,9 @@ import ./bills
 import ./houses
 import ./invitations
 import ./main { play }
-import ./payments
 import ./sample_house {
   ElmStreet, amounts, closing, elm_street, february_bill, fixed_bill, invite, move_in, person,
-  remove, since_january, since_march, start_house, three_bills,
+  remove, since_january, since_march, start_house, three_bills, unpaid,
 }
 import ./statements
 import ./housemates
@@ -36,7 +35,7 @@ test "a payer who has no share sees the open bill, can't be removed, and is owed
     elm.ann.send(Server.houses.hand_over(elm.id, person(elm.ann, elm.id, "Bo").id))
     elm.bo.send(closing(elm.bo, elm.id, id))
     remove(elm.bo, elm.id, "Di")
-    expect di.send(Server.payments.outstanding(elm.id)).map(it => "{it.debtor_name} {it.cents}")
+    expect unpaid(di, elm.id).map(it => "{it.debtor.name} {it.cents}")
       == ["Ann 5000", "Bo 5000", "Cy 5000"]
   })
 }

@@ -12,8 +12,9 @@ import ./main { play }
 import ./nights
 import ./sample_house {
   busy_february, closing, elm_street, february_bill, invite, move_in, person, since_january,
-  start_house,
+  start_house, unpaid,
 }
+import ../share/bill { Bill }
 
 with scenarios
 
@@ -22,19 +23,18 @@ test "only the two people concerned can say that a share is paid, once its bill 
     (elm, id) = busy_february()
     bo_id = person(elm.ann, elm.id, "Bo").id
     paying = Server.payments.set_paid(elm.id, id, bo_id, true)
-    asking = Server.payments.outstanding(elm.id)
     expect elm.bo.send(paying) fails e and e.message == "That share isn't due."
-    expect elm.bo.send(asking).is_empty()
+    expect unpaid(elm.bo, elm.id).is_empty()
 
     elm.ann.send(closing(elm.ann, elm.id, id))
-    expect elm.ann.send(asking).map(debt => debt.cents) == [3700, 6100]
-    expect elm.cy.send(asking).map(debt => debt.cents) == [6100]
+    expect unpaid(elm.ann, elm.id).map(debt => debt.cents) == [3700, 6100]
+    expect unpaid(elm.cy, elm.id).map(debt => debt.cents) == [6100]
     expect elm.cy.send(paying) fails e and e.kind is :forbidden
     elm.bo.send(paying)
     elm.ann.send(paying)
-    expect elm.ann.send(asking).map(debt => debt.cents) == [6100]
+    expect unpaid(elm.ann, elm.id).map(debt => debt.cents) == [6100]
     elm.ann.send(Server.payments.set_paid(elm.id, id, bo_id, false))
-    expect elm.bo.send(asking).map(debt => debt.cents) == [3700]
+    expect unpaid(elm.bo, elm.id).map(debt => debt.cents) == [3700]
   })
 }
 
@@ -44,7 +44,7 @@ test "a share of nothing isn't a debt" {
     elm.bo.send(Server.nights.set_away(elm.id, true, february(1, 28)))
     id = elm.ann.send(Server.bills.add(elm.id, Bill { ..february_bill, fixed: 0 }))
     elm.ann.send(closing(elm.ann, elm.id, id))
-    expect elm.ann.send(Server.payments.outstanding(elm.id)).map(it => it.debtor_name) == ["Cy"]
+    expect unpaid(elm.ann, elm.id).map(it => it.debtor.name) == ["Cy"]
   })
 }
 
@@ -56,7 +56,7 @@ test "a former organizer is still owed for a bill that they had no share of" {
     _ = elm.ann.send(Server.housemates.update(elm.id, ann.id, Edit.of(ann.details, from_march)))
     elm.ann.send(closing(elm.ann, elm.id, elm.ann.send(Server.bills.add(elm.id, february_bill))))
     elm.ann.send(Server.houses.hand_over(elm.id, person(elm.ann, elm.id, "Bo").id))
-    expect elm.ann.send(Server.payments.outstanding(elm.id)).map(it => it.cents) == [7500, 7500]
+    expect unpaid(elm.ann, elm.id).map(it => it.cents) == [7500, 7500]
   })
 }
 
@@ -68,7 +68,7 @@ test "a new organizer can't mark a share that's owed to the old one" {
     paying = Server.payments.set_paid(elm.id, id, person(elm.ann, elm.id, "Cy").id, true)
     expect elm.bo.send(paying) fails e and e.kind is :forbidden
     elm.ann.send(paying)
-    expect elm.cy.send(Server.payments.outstanding(elm.id)).is_empty()
+    expect unpaid(elm.cy, elm.id).is_empty()
   })
 }
 
@@ -79,10 +79,10 @@ test "someone who is removed and invited back can still see and settle what they
     cy = person(elm.ann, elm.id, "Cy")
     elm.ann.send(Server.housemates.remove(elm.id, Seen.of(cy)))
     _ = elm.cy.send(Server.invitations.accept(invite(elm.ann, elm.id, since_january("Cy"))))
-    expect elm.ann.send(Server.payments.outstanding(elm.id)).map(it => it.cents) == [3700, 6100]
-    expect elm.cy.send(Server.payments.outstanding(elm.id)).map(it => it.cents) == [6100]
+    expect unpaid(elm.ann, elm.id).map(it => it.cents) == [3700, 6100]
+    expect unpaid(elm.cy, elm.id).map(it => it.cents) == [6100]
     elm.cy.send(Server.payments.set_paid(elm.id, id, cy.id, true))
-    expect elm.ann.send(Server.payments.outstanding(elm.id)).map(it => it.cents) == [3700]
+    expect unpaid(elm.ann, elm.id).map(it => it.cents) == [3700]
   })
 }
 
@@ -93,7 +93,7 @@ test "someone new gets nothing of a removed housemate's by having the same name"
     elm.ann.send(Server.housemates.remove(elm.id, Seen.of(person(elm.ann, elm.id, "Cy"))))
     newcomer = joined("Cyril")
     _ = newcomer.send(Server.invitations.accept(invite(elm.ann, elm.id, since_january("Cy"))))
-    expect newcomer.send(Server.payments.outstanding(elm.id)).is_empty()
+    expect unpaid(newcomer, elm.id).is_empty()
     expect newcomer.send(Server.statements.list(elm.id)).is_empty()
   })
 }
@@ -113,8 +113,10 @@ test "the first screen adds up what's unpaid, apart from what's still open" with
       == ["Owed to you $128.00", "Your share of open bills $12.80"]
     expect anns.texts(css(".debts h3")) == ["Bo owes you $52.00", "Cy owes you $76.00"]
     expect bos.texts(css(".stats div")) == ["You owe $52.00", "Your share of open bills $11.80"]
-    expect bos.texts(css(".debts li div"))
-      == ["Electricity, $37.00 Feb 1 to Feb 28, 2027", "Internet, $15.00 Feb 1 to Feb 28, 2027"]
+    expect bos.texts(css(".debts li")) == [
+      "Electricity, your share Feb 1 to Feb 28, 2027 $37.00 Mark paid",
+      "Internet, your share Feb 1 to Feb 28, 2027 $15.00 Mark paid",
+    ]
 
     bos.click("Mark paid: Bo, Electricity, Feb 1 to Feb 28, 2027")
     expect bos.texts(css(".debts h3")) == ["You owe Ann $15.00"]

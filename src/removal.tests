@@ -10,10 +10,9 @@ import ./houses
 import ./invitations
 import ./main { play }
 import ./nights
-import ./payments
 import ./sample_house {
   ElmStreet, amounts, closing, elm_street, february_bill, invite, move_in, person, remove,
-  since_january,
+  since_january, mark, unpaid,
 }
 import ./statements
 
@@ -46,14 +45,7 @@ fn without_cy() -> (ElmStreet, Text) {
 }
 
 fn debts(asker: TestClient, house: Str) -> List<Text> {
-  unpaid = asker.send(Server.payments.outstanding(house))
-  unpaid.map(it => "{it.debtor_name} owes {it.payee_name} {it.cents}")
-}
-
-fn mark(asker: TestClient, house: Str, id: Str, name: Str, is_paid: Bool) {
-  shares = asker.send(Server.statements.one(house, id)).shares
-  share = shares.first_where(it => it.name == name) else panic("nobody has that name")
-  asker.send(Server.payments.set_paid(house, id, share.id, is_paid))
+  unpaid(asker, house).map(it => "{it.debtor.name} owes {it.creditor.name} {it.cents}")
 }
 
 fn house_names(asker: TestClient) -> List<Text> {

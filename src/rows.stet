@@ -29,6 +29,9 @@ pub fn Housemate.account(self) -> Text? {
   if @place is :taken(account) { account } else { none }
 }
 
+// Whose a place is, or was. One that nobody has taken stands for a person of its own.
+pub type Holder = account(Text) | place(Text)
+
 // `account` has an account's id and then a house's, so nobody can have two places in one house.
 pub data HousemateIndexes { account: store.Index<(Text, Text)>, code: store.Index<Text> }
 

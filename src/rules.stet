@@ -92,7 +92,10 @@ pub fn payers_have_places(before: State, after: State) -> Bool {
 
   have_joined and after.housemates.all_changes(before.housemates, ((house_id, id), _, now) => {
     now is not none
-      or after.open_bills.all().under(house_id).to_list().all(((_, it)) => payer_of(house_id, it) != id)
+      or after.open_bills.all()
+        .under(house_id)
+        .to_list()
+        .all(((_, it)) => payer_of(house_id, it) != id)
   })
 }
 

@@ -3,13 +3,16 @@ import calls { ExportCall, Seen }
 import server/scenarios { TestClient }
 import ../share/bill { Bill, Utility }
 import ../share/dates { Stay, day, february }
+import ../share/lines { Debt }
 import ../share/money { Amount, Money }
 import ./account { joined }
+import ./balances
 import ./bills
 import ./housemates { Details, Person }
 import ./houses
 import ./invitations
 import ./nights
+import ./payments
 import ./statements
 
 pub data ElmStreet { id: Text, ann: TestClient, bo: TestClient, cy: TestClient }
@@ -96,6 +99,23 @@ pub fn three_bills() -> (ElmStreet, ThreeBills) {
 pub fn amounts(asker: TestClient, house: Str, id: Str) -> List<Text> {
   shares = asker.send(Server.statements.one(house, id)).shares
   shares.map(share => "{share.name} {Money.units(share.charge.total())}")
+}
+
+// The lines of all their cards.
+pub fn unpaid(asker: TestClient, house: Str) -> List<Debt> {
+  asker.send(Server.balances.cards(house)).flat_map(card => card.lines.map(line => line.debt))
+}
+
+// What each person owes them, as in "Bo 30.00, Cy -5.00".
+pub fn owed_to(asker: TestClient, house: Str) -> Text {
+  cards = asker.send(Server.balances.cards(house))
+  cards.map(card => "{card.other.name} {Money.units(card.cents)}").sorted().join(", ")
+}
+
+pub fn mark(asker: TestClient, house: Str, id: Str, name: Str, is_paid: Bool) {
+  shares = asker.send(Server.statements.one(house, id)).shares
+  share = shares.first_where(it => it.name == name) else panic("nobody has that name")
+  asker.send(Server.payments.set_paid(house, id, share.id, is_paid))
 }
 
 // The call that closes a bill as it is now.

@@ -9,7 +9,7 @@ import ../share/calendar { Night }
 import ./ledger
 import ./room
 import ./rows {
-  ClosedBill, ClosedBillIndexes, House, HouseIndexes, Housemate, HousemateIndexes, Name,
+  ClosedBill, ClosedBillIndexes, Holder, House, HouseIndexes, Housemate, HousemateIndexes, Name,
   NightIndexes, OpenBill, PastPlaceIndexes,
 }
 import ./rules
@@ -59,6 +59,14 @@ pub fn State.place_of(self, account: Str, house_id: Str) -> ((Text, Text), House
   }
 
   @housemates.find(it => it.account, (account, house_id))
+}
+
+pub fn State.holder_of(self, house_id: Str, id: Str) -> Holder {
+  // The code and the rules both call this.
+  claim result == ledger.holder(self, house_id, id)
+
+  account = @housemates.get((house_id, id))?.account() else @past_places.get((house_id, id))
+  if account is some(holder) { :account(holder) } else { :place(id) }
 }
 
 pub const database = saved_state.Database<State>.new()

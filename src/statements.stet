@@ -30,7 +30,13 @@ pub data Review { bill: Bill, amounts: List<(Text, Int)> }
 pub type Stage = open(Review) | closed
 
 // An open bill that has no `payer_name` goes to whoever closes it.
-pub data Statement { id: Text, bill: Bill, payer_name: Text?, shares: List<ShownShare>, stage: Stage }
+pub data Statement {
+  id: Text,
+  bill: Bill,
+  payer_name: Text?,
+  shares: List<ShownShare>,
+  stage: Stage,
+}
 
 // `my_share` is in cents. An organizer who didn't live in the house at the time has none.
 pub data ListedBill { key id: Text, bill: Bill, payer_name: Text?, my_share: Int?, is_closed: Bool }
@@ -183,9 +189,10 @@ spec fn reports(shown_shares: [ShownShare], shares: [Share]) -> Bool {
 
 spec fn shows_payment(db: State, house_id: Str, bill_id: Str, share: ShownShare) -> Bool {
   closed = ledger.closed_bill(db, house_id, bill_id) else return share.payment == :not_due
-  if share.id == closed.payee.id or share.charge.total() == 0 { return share.payment == :not_due }
+  is_payers = ledger.holder(db, house_id, share.id) == ledger.holder(db, house_id, closed.payee.id)
+  if is_payers or share.charge.total() == 0 { return share.payment == :not_due }
   share.payment
-    == if db.paid_shares.row((house_id, bill_id, share.id)) is none { :unpaid } else { :paid }
+    == if ledger.is_cleared(db, house_id, :share(bill_id, share.id)) { :paid } else { :unpaid }
 }
 
 spec fn is_part_of(part: Calendar, whole: Calendar) -> Bool {

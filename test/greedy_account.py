@@ -71,7 +71,8 @@ def time_every_export(house):
     ask("bills/update", id=bill_id, change=change(bill, gas_bill(**YEAR)))
     ask("statements/list")
     ask("bills/close", id=bill_id, seen=ask("statements/one", id=bill_id)["stage"]["open"])
-    ask("payments/outstanding")
+    ask("balances/cards")
+    ask("bills/suggested_payers")
     ask("payments/set_paid", bill_id=bill_id, debtor_id=bo, is_paid=True)
 
     ask("housemates/remove", seen=ask("housemates/list")[-1])
@@ -164,7 +165,7 @@ def time_a_removed_housemate():
     timed("houses/one", browser=bo, house_id=house)
     [bill] = timed("statements/list", browser=bo, house_id=house)
     timed("statements/one", browser=bo, house_id=house, id=bill["id"])
-    assert [debt["cents"] for debt in timed("payments/outstanding", browser=bo, house_id=house)] == [10_000]
+    assert [card["cents"] for card in timed("balances/cards", browser=bo, house_id=house)] == [-10_000]
 
 
 with signed_in_server() as server:

@@ -6,6 +6,10 @@ import time
 from served import add_and_close, call, gas_bill, signed_in_server
 
 
+def line_counts(house):
+    return [len(card["lines"]) for card in call("balances/cards", house_id=house)]
+
+
 def check_large_house():
     house = call("houses/start", name="Co-op", currency="usd", first_night="2011-01-01")
     for number in range(19):
@@ -25,7 +29,7 @@ def check_large_house():
 
     # Ann pays $10 of each monthly bill, and a twentieth of the largest one's fixed charge.
     assert [bill["my_share"] for bill in bills] == [1_000] * 120 + [5_000_000]
-    assert len(call("payments/outstanding", house_id=house)) == 121 * 19
+    assert line_counts(house) == [121] * 19
 
 
 def check_room_for_a_decade():
@@ -41,7 +45,7 @@ def check_room_for_a_decade():
             for _ in range(7):
                 add_and_close(house, f"{year}-{month:02}-01", f"{year}-{month:02}-{days}")
     assert len(call("statements/list", house_id=house)) == 840
-    assert len(call("payments/outstanding", house_id=house)) == 840 * 29
+    assert line_counts(house) == [84] * 290
 
 
 def check_handing_over():

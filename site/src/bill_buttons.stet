@@ -10,7 +10,13 @@ import ../../src/statements { Review }
 import ./bill_forms { BillEditor }
 
 // `waiting` names those who share the bill but haven't joined.
-pub view OrganizerButtons(house: MyHouse, id: Text, review: Review, payer: Text, waiting: List<Text>) {
+pub view OrganizerButtons(
+  house: MyHouse,
+  id: Text,
+  review: Review,
+  payer: Text,
+  waiting: List<Text>,
+) {
   live deleting = calls.deciding_on(review.bill)
   live closing = calls.deciding_on(review)
   var is_editing = false

@@ -44,7 +44,11 @@ view NewBillDialog(house: MyHouse, people: List<Person>, suggestions: List<Sugge
     >
       <h2>"New bill"</h2>
       <BillFields bill={edit @draft} house={house} on.pick_utility={follow_utility()}>
-        <PayerField payer_id={edit @draft.payer_id} people={people} on.pick={@has_picked_payer = true}/>
+        <PayerField
+          payer_id={edit @draft.payer_id}
+          people={people}
+          on.pick={@has_picked_payer = true}
+        />
       </BillFields>
       <FormButtons submit="Add" on.cancel={on.close()}/>
     </form>
@@ -67,7 +71,11 @@ pub view BillEditor(house: MyHouse, id: Text, bill: Bill, on.close) {
       <h2>"Edit bill"</h2>
       <BillFields bill={edit @draft} house={house} id={id}>
         if @people is some(people) {
-          <PayerField payer_id={edit @draft.payer_id} people={people} may_be_blank={bill.payer_id is none}/>
+          <PayerField
+            payer_id={edit @draft.payer_id}
+            people={people}
+            may_be_blank={bill.payer_id is none}
+          />
         }
       </BillFields>
       <FormButtons submit="Save" on.cancel={on.close()}/>
@@ -76,7 +84,12 @@ pub view BillEditor(house: MyHouse, id: Text, bill: Bill, on.close) {
 }
 
 // Only a bill from before there were payers may go on having none.
-view PayerField(edit payer_id: Draft<Text?>, people: List<Person>, may_be_blank: Bool = false, on.pick) {
+view PayerField(
+  edit payer_id: Draft<Text?>,
+  people: List<Person>,
+  may_be_blank: Bool = false,
+  on.pick,
+) {
   <label>
     "Paid by"
     <select value={edit @payer_id} on.change={on.pick()}>
@@ -89,7 +102,13 @@ view PayerField(edit payer_id: Draft<Text?>, people: List<Person>, may_be_blank:
 }
 
 // `children` is the field for who paid.
-view BillFields(edit bill: Draft<Bill>, house: MyHouse, id: Text? = none, children: view(), on.pick_utility) {
+view BillFields(
+  edit bill: Draft<Bill>,
+  house: MyHouse,
+  id: Text? = none,
+  children: view(),
+  on.pick_utility,
+) {
   <div class="field-pair">
     <label>
       "Utility"

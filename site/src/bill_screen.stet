@@ -29,7 +29,13 @@ view BillScreen(house_id: Text, id: Text) at "/houses/{house_id}/bills/{id}" in 
       </hgroup>
     </div>
     if @house.is_organizer and @statement.stage is :open(review) {
-      <OrganizerButtons house={@house} id={id} review={review} payer={@statement.payer_name else @house.my_name} waiting={@waiting}/>
+      <OrganizerButtons
+        house={@house}
+        id={id}
+        review={review}
+        payer={@statement.payer_name else @house.my_name}
+        waiting={@waiting}
+      />
     }
   </header>
   <p class="stage">

@@ -1,17 +1,17 @@
 // A house's first screen, which lists its bills.
 import icons { Icon }
+import ../../src/balances
 import ../../src/houses { MyHouse }
-import ../../src/payments
 import ../../src/statements
 import ./bill_forms { NewBill }
 import ./bills_table { BillsTable }
-import ./debts { Debts, Totals }
+import ./debts { Cards, Totals }
 import ./house_layout { HouseLayout }
 
 view BillsScreen(house_id: Text) at "/houses/{house_id}" in HouseLayout {
   live house = await Server.houses.one(house_id)
   live bills = await Server.statements.list(house_id)
-  live unpaid = await Server.payments.outstanding(house_id)
+  live cards = await Server.balances.cards(house_id)
   var is_adding = false
 
   <title>"Bills at {@house.name}"</title>
@@ -26,8 +26,8 @@ view BillsScreen(house_id: Text) at "/houses/{house_id}" in HouseLayout {
   if @bills.is_empty() {
     <NoBills house={@house}/>
   } else {
-    <Totals house={@house} bills={@bills} debts={@unpaid}/>
-    if not @unpaid.is_empty() { <Debts house={@house} debts={@unpaid}/> }
+    <Totals house={@house} bills={@bills} cards={@cards}/>
+    if not @cards.is_empty() { <Cards house={@house} cards={@cards}/> }
     <section>
       <h2>"Every bill"</h2>
       <BillsTable house={@house} bills={@bills}/>

@@ -1,13 +1,16 @@
 // What the reader owes and is owed.
 import widgets/toasts
+import ../../share/lines { Line }
+import ../../src/balances { Card }
 import ../../src/houses { MyHouse }
-import ../../src/payments { Debt }
+import ../../src/payments
 import ../../src/statements { ListedBill }
+import ./line_list { LineList }
 import ./words { money }
 
-pub view Totals(house: MyHouse, bills: List<ListedBill>, debts: List<Debt>) {
-  live owing = debts.filter(debt => debt.is_owed_by_me).sum(debt => debt.cents)
-  live owed = debts.filter(debt => not debt.is_owed_by_me).sum(debt => debt.cents)
+pub view Totals(house: MyHouse, bills: List<ListedBill>, cards: List<Card>) {
+  live owing = -cards.filter(card => card.cents < 0).sum(card => card.cents)
+  live owed = cards.filter(card => card.cents > 0).sum(card => card.cents)
   live coming = bills.filter(bill => not bill.is_closed).sum(bill => bill.my_share else 0)
 
   <dl class="stats totals">
@@ -24,62 +27,57 @@ pub view Totals(house: MyHouse, bills: List<ListedBill>, debts: List<Debt>) {
 }
 
 // There's a card for each person to settle up with.
-pub view Debts(house: MyHouse, debts: List<Debt>) {
-  live pairs = Set.of(debts.map(debt => (debt.debtor_id, debt.payee_id)))
-
+pub view Cards(house: MyHouse, cards: List<Card>) {
   <div class="debts">
-    for pair in @pairs key pair {
-      <DebtCard
-        house={house}
-        debts={debts.filter(debt => (debt.debtor_id, debt.payee_id) == pair)}
-      />
-    }
+    for card in cards key card.other.id { <BalanceCard house={house} card={card}/> }
   </div>
 }
 
-view DebtCard(house: MyHouse, debts: List<Debt>) {
-  live total = money(debts.sum(debt => debt.cents), house.currency)
-
-  first = debts.first() else return
+view BalanceCard(house: MyHouse, card: Card) {
+  live amount = money(card.cents.abs(), house.currency)
 
   <div class="card">
     <h3>
-      if first.is_owed_by_me {
-        "You owe {first.payee_name} {@total}"
+      if card.cents < 0 {
+        "You owe {card.other.name} {@amount}"
+      } else if card.cents > 0 {
+        "{card.other.name} owes you {@amount}"
       } else {
-        "{first.debtor_name} owes you {@total}"
+        "You and {card.other.name} are even"
       }
     </h3>
-    <ul class="list">
-      for debt in debts key debt.bill_id { <DebtRow house={house} debt={debt}/> }
-    </ul>
+    <LineList
+      lines={card.lines}
+      other={card.other.name}
+      is_owed_by_me={card.cents < 0}
+      currency={house.currency}
+    >
+      view button(line) {
+        if line.may_clear { <ClearButton house={house} line={line}/> }
+      }
+    </LineList>
   </div>
 }
 
-view DebtRow(house: MyHouse, debt: Debt) {
-  live utility = debt.bill.utility.label
-  live period = words.period(debt.bill.period)
-
-  <li>
-    <div>"{@utility}, {money(debt.cents, house.currency)}"<small>{@period}</small></div>
-    if debt.may_mark_paid {
-      <button
-        class="small"
-        aria-label="Mark paid: {debt.debtor_name}, {@utility}, {@period}"
-        on.click={mark_paid(house.id, debt)}
-      >
-        "Mark paid"
-      </button>
-    }
-  </li>
+view ClearButton(house: MyHouse, line: Line) {
+  if line.debt.source is :share(bill_id, debtor_id)
+      and line.debt.reason is :share(utility, period) {
+    <button
+      class="small"
+      aria-label="Mark paid: {line.debt.debtor.name}, {utility.label}, {words.period(period)}"
+      on.click={mark_paid(house.id, bill_id, debtor_id)}
+    >
+      "Mark paid"
+    </button>
+  }
 }
 
 // This isn't in the row's view, since the row goes while Undo is still on offer.
-action mark_paid(house_id: Text, debt: Debt) {
+action mark_paid(house_id: Text, bill_id: Text, debtor_id: Text) {
   overlap if running
 
-  await Server.payments.set_paid(house_id, debt.bill_id, debt.debtor_id, true)
+  await Server.payments.set_paid(house_id, bill_id, debtor_id, true)
   if await toasts.show_with_button("Marked as paid.", "Undo") {
-    await Server.payments.set_paid(house_id, debt.bill_id, debt.debtor_id, false)
+    await Server.payments.set_paid(house_id, bill_id, debtor_id, false)
   }
 }

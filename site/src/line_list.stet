@@ -1,0 +1,33 @@
+// The lines that add up to a balance.
+import ../../share/lines { Line }
+import ../../share/money { Currency }
+import ./words
+
+// `is_owed_by_me` says which way the balance goes. A line that goes the other way is negative.
+pub view LineList(
+  lines: List<Line>,
+  other: Text,
+  is_owed_by_me: Bool,
+  currency: Currency,
+  button: view(Line),
+) {
+  <ul class="list lines">
+    for line in lines key line.debt.source {
+      <li>
+        <div>
+          match line.debt.reason {
+            :share(utility, period) => {
+              whose = if line.is_owed_by_me { "your" } else { "{other}'s" }
+              "{utility.label}, {whose} share"
+              <small>{words.period(period)}</small>
+            }
+          }
+        </div>
+        <span class="number">
+          {words.money(if is_owed_by_me { -line.cents() } else { line.cents() }, currency)}
+        </span>
+        button(line)
+      </li>
+    }
+  </ul>
+}

@@ -1,0 +1,90 @@
+import calls { Edit }
+import test_tabs { css }
+import server/scenarios
+import ./housemates
+import ./invitations
+import ./main { play }
+import ./statements
+import ./sample_house {
+  elm_street, fixed_bill, invite, mark, owed_to, person, remove, since_january, three_bills,
+}
+
+with scenarios
+
+test "two people's shares of each other's bills are netted" {
+  play(() => {
+    (elm, bills) = three_bills()
+    expect owed_to(elm.ann, elm.id) == "Bo 30.00, Cy 35.00"
+    expect owed_to(elm.bo, elm.id) == "Ann -30.00, Cy 5.00"
+    expect owed_to(elm.cy, elm.id) == "Ann -35.00, Bo -5.00"
+    expect elm.bo.send(Server.statements.one(elm.id, bills.gas)).shares.map(it => it.payment)
+      == [:unpaid, :not_due, :unpaid]
+    expect mark(elm.ann, elm.id, bills.gas, "Cy", true) fails e and e.kind is :forbidden
+
+    mark(elm.cy, elm.id, bills.electricity, "Cy", true)
+    expect owed_to(elm.ann, elm.id) == "Bo 30.00, Cy -15.00"
+  })
+}
+
+test "someone who has held two places has one card, under the name that they have now" {
+  play(() => {
+    (elm, _) = three_bills()
+    remove(elm.ann, elm.id, "Bo")
+    code = invite(elm.ann, elm.id, since_january("Robert"))
+    _ = elm.enter_and_close(fixed_bill(:water, 30), "Ann")
+    expect owed_to(elm.ann, elm.id) == "Bo 30.00, Cy 45.00, Robert 10.00"
+
+    _ = elm.bo.send(Server.invitations.accept(code))
+    expect owed_to(elm.ann, elm.id) == "Cy 45.00, Robert 40.00"
+    expect owed_to(elm.bo, elm.id) == "Ann -40.00, Cy 5.00"
+  })
+}
+
+test "someone who has been removed isn't told a new name" {
+  play(() => {
+    (elm, _) = three_bills()
+    remove(elm.ann, elm.id, "Bo")
+    cy = person(elm.ann, elm.id, "Cy")
+    _ = elm.ann.send(
+      Server.housemates.update(elm.id, cy.id, Edit.of(cy.details, since_january("Cyril")))
+    )
+    expect owed_to(elm.ann, elm.id) == "Bo 30.00, Cyril 35.00"
+    expect owed_to(elm.bo, elm.id) == "Ann -30.00, Cy 5.00"
+  })
+}
+
+test "nothing is due from a payer who comes to hold another of their bill's shares" {
+  play(() => {
+    elm = elm_street()
+    code = invite(elm.ann, elm.id, since_january("Bo again"))
+    id = elm.enter_and_close(fixed_bill(:water, 40), "Bo")
+    remove(elm.ann, elm.id, "Bo")
+    _ = elm.bo.send(Server.invitations.accept(code))
+    expect owed_to(elm.bo, elm.id) == "Ann 10.00, Cy 10.00"
+    expect elm.bo.send(Server.statements.one(elm.id, id)).shares.map(it => it.payment)
+      == [:unpaid, :not_due, :unpaid, :not_due]
+  })
+}
+
+// ## Through the page
+
+test "each card's lines add up to its balance, and the balances to the totals" with test_tabs {
+  play(() => {
+    (elm, _) = three_bills()
+    [anns, bos, cys] = [elm.ann, elm.bo, elm.cy].map(it => it.open_tab("/")) else never
+    open_bills = "Your share of open bills $0.00"
+    expect anns.texts(css(".stats div")) == ["Owed to you $65.00", open_bills]
+    expect bos.texts(css(".stats div")) == ["You owe $30.00", "Owed to you $5.00", open_bills]
+    expect cys.texts(css(".stats div")) == ["You owe $40.00", open_bills]
+    expect bos.texts(css(".debts h3")) == ["You owe Ann $30.00", "Cy owes you $5.00"]
+    expect bos.texts(css(".debts li")) == [
+      "Electricity, your share Feb 1 to Feb 28, 2027 $50.00 Mark paid",
+      "Gas, Ann's share Feb 1 to Feb 28, 2027 -$20.00 Mark paid",
+      "Gas, Cy's share Feb 1 to Feb 28, 2027 $20.00 Mark paid",
+      "Internet, your share Feb 1 to Feb 28, 2027 -$15.00 Mark paid",
+    ]
+
+    cys.click("Mark paid: Cy, Electricity, Feb 1 to Feb 28, 2027")
+    expect cys.texts(css(".debts h3")).sorted() == ["Ann owes you $15.00", "You owe Bo $5.00"]
+  })
+}
