@@ -3,6 +3,9 @@
 pub type Money = Decimal(2)
 pub type Amount = Money where 0 <= it <= 1_000_000, "Enter an amount from 0 to 1,000,000."
 
+pub type PaymentAmount = Money
+  where 0.01 <= it <= 1_000_000, "Enter an amount from 0.01 to 1,000,000."
+
 // This has room for a whole bill, which is two Amounts.
 pub type Cents = Int where 0 <= it <= 200_000_000
 

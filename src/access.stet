@@ -31,8 +31,8 @@ pub spec fn Viewer.is_as_saved(self, db: State) -> Bool {
     and @is_organizer == ledger.organizes(db, @house_id, @id)
 }
 
-// Someone who may see their own bills in a house. `place` is none if they've been removed from it,
-// and then they get no Viewer, which is the way to everything else.
+// Someone who may see their own bills, cards and history in a house. `place` is none if they've
+// been removed from it, and then they get no Viewer, which is the way to everything else.
 pub check BillViewer {
   pub readonly house_id: Text,
   pub readonly house: House,
@@ -74,7 +74,11 @@ fn admit(db: State, user: User, house_id: Str) -> BillViewer? {
   })
 
   viewer = BillViewer { house_id, house, account: user.id, place, reader }
-  if viewer.place is not none or has_closed_bill(db, viewer) { viewer } else { none }
+  if viewer.place is not none or has_closed_bill(db, viewer) or has_transfer(db, viewer) {
+    viewer
+  } else {
+    none
+  }
 }
 
 // A stranger gets the same refusal whether or not there's such a house.
@@ -115,7 +119,7 @@ pub fn BillViewer.has_held(self, db: State, id: Str) -> Bool {
 }
 
 // The houses in which the user has a place, and then those that they've been removed from but have
-// a closed bill in.
+// a closed bill or any history in.
 pub fn houses(db: State, user: User) -> List<BillViewer> {
   claim every viewer in result { viewer.account == user.id and viewer.is_as_saved(db) }
   claim every id: Text {

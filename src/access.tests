@@ -13,6 +13,7 @@ import ./main { play }
 import ./nights
 import ./payments
 import ./reset { reset_code }
+import ./transfers
 import ./sample_house {
   closing, february_bill, invite, move_in, person, since_january, start_house,
 }
@@ -39,7 +40,7 @@ const not_for_housemates: Text = "/_calls/* except "
     "account/*", "reset/*", "session", "sign_out", "houses/mine", "houses/one", "houses/start",
     "housemates/list", "invitations/look_at", "invitations/accept", "nights/in_month",
     "nights/set_away", "nights/set_guests", "statements/list", "statements/one",
-    "balances/cards", "payments/set_paid",
+    "balances/cards", "transfers/*", "payments/set_paid",
   ]
     .map(path => "/_calls/{path}")
     .join(" ")
@@ -90,6 +91,10 @@ fn change_bills(organizer: TestClient, house: Str, name: Str) {
   organizer.send(closing(organizer, house, id))
   debtor = person(organizer, house, "mate-{name}")
   organizer.send(Server.payments.set_paid(house, id, debtor.id, true))
+  for cancels in [true, false] {
+    paid = organizer.send(Server.transfers.record(house, debtor.id, :sender, 5, "from {name}"))
+    if cancels { organizer.send(Server.transfers.cancel(house, paid)) }
+  }
 }
 
 // A link works only once, so this also shows the search one that hasn't been used up.

@@ -6,13 +6,19 @@ import ./rows { Holder }
 import ./state { State }
 
 // `cents` is what the other person owes the user, which is negative if it's the user who owes.
-pub data Card { other: Party, cents: Int, lines: List<Line> }
+pub data Card { me: Party, other: Party, cents: Int, lines: List<Line> }
 
 export query cards(user: User, db: State, house_id: Text) -> List<Card> {
   viewer = access.bill_viewer_for(db, user, house_id)
   by_person(db, house_id, standing_lines(db, viewer))
     .values()
     .map(lines => card_of(db, viewer, lines))
+}
+
+// The viewer's card with whoever holds or held this place, if they have one.
+pub fn card_with(db: State, viewer: BillViewer, other_id: Str) -> Card? {
+  groups = by_person(db, viewer.house_id, standing_lines(db, viewer))
+  card_of(db, viewer, try groups.get(db.holder_of(viewer.house_id, other_id)))
 }
 
 fn standing_lines(db: State, viewer: BillViewer) -> List<Line> {
@@ -22,7 +28,7 @@ fn standing_lines(db: State, viewer: BillViewer) -> List<Line> {
 }
 
 fn standing_line(db: State, viewer: BillViewer, source: LineKey) -> Line? {
-  if is_cleared(db, viewer.house_id, source) { return none }
+  if access.is_cleared(db, viewer, source) { return none }
   line = try access.line(db, viewer, source)
   if is_due(db, viewer.house_id, line.debt.debtor.id, line.debt.creditor.id, line.debt.cents) {
     line
@@ -34,12 +40,6 @@ fn standing_line(db: State, viewer: BillViewer, source: LineKey) -> Line? {
 // Nobody owes themselves anything, even if they've held two places.
 pub fn is_due(db: State, house_id: Str, debtor_id: Str, creditor_id: Str, cents: Int) -> Bool {
   cents > 0 and db.holder_of(house_id, debtor_id) != db.holder_of(house_id, creditor_id)
-}
-
-pub fn is_cleared(db: State, house_id: Str, source: LineKey) -> Bool {
-  match source {
-    :share(bill_id, debtor_id) => db.paid_shares.has((house_id, bill_id, debtor_id))
-  }
 }
 
 fn by_person(db: State, house_id: Str, lines: [Line]) -> Map<Holder, List<Line>> {
@@ -54,6 +54,7 @@ fn by_person(db: State, house_id: Str, lines: [Line]) -> Map<Holder, List<Line>>
 fn card_of(db: State, viewer: BillViewer, lines: [Line]) -> Card {
   last = lines.last() else panic("a card has a line")
   Card {
+    me: access.present_party(db, viewer, last.me()),
     other: access.present_party(db, viewer, last.other()),
     cents: lines.sum(line => line.cents()),
     lines,

@@ -24,7 +24,8 @@ pub data MyHouse {
 }
 
 export query mine(user: User, db: State) -> List<ListedHouse> {
-  // It has each house in which they have a place or a closed bill, and says if it's only a bill.
+  // It has each house in which they have a place, a closed bill or any history, and says if they've
+  // been removed.
   claim succeeds and every id: Text {
     result.any(listed => listed.id == id) == ledger.may_see_house(db, id, user.id)
   }

@@ -8,7 +8,7 @@ import ../share/calendar { Night }
 import ../share/dates { Period }
 import ../share/lines { Debt, LineKey, Party }
 import ../share/split { Share, Sharer }
-import ./rows { ClosedBill, Holder, Housemate, HousemateIndexes }
+import ./rows { ClosedBill, Holder, Housemate, HousemateIndexes, Transfer }
 import ./state { State }
 
 // ## People
@@ -177,11 +177,13 @@ spec fn comes_with_place(db: State, house_id: Str, viewer_id: Str, id: Str) -> B
     or lives_there_during(viewer, bill.period)
 }
 
-// Someone who has been removed keeps the house if they have a closed bill in it.
+// Someone who has been removed keeps the house if they have a closed bill or any history in it.
 pub spec fn may_see_house(db: State, house_id: Str, account: Str) -> Bool {
   opaque
 
-  has_place(db, house_id, account) or any id: Text { is_own_closed_bill(db, house_id, account, id) }
+  has_place(db, house_id, account)
+    or any id: Text { is_own_closed_bill(db, house_id, account, id) }
+    or any id: Text { is_own_transfer(db, house_id, account, id) }
 }
 
 pub type Housemates = store.Table<(Text, Text), Housemate, store.InMemory, HousemateIndexes>
@@ -215,6 +217,20 @@ pub spec fn bills_have_sharers(db: State) -> Bool {
 
 // ## Debts
 
+pub spec fn transfer(db: State, house_id: Str, id: Str) -> Transfer? {
+  row = try db.transfers.row((house_id, id))
+  row.read(private_rows.read_as(house_id))
+}
+
+// Whether this is a payment or a settlement, and the account is one of its two people.
+pub spec fn is_own_transfer(db: State, house_id: Str, account: Str, id: Str) -> Bool {
+  opaque
+
+  it = transfer(db, house_id, id) else return false
+  holder(db, house_id, it.sender.id) == :account(account)
+    or holder(db, house_id, it.receiver.id) == :account(account)
+}
+
 // What a line is for, whether or not it still stands.
 pub spec fn debt(db: State, house_id: Str, source: LineKey) -> Debt? {
   opaque
@@ -231,13 +247,25 @@ pub spec fn debt(db: State, house_id: Str, source: LineKey) -> Debt? {
         cents: share.charge.total(),
       }
     }
+    :payment(id) => {
+      paid = try transfer(db, house_id, id)
+      :payment(note) = paid.purpose else return none
+      Debt {
+        source,
+        reason: :payment(note, paid.recorded.at),
+        debtor: paid.receiver,
+        creditor: paid.sender,
+        cents: paid.cents,
+      }
+    }
   }
 }
 
-// Whether a share has been marked as paid.
+// Whether a share has been marked as paid, or a payment canceled.
 pub spec fn is_cleared(db: State, house_id: Str, source: LineKey) -> Bool {
   match source {
     :share(bill_id, debtor_id) => db.paid_shares.row((house_id, bill_id, debtor_id)) is not none
+    :payment(id) => transfer(db, house_id, id) is some(it) and it.reversed is not none
   }
 }
 

@@ -16,8 +16,8 @@ import ./access
 import ./routes
 import ./state { database }
 
-// Apart from the rules, only someone who has a place or a closed bill in a house can look inside
-// its private rows.
+// Apart from the rules, only someone who has a place, a closed bill or any history in a house can
+// look inside its private rows.
 claim never uses private_rows.read_as except [
   access.admit,
   state.State.rules,

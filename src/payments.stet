@@ -15,11 +15,7 @@ pub fn status(db: State, viewer: BillViewer, divided: DividedBill, share: Share)
     return :not_due
   }
 
-  if balances.is_cleared(db, viewer.house_id, :share(divided.id, share.sharer.id)) {
-    :paid
-  } else {
-    :unpaid
-  }
+  if access.is_cleared(db, viewer, :share(divided.id, share.sharer.id)) { :paid } else { :unpaid }
 }
 
 export mutation set_paid(

@@ -13,6 +13,7 @@ import ./payments
 import ./reset
 import ./state { database }
 import ./statements
+import ./transfers
 
 pub fn config() -> http.Config {
   http.Config {
@@ -32,6 +33,7 @@ pub fn add(edit router: backend.Router) {
   payments.add_routes(edit router)
   reset.add_routes(edit router)
   statements.add_routes(edit router)
+  transfers.add_routes(edit router)
   backend.add_sign_out(edit router, database)
   router.background(() => account_mail.send_codes(database))
   router.background(() => account_mail.send_links(database))

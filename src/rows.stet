@@ -2,9 +2,10 @@
 import time { Date }
 import server/private_rows { Private }
 import server/store
-import ../share/bill { Bill }
+import ../share/bill { Bill, Note }
 import ../share/calendar { Night }
 import ../share/dates { Period, Stay }
+import ../share/lines { Party }
 import ../share/money { Currency }
 import ../share/split { Share }
 
@@ -80,5 +81,38 @@ pub ClosedBillIndexes is store.Indexes<(Text, Text), Private<ClosedBill>> {
     closed = stored.read_for_index(@shares)
     room = room_for_shares(closed.shares.size, closed.bill.period)
     @shares.add_amount(key.0, room)
+  }
+}
+
+pub type Side = sender | receiver
+
+// Which of the two did something, and when.
+pub data Stamp { by: Side, at: Moment }
+
+pub type Purpose = | payment(note: Note)
+
+// Money that passed between two places. `account` recorded it, and it counts toward their limit.
+pub data Transfer {
+  sender: Party,
+  receiver: Party,
+  cents: Int,
+  purpose: Purpose,
+  account: Text,
+  recorded: Stamp,
+  reversed: Stamp? = none,
+}
+
+pub fn Transfer.party(self, side: Side) -> Party {
+  if side == :sender { @sender } else { @receiver }
+}
+
+// `place` has a house's id and then a housemate's.
+pub data TransferIndexes { place: store.Index<(Text, Text)> }
+
+pub TransferIndexes is store.Indexes<(Text, Text), Private<Transfer>> {
+  fn add_keys(edit self, key: (Text, Text), stored: Private<Transfer>) {
+    transfer = stored.read_for_index(@place)
+    @place.add((key.0, transfer.sender.id))
+    @place.add((key.0, transfer.receiver.id))
   }
 }

@@ -2,7 +2,7 @@
 // State after it, and `account` is whoever made the change.
 import server/private_rows { Private }
 import ./ledger
-import ./rows { Housemate, OpenBill }
+import ./rows { Housemate, OpenBill, Transfer }
 import ./state { State }
 
 fn organizes(db: State, account: Str, house_id: Str) -> Bool {
@@ -160,5 +160,30 @@ pub fn only_own_paid_shares(before: State, after: State, account: Str) -> Bool {
     if before.past_places.get((house_id, payee_id)) == account { return true }
     ((_, id), _) = before.place_of(account, house_id) else return false
     id == debtor_id or id == payee_id or before.past_places.get((house_id, debtor_id)) == account
+  })
+}
+
+fn transfer_in(house_id: Str, stored: Private<Transfer>?) -> Transfer? {
+  (try stored).read(private_rows.read_as(house_id))
+}
+
+// Each stamp names whoever made it. Someone who has been removed can only speak for a payment to
+// them.
+pub fn only_own_transfers(before: State, after: State, account: Str) -> Bool {
+  after.transfers.all_changes(before.transfers, ((house_id, _), was, now) => {
+    transfer = transfer_in(house_id, now) else return false
+    stamp = transfer.reversed else transfer.recorded
+    before.holder_of(house_id, transfer.party(stamp.by).id) == :account(account)
+      and (was is not none or transfer.account == account)
+      and (before.place_of(account, house_id) is not none or stamp.by == :receiver)
+  })
+}
+
+pub fn transfers_are_kept(before: State, after: State) -> Bool {
+  after.transfers.all_changes(before.transfers, ((house_id, _), was, now) => {
+    transfer = transfer_in(house_id, now) else return false
+    if was is none { return transfer.reversed is none }
+    transfer.reversed is not none
+      and transfer_in(house_id, was) == Transfer { ..transfer, reversed: none }
   })
 }

@@ -1,10 +1,10 @@
 // The house that most scenes start from.
 import calls { ExportCall, Seen }
 import server/scenarios { TestClient }
-import ../share/bill { Bill, Utility }
+import ../share/bill { Bill, Note, Utility }
 import ../share/dates { Stay, day, february }
 import ../share/lines { Debt }
-import ../share/money { Amount, Money }
+import ../share/money { Amount, Money, PaymentAmount }
 import ./account { joined }
 import ./balances
 import ./bills
@@ -13,7 +13,9 @@ import ./houses
 import ./invitations
 import ./nights
 import ./payments
+import ./rows { Side }
 import ./statements
+import ./transfers
 
 pub data ElmStreet { id: Text, ann: TestClient, bo: TestClient, cy: TestClient }
 
@@ -110,6 +112,18 @@ pub fn unpaid(asker: TestClient, house: Str) -> List<Debt> {
 pub fn owed_to(asker: TestClient, house: Str) -> Text {
   cards = asker.send(Server.balances.cards(house))
   cards.map(card => "{card.other.name} {Money.units(card.cents)}").sorted().join(", ")
+}
+
+// `side` is the recorder's own. Returns the payment's id.
+pub fn ElmStreet.pay(
+  self,
+  recorder: TestClient,
+  side: Side,
+  other: Str,
+  amount: PaymentAmount,
+  note: Note = "",
+) -> Text {
+  recorder.send(Server.transfers.record(@id, person(@ann, @id, other).id, side, amount, note))
 }
 
 pub fn mark(asker: TestClient, house: Str, id: Str, name: Str, is_paid: Bool) {

@@ -10,7 +10,7 @@ import ./ledger
 import ./room
 import ./rows {
   ClosedBill, ClosedBillIndexes, Holder, House, HouseIndexes, Housemate, HousemateIndexes, Name,
-  NightIndexes, OpenBill, PastPlaceIndexes,
+  NightIndexes, OpenBill, PastPlaceIndexes, Transfer, TransferIndexes,
 }
 import ./rules
 
@@ -41,6 +41,10 @@ pub type State {
 
   // When each share was marked as paid, by house, bill and housemate.
   pub paid_shares: store.Table<(Text, Text, Text), Moment> = store.Table(),
+
+  // Payments, by house and id. Each is private to its house.
+  pub transfers: store.Table<(Text, Text), Private<Transfer>, store.InMemory, TransferIndexes> =
+    store.Table(),
 }
 
 pub State is store.Tables { paid_shares as "payments" }
@@ -93,6 +97,7 @@ pub State is saved_state.Stored {
       open_bills: _,
       closed_bills: _,
       paid_shares: _,
+      transfers: _,
     } = after
 
     account = copy tx.user_id
@@ -102,6 +107,18 @@ pub State is saved_state.Stored {
       rules.only_own_paid_shares(before, after, account),
     )
     proved require kept_paid_shares
+
+    kept_own_transfers = tx.keeps_rule(
+      "only its two people can record or reverse a payment or a settlement",
+      rules.only_own_transfers(before, after, account),
+    )
+    proved require kept_own_transfers
+
+    kept_transfers = tx.keeps_rule(
+      "a payment or a settlement can be reversed once, and is never edited or deleted",
+      rules.transfers_are_kept(before, after),
+    )
+    proved require kept_transfers
 
     kept_names = tx.keeps_rule(
       "nobody can name someone else's account",

@@ -2,8 +2,9 @@
 // rule were weakened or removed.
 import ../share/bill { Bill }
 import ../share/dates { Day, Period, Stay, day }
+import ../share/lines { Party }
 import ../share/split { Share, sharer }
-import ./rows { Payee, Place }
+import ./rows { Payee, Place, Side, Stamp }
 import ./sample_house { february_bill }
 
 const elm = House { name: "Elm Street", currency: :usd, organizer: "ann" }
@@ -167,6 +168,61 @@ test "someone who has been removed can only say whether they've been paid" {
 
   expect is_recorded == (account == "ed")
   expect not is_allowed_from(before, account, db => db.paid_shares.remove(("elm", "closed", "d")))
+}
+
+fn stamp(by: Side) -> Stamp { Stamp { by, at: Moment.epoch() } }
+
+fn payment(sender_id: Str, receiver_id: Str, account: Str, by: Side) -> Transfer {
+  Transfer {
+    sender: Party { id: sender_id, name: "Someone" },
+    receiver: Party { id: receiver_id, name: "Someone" },
+    cents: 500,
+    purpose: :payment(""),
+    account,
+    recorded: stamp(by),
+  }
+}
+
+// Di has been removed from the place "gone".
+fn state_with(transfer: Transfer?) -> State {
+  var db = sample_state()
+  db.past_places.insert(("elm", "gone"), "di")
+  if transfer is some(it) { db.transfers.insert(("elm", "t"), Private("elm", it)) }
+  db
+}
+
+fn may_save(account: Str, was: Transfer?, now: Transfer) -> Bool {
+  is_allowed_from(
+    state_with(was),
+    account,
+    db => db.transfers.put(("elm", "t"), Private("elm", now)),
+  )
+}
+
+test "only its two people can record or cancel a payment, and only in their own name" {
+  (account, by) = (each("ann", "bo", "di", "mal"), each(Side.sender, Side.receiver))
+  (sender_id, receiver_id) = each(("old", "gone"), ("gone", "b"))
+  is_fair = match (account, sender_id) {
+    ("bo", "old") => by == :sender
+    ("bo", _) | ("di", "old") => by == :receiver
+    else => false
+  }
+
+  paid = payment(sender_id, receiver_id, account, by)
+  expect may_save(account, none, paid) == is_fair
+  expect not may_save(account, none, Transfer { ..paid, account: "someone else" })
+  was = payment(sender_id, receiver_id, "someone else", :sender)
+  expect may_save(account, was, Transfer { ..was, reversed: stamp(by) }) == is_fair
+}
+
+test "a payment can be canceled once, and is never edited or deleted" {
+  paid = payment("a", "b", "ann", :sender)
+  canceled = Transfer { ..paid, reversed: stamp(:sender) }
+  expect may_save("ann", paid, canceled)
+  expect not may_save("ann", none, canceled) and not may_save("ann", canceled, paid)
+  expect not may_save("ann", paid, Transfer { ..each(paid, canceled), cents: 1 })
+  expect not may_save("bo", canceled, Transfer { ..paid, reversed: stamp(:receiver) })
+  expect not is_allowed_from(state_with(paid), "ann", db => db.transfers.remove(("elm", "t")))
 }
 
 test "an open bill always has someone to pay it" {

@@ -1,4 +1,5 @@
 // The lines that add up to a balance.
+import locale
 import ../../share/lines { Line }
 import ../../share/money { Currency }
 import ./words
@@ -20,6 +21,13 @@ pub view LineList(
               whose = if line.is_owed_by_me { "your" } else { "{other}'s" }
               "{utility.label}, {whose} share"
               <small>{words.period(period)}</small>
+            }
+            :payment(note, at) => {
+              if line.is_owed_by_me { "{other} paid you" } else { "You paid {other}" }
+              <small>
+                {locale.date_time(at)}
+                if not note.is_blank() { " · {note}" }
+              </small>
             }
           }
         </div>

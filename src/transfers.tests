@@ -1,0 +1,126 @@
+// Recording and canceling payments.
+import server/scenarios
+import ./account { joined }
+import ./houses
+import ./invitations
+import ./main { play }
+import ./statements
+import ./sample_house {
+  elm_street, invite, move_in, owed_to, person, remove, since_january, since_march, start_house,
+  three_bills,
+}
+
+with scenarios
+
+test "a payment moves the balance, can turn it around, and can be canceled by either of the two" {
+  play(() => {
+    (elm, bills) = three_bills()
+    cash = elm.pay(elm.bo, :sender, "Ann", 10, note: "Cash")
+    expect owed_to(elm.bo, elm.id) == "Ann -20.00, Cy 5.00"
+    more = elm.pay(elm.ann, :receiver, "Bo", 25)
+    expect owed_to(elm.ann, elm.id) == "Bo -5.00, Cy 35.00"
+    expect elm.cy.send(Server.statements.one(elm.id, bills.electricity)).shares[1].payment
+      == :unpaid
+
+    for canceler in [elm.bo, elm.ann] {
+      canceler.send(Server.transfers.cancel(elm.id, more))
+      expect owed_to(elm.bo, elm.id) == "Ann -20.00, Cy 5.00"
+    }
+
+    for id in [cash, "no-such-payment"] {
+      expect elm.cy.send(Server.transfers.cancel(elm.id, id)) fails e
+        and e.kind is :not_found
+        and e.message == "You have no such payment."
+    }
+
+    expect owed_to(elm.cy, elm.id) == "Ann -35.00, Bo -5.00"
+  })
+}
+
+test "the organizer can't cancel other people's payment" {
+  play(() => {
+    elm = elm_street()
+    id = elm.pay(elm.bo, :sender, "Cy", 10)
+    expect elm.ann.send(Server.transfers.cancel(elm.id, id)) fails e and e.kind is :not_found
+    expect owed_to(elm.ann, elm.id) == "" and owed_to(elm.cy, elm.id) == "Bo -10.00"
+  })
+}
+
+test "a payment is from 0.01 to 1,000,000, with a note of up to 200 characters" {
+  play(() => {
+    elm = elm_street()
+    ann = person(elm.ann, elm.id, "Ann").id
+    for (amount, size, is_saved) in [
+      ("0", 0, false), ("-1", 0, false), ("1000000.01", 0, false), ("1", 201, false),
+      ("0.01", 200, true), ("1000000", 0, true),
+    ] {
+      fields = `"house_id":"` + elm.id + `","other_id":"` + ann + `","side":"sender"`
+      body = "\{{fields},\"amount\":{amount},\"note\":\"{"é".repeat(size)}\"}"
+      reply = elm.bo.with_header("idempotency-key", "{amount}-{size}")
+        .post("/_calls/transfers/record", body)
+      expect reply.status() == if is_saved { 200 } else { 400 }
+    }
+
+    expect owed_to(elm.bo, elm.id) == "Ann 1000000.01"
+  })
+}
+
+test "a payment is with another housemate, or someone on one's cards" {
+  play(() => {
+    ((elm, _), (mal, next_door)) = (three_bills(), start_house("Mal"))
+    _ = move_in(elm.ann, elm.id, since_march("Di"))
+    [bo, cy, di] = ["Bo", "Cy", "Di"].map(name => person(elm.ann, elm.id, name).id) else never
+    for name in ["Bo", "Cy", "Di"] { remove(elm.ann, elm.id, name) }
+    _ = elm.bo.send(Server.invitations.accept(invite(elm.ann, elm.id, since_january("Bo"))))
+
+    expect elm.pay(elm.bo, :sender, "Bo", 1) fails e and e.kind is :invalid
+    for id in [bo, di, person(mal, next_door, "Mal").id] {
+      expect elm.bo.send(Server.transfers.record(elm.id, id, :sender, 1, "")) fails e
+        and e.kind is :not_found
+    }
+
+    _ = elm.bo.send(Server.transfers.record(elm.id, cy, :sender, 1, ""))
+    expect owed_to(elm.cy, elm.id) == "Ann -35.00, Bo -6.00"
+  })
+}
+
+test "a payment with a place that's waiting goes to whoever takes it" {
+  play(() => {
+    elm = elm_street()
+    code = invite(elm.ann, elm.id, since_march("Di"))
+    id = elm.pay(elm.bo, :receiver, "Di", 10)
+    di = joined("Di")
+    _ = di.send(Server.invitations.accept(code))
+    expect owed_to(di, elm.id) == "Bo 10.00"
+    di.send(Server.transfers.cancel(elm.id, id))
+    expect owed_to(elm.bo, elm.id) == ""
+  })
+}
+
+test "someone who is removed with only a payment keeps the house, even if that's canceled" {
+  play(() => {
+    (elm, _) = three_bills()
+    di = move_in(elm.ann, elm.id, since_march("Di"))
+    id = elm.pay(di, :sender, "Ann", 25)
+    remove(elm.ann, elm.id, "Di")
+    expect di.send(Server.statements.list(elm.id)).is_empty() and owed_to(di, elm.id) == "Ann 25.00"
+    expect elm.pay(di, :receiver, "Bo", 1) fails e and e.kind is :not_found
+
+    elm.ann.send(Server.transfers.cancel(elm.id, id))
+    expect di.send(Server.houses.mine()).map(it => it.is_removed) == [true]
+    expect elm.pay(di, :receiver, "Ann", 1) fails e and e.kind is :not_found
+  })
+}
+
+test "someone who has been removed can record or cancel a payment to them, and none from them" {
+  play(() => {
+    (elm, _) = three_bills()
+    (sent, got) = (elm.pay(elm.bo, :sender, "Ann", 10), elm.pay(elm.cy, :sender, "Bo", 4))
+    remove(elm.ann, elm.id, "Bo")
+    expect elm.pay(elm.bo, :sender, "Ann", 1) fails e and e.kind is :forbidden
+    expect elm.bo.send(Server.transfers.cancel(elm.id, sent)) fails e and e.kind is :forbidden
+    elm.bo.send(Server.transfers.cancel(elm.id, got))
+    _ = elm.pay(elm.bo, :receiver, "Cy", 2)
+    expect owed_to(elm.bo, elm.id) == "Ann -20.00, Cy 3.00"
+  })
+}
