@@ -161,7 +161,7 @@ test "a removed organizer finds the house in their list, and marks a share as un
     expect tab.texts(css(".house-link")) == ["Oak Lane", "Elm Street You've been removed"]
     tab.click(css(".house-link", showing: "Elm Street"))
     expect tab.texts(css(".stats div")) == ["You owe $0.00", "Owed to you $100.00"]
-    expect tab.texts(css(".debts button")) == ["Mark paid", "Mark paid"]
+    expect tab.texts(css(".debts li button")) == ["Mark paid", "Mark paid"]
 
     mark(elm.bo, elm.id, id, "Bo", true)
     expect becomes_true(5s, () => tab.texts(css(".stats dd"))[1] == "$50.00")
@@ -199,7 +199,7 @@ test "a removed housemate is shown their debt and their bill, and nothing that t
     expect tab.texts(css("header nav a")) == ["Bills"]
     expect tab.texts(css(".stats div")) == ["You owe $58.00"]
     expect tab.texts(css(".debts h3")) == ["You owe Ann $58.00"]
-    expect tab.count(css(".debts button")) == 0
+    expect tab.texts(css(".debts button")) == ["Record a payment"]
 
     tab.click("Electricity, Feb 1 to Feb 28, 2027")
     expect tab.texts(css("tbody tr")) == [

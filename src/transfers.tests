@@ -1,4 +1,5 @@
 // Recording and canceling payments.
+import test_tabs { BrowserTab, css }
 import server/scenarios
 import ./account { joined }
 import ./houses
@@ -122,5 +123,85 @@ test "someone who has been removed can record or cancel a payment to them, and n
     elm.bo.send(Server.transfers.cancel(elm.id, got))
     _ = elm.pay(elm.bo, :receiver, "Cy", 2)
     expect owed_to(elm.bo, elm.id) == "Ann -20.00, Cy 3.00"
+  })
+}
+
+// ## Through the page
+
+fn record_on_card(tab: BrowserTab, other: Str, amount: Str) {
+  tab.click("Record a payment with {other}")
+  tab.type("Amount", amount)
+  tab.click("Record")
+}
+
+test "a payment is recorded from a card, in the direction that's owed, and canceled there"
+    with test_tabs {
+  play(() => {
+    (elm, _) = three_bills()
+    (anns, bos) = (elm.ann.open_tab("/"), elm.bo.open_tab("/"))
+    bos.click("Record a payment with Ann")
+    bos.type("Note (optional)", "Cash")
+    for amount in ["0", "1000000.01"] {
+      bos.type("Amount", amount)
+      bos.click("Record")
+      expect bos.has_text(css("dialog"), "Enter an amount from 0.01 to 1,000,000.")
+    }
+
+    bos.type("Amount", "10")
+    bos.click("Record")
+    expect bos.texts(css(".debts h3"))[0] == "You owe Ann $20.00"
+    line = copy bos.texts(css(".debts li"))[2]
+    expect line.starts_with("You paid Ann Mar 1, 2027") and line.ends_with("· Cash -$10.00 Cancel")
+
+    record_on_card(anns, "Bo", "25")
+    expect anns.texts(css(".debts h3"))[0] == "You owe Bo $5.00"
+    expect anns.texts(css(".debts .card:first-child .number"))
+      == ["-$50.00", "$20.00", "$10.00", "$25.00"]
+
+    bos.reload()
+    bos.click("Cancel $25.00 from Bo to Ann")
+    bos.click("Cancel it")
+    expect bos.texts(css(".debts h3"))[0] == "You owe Ann $20.00"
+  })
+}
+
+test "a payment can be with a housemate who has no card, and outlasts a removal" with test_tabs {
+  play(() => {
+    (elm, _) = three_bills()
+    di = move_in(elm.ann, elm.id, since_march("Di"))
+    tab = di.open_tab("/")
+    tab.click("Record a payment")
+    expect tab.texts(css("[name=other_id] option")) == ["Choose someone", "Ann", "Bo", "Cy"]
+    tab.type("With", "Ann")
+    tab.type("Amount", "25")
+    tab.click("Record")
+
+    remove(elm.ann, elm.id, "Di")
+    tab.reload()
+    expect tab.texts(css(".debts h3")) == ["Ann owes you $25.00"] and tab.is_visible("No bills")
+    expect tab.texts(css("main button, main a")) == ["Record a payment"]
+    tab.click("Record a payment with Ann")
+    expect tab.texts(css("dialog option")) == ["Ann", "They paid me"]
+    tab.click("Cancel")
+    record_on_card(tab, "Ann", "25")
+    expect tab.texts(css(".debts h3")) == ["You and Ann are even"]
+
+    anns = elm.ann.open_tab("/")
+    anns.click(css("header button", text: "Record a payment"))
+    expect anns.texts(css("[name=other_id] option"))
+      == ["Choose someone", "Bo", "Cy", "Di (removed)"]
+  })
+}
+
+test "a payment is recorded once, whatever the network does" with test_tabs {
+  play(() => {
+    (elm, _) = three_bills()
+    tab = elm.bo.open_tab("/")
+    tab.click("Record a payment with Ann")
+    tab.type("Amount", "10")
+    tab.set_network(each(:lost_request(1), :lost_reply(1), :repeat(5s)))
+    tab.click("Record")
+    scenarios.wait(45s)
+    expect owed_to(elm.bo, elm.id) == "Ann -20.00, Cy 5.00" and not tab.is_visible("New payment")
   })
 }

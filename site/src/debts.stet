@@ -1,11 +1,14 @@
 // What the reader owes and is owed.
+import widgets/dialog
 import widgets/toasts
 import ../../share/lines { Line }
 import ../../src/balances { Card }
 import ../../src/houses { MyHouse }
 import ../../src/payments
 import ../../src/statements { ListedBill }
+import ../../src/transfers
 import ./line_list { LineList }
+import ./payment_form { PaymentDialog }
 import ./words { money }
 
 pub view Totals(house: MyHouse, bills: List<ListedBill>, cards: List<Card>) {
@@ -35,6 +38,7 @@ pub view Cards(house: MyHouse, cards: List<Card>) {
 
 view BalanceCard(house: MyHouse, card: Card) {
   live amount = money(card.cents.abs(), house.currency)
+  var is_paying = false
 
   <div class="card">
     <h3>
@@ -56,6 +60,23 @@ view BalanceCard(house: MyHouse, card: Card) {
         if line.may_clear { <ClearButton house={house} line={line}/> }
       }
     </LineList>
+    <div class="row">
+      <button
+        class="small"
+        aria-label="Record a payment with {card.other.name}"
+        on.click={@is_paying = true}
+      >
+        "Record a payment"
+      </button>
+    </div>
+    if @is_paying {
+      <PaymentDialog
+        house={house}
+        others={[card.other]}
+        is_to_me={card.cents > 0}
+        on.close={@is_paying = false}
+      />
+    }
   </div>
 }
 
@@ -69,7 +90,34 @@ view ClearButton(house: MyHouse, line: Line) {
     >
       "Mark paid"
     </button>
+  } else if line.debt.source is :payment(id) {
+    <CancelButton
+      house={house}
+      id={id}
+      sender={line.debt.creditor.name}
+      receiver={line.debt.debtor.name}
+      cents={line.debt.cents}
+    />
   }
+}
+
+pub view CancelButton(house: MyHouse, id: Text, sender: Text, receiver: Text, cents: Int) {
+  live payment = "{money(cents, house.currency)} from {sender} to {receiver}"
+
+  fn cancel() {
+    detail = "The {@payment} will stop counting toward your balance, and stay in your history."
+    if await dialog.confirm(
+      "Cancel this payment?",
+      detail,
+      accept: "Cancel it",
+      decline: "Keep it",
+      is_destructive: true,
+    ) {
+      await Server.transfers.cancel(house.id, id)
+    }
+  }
+
+  <button class="small" aria-label="Cancel {@payment}" on.click={await cancel()}>"Cancel"</button>
 }
 
 // This isn't in the row's view, since the row goes while Undo is still on offer.

@@ -36,7 +36,7 @@ pub view HouseLayout(house_id: Text, children: view()) at "/houses/{house_id}" i
     <main class="flow">
       if @house.is_removed {
         <p class="alert warning">
-          "You've been removed from this house. You can still see the closed bills that you share or are owed."
+          "You've been removed from this house. You can still see your balances, your payments, and the closed bills that you share or are owed."
         </p>
       }
 

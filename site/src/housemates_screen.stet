@@ -98,7 +98,7 @@ view PersonButtons(house_id: Text, person: Person) {
   }
 
   fn remove() {
-    detail = "They'll see only the closed bills that they share or are owed, and the others will cover their share of every open bill. If they're moving out, give them a last night instead."
+    detail = "They'll see only their own balances, payments and closed bills, and the others will cover their share of every open bill. If they're moving out, give them a last night instead."
     if await dialog.confirm(
       "Remove {@name}?",
       detail,
