@@ -15,7 +15,7 @@ import ./payments
 import ./reset { reset_code }
 import ./transfers
 import ./sample_house {
-  closing, february_bill, invite, move_in, person, since_january, start_house,
+  closing, february_bill, invite, move_in, person, settling, since_january, start_house,
 }
 
 // This finds each export by itself, and fails if one house can use it to see or change another.
@@ -95,6 +95,10 @@ fn change_bills(organizer: TestClient, house: Str, name: Str) {
     paid = organizer.send(Server.transfers.record(house, debtor.id, :sender, 5, "from {name}"))
     if cancels { organizer.send(Server.transfers.cancel(house, paid)) }
   }
+
+  organizer.send(
+    Server.transfers.undo(house, organizer.send(settling(organizer, house, "mate-{name}")))
+  )
 }
 
 // A link works only once, so this also shows the search one that hasn't been used up.

@@ -1,12 +1,18 @@
 // What each two people owe each other, all told.
+import codec
+import sha256
 import server/backend { User }
 import ../share/lines { Line, LineKey, Party }
 import ./access { BillViewer }
 import ./rows { Holder }
 import ./state { State }
 
+// What someone agrees to by settling up. A card can have more lines than a request has room for, so
+// `lines` is a hash of which they are.
+pub data Terms { cents: Int, lines: Text }
+
 // `cents` is what the other person owes the user, which is negative if it's the user who owes.
-pub data Card { me: Party, other: Party, cents: Int, lines: List<Line> }
+pub data Card { me: Party, other: Party, cents: Int, lines: List<Line>, terms: Terms }
 
 export query cards(user: User, db: State, house_id: Text) -> List<Card> {
   viewer = access.bill_viewer_for(db, user, house_id)
@@ -53,10 +59,21 @@ fn by_person(db: State, house_id: Str, lines: [Line]) -> Map<Holder, List<Line>>
 
 fn card_of(db: State, viewer: BillViewer, lines: [Line]) -> Card {
   last = lines.last() else panic("a card has a line")
+  cents = lines.sum(line => line.cents())
   Card {
     me: access.present_party(db, viewer, last.me()),
     other: access.present_party(db, viewer, last.other()),
-    cents: lines.sum(line => line.cents()),
+    cents,
     lines,
+    terms: Terms { cents, lines: hash_of(lines) },
   }
+}
+
+fn hash_of(lines: [Line]) -> Text {
+  names = lines.map(line => match line.debt.source {
+    :share(bill_id, debtor_id) => "{bill_id}/{debtor_id}"
+    :payment(id) => copy id
+  })
+
+  codec.hex(sha256.sha256(names.join(" ")))
 }

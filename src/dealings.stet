@@ -63,11 +63,11 @@ fn own_shares(db: State, viewer: BillViewer, bill_id: Str) -> List<LineKey> {
   (ids else []).map(id => LineKey.share(bill_id, id))
 }
 
-// Whether a share has been marked as paid, or a payment canceled.
+// Whether a line has been settled, marked as paid or canceled.
 pub fn is_cleared(db: State, viewer: BillViewer, source: LineKey) -> Bool {
   claim result == ledger.is_cleared(db, viewer.house_id, source)
 
-  match source {
+  db.is_settled(viewer.house_id, source) or match source {
     :share(bill_id, debtor_id) => db.paid_shares.has((viewer.house_id, bill_id, debtor_id))
     :payment(id) => find_transfer(db, viewer, id) is some(it) and it.reversed is not none
   }
@@ -92,7 +92,7 @@ pub fn me_and_housemate(db: State, viewer: BillViewer, id: Str) -> (Party, Party
   (Party { id: place.id, name: place.housemate.name }, Party { id, name: other.name })
 }
 
-// ## Payments
+// ## Payments and settlements
 
 fn find_transfer(db: State, viewer: BillViewer, id: Str) -> Transfer? {
   (try db.transfers.get((viewer.house_id, id))).read(viewer.reader)
@@ -123,5 +123,11 @@ fn has_transfer(db: State, viewer: BillViewer) -> Bool {
 pub fn check_may_vouch(viewer: BillViewer, side: Side) {
   if viewer.place is none and side == :sender {
     fail calls.forbidden("You've been removed, so you can only record or cancel a payment to you.")
+  }
+}
+
+pub fn check_may_settle(viewer: BillViewer) {
+  if viewer.place is none {
+    fail calls.forbidden("You've been removed, so ask the other person to settle up.")
   }
 }

@@ -261,9 +261,21 @@ pub spec fn debt(db: State, house_id: Str, source: LineKey) -> Debt? {
   }
 }
 
-// Whether a share has been marked as paid, or a payment canceled.
+// Whether this is a settlement that has this line, and hasn't been undone.
+pub spec fn settles(db: State, house_id: Str, id: Str, source: LineKey) -> Bool {
+  it = transfer(db, house_id, id) else return false
+  it.reversed is none and it.purpose is :settlement(covered) and covered.has(source)
+}
+
+pub spec fn is_settled(db: State, house_id: Str, source: LineKey) -> Bool {
+  opaque
+
+  any id: Text { settles(db, house_id, id, source) }
+}
+
+// Whether a line has been settled, or else is a share that's marked as paid or a canceled payment.
 pub spec fn is_cleared(db: State, house_id: Str, source: LineKey) -> Bool {
-  match source {
+  is_settled(db, house_id, source) or match source {
     :share(bill_id, debtor_id) => db.paid_shares.row((house_id, bill_id, debtor_id)) is not none
     :payment(id) => transfer(db, house_id, id) is some(it) and it.reversed is not none
   }

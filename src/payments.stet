@@ -4,6 +4,7 @@ import server/backend { Tx, User }
 import ../share/split { Share }
 import ./access { BillViewer, DividedBill }
 import ./balances
+import ./ledger
 import ./state { State }
 
 // Nothing is due on an open bill, on a share of nothing, or from the payee themselves.
@@ -29,7 +30,7 @@ export mutation set_paid(
 ) {
   // It records what was said about that share, and leaves every other alone.
   claim if succeeds {
-    (db.paid_shares.row((house_id, bill_id, debtor_id)) is not none) == is_paid
+    ledger.is_cleared(db, house_id, :share(bill_id, debtor_id)) == is_paid
   }
 
   claim db.paid_shares.differs_only_at((old db).paid_shares, (house_id, bill_id, debtor_id))
@@ -44,6 +45,11 @@ export mutation set_paid(
 
   if not access.may_mark_paid(db, viewer, divided, debtor_id) {
     fail calls.forbidden("You've been removed, so ask the person you owe to mark it.")
+  }
+
+  if db.is_settled(house_id, :share(bill_id, debtor_id)) {
+    if is_paid { return }
+    fail calls.invalid("That share has been settled. To change it, undo the settlement.")
   }
 
   key: (Text, Text, Text) = (house_id, bill_id, debtor_id)

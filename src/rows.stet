@@ -5,7 +5,7 @@ import server/store
 import ../share/bill { Bill, Note }
 import ../share/calendar { Night }
 import ../share/dates { Period, Stay }
-import ../share/lines { Party }
+import ../share/lines { LineKey, Party }
 import ../share/money { Currency }
 import ../share/split { Share }
 
@@ -89,9 +89,10 @@ pub type Side = sender | receiver
 // Which of the two did something, and when.
 pub data Stamp { by: Side, at: Moment }
 
-pub type Purpose = | payment(note: Note)
+pub type Purpose = payment(note: Note) | settlement(covered: List<LineKey>)
 
-// Money that passed between two places. `account` recorded it, and it counts toward their limit.
+// Money that passed between two places. `account` recorded it. `reversed` says who canceled a
+// payment, or undid a settlement.
 pub data Transfer {
   sender: Party,
   receiver: Party,
@@ -106,13 +107,29 @@ pub fn Transfer.party(self, side: Side) -> Party {
   if side == :sender { @sender } else { @receiver }
 }
 
-// `place` has a house's id and then a housemate's.
-pub data TransferIndexes { place: store.Index<(Text, Text)> }
+// An index's key can't be a variant. This is a house's id, whether it's a share, and the line's
+// ids.
+pub type SettledKey = (Text, Bool, Text, Text)
+
+pub fn settled_key(house_id: Str, source: LineKey) -> SettledKey {
+  match source {
+    :share(bill_id, debtor_id) => (house_id, true, bill_id, debtor_id)
+    :payment(id) => (house_id, false, id, "")
+  }
+}
+
+// Each key begins with a house's id. `settled` is the only record that a line is settled, so
+// settling and undoing each write one row, and the store refuses to have two settlements cover one
+// line.
+pub data TransferIndexes { place: store.Index<(Text, Text)>, settled: store.Index<SettledKey> }
 
 pub TransferIndexes is store.Indexes<(Text, Text), Private<Transfer>> {
   fn add_keys(edit self, key: (Text, Text), stored: Private<Transfer>) {
     transfer = stored.read_for_index(@place)
     @place.add((key.0, transfer.sender.id))
     @place.add((key.0, transfer.receiver.id))
+    if transfer.reversed is none and transfer.purpose is :settlement(covered) {
+      for source in covered { @settled.add_unique(settled_key(key.0, source)) }
+    }
   }
 }

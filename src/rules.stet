@@ -1,8 +1,9 @@
 // What each of the rules in state.stet means. Each compares the State before a change with the
 // State after it, and `account` is whoever made the change.
 import server/private_rows { Private }
+import ../share/lines { LineKey }
 import ./ledger
-import ./rows { Housemate, OpenBill, Transfer }
+import ./rows { Holder, Housemate, OpenBill, Transfer }
 import ./state { State }
 
 fn organizes(db: State, account: Str, house_id: Str) -> Bool {
@@ -168,14 +169,19 @@ fn transfer_in(house_id: Str, stored: Private<Transfer>?) -> Transfer? {
 }
 
 // Each stamp names whoever made it. Someone who has been removed can only speak for a payment to
-// them.
+// them, or undo a settlement.
 pub fn only_own_transfers(before: State, after: State, account: Str) -> Bool {
   after.transfers.all_changes(before.transfers, ((house_id, _), was, now) => {
     transfer = transfer_in(house_id, now) else return false
     stamp = transfer.reversed else transfer.recorded
+    is_left_to_them = match transfer.purpose {
+      :payment(_) => stamp.by == :receiver
+      :settlement(_) => was is not none
+    }
+
     before.holder_of(house_id, transfer.party(stamp.by).id) == :account(account)
       and (was is not none or transfer.account == account)
-      and (before.place_of(account, house_id) is not none or stamp.by == :receiver)
+      and (before.place_of(account, house_id) is not none or is_left_to_them)
   })
 }
 
@@ -186,4 +192,42 @@ pub fn transfers_are_kept(before: State, after: State) -> Bool {
     transfer.reversed is not none
       and transfer_in(house_id, was) == Transfer { ..transfer, reversed: none }
   })
+}
+
+pub fn settlements_cover_own_lines(before: State, after: State) -> Bool {
+  after.transfers.all_changes(before.transfers, ((house_id, _), was, now) => {
+    if was is not none { return true }
+    transfer = transfer_in(house_id, now) else return false
+    :settlement(covered) = transfer.purpose else return true
+    one = before.holder_of(house_id, transfer.sender.id)
+    other = before.holder_of(house_id, transfer.receiver.id)
+    covered.all(source => is_between(before, house_id, source, one, other))
+  })
+}
+
+fn is_between(db: State, house_id: Str, source: LineKey, one: Holder, other: Holder) -> Bool {
+  (first_id, second_id) = places_in(db, house_id, source) else return false
+  holders = (db.holder_of(house_id, first_id), db.holder_of(house_id, second_id))
+  holders == (one, other) or holders == (other, one)
+}
+
+fn places_in(db: State, house_id: Str, source: LineKey) -> (Text, Text)? {
+  match source {
+    :share(bill_id, debtor_id) => try db.closed_bills.read((house_id, bill_id), stored => {
+      stored.read(private_rows.read_as(house_id)).map(it => (copy debtor_id, copy it.payee.id))
+    })
+    :payment(id) => transfer_in(house_id, db.transfers.get((house_id, id)))
+      .map(it => (copy it.receiver.id, copy it.sender.id))
+  }
+}
+
+// So undoing a settlement puts its lines back just as they were.
+pub fn settled_lines_are_kept(before: State, after: State) -> Bool {
+  after.paid_shares.all_changes(before.paid_shares, ((house_id, bill_id, debtor_id), _, _) => {
+    not before.is_settled(house_id, :share(bill_id, debtor_id))
+  })
+    and after.transfers.all_changes(before.transfers, ((house_id, id), was, _) => {
+      transfer_in(house_id, was)?.purpose is not some(:payment(_))
+        or not before.is_settled(house_id, :payment(id))
+    })
 }

@@ -126,6 +126,13 @@ pub fn ElmStreet.pay(
   recorder.send(Server.transfers.record(@id, person(@ann, @id, other).id, side, amount, note))
 }
 
+// The call that settles their card with this person as it is now.
+pub fn settling(asker: TestClient, house: Str, other: Str) -> ExportCall<Text> {
+  cards = asker.send(Server.balances.cards(house))
+  card = cards.first_where(it => it.other.name == other) else panic("they have no such card")
+  Server.transfers.settle(house, card.other.id, Seen.of(card.terms))
+}
+
 pub fn mark(asker: TestClient, house: Str, id: Str, name: Str, is_paid: Bool) {
   shares = asker.send(Server.statements.one(house, id)).shares
   share = shares.first_where(it => it.name == name) else panic("nobody has that name")

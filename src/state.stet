@@ -6,6 +6,7 @@ import server/private_rows { Private }
 import server/saved_state
 import server/store
 import ../share/calendar { Night }
+import ../share/lines { LineKey }
 import ./ledger
 import ./room
 import ./rows {
@@ -42,7 +43,7 @@ pub type State {
   // When each share was marked as paid, by house, bill and housemate.
   pub paid_shares: store.Table<(Text, Text, Text), Moment> = store.Table(),
 
-  // Payments, by house and id. Each is private to its house.
+  // Payments and settlements, by house and id. Each is private to its house.
   pub transfers: store.Table<(Text, Text), Private<Transfer>, store.InMemory, TransferIndexes> =
     store.Table(),
 }
@@ -71,6 +72,13 @@ pub fn State.holder_of(self, house_id: Str, id: Str) -> Holder {
 
   account = @housemates.get((house_id, id))?.account() else @past_places.get((house_id, id))
   if account is some(holder) { :account(holder) } else { :place(id) }
+}
+
+pub fn State.is_settled(self, house_id: Str, source: LineKey) -> Bool {
+  // The code and the rules both call this.
+  claim result == ledger.is_settled(self, house_id, source)
+
+  @transfers.count_by(it => it.settled, rows.settled_key(house_id, source)) > 0
 }
 
 pub const database = saved_state.Database<State>.new()
@@ -119,6 +127,18 @@ pub State is saved_state.Stored {
       rules.transfers_are_kept(before, after),
     )
     proved require kept_transfers
+
+    kept_own_lines = tx.keeps_rule(
+      "a settlement covers only what's between its two people",
+      rules.settlements_cover_own_lines(before, after),
+    )
+    proved require kept_own_lines
+
+    kept_settled_lines = tx.keeps_rule(
+      "a settled share can't be marked, nor a settled payment canceled",
+      rules.settled_lines_are_kept(before, after),
+    )
+    proved require kept_settled_lines
 
     kept_names = tx.keeps_rule(
       "nobody can name someone else's account",

@@ -225,6 +225,57 @@ test "a payment can be canceled once, and is never edited or deleted" {
   expect not is_allowed_from(state_with(paid), "ann", db => db.transfers.remove(("elm", "t")))
 }
 
+fn settlement(
+  covered: List<LineKey>,
+  receiver_id: Str = "b",
+  account: Str = "ann",
+  by: Side = :sender,
+) -> Transfer {
+  Transfer { ..payment("a", receiver_id, account, by), purpose: :settlement(covered) }
+}
+
+test "a settlement covers only what's between its two people" {
+  (bos, cys) = (LineKey.share("closed", each("b", "old")), LineKey.share("closed", "c"))
+  expect may_save("ann", none, settlement([bos]))
+  expect not may_save("ann", none, settlement([
+    bos,
+    each(cys, :share("open", "b"), :payment("none")),
+  ]))
+
+  sender_id = each("a", "c")
+  settled = Private("elm", settlement([:payment("t")]))
+  is_saved = is_allowed_from(state_with(payment(sender_id, "b", "bo", :receiver)), "ann", db => {
+    db.transfers.put(("elm", "s"), settled)
+  })
+
+  expect is_saved == (sender_id == "a")
+}
+
+test "someone who has been removed can undo a settlement, but not make one" {
+  settled =
+    settlement([:share("closed", "gone")], receiver_id: "gone", account: "di", by: :receiver)
+  undone = Transfer { ..settled, reversed: stamp(:receiver) }
+  expect not may_save("di", none, settled) and may_save("di", settled, undone)
+  expect not may_save("bo", settled, undone)
+}
+
+test "a settled share can't be marked, nor a settled payment canceled" {
+  (paid, is_undone) = (payment("a", "b", "ann", :sender), each(false, true))
+  var before = state_with(paid)
+  before.transfers.insert(("elm", "s"), Private("elm", Transfer {
+    ..settlement([:share("closed", "b"), :payment("t")]),
+    reversed: if is_undone { stamp(:sender) } else { none },
+  }))
+
+  canceled = Private("elm", Transfer { ..paid, reversed: stamp(:sender) })
+  expect is_allowed_from(before, "ann", db => db.transfers.put(("elm", "t"), canceled)) == is_undone
+  expect is_allowed_from(
+    before,
+    "ann",
+    db => db.paid_shares.put(("elm", "closed", "b"), Moment.epoch()),
+  ) == is_undone
+}
+
 test "an open bill always has someone to pay it" {
   expect not is_allowed("ann", db => {
     for id in ["b", "c"] { db.housemates.remove(("elm", id)) }

@@ -248,6 +248,7 @@ fn shown(
     calendar: access.visible_part(db, viewer, share.sharer, divided.bill.period),
     charge: share.charge,
     payment,
-    may_mark_paid: access.may_mark_paid(db, viewer, divided, share.sharer.id),
+    may_mark_paid: access.may_mark_paid(db, viewer, divided, share.sharer.id)
+      and not db.is_settled(viewer.house_id, :share(divided.id, share.sharer.id)),
   }
 }

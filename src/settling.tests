@@ -1,0 +1,143 @@
+// Settling up, and undoing it.
+import calls { Seen }
+import server/scenarios
+import ./balances
+import ./invitations
+import ./main { play }
+import ./payments { Payment }
+import ./sample_house {
+  ElmStreet, fixed_bill, invite, mark, owed_to, remove, settling, since_january, three_bills,
+}
+import ./statements
+import ./transfers
+
+with scenarios
+
+// Whether each share of a bill is paid, which all three have to be told alike.
+fn statuses(elm: ElmStreet, id: Str) -> List<Payment> {
+  seen = [elm.ann, elm.bo, elm.cy].map(
+    it => it.send(Server.statements.one(elm.id, id)).shares.map(share => share.payment)
+  )
+  expect seen[0] == seen[1] and seen[1] == seen[2]
+  seen[0]
+}
+
+test "settling up clears the card, and undoing it puts back just the lines that it covered" {
+  play(() => {
+    (elm, bills) = three_bills()
+    cash = elm.pay(elm.bo, :sender, "Ann", 10, note: "Cash")
+    elm.bo.send(Server.transfers.cancel(elm.id, elm.pay(elm.ann, :receiver, "Bo", 25)))
+    id = elm.bo.send(settling(elm.bo, elm.id, "Ann"))
+    expect owed_to(elm.bo, elm.id) == "Cy 5.00"
+      and owed_to(elm.cy, elm.id) == "Ann -35.00, Bo -5.00"
+    expect statuses(elm, bills.electricity) == [:not_due, :paid, :unpaid]
+    expect statuses(elm, bills.gas) == [:paid, :not_due, :unpaid]
+
+    for party in [elm.ann, elm.bo] {
+      mark(party, elm.id, bills.electricity, "Bo", true)
+      expect mark(party, elm.id, bills.electricity, "Bo", false) fails e
+        and e.message.contains("has been settled")
+      expect party.send(Server.transfers.cancel(elm.id, cash)) fails e
+        and e.message.contains("has been settled")
+      expect party.send(Server.transfers.cancel(elm.id, id)) fails e and e.kind is :not_found
+      expect party.send(Server.transfers.undo(elm.id, cash)) fails e and e.kind is :not_found
+    }
+
+    for asked in [id, "no-such-settlement"] {
+      expect elm.cy.send(Server.transfers.undo(elm.id, asked)) fails e
+        and e.message == "You have no such settlement."
+    }
+
+    scenarios.kill()
+    scenarios.start([])
+    for party in [elm.ann, elm.bo] {
+      party.send(Server.transfers.undo(elm.id, id))
+      expect owed_to(elm.bo, elm.id) == "Ann -20.00, Cy 5.00"
+      expect statuses(elm, bills.electricity) == [:not_due, :unpaid, :unpaid]
+      expect statuses(elm, bills.gas) == [:unpaid, :not_due, :unpaid]
+    }
+  })
+}
+
+test "undoing a settlement again leaves a later one of the same lines alone" {
+  play(() => {
+    (elm, bills) = three_bills()
+    mark(elm.ann, elm.id, bills.gas, "Ann", true)
+    undoing = Server.transfers.undo(elm.id, elm.bo.send(settling(elm.bo, elm.id, "Ann")))
+    elm.ann.send(undoing)
+    expect owed_to(elm.bo, elm.id) == "Ann -50.00, Cy 5.00"
+    _ = elm.ann.send(settling(elm.ann, elm.id, "Bo"))
+    elm.bo.send(undoing)
+    expect owed_to(elm.bo, elm.id) == "Cy 5.00"
+  })
+}
+
+test "settling is refused after a new bill, and an undone settlement joins the newer lines" {
+  play(() => {
+    (elm, bills) = three_bills()
+    for_30 = settling(elm.bo, elm.id, "Ann")
+    _ = elm.enter_and_close(fixed_bill(:water, 30), "Ann")
+    expect elm.bo.send(for_30) fails e and e.code == "changed_elsewhere"
+    expect owed_to(elm.bo, elm.id) == "Ann -40.00, Cy 5.00"
+    expect statuses(elm, bills.electricity) == [:not_due, :unpaid, :unpaid]
+
+    id = elm.bo.send(settling(elm.bo, elm.id, "Ann"))
+    _ = elm.enter_and_close(fixed_bill(:trash, 15), "Bo")
+    expect owed_to(elm.bo, elm.id) == "Ann 5.00, Cy 10.00"
+    elm.bo.send(Server.transfers.undo(elm.id, id))
+    expect owed_to(elm.bo, elm.id) == "Ann -35.00, Cy 10.00"
+  })
+}
+
+test "settling is refused if the lines have changed but the balance hasn't, and only for its own card" {
+  play(() => {
+    (elm, _) = three_bills()
+    first = elm.pay(elm.bo, :sender, "Ann", 10)
+    (with_ann, with_cy) = (settling(elm.bo, elm.id, "Ann"), settling(elm.bo, elm.id, "Cy"))
+    elm.ann.send(Server.transfers.cancel(elm.id, first))
+    _ = elm.pay(elm.ann, :receiver, "Bo", 10)
+    expect elm.bo.send(with_ann) fails e and e.code == "changed_elsewhere"
+    _ = elm.bo.send(with_cy)
+  })
+}
+
+test "an even card stays, with its shares unpaid, until it's settled" {
+  play(() => {
+    (elm, bills) = three_bills()
+    _ = elm.pay(elm.cy, :sender, "Bo", 5)
+    card = copy elm.bo.send(Server.balances.cards(elm.id))[1]
+    expect card.cents == 0 and card.lines.size == 3
+    expect statuses(elm, bills.gas)[2] == :unpaid and statuses(elm, bills.internet)[1] == :unpaid
+
+    // The organizer has no say, even with all that Bo would send.
+    settle_it = Server.transfers.settle(elm.id, card.other.id, Seen.of(card.terms))
+    expect elm.ann.send(settle_it) fails e and e.code == "changed_elsewhere"
+    id = elm.bo.send(settle_it)
+    expect elm.ann.send(Server.transfers.undo(elm.id, id)) fails e and e.kind is :not_found
+    expect statuses(elm, bills.gas)[2] == :paid and statuses(elm, bills.internet)[1] == :paid
+  })
+}
+
+test "someone who has been removed can undo a settlement, but can't settle up until they're back" {
+  play(() => {
+    (elm, _) = three_bills()
+    remove(elm.ann, elm.id, "Bo")
+    expect owed_to(elm.bo, elm.id) == "Ann -30.00, Cy 5.00"
+    for other in ["Ann", "Cy"] {
+      expect elm.bo.send(settling(elm.bo, elm.id, other)) fails e and e.kind is :forbidden
+    }
+
+    expect elm.pay(elm.bo, :sender, "Ann", 30) fails e and e.kind is :forbidden
+    _ = elm.pay(elm.bo, :receiver, "Cy", 2)
+    id = elm.cy.send(settling(elm.cy, elm.id, "Bo"))
+    expect owed_to(elm.bo, elm.id) == "Ann -30.00"
+    elm.bo.send(Server.transfers.undo(elm.id, id))
+    expect owed_to(elm.bo, elm.id) == "Ann -30.00, Cy 3.00"
+
+    _ = elm.bo.send(Server.invitations.accept(invite(elm.ann, elm.id, since_january("Bo"))))
+    _ = elm.enter_and_close(fixed_bill(:water, 30), "Ann")
+    expect owed_to(elm.bo, elm.id) == "Ann -40.00, Cy 3.00"
+    _ = elm.bo.send(settling(elm.bo, elm.id, "Ann"))
+    expect owed_to(elm.ann, elm.id) == "Cy 45.00"
+  })
+}
