@@ -1,5 +1,6 @@
 // Settling up, and undoing it.
 import calls { Seen }
+import test_tabs { BrowserTab, css }
 import server/scenarios
 import ./balances
 import ./invitations
@@ -139,5 +140,61 @@ test "someone who has been removed can undo a settlement, but can't settle up un
     expect owed_to(elm.bo, elm.id) == "Ann -40.00, Cy 3.00"
     _ = elm.bo.send(settling(elm.bo, elm.id, "Ann"))
     expect owed_to(elm.ann, elm.id) == "Cy 45.00"
+  })
+}
+
+// ## Through the page
+
+fn question(tab: BrowserTab, other: Str) -> Text {
+  tab.click("Settle up with {other}")
+  tab.texts(css("dialog p")).join(" ")
+}
+
+test "the question says who pays whom how much, and settling leaves no button on the bill"
+    with test_tabs {
+  play(() => {
+    (elm, bills) = three_bills()
+    _ = [elm.pay(elm.bo, :sender, "Ann", 10), elm.pay(elm.cy, :sender, "Bo", 5)]
+    (anns, bos) = (elm.ann.open_tab("/"), elm.bo.open_tab("/"))
+    expect question(anns, "Bo").starts_with("Bo pays you $20.00. That settles 3 lines")
+    expect question(bos, "Ann").starts_with("You pay Ann $20.00.")
+    bos.click("Settle up")
+    expect bos.texts(css(".debts h3")) == ["You and Cy are even"]
+    anns.click("Settle up")
+    expect anns.has_text(css("body"), "There's nothing left")
+
+    expect question(bos, "Cy").starts_with("You're even, so there's nothing to pay.")
+    bos.click("Settle up")
+    expect bos.count(css(".debts")) == 0
+    bos.visit("/houses/{elm.id}/bills/{bills.gas}")
+    expect bos.texts(css("tbody td:last-child")) == ["Paid", "Nothing due", "Paid"]
+  })
+}
+
+test "settling is stopped if a bill is closed while the question is open" with test_tabs {
+  play(() => {
+    (elm, _) = three_bills()
+    tab = elm.bo.open_tab("/")
+    expect question(tab, "Ann").starts_with("You pay Ann $30.00.")
+    _ = elm.enter_and_close(fixed_bill(:water, 30), "Ann")
+    scenarios.wait(each(0s, 5s))
+    tab.click("Settle up")
+    expect tab.has_text(css("body"), "nothing was settled")
+    expect scenarios.becomes_true(5s, () => tab.texts(css(".debts h3"))[0] == "You owe Ann $40.00")
+
+    expect question(tab, "Ann").starts_with("You pay Ann $40.00.")
+    tab.click("Settle up")
+    expect owed_to(elm.bo, elm.id) == "Cy 5.00"
+  })
+}
+
+test "a long card shows its first lines until it's asked for the rest" with test_tabs {
+  play(() => {
+    (elm, _) = three_bills()
+    for _ in 0..19 { _ = elm.pay(elm.bo, :sender, "Ann", 1) }
+    tab = elm.bo.open_tab("/")
+    expect tab.count(css(".debts .card:first-child li")) == 20
+    tab.click("Show all 21 lines")
+    expect tab.count(css(".debts .card:first-child li")) == 21
   })
 }

@@ -1,4 +1,5 @@
 // What the reader owes and is owed.
+import calls { Seen }
 import widgets/dialog
 import widgets/toasts
 import ../../share/lines { Line }
@@ -40,7 +41,7 @@ view BalanceCard(house: MyHouse, card: Card) {
   live amount = money(card.cents.abs(), house.currency)
   var is_paying = false
 
-  <div class="card">
+  <div class="card stack">
     <h3>
       if card.cents < 0 {
         "You owe {card.other.name} {@amount}"
@@ -61,6 +62,15 @@ view BalanceCard(house: MyHouse, card: Card) {
       }
     </LineList>
     <div class="row">
+      if not house.is_removed {
+        <button
+          class="small primary"
+          aria-label="Settle up with {card.other.name}"
+          on.click={settle_up(house, card)}
+        >
+          "Settle up"
+        </button>
+      }
       <button
         class="small"
         aria-label="Record a payment with {card.other.name}"
@@ -127,5 +137,26 @@ action mark_paid(house_id: Text, bill_id: Text, debtor_id: Text) {
   await Server.payments.set_paid(house_id, bill_id, debtor_id, true)
   if await toasts.show_with_button("Marked as paid.", "Undo") {
     await Server.payments.set_paid(house_id, bill_id, debtor_id, false)
+  }
+}
+
+// This keeps the card as it was when the question was put, so that's all that can be settled.
+action settle_up(house: MyHouse, card: Card) {
+  overlap if running
+
+  (name, amount) = (card.other.name, money(card.cents.abs(), house.currency))
+  who_pays = if card.cents < 0 {
+    "You pay {name} {amount}."
+  } else if card.cents > 0 {
+    "{name} pays you {amount}."
+  } else {
+    "You're even, so there's nothing to pay."
+  }
+
+  detail = "{who_pays} That settles {card.lines.size.with_noun("line", "lines")}, and either of you can undo it from your history."
+  if await dialog.confirm("Settle up with {name}?", detail, accept: "Settle up") {
+    // allow(unchecked-edit): No refresh reaches this copy, which is the one that the question gave.
+    _ = await Server.transfers.settle(house.id, card.other.id, Seen.of(card.terms))
+    toasts.show("You've settled up with {name}.", kind: :success)
   }
 }

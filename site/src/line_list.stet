@@ -4,6 +4,9 @@ import ../../share/lines { Line }
 import ../../share/money { Currency }
 import ./words
 
+// Years of bills would otherwise bury the buttons below them.
+const usual_count = 20
+
 // `is_owed_by_me` says which way the balance goes. A line that goes the other way is negative.
 pub view LineList(
   lines: List<Line>,
@@ -12,8 +15,12 @@ pub view LineList(
   currency: Currency,
   button: view(Line),
 ) {
+  var shows_all = false
+
+  count = if @shows_all { lines.size } else { min(lines.size, usual_count) }
+
   <ul class="list lines">
-    for line in lines key line.debt.source {
+    for line in lines[..count] key line.debt.source {
       <li>
         <div>
           match line.debt.reason {
@@ -38,4 +45,9 @@ pub view LineList(
       </li>
     }
   </ul>
+  if count < lines.size {
+    <button class="link" on.click={@shows_all = true}>
+      "Show all {lines.size.with_commas()} lines"
+    </button>
+  }
 }
