@@ -27,6 +27,12 @@ pub fn guard(before: State, after: State, edit tx: Tx) {
     message: "An account has room for only 20,000 nights away or with guests. Clear some old ones.",
   )
 
+  tx.guard_rule(
+    "an account's payments and settlements fit",
+    fits(before, after, 10_000, db => db.transfers.sum_by(it => it.room, account)),
+    message: "An account has room for only 10,000 payments and settlements. Ask the other person to record this one.",
+  )
+
   for house_id in changed_houses(before, after) { guard_house(before, after, edit tx, house_id) }
 }
 

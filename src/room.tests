@@ -1,8 +1,9 @@
 // test/greedy_account.py meets each limit through the mutations. These try a house that's over one.
 import server/private_rows { Private }
 import ../share/dates { Stay, day }
+import ../share/lines { LineKey, Party }
 import ../share/split { sharer }
-import ./rows { ClosedBill, House, Housemate, OpenBill, Payee }
+import ./rows { ClosedBill, House, Housemate, OpenBill, Payee, Purpose, Stamp, Transfer }
 import ./sample_house { february_bill }
 
 const open_bill = Private("elm", OpenBill { bill: february_bill })
@@ -21,8 +22,8 @@ fn house_with(bills: Int) -> State {
   db
 }
 
-fn has_room(before: State, change: fn(edit State)) -> Bool {
-  var after = copy before, tx = saved_state.fake_tx("ann", Moment.epoch())
+fn has_room(before: State, account: Str = "ann", change: fn(edit State)) -> Bool {
+  var after = copy before, tx = saved_state.fake_tx(account, Moment.epoch())
   change(edit after)
   guard(before, after, edit tx)
   tx.broken_rule is none
@@ -51,4 +52,50 @@ test "a house can't be handed to someone who organizes ten" {
   for i in 0..count { before.houses.insert("{i}", house) }
 
   expect has_room(before, db => db.houses.put("elm", house)) == (count < 10)
+}
+
+const stamp = Stamp { by: :sender, at: Moment.epoch() }
+
+fn transfer(account: Str, purpose: Purpose, reversed: Stamp? = none) -> Private<Transfer> {
+  party = Party { id: "0", name: "Bo" }
+  Private("elm", Transfer {
+    sender: party,
+    receiver: party,
+    cents: 1,
+    purpose,
+    account,
+    recorded: stamp,
+    reversed,
+  })
+}
+
+// Ann has recorded this many payments, and every other one is canceled.
+fn with_payments(count: Int) -> State {
+  var db = State {}
+  for i in 0..count {
+    db.transfers.insert(
+      ("elm", "{i}"),
+      transfer("ann", :payment(""), reversed: if i % 2 == 1 { stamp } else { none }),
+    )
+  }
+
+  db
+}
+
+test "a settlement counts once for each 20 lines" {
+  lines = each(40, 41)
+  settled = transfer("ann", :settlement(List.filled_by(lines, i => LineKey.payment("{i}"))))
+  expect has_room(with_payments(9_998), db => db.transfers.insert(("elm", "new"), settled))
+    == (lines == 40)
+}
+
+test "an account that has no room for a payment stops nobody else, and can still cancel" {
+  full = with_payments(10_000)
+  for account in ["ann", "bo"] {
+    paid = transfer(account, :payment(""))
+    expect has_room(full, account: account, db => db.transfers.insert(("oak", "new"), paid))
+      == (account == "bo")
+    canceled = transfer("ann", :payment(""), reversed: stamp)
+    expect has_room(full, account: account, db => db.transfers.put(("elm", "0"), canceled))
+  }
 }

@@ -107,6 +107,14 @@ pub fn Transfer.party(self, side: Side) -> Party {
   if side == :sender { @sender } else { @receiver }
 }
 
+// A settlement lists what it covered, so it counts once for each 20 lines, or part of that.
+pub fn Transfer.room(self) -> Size {
+  match @purpose {
+    :payment(_) => 1
+    :settlement(covered) => max(covered.size.ceil_div(20), 1)
+  }
+}
+
 // An index's key can't be a variant. This is a house's id, whether it's a share, and the line's
 // ids.
 pub type SettledKey = (Text, Bool, Text, Text)
@@ -118,14 +126,19 @@ pub fn settled_key(house_id: Str, source: LineKey) -> SettledKey {
   }
 }
 
-// Each key begins with a house's id. `settled` is the only record that a line is settled, so
-// settling and undoing each write one row, and the store refuses to have two settlements cover one
-// line.
-pub data TransferIndexes { place: store.Index<(Text, Text)>, settled: store.Index<SettledKey> }
+// `place` has a house's id and then a housemate's, and `room` adds up what each account has
+// recorded. `settled` is the only record that a line is settled. So settling and undoing each write
+// one row, and the store refuses to have two settlements cover one line.
+pub data TransferIndexes {
+  place: store.Index<(Text, Text)>,
+  settled: store.Index<SettledKey>,
+  room: store.Index<Text>,
+}
 
 pub TransferIndexes is store.Indexes<(Text, Text), Private<Transfer>> {
   fn add_keys(edit self, key: (Text, Text), stored: Private<Transfer>) {
     transfer = stored.read_for_index(@place)
+    @room.add_amount(transfer.account, transfer.room())
     @place.add((key.0, transfer.sender.id))
     @place.add((key.0, transfer.receiver.id))
     if transfer.reversed is none and transfer.purpose is :settlement(covered) {
