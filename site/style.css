@@ -34,6 +34,9 @@ form hr { margin-block: 0 }
 .titled { display: flex; gap: .75rem; align-items: center; padding-block: .2rem; white-space: normal; overflow-wrap: anywhere }
 .titled small { display: block; font-weight: 400 }
 
+.lines small { white-space: normal; overflow-wrap: anywhere }
+.lines .number { white-space: nowrap }
+
 .utility {
   display: grid;
   flex: none;
@@ -52,6 +55,12 @@ form hr { margin-block: 0 }
 .utility-internet { --hue: 300 }
 .utility-trash { --hue: 150 }
 .utility-other { --hue: 195 }
+
+/* History */
+.history { max-width: 40rem; overflow-wrap: anywhere }
+.history h2 { font-size: 1.1rem }
+.reversed h2 { color: var(--muted-foreground); text-decoration: line-through }
+.acts { display: grid; flex: 1 }
 
 /* Calendars */
 .month-picker h2 { min-width: 9.5rem; text-align: center }

@@ -40,7 +40,7 @@ const not_for_housemates: Text = "/_calls/* except "
     "account/*", "reset/*", "session", "sign_out", "houses/mine", "houses/one", "houses/start",
     "housemates/list", "invitations/look_at", "invitations/accept", "nights/in_month",
     "nights/set_away", "nights/set_guests", "statements/list", "statements/one",
-    "balances/cards", "transfers/*", "payments/set_paid",
+    "balances/cards", "transfers/*", "history/page", "payments/set_paid",
   ]
     .map(path => "/_calls/{path}")
     .join(" ")

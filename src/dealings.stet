@@ -120,8 +120,12 @@ fn has_transfer(db: State, viewer: BillViewer) -> Bool {
 
 // For recording or canceling a payment. Someone who has been removed may have been an intruder, so
 // they can only say whether they've been paid.
+pub fn may_vouch(viewer: BillViewer, side: Side) -> Bool {
+  viewer.place is not none or side == :receiver
+}
+
 pub fn check_may_vouch(viewer: BillViewer, side: Side) {
-  if viewer.place is none and side == :sender {
+  if not may_vouch(viewer, side) {
     fail calls.forbidden("You've been removed, so you can only record or cancel a payment to you.")
   }
 }

@@ -196,7 +196,7 @@ test "a removed housemate is shown their debt and their bill, and nothing that t
     (elm, _) = without_cy()
     tab = elm.cy.open_tab("/")
     expect tab.has_text(css("main"), "You've been removed from this house.")
-    expect tab.texts(css("header nav a")) == ["Bills"]
+    expect tab.texts(css("header nav a")) == ["Bills", "History"]
     expect tab.texts(css(".stats div")) == ["You owe $58.00"]
     expect tab.texts(css(".debts h3")) == ["You owe Ann $58.00"]
     expect tab.texts(css(".debts button")) == ["Record a payment"]
@@ -214,7 +214,7 @@ test "a removed housemate is shown their debt and their bill, and nothing that t
     tab.visit("/houses")
     expect tab.texts(css(".house-link")) == ["Elm Street"]
     tab.click("Elm Street")
-    expect tab.texts(css("header nav a")) == ["Bills", "Nights", "Housemates"]
+    expect tab.texts(css("header nav a")) == ["Bills", "History", "Nights", "Housemates"]
     tab.click("Mark paid: Cy, Electricity, Feb 1 to Feb 28, 2027")
     expect tab.texts(css(".stats dd"))[0] == "$0.00"
   })

@@ -5,6 +5,7 @@ import ./account
 import ./account_mail
 import ./balances
 import ./bills
+import ./history
 import ./housemates
 import ./houses
 import ./invitations
@@ -26,6 +27,7 @@ pub fn add(edit router: backend.Router) {
   account.add_routes(edit router)
   balances.add_routes(edit router)
   bills.add_routes(edit router)
+  history.add_routes(edit router)
   housemates.add_routes(edit router)
   houses.add_routes(edit router)
   invitations.add_routes(edit router)

@@ -5,6 +5,7 @@ import ./layout { Layout }
 import ./account_screen
 import ./bill_screen
 import ./bills_screen
+import ./history_screen
 import ./housemates_screen
 import ./houses_screen
 import ./invitation_screens

@@ -19,6 +19,9 @@ pub view HouseLayout(house_id: Text, children: view()) at "/houses/{house_id}" i
         <a href="/houses/{house_id}" aria-current={if @section == "bills" { "page" }}>
           <Icon name={icons.receipt_text}/>"Bills"
         </a>
+        <a href="/houses/{house_id}/history" aria-current={if @section == "history" { "page" }}>
+          <Icon name={icons.hand_coins}/>"History"
+        </a>
         if not @house.is_removed {
           <a href="/houses/{house_id}/nights" aria-current={if @section == "nights" { "page" }}>
             <Icon name={icons.calendar_days}/>"Nights"
@@ -41,7 +44,7 @@ pub view HouseLayout(house_id: Text, children: view()) at "/houses/{house_id}" i
       }
 
       // Any other screen would go on showing what it had last been sent.
-      if not @house.is_removed or @section == "bills" { children() }
+      if not @house.is_removed or @section is "bills" | "history" { children() }
     </main>
   </div>
 }

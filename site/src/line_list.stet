@@ -13,7 +13,7 @@ pub view LineList(
   other: Text,
   is_owed_by_me: Bool,
   currency: Currency,
-  button: view(Line),
+  button: view(Line) = view(_line) {},
 ) {
   var shows_all = false
 
