@@ -36,6 +36,8 @@ form hr { margin-block: 0 }
 
 .lines small { white-space: normal; overflow-wrap: anywhere }
 .lines .number { white-space: nowrap }
+.lines button { min-width: 5.75rem }
+.debts > .card, .history > .card { --gap: .4rem }
 
 .utility {
   display: grid;
@@ -58,6 +60,7 @@ form hr { margin-block: 0 }
 
 /* History */
 .history { max-width: 40rem; overflow-wrap: anywhere }
+.history p, .history .lines { margin-block: 0 }
 .history h2 { font-size: 1.1rem }
 .reversed h2 { color: var(--muted-foreground); text-decoration: line-through }
 .acts { display: grid; flex: 1 }

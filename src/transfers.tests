@@ -193,6 +193,20 @@ test "a payment can be with a housemate who has no card, and outlasts a removal"
   })
 }
 
+test "a payment keeps its direction if the balance turns around while it's being typed"
+    with test_tabs {
+  play(() => {
+    (elm, _) = three_bills()
+    tab = elm.bo.open_tab("/")
+    tab.click("Record a payment with Ann")
+    tab.type("Amount", "10")
+    _ = elm.pay(elm.ann, :receiver, "Bo", 50)
+    scenarios.wait(5s)
+    tab.click("Record")
+    expect owed_to(elm.bo, elm.id) == "Ann 30.00, Cy 5.00"
+  })
+}
+
 test "a payment is recorded once, whatever the network does" with test_tabs {
   play(() => {
     (elm, _) = three_bills()

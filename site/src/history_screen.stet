@@ -87,7 +87,7 @@ view EntryCard(house: MyHouse, entry: Entry) {
         <LineList
           lines={lines}
           other={@other}
-          is_owed_by_me={entry.is_from_me}
+          is_owed_by_me={entry.is_from_me and entry.cents > 0}
           currency={house.currency}
         />
       }

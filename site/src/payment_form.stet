@@ -27,6 +27,9 @@ pub view NewPayment(house: MyHouse, cards: List<Card>, on.close) {
 
 // The form starts out on a payment from the reader, unless `is_to_me`.
 pub view PaymentDialog(house: MyHouse, others: List<Party>, is_to_me: Bool = false, on.close) {
+  // This is a var, so that the form doesn't turn around if the balance does.
+  var first_side = if is_to_me or house.is_removed { "receiver" } else { "sender" }
+
   <AlertDialog aria-label="New payment" on.close={on.close()}>
     // allow(unchecked-edit): It only adds a payment, and suggests which way that went.
     <form
@@ -47,10 +50,7 @@ pub view PaymentDialog(house: MyHouse, others: List<Party>, is_to_me: Bool = fal
         </label>
         <label>
           "Who paid"
-          <select
-            name="side"
-            value={if is_to_me or house.is_removed { "receiver" } else { "sender" }}
-          >
+          <select name="side" value={@first_side}>
             if not house.is_removed { <option value="sender">"I paid them"</option> }
             <option value="receiver">"They paid me"</option>
           </select>
