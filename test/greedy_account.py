@@ -1,37 +1,14 @@
 #!/usr/bin/env python3
 """Anyone can create an account, so nothing that one can do may fill the server or hold it up."""
-import os
 import re
-import time
 from pathlib import Path
 
-from served import Refused, add_and_close, call, gas_bill, join, new_browser, signed_in_server
+from served import Refused, add_and_close, call, gas_bill, move_in, settle, signed_in_server, slowest, timed
 
-# Every other change waits for a mutation, and the other requests on its core wait for a query.
-MAX_SECONDS = 1
 NIGHT = {"first": "2020-01-01", "last": "2020-01-01"}
 YEAR = {"first": "2020-01-01", "last": "2020-12-31"}
 LONG_AGO = {"first": "2000-01-01", "last": "2000-12-31"}
-slowest = {}
 unlimited = []
-
-
-def processor_seconds():
-    """The server's own time, where the system says it, since a busy machine doesn't add to that."""
-    stat = Path(f"/proc/{server.pid}/stat")
-    if not stat.exists():
-        return time.monotonic()
-    return sum(map(int, stat.read_text().rpartition(")")[2].split()[11:13])) / os.sysconf("SC_CLK_TCK")
-
-
-def timed(export, **arguments):
-    started = processor_seconds()
-    try:
-        return call(export, **arguments)
-    finally:
-        seconds = processor_seconds() - started
-        slowest[export] = max(seconds, slowest.get(export, 0))
-        assert seconds < MAX_SECONDS, f"{export} took {seconds:.2f} seconds"
 
 
 def start_house(housemates, stay, bills, period):
@@ -74,6 +51,10 @@ def time_every_export(house):
     ask("balances/cards")
     ask("bills/suggested_payers")
     ask("payments/set_paid", bill_id=bill_id, debtor_id=bo, is_paid=True)
+    ask("transfers/cancel", id=ask("transfers/record", other_id=bo, side="sender", amount=1, note=""))
+    ask("transfers/record", other_id=bo, side="sender", amount=1, note="")
+    ask("transfers/undo", id=settle(house, ask("balances/cards")[0]))
+    ask("history/page", before=None)
 
     ask("housemates/remove", seen=ask("housemates/list")[-1])
     ask("houses/rename", change=change("Mine", "All mine"))
@@ -151,13 +132,10 @@ def fill_in_every_way():
 
 def time_a_removed_housemate():
     """Bo only shares a full house's newest bill, so all the others are read to find it."""
-    bo = new_browser()
-    join("Bo", bo)
     house = start_house(14, YEAR, 0, YEAR)
     for _ in range(1999):
         add_and_close(house, "2020-01-01", "2020-01-31")
-    call("housemates/add", house_id=house, details={"name": "Bo", "stay": LONG_AGO})
-    call("invitations/accept", bo, code=call("housemates/list", house_id=house)[-1]["invitation"])
+    bo, _ = move_in(house, "Bo", LONG_AGO)
     add_and_close(house, "2000-01-01", "2000-01-31")
     call("housemates/remove", house_id=house, seen=call("housemates/list", house_id=house)[-1])
 
@@ -166,9 +144,10 @@ def time_a_removed_housemate():
     [bill] = timed("statements/list", browser=bo, house_id=house)
     timed("statements/one", browser=bo, house_id=house, id=bill["id"])
     assert [card["cents"] for card in timed("balances/cards", browser=bo, house_id=house)] == [-10_000]
+    timed("balances/cards", house_id=house)
 
 
-with signed_in_server() as server:
+with signed_in_server():
     time_a_removed_housemate()
     fill_in_every_way()
     assert not unlimited, f"The room didn't run out for: {', '.join(unlimited)}"
