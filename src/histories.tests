@@ -3,21 +3,26 @@ import calls { Edit, Seen }
 import server/scenarios { TestClient }
 import ../share/bill { Bill }
 import ../share/dates { Stay, day, february }
+import ../share/lines { Line }
 import ../share/money { Money }
+import ./balances { Terms }
 import ./bills
+import ./history
 import ./housemates { Details }
 import ./houses
 import ./main { play }
 import ./model { Action, Charges, PlainHouse, Span, Who }
 import ./nights
 import ./payments
-import ./sample_house { elm_street, february_bill, invite, person, unpaid }
+import ./sample_house { elm_street, february_bill, invite, person }
 import ./statements { Review }
 import ./invitations
+import ./rows { Side }
+import ./transfers
 
-// With no actor, it's the organizer. `bill` picks one of the house's bills, or else it's the
-// newest.
-data Step { actor: Who?, action: Action, bill: u8? = 0 }
+// With no actor, it's the organizer. `pick` picks one of the house's bills, or of its payments
+// and settlements, or else it's the newest.
+data Step { actor: Who?, action: Action, pick: u8? = 0 }
 
 fn by_organizer(actions: [Action]) -> List<Step> {
   actions.map(action => Step { actor: none, action })
@@ -33,11 +38,15 @@ fn bill_of(charges: Charges) -> Bill {
   }
 }
 
+fn LiveHouse.bill_of(self, charges: Charges, payer: Who?) -> Bill {
+  Bill { ..bill_of(charges), payer_id: payer.map(who => copy @ids[Int(who)]) }
+}
+
 fn details_of(who: Who, span: Span) -> Details {
   Details { name: who.label, stay: Stay { first: day(2, span.first), last: day(2, span.last) } }
 }
 
-// Sends the action with up-to-date arguments, and returns the id of the bill that it's about.
+// Sends the action with up-to-date arguments, and returns the id of what it's about.
 fn LiveHouse.send(edit self, organizer: Who, actor: Who, action: Action, id: Str) -> Text {
   (insider, client) = (@clients[Int(organizer)], @clients[Int(actor)])
   people = insider.send(Server.housemates.list(@id))
@@ -71,14 +80,34 @@ fn LiveHouse.send(edit self, organizer: Who, actor: Who, action: Action, id: Str
       _ = @clients[Int(who)].send(Server.invitations.accept(code))
     }
     :hand_over(who) => client.send(Server.houses.hand_over(@id, @ids[Int(who)]))
-    :add(charges) => return client.send(Server.bills.add(@id, bill_of(charges)))
-    :correct(charges) =>
-      _ = client.send(Server.bills.update(@id, id, Edit.of(review.bill, bill_of(charges))))
+    :add(charges, payer) => return client.send(Server.bills.add(@id, @bill_of(charges, payer)))
+    :correct(charges, payer) =>
+      _ = client.send(Server.bills.update(@id, id, Edit.of(review.bill, @bill_of(charges, payer))))
     :delete => client.send(Server.bills.delete(@id, id, Seen.of(review.bill)))
     :close => client.send(Server.bills.close(@id, id, Seen.of(review)))
     :set_paid(who, is_paid) => {
       share_id = (statement?.shares else []).first_where(it => it.name == who.label)?.id
       client.send(Server.payments.set_paid(@id, id, share_id else @ids[Int(who)], is_paid))
+    }
+    :pay(who, cents) | :receive(who, cents) => {
+      side: Side = if action is :pay(_, _) { :sender } else { :receiver }
+      return client.send(Server.transfers.record(@id, @ids[Int(who)], side, Money.units(cents), ""))
+    }
+    :cancel => client.send(Server.transfers.cancel(@id, id))
+    :undo => client.send(Server.transfers.undo(@id, id))
+    :settle(who) => {
+      // Several cards can have one name, and only the right one's terms may work.
+      for card in client.send(Server.balances.cards(@id)) {
+        settling = Server.transfers.settle(@id, @ids[Int(who)], Seen.of(card.terms))
+        if client.post_call(settling).status() == 200 {
+          return client.send(Server.history.page(@id, none)).entries[0].id
+        }
+      }
+
+      return client.send(Server.transfers.settle(@id, @ids[Int(who)], Seen.of(Terms {
+        cents: 0,
+        lines: "",
+      })))
     }
   }
 
@@ -88,7 +117,9 @@ fn LiveHouse.send(edit self, organizer: Who, actor: Who, action: Action, id: Str
 fn LiveHouse.expect_bills(self, plain: PlainHouse, viewer: Who) {
   (client, visible) = (@clients[Int(viewer)], plain.bills_seen_by(viewer))
   listed = client.send(Server.statements.list(@id)).sorted_by(it => it.id)
-  expect listed.map(it => (it.id, it.bill, it.is_closed))
+  expect listed.map(it => it.payer_name)
+    == visible.map(it => (it.payee else it.payer).map(who => Text(who.label)))
+  expect listed.map(it => (it.id, Bill { ..it.bill, payer_id: none }, it.is_closed))
     == visible.map(it => (it.id, bill_of(it.charges), it.payee is not none))
   for i, bill in visible {
     shares = plain.shares(bill)
@@ -97,8 +128,12 @@ fn LiveHouse.expect_bills(self, plain: PlainHouse, viewer: Who) {
     expect shown.map(
       it => "{it.name} {it.lived} {it.at_home + it.guest_nights} {it.charge.total()}"
     ) == shares.map(it => "{it.who.label} {it.lived} {it.slept} {it.cents}")
-    expect shown.map(it => (it.payment != :not_due, it.payment == :paid))
-      == shares.map(it => (bill.is_due(it.who), bill.paid.has(it.who)))
+    expect shown.map(it => (it.payment != :not_due, it.payment == :paid)) == shares.map(
+      it => (
+        bill.is_due(it.who),
+        bill.paid.has(it.who) or plain.settled.has("{bill.id} {it.who.label}"),
+      )
+    )
     expect shown.map(it => it.is_waiting) == shares.map(it => it.is_marked)
     if not plain.has_joined(viewer) {
       expect shown.map(it => it.calendar.lived())
@@ -111,25 +146,37 @@ fn LiveHouse.expect_bills(self, plain: PlainHouse, viewer: Who) {
   }
 }
 
-fn LiveHouse.expect_debts(self, plain: PlainHouse, viewer: Who) {
-  var expected = List<Text>()
-  for bill in plain.bills {
-    payee = bill.payee else continue
-    for share in bill.kept {
-      if bill.is_due(share.who)
-          and not bill.paid.has(share.who)
-          and (share.belongs_to(viewer) or payee == viewer) {
-        expected.push("{bill.id} {share.who.label} {payee.label} {share.cents}")
-      }
-    }
+fn name_of(line: Line) -> Text {
+  match line.debt.source {
+    :share(bill_id, _) => "{bill_id} {line.debt.debtor.name}"
+    :payment(id) => id
   }
+}
 
-  shown = unpaid(@clients[Int(viewer)], @id).map(it => {
-    :share(bill_id, _) = it.source else never
-    "{bill_id} {it.debtor.name} {it.creditor.name} {it.cents}"
+fn LiveHouse.expect_cards(self, plain: PlainHouse, viewer: Who) {
+  shown = @clients[Int(viewer)].send(Server.balances.cards(@id)).map(card => {
+    (card.other.name, card.cents, card.lines.map(it => (name_of(it), it.cents())))
   })
 
-  expect shown.sorted() == expected.sorted()
+  expected = plain.cards_of(viewer).map((other, lines) => {
+    (Text(other.who.label), lines.sum(it => it.cents), lines.map(it => (it.name, it.cents)))
+  })
+
+  expect shown == expected
+}
+
+fn LiveHouse.expect_history(self, plain: PlainHouse, viewer: Who) {
+  expected = plain.history_of(viewer)
+  shown = @clients[Int(viewer)].send(Server.history.page(@id, none)).entries
+  expect shown.size == min(expected.size, 25)
+  for i, entry in shown {
+    it = expected[i]
+    expect (entry.id, entry.sender, entry.receiver, entry.cents)
+      == (it.id, it.sender.who.label, it.receiver.who.label, it.cents)
+    expect entry.recorded.name == it.recorder.label and entry.reversed?.name == it.reverser?.label
+    expect it.covered
+      == if entry.covered is :settlement(lines) { some(lines.map(name_of)) } else { none }
+  }
 }
 
 fn LiveHouse.expect_nights(self, plain: PlainHouse, viewer: Who) {
@@ -151,7 +198,8 @@ fn LiveHouse.expect_view(self, plain: PlainHouse, viewer: Who) {
     == if is_listed { [(@id, not plain.has_joined(viewer))] } else { [] }
   if is_listed {
     @expect_bills(plain, viewer)
-    @expect_debts(plain, viewer)
+    @expect_cards(plain, viewer)
+    @expect_history(plain, viewer)
   } else {
     expect client.post_call(Server.houses.one(@id)).status() == 404
     expect client.post_call(Server.statements.list(@id)).status() == 404
@@ -169,24 +217,29 @@ fn LiveHouse.expect_view(self, plain: PlainHouse, viewer: Who) {
 test "the server agrees with a plain house after any history" (
   stays: [Span; 3],
   charges: Charges,
+  payer: Who?,
   steps: [Step; 24],
   takes_link: Bool,
 ) with scenarios {
   set_time_limit(5m)
   opening = Who.all.map(who => Action.set_stay(who, stays[Int(who)]))
-    + [:add(charges), :close, :add(charges)]
+    + [:add(charges, payer), :close, :add(charges, none)]
 
   // Few histories would by chance have each person removed, try to settle up, and come back.
   ending = Who.all.flat_map(who => {
     next = Who.all[(Int(who) + 1) % 3]
-    by_organizer([:hand_over(next), :remove(who)])
+    by_organizer([:hand_over(next), :pay(who, 7), :remove(who)])
+      + [(who, Action.receive(next, 3)), (next, Action.settle(who)), (who, Action.undo)].map(
+        ((actor, action)) => Step { actor, action, pick: none }
+      )
       + [who, next].map(debtor => Step { actor: who, action: :set_paid(debtor, true) })
       + by_organizer([:invite_back(who, stays[Int(who)])])
   })
 
   // Nor would they close a bill while a place is waiting, and then have that taken or replaced.
-  waiting = by_organizer([:remove(:bo), :add_back(:bo, charges.span), :add(charges)])
-    + [Step { actor: none, action: :close, bill: none }]
+  waiting = by_organizer([:remove(:bo), :add_back(:bo, charges.span), :add(charges, none)])
+    + [Step { actor: none, action: :close, pick: none }]
+    + by_organizer([:settle(:bo), :pay(:bo, 5)])
     + by_organizer(
       if takes_link { [:take_link(:bo)] } else { [:remove(:bo), :invite_back(:bo, charges.span)] }
     )
@@ -197,8 +250,14 @@ test "the server agrees with a plain house after any history" (
     var plain = PlainHouse {}
     for done, step in by_organizer(opening) + steps.list() + ending + waiting {
       actor = step.actor else plain.organizer
-      picked = step.bill.map(it => it % max(plain.bills.size, 1)) else plain.bills.size - 1
-      id = copy plain.bills.get(picked)?.id else "no-such-bill"
+      choices = if step.action is :cancel | :undo {
+        plain.transfers.map(it => it.id)
+      } else {
+        plain.bills.map(it => it.id)
+      }
+
+      picked = step.pick.map(it => it % max(choices.size, 1)) else choices.size - 1
+      id = copy choices.get(picked) else "no-such-id"
       acted_on = some(house.send(plain.organizer, actor, step.action, id)) catch refusal {
         expect refusal.kind is :forbidden | :not_found | :invalid
         none

@@ -22,7 +22,9 @@ pub fn Span.nights(self) -> List<Int> { List.filled_by(@last - @first + 1, i => 
 pub data Charges { span: Span, fixed: u8, usage: u8 } where fixed > 0 or usage > 0
 
 // A share for a waiting place becomes theirs if they take it, and nobody's if it's removed first.
-pub type Holder = them | waiting | nobody
+pub type Holder = them | waiting | nobody(Int)
+
+pub data Person { who: Who, holder: Holder = :them }
 
 pub data PlainShare {
   who: Who,
@@ -38,9 +40,21 @@ pub fn PlainShare.belongs_to(self, who: Who) -> Bool { @who == who and @holder =
 pub data PlainBill {
   id: Text,
   charges: Charges,
+  payer: Who?,
   payee: Who? = none,
   kept: List<PlainShare> = [],
   paid: Set<Who> = Set(),
+}
+
+// A settlement has the names of the lines that it covered.
+pub data PlainTransfer {
+  id: Text,
+  sender: Person,
+  receiver: Person,
+  cents: Int,
+  covered: List<Text>?,
+  recorder: Who,
+  reverser: Who? = none,
 }
 
 // The stays are in the order that people were added. Someone who has been removed has none.
@@ -51,6 +65,12 @@ pub data PlainHouse {
   away: Map<(Who, Int), Bool> = Map(),
   guests: Map<(Who, Int), Int> = Map(),
   bills: List<PlainBill> = [],
+  transfers: List<PlainTransfer> = [],
+  settled: Set<Text> = Set(),
+
+  // Whose each person's latest place is.
+  holders: Map<Who, Holder> = Map.of(Who.all, who => (who, Holder.them)),
+  steps: Int = 0,
 }
 
 pub fn PlainHouse.has_joined(self, who: Who) -> Bool { @stays.has(who) and not @waiting.has(who) }
@@ -103,18 +123,63 @@ fn deal(edit shares: [PlainShare], cents: Int, weight: fn(PlainShare) -> Int) {
 
 pub fn PlainHouse.bills_seen_by(self, who: Who) -> List<PlainBill> {
   @bills.filter(
-    bill => who == @organizer or bill.payee == who or @shares(bill).any(it => it.belongs_to(who))
+    bill => who == @organizer
+      or bill.payee == who
+      or bill.payer == who
+      or @shares(bill).any(it => it.belongs_to(who))
   )
 }
 
-// Someone who has been removed keeps the house for as long as they have a bill to see in it.
+// Someone who has been removed keeps the house for as long as they have a bill or any history in
+// it.
 pub fn PlainHouse.is_listed_for(self, who: Who) -> Bool {
-  @has_joined(who) or not @bills_seen_by(who).is_empty()
+  @has_joined(who) or not @bills_seen_by(who).is_empty() or not @history_of(who).is_empty()
 }
 
 pub fn PlainBill.is_due(self, debtor: Who) -> Bool {
   @payee != debtor and @kept.any(share => share.who == debtor and share.cents > 0)
 }
+
+pub fn PlainHouse.history_of(self, who: Who) -> List<PlainTransfer> {
+  @transfers.filter(it => it.sender == Person { who } or it.receiver == Person { who }).reversed()
+}
+
+// `cents` is what it adds to what the other person owes.
+pub data PlainLine { name: Text, cents: Int }
+
+pub fn PlainHouse.cards_of(self, who: Who) -> Map<Person, List<PlainLine>> {
+  var debts = List<(Text, Person, Person, Int)>()
+  for bill in @bills {
+    payee = bill.payee else continue
+    for share in bill.kept {
+      if not bill.is_due(share.who) or bill.paid.has(share.who) { continue }
+      debtor = Person { who: share.who, holder: share.holder }
+      debts.push(("{bill.id} {share.who.label}", debtor, Person { who: payee }, share.cents))
+    }
+  }
+
+  for it in @transfers {
+    if it.covered is none and it.reverser is none {
+      debts.push((it.id, it.receiver, it.sender, it.cents))
+    }
+  }
+
+  var cards = Map<Person, List<PlainLine>>()
+  for (name, debtor, creditor, cents) in debts {
+    if @settled.has(name) { continue }
+    if creditor == Person { who } {
+      cards.get_or_insert(debtor, []).push(PlainLine { name, cents })
+    }
+
+    if debtor == Person { who } {
+      cards.get_or_insert(creditor, []).push(PlainLine { name, cents: -cents })
+    }
+  }
+
+  cards
+}
+
+pub type Cents = Int where 1 <= it <= 200
 
 pub type Guests = Int where 0 <= it <= 2
 
@@ -127,11 +192,16 @@ pub type Action =
   | add_back(Who, Span)
   | take_link(Who)
   | hand_over(Who)
-  | add(Charges)
-  | correct(Charges)
+  | add(Charges, Who?)
+  | correct(Charges, Who?)
   | delete
   | close
   | set_paid(Who, Bool)
+  | pay(Who, Cents)
+  | receive(Who, Cents)
+  | cancel
+  | settle(Who)
+  | undo
 
 fn PlainHouse.after_waiting(self, who: Who, holder: Holder) -> PlainHouse {
   var next = copy self
@@ -142,11 +212,77 @@ fn PlainHouse.after_waiting(self, who: Who, holder: Holder) -> PlainHouse {
     }
   }
 
+  was = Person { who, holder: :waiting }
+  for edit it in next.transfers {
+    if it.sender == was { it.sender.holder = holder }
+    if it.receiver == was { it.receiver.holder = holder }
+  }
+
+  if @waiting.has(who) { next.holders[who] = holder }
   next
 }
 
-// The house after an action on the bill with this id, or none if that has to be refused.
-pub fn PlainHouse.after(self, actor: Who, action: Action, bill_id: Str) -> PlainHouse? {
+fn PlainHouse.after_recording(
+  self,
+  actor: Who,
+  other_who: Who,
+  action: Action,
+  id: Str,
+) -> PlainHouse? {
+  (me, other) = (Person { who: actor }, Person { who: other_who, holder: @holders[other_who] })
+  card = @cards_of(actor).get(other) else []
+  are_housemates = @has_joined(actor) and @stays.has(other_who) and other != me
+  if card.is_empty() and (action is :settle(_) or not are_housemates) { return none }
+  if not @has_joined(actor) and action is not :receive(_, _) { return none }
+  received = match action {
+    :pay(_, cents) => -cents
+    :receive(_, cents) => Int(cents)
+    else => card.sum(line => line.cents)
+  }
+
+  covered = if action is :settle(_) { some(card.map(line => line.name)) } else { none }
+  (sender, receiver) = if received > 0 { (other, me) } else { (me, other) }
+  var next = copy self
+  for name in covered else [] { next.settled.add(name) }
+  next.transfers.push(PlainTransfer {
+    id,
+    sender,
+    receiver,
+    cents: received.abs(),
+    covered,
+    recorder: actor,
+  })
+
+  next
+}
+
+fn PlainHouse.after_reversing(self, actor: Who, action: Action, id: Str) -> PlainHouse? {
+  it = try @history_of(actor)
+    .first_where(it => it.id == id and (it.covered is none) == (action is :cancel))
+  if action is :cancel
+      and (@settled.has(id) or not (@has_joined(actor) or it.receiver == Person { who: actor })) {
+    return none
+  }
+
+  var next = copy self
+  if it.reverser is not none { return next }
+  next.transfers[try @transfers.find(it)].reverser = actor
+  for name in it.covered else [] { next.settled.swap_remove(name) }
+  next
+}
+
+// The house after an action on the bill, payment or settlement with this id, or none if that has to
+// be refused.
+pub fn PlainHouse.after(self, actor: Who, action: Action, id: Str) -> PlainHouse? {
+  if action is :pay(who, _) | :receive(who, _) | :settle(who) {
+    return @after_recording(actor, who, action, id)
+  }
+
+  if action is :cancel | :undo { return @after_reversing(actor, action, id) }
+  if action is :add(_, some(payer)) | :correct(_, some(payer)) and not @has_joined(payer) {
+    return none
+  }
+
   if action is :take_link(who) {
     return if @waiting.has(who) { @after_waiting(who, :them) } else { none }
   }
@@ -163,38 +299,47 @@ pub fn PlainHouse.after(self, actor: Who, action: Action, bill_id: Str) -> Plain
     return none
   }
 
-  open = @bills.find_where(bill => bill.id == bill_id and bill.payee is none)
-  var next = copy self
+  open = @bills.find_where(bill => bill.id == id and bill.payee is none)
+  var next = PlainHouse { ..self, steps: @steps + 1 }
   match action {
     :set_away(span, is_away) => for night in span.nights() { next.away[(actor, night)] = is_away }
     :set_guests(span, count) => for night in span.nights() { next.guests[(actor, night)] = count }
     :set_stay(who, span) => next.stays[who] = span
-    :remove(who) => if who == @organizer {
+    :remove(who) => if who == @organizer or @bills.any(it => it.payee is none and it.payer == who) {
       return none
     } else {
-      next = @after_waiting(who, :nobody)
+      next = next.after_waiting(who, :nobody(@steps))
       next.stays.retain((it, _) => it != who)
     }
-    :invite_back(who, span) => if @stays.has(who) { return none } else { next.stays[who] = span }
+    :invite_back(who, span) => {
+      if @stays.has(who) { return none }
+      next.stays[who] = span
+      next.holders[who] = :them
+    }
     :add_back(who, span) => {
       if @stays.has(who) { return none }
       next.stays[who] = span
       next.waiting.add(who)
+      next.holders[who] = :waiting
     }
-    :take_link(_) => never
+    :take_link(_) | :pay(_, _) | :receive(_, _) | :cancel | :settle(_) | :undo => never
     :hand_over(who) => if @waiting.has(who) { return none } else { next.organizer = who }
-    :add(charges) => next.bills.push(PlainBill { id: bill_id, charges })
-    :correct(charges) => next.bills[try open].charges = charges
+    :add(charges, payer) => next.bills.push(PlainBill { id, charges, payer })
+    :correct(charges, payer) => next.bills[try open] = PlainBill { id, charges, payer }
     :delete => _ = next.bills.remove(try open)
     :close => {
       bill = @bills[try open]
-      next.bills[try open] = PlainBill { ..bill, payee: actor, kept: @shares(bill) }
+      next.bills[try open] = PlainBill { ..bill, payee: bill.payer else actor, kept: @shares(bill) }
     }
     :set_paid(debtor, is_paid) => {
-      edit bill = next.bills[try @bills.find_where(it => it.id == bill_id)]
+      edit bill = next.bills[try @bills.find_where(it => it.id == id)]
       may_say = bill.payee == actor
         or (actor == debtor and @has_joined(actor) and bill.kept.any(it => it.belongs_to(actor)))
       if not bill.is_due(debtor) or not may_say { return none }
+      if @settled.has("{id} {debtor.label}") {
+        return if is_paid { next } else { none }
+      }
+
       _ = if is_paid { bill.paid.add(debtor) } else { bill.paid.swap_remove(debtor) }
     }
   }

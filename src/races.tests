@@ -14,9 +14,13 @@ import ./invitations
 import ./main { play }
 import ./nights
 import ./sample_house {
-  amounts, closing, february_bill, invite, move_in, person, remove, since_january, start_house,
+  amounts, closing, february_bill, invite, move_in, owed_to, person, remove, settling,
+  since_january, start_house,
 }
+import ./history
+import ./payments
 import ./statements
+import ./transfers
 
 with scenarios
 
@@ -120,5 +124,34 @@ test "a bill that's added while both of its payers are leaving keeps one, or is 
     shares = ann.send(Server.statements.list(house)).flat_map(it => amounts(ann, house, it.id))
     expect shares.join(", ")
       == if not done[0] { "" } else if done[1] { "Bo 150.00" } else { "Ann 150.00" }
+  })
+}
+
+test "two people who settle up at once, in a race with a canceling and a mark, lose no line" (
+  starts: [Milliseconds; 4],
+) {
+  set_time_limit(5m)
+  play(() => {
+    (ann, house) = start_house()
+    bo = move_in(ann, house, since_january("Bo"))
+    (id, bo_id) = (ann.send(Server.bills.add(house, february_bill)), person(ann, house, "Bo").id)
+    ann.send(closing(ann, house, id))
+    cash = ann.send(Server.transfers.record(house, bo_id, :receiver, 10, ""))
+    (anns, bos) = (settling(ann, house, "Bo"), settling(bo, house, "Ann"))
+    done = race(starts, i => match i {
+      0 => ann.post_call(anns)
+      1 => bo.post_call(bos)
+      2 => bo.post_call(Server.transfers.cancel(house, cash))
+      else => ann.post_call(Server.payments.set_paid(house, id, bo_id, true))
+    })
+
+    // One settlement stops the other and the canceling, or else a change has stopped them both.
+    expect done[..3].count(it => it) == 1 and done[3]
+    expect owed_to(ann, house) == ""
+    entries = bo.send(Server.history.page(house, none)).entries
+    expect entries.map(it => it.cents) == if done[2] { [1000] } else { [6500, 1000] }
+    if done[2] { return }
+    bo.send(Server.transfers.undo(house, entries[0].id))
+    expect owed_to(ann, house) == "Bo 65.00"
   })
 }

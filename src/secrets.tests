@@ -13,9 +13,11 @@ import ./invitations
 import ./main { play }
 import ./nights
 import ./reset { reset_code }
+import ./payments
 import ./statements
+import ./transfers
 import ./sample_house {
-  closing, february_bill, invite, move_in, person, remove, since_january, start_house,
+  closing, february_bill, invite, move_in, person, remove, settling, since_january, start_house,
 }
 
 with scenarios
@@ -27,6 +29,10 @@ fn Cast.new() -> Cast {
   (ann, house) = start_house()
   stay = Stay { first: day(2, 5), last: day(2, 9) }
   di = move_in(ann, house, Details { name: "Di", stay })
+
+  // This shows two_worlds how to settle up.
+  _ = ann.send(Server.transfers.record(house, person(ann, house, "Di").id, :sender, 1, ""))
+  ann.send(Server.transfers.undo(house, ann.send(settling(ann, house, "Di"))))
   Cast { house, ann, di, mal: joined("Mal") }
 }
 
@@ -134,6 +140,30 @@ test "someone who was removed can't tell who lives there, or their nights or oth
 
     expect statuses == [200, 404, 404, 404, 401, 401]
     cast.pry(id, february_bill)
+  })
+}
+
+test "not even the organizer can tell two people's settlement from their marking a share" {
+  set_time_limit(5m)
+  two_worlds.run(play, worlds => {
+    cast = Cast()
+    ed = move_in(cast.ann, cast.house, since_january("Ed"))
+    [di_id, ed_id] = ["Di", "Ed"].map(name => person(cast.ann, cast.house, name).id) else never
+    id = cast.ann.send(Server.bills.add(cast.house, Bill { ..february_bill, payer_id: ed_id }))
+    cast.ann.send(closing(cast.ann, cast.house, id))
+    _ = worlds.secretly_either(
+      owner: ed,
+      outsiders: [cast.ann, cast.mal, anonymous()],
+      () => {
+        _ = ed.send(Server.transfers.record(cast.house, di_id, :receiver, 10, "Cash"))
+        ed.post_call(settling(ed, cast.house, "Di"))
+      },
+      () => ed.post_call(Server.payments.set_paid(cast.house, id, di_id, true)),
+    )
+
+    _ = cast.ann.post_call(Server.payments.set_paid(cast.house, id, di_id, false))
+    _ = cast.ann.post_call(Server.bills.delete(cast.house, id, Seen.of(february_bill)))
+    cast.pry(cast.ann.send(Server.bills.add(cast.house, february_bill)), february_bill)
   })
 }
 

@@ -1,8 +1,10 @@
 // Settling up, and undoing it.
 import calls { Seen }
+import tasks
 import test_tabs { BrowserTab, css }
 import server/scenarios
 import ./balances
+import ./history
 import ./invitations
 import ./main { play }
 import ./payments { Payment }
@@ -87,6 +89,30 @@ test "settling is refused after a new bill, and an undone settlement joins the n
     expect owed_to(elm.bo, elm.id) == "Ann 5.00, Cy 10.00"
     elm.bo.send(Server.transfers.undo(elm.id, id))
     expect owed_to(elm.bo, elm.id) == "Ann -35.00, Cy 10.00"
+  })
+}
+
+test "two people who settle up at the same moment make one settlement" {
+  play(() => {
+    (elm, _) = three_bills()
+    _ = elm.enter_and_close(fixed_bill(:water, 30), "Ann")
+    both = [(elm.ann, settling(elm.ann, elm.id, "Bo")), (elm.bo, settling(elm.bo, elm.id, "Ann"))]
+    statuses =
+      simulate(only: [], () => tasks.map_index(2, i => both[i].0.post_call(both[i].1).status()))
+    expect statuses.sorted() == [200, 400]
+    expect elm.bo.send(Server.history.page(elm.id, none)).entries.map(it => it.cents) == [4000]
+  })
+}
+
+test "a card is settled once and in full, even if the server crashes or its disk fails" {
+  play(() => {
+    (elm, _) = three_bills()
+    settle_it = settling(elm.bo, elm.id, "Ann")
+    same_call = elm.bo.with_header("idempotency-key", "settling")
+    _ = simulate(() => same_call.post_call(settle_it))
+    _ = same_call.send(settle_it)
+    expect elm.bo.send(Server.history.page(elm.id, none)).entries.map(it => it.cents) == [3000]
+    expect owed_to(elm.bo, elm.id) == "Cy 5.00"
   })
 }
 
