@@ -6,6 +6,11 @@ import ./rows { Side, Transfer }
 
 // Returns none unless the viewer owes it or is owed it.
 pub fn line(db: State, viewer: BillViewer, source: LineKey) -> Line? {
+  claim (result is not none) == ledger.is_party(db, viewer.house_id, viewer.account, source)
+  claim if result is some(found) {
+    found.debt.source == source and ledger.is_own_line(db, viewer.house_id, viewer.account, found)
+  }
+
   debt = try find_debt(db, viewer, source)
   is_owed_by_me = viewer.is_holder(db, debt.debtor.id)
   if not (is_owed_by_me or viewer.is_holder(db, debt.creditor.id)) { return none }
@@ -49,15 +54,67 @@ fn find_debt(db: State, viewer: BillViewer, source: LineKey) -> Debt? {
 
 // Every share that the viewer owes or is owed, paid or not, and then every payment of theirs.
 pub fn own_sources(db: State, viewer: BillViewer) -> List<LineKey> {
-  db.closed_bills.all().under(viewer.house_id).keys().flat_map(key => own_shares(db, viewer, key.1))
-    + transfer_ids(db, viewer).map(id => LineKey.payment(id))
+  proved require viewer.is_as_saved(db)
+  claim every source: LineKey {
+    if ledger.is_party(db, viewer.house_id, viewer.account, source) { result.has(source) }
+  }
+
+  shares = own_shares(db, viewer)
+  payments = transfer_ids(db, viewer).map(id => LineKey.payment(id))
+  prove every source: LineKey {
+    if ledger.is_party(db, viewer.house_id, viewer.account, source) {
+      match source {
+        :share(bill_id, debtor_id) =>
+          has_share(db, viewer, bill_id, debtor_id, shares) and shares.has(source)
+        :payment(id) =>
+          ledger.is_own_transfer(db, viewer.house_id, viewer.account, id) and payments.has(source)
+      }
+    }
+  }
+
+  shares + payments
 }
 
-fn own_shares(db: State, viewer: BillViewer, bill_id: Str) -> List<LineKey> {
+// Whether the list has this share, if it's the viewer's business.
+spec fn has_share(
+  db: State,
+  viewer: BillViewer,
+  bill_id: Str,
+  debtor_id: Str,
+  sources: [LineKey],
+) -> Bool {
+  closed = ledger.closed_bill(db, viewer.house_id, bill_id) else return true
+  is_own = viewer.is_holder(db, closed.payee.id) or viewer.is_holder(db, debtor_id)
+  if is_own and closed.shares.any(it => it.sharer.id == debtor_id) {
+    sources.has(:share(bill_id, debtor_id))
+  }
+}
+
+fn own_shares(db: State, viewer: BillViewer) -> List<LineKey> {
+  claim every bill_id: Text {
+    every debtor_id: Text { has_share(db, viewer, bill_id, debtor_id, result) }
+  }
+
+  keys = db.closed_bills.all().under(viewer.house_id).keys()
+  shares = keys.flat_map(key => own_shares_of(db, viewer, key.1))
+  prove every key in keys {
+    every debtor_id: Text { has_share(db, viewer, key.1, debtor_id, shares) }
+  }
+
+  prove every id: Text {
+    if db.closed_bills.row((viewer.house_id, id)) is not none { keys.has((viewer.house_id, id)) }
+  }
+
+  shares
+}
+
+fn own_shares_of(db: State, viewer: BillViewer, bill_id: Str) -> List<LineKey> {
+  claim every debtor_id: Text { has_share(db, viewer, bill_id, debtor_id, result) }
+
   ids = db.closed_bills.read((viewer.house_id, bill_id), stored => {
     closed = stored.read(viewer.reader) else panic("a row is private to the house in its key")
-    is_payee = viewer.has_held(db, closed.payee.id)
-    closed.shares.map(it => copy it.sharer.id).filter(id => is_payee or viewer.has_held(db, id))
+    is_payee = viewer.is_holder(db, closed.payee.id)
+    closed.shares.map(it => copy it.sharer.id).filter(id => is_payee or viewer.is_holder(db, id))
   })
 
   (ids else []).map(id => LineKey.share(bill_id, id))
@@ -76,6 +133,8 @@ pub fn is_cleared(db: State, viewer: BillViewer, source: LineKey) -> Bool {
 // The place and the name that someone on a card has now. Someone who has been removed isn't told
 // who lives there, and goes by what's on their own lines.
 pub fn present_party(db: State, viewer: BillViewer, was: Party) -> Party {
+  claim ledger.holder(db, viewer.house_id, result.id) == ledger.holder(db, viewer.house_id, was.id)
+
   if viewer.place is none { return was }
   id = present_place(db, viewer.house_id, was.id) else return was
   Party { id, name: db.housemates.get((viewer.house_id, id))?.name else never }
@@ -100,6 +159,12 @@ fn find_transfer(db: State, viewer: BillViewer, id: Str) -> Transfer? {
 
 // Returns none unless the viewer is one of its two people, and otherwise says which.
 pub fn transfer(db: State, viewer: BillViewer, id: Str) -> (Transfer, Side)? {
+  claim (result is not none) == ledger.is_own_transfer(db, viewer.house_id, viewer.account, id)
+  claim if result is some((found, side)) {
+    identical(ledger.transfer(db, viewer.house_id, id), some(found))
+      and ledger.holder(db, viewer.house_id, found.party(side).id) == :account(viewer.account)
+  }
+
   found = try find_transfer(db, viewer, id)
   if viewer.is_holder(db, found.receiver.id) { return (found, :receiver) }
   if viewer.is_holder(db, found.sender.id) { (found, :sender) } else { none }
@@ -107,14 +172,59 @@ pub fn transfer(db: State, viewer: BillViewer, id: Str) -> (Transfer, Side)? {
 
 // The viewer's own, oldest first.
 pub fn transfer_ids(db: State, viewer: BillViewer) -> List<Text> {
+  proved require viewer.is_as_saved(db)
+  claim every id: Text {
+    if ledger.is_own_transfer(db, viewer.house_id, viewer.account, id) { result.has(id) }
+  }
+
+  claim every later, id in result {
+    every earlier in 0..later { result[earlier] < id }
+  }
+
+  places = own_places(db, viewer)
+  ids = places.flat_map(place => transfers_at(db, place))
+  prove every id: Text {
+    if ledger.transfer(db, viewer.house_id, id) is some(it)
+        and ledger.is_own_transfer(db, viewer.house_id, viewer.account, id) {
+      (places.has((viewer.house_id, it.sender.id)) or places.has((viewer.house_id, it.receiver.id)))
+        and ids.has(id)
+    }
+  }
+
+  Set.of(ids).keys().sorted()
+}
+
+fn own_places(db: State, viewer: BillViewer) -> List<(Text, Text)> {
+  proved require viewer.is_as_saved(db)
+  claim every id: Text {
+    if ledger.holder(db, viewer.house_id, id) == :account(viewer.account) {
+      result.has((viewer.house_id, id))
+    }
+  }
+
   var places =
     db.past_places.all_with_key(it => it.account, (viewer.account, viewer.house_id)).keys()
   if viewer.place is some(place) { places.push((viewer.house_id, place.id)) }
-  keys = places.flat_map(place => db.transfers.all_with_key(it => it.place, place).keys())
-  Set.of(keys.map(key => key.1)).keys().sorted()
+  places
+}
+
+fn transfers_at(db: State, place: (Text, Text)) -> List<Text> {
+  claim every id: Text {
+    if ledger.transfer(db, place.0, id) is some(it)
+        and (it.sender.id == place.1 or it.receiver.id == place.1) {
+      result.has(id)
+    }
+  }
+
+  db.transfers.all_with_key(it => it.place, place).keys().map(key => key.1)
 }
 
 fn has_transfer(db: State, viewer: BillViewer) -> Bool {
+  proved require viewer.is_as_saved(db)
+  claim result == any id: Text {
+    ledger.is_own_transfer(db, viewer.house_id, viewer.account, id)
+  }
+
   transfer_ids(db, viewer).any(id => transfer(db, viewer, id) is not none)
 }
 

@@ -109,6 +109,15 @@ export mutation remove(user: User, edit db: State, house_id: Text, seen: Seen<Pe
     }
   }
 
+  // Each place stays its holder's, so everyone keeps their cards and their history.
+  claim if succeeds {
+    every id: Text {
+      ledger.holder(db, house_id, id) == ledger.holder(old db, house_id, id)
+    }
+  }
+
+  claim identical(db, State { ..old db, housemates: db.housemates, past_places: db.past_places })
+
   organizer = access.organizer_for(db, user, house_id)
   id = seen.value.id
   saved = access.housemate(db, organizer, id)

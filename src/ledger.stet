@@ -6,7 +6,7 @@ import server/store
 import ../share/bill { Bill }
 import ../share/calendar { Night }
 import ../share/dates { Period }
-import ../share/lines { Debt, LineKey, Party }
+import ../share/lines { Debt, Line, LineKey, Party }
 import ../share/split { Share, Sharer }
 import ./rows { ClosedBill, Holder, Housemate, HousemateIndexes, Transfer }
 import ./state { State }
@@ -281,6 +281,15 @@ pub spec fn is_cleared(db: State, house_id: Str, source: LineKey) -> Bool {
   }
 }
 
+// Whether the account owes this, or is owed it.
+pub spec fn is_party(db: State, house_id: Str, account: Str, source: LineKey) -> Bool {
+  opaque
+
+  it = debt(db, house_id, source) else return false
+  holder(db, house_id, it.debtor.id) == :account(account)
+    or holder(db, house_id, it.creditor.id) == :account(account)
+}
+
 // Whether this line counts toward the balance of these two, whichever of them owes it.
 pub spec fn stands_between(
   db: State,
@@ -297,4 +306,34 @@ pub spec fn stands_between(
     and one != other
     and it.cents > 0
     and not is_cleared(db, house_id, source)
+}
+
+// Whether this is a saved share or payment of the account's, and says truly which way it goes.
+pub spec fn is_own_line(db: State, house_id: Str, account: Str, line: Line) -> Bool {
+  debt(db, house_id, line.debt.source) == line.debt
+    and line.is_owed_by_me == (holder(db, house_id, line.debt.debtor.id) == :account(account))
+    and (line.is_owed_by_me or holder(db, house_id, line.debt.creditor.id) == :account(account))
+}
+
+// Whether these are all the lines that stand between the two, once each, and no others.
+pub spec fn are_all_lines(
+  db: State,
+  house_id: Str,
+  account: Str,
+  other: Holder,
+  lines: [Line],
+) -> Bool {
+  opaque
+
+  lines.all_distinct(line => line.debt.source)
+    and lines.all(line => is_own_line(db, house_id, account, line))
+    and every source: LineKey {
+      lines.any(line => line.debt.source == source)
+        == stands_between(db, house_id, source, :account(account), other)
+    }
+}
+
+// What these lines leave the other person owing the reader.
+pub spec fn balance(lines: [Line]) -> Int {
+  lines.sum(line => if line.is_owed_by_me { -line.debt.cents } else { line.debt.cents })
 }

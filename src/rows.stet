@@ -137,7 +137,24 @@ pub data TransferIndexes {
 
 pub TransferIndexes is store.Indexes<(Text, Text), Private<Transfer>> {
   fn add_keys(edit self, key: (Text, Text), stored: Private<Transfer>) {
+    claim every other: (Text, Text) {
+      @place.has(other)
+        == ((old @place).has(other)
+          or (stored.read(private_rows.read_as(key.0)) is some(it)
+            and (other == (key.0, it.sender.id) or other == (key.0, it.receiver.id))))
+    }
+
+    claim every other: SettledKey {
+      @settled.has(other)
+        == ((old @settled).has(other)
+          or (stored.read(private_rows.read_as(key.0)) is some(it)
+            and it.reversed is none
+            and it.purpose is :settlement(covered)
+            and covered.any(source => settled_key(key.0, source) == other)))
+    }
+
     transfer = stored.read_for_index(@place)
+    if stored.owner != key.0 { return }
     @room.add_amount(transfer.account, transfer.room())
     @place.add((key.0, transfer.sender.id))
     @place.add((key.0, transfer.receiver.id))

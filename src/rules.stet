@@ -92,12 +92,21 @@ pub fn payers_have_places(before: State, after: State) -> Bool {
   })
 
   have_joined and after.housemates.all_changes(before.housemates, ((house_id, id), _, now) => {
-    now is not none
-      or after.open_bills.all()
-        .under(house_id)
-        .to_list()
-        .all(((_, it)) => payer_of(house_id, it) != id)
+    now is not none or not is_payer(after, house_id, id)
   })
+}
+
+fn is_payer(db: State, house_id: Str, id: Str) -> Bool {
+  claim if result {
+    any bill_id: Text { ledger.open_bill(db, house_id, bill_id)?.payer_id == id }
+  }
+
+  rows = db.open_bills.all().under(house_id).to_list()
+  prove every (key, it) in rows {
+    ledger.open_bill(db, house_id, key.1)?.payer_id == payer_of(house_id, it)
+  }
+
+  rows.any(((_, it)) => payer_of(house_id, it) == id)
 }
 
 fn payer_of(house_id: Str, stored: Private<OpenBill>) -> Text? {
@@ -165,7 +174,8 @@ pub fn only_own_paid_shares(before: State, after: State, account: Str) -> Bool {
 }
 
 fn transfer_in(house_id: Str, stored: Private<Transfer>?) -> Transfer? {
-  (try stored).read(private_rows.read_as(house_id))
+  row = try stored
+  row.read(private_rows.read_as(house_id))
 }
 
 // Each stamp names whoever made it. Someone who has been removed can only speak for a payment to
@@ -206,12 +216,21 @@ pub fn settlements_cover_own_lines(before: State, after: State) -> Bool {
 }
 
 fn is_between(db: State, house_id: Str, source: LineKey, one: Holder, other: Holder) -> Bool {
+  claim if ledger.stands_between(db, house_id, source, one, other)
+      or ledger.stands_between(db, house_id, source, other, one) {
+    result
+  }
+
   (first_id, second_id) = places_in(db, house_id, source) else return false
   holders = (db.holder_of(house_id, first_id), db.holder_of(house_id, second_id))
   holders == (one, other) or holders == (other, one)
 }
 
 fn places_in(db: State, house_id: Str, source: LineKey) -> (Text, Text)? {
+  claim if ledger.debt(db, house_id, source) is some(it) {
+    result == (it.debtor.id, it.creditor.id)
+  }
+
   match source {
     :share(bill_id, debtor_id) => try db.closed_bills.read((house_id, bill_id), stored => {
       stored.read(private_rows.read_as(house_id)).map(it => (copy debtor_id, copy it.payee.id))

@@ -3,10 +3,11 @@ import calls { Seen }
 import server/backend { Tx, User }
 import server/private_rows { Private }
 import ../share/bill { Note }
-import ../share/lines { Party }
+import ../share/lines { LineKey, Party }
 import ../share/money { PaymentAmount }
 import ./access { BillViewer }
-import ./balances { Terms }
+import ./balances { Card, Terms }
+import ./ledger
 import ./rows { Side, Stamp, Transfer }
 import ./state { State }
 
@@ -21,24 +22,79 @@ export mutation record(
   amount: PaymentAmount,
   note: Note,
 ) -> Text {
+  // It saves all that was typed, between the user and the person that they chose.
+  claim if succeeds {
+    ledger.transfer(db, house_id, result) is some(saved)
+      and saved.cents == amount.units
+      and saved.purpose == :payment(note)
+      and saved.recorded == Stamp { by: side, at: (old tx).now }
+      and is_between(db, house_id, saved, side, user.id, other_id)
+  }
+
+  // That's someone else, who is a housemate of theirs or is on one of their cards.
+  claim if succeeds { may_deal_with(old db, house_id, user.id, other_id) }
+
+  // It marks no share as paid, and leaves every other payment and settlement alone.
+  claim if succeeds { changes_only(old db, db, house_id, result) }
+
   viewer = access.bill_viewer_for(db, user, house_id)
   access.check_may_vouch(viewer, side)
   (me, other) = parties(db, viewer, other_id)
   (sender, receiver) = if side == :sender { (me, other) } else { (other, me) }
   id = tx.new_id()
-  db.transfers.insert((house_id, id), Private(house_id, Transfer {
+  add(edit db, house_id, id, Transfer {
     sender,
     receiver,
     cents: amount.units,
     purpose: :payment(note),
     account: user.id,
     recorded: Stamp { by: side, at: tx.now },
-  }))
+  })
 
   id
 }
 
+spec fn is_between(
+  db: State,
+  house_id: Str,
+  saved: Transfer,
+  side: Side,
+  account: Str,
+  other_id: Str,
+) -> Bool {
+  (me, other) = if side == :sender {
+    (saved.sender, saved.receiver)
+  } else {
+    (saved.receiver, saved.sender)
+  }
+
+  ledger.holder(db, house_id, me.id) == :account(account)
+    and ledger.holder(db, house_id, other.id) == ledger.holder(db, house_id, other_id)
+}
+
+spec fn may_deal_with(db: State, house_id: Str, account: Str, other_id: Str) -> Bool {
+  opaque
+
+  other = ledger.holder(db, house_id, other_id)
+  if ledger.has_place(db, house_id, account)
+      and db.housemates.row((house_id, other_id)) is not none {
+    return not ledger.holds_place(db, house_id, other_id, account)
+  }
+
+  any source: LineKey {
+    ledger.stands_between(db, house_id, source, :account(account), other)
+  }
+}
+
 fn parties(db: State, viewer: BillViewer, other_id: Str) -> (Party, Party) {
+  proved require viewer.is_as_saved(db)
+  claim if succeeds { may_deal_with(db, viewer.house_id, viewer.account, other_id) }
+  claim if succeeds {
+    ledger.holder(db, viewer.house_id, result.0.id) == :account(viewer.account)
+      and ledger.holder(db, viewer.house_id, result.1.id)
+        == ledger.holder(db, viewer.house_id, other_id)
+  }
+
   if access.me_and_housemate(db, viewer, other_id) is some(both) { return both }
   card = balances.card_with(db, viewer, other_id)
     else fail calls.not_found("A payment has to be with a housemate, or someone on your cards.")
@@ -46,6 +102,10 @@ fn parties(db: State, viewer: BillViewer, other_id: Str) -> (Party, Party) {
 }
 
 export mutation cancel(user: User, edit db: State, edit tx: Tx, house_id: Text, id: Text) {
+  claim if succeeds {
+    changes_only(old db, db, house_id, id) and is_reversed(db, house_id, id)
+  }
+
   viewer = access.bill_viewer_for(db, user, house_id)
   missing = calls.not_found("You have no such payment.")
   (payment, side) = access.transfer(db, viewer, id) else fail missing
@@ -67,6 +127,39 @@ export mutation settle(
   other_id: Text,
   seen: Seen<Terms>,
 ) -> Text {
+  // It lists each line of the card that the user saw, and is for their balance, the right way
+  // round.
+  claim if succeeds {
+    ledger.transfer(db, house_id, result) is some(saved) and any card: Card {
+      balances.is_true_card(
+        old db,
+        house_id,
+        user.id,
+        ledger.holder(old db, house_id, other_id),
+        card,
+      )
+        and card.terms == seen.value
+        and saved.purpose == :settlement(card.lines.map(line => line.debt.source))
+        and is_between(db, house_id, saved, saved.recorded.by, user.id, other_id)
+        and card.cents == if saved.recorded.by == :receiver { saved.cents } else { -saved.cents }
+    }
+  }
+
+  // It settles every line that stood between the two, and no other. So none was settled already.
+  claim if succeeds {
+    every source: LineKey {
+      ledger.settles(db, house_id, result, source) == ledger.stands_between(
+        old db,
+        house_id,
+        source,
+        :account(user.id),
+        ledger.holder(old db, house_id, other_id),
+      )
+    }
+  }
+
+  claim if succeeds { changes_only(old db, db, house_id, result) }
+
   viewer = access.bill_viewer_for(db, user, house_id)
   access.check_may_settle(viewer)
   card = balances.card_with(db, viewer, other_id)
@@ -78,19 +171,23 @@ export mutation settle(
   side: Side = if card.cents > 0 { :receiver } else { :sender }
   (sender, receiver) = if side == :sender { (card.me, card.other) } else { (card.other, card.me) }
   id = tx.new_id()
-  db.transfers.insert((house_id, id), Private(house_id, Transfer {
+  add(edit db, house_id, id, Transfer {
     sender,
     receiver,
     cents: card.cents.abs(),
     purpose: :settlement(card.lines.map(line => line.debt.source)),
     account: user.id,
     recorded: Stamp { by: side, at: tx.now },
-  }))
+  })
 
   id
 }
 
 export mutation undo(user: User, edit db: State, edit tx: Tx, house_id: Text, id: Text) {
+  claim if succeeds {
+    changes_only(old db, db, house_id, id) and is_reversed(db, house_id, id)
+  }
+
   viewer = access.bill_viewer_for(db, user, house_id)
   missing = calls.not_found("You have no such settlement.")
   (settlement, side) = access.transfer(db, viewer, id) else fail missing
@@ -98,8 +195,36 @@ export mutation undo(user: User, edit db: State, edit tx: Tx, house_id: Text, id
   reverse(edit db, house_id, id, settlement, Stamp { by: side, at: tx.now })
 }
 
+spec fn is_reversed(db: State, house_id: Str, id: Str) -> Bool {
+  ledger.transfer(db, house_id, id) is some(it) and it.reversed is not none
+}
+
+spec fn changes_only(before: State, after: State, house_id: Str, id: Str) -> Bool {
+  identical(after, State { ..before, transfers: after.transfers })
+    and after.transfers.differs_only_at(before.transfers, (house_id, id))
+}
+
+fn add(edit db: State, house_id: Str, id: Str, transfer: Transfer) {
+  claim (old db).transfers.row((house_id, id)) is none and changes_only(old db, db, house_id, id)
+  claim ledger.transfer(db, house_id, id) is some(saved) and identical(saved, transfer)
+
+  db.transfers.insert((house_id, id), Private(house_id, transfer))
+  prove db.transfers.row((house_id, id)) is some(row) and row.owner == house_id
+}
+
 // Doing it again changes nothing.
 fn reverse(edit db: State, house_id: Str, id: Str, transfer: Transfer, stamp: Stamp) {
+  claim if transfer.reversed is none {
+    changes_only(old db, db, house_id, id)
+      and identical(
+        ledger.transfer(db, house_id, id),
+        some(Transfer { ..transfer, reversed: stamp }),
+      )
+  } else {
+    identical(db, old db)
+  }
+
   if transfer.reversed is not none { return }
   db.transfers.put((house_id, id), Private(house_id, Transfer { ..transfer, reversed: stamp }))
+  prove db.transfers.row((house_id, id)) is some(row) and row.owner == house_id
 }
