@@ -56,6 +56,8 @@ export query page(user: User, db: State, house_id: Text, before: Text?) -> Histo
     }
   }
 
+  claim if succeeds and result.next is some(oldest) { result.entries.last()?.id == oldest }
+
   viewer = access.bill_viewer_for(db, user, house_id)
   ids = access.transfer_ids(db, viewer)
     .filter(id => not (before is some(it) and id >= it))

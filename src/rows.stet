@@ -153,8 +153,10 @@ pub TransferIndexes is store.Indexes<(Text, Text), Private<Transfer>> {
             and covered.any(source => settled_key(key.0, source) == other)))
     }
 
-    transfer = stored.read_for_index(@place)
+    // No mutation saves such a row, and nobody in the house could read it.
     if stored.owner != key.0 { return }
+
+    transfer = stored.read_for_index(@place)
     @room.add_amount(transfer.account, transfer.room())
     @place.add((key.0, transfer.sender.id))
     @place.add((key.0, transfer.receiver.id))

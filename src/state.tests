@@ -251,6 +251,12 @@ test "a settlement covers only what's between its two people" {
   expect is_saved == (sender_id == "a")
 }
 
+test "two settlements can't cover one line, unless one has been undone" {
+  (covered, is_undone) = (settlement([:share("closed", "b")]), each(false, true))
+  db = state_with(Transfer { ..covered, reversed: if is_undone { stamp(:sender) } else { none } })
+  expect db.transfers.has_conflict(("elm", "again"), Private("elm", covered)) != is_undone
+}
+
 test "someone who has been removed can undo a settlement, but not make one" {
   settled =
     settlement([:share("closed", "gone")], receiver_id: "gone", account: "di", by: :receiver)
