@@ -57,7 +57,7 @@ The money:
 - The form suggests the payer of that utility's last entered bill, open or closed, if they're a housemate now, or else the organizer. The suggestion follows the utility until a payer is picked by hand, and never changes a bill that's being edited.
 - An open bill that was entered before there were payers goes to whoever closes it, unless a payer is chosen first. So does one that's sent without a payer, as by a page from that release that's still open.
 - A card stays while it has any lines, even at zero. "You owe" and "Owed to you" add up the cards' balances.
-- A card has the other person's present name. If either of the two has been removed, it has the name on its newest line. The history keeps the names as they were.
+- A card has the other person's present name. If either of the two has been removed, it has the name on its last line. The history keeps the names as they were.
 - Nobody has a card with themselves. If one person comes to hold both places of a share or a payment, nothing is due on it.
 - A payment is with another housemate, joined or not, or with anyone on one's cards, in either direction. It's from 0.01 to 1,000,000, with a note of up to 200 characters, and marks no share as paid.
 - Settling up is refused if the card's lines have changed since it was shown, even if the balance hasn't.

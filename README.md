@@ -1,6 +1,6 @@
 # Nights at Home
 
-Housemates split utility bills by who was home. The organizer enters each bill, and everyone marks their nights away and their guests. The fixed charge is shared by all who live there, and the rest goes by nights slept in the house. A calendar shows each person what every night of their share came to. Closing a bill makes its shares final, and the app then keeps track of who has paid.
+Housemates split utility bills by who was home. The organizer enters each bill and says who paid it, and everyone marks their nights away and their guests. The fixed charge is shared by all who live there, and the rest goes by nights slept in the house. A calendar shows each person what every night of their share came to. Closing a bill makes its shares final. Each two people then have one balance, which nets what they owe each other, and they can record payments or settle it all at once.
 
     stet run --watch    # serves it at http://127.0.0.1:8081, and prints the mail that it would send
     stet test           # needs Node 22.15 or later, and Chromium for some of the page's tests
@@ -13,12 +13,13 @@ The organizer is trusted to say who lives there. They can't edit anyone's nights
 ## Where to start reading
 - share/split.stet divides a bill, and share/rounding.stet hands out its odd cents.
 - src/state.stet has the tables and the rules that every change follows, and src/access.stet says who may see what. src/room.stet limits how much can be saved. The files that src/routes.stet lists export what the page calls.
-- src/ledger.stet says what the saved rows mean, for the exports' claims, and src/privacy.stet has the proofs about what's hidden. Neither runs.
+- src/balances.stet works out the cards, src/transfers.stet saves payments and settlements, and src/dealings.stet says who may see and change those.
+- src/ledger.stet says what the saved rows mean, for the exports' claims. src/privacy.stet has the proofs about what's hidden, and src/mirror.stet the proof that two people's cards agree. None of them runs.
 - site/src/app.stet lists the screens. Their tests are beside the server's, in src/.
 
 ## What's proved
 What's saved:
-- Entering or correcting a bill saves all that was typed, and so does adding or editing a housemate, or starting or renaming a house. Each bill and housemate that's sent is as it was saved.
+- Entering or correcting a bill saves all that was typed, and so does recording a payment, adding or editing a housemate, or starting or renaming a house. Each bill and housemate that's sent is as it was saved, and a bill has its payer's name.
 
 The shares:
 - Recording an absence or guests sets that on each night that was asked for, and changes nothing else on that calendar.
@@ -30,56 +31,68 @@ The shares:
 - The nightly costs that are worked out for a calendar add up to their share, and none is negative. A night outside the stay costs nothing. Any other costs an equal part of the fixed charge or the even share, and a part of the charge for use for each person who slept there, each to within a cent. So a night away with no guests has no charge for use.
 
 Closed bills:
-- Closing saves the bill and the amounts that the organizer saw, provided that the page sends back the summary that came with them. The saved shares, marks and calendars are the ones that the open bill had, and are owed to whoever closed it.
-- No mutation changes or removes a closed bill. The bill, the list and the debts are then sent its saved shares.
-- A bill that's sent says truly which of its shares have been marked as paid.
-- Someone's debts have every unpaid share that they owe or are owed, and no other, even once they've been removed.
-- Removing someone records whose place it was, for good. That place counts as theirs in all that's said here, whether or not they're invited back. So it hides no closed bill that they share or are owed.
+- Closing saves the bill and the amounts that the organizer saw, provided that the page sends back the summary that came with them. The saved shares, marks and calendars are the ones that the open bill had. They're owed to the payer that the organizer saw, or to whoever closed it if it named none.
+- No mutation changes or removes a closed bill. The bill, the list and the cards are then sent its saved shares.
+- A bill that's sent says truly which of its shares have been marked as paid or settled, and that nothing is due on the payer's own.
+- Removing someone records whose place it was, for good. That place counts as theirs in all that's said here, whether or not they're invited back. So it hides no closed bill that they share or are owed, and changes nobody's balances or history.
+
+Balances, payments and settling up:
+- You're sent one card for each person with whom you have an unpaid share, or a payment that's neither canceled nor settled, however many places either of you has held. It has each of those once and nothing else, and its balance is their sum.
+- Whoever is on your cards has you on theirs, with the opposite balance.
+- A payment is recorded only with another housemate or someone on your cards, and only the second if you've been removed. It marks no share as paid.
+- Settling up covers every line on that card and no other, so none that's already paid, canceled or settled. It's for the card's balance, the right way round, and that's the balance that the page sent back. That it's refused if the lines have changed and the balance hasn't is only tested.
+- Recording, canceling, settling and undoing each change that one payment or settlement, and nothing else. A line counts as settled just while a settlement that lists it hasn't been undone, so undoing one puts back only its own lines.
+- Your history has your own payments and settlements as they were saved, newest first, and a page of it skips none.
 
 Who may change what, by any mutation:
 - Nobody can change anyone's saved nights but their own.
 - Nobody but the organizer can change a house, its bills or its housemates, except to take a place that's waiting. No change passes a place that's taken to another account, or changes a house's currency.
 - The organizer is never removed, and a house only goes to someone who has a place in it.
 - Only the one who owes a share, or is owed it, can mark it as paid or unpaid. Someone who has been removed can only mark one that's owed to them.
-- An open bill is never left with nobody to pay it.
+- An open bill is never left with nobody to share it. Its payer has to have joined, and can't be removed.
+- Only its two people can record, cancel or undo a payment or a settlement, and only in their own name. Someone who has been removed can only record or cancel a payment to them, or undo a settlement.
+- A payment or a settlement is never edited or deleted, and is canceled or undone at most once. A settlement covers only lines between its two people.
+- A settled share's mark can't be changed, nor a settled payment canceled.
 
 Who may see what:
-- Your list has each house in which you have a place or a closed bill, and no other, and says which you've been removed from.
-- A bill is sent, and listed, to the organizer and to those who share it or are owed it. For someone who has been removed, that's only closed bills. Anyone else who asks for it gets the same refusal as if it didn't exist.
+- Your list has each house in which you have a place, a closed bill or any history, and no other, and says which you've been removed from.
+- A bill is sent, and listed, to the organizer and to those who share it or paid it. For someone who has been removed, that's only closed bills. Anyone else who asks for it gets the same refusal as if it didn't exist.
 - Your own share is sent marked as yours, with every night of its calendar.
 - Unless you're the organizer, a night outside your stay makes no difference to the month's calendars that you're sent, and is left off other people's calendars on a bill.
 - Once you've been removed, a bill has no night of anyone else's, and you're refused the month's calendars and the list of housemates.
 - A bill that's sent depends on no saved night outside its dates, and a closed one has the counts that it closed with. The counts and shares do cover all of its nights, so they can give away many nights beyond the reader's stay. Someone who left on February 1 can tell from a count of none that the house is empty for the rest of the month.
+- Your cards and your history have no payment or settlement that isn't your own.
 - The list of housemates has invitation links only for the organizer, and accepting a link can only take the place that it's for.
-- Apart from the rules, code can only look inside a house's saved nights and bills for an account that has a place or a closed bill in it.
+- Apart from the rules, code can only look inside a house's saved nights, bills, payments and settlements for an account that has a place, a closed bill or any history in it.
 
 ### Where the proofs stop
 - They assume that Stet's store and sign-in work as they say, and they don't cover a call that panics.
-- The rules about who may change what cover mutations that are added later. The claims about closing, and about what's saved or sent, cover only today's exports.
-- The rules would let a new mutation take a waiting place without its link, or reuse a removed place's id. Today's don't.
+- The rules about who may change what cover mutations that are added later. The claims about closing and settling, and about what's saved or sent, cover only today's exports.
+- The rules would let a new mutation take a waiting place without its link, or reuse a removed place's id. They'd also let a settlement have the wrong amount, or list a line that was already paid or canceled. Today's mutations do none of that.
 - They don't say that a valid change is accepted, so it's the tests that show that people can do what they should.
 - They end at the server's replies, and at the function that works out the nightly costs. They don't cover what the page draws or sends back.
 
 ## What's checked as it runs
-Each change is also checked against the rules about who may change what, and that closed bills and removed places are kept. It's refused if it goes over a limit in src/room.stet. A release won't start on saved rows in which an open bill has nobody to pay it.
+Each change is also checked against the rules about who may change what, and that closed bills and removed places are kept. It's refused if it goes over a limit in src/room.stet, or would have two settlements cover one line. A release won't start on saved rows in which an open bill has nobody to share it.
 
 ## What's only tested
 - That entering or editing one bill or housemate leaves the others alone. Generated histories compare the server with a plain model of a house of three.
-- That no house, bill or debt is listed twice, and that no calendar leaves out a person or a night that may be seen.
+- Which payer the form suggests, the names on a card, and which buttons are offered.
+- That no house or bill is listed twice, and that no calendar leaves out a person or a night that may be seen.
 - That every housemate is listed, and in the order that they were added, which settles a tie for a cent.
-- That no other reply or refusal gives away a hidden night, bill or link. src/secrets.tests compares two worlds for each.
+- That no other reply or refusal gives away a hidden night, bill, link, payment or settlement. src/secrets.tests compares two worlds for each.
 - That houses can't see each other's housemates or payments, that a new link ends the old one, and that a bill can't be closed early.
 - Accounts and password resets, and everything that the page draws.
-- Races, lost replies, crashes and restarts, in simulation. Four races each get 200 generated timings in a thorough run, and two simulations try a few orders more.
-- That a house of 30 with ten years of bills fits, that one account runs out of room however it saves, and that no call takes a second in a full house. Scripts run these through the built server.
+- Races, lost replies, crashes and restarts, in simulation. Five races each get 200 generated timings in a thorough run, and four simulations try a few orders more.
+- That a house of 30 with ten years of bills fits, that one account runs out of room however it saves, that no call takes a second in a full house or on a full card, and that data from before there were payers still opens. Scripts run these through the built server.
 
 ## The page's parts
-It uses Stet's look, data tables, dialogs, menus, tabs, toasts, tooltips, avatars and icons. The calendars and the strips of nights are drawn by hand, since there's no part for them, and they have nothing for a data table to sort or filter. Each choice is from ten options or fewer, so it's a plain select and not a combobox.
+It uses Stet's look, data tables, dialogs, menus, tabs, toasts, tooltips, avatars and icons. The calendars and the strips of nights are drawn by hand, since there's no part for them, and they have nothing for a data table to sort or filter. Nor are the cards and the history tables, since each has a list of its own inside it, in a fixed order. Each choice is from a few options, such as one house's people, so it's a plain select and not a combobox.
 
 ## Putting it online
 Stet's pages are experimental, and `stet doc KNOWN.pages` lists their known bugs.
 
-Anyone who can reach the server can create an account. The limits hold one account's houses to about 220 MB of memory, but nothing limits the number of accounts, so many accounts can fill the server. No house can save anything more then.
+Anyone who can reach the server can create an account. The limits hold one account's houses to about 220 MB of memory, and its payments and settlements to about 55 MB more, but nothing limits the number of accounts, so many accounts can fill the server. No house can save anything more then.
 
 For a hosting service, run `stet release --verify --target x86_64-linux-gnu` and then `stet deploy docker`, which adds a Dockerfile and out/backup. Ship everything in out/, and give it these settings. `stet doc DEPLOY BACKUPS` has the rest.
 - HOST=0.0.0.0 serves other machines, and PORT is 8080 by default. HOSTS lists the names that people call it by, separated by commas, such as notes.example.com or a router's nas.lan or nas.fritz.box. The server refuses any other, apart from an address or a local name such as localhost.
