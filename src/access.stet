@@ -353,13 +353,22 @@ fn has_closed_bill(db: State, viewer: BillViewer) -> Bool {
     }
   }
 
-  db.closed_bills.all().under(viewer.house_id).keys().any(key => {
-    is_own = db.closed_bills.read(key, stored => {
-      stored.read(viewer.reader) is some(it) and viewer.shares_or_is_owed(db, it.shares, it.payee)
-    })
+  db.closed_bills.all()
+    .under(viewer.house_id)
+    .keys()
+    .any(key => is_own_closed_bill(db, viewer, key.1))
+}
 
-    is_own == true
+fn is_own_closed_bill(db: State, viewer: BillViewer, id: Str) -> Bool {
+  claim if viewer.is_as_saved(db) {
+    result == ledger.is_own_closed_bill(db, viewer.house_id, viewer.account, id)
+  }
+
+  is_own = db.closed_bills.read((viewer.house_id, id), stored => {
+    stored.read(viewer.reader) is some(it) and viewer.shares_or_is_owed(db, it.shares, it.payee)
   })
+
+  is_own == true
 }
 
 spec fn BillViewer.may_see(self, db: State, bill_id: Str) -> Bool {

@@ -53,7 +53,10 @@ export query cards(user: User, db: State, house_id: Text) -> List<Card> {
   claim if succeeds { are_true_cards(db, house_id, user.id, result) }
 
   viewer = access.bill_viewer_for(db, user, house_id)
-  by_person(db, viewer).map((other, lines) => card_of(db, viewer, other, lines))
+  groups = by_person(db, viewer)
+  shown = groups.map((other, lines) => card_of(db, viewer, other, lines))
+  prove shown.map(card => ledger.holder(db, house_id, card.other.id)) == groups.keys()
+  shown
 }
 
 // The viewer's card with whoever holds or held this place, if they have one.

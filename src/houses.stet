@@ -1,7 +1,7 @@
 // Starting a house, finding one's own, renaming it and handing it over.
 import calls { Edit }
 import server/backend { Tx, User }
-import ../share/dates { Day, Stay }
+import ../share/dates { Day, Period, Stay }
 import ../share/money { Currency }
 import ./access
 import ./account
@@ -110,6 +110,18 @@ export mutation hand_over(user: User, edit db: State, edit tx: Tx, house_id: Tex
 }
 
 fn renew_invitations(edit db: State, edit tx: Tx, house_id: Str) {
+  // Everyone still shares the bills that they did.
+  claim every key: (Text, Text) {
+    db.housemates.row(key)?.stay == (old db).housemates.row(key)?.stay
+  }
+
+  claim every id: Text {
+    every period: Period {
+      ledger.has_resident(db.housemates, id, period)
+        == ledger.has_resident((old db).housemates, id, period)
+    }
+  }
+
   spec before = db.housemates
   for (_, id) in db.housemates.all().under(house_id).keys() {
     // Only the places that are waiting in this house have changed, and they're still waiting.
@@ -119,6 +131,8 @@ fn renew_invitations(edit db: State, edit tx: Tx, house_id: Str) {
           and before.row(key)?.place is some(:invited(_))
           and db.housemates.row(key)?.place is some(:invited(_)))
     }
+
+    invariant every key: (Text, Text) { db.housemates.row(key)?.stay == before.row(key)?.stay }
 
     housemate = db.housemates.get((house_id, id)) else continue
     if housemate.place is :invited(_) {
