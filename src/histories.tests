@@ -167,8 +167,14 @@ fn LiveHouse.expect_cards(self, plain: PlainHouse, viewer: Who) {
 
 fn LiveHouse.expect_history(self, plain: PlainHouse, viewer: Who) {
   expected = plain.history_of(viewer)
-  shown = @clients[Int(viewer)].send(Server.history.page(@id, none)).entries
-  expect shown.size == min(expected.size, 25)
+  var shown = List<history.Entry>(), before: Text? = none
+  loop {
+    page = @clients[Int(viewer)].send(Server.history.page(@id, before))
+    shown.extend(page.entries)
+    before = page.next else break
+  }
+
+  expect shown.size == expected.size
   for i, entry in shown {
     it = expected[i]
     expect (entry.id, entry.sender, entry.receiver, entry.cents)

@@ -40,8 +40,8 @@ test "the organizer renames the house and hands it over, but is still owed for o
     expect elm.ann.send(adding) fails e and e.kind is :forbidden
     elm.bo.send(closing(elm.bo, elm.id, elm.bo.send(adding)))
     tab.click("Bills")
-    expect tab.texts(css(".debts h3"))
-      == ["Bo owes you $37.00", "Cy owes you $61.00", "You owe Bo $52.00"]
+    expect tab.texts(css(".debts h3")) == ["You owe Bo $15.00", "Cy owes you $61.00"]
+    expect tab.texts(css(".debts .number")) == ["-$37.00", "$52.00", "$61.00"]
   })
 }
 

@@ -153,11 +153,11 @@ pub TransferIndexes is store.Indexes<(Text, Text), Private<Transfer>> {
             and covered.any(source => settled_key(key.0, source) == other)))
     }
 
-    // No mutation saves such a row, and nobody in the house could read it.
-    if stored.owner != key.0 { return }
-
     transfer = stored.read_for_index(@place)
     @room.add_amount(transfer.account, transfer.room())
+
+    // No mutation saves such a row, and nobody in the house could read it.
+    if stored.owner != key.0 { return }
     @place.add((key.0, transfer.sender.id))
     @place.add((key.0, transfer.receiver.id))
     if transfer.reversed is none and transfer.purpose is :settlement(covered) {
