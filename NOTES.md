@@ -1,13 +1,13 @@
 # Notes
 
 ## Open questions
-None.
+- Should a housemate be shown a comparison with a bill that they neither share nor paid, such as the one from before they moved in? The ticket makes no exception, but they may see nothing of such a bill, and that rule was kept. So theirs is with the latest earlier bill that they may see, if there is one, and can differ from the organizer's. Showing nothing in that case would give away that there's a bill in between.
 
 ## Rules that always hold
 Who may see and do what:
 - Anyone can create an account and start a house, which makes them its organizer. Nobody runs the site as a whole.
 - A stranger sees nothing of a house, and changes nothing in it. Someone who holds an invitation sees only who and what it's for.
-- A housemate sees who lives in the house, and the bills that they share or paid, with everyone's share, counts of nights, and whether they've paid. They see nothing of any other bill.
+- A housemate sees who lives in the house, and the bills that they share or paid, with everyone's share, counts of nights, and whether they've paid. They see nothing of any other bill, even in a comparison.
 - On other people's calendars, a housemate is shown only the nights within their own stay. But the counts and shares of a bill that they see cover all of its nights, even where that gives away nights beyond their stay.
 - Only the organizer is shown invitation links.
 - The organizer sees every bill and every night of the house.
@@ -35,6 +35,8 @@ The money:
 - A payment or a settlement is never edited or deleted. One that's canceled or undone stays, with who did that and when.
 - A bill says who was counted as home because they hadn't joined, unless it was closed by a release that kept no record of that.
 - A house's currency never changes.
+- A comparison's figures are those of two saved bills for one utility, and follow the arithmetic below exactly.
+- Comparing changes no bill, share or balance, and never stops a bill being closed.
 
 ## Other rules
 - A night goes by the date of its evening. A bill, a stay and an absence each include their first and last nights.
@@ -52,6 +54,11 @@ The money:
 - An account can organize 10 houses, and record 20,000 nights away or with guests. A house can't be deleted, so one that's started by mistake still counts.
 - A house has room for 500 housemates, past and present, 2,000 bills and 30,000 shares. A share counts once for each 31 nights of its bill, or part of that. A house that's full can still close, settle and delete its bills.
 - Two bills for one utility may cover the same night, but the organizer is warned.
+- A bill's screen compares it with the one before. Of the house's bills for that utility that the reader may see, open or closed, that's the one that starts latest before its first night. In a tie, it's the one entered last. "Other" bills aren't compared, and with no bill to compare with, nothing is shown.
+- A comparison goes by the bills as they are now, even on a closed bill. It gives the earlier bill's dates as a link, its total, and what each of the two cost a day.
+- A bill's cost a day is its total divided by the nights that it covers, whoever was home, to the nearest cent. Half a cent rounds up.
+- "Up 25%" or "down 10%" comes from the unrounded costs a day, to the nearest whole percent, and a half rounds away from zero. If that makes 0, it's "about the same".
+- If the unrounded cost a day is at least twice the earlier one, or at most half, the question before closing gives both costs and asks the organizer to check the amounts.
 - A bill can't be closed before the date of its last night, in UTC, or if it has changed since the organizer looked.
 - A bill's payer can be any housemate who has joined, whatever their stay. Handing over the house changes no payer.
 - The form suggests the payer of that utility's last entered bill, open or closed, if they're a housemate now, or else the organizer. The suggestion follows the utility until a payer is picked by hand, and never changes a bill that's being edited.
