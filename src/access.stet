@@ -11,6 +11,7 @@ import ../share/bill { Bill, Utility }
 import ../share/calendar { Calendar, Night }
 import ../share/dates { Period }
 import ../share/split { Share, Sharer }
+import ./comparisons { SavedBill }
 import ./ledger
 import ./rows { House, Housemate, Payee }
 import ./state { State }
@@ -429,6 +430,26 @@ pub fn divided_bills(db: State, viewer: BillViewer) -> List<DividedBill> {
   }
 
   visible
+}
+
+// The same bills as `divided_bills`. Each bill's screen asks for them, so this divides none.
+pub fn saved_bills(db: State, viewer: BillViewer) -> List<SavedBill> {
+  keys = db.open_bills.all().under(viewer.house_id).keys()
+    + db.closed_bills.all().under(viewer.house_id).keys()
+  keys.filter_map(((_, id)) => saved_bill(db, viewer, id).map(bill => SavedBill { id, bill }))
+}
+
+fn saved_bill(db: State, viewer: BillViewer, id: Str) -> Bill? {
+  key = (viewer.house_id, id)
+  if db.closed_bills.has(key) {
+    if viewer.place?.is_organizer != true and not is_own_closed_bill(db, viewer, id) { return none }
+    return try db.closed_bills.read(key, stored => copy stored.read(viewer.reader)?.bill)
+  }
+
+  place = try viewer.place
+  bill = open(try db.open_bills.get(key), viewer.reader).bill
+  is_own = bill.payer_id == place.id or place.housemate.stay.overlaps(bill.period)
+  if place.is_organizer or is_own { bill } else { none }
 }
 
 // Who paid a bill, unless it's open and names nobody.

@@ -11,7 +11,7 @@ import ./history
 import ./housemates { Details }
 import ./houses
 import ./main { play }
-import ./model { Action, Charges, PlainHouse, Span, Who }
+import ./model { Action, Charges, PlainComparison, PlainHouse, Span, Who }
 import ./nights
 import ./payments
 import ./sample_house { elm_street, february_bill, invite, person }
@@ -124,7 +124,17 @@ fn LiveHouse.expect_bills(self, plain: PlainHouse, viewer: Who) {
   for i, bill in visible {
     shares = plain.shares(bill)
     expect listed[i].my_share == shares.first_where(it => it.belongs_to(viewer))?.cents
-    shown = client.send(Server.statements.one(@id, bill.id)).shares
+    statement = client.send(Server.statements.one(@id, bill.id))
+    expect plain.comparison(viewer, bill.charges)
+      == statement.comparison.map(it => PlainComparison {
+        id: it.earlier_id,
+        total: it.earlier_total,
+        daily: (it.earlier_daily, it.daily),
+        percent: it.percent,
+        warns: it.is_far_off,
+      })
+
+    shown = statement.shares
     expect shown.map(
       it => "{it.name} {it.lived} {it.at_home + it.guest_nights} {it.charge.total()}"
     ) == shares.map(it => "{it.who.label} {it.lived} {it.slept} {it.cents}")

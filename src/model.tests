@@ -130,6 +130,35 @@ pub fn PlainHouse.bills_seen_by(self, who: Who) -> List<PlainBill> {
   )
 }
 
+// `daily` has the earlier bill's cost a day, and then the later one's.
+pub data PlainComparison { id: Text, total: Int, daily: (Int, Int), percent: Int, warns: Bool }
+
+fn Charges.total(self) -> Int { Int(@fixed) + @usage }
+
+// In sixtieths of a cent, which is exact for up to six nights.
+fn Charges.daily(self) -> Int { @total() * 60 / @span.nights().size }
+
+fn rounded(amount: Int, unit: Int) -> Int {
+  amount / unit + if amount % unit * 2 >= unit { 1 } else { 0 }
+}
+
+pub fn PlainHouse.comparison(self, who: Who, later: Charges) -> PlainComparison? {
+  seen = @bills_seen_by(who)
+  for night in reverse 1..later.span.first {
+    earlier = seen.last_where(it => it.charges.span.first == night) else continue
+    (was, now) = (earlier.charges.daily(), later.daily())
+    return PlainComparison {
+      id: earlier.id,
+      total: earlier.charges.total(),
+      daily: (rounded(was, 60), rounded(now, 60)),
+      percent: if now >= was { rounded((now - was) * 100, was) } else { -rounded((was - now) * 100, was) },
+      warns: max(was, now) / min(was, now) >= 2,
+    }
+  }
+
+  none
+}
+
 // Someone who has been removed keeps the house for as long as they have a bill or any history in
 // it.
 pub fn PlainHouse.is_listed_for(self, who: Who) -> Bool {

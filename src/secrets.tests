@@ -118,6 +118,28 @@ test "someone who doesn't share a bill can't tell that there is one" {
   })
 }
 
+test "a bill's comparison doesn't give away an earlier one that someone doesn't share" {
+  set_time_limit(5m)
+  (has_older, is_closed) = (each(false, true), each(false, true))
+  two_worlds.run(play, worlds => {
+    (cast, bill) = (Cast(), Bill { ..february_bill, period: february(6, 28) })
+    if has_older {
+      _ = cast.ann.send(Server.bills.add(cast.house, february_bill))
+    }
+
+    _ = worlds.secretly(owner: cast.ann, outsiders: cast.outsiders(), () => {
+      adding = Server.bills.add(cast.house, Bill { ..february_bill, period: february(2, 4) })
+      if not is_closed { return cast.ann.post_call(adding) }
+      cast.ann.post_call(closing(cast.ann, cast.house, cast.ann.send(adding)))
+    })
+
+    id = cast.ann.send(Server.bills.add(cast.house, bill))
+    comparison = cast.di.send(Server.statements.one(cast.house, id)).comparison
+    expect comparison?.earlier_period == if has_older { some(february(1, 28)) } else { none }
+    cast.pry(id, bill)
+  })
+}
+
 test "someone who was removed can't tell who lives there, or their nights or other bills" {
   set_time_limit(5m)
   two_worlds.run(play, worlds => {

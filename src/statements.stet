@@ -4,6 +4,7 @@ import ../share/bill { Bill }
 import ../share/calendar { Calendar }
 import ../share/split { Charge, Share }
 import ./access { BillViewer, DividedBill }
+import ./comparisons { Comparison }
 import ./ledger
 import ./payments { Payment }
 import ./rows { Housemate }
@@ -36,6 +37,7 @@ pub data Statement {
   payer_name: Text?,
   shares: List<ShownShare>,
   stage: Stage,
+  comparison: Comparison?,
 }
 
 // `my_share` is in cents. An organizer who didn't live in the house at the time has none.
@@ -168,6 +170,7 @@ pub fn statement_of(db: State, viewer: BillViewer, divided: DividedBill) -> Stat
       shown(db, viewer, divided, share, payments.status(db, viewer, divided, share))
     }),
     stage: if divided.payee is none { :open(review_of(divided)) } else { :closed },
+    comparison: comparisons.with_one_before(divided.bill, access.saved_bills(db, viewer)),
   }
 }
 
