@@ -25,6 +25,8 @@ form hr { margin-block: 0 }
 
 /* Bills */
 .stage { margin-bottom: 1.25rem }
+.comparison { margin-top: 1.25rem; padding: .75rem 1rem }
+.comparison p { margin-block: 0 }
 .totals { margin-bottom: 1.25rem; padding: clamp(1rem, 3vw, 1.75rem); border-radius: 1.1rem; background: var(--night-sky) }
 .totals > div { align-self: end; padding: 0; border: 0 }
 .totals dt { color: #d9d6ff }

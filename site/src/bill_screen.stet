@@ -3,6 +3,7 @@ import ../../src/houses
 import ../../src/statements
 import ./bill_buttons { OrganizerButtons }
 import ./bills_table { UtilityIcon }
+import ./comparison { BillComparison }
 import ./explanation { Explanation }
 import ./house_layout { HouseLayout }
 import ./shares_table { SharesTable }
@@ -60,6 +61,9 @@ view BillScreen(house_id: Text, id: Text) at "/houses/{house_id}/bills/{id}" in 
     <div><dt>"Fixed"</dt><dd>{money(@bill.fixed.units, @house.currency)}</dd></div>
     <div><dt>"For use"</dt><dd>{money(@bill.usage.units, @house.currency)}</dd></div>
   </dl>
+  if @statement.comparison is some(comparison) {
+    <BillComparison house={@house} comparison={comparison}/>
+  }
   <Explanation house={@house} statement={@statement}/>
   <section>
     <h2>"Everyone's share"</h2>
