@@ -1,4 +1,4 @@
-// The comparison on a bill's screen.
+// The comparison on a bill's screen, and the warning before closing.
 import calls { Edit, Seen }
 import test_tabs { BrowserTab, css }
 import server/scenarios { TestClient }
@@ -34,13 +34,26 @@ fn comparison(tab: BrowserTab) -> List<Text> {
   tab.texts(css(".comparison p"))
 }
 
+const usual_question = "Its shares become final, and are owed to Ann. It can't be reopened. Check that everyone has recorded their nights."
+
+// Asks to close the bill, and cancels. Returns what the question adds to the usual one.
+fn warning(tab: BrowserTab) -> Text {
+  tab.click("Close the bill")
+  question = tab.texts(css("dialog p")).join(" ")
+  tab.click("Cancel")
+  question.strip_suffix(usual_question)?.trim() else panic("it asks the usual question too")
+}
+
 fn correct(elm: ElmStreet, id: Str, change: fn(Bill) -> Bill) {
   was = elm.ann.send(Server.statements.one(elm.id, id)).bill
   _ = elm.ann.send(Server.bills.update(elm.id, id, Edit.of(was, change(was))))
 }
 
-fn set_total(elm: ElmStreet, id: Str, total: Amount) {
-  correct(elm, id, was => Bill { ..was, fixed: 0, usage: total })
+fn type_charges(tab: BrowserTab, fixed: Amount, usage: Amount) {
+  tab.click("Edit")
+  tab.type("Fixed charge", "{fixed}")
+  tab.type("Charge for use", "{usage}")
+  tab.click("Save")
 }
 
 test "everyone sees the bill before and can open it, whoever was home" {
@@ -52,6 +65,7 @@ test "everyone sees the bill before and can open it, whoever was home" {
     for tab in tabs { expect comparison(tab) == [up_a_quarter, of_january] }
 
     elm.bo.send(Server.nights.set_away(elm.id, true, february(5, 14)))
+    expect comparison(tabs[0]) == [up_a_quarter, of_january] and warning(tabs[0]) == ""
     for tab in tabs {
       expect comparison(tab) == [up_a_quarter, of_january]
       tab.click("Jan 1 to Jan 31, 2027")
@@ -61,6 +75,7 @@ test "everyone sees the bill before and can open it, whoever was home" {
 }
 
 test "a bill is up, down or about the same by its unrounded cost a day" {
+  set_time_limit(2m)
   play(() => {
     elm = elm_street()
     _ = elm.enter_and_close(january_bill, "Ann")
@@ -75,9 +90,56 @@ test "a bill is up, down or about the same by its unrounded cost a day" {
       (112.14, "$4.01 a day, about the same"),
     ]
     for (total, shown) in cases {
-      set_total(elm, id, total)
+      type_charges(tab, 30, total - 30)
       expect comparison(tab) == ["This bill is {shown}.", of_january]
     }
+  })
+}
+
+test "the question before closing warns from twice or half the cost a day, and still closes" {
+  set_time_limit(2m)
+  play(() => {
+    elm = elm_street()
+    _ = elm.enter_and_close(january_bill, "Ann")
+    id = elm.enter(february_bill, "Ann")
+    tab = open_bill(elm, elm.ann, id)
+    type_charges(tab, 30, 1100)
+    expect comparison(tab) == ["This bill is $40.36 a day, up 909%.", of_january]
+    expect warning(tab)
+      == "Check the amounts: the bill before was $4.00 a day, and this one is $40.36 a day."
+
+    cases: List<(Amount, Text, Text, Bool)> = [
+      (224, "$8.00", "up 100%", true),
+      (223.99, "$8.00", "up 100%", false),
+      (56.01, "$2.00", "down 50%", false),
+      (56, "$2.00", "down 50%", true),
+    ]
+    for (total, daily, change, warns) in cases {
+      type_charges(tab, 30, total - 30)
+      expect comparison(tab) == ["This bill is {daily} a day, {change}.", of_january]
+      asked = "Check the amounts: the bill before was $4.00 a day, and this one is {daily} a day."
+      expect warning(tab) == if warns { asked } else { "" }
+    }
+
+    tab.click("Close the bill")
+    tab.click("Close it")
+    expect tab.is_visible("Closed")
+    expect amounts(elm.bo, elm.id, id) == ["Ann 18.67", "Bo 18.67", "Cy 18.66"]
+  })
+}
+
+test "a change to the bill before doesn't stop the organizer who is deciding to close" {
+  play(() => {
+    elm = elm_street()
+    earlier = elm.enter(january_bill, "Ann")
+    id = elm.enter(february_bill, "Ann")
+    tab = open_bill(elm, elm.ann, id)
+    tab.click("Close the bill")
+    correct(elm, earlier, was => Bill { ..was, usage: 0 })
+    if each(false, true) { scenarios.wait(5s) }
+    tab.click("Close it")
+    expect tab.is_visible("Closed") and comparison(tab)[0] == "This bill is $5.00 a day, up 400%."
+    expect_as_closed(elm, id)
   })
 }
 

@@ -4,10 +4,13 @@ import icons { Icon }
 import locale
 import router
 import widgets/dialog
+import ../../share/money { Currency }
 import ../../src/bills
+import ../../src/comparisons { Comparison }
 import ../../src/houses { MyHouse }
 import ../../src/statements { Review }
 import ./bill_forms { BillEditor }
+import ./words
 
 // `waiting` names those who share the bill but haven't joined.
 pub view OrganizerButtons(
@@ -16,13 +19,15 @@ pub view OrganizerButtons(
   review: Review,
   payer: Text,
   waiting: List<Text>,
+  comparison: Comparison?,
 ) {
   live deleting = calls.deciding_on(review.bill)
   live closing = calls.deciding_on(review)
   var is_editing = false
 
   fn close() {
-    detail = "Its shares become final, and are owed to {payer}. It can't be reopened. Check that everyone has recorded their nights."
+    detail = amounts_notice(comparison, house.currency)
+      + "Its shares become final, and are owed to {payer}. It can't be reopened. Check that everyone has recorded their nights."
       + waiting_notice(waiting)
     if await dialog.confirm("Close this bill?", detail, accept: "Close it") {
       await Server.bills.close(house.id, id, @closing.seen)
@@ -46,6 +51,12 @@ pub view OrganizerButtons(
   if @is_editing {
     <BillEditor house={house} id={id} bill={review.bill} on.close={@is_editing = false}/>
   }
+}
+
+fn amounts_notice(comparison: Comparison?, currency: Currency) -> Text {
+  it = comparison else return ""
+  if not it.is_far_off { return "" }
+  "Check the amounts: the bill before was {words.money(it.earlier_daily, currency)} a day, and this one is {words.money(it.daily, currency)} a day. "
 }
 
 fn waiting_notice(names: [Text]) -> Text {

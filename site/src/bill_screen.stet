@@ -36,6 +36,7 @@ view BillScreen(house_id: Text, id: Text) at "/houses/{house_id}/bills/{id}" in 
         review={review}
         payer={@statement.payer_name else @house.my_name}
         waiting={@waiting}
+        comparison={@statement.comparison}
       />
     }
   </header>
