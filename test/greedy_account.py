@@ -130,11 +130,25 @@ def fill_in_every_way():
     fill("houses", 4, lambda _: start_house(0, YEAR, 0, YEAR))
 
 
+def time_a_comparison(house):
+    """All of a full house's other bills come before this one, and Cy shares none of them."""
+    later = {"first": "2021-01-01", "last": "2021-01-31"}
+    cy, _ = move_in(house, "Cy", later)
+    last_entered = max(it["id"] for it in call("statements/list", house_id=house))
+    bill = gas_bill(**later, amount=200)
+    bill_id = call("bills/add", house_id=house, bill=bill)
+    comparison = timed("statements/one", house_id=house, id=bill_id)["comparison"]
+    assert (comparison["earlier_id"], comparison["percent"]) == (last_entered, 100)
+    assert timed("statements/one", browser=cy, house_id=house, id=bill_id).get("comparison") is None
+    call("bills/delete", house_id=house, id=bill_id, seen=bill)
+
+
 def time_a_removed_housemate():
     """Bo only shares a full house's newest bill, so all the others are read to find it."""
     house = start_house(14, YEAR, 0, YEAR)
     for _ in range(1999):
         add_and_close(house, "2020-01-01", "2020-01-31")
+    time_a_comparison(house)
     bo, _ = move_in(house, "Bo", LONG_AGO)
     add_and_close(house, "2000-01-01", "2000-01-31")
     call("housemates/remove", house_id=house, seen=call("housemates/list", house_id=house)[-1])
