@@ -434,16 +434,36 @@ pub fn divided_bills(db: State, viewer: BillViewer) -> List<DividedBill> {
 
 // The same bills as `divided_bills`. Each bill's screen asks for them, so this divides none.
 pub fn saved_bills(db: State, viewer: BillViewer) -> List<SavedBill> {
+  proved require viewer.is_as_saved(db)
+  claim every it in result {
+    ledger.seen_bill(db, viewer.house_id, viewer.account, it.id) == it.bill
+  }
+
+  claim every id: Text {
+    ledger.seen_bill(db, viewer.house_id, viewer.account, id) is none
+      or result.any(it => it.id == id)
+  }
+
   keys = db.open_bills.all().under(viewer.house_id).keys()
     + db.closed_bills.all().under(viewer.house_id).keys()
+  prove every id: Text {
+    ledger.seen_bill(db, viewer.house_id, viewer.account, id) is none
+      or keys.has((viewer.house_id, id))
+  }
+
   keys.filter_map(((_, id)) => saved_bill(db, viewer, id).map(bill => SavedBill { id, bill }))
 }
 
 fn saved_bill(db: State, viewer: BillViewer, id: Str) -> Bill? {
+  proved require viewer.is_as_saved(db)
+  claim result == ledger.seen_bill(db, viewer.house_id, viewer.account, id)
+
   key = (viewer.house_id, id)
   if db.closed_bills.has(key) {
-    if viewer.place?.is_organizer != true and not is_own_closed_bill(db, viewer, id) { return none }
-    return try db.closed_bills.read(key, stored => copy stored.read(viewer.reader)?.bill)
+    bill = (try db.closed_bills.read(key, stored => copy stored.read(viewer.reader)?.bill))
+      else panic("a row is private to the house in its key")
+    may_see = viewer.place?.is_organizer == true or is_own_closed_bill(db, viewer, id)
+    return if may_see { bill } else { none }
   }
 
   place = try viewer.place

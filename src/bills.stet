@@ -5,6 +5,7 @@ import server/backend { Tx, User }
 import server/private_rows { Private }
 import ../share/bill { Bill, Utility }
 import ./access { Viewer }
+import ./comparisons
 import ./ledger
 import ./rows { ClosedBill, OpenBill, Payee }
 import ./state { State }
@@ -108,6 +109,9 @@ export mutation close(
         none => ledger.holds_place(db, house_id, saved.payee.id, user.id)
       }
   }
+
+  // No comparison can stop a bill being closed.
+  claim never uses comparisons.with_one_before
 
   organizer = access.organizer_for(db, user, house_id)
   bill = access.open_bill(db, organizer, id)

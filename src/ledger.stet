@@ -8,6 +8,7 @@ import ../share/calendar { Night }
 import ../share/dates { Period }
 import ../share/lines { Debt, Line, LineKey, Party }
 import ../share/split { Share, Sharer }
+import ./comparisons { Comparison, SavedBill }
 import ./rows { ClosedBill, Holder, Housemate, HousemateIndexes, Transfer }
 import ./state { State }
 
@@ -213,6 +214,83 @@ pub spec fn payer_name(db: State, house_id: Str, id: Str) -> Text? {
 // Whether someone lived in the house during each open bill.
 pub spec fn bills_have_sharers(db: State) -> Bool {
   every key: (Text, Text) { db.open_bills.row(key) is none or has_sharer(db, key) }
+}
+
+// ## Comparisons
+
+// The bill with this id, open or closed, if the account may see it.
+pub spec fn seen_bill(db: State, house_id: Str, account: Str, id: Str) -> Bill? {
+  opaque
+
+  if not may_see_bill(db, house_id, account, id) { return none }
+  if closed_bill(db, house_id, id) is some(closed) {
+    closed.bill
+  } else {
+    open_bill(db, house_id, id)
+  }
+}
+
+pub spec fn may_precede(earlier: Bill, bill: Bill) -> Bool {
+  earlier.utility == bill.utility
+    and earlier.utility != :other
+    and earlier.period.first < bill.period.first
+}
+
+// Whether it starts later, or starts on the same night and was entered later.
+pub spec fn is_later(one: SavedBill, other: SavedBill) -> Bool {
+  one.bill.period.first > other.bill.period.first
+    or (one.bill.period.first == other.bill.period.first and one.id > other.id)
+}
+
+// Whether `whole` is the nearest whole number to `top / bottom`, with a half going away from zero.
+spec fn is_nearest(whole: Int, top: Int, bottom: Int) -> Bool {
+  excess = 2 * (whole * bottom - top)
+  if top >= 0 { -bottom < excess <= bottom } else { -bottom <= excess < bottom }
+}
+
+spec fn cents_and_nights(bill: Bill) -> (Int, Int) {
+  (bill.fixed.units + bill.usage.units, bill.period.first.through(bill.period.last).size)
+}
+
+pub spec fn has_figures_of(comparison: Comparison, earlier: Bill, bill: Bill) -> Bool {
+  opaque
+
+  (earlier_cents, earlier_nights) = cents_and_nights(earlier)
+  (cents, nights) = cents_and_nights(bill)
+
+  // One cost a day divided by the other is `top / bottom`.
+  (top, bottom) = (cents * earlier_nights, nights * earlier_cents)
+  comparison.earlier_period == earlier.period
+    and comparison.earlier_total == earlier_cents
+    and is_nearest(comparison.earlier_daily, earlier_cents, earlier_nights)
+    and is_nearest(comparison.daily, cents, nights)
+    and is_nearest(comparison.percent, 100 * top - 100 * bottom, bottom)
+    and comparison.is_far_off == not (bottom < 2 * top and top < 2 * bottom)
+}
+
+// Whether this is the bill's comparison with the one before, of those that the account may see.
+pub spec fn is_comparison(
+  db: State,
+  house_id: Str,
+  account: Str,
+  bill: Bill,
+  shown: Comparison?,
+) -> Bool {
+  opaque
+
+  comparison = shown else return every id: Text {
+    not (seen_bill(db, house_id, account, id) is some(other) and may_precede(other, bill))
+  }
+
+  earlier = seen_bill(db, house_id, account, comparison.earlier_id) else return false
+  may_precede(earlier, bill) and has_figures_of(comparison, earlier, bill) and every id: Text {
+    if seen_bill(db, house_id, account, id) is some(other) and may_precede(other, bill) {
+      not is_later(
+        SavedBill { id, bill: other },
+        SavedBill { id: comparison.earlier_id, bill: earlier },
+      )
+    }
+  }
 }
 
 // ## Debts

@@ -151,7 +151,11 @@ pub fn PlainHouse.comparison(self, who: Who, later: Charges) -> PlainComparison?
       id: earlier.id,
       total: earlier.charges.total(),
       daily: (rounded(was, 60), rounded(now, 60)),
-      percent: if now >= was { rounded((now - was) * 100, was) } else { -rounded((was - now) * 100, was) },
+      percent: if now >= was {
+        rounded((now - was) * 100, was)
+      } else {
+        -rounded((was - now) * 100, was)
+      },
       warns: max(was, now) / min(was, now) >= 2,
     }
   }

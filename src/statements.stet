@@ -154,11 +154,19 @@ export query one(user: User, db: State, house_id: Text, id: Text) -> Statement {
 
   claim if succeeds { result.payer_name == ledger.payer_name(db, house_id, id) }
 
+  // It's compared exactly with the one before, and no bill that's hidden from the user plays a
+  // part.
+  claim if succeeds {
+    ledger.is_comparison(db, house_id, user.id, result.bill, result.comparison)
+  }
+
   viewer = access.bill_viewer_for(db, user, house_id)
   statement_of(db, viewer, access.divided_bill(db, viewer, id))
 }
 
 pub fn statement_of(db: State, viewer: BillViewer, divided: DividedBill) -> Statement {
+  proved require viewer.is_as_saved(db)
+  claim ledger.is_comparison(db, viewer.house_id, viewer.account, divided.bill, result.comparison)
   claim result.bill == divided.bill and reports(result.shares, divided.shares)
   claim result.shares.sum(share => share.charge.total()) == divided.bill.total()
 

@@ -8,7 +8,9 @@ pub view BillComparison(house: MyHouse, comparison: Comparison) {
   <div class="card comparison">
     <p>
       "This bill is "
-      <strong>"{money(comparison.daily, house.currency)} a day, {change(comparison.percent)}"</strong>
+      <strong>
+        "{money(comparison.daily, house.currency)} a day, {change(comparison.percent)}"
+      </strong>
       "."
     </p>
     <p class="muted">
