@@ -1,6 +1,6 @@
 # Nights at Home
 
-Housemates split utility bills by who was home. The organizer enters each bill and says who paid it, and everyone marks their nights away and their guests. The fixed charge is shared by all who live there, and the rest goes by nights slept in the house. A calendar shows each person what every night of their share came to. Closing a bill makes its shares final. Each two people then have one balance, which nets what they owe each other, and they can record payments or settle it all at once.
+Housemates split utility bills by who was home. The organizer enters each bill and says who paid it, and everyone marks their nights away and their guests. The fixed charge is shared by all who live there, and the rest goes by nights slept in the house. A calendar shows each person what every night of their share came to. Each bill is compared with the one before by its cost a day, and the organizer is warned before closing one that has doubled or halved. Closing a bill makes its shares final. Each two people then have one balance, which nets what they owe each other, and they can record payments or settle it all at once.
 
     stet run --watch    # serves it at http://127.0.0.1:8081, and prints the mail that it would send
     stet test           # needs Node 22.15 or later, and Chromium for some of the page's tests
@@ -13,6 +13,7 @@ The organizer is trusted to say who lives there. They can't edit anyone's nights
 ## Where to start reading
 - share/split.stet divides a bill, and share/rounding.stet hands out its odd cents.
 - src/state.stet has the tables and the rules that every change follows, and src/access.stet says who may see what. src/room.stet limits how much can be saved. The files that src/routes.stet lists export what the page calls.
+- src/comparisons.stet compares a bill with the one before.
 - src/balances.stet works out the cards, src/transfers.stet saves payments and settlements, and src/dealings.stet says who may see and change those.
 - src/ledger.stet says what the saved rows mean, for the exports' claims. src/privacy.stet has the proofs about what's hidden, and src/mirror.stet the proof that two people's cards agree. None of them runs.
 - site/src/app.stet lists the screens. Their tests are beside the server's, in src/.
@@ -35,6 +36,11 @@ Closed bills:
 - No mutation changes or removes a closed bill. The bill, the list and the cards are then sent its saved shares.
 - A bill that's sent says truly which of its shares have been marked as paid or settled, and that nothing is due on the payer's own.
 - Removing someone records whose place it was, for good. That place counts as theirs in all that's said here, whether or not they're invited back. So it hides no closed bill that they share or are owed, and changes nobody's balances or history.
+
+Comparisons:
+- A bill is sent with a comparison just when you may see a bill for the same utility in that house that starts before it, and never if it's "Other". It's with the one of those that starts latest, so a bill that's hidden from you plays no part. In a tie it's the one with the greatest id. That this is the one entered last is only tested.
+- Its dates and total are the earlier bill's as it's saved now. Both costs a day, the percentage and whether to warn follow the arithmetic in NOTES.md exactly. It's never up beside a cost a day that fell, nor down beside one that rose.
+- It's worked out in a query, which can save nothing. The arithmetic can't panic, and the server doesn't use it to close a bill.
 
 Balances, payments and settling up:
 - You're sent one card for each person with whom you have an unpaid share, or a payment that's neither canceled nor settled, however many places either of you has held. It has each of those once and nothing else, and its balance is their sum.
@@ -77,6 +83,7 @@ Each change is also checked against the rules about who may change what, and tha
 
 ## What's only tested
 - That entering or editing one bill or housemate leaves the others alone. Generated histories compare the server with a plain model of a house of three.
+- The wording of a comparison, and that the question before closing has its warning and still closes the bill.
 - Which payer the form suggests, the names on a card, and which buttons are offered.
 - That no house or bill is listed twice, and that no calendar leaves out a person or a night that may be seen.
 - That every housemate is listed, and in the order that they were added, which settles a tie for a cent.
