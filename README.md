@@ -1,6 +1,6 @@
 # Nights at Home
 
-Housemates split utility bills by who was home. The organizer enters each bill and says who paid it, and everyone marks their nights away and their guests. The fixed charge is shared by all who live there, and the rest goes by nights slept in the house. A calendar shows each person what every night of their share came to. Each bill is compared with the one before by its cost a day, and the organizer is warned before closing one that has doubled or halved. Closing a bill makes its shares final. Each two people then have one balance, which nets what they owe each other, and they can record payments or settle it all at once.
+Housemates split utility bills by who was home. The organizer enters each bill and says who paid it, and everyone marks their nights away and their guests. The fixed charge is shared by all who live there, and the rest goes by nights slept in the house. A calendar shows each person what every night of their share came to. Each bill but an "Other" one is compared with the one before by its cost a day, and the organizer is warned before closing one that has doubled or halved. Closing a bill makes its shares final. Each two people then have one balance, which nets what they owe each other, and they can record payments or settle it all at once.
 
     stet run --watch    # serves it at http://127.0.0.1:8081, and prints the mail that it would send
     stet test           # needs Node 22.15 or later, and Chromium for some of the page's tests
@@ -20,33 +20,36 @@ The organizer is trusted to say who lives there. They can't edit anyone's nights
 
 ## What's proved
 What's saved:
-- Entering or correcting a bill saves all that was typed, and so does recording a payment, adding or editing a housemate, or starting or renaming a house. Each bill and housemate that's sent is as it was saved, and a bill has its payer's name.
+- Entering or correcting a bill saves all that was typed. So does recording a payment, adding or editing a housemate, and starting or renaming a house.
+- A bill is sent as it was saved, with its payer's name. So are each housemate's name and dates.
 
 The shares:
 - Recording an absence or guests sets that on each night that was asked for, and changes nothing else on that calendar.
 - An open bill has one share for each person whose saved stay has any of its nights, and none for anyone else. Each is worked out from that person's own saved nights, and is sent with their own name and counts.
 - A share of an open bill is sent marked as "hasn't joined" just when nobody has taken its place.
-- The shares add up to the bill. A share's fixed part is less than a cent from its exact proportion by nights lived there, and its part for use from its proportion by nights slept there, guests included. If nobody slept there, each share is less than a cent from an even split.
+- The shares add up to the bill. The fixed charge goes by nights lived there, and the charge for use by nights slept there, guests included. If nobody slept there, the whole bill is split evenly. Each part is less than a cent from exact.
 - Each charge's odd cents go to those who lost most by rounding down, and in a tie to the one who is listed first. An even split is rounded once, as a whole.
 - If anyone was home, someone who was away throughout and had no guests pays nothing for use. Nobody pays more for use than someone with more nights slept there.
-- The nightly costs that are worked out for a calendar add up to their share, and none is negative. A night outside the stay costs nothing. Any other costs an equal part of the fixed charge or the even share, and a part of the charge for use for each person who slept there, each to within a cent. So a night away with no guests has no charge for use.
+- The nightly costs on your calendar add up to your share, and none is negative. A night outside your stay costs nothing.
+- Your fixed part, or your even share, is spread equally over the nights that you lived there. Your part for use is spread over the nights that you and your guests slept there. Each is exact to within a cent a night, and a night away with no guests costs nothing for use.
 
 Closed bills:
-- Closing saves the bill and the amounts that the organizer saw, provided that the page sends back the summary that came with them. The saved shares, marks and calendars are the ones that the open bill had. They're owed to the payer that the organizer saw, or to whoever closed it if it named none.
-- No mutation changes or removes a closed bill. The bill, the list and the cards are then sent its saved shares.
+- A bill closes only with the details, payer and amounts that the page says the organizer saw. Its calendars and "hasn't joined" marks are saved as they are at that moment. The shares are owed to its payer, or to whoever closed it if it named none.
+- No mutation changes or removes a closed bill. Its screen, the list of bills and the cards all get its saved shares.
 - A bill that's sent says truly which of its shares have been marked as paid or settled, and that nothing is due on the payer's own.
-- Removing someone records whose place it was, for good. That place counts as theirs in all that's said here, whether or not they're invited back. So it hides no closed bill that they share or are owed, and changes nobody's balances or history.
+- If someone who has joined is removed, their old place still counts as theirs, whether or not they're invited back. Removing them hides no closed bill that they share or are owed, and changes nobody's balances or history.
 
 Comparisons:
-- A bill is sent with a comparison just when you may see a bill for the same utility in that house that starts before it, and never if it's "Other". It's with the one of those that starts latest, so a bill that's hidden from you plays no part. In a tie it's the one with the greatest id. That this is the one entered last is only tested.
-- Its dates and total are the earlier bill's as it's saved now. Both costs a day, the percentage and whether to warn follow the arithmetic in NOTES.md exactly. It's never up beside a cost a day that fell, nor down beside one that rose.
-- It's worked out in a query, which can save nothing. The arithmetic can't panic, and the server doesn't use it to close a bill.
+- A bill is compared with the one that starts latest before it, of those for that utility and house that you may see. In a tie, it's the one entered last. If there's none, or the bill is "Other", there's no comparison.
+- A bill that's hidden from you plays no part, so your comparison can differ from the organizer's.
+- A comparison has the earlier bill's dates and total as they're saved now. Both costs a day, the percentage and whether to warn follow the arithmetic in NOTES.md exactly. It never says "up" if the cost a day fell, nor "down" if it rose.
+- Comparing saves nothing, its arithmetic can't panic, and the server doesn't use it to close a bill.
 
 Balances, payments and settling up:
 - You're sent one card for each person with whom you have an unpaid share, or a payment that's neither canceled nor settled, however many places either of you has held. It has each of those once and nothing else, and its balance is their sum.
-- Whoever is on your cards has you on theirs, with the opposite balance.
-- A payment is recorded only with another housemate or someone on your cards, and only the second if you've been removed. It marks no share as paid.
-- Settling up covers every line on that card and no other, so none that's already paid, canceled or settled. It's for the card's balance, the right way round, and that's the balance that the page sent back. That it's refused if the lines have changed and the balance hasn't is only tested.
+- Anyone on your cards who has joined has you on theirs, with the opposite balance. If a place is removed before anyone takes it, its card stays with you alone.
+- You can record a payment only with another housemate, or someone on your cards. If you've been removed, they have to be on your cards. A payment marks no share as paid.
+- Settling up covers every line on that card and no other, so none that's already paid, canceled or settled. It's for the card's balance, the right way round, and is refused unless that's the balance that the page says you saw. That it's refused if the lines have changed and the balance hasn't is only tested.
 - Recording, canceling, settling and undoing each change that one payment or settlement, and nothing else. A line counts as settled just while a settlement that lists it hasn't been undone, so undoing one puts back only its own lines.
 - Your history has your own payments and settlements as they were saved, newest first, and a page of it skips none.
 
@@ -65,24 +68,27 @@ Who may see what:
 - A bill is sent, and listed, to the organizer and to those who share it or paid it. For someone who has been removed, that's only closed bills. Anyone else who asks for it gets the same refusal as if it didn't exist.
 - Your own share is sent marked as yours, with every night of its calendar.
 - Unless you're the organizer, a night outside your stay makes no difference to the month's calendars that you're sent, and is left off other people's calendars on a bill.
-- Once you've been removed, a bill has no night of anyone else's, and you're refused the month's calendars and the list of housemates.
+- Once you've been removed, other people's calendars on a bill are blank, though you still see their counts and shares. You're refused the month's calendars and the list of housemates.
 - A bill that's sent depends on no saved night outside its dates, and a closed one has the counts that it closed with. The counts and shares do cover all of its nights, so they can give away many nights beyond the reader's stay. Someone who left on February 1 can tell from a count of none that the house is empty for the rest of the month.
 - Your cards and your history have no payment or settlement that isn't your own.
 - The list of housemates has invitation links only for the organizer, and accepting a link can only take the place that it's for.
-- Apart from the rules, code can only look inside a house's saved nights, bills, payments and settlements for an account that has a place, a closed bill or any history in it.
+- What's written in a house's saved nights, bills, payments and settlements is only opened for someone who has a place, a closed bill or any history there. The store's own rules and indexes are the exception.
 
 ### Where the proofs stop
 - They assume that Stet's store and sign-in work as they say, and they don't cover a call that panics.
+- "Entered last" and "newest first" are proved of the ids that the store gives out. That those follow the order of entry is only tested.
 - The rules about who may change what cover mutations that are added later. The claims about closing and settling, and about what's saved or sent, cover only today's exports.
+- A new query could tell a stranger the dates on which someone was away or had guests, or which shares are paid, and every proof would pass. Those can be read without opening a row.
 - The rules would let a new mutation take a waiting place without its link, or reuse a removed place's id. They'd also let a settlement have the wrong amount, or list a line that was already paid or canceled. Today's mutations do none of that.
 - They don't say that a valid change is accepted, so it's the tests that show that people can do what they should.
+- They don't cover the name and currency that a house's screens are sent. No test shows an amount in any currency but US dollars.
 - They end at the server's replies, and at the function that works out the nightly costs. They don't cover what the page draws or sends back.
 
 ## What's checked as it runs
 Each change is also checked against the rules about who may change what, and that closed bills and removed places are kept. It's refused if it goes over a limit in src/room.stet, or would have two settlements cover one line. A release won't start on saved rows in which an open bill has nobody to share it.
 
 ## What's only tested
-- That entering or editing one bill or housemate leaves the others alone. Generated histories compare the server with a plain model of a house of three.
+- That deleting a bill removes it, and that any change to one bill or housemate leaves the other open bills and housemates alone. Generated histories compare the server with a plain model of a house of three.
 - The wording of a comparison, and that the question before closing has its warning and still closes the bill.
 - Which payer the form suggests, the names on a card, and which buttons are offered.
 - That no house or bill is listed twice, and that no calendar leaves out a person or a night that may be seen.
