@@ -1,9 +1,11 @@
 // The question before a share is marked as paid.
+import random
 import test_tabs { BrowserTab, css }
 import server/scenarios
+import ../share/money { Money }
+import ./balances
 import ./main { play }
-import ./sample_house { elm_street, february_bill, owed_to, settling }
-import ./statements
+import ./sample_house { elm_street, february_bill, fixed_bill, mark, owed_to, settling }
 import ./transfers
 
 with scenarios
@@ -75,5 +77,91 @@ test "a payment that has been settled asks nothing" {
     id = elm.enter_and_close(february_bill, "Ann")
     expect press(elm.ann.open_tab("/houses/{elm.id}/bills/{id}"), on_bill) == ""
     expect owed_to(elm.bo, elm.id) == ""
+  })
+}
+
+// A payment that's neither canceled nor settled. `cents` is negative if it's from Ann to Bo.
+data Standing { id: Text, cents: Int }
+
+fn dollars(cents: Int) -> Text { "${Money.units(cents.abs())}" }
+
+// `owed` is what Bo would then owe Ann.
+fn fair_question(is_ann: Bool, paid: Int, owed: Int) -> Text {
+  if paid == 0 { return "" }
+  other = if is_ann { "Bo" } else { "Ann" }
+  payments = if is_ann { "Bo has paid you" } else { "You've paid Ann" }
+  outcome = if owed == 0 {
+    "you and {other} will be even"
+  } else if (owed > 0) == is_ann {
+    "{other} will owe you {dollars(owed)}"
+  } else {
+    "you'll owe {other} {dollars(owed)}"
+  }
+
+  asked("{payments} {dollars(paid)}", outcome)
+}
+
+// A run in Chromium is slow, so this draws a few long histories in place of many short ones.
+test "after any payments, each button asks just if some count, and foretells the balance" {
+  set_time_limit(5m)
+  (is_ann, button) = (each(true, false), each(on_bill, on_card))
+  var rng = random.new(Int(is_ann) + 2 * Int(button == on_bill))
+  play(() => {
+    elm = elm_street()
+    id = elm.enter_and_close(february_bill, "Ann")
+    _ = elm.enter_and_close(fixed_bill(:water, 60), "Ann")
+    _ = elm.enter_and_close(fixed_bill(:gas, 30), "Bo")
+    _ = [elm.pay(elm.bo, :sender, "Cy", 7), elm.pay(elm.cy, :sender, "Ann", 9)]
+    reader = if is_ann { elm.ann } else { elm.bo }
+    tab = reader.open_tab("/houses/{elm.id}" + if button == on_bill { "/bills/{id}" } else { "" })
+
+    var standing = List<Standing>(), other_shares = 1000
+    for _ in 0..16 {
+      // The screen is out of date when the button is pressed.
+      tab.set_network(:offline, optional: true)
+      change = rng.below(6)
+      if change == 0 and not standing.is_empty() {
+        mark(elm.bo, elm.id, id, "Bo", true)
+        _ = elm.bo.send(settling(elm.bo, elm.id, "Ann"))
+        mark(elm.bo, elm.id, id, "Bo", false)
+        (standing, other_shares) = ([], 0)
+      } else if change == 1 and not standing.is_empty() {
+        elm.ann.send(Server.transfers.cancel(elm.id, standing.remove(rng.below(standing.size)).id))
+      } else {
+        (cents, is_from_bo) = (1000 * (1 + rng.below(2)), rng.below(2) == 0)
+        paid =
+          elm.pay(elm.bo, if is_from_bo { :sender } else { :receiver }, "Ann", Money.units(cents))
+        standing.push(Standing { id: paid, cents: if is_from_bo { cents } else { -cents } })
+      }
+
+      owed = other_shares - standing.sum(it => it.cents)
+      expected = fair_question(is_ann, standing.sum(it => max(it.cents, 0)), owed)
+      tab.set_network(:ok)
+      expect press(tab, button) == expected
+      if expected != "" {
+        expect owed_to(elm.ann, elm.id).starts_with("Bo {Money.units(owed + 5000)},")
+        tab.click("Mark it paid")
+      }
+
+      expect elm.ann.send(Server.balances.cards(elm.id))
+          .sum(card => if card.other.name == "Bo" { card.cents } else { 0 })
+        == owed
+      tab.click(if button == on_bill { "Mark unpaid: Bo" } else { "Undo" })
+    }
+  })
+}
+
+test "the question is put again if its figures change while it's open" {
+  play(() => {
+    elm = elm_street()
+    _ = elm.enter_and_close(february_bill, "Ann")
+    _ = elm.pay(elm.bo, :sender, "Ann", 20)
+    tab = elm.ann.open_tab("/")
+    expect press(tab, on_card) == asked("Bo has paid you $20.00", "you'll owe Bo $20.00")
+    _ = elm.pay(elm.bo, :sender, "Ann", 30)
+    scenarios.wait(each(0s, 5s))
+    expect press(tab, "Mark it paid") == asked("Bo has paid you $50.00", "you'll owe Bo $50.00")
+    expect owed_to(elm.bo, elm.id) == "Ann 0.00"
+    expect press(tab, "Mark it paid") == "" and owed_to(elm.bo, elm.id) == "Ann 50.00"
   })
 }
