@@ -90,6 +90,7 @@ Each change is also checked against the rules about who may change what, and tha
 ## What's only tested
 - That deleting a bill removes it, and that any change to one bill or housemate leaves the other open bills and housemates alone. Generated histories compare the server with a plain model of a house of three.
 - The wording of a comparison, and that the question before closing has its warning and still closes the bill.
+- That "Mark paid" asks first if payments already count, and the figures that it gives. It's the page that asks, from the cards as they are at the press.
 - Which payer the form suggests, the names on a card, and which buttons are offered.
 - That no house or bill is listed twice, and that no calendar leaves out a person or a night that may be seen.
 - That every housemate is listed, and in the order that they were added, which settles a tie for a cent.

@@ -9,6 +9,7 @@ import ../../src/payments
 import ../../src/statements { ListedBill }
 import ../../src/transfers
 import ./line_list { LineList }
+import ./marking { mark_paid }
 import ./payment_form { PaymentDialog }
 import ./words { money }
 
@@ -96,7 +97,9 @@ view ClearButton(house: MyHouse, line: Line) {
     <button
       class="small"
       aria-label="Mark paid: {line.debt.debtor.name}, {utility.label}, {words.period(period)}"
-      on.click={mark_paid(house.id, bill_id, debtor_id)}
+      on.click={
+        if await mark_paid(house, bill_id, debtor_id) { offer_undo(house.id, bill_id, debtor_id) }
+      }
     >
       "Mark paid"
     </button>
@@ -131,10 +134,9 @@ pub view CancelButton(house: MyHouse, id: Text, sender: Text, receiver: Text, ce
 }
 
 // This isn't in the row's view, since the row goes while Undo is still on offer.
-action mark_paid(house_id: Text, bill_id: Text, debtor_id: Text) {
+action offer_undo(house_id: Text, bill_id: Text, debtor_id: Text) {
   overlap if running
 
-  await Server.payments.set_paid(house_id, bill_id, debtor_id, true)
   if await toasts.show_with_button("Marked as paid.", "Undo") {
     await Server.payments.set_paid(house_id, bill_id, debtor_id, false)
   }

@@ -5,6 +5,7 @@ import extra/data_table { column }
 import ../../src/houses { MyHouse }
 import ../../src/payments { Payment }
 import ../../src/statements { ShownShare, Statement }
+import ./marking { mark_paid }
 import ./words { money }
 
 data Row {
@@ -68,7 +69,7 @@ pub view SharesTable(house: MyHouse, statement: Statement) {
         "fixed" => "{money(row.fixed, house.currency)}"
         "usage" => "{money(row.usage, house.currency)}"
         "total" => <strong>{money(row.total, house.currency)}</strong>
-        "payment" => <PaymentCell house_id={house.id} bill_id={statement.id} row={row}/>
+        "payment" => <PaymentCell house={house} bill_id={statement.id} row={row}/>
         else => "{@table.cell_text(row, field)}"
       }
     }
@@ -93,9 +94,17 @@ view NameCell(row: Row, is_open: Bool) {
   </div>
 }
 
-view PaymentCell(house_id: Text, bill_id: Text, row: Row) {
+view PaymentCell(house: MyHouse, bill_id: Text, row: Row) {
   live is_paid = row.payment == :paid
   live verb = if @is_paid { "Mark unpaid" } else { "Mark paid" }
+
+  fn mark() {
+    if @is_paid {
+      await Server.payments.set_paid(house.id, bill_id, row.id, false)
+    } else {
+      _ = await mark_paid(house, bill_id, row.id)
+    }
+  }
 
   if row.payment == :not_due {
     <span class="muted">"Nothing due"</span>
@@ -105,11 +114,7 @@ view PaymentCell(house_id: Text, bill_id: Text, row: Row) {
         if @is_paid { "Paid" } else { "Unpaid" }
       </span>
       if row.may_mark_paid {
-        <button
-          class="small ghost"
-          aria-label="{@verb}: {row.name}"
-          on.click={await Server.payments.set_paid(house_id, bill_id, row.id, not @is_paid)}
-        >
+        <button class="small ghost" aria-label="{@verb}: {row.name}" on.click={await mark()}>
           {@verb}
         </button>
       }
