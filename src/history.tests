@@ -1,8 +1,9 @@
-import test_tabs { css }
+import test_tabs { BrowserTab, css }
 import server/scenarios { TestClient, wait }
 import ./main { play }
 import ./sample_house {
-  ElmStreet, elm_street, invite, owed_to, remove, settling, since_january, three_bills,
+  ElmStreet, elm_street, february_bill, invite, mark, owed_to, remove, settling, since_january,
+  three_bills,
 }
 import ./invitations
 import ./transfers
@@ -126,5 +127,61 @@ test "a long history is in pages, which have each entry once" with test_tabs {
     expect tab.count(css("article")) == 1 and not tab.is_visible("Older")
     tab.click("Newest")
     expect tab.count(css("article")) == 25
+  })
+}
+
+// This first waits for an open screen to follow any change.
+fn listed(tab: BrowserTab) -> List<Text> {
+  wait(5s)
+  tab.texts(css("article")).map(it => it.replace("\u{202f}", " "))
+}
+
+test "a share's two people see who first marked it as paid and when, for as long as it's marked"
+    with test_tabs {
+  play(() => {
+    elm = elm_street()
+    id = elm.enter_and_close(february_bill, "Bo")
+    [anns, bos, cys] =
+      [elm.ann, elm.bo, elm.cy].map(it => it.open_tab("/houses/{elm.id}/history")) else never
+    mark(elm.cy, elm.id, id, "Cy", true)
+    rest = "Electricity, Feb 1 to Feb 28, 2027 Marked by Cy, Mar 1, 2027, 9:00 AM"
+    marked: List<List<Text>> = [
+      ["Cy's $50.00 to you is marked as paid {rest}"],
+      ["Your $50.00 to Bo is marked as paid {rest}"],
+      [],
+    ]
+    expect [bos, cys, anns].map(listed) == marked
+
+    wait(1m)
+    mark(elm.bo, elm.id, id, "Cy", true)
+    expect [bos, cys, anns].map(listed) == marked
+    remove(elm.ann, elm.id, "Cy")
+    expect [bos, cys, anns].map(listed) == marked
+
+    cys.click("Electricity, Feb 1 to Feb 28, 2027")
+    expect cys.address() == "/houses/{elm.id}/bills/{id}"
+    cys.back()
+    anns.visit("/houses/{elm.id}/bills/{id}")
+    expect anns.texts(css("tbody td:last-child")) == ["Unpaid Mark paid", "Nothing due", "Paid"]
+
+    mark(elm.bo, elm.id, id, "Cy", false)
+    expect listed(bos).is_empty() and listed(cys).is_empty()
+    expect owed_to(elm.cy, elm.id) == "Bo -50.00"
+  })
+}
+
+test "a mark is listed in order among payments and settlements, and a settled share has none"
+    with test_tabs {
+  play(() => {
+    elm = elm_street()
+    first = elm.enter_and_close(february_bill, "Ann")
+    _ = elm.pay(elm.bo, :sender, "Ann", 50)
+    _ = elm.bo.send(settling(elm.bo, elm.id, "Ann"))
+    second = elm.enter_and_close(february_bill, "Ann")
+    for id in [second, first] { mark(elm.ann, elm.id, id, "Bo", true) }
+    tab = elm.ann.open_tab("/houses/{elm.id}/history")
+    expect tab.texts(css("article h2"))
+      == ["Bo's $50.00 to you is marked as paid", "Settled up with Bo", "Bo paid you $50.00"]
+    expect tab.attribute(css("article a"), "href") == "/houses/{elm.id}/bills/{second}"
   })
 }
