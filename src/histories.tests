@@ -187,8 +187,9 @@ fn LiveHouse.expect_history(self, plain: PlainHouse, viewer: Who) {
   expect shown.size == expected.size
   for i, entry in shown {
     it = expected[i]
-    expect (entry.id, entry.sender, entry.receiver, entry.cents)
-      == (it.id, it.sender.who.label, it.receiver.who.label, it.cents)
+    expect it.is_mark or entry.id == it.id
+    expect (entry.sender, entry.receiver, entry.cents)
+      == (it.sender.who.label, it.receiver.who.label, it.cents)
     expect entry.recorded.name == it.recorder.label and entry.reversed?.name == it.reverser?.label
     expect it.covered
       == if entry.covered is :settlement(lines) { some(lines.map(name_of)) } else { none }
@@ -267,7 +268,7 @@ test "the server agrees with a plain house after any history" (
     for done, step in by_organizer(opening) + steps.list() + ending + waiting {
       actor = step.actor else plain.organizer
       choices = if step.action is :cancel | :undo {
-        plain.transfers.map(it => it.id)
+        plain.transfers.filter(it => not it.is_mark).map(it => it.id)
       } else {
         plain.bills.map(it => it.id)
       }

@@ -46,7 +46,7 @@ pub data PlainBill {
   paid: Set<Who> = Set(),
 }
 
-// A settlement has the names of the lines that it covered.
+// A settlement has the names of the lines that it covered. A mark has its line's name as its id.
 pub data PlainTransfer {
   id: Text,
   sender: Person,
@@ -55,6 +55,7 @@ pub data PlainTransfer {
   covered: List<Text>?,
   recorder: Who,
   reverser: Who? = none,
+  is_mark: Bool = false,
 }
 
 // The stays are in the order that people were added. Someone who has been removed has none.
@@ -192,7 +193,7 @@ pub fn PlainHouse.cards_of(self, who: Who) -> Map<Person, List<PlainLine>> {
   }
 
   for it in @transfers {
-    if it.covered is none and it.reverser is none {
+    if not it.is_mark and it.covered is none and it.reverser is none {
       debts.push((it.id, it.receiver, it.sender, it.cents))
     }
   }
@@ -369,11 +370,27 @@ pub fn PlainHouse.after(self, actor: Who, action: Action, id: Str) -> PlainHouse
       may_say = bill.payee == actor
         or (actor == debtor and @has_joined(actor) and bill.kept.any(it => it.belongs_to(actor)))
       if not bill.is_due(debtor) or not may_say { return none }
-      if @settled.has("{id} {debtor.label}") {
+      name = "{id} {debtor.label}"
+      if @settled.has(name) {
         return if is_paid { next } else { none }
       }
 
-      _ = if is_paid { bill.paid.add(debtor) } else { bill.paid.swap_remove(debtor) }
+      if not is_paid {
+        bill.paid.swap_remove(debtor)
+        next.transfers.retain(it => it.id != name)
+      } else if not bill.paid.has(debtor) {
+        bill.paid.add(debtor)
+        share = try bill.kept.first_where(it => it.who == debtor)
+        next.transfers.push(PlainTransfer {
+          id: name,
+          sender: Person { who: debtor, holder: share.holder },
+          receiver: Person { who: try bill.payee },
+          cents: share.cents,
+          covered: none,
+          recorder: actor,
+          is_mark: true,
+        })
+      }
     }
   }
 

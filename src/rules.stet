@@ -173,6 +173,11 @@ pub fn only_own_paid_shares(before: State, after: State, account: Str) -> Bool {
   })
 }
 
+// So marking a share again can't hide who marked it first, or when.
+pub fn marks_are_kept(before: State, after: State) -> Bool {
+  after.paid_shares.all_changes(before.paid_shares, (_, was, now) => was is none or now is none)
+}
+
 fn transfer_in(house_id: Str, stored: Private<Transfer>?) -> Transfer? {
   row = try stored
   row.read(private_rows.read_as(house_id))

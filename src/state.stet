@@ -116,6 +116,9 @@ pub State is saved_state.Stored {
     )
     proved require kept_paid_shares
 
+    kept_marks = tx.keeps_rule("a mark is never edited", rules.marks_are_kept(before, after))
+    proved require kept_marks
+
     kept_own_transfers = tx.keeps_rule(
       "only its two people can record or reverse a payment or a settlement",
       rules.only_own_transfers(before, after, account),

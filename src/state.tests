@@ -156,6 +156,11 @@ test "only those who owe or are owed a share can say if it's paid" {
   expect not is_allowed("bo", db => db.paid_shares.remove(("elm", "closed", "d")))
 }
 
+test "a mark is never edited" {
+  later = Moment.epoch() + 1s
+  expect not is_allowed("ann", db => db.paid_shares.put(("elm", "closed", "d"), later))
+}
+
 test "someone who has been removed can only say whether they've been paid" {
   var before = sample_state()
   before.past_places.insert(("elm", "h"), "di")
