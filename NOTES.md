@@ -16,6 +16,7 @@ Who may see and do what:
 - Once someone has taken their place in a house, it never passes to another account.
 - A house always has an organizer, who has a place in it.
 - Only the person who owes a share, or the one it's owed to, can say whether it's paid.
+- Only a share's two people can learn who marked it as paid, and when. Everyone else, even the organizer, sees just "Paid", and can't tell a mark from a settlement.
 - Only the two people concerned can see or change a payment or a settlement. The organizer has no more say than anyone else, and others see a settled share only as paid.
 - Removing someone never hides a closed bill that they share or are owed, whether it's paid, their cards or their history.
 - Someone who has been removed sees no other bill, no list of housemates and no night of anyone else's. They change nothing but whether they've been paid. So they can mark a share that's owed to them, record a payment to them from someone with whom they have a card, cancel a payment to them, and undo a settlement of theirs. They can't mark a share that they owe, settle up, or record or cancel a payment from them.
@@ -31,6 +32,7 @@ The money:
 - A closed bill keeps its shares, whom they're owed to, and the calendars that explain them. It's never reopened or deleted.
 - Two people have one balance in a house, however many places they've held, and each one's mirrors the other's. It's exactly their unpaid shares and their payments that are neither canceled nor settled.
 - Settling up covers every line on the card and no other, and undoing it puts back just those. Neither loses a line or counts one twice.
+- While a share is marked as paid, both of its people's histories list it, with who marked it and when. A mark from a release that didn't record who gives only when.
 - A settled share can't be marked as unpaid alone, nor a settled payment canceled.
 - A payment or a settlement is never edited or deleted. One that's canceled or undone stays, with who did that and when.
 - A bill says who was counted as home because they hadn't joined, unless it was closed by a release that kept no record of that.
@@ -69,7 +71,8 @@ The money:
 - A payment is with another housemate, joined or not, or with anyone on one's cards, in either direction. It's from 0.01 to 1,000,000, with a note of up to 200 characters, and marks no share as paid.
 - "Mark paid" asks first, whichever of the two presses it, if the one who owes the share has made payments to its payer that are neither canceled nor settled. The question gives their total and the balance after marking, and is put again if those have changed by the time that it's accepted. They can always go ahead.
 - Settling up is refused if the card's lines have changed since it was shown, even if the balance hasn't.
-- Canceling or undoing something a second time changes nothing, and nor does marking a settled share as paid.
+- Canceling or undoing something a second time changes nothing, and nor does marking a share as paid that's already marked or settled.
+- A history has marks among its payments and settlements, newest first. A mark gives the share's amount and a link to its bill, and has the names that are on that bill. Marking the share as unpaid takes it off, and leaves no record.
 - An account can record 10,000 payments and settlements, in all its houses together. A settlement counts once for each 20 lines, or part of that, and canceled and undone ones still count. Reaching that stops nobody else, and no canceling or undoing.
 - Removing a housemate takes them off the open bills, but their shares of closed bills are still owed. The organizer can't be removed.
 - If they share or are owed a closed bill, paid or not, or have any payment or settlement, the house stays in their list, marked and after their other houses. They see its name, their cards, their history, and those bills with everyone's share and counts and their own calendar. Otherwise they're a stranger, as is anyone removed by a release that kept no record of it.

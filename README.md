@@ -51,13 +51,15 @@ Balances, payments and settling up:
 - You can record a payment only with another housemate, or someone on your cards. If you've been removed, they have to be on your cards. A payment marks no share as paid.
 - Settling up covers every line on that card and no other, so none that's already paid, canceled or settled. It's for the card's balance, the right way round, and is refused unless that's the balance that the page says you saw. That it's refused if the lines have changed and the balance hasn't is only tested.
 - Recording, canceling, settling and undoing each change that one payment or settlement, and nothing else. A line counts as settled just while a settlement that lists it hasn't been undone, so undoing one puts back only its own lines.
-- Your history has your own payments and settlements as they were saved, newest first, and a page of it skips none.
+- Your history has your own payments and settlements, and each share that you owe or are owed and that's marked as paid. They're as they were saved, newest first, and a page of it skips and repeats none.
+- A new mark has the time that it was made. Marking a share that's already marked or settled changes nothing.
 
 Who may change what, by any mutation:
 - Nobody can change anyone's saved nights but their own.
 - Nobody but the organizer can change a house, its bills or its housemates, except to take a place that's waiting. No change passes a place that's taken to another account, or changes a house's currency.
 - The organizer is never removed, and a house only goes to someone who has a place in it.
 - Only the one who owes a share, or is owed it, can mark it as paid or unpaid. Someone who has been removed can only mark one that's owed to them.
+- A mark names whoever made it, and is never edited.
 - An open bill is never left with nobody to share it. Its payer has to have joined, and can't be removed.
 - Only its two people can record, cancel or undo a payment or a settlement, and only in their own name. Someone who has been removed can only record or cancel a payment to them, or undo a settlement.
 - A payment or a settlement is never edited or deleted, and is canceled or undone at most once. A settlement covers only lines between its two people.
@@ -70,13 +72,14 @@ Who may see what:
 - Unless you're the organizer, a night outside your stay makes no difference to the month's calendars that you're sent, and is left off other people's calendars on a bill.
 - Once you've been removed, other people's calendars on a bill are blank, though you still see their counts and shares. You're refused the month's calendars and the list of housemates.
 - A bill that's sent depends on no saved night outside its dates, and a closed one has the counts that it closed with. The counts and shares do cover all of its nights, so they can give away many nights beyond the reader's stay. Someone who left on February 1 can tell from a count of none that the house is empty for the rest of the month.
-- Your cards and your history have no payment or settlement that isn't your own.
+- Your cards and your history have no payment, settlement or mark that isn't your own.
+- Who marked a share as paid, and when, is only opened for its two people, even by a query that's added later. The store's own rules are the exception.
 - The list of housemates has invitation links only for the organizer, and accepting a link can only take the place that it's for.
 - What's written in a house's saved nights, bills, payments and settlements is only opened for someone who has a place, a closed bill or any history there. The store's own rules and indexes are the exception.
 
 ### Where the proofs stop
 - They assume that Stet's store and sign-in work as they say, and they don't cover a call that panics.
-- "Entered last" and "newest first" are proved of the ids that the store gives out. That those follow the order of entry is only tested.
+- "Entered last" and "newest first" are proved of the ids that the store gives out. That those follow the order of entry is only tested. A mark from before marks had ids is given one from its time, and that's only tested too.
 - The rules about who may change what cover mutations that are added later. The claims about closing and settling, and about what's saved or sent, cover only today's exports.
 - A new query could tell a stranger the dates on which someone was away or had guests, or which shares are paid, and every proof would pass. Those can be read without opening a row.
 - The rules would let a new mutation take a waiting place without its link, or reuse a removed place's id. They'd also let a settlement have the wrong amount, or list a line that was already paid or canceled. Today's mutations do none of that.
@@ -94,11 +97,11 @@ Each change is also checked against the rules about who may change what, and tha
 - Which payer the form suggests, the names on a card, and which buttons are offered.
 - That no house or bill is listed twice, and that no calendar leaves out a person or a night that may be seen.
 - That every housemate is listed, and in the order that they were added, which settles a tie for a cent.
-- That no other reply or refusal gives away a hidden night, bill, link, payment or settlement. src/secrets.tests compares two worlds for each.
+- That no other reply or refusal gives away a hidden night, bill, link, payment, settlement or mark. src/secrets.tests compares two worlds for each.
 - That houses can't see each other's housemates or payments, that a new link ends the old one, and that a bill can't be closed early.
 - Accounts and password resets, and everything that the page draws.
 - Races, lost replies, crashes and restarts, in simulation. Five races each get 200 generated timings in a thorough run, and four simulations try a few orders more.
-- That a house of 30 with ten years of bills fits, that one account runs out of room however it saves, that no call takes a second in a full house or on a full card, and that data from before there were payers still opens. Scripts run these through the built server.
+- That a house of 30 with ten years of bills fits, that one account runs out of room however it saves, that no call takes a second in a full house or on a full card, and that data from before there were payers, or before a mark said who made it, still opens. Scripts run these through the built server.
 
 ## The page's parts
 It uses Stet's look, data tables, dialogs, menus, tabs, toasts, tooltips, avatars and icons. The calendars and the strips of nights are drawn by hand, since there's no part for them, and they have nothing for a data table to sort or filter. Nor are the cards and the history tables, since each has a list of its own inside it, in a fixed order. Each choice is from a few options, such as one house's people, so it's a plain select and not a combobox.

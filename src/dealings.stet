@@ -2,7 +2,7 @@
 part of access
 
 import ../share/lines { Debt, Line, LineKey, Party }
-import ./rows { Side, Transfer }
+import ./rows { Marking, Side, Transfer }
 
 // Returns none unless the viewer owes it or is owed it.
 pub fn line(db: State, viewer: BillViewer, source: LineKey) -> Line? {
@@ -149,6 +149,44 @@ pub fn me_and_housemate(db: State, viewer: BillViewer, id: Str) -> (Party, Party
   }
 
   (Party { id: place.id, name: place.housemate.name }, Party { id, name: other.name })
+}
+
+// ## Marks
+
+// Returns none unless the share is marked as paid, and the viewer owes it or is owed it.
+pub fn mark(db: State, viewer: BillViewer, source: LineKey) -> (Marking, Line)? {
+  claim (result is not none)
+    == (ledger.marking(db, viewer.house_id, source) is not none
+      and ledger.is_party(db, viewer.house_id, viewer.account, source))
+  claim if result is some((marking, share)) {
+    ledger.marking(db, viewer.house_id, source) == marking
+      and share.debt.source == source
+      and ledger.is_own_line(db, viewer.house_id, viewer.account, share)
+  }
+
+  :share(bill_id, debtor_id) = source else return none
+  saved = try db.paid_shares.get((viewer.house_id, bill_id, debtor_id))
+  (saved.open(), try line(db, viewer, source))
+}
+
+// The viewer's own, each with its share.
+pub fn mark_ids(db: State, viewer: BillViewer) -> List<(Text, LineKey)> {
+  claim every (id, source) in result {
+    ledger.marking(db, viewer.house_id, source)?.id == id
+      and ledger.is_party(db, viewer.house_id, viewer.account, source)
+  }
+
+  claim every source: LineKey {
+    if ledger.marking(db, viewer.house_id, source) is some(it)
+        and ledger.is_party(db, viewer.house_id, viewer.account, source) {
+      result.has((it.id, source))
+    }
+  }
+
+  db.paid_shares.all().under(viewer.house_id).keys().filter_map(((_, bill_id, debtor_id)) => {
+    source = LineKey.share(bill_id, debtor_id)
+    mark(db, viewer, source).map(((marking, _)) => (marking.id, source))
+  })
 }
 
 // ## Payments and settlements

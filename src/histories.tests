@@ -187,7 +187,8 @@ fn LiveHouse.expect_history(self, plain: PlainHouse, viewer: Who) {
   expect shown.size == expected.size
   for i, entry in shown {
     it = expected[i]
-    expect it.is_mark or entry.id == it.id
+    expect it.is_mark == (entry.covered is :mark(_))
+    expect it.id == if entry.covered is :mark(share) { name_of(share) } else { entry.id }
     expect (entry.sender, entry.receiver, entry.cents)
       == (it.sender.who.label, it.receiver.who.label, it.cents)
     expect entry.recorded.name == it.recorder.label and entry.reversed?.name == it.reverser?.label

@@ -1,19 +1,23 @@
-// Someone's own payments and settlements, with those that were canceled or undone.
+// Someone's own payments and settlements, with those that were canceled or undone, and their shares
+// that are marked as paid.
 import server/backend { User }
-import ../share/lines { Line }
+import ../share/lines { Line, LineKey }
 import ./access { BillViewer }
 import ./ledger
-import ./rows { Side, Stamp, Transfer }
+import ./rows { Marking, Side, Stamp, Transfer }
 import ./state { State }
 
-pub type Covered = payment(note: Text, is_settled: Bool) | settlement(lines: List<Line>)
+pub type Covered =
+  | payment(note: Text, is_settled: Bool)
+  | settlement(lines: List<Line>)
+  | mark(share: Line)
 
-// Who did something, and when.
-pub data Act { name: Text, at: Moment }
+// Who did something, and when. An old mark doesn't say who.
+pub data Act { name: Text?, at: Moment }
 
 // `may_reverse` says whether the user can now cancel it, or undo it.
 pub data Entry {
-  key id: Text,
+  id: Text,
   sender: Text,
   receiver: Text,
   is_from_me: Bool,
@@ -39,19 +43,23 @@ export query page(user: User, db: State, house_id: Text, before: Text?) -> Histo
     every shown in result.entries { is_true_entry(db, house_id, user.id, shown) }
   }
 
-  // They're newest first, and none is left out between `before` and `next`.
+  // They're newest first, and each is there once.
   claim if succeeds {
     every later, shown in result.entries {
-      every earlier in 0..later { shown.id < result.entries[earlier].id }
+      every earlier in 0..later {
+        shown.id <= result.entries[earlier].id
+          and item_of(shown) != item_of(result.entries[earlier])
+      }
     }
   }
 
+  // No payment, settlement or mark is left out between `before` and `next`.
   claim if succeeds {
-    every id: Text {
-      if ledger.is_own_transfer(db, house_id, user.id, id)
-          and not (before is some(newest) and id >= newest)
-          and not (result.next is some(oldest) and id < oldest) {
-        result.entries.any(shown => shown.id == id)
+    every item: Item {
+      if is_own_item(db, house_id, user.id, item)
+          and not (before is some(newest) and item.id >= newest)
+          and not (result.next is some(oldest) and item.id < oldest) {
+        result.entries.any(shown => item_of(shown) == item)
       }
     }
   }
@@ -59,37 +67,85 @@ export query page(user: User, db: State, house_id: Text, before: Text?) -> Histo
   claim if succeeds and result.next is some(oldest) { result.entries.last()?.id == oldest }
 
   viewer = access.bill_viewer_for(db, user, house_id)
-  ids = access.transfer_ids(db, viewer)
-    .filter(id => not (before is some(it) and id >= it))
-    .reversed()
-  prove every later, id in ids {
-    every earlier in 0..later { id < ids[earlier] }
-  }
-
-  prove every id: Text {
-    if ledger.is_own_transfer(db, house_id, user.id, id) and not (before is some(it) and id >= it) {
-      ids.has(id)
-    }
-  }
-
+  items = newest_first(own_items(db, viewer), before)
   var entries = List<Entry>(), room = 0
-  for done, id in ids {
+  for done, item in items {
     invariant entries.size == done and every i, shown in entries {
-      shown.id == ids[i] and is_true_entry(db, house_id, user.id, shown)
+      item_of(shown) == items[i] and is_true_entry(db, house_id, user.id, shown)
     }
 
-    (transfer, side) = access.transfer(db, viewer, id) else panic("the index has their own rows")
-    entries.push(entry(db, viewer, id, transfer, side))
-    room += transfer.room()
-    if room >= page_room and done + 1 < ids.size { return HistoryPage { entries, next: id } }
+    if item.share is some(source) {
+      (marking, share) = access.mark(db, viewer, source) else panic("it's one of their marks")
+      entries.push(mark_entry(marking, share))
+      room += 1
+    } else {
+      (transfer, side) =
+        access.transfer(db, viewer, item.id) else panic("the index has their own rows")
+      entries.push(entry(db, viewer, item.id, transfer, side))
+      room += transfer.room()
+    }
+
+    // Two old marks can have one id, and `next` couldn't point between them.
+    if room >= page_room and items.get(done + 1) is some(older) and older.id != item.id {
+      return HistoryPage { entries, next: item.id }
+    }
   }
 
   HistoryPage { entries, next: none }
 }
 
+// What an entry is about. Only a mark has a share.
+data Item { id: Text, share: LineKey? = none }
+
+spec fn item_of(shown: Entry) -> Item {
+  Item { id: shown.id, share: if shown.covered is :mark(line) { line.debt.source } else { none } }
+}
+
+spec fn is_own_item(db: State, house_id: Str, account: Str, item: Item) -> Bool {
+  source = item.share else return ledger.is_own_transfer(db, house_id, account, item.id)
+  ledger.marking(db, house_id, source)?.id == item.id
+    and ledger.is_party(db, house_id, account, source)
+}
+
+fn own_items(db: State, viewer: BillViewer) -> List<Item> {
+  proved require viewer.is_as_saved(db)
+  claim every item in result {
+    item.share is none or is_own_item(db, viewer.house_id, viewer.account, item)
+  }
+
+  claim every item: Item {
+    if is_own_item(db, viewer.house_id, viewer.account, item) { result.has(item) }
+  }
+
+  transfers = access.transfer_ids(db, viewer).map(id => Item { id })
+  marks = access.mark_ids(db, viewer).map(((id, share)) => Item { id, share })
+  prove every item: Item {
+    if is_own_item(db, viewer.house_id, viewer.account, item) {
+      if item.share is none { transfers.has(item) } else { marks.has(item) }
+    }
+  }
+
+  transfers + marks
+}
+
+fn newest_first(items: [Item], before: Text?) -> List<Item> {
+  claim every later, item in result {
+    every earlier in 0..later { item.id <= result[earlier].id and item != result[earlier] }
+  }
+
+  claim every item in result { items.has(item) }
+  claim every item in items { result.has(item) or (before is some(it) and item.id >= it) }
+
+  older = Set.of(items.filter(item => not (before is some(it) and item.id >= it))).keys()
+  sorted = older.sorted_by(item => item.id)
+  prove sorted.all_distinct(item => item)
+  sorted.reversed()
+}
+
 spec fn is_true_entry(db: State, house_id: Str, account: Str, shown: Entry) -> Bool {
   opaque
 
+  if shown.covered is :mark(share) { return is_true_mark(db, house_id, account, shown, share) }
   saved = ledger.transfer(db, house_id, shown.id) else return false
   me = if shown.is_from_me { saved.sender } else { saved.receiver }
   ledger.holder(db, house_id, me.id) == :account(account)
@@ -108,6 +164,23 @@ spec fn is_true_entry(db: State, house_id: Str, account: Str, shown: Entry) -> B
       :settlement(lines) => saved.purpose is :settlement(sources)
         and sources == lines.map(line => line.debt.source)
         and lines.all(line => ledger.is_own_line(db, house_id, account, line))
+      :mark(_) => false
+    }
+}
+
+spec fn is_true_mark(db: State, house_id: Str, account: Str, shown: Entry, share: Line) -> Bool {
+  saved = ledger.marking(db, house_id, share.debt.source) else return false
+  ledger.is_own_line(db, house_id, account, share)
+    and (shown.sender, shown.receiver, shown.cents)
+      == (share.debt.debtor.name, share.debt.creditor.name, share.debt.cents)
+    and shown.is_from_me == share.is_owed_by_me
+    and shown.id == saved.id
+    and shown.recorded.at == saved.at
+    and shown.reversed is none
+    and match saved.by {
+      some(:sender) => shown.recorded.name == shown.sender
+      some(:receiver) => shown.recorded.name == shown.receiver
+      none => shown.recorded.name is none
     }
 }
 
@@ -120,7 +193,8 @@ fn entry(db: State, viewer: BillViewer, id: Str, transfer: Transfer, side: Side)
   proved require ledger.transfer(db, viewer.house_id, id) == transfer
   proved require ledger.holder(db, viewer.house_id, transfer.party(side).id)
     == :account(viewer.account)
-  claim result.id == id and is_true_entry(db, viewer.house_id, viewer.account, result)
+  claim item_of(result) == Item { id }
+    and is_true_entry(db, viewer.house_id, viewer.account, result)
 
   covered: Covered = match transfer.purpose {
     :payment(note) => :payment(note, db.is_settled(viewer.house_id, :payment(id)))
@@ -138,10 +212,30 @@ fn entry(db: State, viewer: BillViewer, id: Str, transfer: Transfer, side: Side)
     covered,
     recorded: act(transfer, transfer.recorded),
     reversed: transfer.reversed.map(stamp => act(transfer, stamp)),
-    may_reverse: transfer.reversed is none and match covered {
-      :payment(_, is_settled) => not is_settled and access.may_vouch(viewer, side)
-      :settlement(_) => true
+    may_reverse: transfer.reversed is none
+      and if covered is :payment(_, is_settled) {
+        not is_settled and access.may_vouch(viewer, side)
+      } else {
+        true
+      },
+  }
+}
+
+fn mark_entry(marking: Marking, share: Line) -> Entry {
+  (sender, receiver) = (share.debt.debtor.name, share.debt.creditor.name)
+  Entry {
+    id: marking.id,
+    sender,
+    receiver,
+    is_from_me: share.is_owed_by_me,
+    cents: share.debt.cents,
+    covered: :mark(share),
+    recorded: Act {
+      name: marking.by.map(side => if side == :sender { sender } else { receiver }),
+      at: marking.at,
     },
+    reversed: none,
+    may_reverse: false,
   }
 }
 

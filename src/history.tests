@@ -67,6 +67,21 @@ test "someone's history has what they did in each of their places, and is kept t
   })
 }
 
+test "a page can end at a mark, and the next goes on from there even if it's taken off" {
+  play(() => {
+    (elm, bills) = three_bills()
+    _ = elm.pay(elm.bo, :sender, "Ann", 2)
+    mark(elm.bo, elm.id, bills.gas, "Ann", true)
+    mark(elm.bo, elm.id, bills.electricity, "Bo", true)
+    for _ in 0..24 { _ = elm.pay(elm.bo, :sender, "Ann", 1) }
+    first = elm.bo.send(Server.history.page(elm.id, none))
+    expect first.entries.map(it => it.cents) == List.filled(24, 100) + [5000]
+    if each(false, true) { mark(elm.bo, elm.id, bills.electricity, "Bo", false) }
+    second = elm.bo.send(Server.history.page(elm.id, first.next))
+    expect second.entries.map(it => it.cents) == [2000, 200] and second.next is none
+  })
+}
+
 // ## Through the page
 
 test "a settlement lists what it covered, and stays once it's undone" with test_tabs {

@@ -9,7 +9,7 @@ import ../share/dates { Period }
 import ../share/lines { Debt, Line, LineKey, Party }
 import ../share/split { Share, Sharer }
 import ./comparisons { Comparison, SavedBill }
-import ./rows { ClosedBill, Holder, Housemate, HousemateIndexes, Transfer }
+import ./rows { ClosedBill, Holder, Housemate, HousemateIndexes, Marking, Transfer }
 import ./state { State }
 
 // ## People
@@ -357,6 +357,11 @@ pub spec fn is_cleared(db: State, house_id: Str, source: LineKey) -> Bool {
     :share(bill_id, debtor_id) => db.paid_shares.row((house_id, bill_id, debtor_id)) is not none
     :payment(id) => transfer(db, house_id, id) is some(it) and it.reversed is not none
   }
+}
+
+pub spec fn marking(db: State, house_id: Str, source: LineKey) -> Marking? {
+  :share(bill_id, debtor_id) = source else return none
+  db.paid_shares.row((house_id, bill_id, debtor_id))?.open()
 }
 
 // Whether the account owes this, or is owed it.

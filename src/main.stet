@@ -14,6 +14,7 @@ import server/private_rows
 import server/saved_state
 import ./access
 import ./routes
+import ./rows
 import ./state { database }
 
 // Apart from the rules, only someone who has a place, a closed bill or any history in a house can
@@ -23,6 +24,9 @@ claim never uses private_rows.read_as except [
   state.State.rules,
   state.State.invariants,
 ]
+
+// Apart from the rules, only a share's two people can look at who marked it as paid, and when.
+claim never uses rows.Mark.open except [access.mark, state.State.rules]
 
 fn main() {
   system.private_file_modes()  // so that this machine's other users can't read what it saves

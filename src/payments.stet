@@ -5,6 +5,7 @@ import ../share/split { Share }
 import ./access { BillViewer, DividedBill }
 import ./balances
 import ./ledger
+import ./rows { Mark, Marking, Side }
 import ./state { State }
 
 // Nothing is due on an open bill, on a share of nothing, or from the payee themselves.
@@ -35,6 +36,15 @@ export mutation set_paid(
 
   claim db.paid_shares.differs_only_at((old db).paid_shares, (house_id, bill_id, debtor_id))
 
+  // A new mark has the time, and marking it again changes nothing.
+  claim if succeeds and is_paid {
+    if ledger.is_cleared(old db, house_id, :share(bill_id, debtor_id)) {
+      identical(db, old db)
+    } else {
+      ledger.marking(db, house_id, :share(bill_id, debtor_id))?.at == (old tx).now
+    }
+  }
+
   viewer = access.bill_viewer_for(db, user, house_id)
   divided = access.divided_bill(db, viewer, bill_id)
   share = divided.share_of(debtor_id) else fail calls.not_found("They have no share of that bill.")
@@ -53,5 +63,10 @@ export mutation set_paid(
   }
 
   key: (Text, Text, Text) = (house_id, bill_id, debtor_id)
-  if is_paid { db.paid_shares.put(key, tx.now) } else { db.paid_shares.remove(key) }
+  if not is_paid {
+    db.paid_shares.remove(key)
+  } else if not db.paid_shares.has(key) {
+    by: Side = if viewer.has_held(db, debtor_id) { :sender } else { :receiver }
+    db.paid_shares.insert(key, Mark(Marking { id: tx.new_id(), by, at: tx.now }))
+  }
 }

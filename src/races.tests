@@ -149,7 +149,7 @@ test "two people who settle up at once, in a race with a canceling and a mark, l
     expect done[..3].count(it => it) == 1 and done[3]
     expect owed_to(ann, house) == ""
     entries = bo.send(Server.history.page(house, none)).entries
-    expect entries.map(it => it.cents) == if done[2] { [1000] } else { [6500, 1000] }
+    expect entries.map(it => it.cents) == if done[2] { [7500, 1000] } else { [6500, 1000] }
     if done[2] { return }
     bo.send(Server.transfers.undo(house, entries[0].id))
     expect owed_to(ann, house) == "Bo 65.00"

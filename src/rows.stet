@@ -89,6 +89,24 @@ pub type Side = sender | receiver
 // Which of the two did something, and when.
 pub data Stamp { by: Side, at: Moment }
 
+// Who marked a share as paid, and when. Whoever owes it is the sender. `id` places it among the
+// payments and settlements.
+pub data Marking { id: Text, by: Side?, at: Moment }
+
+// This can only be read by `open`, and main.stet says what may call that.
+pub type Mark { marking: Marking }
+
+pub fn Mark.new(marking: Marking) -> Mark { Mark { marking } }
+
+pub fn Mark.open(self) -> Marking { @marking }
+
+pub Mark is store.Row {
+  version = 2
+
+  // A mark used to be just its time. An id begins with its own, in microseconds.
+  fn upgrade(take at: Moment) -> Mark { Mark(Marking { id: at.micros().hex(14), by: none, at }) }
+}
+
 pub type Purpose = payment(note: Note) | settlement(covered: List<LineKey>)
 
 // Money that passed between two places. `account` recorded it. `reversed` says who canceled a

@@ -178,6 +178,18 @@ pub fn marks_are_kept(before: State, after: State) -> Bool {
   after.paid_shares.all_changes(before.paid_shares, (_, was, now) => was is none or now is none)
 }
 
+pub fn marks_name_their_makers(before: State, after: State, account: Str) -> Bool {
+  after.paid_shares.all_changes(before.paid_shares, ((house_id, bill_id, debtor_id), _, now) => {
+    mark = now else return true
+    side = mark.open().by else return false
+    stored = before.closed_bills.get((house_id, bill_id)) else return false
+    payee_id = stored.read(private_rows.read_as(house_id))?.payee.id else return false
+    id = if side == :sender { debtor_id } else { payee_id }
+    before.past_places.get((house_id, id)) == account
+      or (before.place_of(account, house_id) is some(((_, own_id), _)) and own_id == id)
+  })
+}
+
 fn transfer_in(house_id: Str, stored: Private<Transfer>?) -> Transfer? {
   row = try stored
   row.read(private_rows.read_as(house_id))

@@ -189,6 +189,32 @@ test "not even the organizer can tell two people's settlement from their marking
   })
 }
 
+test "not even the organizer can tell who marked a share as paid, or when" {
+  set_time_limit(5m)
+  two_worlds.run(play, worlds => {
+    cast = Cast()
+    ed = move_in(cast.ann, cast.house, since_january("Ed"))
+    [di_id, ed_id] = ["Di", "Ed"].map(name => person(cast.ann, cast.house, name).id) else never
+    id = cast.ann.send(Server.bills.add(cast.house, Bill { ..february_bill, payer_id: ed_id }))
+    cast.ann.send(closing(cast.ann, cast.house, id))
+    marking = Server.payments.set_paid(cast.house, id, di_id, true)
+    _ = worlds.secretly_either(
+      owner: ed,
+      outsiders: [cast.ann, cast.mal, anonymous()],
+      () => cast.di.post_call(marking),
+      () => {
+        scenarios.wait(1s)
+        ed.post_call(marking)
+      },
+    )
+
+    _ = cast.ann.send(Server.statements.one(cast.house, id))
+    _ = cast.ann.post_call(marking)
+    _ = cast.ann.post_call(Server.bills.delete(cast.house, id, Seen.of(february_bill)))
+    cast.pry(cast.ann.send(Server.bills.add(cast.house, february_bill)), february_bill)
+  })
+}
+
 test "only the organizer can tell one invitation link from another" {
   set_time_limit(5m)
   two_worlds.run(play, worlds => {

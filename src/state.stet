@@ -10,8 +10,8 @@ import ../share/lines { LineKey }
 import ./ledger
 import ./room
 import ./rows {
-  ClosedBill, ClosedBillIndexes, Holder, House, HouseIndexes, Housemate, HousemateIndexes, Name,
-  NightIndexes, OpenBill, PastPlaceIndexes, Transfer, TransferIndexes,
+  ClosedBill, ClosedBillIndexes, Holder, House, HouseIndexes, Housemate, HousemateIndexes, Mark,
+  Name, NightIndexes, OpenBill, PastPlaceIndexes, Transfer, TransferIndexes,
 }
 import ./rules
 
@@ -40,8 +40,8 @@ pub type State {
     Text,
   ), Private<ClosedBill>, store.InMemory, ClosedBillIndexes> = store.Table(),
 
-  // When each share was marked as paid, by house, bill and housemate.
-  pub paid_shares: store.Table<(Text, Text, Text), Moment> = store.Table(),
+  // The shares that are marked as paid, by house, bill and housemate.
+  pub paid_shares: store.Table<(Text, Text, Text), Mark> = store.Table(),
 
   // Payments and settlements, by house and id. Each is private to its house.
   pub transfers: store.Table<(Text, Text), Private<Transfer>, store.InMemory, TransferIndexes> =
@@ -118,6 +118,12 @@ pub State is saved_state.Stored {
 
     kept_marks = tx.keeps_rule("a mark is never edited", rules.marks_are_kept(before, after))
     proved require kept_marks
+
+    kept_markers = tx.keeps_rule(
+      "a mark names whoever made it",
+      rules.marks_name_their_makers(before, after, account),
+    )
+    proved require kept_markers
 
     kept_own_transfers = tx.keeps_rule(
       "only its two people can record or reverse a payment or a settlement",

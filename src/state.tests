@@ -4,7 +4,7 @@ import ../share/bill { Bill }
 import ../share/dates { Day, Period, Stay, day }
 import ../share/lines { Party }
 import ../share/split { Share, sharer }
-import ./rows { Payee, Place, Side, Stamp }
+import ./rows { Marking, Payee, Place, Side, Stamp }
 import ./sample_house { february_bill }
 
 const elm = House { name: "Elm Street", currency: :usd, organizer: "ann" }
@@ -22,6 +22,8 @@ fn closed_bill(letters: Str, payee_id: Str = "a") -> Private<ClosedBill> {
   })
 }
 
+fn mark(by: Side?, at: Moment = Moment.epoch()) -> Mark { Mark(Marking { id: "m", by, at }) }
+
 // Ann organizes the house. Bo has taken his place in it, and Cy's is waiting. Bo has been
 // removed once before.
 fn sample_state() -> State {
@@ -34,7 +36,7 @@ fn sample_state() -> State {
   db.nights.insert(("elm", "bo", day(2, 1)), Private("elm", Night { is_away: true }))
   db.open_bills.insert(("elm", "open"), Private("elm", OpenBill { bill: february_bill }))
   db.closed_bills.insert(("elm", "closed"), closed_bill("a"))
-  db.paid_shares.insert(("elm", "closed", "d"), Moment.epoch())
+  db.paid_shares.insert(("elm", "closed", "d"), mark(:receiver))
   db
 }
 
@@ -147,8 +149,9 @@ test "a closed bill keeps its shares" {
 }
 
 test "only those who owe or are owed a share can say if it's paid" {
-  now = Moment.epoch()
-  expect is_allowed(each("ann", "bo"), db => db.paid_shares.put(("elm", "closed", "b"), now))
+  now = mark(:sender)
+  expect is_allowed("bo", db => db.paid_shares.put(("elm", "closed", "b"), now))
+  expect is_allowed("ann", db => db.paid_shares.put(("elm", "closed", "b"), mark(:receiver)))
   expect not is_allowed(each("bo", "mal"), db => db.paid_shares.put(("elm", "closed", "c"), now))
   expect not is_allowed("bo", db => db.paid_shares.put(("elm", "open", "b"), now))
   expect is_allowed("bo", db => db.paid_shares.put(("elm", "closed", "old"), now))
@@ -157,8 +160,14 @@ test "only those who owe or are owed a share can say if it's paid" {
 }
 
 test "a mark is never edited" {
-  later = Moment.epoch() + 1s
+  later = mark(:receiver, at: Moment.epoch() + 1s)
   expect not is_allowed("ann", db => db.paid_shares.put(("elm", "closed", "d"), later))
+}
+
+test "a mark names whoever made it" {
+  (account, by) = (each("ann", "bo"), each(some(Side.sender), some(Side.receiver), none))
+  is_saved = is_allowed(account, db => db.paid_shares.put(("elm", "closed", "b"), mark(by)))
+  expect is_saved == (by == if account == "bo" { Side.sender } else { Side.receiver })
 }
 
 test "someone who has been removed can only say whether they've been paid" {
@@ -168,7 +177,7 @@ test "someone who has been removed can only say whether they've been paid" {
   before.closed_bills.insert(("elm", "eds"), closed_bill("h", payee_id: "e"))
   account = each("di", "ed")
   is_recorded = is_allowed_from(before, account, db => {
-    db.paid_shares.put(("elm", "eds", "h"), Moment.epoch())
+    db.paid_shares.put(("elm", "eds", "h"), mark(if account == "di" { :sender } else { :receiver }))
   })
 
   expect is_recorded == (account == "ed")
@@ -283,7 +292,7 @@ test "a settled share can't be marked, nor a settled payment canceled" {
   expect is_allowed_from(
     before,
     "ann",
-    db => db.paid_shares.put(("elm", "closed", "b"), Moment.epoch()),
+    db => db.paid_shares.put(("elm", "closed", "b"), mark(:receiver)),
   ) == is_undone
 }
 

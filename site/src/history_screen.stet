@@ -1,8 +1,9 @@
-// The reader's payments and settlements, newest first.
+// The reader's payments, settlements and marked shares, newest first.
 import icons { Icon }
 import locale
 import widgets/dialog
-import ../../src/history { Entry }
+import ../../share/lines { LineKey }
+import ../../src/history { Act, Entry }
 import ../../src/houses { MyHouse }
 import ../../src/transfers
 import ./debts { CancelButton }
@@ -21,7 +22,9 @@ view HistoryScreen(
   <header>
     <hgroup>
       <h1>"History"</h1>
-      <p>"Your payments and settlements. Only you and the other person see each one."</p>
+      <p>
+        "Your payments and settlements, and shares that are marked as paid. Only you and the other person see each one."
+      </p>
     </hgroup>
   </header>
   if @page.entries.is_empty() {
@@ -31,7 +34,7 @@ view HistoryScreen(
     </div>
   }
   <div class="stack history">
-    for entry in @page.entries { <EntryCard house={@house} entry={entry}/> }
+    for entry in @page.entries key key_of(entry) { <EntryCard house={@house} entry={entry}/> }
     <div class="row">
       if before is not none {
         <a class="button" href="/houses/{house_id}/history">"Newest"</a>
@@ -41,6 +44,17 @@ view HistoryScreen(
       }
     </div>
   </div>
+}
+
+// Two old marks can have one id.
+fn key_of(entry: Entry) -> (Text, LineKey?) {
+  (entry.id, if entry.covered is :mark(share) { some(share.debt.source) } else { none })
+}
+
+// As in "Marked by Cy, Mar 1, 2027, 9:00 AM".
+fn told(verb: Str, act: Act) -> Text {
+  time = locale.date_time(act.at)
+  if act.name is some(name) { "{verb} by {name}, {time}" } else { "{verb} {time}" }
 }
 
 view EntryCard(house: MyHouse, entry: Entry) {
@@ -70,7 +84,12 @@ view EntryCard(house: MyHouse, entry: Entry) {
   <article class="card stack" class.reversed={entry.reversed is not none}>
     <div class="row">
       <h2>
-        if entry.covered is :settlement(_) { "Settled up with {@other}" } else { {@paid} }
+        match entry.covered {
+          :payment(_, _) => "{@paid}"
+          :settlement(_) => "Settled up with {@other}"
+          :mark(_) if entry.is_from_me => "Your {@amount} to {@other} is marked as paid"
+          :mark(_) => "{@other}'s {@amount} to you is marked as paid"
+        }
       </h2>
       if entry.reversed is not none {
         <span class="badge warning">{@reversal}</span>
@@ -91,14 +110,20 @@ view EntryCard(house: MyHouse, entry: Entry) {
           currency={house.currency}
         />
       }
+      :mark(share) => if share.debt.source is :share(bill_id, _)
+          and share.debt.reason is :share(utility, period) {
+        <p>
+          <a href="/houses/{house.id}/bills/{bill_id}">"{utility.label}, {words.period(period)}"</a>
+        </p>
+      }
     }
     <div class="row">
       <div class="acts">
         <small class="muted">
-          "Recorded by {entry.recorded.name}, {locale.date_time(entry.recorded.at)}"
+          {told(if entry.covered is :mark(_) { "Marked" } else { "Recorded" }, entry.recorded)}
         </small>
         if entry.reversed is some(act) {
-          <small class="muted">"{@reversal} by {act.name}, {locale.date_time(act.at)}"</small>
+          <small class="muted">{told(@reversal, act)}</small>
         }
       </div>
       if entry.may_reverse and entry.covered is :settlement(_) {
