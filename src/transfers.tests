@@ -193,6 +193,37 @@ test "a payment can be with a housemate who has no card, and outlasts a removal"
   })
 }
 
+test "a payment that someone cancels after they were removed can be recorded again" with test_tabs {
+  play(() => {
+    elm = elm_street()
+    [ann, bo] = ["Ann", "Bo"].map(name => person(elm.ann, elm.id, name).id) else never
+    id = elm.pay(elm.ann, :sender, "Bo", 200)
+    remove(elm.ann, elm.id, "Bo")
+    elm.bo.send(Server.transfers.cancel(elm.id, id))
+    expect owed_to(elm.bo, elm.id) == ""
+    for (asker, other) in [(elm.bo, ann), (elm.cy, bo)] {
+      for side in Side.all {
+        expect asker.send(Server.transfers.record(elm.id, other, side, 1, "")) fails _
+      }
+    }
+
+    (anns, cys) = (elm.ann.open_tab("/"), elm.cy.open_tab("/"))
+    for tab in [anns, cys] { tab.click("Record a payment") }
+    expect cys.texts(css("[name=other_id] option")) == ["Ann"]
+    expect anns.texts(css("[name=other_id] option")) == ["Choose someone", "Cy", "Bo (removed)"]
+    anns.type("With", "Bo (removed)")
+    anns.type("Amount", "200")
+    anns.click("Record")
+    expect anns.texts(css(".debts h3")) == ["Bo owes you $200.00"]
+    bos = elm.bo.open_tab("/")
+    expect bos.texts(css(".debts h3")) == ["You owe Ann $200.00"]
+    for (tab, paid) in [(anns, "You paid Bo $200.00"), (bos, "Ann paid you $200.00")] {
+      tab.click("History")
+      expect tab.texts(css("article h2, article .badge")) == [paid, paid, "Canceled"]
+    }
+  })
+}
+
 test "a payment keeps its direction if the balance turns around while it's being typed"
     with test_tabs {
   play(() => {
