@@ -243,7 +243,8 @@ test "the server agrees with a plain house after any history" (
   opening = Who.all.map(who => Action.set_stay(who, stays[Int(who)]))
     + [:add(charges, payer), :close, :add(charges, none)]
 
-  // Few histories would by chance have each person removed, try to settle up, and come back.
+  // Few histories would by chance have each person removed, try to settle up, be paid with no card,
+  // and come back.
   ending = Who.all.flat_map(who => {
     next = Who.all[(Int(who) + 1) % 3]
     by_organizer([:hand_over(next), :pay(who, 7), :remove(who)])
@@ -251,7 +252,7 @@ test "the server agrees with a plain house after any history" (
         ((actor, action)) => Step { actor, action, pick: none }
       )
       + [who, next].map(debtor => Step { actor: who, action: :set_paid(debtor, true) })
-      + by_organizer([:invite_back(who, stays[Int(who)])])
+      + by_organizer([:settle(who), :pay(who, 2), :invite_back(who, stays[Int(who)])])
   })
 
   // Nor would they close a bill while a place is waiting, and then have that taken or replaced.

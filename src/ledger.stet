@@ -309,6 +309,24 @@ pub spec fn is_own_transfer(db: State, house_id: Str, account: Str, id: Str) -> 
     or holder(db, house_id, it.receiver.id) == :account(account)
 }
 
+// Whether the account has had a payment or a settlement with this other person, even one that was
+// canceled or undone.
+pub spec fn have_dealt(db: State, house_id: Str, account: Str, other: Holder) -> Bool {
+  other != :account(account) and any id: Text { is_transfer_with(db, house_id, account, other, id) }
+}
+
+pub spec fn is_transfer_with(
+  db: State,
+  house_id: Str,
+  account: Str,
+  other: Holder,
+  id: Str,
+) -> Bool {
+  it = transfer(db, house_id, id) else return false
+  ends = (holder(db, house_id, it.sender.id), holder(db, house_id, it.receiver.id))
+  ends == (:account(account), other) or ends == (other, :account(account))
+}
+
 // What a line is for, whether or not it still stands.
 pub spec fn debt(db: State, house_id: Str, source: LineKey) -> Debt? {
   opaque

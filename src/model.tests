@@ -266,7 +266,14 @@ fn PlainHouse.after_recording(
   (me, other) = (Person { who: actor }, Person { who: other_who, holder: @holders[other_who] })
   card = @cards_of(actor).get(other) else []
   are_housemates = @has_joined(actor) and @stays.has(other_who) and other != me
-  if card.is_empty() and (action is :settle(_) or not are_housemates) { return none }
+  have_dealt = @has_joined(actor)
+    and other != me
+    and @history_of(actor)
+      .any(it => not it.is_mark and (it.sender == other or it.receiver == other))
+  if card.is_empty() and (action is :settle(_) or not (are_housemates or have_dealt)) {
+    return none
+  }
+
   if not @has_joined(actor) and action is not :receive(_, _) { return none }
   received = match action {
     :pay(_, cents) => -cents

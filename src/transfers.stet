@@ -31,8 +31,14 @@ export mutation record(
       and is_between(db, house_id, saved, side, user.id, other_id)
   }
 
-  // That's someone else, who is a housemate of theirs or is on one of their cards.
+  // That's someone whom they may deal with.
   claim if succeeds { may_deal_with(old db, house_id, user.id, other_id) }
+
+  // Nothing that the other person cancels or undoes can stop a housemate from recording it again.
+  claim if ledger.has_place(old db, house_id, user.id)
+      and ledger.have_dealt(old db, house_id, user.id, ledger.holder(old db, house_id, other_id)) {
+    succeeds
+  }
 
   // It marks no share as paid, and leaves every other payment and settlement alone.
   claim if succeeds { changes_only(old db, db, house_id, result) }
@@ -72,6 +78,8 @@ spec fn is_between(
     and ledger.holder(db, house_id, other.id) == ledger.holder(db, house_id, other_id)
 }
 
+// That's someone else who is on their cards. For a housemate it's also any other housemate, or
+// anyone with whom they've had a payment or a settlement.
 spec fn may_deal_with(db: State, house_id: Str, account: Str, other_id: Str) -> Bool {
   opaque
 
@@ -79,6 +87,10 @@ spec fn may_deal_with(db: State, house_id: Str, account: Str, other_id: Str) -> 
   if ledger.has_place(db, house_id, account)
       and db.housemates.row((house_id, other_id)) is not none {
     return not ledger.holds_place(db, house_id, other_id, account)
+  }
+
+  if ledger.has_place(db, house_id, account) and ledger.have_dealt(db, house_id, account, other) {
+    return true
   }
 
   any source: LineKey {
