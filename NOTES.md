@@ -68,7 +68,7 @@ The money:
 - A card stays while it has any lines, even at zero. "You owe" and "Owed to you" add up the cards' balances.
 - A card has the other person's present name. If either of the two has been removed, it has the name on its last line. The history keeps the names as they were.
 - Nobody has a card with themselves. If one person comes to hold both places of a share or a payment, nothing is due on it.
-- A payment is with another housemate, joined or not, or with anyone on one's cards, in either direction. It's from 0.01 to 1,000,000, with a note of up to 200 characters, and marks no share as paid.
+- A payment is with another housemate, joined or not, or with anyone on one's cards, in either direction. A housemate can also record one with anyone with whom they've had a payment or a settlement in that house, even one that was canceled or undone, and the form marks those who have been removed. It's from 0.01 to 1,000,000, with a note of up to 200 characters, and marks no share as paid.
 - "Mark paid" asks first, whichever of the two presses it, if the one who owes the share has made payments to its payer that are neither canceled nor settled. The question gives their total and the balance after marking, and is put again if those have changed by the time that it's accepted. They can always go ahead.
 - Settling up is refused if the card's lines have changed since it was shown, even if the balance hasn't.
 - Canceling or undoing something a second time changes nothing, and nor does marking a share as paid that's already marked or settled.

@@ -10,6 +10,8 @@ Create an account, start a house, add your housemates, and send each their link.
 
 The organizer is trusted to say who lives there. They can't edit anyone's nights, but a place that nobody has taken counts as home, and the app can't know whom it's for. So if they remove someone and add them again, that person's absences don't count until they take the new link. The bill marks each such share, but can still be closed.
 
+The app can't know whether money really changed hands. Either of the two can dispute a payment by canceling it, and a housemate can record it again, even with someone who has been removed. Their history keeps each try, with who recorded it and who canceled it, but who is right is for them to settle. Someone who has been removed can only cancel a payment to them.
+
 ## Where to start reading
 - share/split.stet divides a bill, and share/rounding.stet hands out its odd cents.
 - src/state.stet has the tables and the rules that every change follows, and src/access.stet says who may see what. src/room.stet limits how much can be saved. The files that src/routes.stet lists export what the page calls.
@@ -48,7 +50,8 @@ Comparisons:
 Balances, payments and settling up:
 - You're sent one card for each person with whom you have an unpaid share, or a payment that's neither canceled nor settled, however many places either of you has held. It has each of those once and nothing else, and its balance is their sum.
 - Anyone on your cards who has joined has you on theirs, with the opposite balance. If a place is removed before anyone takes it, its card stays with you alone.
-- You can record a payment only with another housemate, or someone on your cards. If you've been removed, they have to be on your cards. A payment marks no share as paid.
+- You can record a payment only with another housemate, someone on your cards, or someone with whom you've had a payment or a settlement. If you've been removed, they have to be on your cards. A payment marks no share as paid.
+- While you're a housemate and have room, you're never refused a payment with someone with whom you've had one or a settlement, even if that was canceled or undone.
 - Settling up covers every line on that card and no other, so none that's already paid, canceled or settled. It's for the card's balance, the right way round, and is refused unless that's the balance that the page says you saw. That it's refused if the lines have changed and the balance hasn't is only tested.
 - Recording, canceling, settling and undoing each change that one payment or settlement, and nothing else. A line counts as settled just while a settlement that lists it hasn't been undone, so undoing one puts back only its own lines.
 - Your history has your own payments and settlements, and each share that you owe or are owed and that's marked as paid. They're as they were saved, newest first, and a page of it skips and repeats none.
@@ -83,7 +86,7 @@ Who may see what:
 - The rules about who may change what cover mutations that are added later. The claims about closing and settling, and about what's saved or sent, cover only today's exports.
 - A new query could tell a stranger the dates on which someone was away or had guests, or which shares are paid, and every proof would pass. Those can be read without opening a row.
 - The rules would let a new mutation take a waiting place without its link, or reuse a removed place's id. They'd also let a settlement have the wrong amount, or list a line that was already paid or canceled. Today's mutations do none of that.
-- They don't say that a valid change is accepted, so it's the tests that show that people can do what they should.
+- Apart from recording a payment again, they don't say that a valid change is accepted, so it's the tests that show that people can do what they should.
 - They don't cover the name and currency that a house's screens are sent. No test shows an amount in any currency but US dollars.
 - They end at the server's replies, and at the function that works out the nightly costs. They don't cover what the page draws or sends back.
 
@@ -94,7 +97,7 @@ Each change is also checked against the rules about who may change what, and tha
 - That deleting a bill removes it, and that any change to one bill or housemate leaves the other open bills and housemates alone. Generated histories compare the server with a plain model of a house of three.
 - The wording of a comparison, and that the question before closing has its warning and still closes the bill.
 - That "Mark paid" asks first if payments already count, and the figures that it gives. It's the page that asks, from the cards as they are at the press.
-- Which payer the form suggests, the names on a card, and which buttons are offered.
+- Which payer the form suggests, that the payment form leaves nobody out, the names on a card, and which buttons are offered.
 - That no house or bill is listed twice, and that no calendar leaves out a person or a night that may be seen.
 - That every housemate is listed, and in the order that they were added, which settles a tie for a cent.
 - That no other reply or refusal gives away a hidden night, bill, link, payment, settlement or mark. src/secrets.tests compares two worlds for each.

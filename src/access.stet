@@ -173,6 +173,10 @@ pub fn housemate(db: State, viewer: Viewer, id: Str) -> Housemate {
     else fail calls.not_found("That housemate has been removed.")
 }
 
+pub fn is_removed(db: State, viewer: Viewer, id: Str) -> Bool {
+  not db.housemates.has((viewer.house_id, id))
+}
+
 // The place that whoever held this one has now. Someone who was invited back has a new one.
 fn present_place(db: State, house_id: Str, id: Str) -> Text? {
   if db.housemates.has((house_id, id)) { return id }

@@ -2,7 +2,7 @@
 part of access
 
 import ../share/lines { Debt, Line, LineKey, Party }
-import ./rows { Marking, Side, Transfer }
+import ./rows { Holder, Marking, Side, Transfer }
 
 // Returns none unless the viewer owes it or is owed it.
 pub fn line(db: State, viewer: BillViewer, source: LineKey) -> Line? {
@@ -255,6 +255,32 @@ fn transfers_at(db: State, place: (Text, Text)) -> List<Text> {
   }
 
   db.transfers.all_with_key(it => it.place, place).keys().map(key => key.1)
+}
+
+// The other person in each of the viewer's payments and settlements, oldest first, even those that
+// were canceled or undone. It's empty for someone who has been removed.
+pub fn past_partners(db: State, viewer: BillViewer) -> List<Party> {
+  proved require viewer.is_as_saved(db)
+  claim every other: Holder {
+    result.any(it => ledger.holder(db, viewer.house_id, it.id) == other)
+      == (viewer.place is not none
+        and ledger.have_dealt(db, viewer.house_id, viewer.account, other))
+  }
+
+  if viewer.place is none { return [] }
+  transfer_ids(db, viewer).filter_map(id => partner_in(db, viewer, id))
+}
+
+fn partner_in(db: State, viewer: BillViewer, id: Str) -> Party? {
+  claim every other: Holder {
+    (result is some(it) and ledger.holder(db, viewer.house_id, it.id) == other)
+      == (other != :account(viewer.account)
+        and ledger.is_transfer_with(db, viewer.house_id, viewer.account, other, id))
+  }
+
+  (found, side) = try transfer(db, viewer, id)
+  other = if side == :sender { found.receiver } else { found.sender }
+  if viewer.is_holder(db, other.id) { none } else { present_party(db, viewer, other) }
 }
 
 fn has_transfer(db: State, viewer: BillViewer) -> Bool {

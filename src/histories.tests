@@ -225,9 +225,12 @@ fn LiveHouse.expect_view(self, plain: PlainHouse, viewer: Who) {
 
   if plain.has_joined(viewer) {
     @expect_nights(plain, viewer)
+    expect client.send(Server.transfers.removed_partners(@id)).map(it => it.name).sorted()
+      == plain.removed_partners(viewer).map(it => Text(it.who.label)).sorted()
   } else {
     refusal = if is_listed { 403 } else { 404 }
     expect client.post_call(Server.housemates.list(@id)).status() == refusal
+    expect client.post_call(Server.transfers.removed_partners(@id)).status() == refusal
     expect client.post_call(Server.nights.in_month(@id, day(2, 1).year_month())).status() == refusal
   }
 }

@@ -213,6 +213,15 @@ pub fn PlainHouse.cards_of(self, who: Who) -> Map<Person, List<PlainLine>> {
   cards
 }
 
+// Everyone who has been removed, but is on this person's cards or has had a payment or a settlement
+// with them.
+pub fn PlainHouse.removed_partners(self, who: Who) -> List<Person> {
+  past = @history_of(who).filter(it => not it.is_mark).flat_map(it => [it.sender, it.receiver])
+  Set.of(past + @cards_of(who).keys())
+    .keys()
+    .filter(it => it.holder is :nobody(_) or (it.holder == :them and not @has_joined(it.who)))
+}
+
 pub type Cents = Int where 1 <= it <= 200
 
 pub type Guests = Int where 0 <= it <= 2

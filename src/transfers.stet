@@ -101,6 +101,16 @@ spec fn may_deal_with(db: State, house_id: Str, account: Str, other_id: Str) -> 
 fn parties(db: State, viewer: BillViewer, other_id: Str) -> (Party, Party) {
   proved require viewer.is_as_saved(db)
   claim if succeeds { may_deal_with(db, viewer.house_id, viewer.account, other_id) }
+  claim if viewer.place is not none
+      and ledger.have_dealt(
+        db,
+        viewer.house_id,
+        viewer.account,
+        ledger.holder(db, viewer.house_id, other_id),
+      ) {
+    succeeds
+  }
+
   claim if succeeds {
     ledger.holder(db, viewer.house_id, result.0.id) == :account(viewer.account)
       and ledger.holder(db, viewer.house_id, result.1.id)
@@ -108,9 +118,42 @@ fn parties(db: State, viewer: BillViewer, other_id: Str) -> (Party, Party) {
   }
 
   if access.me_and_housemate(db, viewer, other_id) is some(both) { return both }
-  card = balances.card_with(db, viewer, other_id)
-    else fail calls.not_found("A payment has to be with a housemate, or someone on your cards.")
-  (card.me, card.other)
+  if balances.card_with(db, viewer, other_id) is some(card) { return (card.me, card.other) }
+  place = viewer.place else fail calls.not_found("A payment has to be with someone on your cards.")
+  holder = db.holder_of(viewer.house_id, other_id)
+  other = access.past_partners(db, viewer)
+      .last_where(it => db.holder_of(viewer.house_id, it.id) == holder)
+    else fail calls.not_found(
+      "A payment has to be with a housemate, someone on your cards, or someone with whom you've had a payment or a settlement."
+    )
+  (Party { id: place.id, name: place.housemate.name }, other)
+}
+
+// Everyone who has been removed, but with whom the user can still record a payment.
+export query removed_partners(user: User, db: State, house_id: Text) -> List<Party> {
+  claim if succeeds {
+    every it in result { may_deal_with(db, house_id, user.id, it.id) }
+  }
+
+  housemate = access.viewer_for(db, user, house_id)
+  cards = balances.cards(user, db, house_id)
+  prove every card in cards {
+    ledger.stands_between(
+      db,
+      house_id,
+      card.lines[0].debt.source,
+      :account(user.id),
+      ledger.holder(db, house_id, card.other.id),
+    )
+  }
+
+  past = access.past_partners(db, access.bill_viewer_for(db, user, house_id))
+  removed =
+    (past + cards.map(card => card.other)).filter(it => access.is_removed(db, housemate, it.id))
+  prove every it in removed { may_deal_with(db, house_id, user.id, it.id) }
+
+  // Each person is kept once, under the name on their card, or else on their last payment.
+  Map.of(removed, it => (db.holder_of(house_id, it.id), it)).values()
 }
 
 export mutation cancel(user: User, edit db: State, edit tx: Tx, house_id: Text, id: Text) {

@@ -85,6 +85,20 @@ test "a payment is with another housemate, or someone on one's cards" {
   })
 }
 
+test "someone who was removed twice is offered once, and not at all once they're back" {
+  play(() => {
+    elm = elm_street()
+    offered = Server.transfers.removed_partners(elm.id)
+    for (was, now) in [("Bo", "Bob"), ("Bob", "Robert")] {
+      elm.bo.send(Server.transfers.cancel(elm.id, elm.pay(elm.ann, :sender, was, 5)))
+      remove(elm.ann, elm.id, was)
+      expect elm.ann.send(offered).map(it => it.name) == [was]
+      _ = elm.bo.send(Server.invitations.accept(invite(elm.ann, elm.id, since_january(now))))
+      expect elm.ann.send(offered).is_empty()
+    }
+  })
+}
+
 test "a payment with a place that's waiting goes to whoever takes it" {
   play(() => {
     elm = elm_street()

@@ -47,5 +47,6 @@ with signed_in_server():
     call("housemates/remove", house_id=house, seen=call("housemates/list", house_id=house)[-1])
     timed("houses/mine", browser=bo)
     pay(ann, bo_id, timed)
+    assert timed("transfers/removed_partners", house_id=house) == [{"id": bo_id, "name": "Bo"}]
     worst = max(slowest, key=slowest.get)
     print(f"The slowest call was {worst}, at {slowest[worst]:.2f} seconds.")

@@ -55,6 +55,7 @@ def time_every_export(house):
     ask("transfers/record", other_id=bo, side="sender", amount=1, note="")
     ask("transfers/undo", id=settle(house, ask("balances/cards")[0]))
     ask("history/page", before=None)
+    ask("transfers/removed_partners")
 
     ask("housemates/remove", seen=ask("housemates/list")[-1])
     ask("houses/rename", change=change("Mine", "All mine"))

@@ -46,7 +46,7 @@ view BillsScreen(house_id: Text) at "/houses/{house_id}" in HouseLayout {
   }
   if @is_adding { <NewBill house={@house} on.close={@is_adding = false}/> }
   if @is_paying and not @house.is_removed {
-    <NewPayment house={@house} cards={@cards} on.close={@is_paying = false}/>
+    <NewPayment house={@house} on.close={@is_paying = false}/>
   }
 }
 

@@ -1,19 +1,19 @@
 // The dialog that records a payment. A click outside an AlertDialog loses no typing.
 import widgets/dialog { AlertDialog }
 import ../../share/lines { Party }
-import ../../src/balances { Card }
 import ../../src/housemates
 import ../../src/houses { MyHouse }
 import ../../src/transfers
 import ./layout { Field, FormButtons }
 
-// For a housemate, who can choose any other, or anyone on their cards.
-pub view NewPayment(house: MyHouse, cards: List<Card>, on.close) {
+// For a housemate, who can choose any other, or someone they've dealt with who has been removed.
+pub view NewPayment(house: MyHouse, on.close) {
   live people = Server.housemates.list(house.id)
+  live removed = Server.transfers.removed_partners(house.id)
 
   everyone = @people else return
   housemates_now = everyone.map(it => Party { id: it.id, name: it.details.name })
-  former = cards.map(card => card.other).filter(other => not everyone.any(it => it.id == other.id))
+  former = @removed else return
 
   <PaymentDialog
     house={house}
