@@ -45,6 +45,7 @@ The money:
 - Everyone counts as home until they say otherwise, including a housemate who hasn't joined yet.
 - On an open bill, a share whose place nobody has taken is marked "Hasn't joined, so counted as home", and the question before closing names those people. That changes no amount, and doesn't stop the bill being closed.
 - A closed bill keeps the marks that it had on closing, as "Hadn't joined, so counted as home". Someone who joins while the organizer is deciding has no mark, and only stops the closing if a share changes.
+- From 360 pixels up, no amount is cut off, overlaps another or breaks within its number, except that a night that costs 1,000 or more may wrap. A calendar leaves out the currency's sign, and names the currency below. In a window under 1,200 pixels wide, a bill's shares are cards and not a table.
 - Each charge is rounded by itself. A cent that's left over goes to the share that lost most by rounding down. In a tie, it goes to whoever was added to the house first.
 - An invitation is a link for one housemate's place, and works once. Making a new link, or handing over the house, ends the old one.
 - Someone can be in several houses, with one place in each.

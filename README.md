@@ -87,7 +87,7 @@ Who may see what:
 - A new query could tell a stranger the dates on which someone was away or had guests, or which shares are paid, and every proof would pass. Those can be read without opening a row.
 - The rules would let a new mutation take a waiting place without its link, or reuse a removed place's id. They'd also let a settlement have the wrong amount, or list a line that was already paid or canceled. Today's mutations do none of that.
 - Apart from recording a payment again, they don't say that a valid change is accepted, so it's the tests that show that people can do what they should.
-- They don't cover the name and currency that a house's screens are sent. No test shows an amount in any currency but US dollars.
+- They don't cover the name and currency that a house's screens are sent.
 - They end at the server's replies, and at the function that works out the nightly costs. They don't cover what the page draws or sends back.
 
 ## What's checked as it runs
@@ -103,6 +103,7 @@ Each change is also checked against the rules about who may change what, and tha
 - That no other reply or refusal gives away a hidden night, bill, link, payment, settlement or mark. src/secrets.tests compares two worlds for each.
 - That houses can't see each other's housemates or payments, that a new link ends the old one, and that a bill can't be closed early.
 - Accounts and password resets, and everything that the page draws.
+- That no amount is cut off, overlaps another or breaks. test/amounts.py measures each one in Chromium, in every currency and at 13 widths from 360 to 1,280 pixels, with the fonts of the machine that runs it.
 - Races, lost replies, crashes and restarts, in simulation. Five races each get 200 generated timings in a thorough run, and four simulations try a few orders more.
 - That a house of 30 with ten years of bills fits, that one account runs out of room however it saves, that no call takes a second in a full house or on a full card, and that data from before there were payers, or before a mark said who made it, still opens. Scripts run these through the built server.
 

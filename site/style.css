@@ -23,6 +23,12 @@ form hr { margin-block: 0 }
 .house-link { display: flex; gap: .75rem; align-items: center; font-weight: 600; text-decoration: none }
 .person small { white-space: normal }
 
+/* Figures go on to another row when they don't fit, and a long name can't push one out of sight. */
+.stats { display: flex; flex-wrap: wrap }
+.stats > div { flex: 1 1 8rem; min-width: min-content }
+.stats dd { font-size: min(2.14rem, 6vw); white-space: nowrap }
+.debts h3, dialog.confirm { overflow-wrap: anywhere }
+
 /* Bills */
 .stage { margin-bottom: 1.25rem }
 .comparison { margin-top: 1.25rem; padding: .75rem 1rem }
@@ -59,6 +65,13 @@ form hr { margin-block: 0 }
 .utility-internet { --hue: 300 }
 .utility-trash { --hue: 150 }
 .utility-other { --hue: 195 }
+
+/* A table mustn't scroll sideways, which would hide its amounts. A narrow one has cards for rows. */
+td.squeezed { white-space: normal; overflow-wrap: anywhere }
+table .titled { min-width: 7rem }
+.shares table { table-layout: auto }
+@media (width < 75rem) { .shares { max-width: 40rem } }
+@media (48rem < width < 56rem) { td.numeric { font-size: .8rem } }
 
 /* History */
 .history { max-width: 40rem; overflow-wrap: anywhere }

@@ -98,12 +98,12 @@ test "a calendar and its sums explain each share" with test_tabs {
     tab = elm.bo.open_tab("/houses/{elm.id}/bills/{id}")
 
     // $10 over 28 nights is 36 cents for the first 20 and 35 for the rest. A night home adds $1.50.
-    runs: List<(Int, Text)> = [(4, "$1.86"), (10, "$0.36"), (6, "$1.86"), (8, "$1.85")]
+    runs: List<(Int, Text)> = [(4, "1.86"), (10, "0.36"), (6, "1.86"), (8, "1.85")]
     expect tab.texts(css(".cost")) == runs.flat_map(((count, cost)) => List.filled(count, cost))
     expect tab.texts(css(".night.away .date")).join(" ") == "5 6 7 8 9 10 11 12 13 14"
 
     tab.click(css("[role=tab]", text: "Cy"))
-    expect tab.texts(css(".night:has(.guests) .cost")) == ["$4.86", "$4.86", "$4.85"]
+    expect tab.texts(css(".night:has(.guests) .cost")) == ["4.86", "4.86", "4.85"]
     expect tab.texts(css(".sums dd")) == [
       "$10.00",
       "28 of the 84 nights that housemates lived here, home or away, so 28/84 of $30.00.",
@@ -140,7 +140,7 @@ test "someone who moved in partway sees a cost for each night from then on" with
     di = move_in(ann, house, Details { name: "Di", stay: Stay { first: day(2, 27) } })
     id = ann.send(Server.bills.add(house, february_bill))
     tab = di.open_tab("/houses/{house}/bills/{id}")
-    expect tab.texts(css(".cost")) == ["$5.00", "$5.00"] and tab.count(css(".night.outside")) == 26
+    expect tab.texts(css(".cost")) == ["5.00", "5.00"] and tab.count(css(".night.outside")) == 26
     expect tab.texts(css("[role=tab]")) == ["You"]
     expect tab.is_visible("This shows only the nights of your own stay.")
     expect tab.texts(css("tbody tr"))

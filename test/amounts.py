@@ -8,11 +8,11 @@ from served import ann, call, gas_bill, settle, signed_in_server
 MISDRAWN = Path(__file__).with_name("misdrawn.js").read_text()
 
 # These are just on each side of the widths at which the layout changes.
-WIDTHS = [360, 390, 480, 576, 577, 640, 641, 703, 704, 768, 895, 896, 1024, 1280]
+WIDTHS = [360, 390, 480, 576, 577, 768, 769, 895, 896, 1024, 1199, 1200, 1280]
 
-# A currency's sign is longest far from home, and some languages put it after the number.
+# The page is in the reader's own kind of English. Some have longer signs, or put them last.
 READERS = [
-    ("usd", "en-GB"), ("eur", "de"), ("gbp", "fr"), ("cad", "en-US"), ("aud", "de-CH"), ("nzd", "fr-CA"), ("chf", "en-US"),
+    ("usd", "en-AU"), ("eur", "en-DE"), ("gbp", "en-IN"), ("cad", "en-US"), ("aud", "en-CH"), ("nzd", "en-SE"), ("chf", "en-US"),
 ]
 faults = {}
 
@@ -53,6 +53,9 @@ with signed_in_server(), tab_of(ann) as tab:
     for currency, language in READERS:
         house = call("houses/start", name="Elm Street", currency=currency, first_night="2020-01-01")
         bo, wolfe = add_lodger("Bo", "2020-03-01"), add_lodger("Wolfe" * 12, "2020-04-01")
+        was = {"name": "Ann", "stay": {"first": "2020-01-01"}}
+        change = {"was": was, "now": was | {"name": "Annie" * 12}}
+        call("housemates/update", house_id=house, id=call("houses/one", house_id=house)["my_id"], change=change)
         call("nights/set_guests", house_id=house, guests=9, period={"first": "2020-01-01", "last": "2020-02-29"})
 
         # Ann's nights in January cost the most that may not wrap, and her one in February the most of all.
@@ -60,6 +63,7 @@ with signed_in_server(), tab_of(ann) as tab:
             add_bill("2020-01-01", "2020-01-10", 4_999),
             add_bill("2020-02-01", "2020-02-01", 1_000_000, is_closed=False),
             add_bill("2020-04-01", "2020-04-30", 1_000_000),
+            add_bill("2020-02-02", "2020-02-03", 1_000_000),
         ]
         marked = add_bill("2020-03-01", "2020-03-01", 1_000_000)
         call("payments/set_paid", house_id=house, bill_id=marked, debtor_id=bo, is_paid=True)

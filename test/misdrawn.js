@@ -1,9 +1,9 @@
 // Finds each amount on the screen, whatever markup it's in, and says which could be misread.
 (async () => {
   for (const animation of document.getAnimations()) animation.cancel()
-  await new Promise(drawn => requestAnimationFrame(() => requestAnimationFrame(drawn)))
+  await new Promise(drawn => requestAnimationFrame(() => setTimeout(drawn)))
 
-  const number = /\d{1,3}(?:[.,'’\u00a0\u202f]\d{3})*[.,]\d\d(?![\d.]\d)/g
+  const number = /\d{1,3}(?:[.,'’\u00a0\u202f]\d{2,3})*[.,]\d\d(?![\d.]\d)/g
   const root = document.querySelector("dialog[open]") ?? document.querySelector("main")
 
   function boxes(node, start, end) {
@@ -15,9 +15,11 @@
 
   function isCutOff(element, box) {
     for (let outer = element; outer; outer = outer.parentElement) {
-      if (["inline", "contents"].includes(getComputedStyle(outer).display)) continue
+      const style = getComputedStyle(outer)
+      if (["inline", "contents"].includes(style.display)) continue
       const room = outer.getBoundingClientRect()
       if (box.left < room.left - 0.5 || box.right > room.right + 0.5) return true
+      if (style.textOverflow === "ellipsis" && outer.scrollWidth > outer.clientWidth) return true
     }
     return false
   }

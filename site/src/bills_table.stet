@@ -44,8 +44,8 @@ fn Row.new(listed: ListedBill) -> Row {
 pub view BillsTable(house: MyHouse, bills: List<ListedBill>) {
   live columns = [
     column("name", "Utility", filter: true, also_shows: ["note"]),
-    column("ends", "Dates", also_shows: ["period"]),
-    column("payer", "Paid by", filter: true),
+    column("ends", "Dates", cell_class: "squeezed", also_shows: ["period"]),
+    column("payer", "Paid by", filter: true, cell_class: "squeezed"),
     column("status", "Status", filter: true),
     column("total", "Total", numeric: true, searchable: false),
     column("my_share", "Your share", numeric: true, searchable: false),

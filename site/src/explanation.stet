@@ -56,16 +56,16 @@ view CostCalendar(statement: Statement, share: ShownShare, currency: Currency) {
     <Weeks days={statement.bill.period.dates()}>
       view cell(i, date) {
         night = share.calendar.nights.get(i) else none
-        <div class="night {night_class(night)}">
+        cost = @costs.get(i) else 0
+        <div class="night {night_class(night)}" class.dear={cost >= 100_000}>
           <NightFace date={date} night={night} names_month={i == 0 or date.day == 1}/>
           <span class="sr-only">{words.night(night)}</span>
-          if night is not none and @costs.get(i) is some(cost) {
-            <span class="cost">{words.money(cost, currency)}</span>
-          }
+          if night is not none { <span class="cost">{words.number(cost)}</span> }
         </div>
       }
     </Weeks>
     <Legend/>
+    <small class="muted">"Each night's cost is in {currency.code}."</small>
   </div>
 }
 

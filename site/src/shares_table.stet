@@ -50,19 +50,19 @@ fn Row.new(share: ShownShare) -> Row {
 pub view SharesTable(house: MyHouse, statement: Statement) {
   live is_even = statement.shares.any(share => share.charge is :even(_))
   live columns = [
-    column("name", "Housemate", width: 200),
-    column("at_home", "Nights home", width: 130, numeric: true),
-    column("away", "Nights away", width: 130, numeric: true),
-    column("guest_nights", "Guest nights", width: 130, numeric: true),
-    column("fixed", "Fixed", hidden: @is_even, width: 105, numeric: true),
-    column("usage", "For use", hidden: @is_even, width: 105, numeric: true),
-    column("total", "Share", width: 110, numeric: true),
-    column("payment", "Payment", hidden: statement.stage is :open(_), width: 210),
+    column("name", "Housemate"),
+    column("at_home", "Nights home", numeric: true),
+    column("away", "Nights away", numeric: true),
+    column("guest_nights", "Guest nights", numeric: true),
+    column("fixed", "Fixed", hidden: @is_even, numeric: true),
+    column("usage", "For use", hidden: @is_even, numeric: true),
+    column("total", "Share", numeric: true),
+    column("payment", "Payment", hidden: statement.stage is :open(_), cell_class: "wrap"),
   ]
   live rows = statement.shares.map(share => Row(share))
   live table = data_table.table(@rows, row => row.id, @columns, is_paged: false)
 
-  <data_table.Table table={@table} label="Shares">
+  <data_table.Table table={@table} label="Shares" class="shares in-pane">
     view cell(row, field) {
       match field {
         "name" => <NameCell row={row} is_open={statement.stage is :open(_)}/>

@@ -3,9 +3,12 @@ import locale
 import time { Date }
 import ../../share/calendar { Night }
 import ../../share/dates { Period }
-import ../../share/money { Currency }
+import ../../share/money { Currency, Money }
 
 pub fn money(cents: Int, currency: Currency) -> Text { locale.money_minor(cents, currency.code) }
+
+// An amount without its currency's sign.
+pub fn number(cents: Int) -> Text { locale.number(Money.units(cents), decimals: 2) }
 
 pub fn payer(name: Text?) -> Text { name else "Whoever closes it" }
 
