@@ -143,6 +143,39 @@ test "a change to the bill before doesn't stop the organizer who is deciding to 
   })
 }
 
+// This first waits for an open question to follow any change.
+fn open_warning(tab: BrowserTab) -> Text {
+  scenarios.wait(5s)
+  expect tab.is_visible(usual_question)
+  tab.texts(css("dialog .alert.warning")).join(" ")
+}
+
+test "the warning comes, changes and goes while the question is open, and never stops the closing" {
+  set_time_limit(2m)
+  count = each(0..=3)
+  play(() => {
+    elm = elm_street()
+    earlier = elm.enter(Bill { ..january_bill, usage: 930 }, "Ann")
+    tab = open_bill(elm, elm.ann, elm.enter(Bill { ..february_bill, usage: 1100 }, "Ann"))
+    expect comparison(tab)[0] == "This bill is $40.36 a day, up 30%."
+    tab.click("Close the bill")
+    expect open_warning(tab) == ""
+
+    changes: List<(Amount, Text)> = [
+      (93, "Check the amounts: the bill before was $4.00 a day, and this one is $40.36 a day."),
+      (124, "Check the amounts: the bill before was $5.00 a day, and this one is $40.36 a day."),
+      (930, ""),
+    ]
+    for (usage, shown) in changes[..count] {
+      correct(elm, earlier, was => Bill { ..was, usage })
+      expect open_warning(tab) == shown
+    }
+
+    tab.click("Close it")
+    expect tab.is_visible("Closed")
+  })
+}
+
 test "even a closed bill follows the one before, and keeps its shares and balances" {
   play(() => {
     elm = elm_street()
