@@ -244,6 +244,7 @@ test "closing is stopped if the shares change while the organizer is deciding" w
     tab = elm.ann.open_tab("/houses/{elm.id}/bills/{id}")
     tab.click("Close the bill")
     elm.cy.send(Server.nights.set_away(elm.id, true, february(1, 20)))
+    scenarios.wait(each(0s, 5s))
     tab.click("Close it")
     expect tab.has_text(css("body"), "changed") and tab.is_visible("Open")
 

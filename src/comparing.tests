@@ -1,16 +1,19 @@
 // The comparison on a bill's screen, and the warning before closing.
 import calls { Edit, Seen }
+import random
 import test_tabs { BrowserTab, css }
 import server/scenarios { TestClient }
 import ../share/bill { Bill }
 import ../share/dates { Period, Stay, day, february }
-import ../share/money { Amount }
+import ../share/money { Amount, Money }
 import ./bills
 import ./housemates { Details }
 import ./houses
 import ./main { play }
 import ./nights
-import ./sample_house { ElmStreet, amounts, closing, elm_street, move_in, owed_to, remove }
+import ./sample_house {
+  ElmStreet, amounts, closing, elm_street, invite, move_in, owed_to, person, remove, since_january,
+}
 import ./statements
 
 with scenarios
@@ -173,6 +176,42 @@ test "the warning comes, changes and goes while the question is open, and never 
 
     tab.click("Close it")
     expect tab.is_visible("Closed")
+  })
+}
+
+// A run in Chromium is slow, so this draws one long history in place of many short ones.
+test "after any change, a question that was left open says just what a new one does" {
+  set_time_limit(5m)
+  var rng = random.new(1)
+  play(() => {
+    elm = elm_street()
+    id = elm.enter(february_bill, "Ann")
+    (left_open, fresh) = (open_bill(elm, elm.ann, id), open_bill(elm, elm.ann, id))
+    left_open.click("Close the bill")
+    var earlier = List<Text>()
+    for step in 0..24 {
+      usage = Money.units([0, 9_300, 93_000][rng.below(3)])
+      match (rng.below(6), earlier.last()) {
+        (0, some(last)) => correct(elm, last, was => Bill { ..was, usage })
+        (1, some(last)) => {
+          seen = Seen.of(elm.ann.send(Server.statements.one(elm.id, last)).bill)
+          elm.ann.send(Server.bills.delete(elm.id, last, seen))
+          earlier.truncate(earlier.size - 1)
+        }
+        (2, _) => correct(elm, id, was => Bill { ..was, usage })
+        (3, _) => {
+          payer_id = person(elm.ann, elm.id, ["Ann", "Bo", "Cy"][rng.below(3)]).id
+          correct(elm, id, was => Bill { ..was, payer_id })
+        }
+        (4, _) => _ = invite(elm.ann, elm.id, since_january("Lodger {step}"))
+        else => earlier.push(elm.enter(Bill { ..january_bill, usage }, "Ann"))
+      }
+
+      scenarios.wait(5s)
+      fresh.click("Close the bill")
+      expect left_open.texts(css("dialog")) == fresh.texts(css("dialog"))
+      fresh.click("Cancel")
+    }
   })
 }
 
