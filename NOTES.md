@@ -1,7 +1,7 @@
 # Notes
 
 ## Open questions
-- Should a housemate be shown a comparison with a bill that they neither share nor paid, such as the one from before they moved in? The ticket makes no exception, but they may see nothing of such a bill, and that rule was kept. So theirs is with the latest earlier bill that they may see, if there is one, and can differ from the organizer's. Showing nothing in that case would give away that there's a bill in between.
+None.
 
 ## Rules that always hold
 Who may see and do what:
@@ -37,6 +37,7 @@ The money:
 - A payment or a settlement is never edited or deleted. One that's canceled or undone stays, with who did that and when.
 - A bill says who was counted as home because they hadn't joined, unless it was closed by a release that kept no record of that.
 - A house's currency never changes.
+- A comparison is only ever with a bill that the reader may see, so it can differ from the organizer's.
 - A comparison's figures are those of two saved bills for one utility, and follow the arithmetic below exactly.
 - Comparing changes no bill, share or balance, and never stops a bill being closed.
 
@@ -61,7 +62,7 @@ The money:
 - A comparison goes by the bills as they are now, even on a closed bill. It gives the earlier bill's dates as a link, its total, and what each of the two cost a day.
 - A bill's cost a day is its total divided by the nights that it covers, whoever was home, to the nearest cent. Half a cent rounds up.
 - "Up 25%" or "down 10%" comes from the unrounded costs a day, to the nearest whole percent, and a half rounds away from zero. If that makes 0, it's "about the same".
-- If the unrounded cost a day is at least twice the earlier one, or at most half, the question before closing gives both costs and asks the organizer to check the amounts.
+- If the unrounded cost a day is at least twice the earlier one, or at most half, the question before closing gives both costs and asks the organizer to check the amounts. That warning stands apart from the usual words. It comes, goes and changes with the comparison while the question is open, and the usual words follow the bill too.
 - A bill can't be closed before the date of its last night, in UTC, or if it has changed since the organizer looked.
 - A bill's payer can be any housemate who has joined, whatever their stay. Handing over the house changes no payer.
 - The form suggests the payer of that utility's last entered bill, open or closed, if they're a housemate now, or else the organizer. The suggestion follows the utility until a payer is picked by hand, and never changes a bill that's being edited.

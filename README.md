@@ -95,7 +95,7 @@ Each change is also checked against the rules about who may change what, and tha
 
 ## What's only tested
 - That deleting a bill removes it, and that any change to one bill or housemate leaves the other open bills and housemates alone. Generated histories compare the server with a plain model of a house of three.
-- The wording of a comparison, and that the question before closing has its warning and still closes the bill.
+- The wording of a comparison, and that the question before closing has its warning, follows changes while it's open, and still closes the bill.
 - That "Mark paid" asks first if payments already count, and the figures that it gives. It's the page that asks, from the cards as they are at the press.
 - Which payer the form suggests, that the payment form leaves nobody out, the names on a card, and which buttons are offered.
 - That no house or bill is listed twice, and that no calendar leaves out a person or a night that may be seen.
@@ -108,7 +108,7 @@ Each change is also checked against the rules about who may change what, and tha
 - That a house of 30 with ten years of bills fits, that one account runs out of room however it saves, that no call takes a second in a full house or on a full card, and that data from before there were payers, or before a mark said who made it, still opens. Scripts run these through the built server.
 
 ## The page's parts
-It uses Stet's look, data tables, dialogs, menus, tabs, toasts, tooltips, avatars and icons. The calendars and the strips of nights are drawn by hand, since there's no part for them, and they have nothing for a data table to sort or filter. Nor are the cards and the history tables, since each has a list of its own inside it, in a fixed order. Each choice is from a few options, such as one house's people, so it's a plain select and not a combobox.
+It uses Stet's look, data tables, dialogs, menus, tabs, toasts, tooltips, avatars and icons. The calendars and the strips of nights are drawn by hand, since there's no part for them, and they have nothing for a data table to sort or filter. Nor are the cards and the history tables, since each has a list of its own inside it, in a fixed order. The question before closing is an AlertDialog and not `dialog.confirm`, whose words can't change once it's open. Each choice is from a few options, such as one house's people, so it's a plain select and not a combobox.
 
 ## Putting it online
 Stet's pages are experimental, and `stet doc KNOWN.pages` lists their known bugs.
