@@ -4,6 +4,7 @@ import test_tabs { BrowserTab, css }
 import server/scenarios
 import ../share/money { Money }
 import ./balances
+import ./history
 import ./main { play }
 import ./sample_house { elm_street, february_bill, fixed_bill, mark, owed_to, settling }
 import ./transfers
@@ -19,6 +20,14 @@ fn question(tab: BrowserTab) -> Text { tab.texts(css("dialog p")).join(" ") }
 // Presses a button, and returns the question that it asks, or "" if it asks none.
 fn press(tab: BrowserTab, button: Str) -> Text {
   tab.click(button)
+  question(tab)
+}
+
+// The same, on a screen that has been offline, and only comes back after the press.
+fn press_offline(tab: BrowserTab, button: Str) -> Text {
+  tab.click(button)
+  tab.set_network(:ok)
+  scenarios.wait(2s)
   question(tab)
 }
 
@@ -80,6 +89,20 @@ test "a payment that has been settled asks nothing" {
   })
 }
 
+test "marking from a screen that's out of date asks nothing, and keeps the first mark" {
+  play(() => {
+    elm = elm_street()
+    id = elm.enter_and_close(february_bill, "Ann")
+    _ = elm.pay(elm.bo, :sender, "Ann", 20)
+    tab = elm.ann.open_tab("/houses/{elm.id}/bills/{id}")
+    tab.set_network(:offline)
+    mark(elm.bo, elm.id, id, "Bo", true)
+    was = elm.ann.send(Server.history.page(elm.id, none))
+    expect press_offline(tab, on_bill) == "" and tab.is_visible("Mark unpaid: Bo")
+    expect elm.ann.send(Server.history.page(elm.id, none)) == was
+  })
+}
+
 // A payment that's neither canceled nor settled. `cents` is negative if it's from Ann to Bo.
 data Standing { id: Text, cents: Int }
 
@@ -118,7 +141,7 @@ test "after any payments, each button asks just if some count, and foretells the
     var standing = List<Standing>(), other_shares = 1000
     for _ in 0..16 {
       // The screen is out of date when the button is pressed.
-      tab.set_network(:offline, optional: true)
+      tab.set_network(:offline)
       change = rng.below(6)
       if change == 0 and not standing.is_empty() {
         mark(elm.bo, elm.id, id, "Bo", true)
@@ -136,8 +159,7 @@ test "after any payments, each button asks just if some count, and foretells the
 
       owed = other_shares - standing.sum(it => it.cents)
       expected = fair_question(is_ann, standing.sum(it => max(it.cents, 0)), owed)
-      tab.set_network(:ok)
-      expect press(tab, button) == expected
+      expect press_offline(tab, button) == expected
       if expected != "" {
         expect owed_to(elm.ann, elm.id).starts_with("Bo {Money.units(owed + 5000)},")
         tab.click("Mark it paid")

@@ -58,6 +58,13 @@ fn Cast.pry(self, bill_id: Str, bill: Bill) {
   for outsider in @outsiders() { _ = outsider.post_call(resetting) }
 }
 
+// Where Ann is an outsider too, this shows two_worlds how she corrects and deletes a bill.
+fn Cast.change_a_bill(self) {
+  id = @ann.send(Server.bills.add(@house, february_bill))
+  _ = @ann.send(Server.bills.update(@house, id, Edit.of(february_bill, february_bill)))
+  @ann.send(Server.bills.delete(@house, id, Seen.of(february_bill)))
+}
+
 test "neither a stranger nor someone who wasn't living there can tell when the house is empty" {
   set_time_limit(5m)
   absence = each(february(1, 4), february(10, 20))
@@ -185,6 +192,7 @@ test "not even the organizer can tell two people's settlement from their marking
 
     _ = cast.ann.post_call(Server.payments.set_paid(cast.house, id, di_id, false))
     _ = cast.ann.post_call(Server.bills.delete(cast.house, id, Seen.of(february_bill)))
+    cast.change_a_bill()
     cast.pry(cast.ann.send(Server.bills.add(cast.house, february_bill)), february_bill)
   })
 }
@@ -211,6 +219,7 @@ test "not even the organizer can tell who marked a share as paid, or when" {
     _ = cast.ann.send(Server.statements.one(cast.house, id))
     _ = cast.ann.post_call(marking)
     _ = cast.ann.post_call(Server.bills.delete(cast.house, id, Seen.of(february_bill)))
+    cast.change_a_bill()
     cast.pry(cast.ann.send(Server.bills.add(cast.house, february_bill)), february_bill)
   })
 }

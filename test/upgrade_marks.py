@@ -7,6 +7,7 @@ bill, which Bo and Cy share. Cy paid her $1, marked his share as paid, and then 
 import subprocess
 from pathlib import Path
 
+from chromium import tab_of
 from served import ann, call, new_browser, sign_in, signed_in_server
 
 
@@ -42,6 +43,12 @@ with signed_in_server(sign_in):
     check_the_old_mark()
     mark(True)
     check_the_old_mark()
+    with tab_of(cy) as tab:
+        tab.set_language("en-US")
+        tab.send("Emulation.setTimezoneOverride", timezoneId="Europe/London")
+        tab.visit(f"/houses/{house}/history")
+        acts_shown = tab.run("[...document.querySelectorAll('.acts')].map(it => it.textContent)")
+        assert acts_shown[1].replace("\u202f", " ") == "Marked Jan 8, 2027, 4:44 PM", acts_shown
 
     mark(False)
     mark(True)
