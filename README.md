@@ -113,7 +113,7 @@ It uses Stet's look, data tables, dialogs, menus, tabs, toasts, tooltips, avatar
 ## Putting it online
 Stet's pages are experimental, and `stet doc KNOWN.pages` lists their known bugs.
 
-Anyone who can reach the server can create an account. The limits hold one account's houses to about 220 MB of memory, and its payments and settlements to about 55 MB more, but nothing limits the number of accounts, so many accounts can fill the server. No house can save anything more then.
+Anyone who can reach the server can create an account. The limits hold one account's houses to about 250 MB of memory, and its payments and settlements to about 55 MB more, but nothing limits the number of accounts, so many accounts can fill the server. No house can save anything more then.
 
 For a hosting service, run `stet release --verify --target x86_64-linux-gnu` and then `stet deploy docker`, which adds a Dockerfile and out/backup. Ship everything in out/, and give it these settings. `stet doc DEPLOY BACKUPS` has the rest.
 - HOST=0.0.0.0 serves other machines, and PORT is 8080 by default. HOSTS lists the names that people call it by, separated by commas, such as notes.example.com or a router's nas.lan or nas.fritz.box. The server refuses any other, apart from an address or a local name such as localhost.
