@@ -38,7 +38,9 @@ class Tab:
     def visit(self, path):
         self.run("document.body?.replaceChildren()")
         self.send("Page.navigate", url=URL + path)
-        self.wait_for("main h1")
+
+        # The server draws a screen first, in its own time zone, and then the page takes it over.
+        self.wait_for("body:not(:has(#first-draw)) main h1")
 
     def click(self, label):
         named = f"it => (it.ariaLabel ?? it.textContent).startsWith({json.dumps(label)})"
