@@ -56,11 +56,16 @@ view CostCalendar(statement: Statement, share: ShownShare, currency: Currency) {
     <Weeks days={statement.bill.period.dates()}>
       view cell(i, date) {
         night = share.calendar.nights.get(i) else none
-        cost = @costs.get(i) else 0
-        <div class="night {night_class(night)}" class.dear={cost >= 100_000}>
+        cost = @costs.get(i)
+        <div
+          class="night {night_class(night)}"
+          class.dear={cost is some(cents) and cents >= 100_000}
+        >
           <NightFace date={date} night={night} names_month={i == 0 or date.day == 1}/>
           <span class="sr-only">{words.night(night)}</span>
-          if night is not none { <span class="cost">{words.number(cost)}</span> }
+          if night is not none and cost is some(cents) {
+            <span class="cost">{words.number(cents)}</span>
+          }
         </div>
       }
     </Weeks>
