@@ -1,9 +1,11 @@
+import calls { Edit }
 import test_tabs { BrowserTab, css }
 import server/scenarios { TestClient, wait }
+import ./housemates
 import ./main { play }
 import ./sample_house {
-  ElmStreet, elm_street, february_bill, invite, mark, owed_to, remove, settling, since_january,
-  three_bills,
+  ElmStreet, elm_street, february_bill, history_of, invite, mark, owed_to, person, remove, settling,
+  since_january, three_bills,
 }
 import ./invitations
 import ./transfers
@@ -64,6 +66,26 @@ test "someone's history has what they did in each of their places, and is kept t
     _ = elm.pay(elm.cy, :sender, "Bo", 2)
     _ = elm.bo.send(Server.invitations.accept(code))
     expect entries(elm.bo, elm.id).map(it => it.cents) == [200, 100, 2500, 1000]
+  })
+}
+
+test "a payment has the names of its day, a mark those of its bill, and the card the present one" {
+  play(() => {
+    elm = elm_street()
+    id = elm.enter_and_close(february_bill, "Ann")
+    _ = elm.pay(elm.bo, :sender, "Ann", 10)
+    bo = person(elm.ann, elm.id, "Bo")
+    renaming = Edit.of(bo.details, since_january("Robert"))
+    _ = elm.ann.send(Server.housemates.update(elm.id, bo.id, renaming))
+    _ = elm.pay(elm.bo, :sender, "Ann", 5)
+    mark(elm.bo, elm.id, id, "Bo", true)
+
+    expect owed_to(elm.ann, elm.id) == "Cy 50.00, Robert -15.00"
+    expect history_of(elm.ann, elm.id) == [
+      "mark of 50.00 from Bo, by Bo",
+      "payment of 5.00 from Robert, by Robert",
+      "payment of 10.00 from Bo, by Bo",
+    ]
   })
 }
 

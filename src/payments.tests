@@ -11,8 +11,8 @@ import ./invitations
 import ./main { play }
 import ./nights
 import ./sample_house {
-  busy_february, closing, elm_street, february_bill, invite, move_in, person, since_january,
-  start_house, unpaid,
+  busy_february, closing, elm_street, february_bill, history_of, invite, mark, move_in, owed_to,
+  person, since_january, start_house, unpaid,
 }
 import ../share/bill { Bill }
 
@@ -95,6 +95,23 @@ test "someone new gets nothing of a removed housemate's by having the same name"
     _ = newcomer.send(Server.invitations.accept(invite(elm.ann, elm.id, since_january("Cy"))))
     expect unpaid(newcomer, elm.id).is_empty()
     expect newcomer.send(Server.statements.list(elm.id)).is_empty()
+  })
+}
+
+test "whoever takes a waiting place has its marks in their history, and can take one off" {
+  play(() => {
+    elm = elm_street()
+    code = invite(elm.ann, elm.id, since_january("Di"))
+    id = elm.enter_and_close(Bill { ..february_bill, fixed: 40 }, "Ann")
+    mark(elm.ann, elm.id, id, "Di", true)
+    di = joined("Di")
+    _ = di.send(Server.invitations.accept(code))
+    expect owed_to(di, elm.id) == ""
+    expect history_of(di, elm.id) == ["mark of 40.00 from Di, by Ann"]
+
+    mark(di, elm.id, id, "Di", false)
+    expect history_of(di, elm.id).is_empty() and history_of(elm.ann, elm.id).is_empty()
+    expect owed_to(di, elm.id) == "Ann -40.00"
   })
 }
 

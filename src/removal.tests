@@ -4,6 +4,7 @@ import test_tabs { css }
 import server/scenarios { TestClient, becomes_true }
 import ../share/bill { Bill }
 import ../share/dates { Period, Stay, day, february }
+import ./account { joined }
 import ./bills
 import ./housemates { Details }
 import ./houses
@@ -12,9 +13,10 @@ import ./main { play }
 import ./nights
 import ./sample_house {
   ElmStreet, amounts, closing, elm_street, february_bill, invite, move_in, person, remove,
-  since_january, mark, unpaid,
+  since_january, mark, owed_to, settling, unpaid,
 }
 import ./statements
+import ./transfers
 
 with scenarios
 
@@ -147,6 +149,40 @@ test "someone who is removed with no closed bill is a stranger" {
       expect amounts(di, house, id) fails e and e.message == refusal
       expect debts(di, house) fails e and e.message == refusal
     }
+  })
+}
+
+test "a payment can be with someone removed who had a settlement, but not who only had a mark" {
+  play(() => {
+    elm = elm_street()
+    [bo, cy] = ["Bo", "Cy"].map(name => person(elm.ann, elm.id, name).id) else never
+    mark(elm.ann, elm.id, elm.enter_and_close(february_bill, "Ann"), "Bo", true)
+    _ = elm.ann.send(settling(elm.ann, elm.id, "Cy"))
+    for name in ["Bo", "Cy"] { remove(elm.ann, elm.id, name) }
+    expect owed_to(elm.ann, elm.id) == ""
+    expect elm.ann.send(Server.transfers.removed_partners(elm.id)).map(it => it.name) == ["Cy"]
+
+    expect elm.ann.send(Server.transfers.record(elm.id, bo, :sender, 5, "")) fails e
+      and e.kind is :not_found
+    _ = elm.ann.send(Server.transfers.record(elm.id, cy, :sender, 5, ""))
+    expect owed_to(elm.ann, elm.id) == "Cy 5.00" and owed_to(elm.cy, elm.id) == "Ann -5.00"
+  })
+}
+
+test "the share of a place that's removed before it's taken stays on a card, and is nobody's" {
+  play(() => {
+    elm = elm_street()
+    _ = invite(elm.ann, elm.id, since_january("Di"))
+    _ = elm.enter_and_close(Bill { ..february_bill, fixed: 40 }, "Ann")
+    remove(elm.ann, elm.id, "Di")
+    code = invite(elm.ann, elm.id, since_january("Di"))
+    second = elm.enter_and_close(Bill { ..february_bill, fixed: 60 }, "Ann")
+    di = joined("Di")
+    _ = di.send(Server.invitations.accept(code))
+
+    expect owed_to(elm.ann, elm.id) == "Bo 85.00, Cy 85.00, Di 40.00, Di 45.00"
+    expect owed_to(di, elm.id) == "Ann -45.00"
+    expect di.send(Server.statements.list(elm.id)).map(it => it.id) == [second]
   })
 }
 

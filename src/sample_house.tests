@@ -8,6 +8,7 @@ import ../share/money { Amount, Money, PaymentAmount }
 import ./account { joined }
 import ./balances
 import ./bills
+import ./history
 import ./housemates { Details, Person }
 import ./houses
 import ./invitations
@@ -112,6 +113,20 @@ pub fn unpaid(asker: TestClient, house: Str) -> List<Debt> {
 pub fn owed_to(asker: TestClient, house: Str) -> Text {
   cards = asker.send(Server.balances.cards(house))
   cards.map(card => "{card.other.name} {Money.units(card.cents)}").sorted().join(", ")
+}
+
+// The first page of their history, as in "payment of 10.00 from Bo, by Ann".
+pub fn history_of(asker: TestClient, house: Str) -> List<Text> {
+  asker.send(Server.history.page(house, none)).entries.map(entry => {
+    kind = match entry.covered {
+      :payment(_, _) => "payment"
+      :settlement(_) => "settlement"
+      :mark(_) => "mark"
+    }
+
+    recorder = entry.recorded.name else panic("only an old mark names nobody")
+    "{kind} of {Money.units(entry.cents)} from {entry.sender}, by {recorder}"
+  })
 }
 
 // `side` is the recorder's own. Returns the payment's id.

@@ -9,7 +9,8 @@ import ./invitations
 import ./main { play }
 import ./payments { Payment }
 import ./sample_house {
-  ElmStreet, fixed_bill, invite, mark, owed_to, remove, settling, since_january, three_bills,
+  ElmStreet, elm_street, february_bill, fixed_bill, history_of, invite, mark, owed_to, remove,
+  settling, since_january, three_bills,
 }
 import ./statements
 import ./transfers
@@ -59,6 +60,26 @@ test "settling up clears the card, and undoing it puts back just the lines that 
       expect statuses(elm, bills.electricity) == [:not_due, :unpaid, :unpaid]
       expect statuses(elm, bills.gas) == [:unpaid, :not_due, :unpaid]
     }
+  })
+}
+
+test "a share that was marked before a settlement isn't covered by it, and can be marked as unpaid" {
+  play(() => {
+    elm = elm_street()
+    id = elm.enter_and_close(february_bill, "Ann")
+    mark(elm.ann, elm.id, id, "Bo", true)
+    _ = elm.pay(elm.bo, :sender, "Ann", 50)
+    expect owed_to(elm.ann, elm.id) == "Bo -50.00, Cy 50.00"
+
+    settlement = elm.ann.send(settling(elm.ann, elm.id, "Bo"))
+    mark(elm.ann, elm.id, id, "Bo", false)
+    expect owed_to(elm.bo, elm.id) == "Ann -50.00"
+    expect history_of(elm.ann, elm.id)
+      == ["settlement of 50.00 from Ann, by Ann", "payment of 50.00 from Bo, by Bo"]
+
+    elm.bo.send(Server.transfers.undo(elm.id, settlement))
+    expect elm.bo.send(Server.balances.cards(elm.id)).map(it => (it.cents, it.lines.size))
+      == [(0, 2)]
   })
 }
 
