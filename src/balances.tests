@@ -1,12 +1,18 @@
 import calls { Edit }
 import test_tabs { css }
 import server/scenarios
-import ./housemates
+import ../share/bill { Bill }
+import ../share/dates { Stay, day, february }
+import ./bills
+import ./housemates { Details }
+import ./houses
+import ./nights
 import ./invitations
 import ./main { play }
 import ./statements
 import ./sample_house {
-  elm_street, fixed_bill, invite, mark, owed_to, person, remove, since_january, three_bills,
+  busy_february, closing, elm_street, february_bill, fixed_bill, invite, mark, owed_to, person,
+  remove, since_january, three_bills, unpaid,
 }
 
 with scenarios
@@ -26,6 +32,28 @@ test "two people's shares of each other's bills are netted" {
   })
 }
 
+test "a share of nothing isn't a debt" {
+  play(() => {
+    elm = elm_street()
+    elm.bo.send(Server.nights.set_away(elm.id, true, february(1, 28)))
+    id = elm.ann.send(Server.bills.add(elm.id, Bill { ..february_bill, fixed: 0 }))
+    elm.ann.send(closing(elm.ann, elm.id, id))
+    expect unpaid(elm.ann, elm.id).map(it => it.debtor.name) == ["Cy"]
+  })
+}
+
+test "a former organizer is still owed for a bill that they had no share of" {
+  play(() => {
+    elm = elm_street()
+    ann = person(elm.ann, elm.id, "Ann")
+    from_march = Details { name: "Ann", stay: Stay { first: day(3, 1) } }
+    _ = elm.ann.send(Server.housemates.update(elm.id, ann.id, Edit.of(ann.details, from_march)))
+    elm.ann.send(closing(elm.ann, elm.id, elm.ann.send(Server.bills.add(elm.id, february_bill))))
+    elm.ann.send(Server.houses.hand_over(elm.id, person(elm.ann, elm.id, "Bo").id))
+    expect unpaid(elm.ann, elm.id).map(it => it.cents) == [7500, 7500]
+  })
+}
+
 test "someone who has held two places has one card, under the name that they have now" {
   play(() => {
     (elm, _) = three_bills()
@@ -37,19 +65,6 @@ test "someone who has held two places has one card, under the name that they hav
     _ = elm.bo.send(Server.invitations.accept(code))
     expect owed_to(elm.ann, elm.id) == "Cy 45.00, Robert 40.00"
     expect owed_to(elm.bo, elm.id) == "Ann -40.00, Cy 5.00"
-  })
-}
-
-test "someone who has been removed isn't told a new name" {
-  play(() => {
-    (elm, _) = three_bills()
-    remove(elm.ann, elm.id, "Bo")
-    cy = person(elm.ann, elm.id, "Cy")
-    _ = elm.ann.send(
-      Server.housemates.update(elm.id, cy.id, Edit.of(cy.details, since_january("Cyril")))
-    )
-    expect owed_to(elm.ann, elm.id) == "Bo 30.00, Cyril 35.00"
-    expect owed_to(elm.bo, elm.id) == "Ann -30.00, Cy 5.00"
   })
 }
 
@@ -86,5 +101,31 @@ test "each card's lines add up to its balance, and the balances to the totals" w
 
     cys.click("Mark paid: Cy, Electricity, Feb 1 to Feb 28, 2027")
     expect cys.texts(css(".debts h3")).sorted() == ["Ann owes you $15.00", "You owe Bo $5.00"]
+  })
+}
+
+test "the first screen adds up what's unpaid, apart from what's still open" with test_tabs {
+  play(() => {
+    (elm, id) = busy_february()
+    internet = Bill { ..february_bill, utility: :internet, fixed: 45, usage: 0 }
+    elm.ann.send(closing(elm.ann, elm.id, id))
+    elm.ann.send(closing(elm.ann, elm.id, elm.ann.send(Server.bills.add(elm.id, internet))))
+    _ = elm.ann.send(Server.bills.add(elm.id, Bill { ..february_bill, utility: :gas, usage: 8 }))
+
+    (anns, bos) = (elm.ann.open_tab("/"), elm.bo.open_tab("/"))
+    expect anns.texts(css(".stats div"))
+      == ["Owed to you $128.00", "Your share of open bills $12.80"]
+    expect anns.texts(css(".debts h3")) == ["Bo owes you $52.00", "Cy owes you $76.00"]
+    expect bos.texts(css(".stats div")) == ["You owe $52.00", "Your share of open bills $11.80"]
+    expect bos.texts(css(".debts li")) == [
+      "Electricity, your share Feb 1 to Feb 28, 2027 $37.00 Mark paid",
+      "Internet, your share Feb 1 to Feb 28, 2027 $15.00 Mark paid",
+    ]
+
+    bos.click("Mark paid: Bo, Electricity, Feb 1 to Feb 28, 2027")
+    expect bos.texts(css(".debts h3")) == ["You owe Ann $15.00"]
+    expect scenarios.becomes_true(5s, () => anns.texts(css(".stats dd"))[0] == "$91.00")
+    bos.click("Undo")
+    expect bos.texts(css(".debts h3")) == ["You owe Ann $52.00"]
   })
 }

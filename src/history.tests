@@ -1,3 +1,4 @@
+// The History screen's list of payments, settlements and marks.
 import calls { Edit }
 import test_tabs { BrowserTab, css }
 import server/scenarios { TestClient, wait }
@@ -135,19 +136,6 @@ test "a settlement lists what it covered, and stays once it's undone" with test_
     tab.click("Cancel $10.00 from Bo to Ann")
     tab.click("Cancel it")
     expect owed_to(elm.bo, elm.id) == "Ann -30.00, Cy 5.00"
-  })
-}
-
-test "someone who has been removed undoes a settlement from their history" with test_tabs {
-  play(() => {
-    (elm, _) = three_bills()
-    remove(elm.ann, elm.id, "Bo")
-    _ = elm.cy.send(settling(elm.cy, elm.id, "Bo"))
-    tab = elm.bo.open_tab("/houses/{elm.id}/history")
-    tab.click("Undo settling $5.00 with Cy")
-    tab.click("Undo it")
-    tab.click("Bills")
-    expect tab.texts(css(".debts h3")) == ["You owe Ann $30.00", "Cy owes you $5.00"]
   })
 }
 

@@ -1,13 +1,12 @@
 // Scenes run the real main on a simulated network, disk and clock. Each starts on March 1, 2027.
 // The ones here are about what happens between people, and when the network or the server fails.
-import calls { Seen }
+import calls
 import tasks
 import test_tabs { css }
 import server/scenarios { wait }
 import ../share/dates { february }
-import ./housemates
 import ./nights
-import ./sample_house { amounts, busy_february, closing, person, start_house }
+import ./sample_house { amounts, busy_february, closing, start_house }
 import ./statements
 
 // Starts the server and runs a scene.
@@ -84,17 +83,5 @@ test "a correction doesn't overwrite one from another device unasked" with scena
     phone.click("Save")
     expect phone.has_text(css("dialog"), "while you were editing")
     expect amounts(elm.bo, elm.id, id) == ["Ann 62.00", "Bo 47.00", "Cy 71.00"]
-  })
-}
-
-test "someone who is removed loses the bill that's on their screen" with scenarios, test_tabs {
-  play(() => {
-    (elm, id) = busy_february()
-    tab = elm.cy.open_tab("/houses/{elm.id}/bills/{id}")
-    elm.ann.send(Server.housemates.remove(elm.id, Seen.of(person(elm.ann, elm.id, "Cy"))))
-    expect scenarios.becomes_true(5s, () => tab.is_visible("That isn't one of your houses."))
-    expect not tab.screen().contains("$")
-    expect elm.cy.send(closing(elm.ann, elm.id, id)) fails e and e.kind is :not_found
-    expect amounts(elm.bo, elm.id, id) == ["Ann 88.04", "Bo 61.96"]
   })
 }

@@ -1,5 +1,5 @@
 // What someone keeps of a house once they've been removed from it, and what they lose.
-import calls { Edit }
+import calls { Edit, Seen }
 import test_tabs { css }
 import server/scenarios { TestClient, becomes_true }
 import ../share/bill { Bill }
@@ -12,9 +12,11 @@ import ./invitations
 import ./main { play }
 import ./nights
 import ./sample_house {
-  ElmStreet, amounts, closing, elm_street, february_bill, invite, move_in, person, remove,
-  since_january, mark, owed_to, settling, unpaid,
+  ElmStreet, amounts, busy_february, closing, elm_street, february_bill, fixed_bill, invite, mark,
+  move_in, owed_to, person, remove, settling, since_january, since_march, start_house, three_bills,
+  unpaid,
 }
+import ./payments
 import ./statements
 import ./transfers
 
@@ -54,6 +56,8 @@ fn house_names(asker: TestClient) -> List<Text> {
   asker.send(Server.houses.mine())
     .map(it => if it.is_removed { "{it.name}, removed" } else { it.name })
 }
+
+// ## What they keep
 
 test "a removed organizer sees what they're owed, and can dispute a payment" {
   restarts = each(false, true)
@@ -122,18 +126,6 @@ test "a removed housemate sees no other bill, no housemates and no month, and re
   })
 }
 
-test "someone who is invited back has the house and their debt once, and can settle it" {
-  play(() => {
-    (elm, id) = without_cy()
-    for is_paid in [true, false] { mark(elm.ann, elm.id, id, "Cy", is_paid) }
-    _ = elm.cy.send(Server.invitations.accept(invite(elm.ann, elm.id, since_january("Cy"))))
-    expect house_names(elm.cy) == ["Elm Street"]
-    expect debts(elm.cy, elm.id) == ["Cy owes Ann 5800"]
-    mark(elm.cy, elm.id, id, "Cy", true)
-    expect debts(elm.cy, elm.id).is_empty()
-  })
-}
-
 test "someone who is removed with no closed bill is a stranger" {
   play(() => {
     (elm, id) = without_cy()
@@ -149,6 +141,66 @@ test "someone who is removed with no closed bill is a stranger" {
       expect amounts(di, house, id) fails e and e.message == refusal
       expect debts(di, house) fails e and e.message == refusal
     }
+  })
+}
+
+test "someone who has been removed isn't told a new name" {
+  play(() => {
+    (elm, _) = three_bills()
+    remove(elm.ann, elm.id, "Bo")
+    cy = person(elm.ann, elm.id, "Cy")
+    _ = elm.ann.send(
+      Server.housemates.update(elm.id, cy.id, Edit.of(cy.details, since_january("Cyril")))
+    )
+    expect owed_to(elm.ann, elm.id) == "Bo 30.00, Cyril 35.00"
+    expect owed_to(elm.bo, elm.id) == "Ann -30.00, Cy 5.00"
+  })
+}
+
+test "the share of a place that's removed before it's taken stays on a card, and is nobody's" {
+  play(() => {
+    elm = elm_street()
+    _ = invite(elm.ann, elm.id, since_january("Di"))
+    _ = elm.enter_and_close(Bill { ..february_bill, fixed: 40 }, "Ann")
+    remove(elm.ann, elm.id, "Di")
+    code = invite(elm.ann, elm.id, since_january("Di"))
+    second = elm.enter_and_close(Bill { ..february_bill, fixed: 60 }, "Ann")
+    di = joined("Di")
+    _ = di.send(Server.invitations.accept(code))
+
+    expect owed_to(elm.ann, elm.id) == "Bo 85.00, Cy 85.00, Di 40.00, Di 45.00"
+    expect owed_to(di, elm.id) == "Ann -45.00"
+    expect di.send(Server.statements.list(elm.id)).map(it => it.id) == [second]
+  })
+}
+
+// ## Payments and settlements
+
+test "someone who is removed with only a payment keeps the house, even if that's canceled" {
+  play(() => {
+    (elm, _) = three_bills()
+    di = move_in(elm.ann, elm.id, since_march("Di"))
+    id = elm.pay(di, :sender, "Ann", 25)
+    remove(elm.ann, elm.id, "Di")
+    expect di.send(Server.statements.list(elm.id)).is_empty() and owed_to(di, elm.id) == "Ann 25.00"
+    expect elm.pay(di, :receiver, "Bo", 1) fails e and e.kind is :not_found
+
+    elm.ann.send(Server.transfers.cancel(elm.id, id))
+    expect di.send(Server.houses.mine()).map(it => it.is_removed) == [true]
+    expect elm.pay(di, :receiver, "Ann", 1) fails e and e.kind is :not_found
+  })
+}
+
+test "someone who has been removed can record or cancel a payment to them, and none from them" {
+  play(() => {
+    (elm, _) = three_bills()
+    (sent, got) = (elm.pay(elm.bo, :sender, "Ann", 10), elm.pay(elm.cy, :sender, "Bo", 4))
+    remove(elm.ann, elm.id, "Bo")
+    expect elm.pay(elm.bo, :sender, "Ann", 1) fails e and e.kind is :forbidden
+    expect elm.bo.send(Server.transfers.cancel(elm.id, sent)) fails e and e.kind is :forbidden
+    elm.bo.send(Server.transfers.cancel(elm.id, got))
+    _ = elm.pay(elm.bo, :receiver, "Cy", 2)
+    expect owed_to(elm.bo, elm.id) == "Ann -20.00, Cy 3.00"
   })
 }
 
@@ -169,20 +221,67 @@ test "a payment can be with someone removed who had a settlement, but not who on
   })
 }
 
-test "the share of a place that's removed before it's taken stays on a card, and is nobody's" {
+test "someone who has been removed can undo a settlement, but can't settle up until they're back" {
   play(() => {
-    elm = elm_street()
-    _ = invite(elm.ann, elm.id, since_january("Di"))
-    _ = elm.enter_and_close(Bill { ..february_bill, fixed: 40 }, "Ann")
-    remove(elm.ann, elm.id, "Di")
-    code = invite(elm.ann, elm.id, since_january("Di"))
-    second = elm.enter_and_close(Bill { ..february_bill, fixed: 60 }, "Ann")
-    di = joined("Di")
-    _ = di.send(Server.invitations.accept(code))
+    (elm, _) = three_bills()
+    remove(elm.ann, elm.id, "Bo")
+    expect owed_to(elm.bo, elm.id) == "Ann -30.00, Cy 5.00"
+    for other in ["Ann", "Cy"] {
+      expect elm.bo.send(settling(elm.bo, elm.id, other)) fails e and e.kind is :forbidden
+    }
 
-    expect owed_to(elm.ann, elm.id) == "Bo 85.00, Cy 85.00, Di 40.00, Di 45.00"
-    expect owed_to(di, elm.id) == "Ann -45.00"
-    expect di.send(Server.statements.list(elm.id)).map(it => it.id) == [second]
+    expect elm.pay(elm.bo, :sender, "Ann", 30) fails e and e.kind is :forbidden
+    _ = elm.pay(elm.bo, :receiver, "Cy", 2)
+    id = elm.cy.send(settling(elm.cy, elm.id, "Bo"))
+    expect owed_to(elm.bo, elm.id) == "Ann -30.00"
+    elm.bo.send(Server.transfers.undo(elm.id, id))
+    expect owed_to(elm.bo, elm.id) == "Ann -30.00, Cy 3.00"
+
+    _ = elm.bo.send(Server.invitations.accept(invite(elm.ann, elm.id, since_january("Bo"))))
+    _ = elm.enter_and_close(fixed_bill(:water, 30), "Ann")
+    expect owed_to(elm.bo, elm.id) == "Ann -40.00, Cy 3.00"
+    _ = elm.bo.send(settling(elm.bo, elm.id, "Ann"))
+    expect owed_to(elm.ann, elm.id) == "Cy 45.00"
+  })
+}
+
+// ## Coming back
+
+test "someone who is invited back has the house and their debt once, and can settle it" {
+  play(() => {
+    (elm, id) = without_cy()
+    for is_paid in [true, false] { mark(elm.ann, elm.id, id, "Cy", is_paid) }
+    _ = elm.cy.send(Server.invitations.accept(invite(elm.ann, elm.id, since_january("Cy"))))
+    expect house_names(elm.cy) == ["Elm Street"]
+    expect debts(elm.cy, elm.id) == ["Cy owes Ann 5800"]
+    mark(elm.cy, elm.id, id, "Cy", true)
+    expect debts(elm.cy, elm.id).is_empty()
+  })
+}
+
+test "someone who is removed and invited back can still see and settle what they owe" {
+  play(() => {
+    (elm, id) = busy_february()
+    elm.ann.send(closing(elm.ann, elm.id, id))
+    cy = person(elm.ann, elm.id, "Cy")
+    elm.ann.send(Server.housemates.remove(elm.id, Seen.of(cy)))
+    _ = elm.cy.send(Server.invitations.accept(invite(elm.ann, elm.id, since_january("Cy"))))
+    expect unpaid(elm.ann, elm.id).map(it => it.cents) == [3700, 6100]
+    expect unpaid(elm.cy, elm.id).map(it => it.cents) == [6100]
+    elm.cy.send(Server.payments.set_paid(elm.id, id, cy.id, true))
+    expect unpaid(elm.ann, elm.id).map(it => it.cents) == [3700]
+  })
+}
+
+test "someone new gets nothing of a removed housemate's by having the same name" {
+  play(() => {
+    (elm, id) = busy_february()
+    elm.ann.send(closing(elm.ann, elm.id, id))
+    elm.ann.send(Server.housemates.remove(elm.id, Seen.of(person(elm.ann, elm.id, "Cy"))))
+    newcomer = joined("Cyril")
+    _ = newcomer.send(Server.invitations.accept(invite(elm.ann, elm.id, since_january("Cy"))))
+    expect unpaid(newcomer, elm.id).is_empty()
+    expect newcomer.send(Server.statements.list(elm.id)).is_empty()
   })
 }
 
@@ -270,5 +369,51 @@ test "someone who is removed loses the calendars or the housemates on their scre
       expect tab.has_text(css("main"), "You've been removed")
       expect not tab.screen().contains("Bo") and tab.count(css("main button")) == 0
     }
+  })
+}
+
+test "someone who is removed loses the bill that's on their screen" with test_tabs {
+  play(() => {
+    (elm, id) = busy_february()
+    tab = elm.cy.open_tab("/houses/{elm.id}/bills/{id}")
+    elm.ann.send(Server.housemates.remove(elm.id, Seen.of(person(elm.ann, elm.id, "Cy"))))
+    expect becomes_true(5s, () => tab.is_visible("That isn't one of your houses."))
+    expect not tab.screen().contains("$")
+    expect elm.cy.send(closing(elm.ann, elm.id, id)) fails e and e.kind is :not_found
+    expect amounts(elm.bo, elm.id, id) == ["Ann 88.04", "Bo 61.96"]
+  })
+}
+
+test "someone who has been removed undoes a settlement from their history" with test_tabs {
+  play(() => {
+    (elm, _) = three_bills()
+    remove(elm.ann, elm.id, "Bo")
+    _ = elm.cy.send(settling(elm.cy, elm.id, "Bo"))
+    tab = elm.bo.open_tab("/houses/{elm.id}/history")
+    tab.click("Undo settling $5.00 with Cy")
+    tab.click("Undo it")
+    tab.click("Bills")
+    expect tab.texts(css(".debts h3")) == ["You owe Ann $30.00", "Cy owes you $5.00"]
+  })
+}
+
+test "someone who has held two places is shown both shares of a closed bill" with test_tabs {
+  play(() => {
+    (ann, house) = start_house()
+    until_the_7th = Stay { first: day(1, 1), last: day(2, 7) }
+    bo = move_in(ann, house, Details { name: "Bo", stay: until_the_7th })
+    code = invite(ann, house, Details { name: "Bo again", stay: Stay { first: day(2, 14) } })
+    id = ann.send(Server.bills.add(house, february_bill))
+    ann.send(closing(ann, house, id))
+    ann.send(Server.housemates.remove(house, Seen.of(person(ann, house, "Bo"))))
+    _ = bo.send(Server.invitations.accept(code))
+
+    // That's 28, 7 and 15 nights, at $3 each.
+    tab = bo.open_tab("/")
+    expect tab.texts(css(".stats div"))[0] == "You owe $66.00"
+    expect tab.texts(css("tbody strong")) == ["$66.00"]
+    tab.visit("/houses/{house}/bills/{id}")
+    expect tab.texts(css(".stats div"))[0] == "Your share $66.00"
+    expect tab.texts(css("[role=tab]")) == ["You", "You"] and tab.count(css(".cost")) == 7
   })
 }

@@ -5,12 +5,11 @@ import test_tabs { BrowserTab, css }
 import server/scenarios
 import ./balances
 import ./history
-import ./invitations
 import ./main { play }
 import ./payments { Payment }
 import ./sample_house {
-  ElmStreet, elm_street, february_bill, fixed_bill, history_of, invite, mark, owed_to, remove,
-  settling, since_january, three_bills,
+  ElmStreet, elm_street, february_bill, fixed_bill, history_of, mark, owed_to, settling,
+  three_bills,
 }
 import ./statements
 import ./transfers
@@ -163,30 +162,6 @@ test "an even card stays, with its shares unpaid, until it's settled" {
     id = elm.bo.send(settle_it)
     expect elm.ann.send(Server.transfers.undo(elm.id, id)) fails e and e.kind is :not_found
     expect statuses(elm, bills.gas)[2] == :paid and statuses(elm, bills.internet)[1] == :paid
-  })
-}
-
-test "someone who has been removed can undo a settlement, but can't settle up until they're back" {
-  play(() => {
-    (elm, _) = three_bills()
-    remove(elm.ann, elm.id, "Bo")
-    expect owed_to(elm.bo, elm.id) == "Ann -30.00, Cy 5.00"
-    for other in ["Ann", "Cy"] {
-      expect elm.bo.send(settling(elm.bo, elm.id, other)) fails e and e.kind is :forbidden
-    }
-
-    expect elm.pay(elm.bo, :sender, "Ann", 30) fails e and e.kind is :forbidden
-    _ = elm.pay(elm.bo, :receiver, "Cy", 2)
-    id = elm.cy.send(settling(elm.cy, elm.id, "Bo"))
-    expect owed_to(elm.bo, elm.id) == "Ann -30.00"
-    elm.bo.send(Server.transfers.undo(elm.id, id))
-    expect owed_to(elm.bo, elm.id) == "Ann -30.00, Cy 3.00"
-
-    _ = elm.bo.send(Server.invitations.accept(invite(elm.ann, elm.id, since_january("Bo"))))
-    _ = elm.enter_and_close(fixed_bill(:water, 30), "Ann")
-    expect owed_to(elm.bo, elm.id) == "Ann -40.00, Cy 3.00"
-    _ = elm.bo.send(settling(elm.bo, elm.id, "Ann"))
-    expect owed_to(elm.ann, elm.id) == "Cy 45.00"
   })
 }
 

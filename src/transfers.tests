@@ -2,7 +2,6 @@
 import test_tabs { BrowserTab, css }
 import server/scenarios
 import ./account { joined }
-import ./houses
 import ./invitations
 import ./main { play }
 import ./statements
@@ -109,34 +108,6 @@ test "a payment with a place that's waiting goes to whoever takes it" {
     expect owed_to(di, elm.id) == "Bo 10.00"
     di.send(Server.transfers.cancel(elm.id, id))
     expect owed_to(elm.bo, elm.id) == ""
-  })
-}
-
-test "someone who is removed with only a payment keeps the house, even if that's canceled" {
-  play(() => {
-    (elm, _) = three_bills()
-    di = move_in(elm.ann, elm.id, since_march("Di"))
-    id = elm.pay(di, :sender, "Ann", 25)
-    remove(elm.ann, elm.id, "Di")
-    expect di.send(Server.statements.list(elm.id)).is_empty() and owed_to(di, elm.id) == "Ann 25.00"
-    expect elm.pay(di, :receiver, "Bo", 1) fails e and e.kind is :not_found
-
-    elm.ann.send(Server.transfers.cancel(elm.id, id))
-    expect di.send(Server.houses.mine()).map(it => it.is_removed) == [true]
-    expect elm.pay(di, :receiver, "Ann", 1) fails e and e.kind is :not_found
-  })
-}
-
-test "someone who has been removed can record or cancel a payment to them, and none from them" {
-  play(() => {
-    (elm, _) = three_bills()
-    (sent, got) = (elm.pay(elm.bo, :sender, "Ann", 10), elm.pay(elm.cy, :sender, "Bo", 4))
-    remove(elm.ann, elm.id, "Bo")
-    expect elm.pay(elm.bo, :sender, "Ann", 1) fails e and e.kind is :forbidden
-    expect elm.bo.send(Server.transfers.cancel(elm.id, sent)) fails e and e.kind is :forbidden
-    elm.bo.send(Server.transfers.cancel(elm.id, got))
-    _ = elm.pay(elm.bo, :receiver, "Cy", 2)
-    expect owed_to(elm.bo, elm.id) == "Ann -20.00, Cy 3.00"
   })
 }
 

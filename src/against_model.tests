@@ -1,4 +1,4 @@
-// Plays generated histories on the server and on model.tests, and compares what each person sees.
+// Plays generated steps on the server and on model.tests, and compares what each person sees.
 import calls { Edit, Seen }
 import server/scenarios { TestClient }
 import ../share/bill { Bill }
@@ -235,7 +235,7 @@ fn LiveHouse.expect_view(self, plain: PlainHouse, viewer: Who) {
   }
 }
 
-test "the server agrees with a plain house after any history" (
+test "the server agrees with a plain house after any steps" (
   stays: [Span; 3],
   charges: Charges,
   payer: Who?,
@@ -246,7 +246,7 @@ test "the server agrees with a plain house after any history" (
   opening = Who.all.map(who => Action.set_stay(who, stays[Int(who)]))
     + [:add(charges, payer), :close, :add(charges, none)]
 
-  // Few histories would by chance have each person removed, try to settle up, be paid with no card,
+  // Few runs would by chance have each person removed, try to settle up, be paid with no card,
   // and come back.
   ending = Who.all.flat_map(who => {
     next = Who.all[(Int(who) + 1) % 3]

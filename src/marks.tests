@@ -1,16 +1,89 @@
-// The question before a share is marked as paid.
+// Marking a share as paid, which is the export in payments.stet.
 import random
 import test_tabs { BrowserTab, css }
 import server/scenarios
+import ../share/bill { Bill }
 import ../share/money { Money }
+import ./account { joined }
 import ./balances
 import ./history
+import ./houses
+import ./invitations
 import ./main { play }
-import ./sample_house { elm_street, february_bill, fixed_bill, mark, owed_to, settling }
+import ./payments
+import ./sample_house {
+  busy_february, closing, elm_street, february_bill, fixed_bill, history_of, invite, mark, owed_to,
+  person, settling, since_january, unpaid,
+}
 import ./transfers
 
 with scenarios
-with test_tabs
+
+test "only the two people concerned can say that a share is paid, once its bill is closed" {
+  play(() => {
+    (elm, id) = busy_february()
+    bo_id = person(elm.ann, elm.id, "Bo").id
+    paying = Server.payments.set_paid(elm.id, id, bo_id, true)
+    expect elm.bo.send(paying) fails e and e.message == "That share isn't due."
+    expect unpaid(elm.bo, elm.id).is_empty()
+
+    elm.ann.send(closing(elm.ann, elm.id, id))
+    expect unpaid(elm.ann, elm.id).map(debt => debt.cents) == [3700, 6100]
+    expect unpaid(elm.cy, elm.id).map(debt => debt.cents) == [6100]
+    expect elm.cy.send(paying) fails e and e.kind is :forbidden
+    elm.bo.send(paying)
+    elm.ann.send(paying)
+    expect unpaid(elm.ann, elm.id).map(debt => debt.cents) == [6100]
+    elm.ann.send(Server.payments.set_paid(elm.id, id, bo_id, false))
+    expect unpaid(elm.bo, elm.id).map(debt => debt.cents) == [3700]
+  })
+}
+
+test "a new organizer can't mark a share that's owed to the old one" {
+  play(() => {
+    (elm, id) = busy_february()
+    elm.ann.send(closing(elm.ann, elm.id, id))
+    elm.ann.send(Server.houses.hand_over(elm.id, person(elm.ann, elm.id, "Bo").id))
+    paying = Server.payments.set_paid(elm.id, id, person(elm.ann, elm.id, "Cy").id, true)
+    expect elm.bo.send(paying) fails e and e.kind is :forbidden
+    elm.ann.send(paying)
+    expect unpaid(elm.cy, elm.id).is_empty()
+  })
+}
+
+test "whoever takes a waiting place has its marks in their history, and can take one off" {
+  play(() => {
+    elm = elm_street()
+    code = invite(elm.ann, elm.id, since_january("Di"))
+    id = elm.enter_and_close(Bill { ..february_bill, fixed: 40 }, "Ann")
+    mark(elm.ann, elm.id, id, "Di", true)
+    di = joined("Di")
+    _ = di.send(Server.invitations.accept(code))
+    expect owed_to(di, elm.id) == ""
+    expect history_of(di, elm.id) == ["mark of 40.00 from Di, by Ann"]
+
+    mark(di, elm.id, id, "Di", false)
+    expect history_of(di, elm.id).is_empty() and history_of(elm.ann, elm.id).is_empty()
+    expect owed_to(di, elm.id) == "Ann -40.00"
+  })
+}
+
+// ## Through the page
+
+test "a closed bill shows who has paid, with a button on just the reader's own share"
+    with test_tabs {
+  play(() => {
+    (elm, id) = busy_february()
+    elm.ann.send(closing(elm.ann, elm.id, id))
+    tab = elm.bo.open_tab("/houses/{elm.id}/bills/{id}")
+    tab.click("Mark paid: Bo")
+    expect tab.texts(css("tbody td:last-child")) == ["Nothing due", "Paid Mark unpaid", "Unpaid"]
+    tab.click("Mark unpaid: Bo")
+    expect tab.texts(css("tbody .badge")) == ["Unpaid", "Unpaid"]
+  })
+}
+
+// ## The question before marking
 
 const on_bill = "Mark paid: Bo"
 const on_card = "Mark paid: Bo, Electricity, Feb 1 to Feb 28, 2027"
@@ -35,7 +108,7 @@ fn asked(payments: Str, outcome: Str) -> Text {
   "{payments}, which already counts toward your balance. If you mark this share as paid too, {outcome}."
 }
 
-test "the payer is asked before marking a share that has been paid by a payment" {
+test "the payer is asked before marking a share that has been paid by a payment" with test_tabs {
   play(() => {
     elm = elm_street()
     id = elm.enter_and_close(february_bill, "Ann")
@@ -60,7 +133,8 @@ test "the payer is asked before marking a share that has been paid by a payment"
   })
 }
 
-test "the one who owes is asked too, about just their own payments that aren't canceled" {
+test "the one who owes is asked too, about just their own payments that aren't canceled"
+    with test_tabs {
   play(() => {
     elm = elm_street()
     _ = elm.enter_and_close(february_bill, "Ann")
@@ -77,7 +151,7 @@ test "the one who owes is asked too, about just their own payments that aren't c
   })
 }
 
-test "a payment that has been settled asks nothing" {
+test "a payment that has been settled asks nothing" with test_tabs {
   play(() => {
     elm = elm_street()
     _ = elm.enter_and_close(february_bill, "Ann")
@@ -89,7 +163,8 @@ test "a payment that has been settled asks nothing" {
   })
 }
 
-test "marking from a screen that's out of date asks nothing, and keeps the first mark" {
+test "marking from a screen that's out of date asks nothing, and keeps the first mark"
+    with test_tabs {
   play(() => {
     elm = elm_street()
     id = elm.enter_and_close(february_bill, "Ann")
@@ -125,7 +200,8 @@ fn fair_question(is_ann: Bool, paid: Int, owed: Int) -> Text {
 }
 
 // A run in Chromium is slow, so this draws a few long histories in place of many short ones.
-test "after any payments, each button asks just if some count, and foretells the balance" {
+test "after any payments, each button asks just if some count, and foretells the balance"
+    with test_tabs {
   set_time_limit(5m)
   (is_ann, button) = (each(true, false), each(on_bill, on_card))
   var rng = random.new(Int(is_ann) + 2 * Int(button == on_bill))
@@ -173,7 +249,7 @@ test "after any payments, each button asks just if some count, and foretells the
   })
 }
 
-test "the question is put again if its figures change while it's open" {
+test "the question is put again if its figures change while it's open" with test_tabs {
   play(() => {
     elm = elm_street()
     _ = elm.enter_and_close(february_bill, "Ann")

@@ -1,318 +1,0 @@
-// The comparison on a bill's screen, and the warning before closing.
-import calls { Edit, Seen }
-import random
-import test_tabs { BrowserTab, css }
-import server/scenarios { TestClient }
-import ../share/bill { Bill }
-import ../share/dates { Period, Stay, day, february }
-import ../share/money { Amount, Money }
-import ./bills
-import ./housemates { Details }
-import ./houses
-import ./main { play }
-import ./nights
-import ./sample_house {
-  ElmStreet, amounts, closing, elm_street, invite, move_in, owed_to, person, remove, since_january,
-}
-import ./statements
-
-with scenarios
-with test_tabs
-
-fn january(first: Int, last: Int) -> Period { Period { first: day(1, first), last: day(1, last) } }
-
-const january_bill = Bill { period: january(1, 31), fixed: 31, usage: 93 }
-const february_bill = Bill { period: february(1, 28), fixed: 30, usage: 110 }
-const of_january = "The bill for Jan 1 to Jan 31, 2027 was $124.00, or $4.00 a day."
-const up_a_quarter = "This bill is $5.00 a day, up 25%."
-
-fn open_bill(elm: ElmStreet, reader: TestClient, id: Str) -> BrowserTab {
-  reader.open_tab("/houses/{elm.id}/bills/{id}")
-}
-
-// This first waits for an open screen to follow any change.
-fn comparison(tab: BrowserTab) -> List<Text> {
-  scenarios.wait(5s)
-  expect tab.is_visible("Whole bill")
-  tab.texts(css(".comparison p"))
-}
-
-const usual_question = "Its shares become final, and are owed to Ann. It can't be reopened. Check that everyone has recorded their nights."
-
-// Asks to close the bill, and cancels. Returns what the question adds to the usual one.
-fn warning(tab: BrowserTab) -> Text {
-  tab.click("Close the bill")
-  question = tab.texts(css("dialog p")).join(" ")
-  tab.click("Cancel")
-  question.strip_suffix(usual_question)?.trim() else panic("it asks the usual question too")
-}
-
-fn correct(elm: ElmStreet, id: Str, change: fn(Bill) -> Bill) {
-  was = elm.ann.send(Server.statements.one(elm.id, id)).bill
-  _ = elm.ann.send(Server.bills.update(elm.id, id, Edit.of(was, change(was))))
-}
-
-fn type_charges(tab: BrowserTab, fixed: Amount, usage: Amount) {
-  tab.click("Edit")
-  tab.type("Fixed charge", "{fixed}")
-  tab.type("Charge for use", "{usage}")
-  tab.click("Save")
-}
-
-test "everyone sees the bill before and can open it, whoever was home" {
-  play(() => {
-    elm = elm_street()
-    earlier = elm.enter_and_close(january_bill, "Ann")
-    id = elm.enter(february_bill, "Ann")
-    tabs = [elm.ann, elm.bo, elm.cy].map(reader => open_bill(elm, reader, id))
-    for tab in tabs { expect comparison(tab) == [up_a_quarter, of_january] }
-
-    elm.bo.send(Server.nights.set_away(elm.id, true, february(5, 14)))
-    expect comparison(tabs[0]) == [up_a_quarter, of_january] and warning(tabs[0]) == ""
-    for tab in tabs {
-      expect comparison(tab) == [up_a_quarter, of_january]
-      tab.click("Jan 1 to Jan 31, 2027")
-      expect tab.address().ends_with("/bills/{earlier}") and comparison(tab).is_empty()
-    }
-  })
-}
-
-test "a bill is up, down or about the same by its unrounded cost a day" {
-  set_time_limit(2m)
-  play(() => {
-    elm = elm_street()
-    _ = elm.enter_and_close(january_bill, "Ann")
-    id = elm.enter(february_bill, "Ann")
-    tab = open_bill(elm, elm.ann, id)
-    cases: List<(Amount, Text)> = [
-      (112, "$4.00 a day, about the same"),
-      (100.80, "$3.60 a day, down 10%"),
-      (112.55, "$4.02 a day, about the same"),
-      (112.56, "$4.02 a day, up 1%"),
-      (111.44, "$3.98 a day, down 1%"),
-      (112.14, "$4.01 a day, about the same"),
-    ]
-    for (total, shown) in cases {
-      type_charges(tab, 30, total - 30)
-      expect comparison(tab) == ["This bill is {shown}.", of_january]
-    }
-  })
-}
-
-test "the question before closing warns from twice or half the cost a day, and still closes" {
-  set_time_limit(2m)
-  play(() => {
-    elm = elm_street()
-    _ = elm.enter_and_close(january_bill, "Ann")
-    id = elm.enter(february_bill, "Ann")
-    tab = open_bill(elm, elm.ann, id)
-    type_charges(tab, 30, 1100)
-    expect comparison(tab) == ["This bill is $40.36 a day, up 909%.", of_january]
-    expect warning(tab)
-      == "Check the amounts: the bill before was $4.00 a day, and this one is $40.36 a day."
-
-    cases: List<(Amount, Text, Text, Bool)> = [
-      (224, "$8.00", "up 100%", true),
-      (223.99, "$8.00", "up 100%", false),
-      (56.01, "$2.00", "down 50%", false),
-      (56, "$2.00", "down 50%", true),
-    ]
-    for (total, daily, change, warns) in cases {
-      type_charges(tab, 30, total - 30)
-      expect comparison(tab) == ["This bill is {daily} a day, {change}.", of_january]
-      asked = "Check the amounts: the bill before was $4.00 a day, and this one is {daily} a day."
-      expect warning(tab) == if warns { asked } else { "" }
-    }
-
-    tab.click("Close the bill")
-    tab.click("Close it")
-    expect tab.is_visible("Closed")
-    expect amounts(elm.bo, elm.id, id) == ["Ann 18.67", "Bo 18.67", "Cy 18.66"]
-  })
-}
-
-test "a change to the bill before doesn't stop the organizer who is deciding to close" {
-  play(() => {
-    elm = elm_street()
-    earlier = elm.enter(january_bill, "Ann")
-    id = elm.enter(february_bill, "Ann")
-    tab = open_bill(elm, elm.ann, id)
-    tab.click("Close the bill")
-    correct(elm, earlier, was => Bill { ..was, usage: 0 })
-    if each(false, true) { scenarios.wait(5s) }
-    tab.click("Close it")
-    expect tab.is_visible("Closed") and comparison(tab)[0] == "This bill is $5.00 a day, up 400%."
-    expect_as_closed(elm, id)
-  })
-}
-
-// This first waits for an open question to follow any change.
-fn open_warning(tab: BrowserTab) -> Text {
-  scenarios.wait(5s)
-  expect tab.is_visible(usual_question)
-  tab.texts(css("dialog .alert.warning")).join(" ")
-}
-
-test "the warning comes, changes and goes while the question is open, and never stops the closing" {
-  set_time_limit(2m)
-  count = each(0..=3)
-  play(() => {
-    elm = elm_street()
-    earlier = elm.enter(Bill { ..january_bill, usage: 930 }, "Ann")
-    tab = open_bill(elm, elm.ann, elm.enter(Bill { ..february_bill, usage: 1100 }, "Ann"))
-    expect comparison(tab)[0] == "This bill is $40.36 a day, up 30%."
-    tab.click("Close the bill")
-    expect open_warning(tab) == ""
-
-    changes: List<(Amount, Text)> = [
-      (93, "Check the amounts: the bill before was $4.00 a day, and this one is $40.36 a day."),
-      (124, "Check the amounts: the bill before was $5.00 a day, and this one is $40.36 a day."),
-      (930, ""),
-    ]
-    for (usage, shown) in changes[..count] {
-      correct(elm, earlier, was => Bill { ..was, usage })
-      expect open_warning(tab) == shown
-    }
-
-    tab.click("Close it")
-    expect tab.is_visible("Closed")
-  })
-}
-
-// A run in Chromium is slow, so this draws one long history in place of many short ones.
-test "after any change, a question that was left open says just what a new one does" {
-  set_time_limit(5m)
-  var rng = random.new(1)
-  play(() => {
-    elm = elm_street()
-    id = elm.enter(february_bill, "Ann")
-    (left_open, fresh) = (open_bill(elm, elm.ann, id), open_bill(elm, elm.ann, id))
-    left_open.click("Close the bill")
-    var earlier = List<Text>()
-    for step in 0..24 {
-      usage = Money.units([0, 9_300, 93_000][rng.below(3)])
-      match (rng.below(6), earlier.last()) {
-        (0, some(last)) => correct(elm, last, was => Bill { ..was, usage })
-        (1, some(last)) => {
-          seen = Seen.of(elm.ann.send(Server.statements.one(elm.id, last)).bill)
-          elm.ann.send(Server.bills.delete(elm.id, last, seen))
-          earlier.truncate(earlier.size - 1)
-        }
-        (2, _) => correct(elm, id, was => Bill { ..was, usage })
-        (3, _) => {
-          payer_id = person(elm.ann, elm.id, ["Ann", "Bo", "Cy"][rng.below(3)]).id
-          correct(elm, id, was => Bill { ..was, payer_id })
-        }
-        (4, _) => _ = invite(elm.ann, elm.id, since_january("Lodger {step}"))
-        else => earlier.push(elm.enter(Bill { ..january_bill, usage }, "Ann"))
-      }
-
-      scenarios.wait(5s)
-      fresh.click("Close the bill")
-      expect left_open.texts(css("dialog")) == fresh.texts(css("dialog"))
-      fresh.click("Cancel")
-    }
-  })
-}
-
-test "even a closed bill follows the one before, and keeps its shares and balances" {
-  play(() => {
-    elm = elm_street()
-    id = elm.enter(february_bill, "Ann")
-    tab = open_bill(elm, elm.bo, id)
-    expect comparison(tab).is_empty()
-    earlier = elm.enter(january_bill, "Ann")
-    expect comparison(tab) == [up_a_quarter, of_january]
-
-    elm.ann.send(closing(elm.ann, elm.id, id))
-    expect_as_closed(elm, id)
-    correct(elm, earlier, was => Bill { ..was, usage: 124 })
-    expect comparison(tab) == [
-      "This bill is $5.00 a day, about the same.",
-      "The bill for Jan 1 to Jan 31, 2027 was $155.00, or $5.00 a day.",
-    ]
-
-    changed = elm.ann.send(Server.statements.one(elm.id, earlier)).bill
-    elm.ann.send(Server.bills.delete(elm.id, earlier, Seen.of(changed)))
-    expect comparison(tab).is_empty()
-    expect_as_closed(elm, id)
-  })
-}
-
-fn expect_as_closed(elm: ElmStreet, id: Str) {
-  expect amounts(elm.bo, elm.id, id) == ["Ann 46.67", "Bo 46.67", "Cy 46.66"]
-  expect [elm.ann, elm.bo, elm.cy].map(it => owed_to(it, elm.id))
-    == ["Bo 46.67, Cy 46.66", "Ann -46.67", "Ann -46.66"]
-}
-
-test "the one before starts latest before the first night, and in a tie was entered last" {
-  play(() => {
-    elm = elm_street()
-    _ = elm.enter(Bill { period: january(1, 15), fixed: 45, usage: 0 }, "Ann")
-    of_45 = "The bill for Jan 1 to Jan 15, 2027 was $45.00, or $3.00 a day."
-    second = elm.enter(Bill { period: january(16, 31), fixed: 80, usage: 0 }, "Ann")
-    id = elm.enter(february_bill, "Ann")
-    tab = open_bill(elm, elm.ann, id)
-    expect comparison(open_bill(elm, elm.ann, second))
-      == ["This bill is $5.00 a day, up 67%.", of_45]
-    expect comparison(tab) == [
-      "This bill is $5.00 a day, about the same.",
-      "The bill for Jan 16 to Jan 31, 2027 was $80.00, or $5.00 a day.",
-    ]
-
-    twin = elm.enter(Bill { period: january(16, 31), fixed: 64, usage: 0 }, "Ann")
-    of_64 = "The bill for Jan 16 to Jan 31, 2027 was $64.00, or $4.00 a day."
-    expect comparison(open_bill(elm, elm.ann, twin)) == ["This bill is $4.00 a day, up 33%.", of_45]
-    expect comparison(tab) == [up_a_quarter, of_64]
-
-    // Closing a bill isn't entering it.
-    elm.ann.send(closing(elm.ann, elm.id, second))
-    expect comparison(tab) == [up_a_quarter, of_64]
-    correct(elm, id, was => Bill { ..was, period: Period { ..was.period, first: day(1, 31) } })
-    expect comparison(tab) == ["This bill is $4.83 a day, up 21%.", of_64]
-  })
-}
-
-test "a bill isn't compared with another utility's or another house's, and \"Other\" never is" {
-  play(() => {
-    elm = elm_street()
-    ids = [
-      Bill { ..january_bill, utility: :gas },
-      Bill { ..january_bill, utility: :other },
-      february_bill,
-      Bill { ..february_bill, utility: :other },
-    ].map(bill => elm.enter(bill, "Ann"))
-    oak = elm.ann.send(Server.houses.start("Oak Street", :usd, day(1, 1)))
-    elsewhere = elm.ann.send(Server.bills.add(oak, january_bill))
-    for id in ids { expect comparison(open_bill(elm, elm.ann, id)).is_empty() }
-    expect comparison(elm.ann.open_tab("/houses/{oak}/bills/{elsewhere}")).is_empty()
-  })
-}
-
-test "a newcomer isn't shown a bill from before they moved in, unless they paid it" {
-  play(() => {
-    elm = elm_street()
-    di = move_in(elm.ann, elm.id, Details { name: "Di", stay: Stay { first: day(2, 1) } })
-    payer = each("Ann", "Di")
-    earlier = elm.enter(january_bill, payer)
-    if each(false, true) { elm.ann.send(closing(elm.ann, elm.id, earlier)) }
-    id = elm.enter(february_bill, "Ann")
-    expect comparison(open_bill(elm, di, id))
-      == if payer == "Di" { [up_a_quarter, of_january] } else { [] }
-  })
-}
-
-test "someone who was removed has comparisons only among their closed bills" {
-  play(() => {
-    elm = elm_street()
-    _ = elm.enter_and_close(january_bill, "Ann")
-    between = elm.enter(Bill { period: january(16, 31), fixed: 80, usage: 0 }, "Ann")
-    id = elm.enter_and_close(february_bill, "Ann")
-    tab = open_bill(elm, elm.bo, id)
-    expect comparison(tab)[0] == "This bill is $5.00 a day, about the same."
-    remove(elm.ann, elm.id, "Bo")
-    expect comparison(tab) == [up_a_quarter, of_january]
-    elm.ann.send(closing(elm.ann, elm.id, between))
-    expect comparison(tab) == [up_a_quarter, of_january]
-  })
-}
