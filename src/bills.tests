@@ -1,13 +1,14 @@
-import test_tabs { BrowserTab, css }
+import test_tabs { css }
 import server/scenarios { anonymous }
 import ../share/dates { Day, Period, Stay, day, february }
 import ./housemates { Details }
 import ./houses
 import ./main { play }
 import ./nights
+import ./page_steps { fill_in, open_bill }
 import ./sample_house {
-  amounts, busy_february, closing, invite, move_in, since_january, elm_street, february_bill,
-  person, start_house,
+  amounts, busy_february, closing, elm_street, february_bill, invite, move_in, person,
+  since_january, start_house,
 }
 import ./statements
 
@@ -159,13 +160,7 @@ test "a bill can be closed on the date of its last night, and not before" {
 
 // ## Through the page
 
-fn fill_in(tab: BrowserTab, fixed: Str, usage: Str) {
-  tab.type("Utility", "Water")
-  tab.type("First night", "2027-01-20")
-  tab.type("Last night", "2027-02-18")
-  tab.type("Fixed charge", fixed)
-  tab.type("Charge for use", usage)
-}
+const thirty_nights: (Str, Str) = ("2027-01-20", "2027-02-18")
 
 test "the organizer enters a bill, and each person's list has their own share" with test_tabs {
   play(() => {
@@ -173,7 +168,8 @@ test "the organizer enters a bill, and each person's list has their own share" w
     (anns, bos) = (elm.ann.open_tab("/"), elm.bo.open_tab("/"))
     expect bos.is_visible("No bills yet") and not bos.is_visible("Add a bill")
     anns.click("Add a bill")
-    fill_in(anns, "10", "60.30")
+    anns.type("Utility", "Water")
+    fill_in(anns, thirty_nights, "10", "60.30")
     expect anns.is_visible("That's $70.30 for 30 nights.")
     anns.click("Add")
     _ = elm.ann.send(Server.bills.add(elm.id, february_bill))
@@ -193,7 +189,8 @@ test "a click beside the dialog doesn't lose a new bill" with test_tabs {
     (ann, _) = start_house()
     tab = ann.open_tab("/")
     tab.click("Add a bill")
-    fill_in(tab, "10", "60.30")
+    tab.type("Utility", "Water")
+    fill_in(tab, thirty_nights, "10", "60.30")
     tab.point_at(css("dialog"), -20.0, 20.0)
     tab.pointer_down()
     tab.pointer_up()
@@ -211,7 +208,8 @@ test "a mistaken amount is explained, and nothing is saved" with test_tabs {
       ("0", "Enter a fixed charge, a charge for use, or both."),
       ("1.234", "decimal"),
     ] {
-      fill_in(tab, fixed, "0")
+      tab.type("Utility", "Water")
+      fill_in(tab, thirty_nights, fixed, "0")
       tab.click("Add")
       expect tab.has_text(css("dialog"), reason)
     }
@@ -228,7 +226,8 @@ test "the organizer corrects a bill, and then deletes it" with test_tabs {
     tab.click("Electricity, Feb 1 to Feb 28, 2027")
     tab.click("Edit")
     expect not tab.has_text(css("dialog"), "Another bill")
-    fill_in(tab, "3", "9")
+    tab.type("Utility", "Water")
+    fill_in(tab, thirty_nights, "3", "9")
     tab.click("Save")
     expect tab.texts(css(".stats dd")) == ["$4.00", "$12.00", "$3.00", "$9.00"]
     expect tab.is_visible("Jan 20 to Feb 18, 2027 · 30 nights")
@@ -241,7 +240,7 @@ test "the organizer corrects a bill, and then deletes it" with test_tabs {
 test "closing is stopped if the shares change while the organizer is deciding" with test_tabs {
   play(() => {
     (elm, id) = busy_february()
-    tab = elm.ann.open_tab("/houses/{elm.id}/bills/{id}")
+    tab = open_bill(elm.ann, elm.id, id)
     tab.click("Close the bill")
     elm.cy.send(Server.nights.set_away(elm.id, true, february(1, 20)))
     scenarios.wait(each(0s, 5s))

@@ -2,7 +2,7 @@
 import calls { Edit, Seen }
 import random
 import test_tabs { BrowserTab, css }
-import server/scenarios { TestClient }
+import server/scenarios
 import ../share/dates { Stay, day, february }
 import ../share/money { Amount, Money }
 import ./bills
@@ -10,6 +10,7 @@ import ./housemates { Details }
 import ./houses
 import ./main { play }
 import ./nights
+import ./page_steps { closing_question, open_bill, usual_closing_question }
 import ./sample_house {
   ElmStreet, amounts, closing, elm_street, invite, move_in, owed_to, person, remove, since_january,
 }
@@ -69,10 +70,6 @@ const february_at_5_a_day = Bill { period: february(1, 28), fixed: 30, usage: 11
 const of_january = "The bill for Jan 1 to Jan 31, 2027 was $124.00, or $4.00 a day."
 const up_a_quarter = "This bill is $5.00 a day, up 25%."
 
-fn open_bill(elm: ElmStreet, reader: TestClient, id: Str) -> BrowserTab {
-  reader.open_tab("/houses/{elm.id}/bills/{id}")
-}
-
 // This first waits for an open screen to follow any change.
 fn comparison(tab: BrowserTab) -> List<Text> {
   scenarios.wait(5s)
@@ -80,14 +77,10 @@ fn comparison(tab: BrowserTab) -> List<Text> {
   tab.texts(css(".comparison p"))
 }
 
-const usual_question = "Its shares become final, and are owed to Ann. It can't be reopened. Check that everyone has recorded their nights."
-
-// Asks to close the bill, and cancels. Returns what the question adds to the usual one.
+// What the question before closing adds to the usual one.
 fn warning(tab: BrowserTab) -> Text {
-  tab.click("Close the bill")
-  question = tab.texts(css("dialog p")).join(" ")
-  tab.click("Cancel")
-  question.strip_suffix(usual_question)?.trim() else panic("it asks the usual question too")
+  closing_question(tab).strip_suffix(usual_closing_question)?.trim()
+    else panic("it asks the usual question too")
 }
 
 fn correct(elm: ElmStreet, id: Str, change: fn(Bill) -> Bill) {
@@ -107,7 +100,7 @@ test "everyone sees the bill before and can open it, whoever was home" with scen
     elm = elm_street()
     earlier = elm.enter_and_close(january_bill, "Ann")
     id = elm.enter(february_at_5_a_day, "Ann")
-    tabs = [elm.ann, elm.bo, elm.cy].map(reader => open_bill(elm, reader, id))
+    tabs = [elm.ann, elm.bo, elm.cy].map(reader => open_bill(reader, elm.id, id))
     for tab in tabs { expect comparison(tab) == [up_a_quarter, of_january] }
 
     elm.bo.send(Server.nights.set_away(elm.id, true, february(5, 14)))
@@ -126,7 +119,7 @@ test "a bill is up, down or about the same by its unrounded cost a day" with sce
     elm = elm_street()
     _ = elm.enter_and_close(january_bill, "Ann")
     id = elm.enter(february_at_5_a_day, "Ann")
-    tab = open_bill(elm, elm.ann, id)
+    tab = open_bill(elm.ann, elm.id, id)
     cases: List<(Amount, Text)> = [
       (112, "$4.00 a day, about the same"),
       (100.80, "$3.60 a day, down 10%"),
@@ -149,7 +142,7 @@ test "the question before closing warns from twice or half the cost a day, and s
     elm = elm_street()
     _ = elm.enter_and_close(january_bill, "Ann")
     id = elm.enter(february_at_5_a_day, "Ann")
-    tab = open_bill(elm, elm.ann, id)
+    tab = open_bill(elm.ann, elm.id, id)
     type_charges(tab, 30, 1100)
     expect comparison(tab) == ["This bill is $40.36 a day, up 909%.", of_january]
     expect warning(tab)
@@ -181,7 +174,7 @@ test "a change to the bill before doesn't stop the organizer who is deciding to 
     elm = elm_street()
     earlier = elm.enter(january_bill, "Ann")
     id = elm.enter(february_at_5_a_day, "Ann")
-    tab = open_bill(elm, elm.ann, id)
+    tab = open_bill(elm.ann, elm.id, id)
     tab.click("Close the bill")
     correct(elm, earlier, was => Bill { ..was, usage: 0 })
     if each(false, true) { scenarios.wait(5s) }
@@ -194,7 +187,7 @@ test "a change to the bill before doesn't stop the organizer who is deciding to 
 // This first waits for an open question to follow any change.
 fn open_warning(tab: BrowserTab) -> Text {
   scenarios.wait(5s)
-  expect tab.is_visible(usual_question)
+  expect tab.is_visible(usual_closing_question)
   tab.texts(css("dialog .alert.warning")).join(" ")
 }
 
@@ -205,7 +198,7 @@ test "the warning comes, changes and goes while the question is open, and never 
   play(() => {
     elm = elm_street()
     earlier = elm.enter(Bill { ..january_bill, usage: 930 }, "Ann")
-    tab = open_bill(elm, elm.ann, elm.enter(Bill { ..february_at_5_a_day, usage: 1100 }, "Ann"))
+    tab = open_bill(elm.ann, elm.id, elm.enter(Bill { ..february_at_5_a_day, usage: 1100 }, "Ann"))
     expect comparison(tab)[0] == "This bill is $40.36 a day, up 30%."
     tab.click("Close the bill")
     expect open_warning(tab) == ""
@@ -233,7 +226,7 @@ test "after any change, a question that was left open says just what a new one d
   play(() => {
     elm = elm_street()
     id = elm.enter(february_at_5_a_day, "Ann")
-    (left_open, fresh) = (open_bill(elm, elm.ann, id), open_bill(elm, elm.ann, id))
+    (left_open, fresh) = (open_bill(elm.ann, elm.id, id), open_bill(elm.ann, elm.id, id))
     left_open.click("Close the bill")
     var earlier = List<Text>()
     for step in 0..24 {
@@ -267,7 +260,7 @@ test "even a closed bill follows the one before, and keeps its shares and balanc
   play(() => {
     elm = elm_street()
     id = elm.enter(february_at_5_a_day, "Ann")
-    tab = open_bill(elm, elm.bo, id)
+    tab = open_bill(elm.bo, elm.id, id)
     expect comparison(tab).is_empty()
     earlier = elm.enter(january_bill, "Ann")
     expect comparison(tab) == [up_a_quarter, of_january]
@@ -301,8 +294,8 @@ test "the one before starts latest before the first night, and in a tie was ente
     of_45 = "The bill for Jan 1 to Jan 15, 2027 was $45.00, or $3.00 a day."
     second = elm.enter(Bill { period: january(16, 31), fixed: 80, usage: 0 }, "Ann")
     id = elm.enter(february_at_5_a_day, "Ann")
-    tab = open_bill(elm, elm.ann, id)
-    expect comparison(open_bill(elm, elm.ann, second))
+    tab = open_bill(elm.ann, elm.id, id)
+    expect comparison(open_bill(elm.ann, elm.id, second))
       == ["This bill is $5.00 a day, up 67%.", of_45]
     expect comparison(tab) == [
       "This bill is $5.00 a day, about the same.",
@@ -311,7 +304,8 @@ test "the one before starts latest before the first night, and in a tie was ente
 
     twin = elm.enter(Bill { period: january(16, 31), fixed: 64, usage: 0 }, "Ann")
     of_64 = "The bill for Jan 16 to Jan 31, 2027 was $64.00, or $4.00 a day."
-    expect comparison(open_bill(elm, elm.ann, twin)) == ["This bill is $4.00 a day, up 33%.", of_45]
+    expect comparison(open_bill(elm.ann, elm.id, twin))
+      == ["This bill is $4.00 a day, up 33%.", of_45]
     expect comparison(tab) == [up_a_quarter, of_64]
 
     // Closing a bill isn't entering it.
@@ -334,8 +328,8 @@ test "a bill isn't compared with another utility's or another house's, and \"Oth
     ].map(bill => elm.enter(bill, "Ann"))
     oak = elm.ann.send(Server.houses.start("Oak Street", :usd, day(1, 1)))
     elsewhere = elm.ann.send(Server.bills.add(oak, january_bill))
-    for id in ids { expect comparison(open_bill(elm, elm.ann, id)).is_empty() }
-    expect comparison(elm.ann.open_tab("/houses/{oak}/bills/{elsewhere}")).is_empty()
+    for id in ids { expect comparison(open_bill(elm.ann, elm.id, id)).is_empty() }
+    expect comparison(open_bill(elm.ann, oak, elsewhere)).is_empty()
   })
 }
 
@@ -348,7 +342,7 @@ test "a newcomer isn't shown a bill from before they moved in, unless they paid 
     earlier = elm.enter(january_bill, payer)
     if each(false, true) { elm.ann.send(closing(elm.ann, elm.id, earlier)) }
     id = elm.enter(february_at_5_a_day, "Ann")
-    expect comparison(open_bill(elm, di, id))
+    expect comparison(open_bill(di, elm.id, id))
       == if payer == "Di" { [up_a_quarter, of_january] } else { [] }
   })
 }
@@ -360,7 +354,7 @@ test "someone who was removed has comparisons only among their closed bills"
     _ = elm.enter_and_close(january_bill, "Ann")
     between = elm.enter(Bill { period: january(16, 31), fixed: 80, usage: 0 }, "Ann")
     id = elm.enter_and_close(february_at_5_a_day, "Ann")
-    tab = open_bill(elm, elm.bo, id)
+    tab = open_bill(elm.bo, elm.id, id)
     expect comparison(tab)[0] == "This bill is $5.00 a day, about the same."
     remove(elm.ann, elm.id, "Bo")
     expect comparison(tab) == [up_a_quarter, of_january]

@@ -6,6 +6,7 @@ import test_tabs { css }
 import server/scenarios { wait }
 import ../share/dates { february }
 import ./nights
+import ./page_steps { fill_in }
 import ./sample_house { amounts, busy_february, closing, start_house }
 import ./statements
 
@@ -61,8 +62,7 @@ test "a bill is added once, whatever the network does" with scenarios, test_tabs
     (ann, house) = start_house()
     tab = ann.open_tab("/")
     tab.click("Add a bill")
-    for label in ["First night", "Last night"] { tab.type(label, "2027-02-01") }
-    for label in ["Fixed charge", "Charge for use"] { tab.type(label, "5") }
+    fill_in(tab, ("2027-02-01", "2027-02-01"), "5", "5")
     tab.set_network(each(:lost_request(1), :lost_reply(1), :repeat(5s)))
     tab.click("Add")
     wait(45s)

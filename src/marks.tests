@@ -11,6 +11,7 @@ import ./houses
 import ./invitations
 import ./main { play }
 import ./payments
+import ./page_steps { open_bill, press, question }
 import ./sample_house {
   busy_february, closing, elm_street, february_bill, fixed_bill, history_of, invite, mark, owed_to,
   person, settling, since_january, unpaid,
@@ -75,7 +76,7 @@ test "a closed bill shows who has paid, with a button on just the reader's own s
   play(() => {
     (elm, id) = busy_february()
     elm.ann.send(closing(elm.ann, elm.id, id))
-    tab = elm.bo.open_tab("/houses/{elm.id}/bills/{id}")
+    tab = open_bill(elm.bo, elm.id, id)
     tab.click("Mark paid: Bo")
     expect tab.texts(css("tbody td:last-child")) == ["Nothing due", "Paid Mark unpaid", "Unpaid"]
     tab.click("Mark unpaid: Bo")
@@ -88,15 +89,7 @@ test "a closed bill shows who has paid, with a button on just the reader's own s
 const on_bill = "Mark paid: Bo"
 const on_card = "Mark paid: Bo, Electricity, Feb 1 to Feb 28, 2027"
 
-fn question(tab: BrowserTab) -> Text { tab.texts(css("dialog p")).join(" ") }
-
-// Presses a button, and returns the question that it asks, or "" if it asks none.
-fn press(tab: BrowserTab, button: Str) -> Text {
-  tab.click(button)
-  question(tab)
-}
-
-// The same, on a screen that has been offline, and only comes back after the press.
+// Like `press`, on a screen that has been offline, and only comes back after the press.
 fn press_offline(tab: BrowserTab, button: Str) -> Text {
   tab.click(button)
   tab.set_network(:ok)
@@ -113,10 +106,8 @@ test "the payer is asked before marking a share that has been paid by a payment"
     elm = elm_street()
     id = elm.enter_and_close(february_bill, "Ann")
     _ = elm.pay(elm.bo, :sender, "Ann", 50)
-    (tab, warning) = (
-      elm.ann.open_tab("/houses/{elm.id}/bills/{id}"),
-      asked("Bo has paid you $50.00", "you'll owe Bo $50.00"),
-    )
+    (tab, warning) =
+      (open_bill(elm.ann, elm.id, id), asked("Bo has paid you $50.00", "you'll owe Bo $50.00"))
     expect press(tab, on_bill) == warning
     tab.click("Leave it unpaid")
     expect owed_to(elm.ann, elm.id) == "Bo 0.00, Cy 50.00"
@@ -158,7 +149,7 @@ test "a payment that has been settled asks nothing" with test_tabs {
     _ = elm.pay(elm.bo, :sender, "Ann", 50)
     _ = elm.bo.send(settling(elm.bo, elm.id, "Ann"))
     id = elm.enter_and_close(february_bill, "Ann")
-    expect press(elm.ann.open_tab("/houses/{elm.id}/bills/{id}"), on_bill) == ""
+    expect press(open_bill(elm.ann, elm.id, id), on_bill) == ""
     expect owed_to(elm.bo, elm.id) == ""
   })
 }
@@ -169,7 +160,7 @@ test "marking from a screen that's out of date asks nothing, and keeps the first
     elm = elm_street()
     id = elm.enter_and_close(february_bill, "Ann")
     _ = elm.pay(elm.bo, :sender, "Ann", 20)
-    tab = elm.ann.open_tab("/houses/{elm.id}/bills/{id}")
+    tab = open_bill(elm.ann, elm.id, id)
     tab.set_network(:offline)
     mark(elm.bo, elm.id, id, "Bo", true)
     was = elm.ann.send(Server.history.page(elm.id, none))

@@ -1,6 +1,6 @@
 // Who paid a bill, and so is owed its shares.
 import calls { Edit }
-import test_tabs { BrowserTab, css }
+import test_tabs { css }
 import server/scenarios
 import ../share/bill { Bill, Utility }
 import ../share/dates { february }
@@ -8,6 +8,7 @@ import ./bills
 import ./houses
 import ./invitations
 import ./main { play }
+import ./page_steps { fill_in, open_bill }
 import ./sample_house {
   ElmStreet, amounts, closing, elm_street, february_bill, fixed_bill, invite, move_in, person,
   remove, since_january, since_march, start_house, three_bills, unpaid,
@@ -114,12 +115,7 @@ test "the suggested payer is that of the utility's last entered bill, if they're
 
 // ## Through the page
 
-fn fill_in(tab: BrowserTab) {
-  tab.type("First night", "2027-02-01")
-  tab.type("Last night", "2027-02-28")
-  tab.type("Fixed charge", "30")
-  tab.type("Charge for use", "120")
-}
+const all_of_february: (Str, Str) = ("2027-02-01", "2027-02-28")
 
 test "the form's payer follows the utility, until one is picked" with test_tabs {
   play(() => {
@@ -133,12 +129,12 @@ test "the form's payer follows the utility, until one is picked" with test_tabs 
       expect tab.value("Paid by") == payer
     }
 
-    fill_in(tab)
+    fill_in(tab, all_of_february, "30", "120")
     tab.click("Add")
     tab.click("Add a bill")
     tab.type("Paid by", "Bo")
     tab.type("Utility", "Trash")
-    fill_in(tab)
+    fill_in(tab, all_of_february, "30", "120")
     tab.click("Add")
     open = elm.ann.send(Server.statements.list(elm.id)).filter(it => not it.is_closed)
     expect open.map(it => (it.bill.utility, it.payer_name))
@@ -160,7 +156,7 @@ test "the list, the bill and the question before closing name the payer" with te
     anns.click("Add a bill")
     expect anns.texts(css("dialog label:nth-child(2) option")) == ["Ann", "Bo", "Cy", "Di"]
     anns.type("Paid by", "Di")
-    fill_in(anns)
+    fill_in(anns, all_of_february, "30", "120")
     anns.click("Add")
 
     dis = di.open_tab("/")
@@ -182,7 +178,7 @@ test "a bill that names no payer can be edited as it is, or be given one" with t
   play(() => {
     elm = elm_street()
     id = elm.ann.send(Server.bills.add(elm.id, february_bill))
-    tab = elm.ann.open_tab("/houses/{elm.id}/bills/{id}")
+    tab = open_bill(elm.ann, elm.id, id)
     tab.click("Edit")
     tab.type("Fixed charge", "60")
     tab.click("Save")

@@ -8,17 +8,18 @@ import ./account { joined }
 import ./bills
 import ./houses
 import ./main { play }
+import ./page_steps { open_bill }
 import ./sample_house { february_bill }
 
 with scenarios
 with test_tabs
 
 // Ann lives alone, and opens this bill on a phone.
-fn open_bill(currency: Currency, fixed: Amount, usage: Amount) -> BrowserTab {
+fn bill_on_phone(currency: Currency, fixed: Amount, usage: Amount) -> BrowserTab {
   ann = joined("Ann")
   house = ann.send(Server.houses.start("Elm Street", currency, day(1, 1)))
   id = ann.send(Server.bills.add(house, Bill { ..february_bill, fixed, usage }))
-  tab = ann.open_tab("/houses/{house}/bills/{id}")
+  tab = open_bill(ann, house, id)
   tab.resize(360, 800)
   tab
 }
@@ -40,12 +41,12 @@ fn expect_figures(tab: BrowserTab, amounts: [Text]) {
 }
 
 test "a night's cost in Canadian dollars is on one line" {
-  play(() => expect_first_night(open_bill(:cad, 30, 110), "5.01"))
+  play(() => expect_first_night(bill_on_phone(:cad, 30, 110), "5.01"))
 }
 
 test "a bill in Swiss francs has each night's cost on one line, and its figures apart" {
   play(() => {
-    tab = open_bill(:chf, 30, 1100)
+    tab = bill_on_phone(:chf, 30, 1100)
     expect_figures(tab, ["CHF 1,130.00", "CHF 1,130.00", "CHF 30.00", "CHF 1,100.00"])
     expect_first_night(tab, "40.37")
   })
@@ -54,6 +55,6 @@ test "a bill in Swiss francs has each night's cost on one line, and its figures 
 test "the largest bill's figures can all be read" {
   play(() => {
     (whole, half) = ("CHF 2,000,000.00", "CHF 1,000,000.00")
-    expect_figures(open_bill(:chf, 1_000_000, 1_000_000), [whole, whole, half, half])
+    expect_figures(bill_on_phone(:chf, 1_000_000, 1_000_000), [whole, whole, half, half])
   })
 }

@@ -11,6 +11,7 @@ import ./houses
 import ./invitations
 import ./main { play }
 import ./nights
+import ./page_steps { open_bill }
 import ./sample_house {
   ElmStreet, amounts, busy_february, closing, elm_street, february_bill, fixed_bill, invite, mark,
   move_in, owed_to, person, remove, settling, since_january, since_march, start_house, three_bills,
@@ -375,7 +376,7 @@ test "someone who is removed loses the calendars or the housemates on their scre
 test "someone who is removed loses the bill that's on their screen" with test_tabs {
   play(() => {
     (elm, id) = busy_february()
-    tab = elm.cy.open_tab("/houses/{elm.id}/bills/{id}")
+    tab = open_bill(elm.cy, elm.id, id)
     elm.ann.send(Server.housemates.remove(elm.id, Seen.of(person(elm.ann, elm.id, "Cy"))))
     expect becomes_true(5s, () => tab.is_visible("That isn't one of your houses."))
     expect not tab.screen().contains("$")

@@ -6,7 +6,7 @@ import ../share/split { sharer }
 import ./rows { ClosedBill, House, Housemate, OpenBill, Payee, Purpose, Stamp, Transfer }
 import ./sample_house { february_bill }
 
-const open_bill = Private("elm", OpenBill { bill: february_bill })
+const open_row = Private("elm", OpenBill { bill: february_bill })
 
 // Each bill has 100 shares.
 fn house_with(bills: Int) -> State {
@@ -17,7 +17,7 @@ fn house_with(bills: Int) -> State {
     db.housemates.insert(("elm", "{i}"), Housemate { name: "Bo", stay, place: :invited("{i}") })
   }
 
-  for i in 0..bills { db.open_bills.insert(("elm", "{i}"), open_bill) }
+  for i in 0..bills { db.open_bills.insert(("elm", "{i}"), open_row) }
 
   db
 }
@@ -31,7 +31,7 @@ fn has_room(before: State, account: Str = "ann", change: fn(edit State)) -> Bool
 
 test "a house takes bills up to its limit of shares, and no further" {
   bills = each(299, 300, 400)
-  expect has_room(house_with(bills), db => db.open_bills.insert(("elm", "new"), open_bill))
+  expect has_room(house_with(bills), db => db.open_bills.insert(("elm", "new"), open_row))
     == (bills < 300)
 }
 

@@ -1,12 +1,13 @@
 // Settling up, and undoing it.
 import calls { Seen }
 import tasks
-import test_tabs { BrowserTab, css }
+import test_tabs { css }
 import server/scenarios
 import ./balances
 import ./history
 import ./main { play }
 import ./payments { Payment }
+import ./page_steps { press }
 import ./sample_house {
   ElmStreet, elm_street, february_bill, fixed_bill, history_of, mark, owed_to, settling,
   three_bills,
@@ -167,25 +168,20 @@ test "an even card stays, with its shares unpaid, until it's settled" {
 
 // ## Through the page
 
-fn question(tab: BrowserTab, other: Str) -> Text {
-  tab.click("Settle up with {other}")
-  tab.texts(css("dialog p")).join(" ")
-}
-
 test "the question says who pays whom how much, and settling leaves no button on the bill"
     with test_tabs {
   play(() => {
     (elm, bills) = three_bills()
     _ = [elm.pay(elm.bo, :sender, "Ann", 10), elm.pay(elm.cy, :sender, "Bo", 5)]
     (anns, bos) = (elm.ann.open_tab("/"), elm.bo.open_tab("/"))
-    expect question(anns, "Bo").starts_with("Bo pays you $20.00. That settles 3 lines")
-    expect question(bos, "Ann").starts_with("You pay Ann $20.00.")
+    expect press(anns, "Settle up with Bo").starts_with("Bo pays you $20.00. That settles 3 lines")
+    expect press(bos, "Settle up with Ann").starts_with("You pay Ann $20.00.")
     bos.click("Settle up")
     expect bos.texts(css(".debts h3")) == ["You and Cy are even"]
     anns.click("Settle up")
     expect anns.has_text(css("body"), "There's nothing left")
 
-    expect question(bos, "Cy").starts_with("You're even, so there's nothing to pay.")
+    expect press(bos, "Settle up with Cy").starts_with("You're even, so there's nothing to pay.")
     bos.click("Settle up")
     expect bos.count(css(".debts")) == 0
     bos.visit("/houses/{elm.id}/bills/{bills.gas}")
@@ -197,14 +193,14 @@ test "settling is stopped if a bill is closed while the question is open" with t
   play(() => {
     (elm, _) = three_bills()
     tab = elm.bo.open_tab("/")
-    expect question(tab, "Ann").starts_with("You pay Ann $30.00.")
+    expect press(tab, "Settle up with Ann").starts_with("You pay Ann $30.00.")
     _ = elm.enter_and_close(fixed_bill(:water, 30), "Ann")
     scenarios.wait(each(0s, 5s))
     tab.click("Settle up")
     expect tab.has_text(css("body"), "nothing was settled")
     expect scenarios.becomes_true(5s, () => tab.texts(css(".debts h3"))[0] == "You owe Ann $40.00")
 
-    expect question(tab, "Ann").starts_with("You pay Ann $40.00.")
+    expect press(tab, "Settle up with Ann").starts_with("You pay Ann $40.00.")
     tab.click("Settle up")
     expect owed_to(elm.bo, elm.id) == "Cy 5.00"
   })

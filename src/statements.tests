@@ -5,6 +5,7 @@ import ./bills
 import ./housemates { Details }
 import ./main { play }
 import ./nights
+import ./page_steps { open_bill }
 import ./sample_house {
   amounts, busy_february, elm_street, february_bill, invite, move_in, start_house,
 }
@@ -80,7 +81,7 @@ test "a bill's counts cover all of its nights, even where that gives a hidden on
 test "a bill shows everyone's nights and share" with test_tabs {
   play(() => {
     (elm, id) = busy_february()
-    tab = elm.bo.open_tab("/houses/{elm.id}/bills/{id}")
+    tab = open_bill(elm.bo, elm.id, id)
     expect tab.texts(css(".stats dd")) == ["$37.00", "$150.00", "$30.00", "$120.00"]
     expect tab.texts(css("tbody tr")) == [
       "A Ann 28 0 0 $10.00 $42.00 $52.00",
@@ -95,7 +96,7 @@ test "a bill shows everyone's nights and share" with test_tabs {
 test "a calendar and its sums explain each share" with test_tabs {
   play(() => {
     (elm, id) = busy_february()
-    tab = elm.bo.open_tab("/houses/{elm.id}/bills/{id}")
+    tab = open_bill(elm.bo, elm.id, id)
 
     // $10 over 28 nights is 36 cents for the first 20 and 35 for the rest. A night home adds $1.50.
     runs: List<(Int, Text)> = [(4, "1.86"), (10, "0.36"), (6, "1.86"), (8, "1.85")]
@@ -122,7 +123,7 @@ test "an open screen turns to an even split once everyone has said they were awa
   play(() => {
     elm = elm_street()
     id = elm.ann.send(Server.bills.add(elm.id, february_bill))
-    tab = elm.bo.open_tab("/houses/{elm.id}/bills/{id}")
+    tab = open_bill(elm.bo, elm.id, id)
     for housemate in [elm.ann, elm.bo, elm.cy] {
       housemate.send(Server.nights.set_away(elm.id, true, february(1, 28)))
     }
@@ -139,7 +140,7 @@ test "someone who moved in partway sees a cost for each night from then on" with
     (ann, house) = start_house()
     di = move_in(ann, house, Details { name: "Di", stay: Stay { first: day(2, 27) } })
     id = ann.send(Server.bills.add(house, february_bill))
-    tab = di.open_tab("/houses/{house}/bills/{id}")
+    tab = open_bill(di, house, id)
     expect tab.texts(css(".cost")) == ["5.00", "5.00"] and tab.count(css(".night.outside")) == 26
     expect tab.texts(css("[role=tab]")) == ["You"]
     expect tab.is_visible("This shows only the nights of your own stay.")

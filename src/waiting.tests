@@ -9,6 +9,7 @@ import ./invitations
 import ./main { play }
 import ./nights
 import ./statements
+import ./page_steps { closing_question, open_bill, usual_closing_question }
 import ./sample_house {
   closing, february_bill, invite, move_in, remove, since_january, start_house,
 }
@@ -31,39 +32,27 @@ fn Pair.add_bo_again(self) -> Text {
   invite(@ann, @house, since_january("Bo"))
 }
 
-fn Pair.open_bill(self, reader: TestClient) -> BrowserTab {
-  reader.open_tab("/houses/{@house}/bills/{@bill}")
-}
-
 fn shares(tab: BrowserTab) -> List<Text> {
   totals = tab.texts(css("tbody strong"))
   names = tab.texts(css("tbody .titled"))
   List.filled_by(names.size, i => "{names[i]} {totals[i]}")
 }
 
-fn closing_question(tab: BrowserTab) -> Text {
-  tab.click("Close the bill")
-  question = tab.texts(css("dialog p")).join(" ")
-  tab.click("Cancel")
-  question
-}
-
-const warning = "Its shares become final, and are owed to Ann. It can't be reopened. Check that everyone has recorded their nights."
-
 test "an open bill, and the question before closing it, name someone until they've joined" {
   play(() => {
     pair = Pair()
-    tab = pair.open_bill(pair.ann)
+    tab = open_bill(pair.ann, pair.house, pair.bill)
     expect shares(tab) == ["A Ann $135.00", "B Bo $15.00"]
 
     code = pair.add_bo_again()
     tab.reload()
     expect shares(tab) == ["A Ann $75.00", "B Bo Hasn't joined, so counted as home $75.00"]
-    expect closing_question(tab) == "{warning} Bo hasn't joined, so is counted as home."
+    expect closing_question(tab)
+      == "{usual_closing_question} Bo hasn't joined, so is counted as home."
 
     _ = pair.bo.send(Server.invitations.accept(code))
     expect becomes_true(5s, () => shares(tab) == ["A Ann $135.00", "B Bo $15.00"])
-    expect closing_question(tab) == warning
+    expect closing_question(tab) == usual_closing_question
   })
 }
 
@@ -71,7 +60,7 @@ test "a closed bill goes on saying who hadn't joined" {
   play(() => {
     pair = Pair()
     code = pair.add_bo_again()
-    tab = pair.open_bill(pair.ann)
+    tab = open_bill(pair.ann, pair.house, pair.bill)
     tab.click("Close the bill")
     tab.click("Close it")
     _ = pair.bo.send(Server.invitations.accept(code))
@@ -82,7 +71,7 @@ test "a closed bill goes on saying who hadn't joined" {
 
     expect pair.bo.open_tab("/").texts(css(".debts h3")) == ["You owe Ann $75.00"]
     for reader in [pair.ann, pair.bo] {
-      expect shares(pair.open_bill(reader))
+      expect shares(open_bill(reader, pair.house, pair.bill))
         == ["A Ann $75.00", "B Bo Hadn't joined, so counted as home $75.00"]
     }
   })
@@ -93,14 +82,14 @@ test "everyone sees the marks, and the question names only those who share the b
     pair = Pair()
     for name in ["Cy", "Di"] { _ = invite(pair.ann, pair.house, since_january(name)) }
     _ = invite(pair.ann, pair.house, Details { name: "Ed", stay: Stay { first: day(3, 1) } })
-    expect shares(pair.open_bill(pair.bo)) == [
+    expect shares(open_bill(pair.bo, pair.house, pair.bill)) == [
       "A Ann $47.50",
       "B Bo $7.50",
       "C Cy Hasn't joined, so counted as home $47.50",
       "D Di Hasn't joined, so counted as home $47.50",
     ]
-    expect closing_question(pair.open_bill(pair.ann))
-      == "{warning} Cy and Di haven't joined, so are counted as home."
+    expect closing_question(open_bill(pair.ann, pair.house, pair.bill))
+      == "{usual_closing_question} Cy and Di haven't joined, so are counted as home."
   })
 }
 
