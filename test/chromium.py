@@ -40,7 +40,9 @@ class Tab:
         self.send("Page.navigate", url=URL + path)
 
         # The server draws a screen first, in its own time zone, and then the page takes it over.
-        self.wait_for("body:not(:has(#first-draw)) main h1")
+        # #first-draw ends the document, so one that's still loading lacks it too.
+        is_taken_over = "document.readyState != 'loading' && !!document.querySelector('body:not(:has(#first-draw)) main h1')"
+        wait_for(lambda: self.run(is_taken_over))
 
     def click(self, label):
         named = f"it => (it.ariaLabel ?? it.textContent).startsWith({json.dumps(label)})"
