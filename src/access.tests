@@ -3,7 +3,7 @@ import server/access_test { Customer }
 import server/request_search
 import server/scenarios { TestClient, anonymous }
 import ../share/bill { Bill }
-import ../share/dates { Period, Stay, day, february }
+import ../share/dates { Period, Stay, day }
 import ./account { joined }
 import ./bills
 import ./housemates { Details }
@@ -15,7 +15,7 @@ import ./payments
 import ./reset { reset_code }
 import ./transfers
 import ./sample_house {
-  closing, february_bill, invite, move_in, person, settling, since_january, start_house,
+  closing, february_bill, invite, move_in, person, remove, settling, since_january, start_house,
 }
 
 // This finds each export by itself, and fails if one house can use it to see or change another.
@@ -75,7 +75,7 @@ fn change_housemates(organizer: TestClient, house: Str, name: Str) {
   _ = organizer.send(Server.housemates.update(house, waiting.id, Edit.of(waiting.details, leaving)))
   organizer.send(Server.invitations.renew(house, waiting.id))
   _ = invite(organizer, house, since_january("gone-{name}"))
-  organizer.send(Server.housemates.remove(house, Seen.of(person(organizer, house, "gone-{name}"))))
+  remove(organizer, house, "gone-{name}")
 }
 
 fn change_bills(organizer: TestClient, house: Str, name: Str) {

@@ -2,17 +2,17 @@ import calls { Edit }
 import test_tabs { css }
 import server/scenarios
 import ../share/bill { Bill }
-import ../share/dates { Stay, day, february }
+import ../share/dates { february }
 import ./bills
-import ./housemates { Details }
+import ./housemates
 import ./houses
 import ./nights
 import ./invitations
 import ./main { play }
 import ./statements
 import ./sample_house {
-  busy_february, closing, elm_street, february_bill, fixed_bill, invite, mark, owed_to, person,
-  remove, since_january, three_bills, unpaid,
+  busy_february, closing, elm_street, enter_and_close, february_bill, fixed_bill, invite, mark,
+  owed_to, person, remove, since_january, since_march, three_bills, unpaid,
 }
 
 with scenarios
@@ -36,8 +36,7 @@ test "a share of nothing isn't a debt" {
   play(() => {
     elm = elm_street()
     elm.bo.send(Server.nights.set_away(elm.id, true, february(1, 28)))
-    id = elm.ann.send(Server.bills.add(elm.id, Bill { ..february_bill, fixed: 0 }))
-    elm.ann.send(closing(elm.ann, elm.id, id))
+    _ = enter_and_close(elm.ann, elm.id, Bill { ..february_bill, fixed: 0 })
     expect unpaid(elm.ann, elm.id).map(it => it.debtor.name) == ["Cy"]
   })
 }
@@ -46,9 +45,9 @@ test "a former organizer is still owed for a bill that they had no share of" {
   play(() => {
     elm = elm_street()
     ann = person(elm.ann, elm.id, "Ann")
-    from_march = Details { name: "Ann", stay: Stay { first: day(3, 1) } }
+    from_march = since_march("Ann")
     _ = elm.ann.send(Server.housemates.update(elm.id, ann.id, Edit.of(ann.details, from_march)))
-    elm.ann.send(closing(elm.ann, elm.id, elm.ann.send(Server.bills.add(elm.id, february_bill))))
+    _ = enter_and_close(elm.ann, elm.id, february_bill)
     elm.ann.send(Server.houses.hand_over(elm.id, person(elm.ann, elm.id, "Bo").id))
     expect unpaid(elm.ann, elm.id).map(it => it.cents) == [7500, 7500]
   })
@@ -107,9 +106,9 @@ test "each card's lines add up to its balance, and the balances to the totals" w
 test "the first screen adds up what's unpaid, apart from what's still open" with test_tabs {
   play(() => {
     (elm, id) = busy_february()
-    internet = Bill { ..february_bill, utility: :internet, fixed: 45, usage: 0 }
+    internet = fixed_bill(:internet, 45)
     elm.ann.send(closing(elm.ann, elm.id, id))
-    elm.ann.send(closing(elm.ann, elm.id, elm.ann.send(Server.bills.add(elm.id, internet))))
+    _ = enter_and_close(elm.ann, elm.id, internet)
     _ = elm.ann.send(Server.bills.add(elm.id, Bill { ..february_bill, utility: :gas, usage: 8 }))
 
     (anns, bos) = (elm.ann.open_tab("/"), elm.bo.open_tab("/"))

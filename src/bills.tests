@@ -7,8 +7,8 @@ import ./main { play }
 import ./nights
 import ./page_steps { fill_in, open_bill }
 import ./sample_house {
-  amounts, busy_february, closing, elm_street, february_bill, invite, move_in, person,
-  since_january, start_house,
+  amounts, busy_february, closing, elm_street, february_bill, invite, move_in, person, remove,
+  since_january, since_march, start_house,
 }
 import ./statements
 
@@ -52,7 +52,7 @@ test "nobody else can correct or close a bill, even with the call that works for
     (elm, id) = busy_february()
     ((neighbor, next_door), removed) =
       (start_house("Mal"), move_in(elm.ann, elm.id, since_january("Di")))
-    elm.ann.send(Server.housemates.remove(elm.id, Seen.of(person(elm.ann, elm.id, "Di"))))
+    remove(elm.ann, elm.id, "Di")
     elm.ann.send(Server.houses.hand_over(elm.id, person(elm.ann, elm.id, "Bo").id))
     asking = Server.statements.one(elm.id, id)
     as_entered = elm.bo.send(asking)
@@ -85,7 +85,7 @@ test "a bill is never left with nobody to pay it" {
   play(() => {
     (ann, house) = start_house()
     me = person(ann, house, "Ann")
-    from_march = Details { name: "Ann", stay: Stay { first: day(3, 1) } }
+    from_march = since_march("Ann")
     moving = Server.housemates.update(house, me.id, Edit.of(me.details, from_march))
     id = ann.send(Server.bills.add(house, february_bill))
     expect ann.send(moving) fails e and e.message.starts_with("That would leave an open bill")
@@ -110,7 +110,7 @@ test "a bill can't be moved to nights when nobody lived there, or have its only 
 
     _ = invite(ann, house, Details { name: "Di", stay: Stay { first: new_years_eve } })
     _ = ann.send(redating)
-    expect ann.send(Server.housemates.remove(house, Seen.of(person(ann, house, "Di")))) fails e
+    expect remove(ann, house, "Di") fails e
       and e.message.starts_with("That would leave an open bill")
     expect amounts(ann, house, id) == ["Di 150.00"]
   })
@@ -127,8 +127,8 @@ test "a closed bill keeps its shares and calendars, whatever happens afterward" 
     elm.bo.send(Server.nights.set_away(elm.id, true, february(1, 28)))
     _ = invite(elm.ann, elm.id, since_january("Di"))
     cy = person(elm.ann, elm.id, "Cy")
-    from_march = Details { name: "Cy", stay: Stay { first: day(3, 1) } }
-    elm.ann.send(Server.housemates.remove(elm.id, Seen.of(person(elm.ann, elm.id, "Bo"))))
+    from_march = since_march("Cy")
+    remove(elm.ann, elm.id, "Bo")
     _ = elm.ann.send(Server.housemates.update(elm.id, cy.id, Edit.of(cy.details, from_march)))
 
     dearer = Edit.of(february_bill, Bill { ..february_bill, fixed: 60 })

@@ -5,7 +5,7 @@ import ./account { joined }
 import ./bills
 import ./main { play }
 import ./sample_house {
-  amounts, closing, elm_street, february_bill, person, since_january, start_house,
+  amounts, elm_street, enter_and_close, february_bill, person, remove, since_january, start_house,
 }
 import ./houses
 
@@ -18,7 +18,7 @@ test "the organizer adds a housemate, moves them out and removes them" {
     leaving = Details { name: "Bo", stay: Stay { first: day(1, 1), last: day(2, 10) } }
     _ = ann.send(Server.housemates.update(house, id, Edit.of(since_january("Bo"), leaving)))
     expect person(ann, house, "Bo").details == leaving
-    ann.send(Server.housemates.remove(house, Seen.of(person(ann, house, "Bo"))))
+    remove(ann, house, "Bo")
     expect ann.send(Server.housemates.list(house)).map(it => it.details.name) == ["Ann"]
   })
 }
@@ -26,9 +26,8 @@ test "the organizer adds a housemate, moves them out and removes them" {
 test "a new name shows in the list and on open bills, but not on a closed one" {
   play(() => {
     elm = elm_street()
-    adding = Server.bills.add(elm.id, february_bill)
-    (closed, open) = (elm.ann.send(adding), elm.ann.send(adding))
-    elm.ann.send(closing(elm.ann, elm.id, closed))
+    open = elm.ann.send(Server.bills.add(elm.id, february_bill))
+    closed = enter_and_close(elm.ann, elm.id, february_bill)
     bo = person(elm.ann, elm.id, "Bo")
     renaming = Edit.of(bo.details, since_january("Bo K"))
     _ = elm.ann.send(Server.housemates.update(elm.id, bo.id, renaming))
@@ -54,7 +53,7 @@ test "two housemates can't have the same name" {
 test "the organizer can't be removed" {
   play(() => {
     (ann, house) = start_house()
-    expect ann.send(Server.housemates.remove(house, Seen.of(person(ann, house, "Ann")))) fails e
+    expect remove(ann, house, "Ann") fails e
       and e.message == "Make someone else the organizer first."
   })
 }

@@ -6,7 +6,7 @@ import ./bills
 import ./invitations
 import ./main { play }
 import ./sample_house {
-  busy_february, closing, elm_street, february_bill, invite, person, since_january,
+  busy_february, closing, elm_street, enter_and_close, february_bill, invite, person, since_january,
 }
 
 test "someone joins and starts a house" with scenarios, test_tabs {
@@ -38,7 +38,7 @@ test "the organizer renames the house and hands it over, but is still owed for o
 
     adding = Server.bills.add(elm.id, february_bill)
     expect elm.ann.send(adding) fails e and e.kind is :forbidden
-    elm.bo.send(closing(elm.bo, elm.id, elm.bo.send(adding)))
+    _ = enter_and_close(elm.bo, elm.id, february_bill)
     tab.click("Bills")
     expect tab.texts(css(".debts h3")) == ["You owe Bo $15.00", "Cy owes you $61.00"]
     expect tab.texts(css(".debts .number")) == ["-$37.00", "$52.00", "$61.00"]

@@ -1,4 +1,3 @@
-import calls { Seen }
 import test_tabs { css }
 import server/scenarios { TestClient }
 import ../share/dates { Stay, day, february }
@@ -6,7 +5,7 @@ import ./account { sign_in_by_form }
 import ./housemates { Details }
 import ./invitations
 import ./main { play }
-import ./sample_house { elm_street, invite, move_in, person, since_january, start_house }
+import ./sample_house { elm_street, invite, move_in, remove, since_january, start_house }
 
 with scenarios
 
@@ -64,7 +63,7 @@ test "the organizer can't wipe someone's nights by removing them and inviting th
   play(() => {
     elm = elm_street()
     elm.cy.send(Server.nights.set_away(elm.id, true, february(1, 2)))
-    elm.ann.send(Server.housemates.remove(elm.id, Seen.of(person(elm.ann, elm.id, "Cy"))))
+    remove(elm.ann, elm.id, "Cy")
     expect first_nights(elm.cy, elm.id) fails e and e.kind is :not_found
     _ = elm.cy.send(Server.invitations.accept(invite(elm.ann, elm.id, since_january("Cy"))))
     expect first_nights(elm.cy, elm.id)[2] == "Cy 001111"

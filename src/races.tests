@@ -5,17 +5,17 @@ import sim
 import tasks
 import server/scenarios { Reply }
 import ../share/bill { Bill }
-import ../share/dates { Stay, day, february }
+import ../share/dates { february }
 import ./account { joined }
 import ./bills
-import ./housemates { Details }
+import ./housemates
 import ./houses
 import ./invitations
 import ./main { play }
 import ./nights
 import ./sample_house {
-  amounts, closing, february_bill, invite, move_in, owed_to, person, remove, settling,
-  since_january, start_house,
+  amounts, closing, enter_and_close, february_bill, invite, move_in, owed_to, person, remove,
+  settling, since_january, since_march, start_house,
 }
 import ./history
 import ./payments
@@ -112,7 +112,7 @@ test "a bill that's added while both of its payers are leaving keeps one, or is 
     (ann, house) = start_house()
     _ = invite(ann, house, since_january("Bo"))
     (me, bo) = (person(ann, house, "Ann"), person(ann, house, "Bo"))
-    from_march = Edit.of(me.details, Details { name: "Ann", stay: Stay { first: day(3, 1) } })
+    from_march = Edit.of(me.details, since_march("Ann"))
     done = race(starts, i => match i {
       0 => ann.post_call(Server.bills.add(house, february_bill))
       1 => ann.post_call(Server.housemates.update(house, me.id, from_march))
@@ -134,8 +134,7 @@ test "two people who settle up at once, in a race with a canceling and a mark, l
   play(() => {
     (ann, house) = start_house()
     bo = move_in(ann, house, since_january("Bo"))
-    (id, bo_id) = (ann.send(Server.bills.add(house, february_bill)), person(ann, house, "Bo").id)
-    ann.send(closing(ann, house, id))
+    (id, bo_id) = (enter_and_close(ann, house, february_bill), person(ann, house, "Bo").id)
     cash = ann.send(Server.transfers.record(house, bo_id, :receiver, 10, ""))
     (anns, bos) = (settling(ann, house, "Bo"), settling(bo, house, "Ann"))
     done = race(starts, i => match i {

@@ -1,5 +1,5 @@
 // What someone keeps of a house once they've been removed from it, and what they lose.
-import calls { Edit, Seen }
+import calls { Edit }
 import test_tabs { css }
 import server/scenarios { TestClient, becomes_true }
 import ../share/bill { Bill }
@@ -13,9 +13,9 @@ import ./main { play }
 import ./nights
 import ./page_steps { open_bill }
 import ./sample_house {
-  ElmStreet, amounts, busy_february, closing, elm_street, february_bill, fixed_bill, invite, mark,
-  move_in, owed_to, person, remove, settling, since_january, since_march, start_house, three_bills,
-  unpaid,
+  ElmStreet, amounts, busy_february, closing, elm_street, enter_and_close, february_bill,
+  fixed_bill, invite, mark, move_in, owed_to, person, remove, settling, since_january, since_march,
+  start_house, three_bills, unpaid,
 }
 import ./payments
 import ./statements
@@ -32,8 +32,7 @@ const march_bill = Bill {
 // Bo and Cy each owe Ann $50 for a closed bill. She has handed the house to Bo, who removed her.
 fn without_ann() -> (ElmStreet, Text) {
   elm = elm_street()
-  id = elm.ann.send(Server.bills.add(elm.id, february_bill))
-  elm.ann.send(closing(elm.ann, elm.id, id))
+  id = enter_and_close(elm.ann, elm.id, february_bill)
   elm.ann.send(Server.houses.hand_over(elm.id, person(elm.ann, elm.id, "Bo").id))
   remove(elm.bo, elm.id, "Ann")
   (elm, id)
@@ -43,8 +42,7 @@ fn without_ann() -> (ElmStreet, Text) {
 fn without_cy() -> (ElmStreet, Text) {
   elm = elm_street()
   elm.bo.send(Server.nights.set_away(elm.id, true, february(1, 14)))
-  id = elm.ann.send(Server.bills.add(elm.id, february_bill))
-  elm.ann.send(closing(elm.ann, elm.id, id))
+  id = enter_and_close(elm.ann, elm.id, february_bill)
   remove(elm.ann, elm.id, "Cy")
   (elm, id)
 }
@@ -265,7 +263,7 @@ test "someone who is removed and invited back can still see and settle what they
     (elm, id) = busy_february()
     elm.ann.send(closing(elm.ann, elm.id, id))
     cy = person(elm.ann, elm.id, "Cy")
-    elm.ann.send(Server.housemates.remove(elm.id, Seen.of(cy)))
+    remove(elm.ann, elm.id, "Cy")
     _ = elm.cy.send(Server.invitations.accept(invite(elm.ann, elm.id, since_january("Cy"))))
     expect unpaid(elm.ann, elm.id).map(it => it.cents) == [3700, 6100]
     expect unpaid(elm.cy, elm.id).map(it => it.cents) == [6100]
@@ -278,7 +276,7 @@ test "someone new gets nothing of a removed housemate's by having the same name"
   play(() => {
     (elm, id) = busy_february()
     elm.ann.send(closing(elm.ann, elm.id, id))
-    elm.ann.send(Server.housemates.remove(elm.id, Seen.of(person(elm.ann, elm.id, "Cy"))))
+    remove(elm.ann, elm.id, "Cy")
     newcomer = joined("Cyril")
     _ = newcomer.send(Server.invitations.accept(invite(elm.ann, elm.id, since_january("Cy"))))
     expect unpaid(newcomer, elm.id).is_empty()
@@ -314,9 +312,9 @@ test "a removed organizer keeps a bill that they're owed but have no share of" w
   play(() => {
     elm = elm_street()
     ann = person(elm.ann, elm.id, "Ann")
-    from_march = Details { name: "Ann", stay: Stay { first: day(3, 1) } }
+    from_march = since_march("Ann")
     _ = elm.ann.send(Server.housemates.update(elm.id, ann.id, Edit.of(ann.details, from_march)))
-    elm.ann.send(closing(elm.ann, elm.id, elm.ann.send(Server.bills.add(elm.id, february_bill))))
+    _ = enter_and_close(elm.ann, elm.id, february_bill)
     elm.ann.send(Server.houses.hand_over(elm.id, person(elm.ann, elm.id, "Bo").id))
     remove(elm.bo, elm.id, "Ann")
     tab = elm.ann.open_tab("/")
@@ -360,7 +358,7 @@ test "someone who is removed loses the calendars or the housemates on their scre
   screen = each("nights?month=2027-02", "housemates")
   play(() => {
     elm = elm_street()
-    elm.ann.send(closing(elm.ann, elm.id, elm.ann.send(Server.bills.add(elm.id, february_bill))))
+    _ = enter_and_close(elm.ann, elm.id, february_bill)
     tab = elm.cy.open_tab("/houses/{elm.id}/{screen}")
     expect tab.has_text(css("main"), "Bo")
     remove(elm.ann, elm.id, "Cy")
@@ -377,7 +375,7 @@ test "someone who is removed loses the bill that's on their screen" with test_ta
   play(() => {
     (elm, id) = busy_february()
     tab = open_bill(elm.cy, elm.id, id)
-    elm.ann.send(Server.housemates.remove(elm.id, Seen.of(person(elm.ann, elm.id, "Cy"))))
+    remove(elm.ann, elm.id, "Cy")
     expect becomes_true(5s, () => tab.is_visible("That isn't one of your houses."))
     expect not tab.screen().contains("$")
     expect elm.cy.send(closing(elm.ann, elm.id, id)) fails e and e.kind is :not_found
@@ -404,9 +402,8 @@ test "someone who has held two places is shown both shares of a closed bill" wit
     until_the_7th = Stay { first: day(1, 1), last: day(2, 7) }
     bo = move_in(ann, house, Details { name: "Bo", stay: until_the_7th })
     code = invite(ann, house, Details { name: "Bo again", stay: Stay { first: day(2, 14) } })
-    id = ann.send(Server.bills.add(house, february_bill))
-    ann.send(closing(ann, house, id))
-    ann.send(Server.housemates.remove(house, Seen.of(person(ann, house, "Bo"))))
+    id = enter_and_close(ann, house, february_bill)
+    remove(ann, house, "Bo")
     _ = bo.send(Server.invitations.accept(code))
 
     // That's 28, 7 and 15 nights, at $3 each.

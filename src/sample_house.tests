@@ -76,15 +76,24 @@ pub fn fixed_bill(utility: Utility, fixed: Amount) -> Bill {
   Bill { ..february_bill, utility, fixed, usage: 0 }
 }
 
+// Returns the bill's id. If it names no payer, it's owed to this organizer.
+pub fn enter_and_close(organizer: TestClient, house: Str, bill: Bill) -> Text {
+  id = organizer.send(Server.bills.add(house, bill))
+  organizer.send(closing(organizer, house, id))
+  id
+}
+
+fn ElmStreet.paid_by(self, bill: Bill, payer: Str) -> Bill {
+  Bill { ..bill, payer_id: person(@ann, @id, payer).id }
+}
+
 // Ann enters a bill that this housemate paid. Returns its id.
 pub fn ElmStreet.enter(self, bill: Bill, payer: Str) -> Text {
-  @ann.send(Server.bills.add(@id, Bill { ..bill, payer_id: person(@ann, @id, payer).id }))
+  @ann.send(Server.bills.add(@id, @paid_by(bill, payer)))
 }
 
 pub fn ElmStreet.enter_and_close(self, bill: Bill, payer: Str) -> Text {
-  id = @enter(bill, payer)
-  @ann.send(closing(@ann, @id, id))
-  id
+  enter_and_close(@ann, @id, @paid_by(bill, payer))
 }
 
 pub data ThreeBills { electricity: Text, gas: Text, internet: Text }

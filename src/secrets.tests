@@ -17,7 +17,8 @@ import ./payments
 import ./statements
 import ./transfers
 import ./sample_house {
-  closing, february_bill, invite, move_in, person, remove, settling, since_january, start_house,
+  closing, enter_and_close, february_bill, invite, move_in, person, remove, settling, since_january,
+  start_house,
 }
 
 with scenarios
@@ -151,14 +152,12 @@ test "someone who was removed can't tell who lives there, or their nights or oth
   set_time_limit(5m)
   two_worlds.run(play, worlds => {
     cast = Cast()
-    kept = cast.ann.send(Server.bills.add(cast.house, february_bill))
-    cast.ann.send(closing(cast.ann, cast.house, kept))
+    kept = enter_and_close(cast.ann, cast.house, february_bill)
     remove(cast.ann, cast.house, "Di")
     _ = move_in(cast.ann, cast.house, since_january("Ed"))
     _ = worlds.secretly(owner: cast.ann, outsiders: cast.outsiders(), () => {
       remove(cast.ann, cast.house, "Ed")
-      hidden = cast.ann.send(Server.bills.add(cast.house, Bill { ..february_bill, utility: :gas }))
-      cast.ann.send(closing(cast.ann, cast.house, hidden))
+      _ = enter_and_close(cast.ann, cast.house, Bill { ..february_bill, utility: :gas })
       cast.ann_is_away(february(6, 7))
     })
 
@@ -178,8 +177,7 @@ test "not even the organizer can tell two people's settlement from their marking
     cast = Cast()
     ed = move_in(cast.ann, cast.house, since_january("Ed"))
     [di_id, ed_id] = ["Di", "Ed"].map(name => person(cast.ann, cast.house, name).id) else never
-    id = cast.ann.send(Server.bills.add(cast.house, Bill { ..february_bill, payer_id: ed_id }))
-    cast.ann.send(closing(cast.ann, cast.house, id))
+    id = enter_and_close(cast.ann, cast.house, Bill { ..february_bill, payer_id: ed_id })
     _ = worlds.secretly_either(
       owner: ed,
       outsiders: [cast.ann, cast.mal, anonymous()],
@@ -203,8 +201,7 @@ test "not even the organizer can tell who marked a share as paid, or when" {
     cast = Cast()
     ed = move_in(cast.ann, cast.house, since_january("Ed"))
     [di_id, ed_id] = ["Di", "Ed"].map(name => person(cast.ann, cast.house, name).id) else never
-    id = cast.ann.send(Server.bills.add(cast.house, Bill { ..february_bill, payer_id: ed_id }))
-    cast.ann.send(closing(cast.ann, cast.house, id))
+    id = enter_and_close(cast.ann, cast.house, Bill { ..february_bill, payer_id: ed_id })
     marking = Server.payments.set_paid(cast.house, id, di_id, true)
     _ = worlds.secretly_either(
       owner: ed,

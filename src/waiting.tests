@@ -1,17 +1,16 @@
 // The mark on a share whose place nobody has taken, which counts as home on every night.
 import test_tabs { BrowserTab, css }
 import server/scenarios { TestClient, becomes_true }
-import ../share/dates { Stay, day, february }
+import ../share/dates { february }
 import ./account { joined }
 import ./bills
-import ./housemates { Details }
 import ./invitations
 import ./main { play }
 import ./nights
 import ./statements
 import ./page_steps { closing_question, open_bill, usual_closing_question }
 import ./sample_house {
-  closing, february_bill, invite, move_in, remove, since_january, start_house,
+  closing, february_bill, invite, move_in, remove, since_january, since_march, start_house,
 }
 
 with scenarios, test_tabs
@@ -81,7 +80,7 @@ test "everyone sees the marks, and the question names only those who share the b
   play(() => {
     pair = Pair()
     for name in ["Cy", "Di"] { _ = invite(pair.ann, pair.house, since_january(name)) }
-    _ = invite(pair.ann, pair.house, Details { name: "Ed", stay: Stay { first: day(3, 1) } })
+    _ = invite(pair.ann, pair.house, since_march("Ed"))
     expect shares(open_bill(pair.bo, pair.house, pair.bill)) == [
       "A Ann $47.50",
       "B Bo $7.50",

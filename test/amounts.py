@@ -3,7 +3,7 @@
 from pathlib import Path
 
 from chromium import tab_of
-from served import ann, call, gas_bill, settle, signed_in_server
+from served import add_and_close, ann, call, gas_bill, settle, signed_in_server
 
 MISDRAWN = Path(__file__).with_name("misdrawn.js").read_text()
 
@@ -33,14 +33,6 @@ def look_at_dialog(button):
     tab.run("document.querySelector('dialog[open]').requestClose()")
 
 
-def add_bill(first, last, amount, is_closed=True):
-    bill_id = call("bills/add", house_id=house, bill=gas_bill(first, last, amount))
-    if is_closed:
-        review = call("statements/one", house_id=house, id=bill_id)["stage"]["open"]
-        call("bills/close", house_id=house, id=bill_id, seen=review)
-    return bill_id
-
-
 def add_lodger(name, first):
     return call("housemates/add", house_id=house, details={"name": name, "stay": {"first": first}})
 
@@ -60,12 +52,12 @@ with signed_in_server(), tab_of(ann) as tab:
 
         # Ann's nights in January cost the most that may not wrap, and her one in February the most of all.
         bills = [
-            add_bill("2020-01-01", "2020-01-10", 4_999),
-            add_bill("2020-02-01", "2020-02-01", 1_000_000, is_closed=False),
-            add_bill("2020-04-01", "2020-04-30", 1_000_000),
-            add_bill("2020-02-02", "2020-02-03", 1_000_000),
+            add_and_close(house, "2020-01-01", "2020-01-10", 4_999),
+            call("bills/add", house_id=house, bill=gas_bill("2020-02-01", "2020-02-01", 1_000_000)),
+            add_and_close(house, "2020-04-01", "2020-04-30", 1_000_000),
+            add_and_close(house, "2020-02-02", "2020-02-03", 1_000_000),
         ]
-        marked = add_bill("2020-03-01", "2020-03-01", 1_000_000)
+        marked = add_and_close(house, "2020-03-01", "2020-03-01", 1_000_000)
         call("payments/set_paid", house_id=house, bill_id=marked, debtor_id=bo, is_paid=True)
         for _ in range(12):
             pay(bo, "sender")

@@ -115,6 +115,7 @@ def add_and_close(house, first, last, amount=100):
     review = call("statements/one", house_id=house, id=bill_id)["stage"]["open"]
     assert sum(cents for _, cents in review["amounts"]) == 200 * amount
     call("bills/close", house_id=house, id=bill_id, seen=review)
+    return bill_id
 
 
 def settle(house, card, browser=ann):
