@@ -13,7 +13,7 @@ import ../share/dates { Period }
 import ../share/split { Share, Sharer }
 import ./comparisons { SavedBill }
 import ./ledger
-import ./rows { House, Housemate, Payee }
+import ./rows { House, Housemate }
 import ./state { State }
 
 // Someone who has a place in a house. `id` is their id as a housemate, which isn't their
@@ -278,13 +278,13 @@ pub fn visible_part(db: State, viewer: BillViewer, sharer: Sharer, period: Perio
 
 // ## Bills
 
-// The shares have whole calendars, so pass one through `visible_part` before showing it. Only a
-// closed bill has a payee.
+// The shares have whole calendars, so pass one through `visible_part` before showing it. An open
+// bill has no `closed_payer`, since its shares aren't owed to anyone yet.
 pub type DividedBill {
   pub readonly id: Text,
   pub readonly bill: Bill,
   pub readonly shares: List<Share>,
-  pub readonly payee: Payee?,
+  pub readonly closed_payer: Party?,
 }
   claim @shares.sum(share => share.charge.total()) == @bill.total()
 
@@ -294,7 +294,7 @@ pub fn DividedBill.share_of(self, housemate_id: Str) -> Share? {
 
 pub spec fn DividedBill.is_as_saved(self, db: State, house_id: Str) -> Bool {
   ledger.has_bill(db, house_id, @id, @bill, @shares)
-    and @payee == ledger.closed_bill(db, house_id, @id)?.payee
+    and @closed_payer == ledger.closed_bill(db, house_id, @id)?.payer
 }
 
 fn current_shares(db: State, viewer: Viewer, bill: Bill) -> List<Share> {
@@ -338,16 +338,16 @@ fn find_bill(db: State, viewer: BillViewer, id: Str) -> DividedBill? {
 
   if db.closed_bills.get((viewer.house_id, id)) is some(stored) {
     closed = open(stored, viewer.reader)
-    return DividedBill { id, bill: closed.bill, shares: closed.shares, payee: closed.payee }
+    return DividedBill { id, bill: closed.bill, shares: closed.shares, closed_payer: closed.payer }
   }
 
   place = try viewer.place
   bill = open(try db.open_bills.get((viewer.house_id, id)), viewer.reader).bill
-  DividedBill { id, bill, shares: current_shares(db, place, bill), payee: none }
+  DividedBill { id, bill, shares: current_shares(db, place, bill), closed_payer: none }
 }
 
-fn BillViewer.shares_or_is_owed(self, db: State, shares: [Share], payee: Payee) -> Bool {
-  @has_held(db, payee.id) or shares.any(share => @has_held(db, share.sharer.id))
+fn BillViewer.shares_or_is_owed(self, db: State, shares: [Share], payer: Party) -> Bool {
+  @has_held(db, payer.id) or shares.any(share => @has_held(db, share.sharer.id))
 }
 
 // Someone's list of houses asks this of each that they've left, so it copies no bill.
@@ -370,7 +370,7 @@ fn is_own_closed_bill(db: State, viewer: BillViewer, id: Str) -> Bool {
   }
 
   is_own = db.closed_bills.read((viewer.house_id, id), stored => {
-    stored.read(viewer.reader) is some(it) and viewer.shares_or_is_owed(db, it.shares, it.payee)
+    stored.read(viewer.reader) is some(it) and viewer.shares_or_is_owed(db, it.shares, it.payer)
   })
 
   is_own == true
@@ -388,14 +388,14 @@ fn visible_bill(db: State, viewer: BillViewer, id: Str) -> DividedBill? {
   claim (result is not none) == viewer.may_see(db, id)
 
   found = try find_bill(db, viewer, id)
-  if found.payee is some(payee) and viewer.shares_or_is_owed(db, found.shares, payee) {
+  if found.closed_payer is some(payer) and viewer.shares_or_is_owed(db, found.shares, payer) {
     return found
   }
 
   place = try viewer.place
   proof ledger.residents_have_shares(db, viewer.house_id, found.bill, found.shares, place.id)
-  is_payer = found.payee is none and found.bill.payer_id == place.id
-  if place.is_organizer or is_payer or found.share_of(place.id) is not none { found } else { none }
+  has_paid = found.closed_payer is none and found.bill.payer_id == place.id
+  if place.is_organizer or has_paid or found.share_of(place.id) is not none { found } else { none }
 }
 
 pub fn divided_bill(db: State, viewer: BillViewer, id: Str) -> DividedBill {
@@ -477,11 +477,11 @@ fn saved_bill(db: State, viewer: BillViewer, id: Str) -> Bill? {
 }
 
 // Who paid a bill, unless it's open and names nobody.
-pub fn payer(db: State, viewer: BillViewer, divided: DividedBill) -> Payee? {
-  if divided.payee is not none { return divided.payee }
+pub fn payer(db: State, viewer: BillViewer, divided: DividedBill) -> Party? {
+  if divided.closed_payer is not none { return divided.closed_payer }
   id = try divided.bill.payer_id
   saved = db.housemates.get((viewer.house_id, id)) else panic("an open bill's payer lives there")
-  Payee { id, name: saved.name }
+  Party { id, name: saved.name }
 }
 
 // The place that whoever paid each utility's last entered bill has now, if they have one.
@@ -495,7 +495,7 @@ pub fn last_payers(db: State, organizer: Viewer) -> Map<Utility, Text?> {
 
   closed_ones = db.closed_bills.all().under(organizer.house_id).map(row => {
     closed = open(row.value(), organizer.reader)
-    (row.key().1, closed.bill.utility, some(closed.payee.id))
+    (row.key().1, closed.bill.utility, some(closed.payer.id))
   })
 
   // Ids sort in the order that they were made, and a bill keeps its own when it's closed.
@@ -557,14 +557,14 @@ pub fn open_bills_have_sharers(db: State, organizer: Viewer) -> Bool {
 
 // Whether the viewer is the one who owes this share, or the one who is owed it.
 pub fn is_party(db: State, viewer: BillViewer, divided: DividedBill, debtor_id: Str) -> Bool {
-  viewer.has_held(db, debtor_id) or is_payee(db, viewer, divided)
+  viewer.has_held(db, debtor_id) or is_payer(db, viewer, divided)
 }
 
-fn is_payee(db: State, viewer: BillViewer, divided: DividedBill) -> Bool {
-  divided.payee is some(payee) and viewer.has_held(db, payee.id)
+fn is_payer(db: State, viewer: BillViewer, divided: DividedBill) -> Bool {
+  divided.closed_payer is some(payer) and viewer.has_held(db, payer.id)
 }
 
 // Someone who has been removed may have been an intruder, so they can't say that they've paid.
 pub fn may_mark_paid(db: State, viewer: BillViewer, divided: DividedBill, debtor_id: Str) -> Bool {
-  is_payee(db, viewer, divided) or (viewer.place is not none and viewer.has_held(db, debtor_id))
+  is_payer(db, viewer, divided) or (viewer.place is not none and viewer.has_held(db, debtor_id))
 }

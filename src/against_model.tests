@@ -118,9 +118,9 @@ fn LiveHouse.expect_bills(self, plain: PlainHouse, viewer: Who) {
   (client, visible) = (@clients[Int(viewer)], plain.bills_seen_by(viewer))
   listed = client.send(Server.statements.list(@id)).sorted_by(it => it.id)
   expect listed.map(it => it.payer_name)
-    == visible.map(it => (it.payee else it.payer).map(who => Text(who.label)))
+    == visible.map(it => (it.closed_payer else it.payer).map(who => Text(who.label)))
   expect listed.map(it => (it.id, Bill { ..it.bill, payer_id: none }, it.is_closed))
-    == visible.map(it => (it.id, bill_of(it.charges), it.payee is not none))
+    == visible.map(it => (it.id, bill_of(it.charges), it.closed_payer is not none))
   for i, bill in visible {
     shares = plain.shares(bill)
     expect listed[i].my_share == shares.first_where(it => it.belongs_to(viewer))?.cents

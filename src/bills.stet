@@ -4,10 +4,11 @@ import time
 import server/backend { Tx, User }
 import server/private_rows { Private }
 import ../share/bill { Bill, Utility }
+import ../share/lines { Party }
 import ./access { Viewer }
 import ./comparisons
 import ./ledger
-import ./rows { ClosedBill, OpenBill, Payee }
+import ./rows { ClosedBill, OpenBill }
 import ./state { State }
 import ./statements { Review }
 
@@ -103,10 +104,10 @@ export mutation close(
   // They're owed to the payer that the organizer saw, or to whoever closed it if there was none.
   claim if succeeds {
     ledger.closed_bill(db, house_id, id) is some(saved)
-      and db.housemates.row((house_id, saved.payee.id))?.name == saved.payee.name
+      and db.housemates.row((house_id, saved.payer.id))?.name == saved.payer.name
       and match seen.value.bill.payer_id {
-        some(payer_id) => saved.payee.id == payer_id
-        none => ledger.holds_place(db, house_id, saved.payee.id, user.id)
+        some(payer_id) => saved.payer.id == payer_id
+        none => ledger.holds_place(db, house_id, saved.payer.id, user.id)
       }
   }
 
@@ -126,10 +127,10 @@ export mutation close(
   prove ledger.has_bill(db, house_id, id, bill, divided.shares)
   db.open_bills.remove((house_id, id))
   payer_id = bill.payer_id else organizer.id
-  payee = Payee { id: payer_id, name: access.housemate(db, organizer, payer_id).name }
+  payer = Party { id: payer_id, name: access.housemate(db, organizer, payer_id).name }
 
   // allow(slow-guard): It adds up one share for each housemate, once.
-  closed = ClosedBill { bill, shares: divided.shares, payee }
+  closed = ClosedBill { bill, shares: divided.shares, payer }
   spec was = closed
   db.closed_bills.insert((house_id, id), Private(house_id, closed))
   prove db.closed_bills.row((house_id, id)) is some(row) and row.owner == house_id

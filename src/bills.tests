@@ -99,7 +99,7 @@ test "a bill is never left with nobody to pay it" {
   })
 }
 
-test "a bill can't be moved to nights when nobody lived there, or have its only payer removed" {
+test "a bill can't be moved to nights when nobody lived there, or have its only sharer removed" {
   play(() => {
     (ann, house) = start_house()
     new_years_eve: Day = day(1, 1).plus_days(-1) else never

@@ -34,7 +34,7 @@ fn find_debt(db: State, viewer: BillViewer, source: LineKey) -> Debt? {
         source,
         reason: :share(closed.bill.utility, closed.bill.period),
         debtor: Party { id: debtor_id, name: share.sharer.name },
-        creditor: Party { id: closed.payee.id, name: closed.payee.name },
+        creditor: Party { id: closed.payer.id, name: closed.payer.name },
         cents: share.charge.total(),
       })
     })
@@ -84,7 +84,7 @@ spec fn has_share(
   sources: [LineKey],
 ) -> Bool {
   closed = ledger.closed_bill(db, viewer.house_id, bill_id) else return true
-  is_own = viewer.is_holder(db, closed.payee.id) or viewer.is_holder(db, debtor_id)
+  is_own = viewer.is_holder(db, closed.payer.id) or viewer.is_holder(db, debtor_id)
   if is_own and closed.shares.any(it => it.sharer.id == debtor_id) {
     sources.has(:share(bill_id, debtor_id))
   }
@@ -113,8 +113,8 @@ fn own_shares_of(db: State, viewer: BillViewer, bill_id: Str) -> List<LineKey> {
 
   ids = db.closed_bills.read((viewer.house_id, bill_id), stored => {
     closed = stored.read(viewer.reader) else panic("a row is private to the house in its key")
-    is_payee = viewer.is_holder(db, closed.payee.id)
-    closed.shares.map(it => copy it.sharer.id).filter(id => is_payee or viewer.is_holder(db, id))
+    is_payer = viewer.is_holder(db, closed.payer.id)
+    closed.shares.map(it => copy it.sharer.id).filter(id => is_payer or viewer.is_holder(db, id))
   })
 
   (ids else []).map(id => LineKey.share(bill_id, id))

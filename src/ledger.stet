@@ -155,7 +155,7 @@ pub spec fn is_own_closed_bill(db: State, house_id: Str, account: Str, id: Str) 
   opaque
 
   closed = closed_bill(db, house_id, id) else return false
-  is_own_place(db, house_id, account, closed.payee.id)
+  is_own_place(db, house_id, account, closed.payer.id)
     or closed.shares.any(share => is_own_place(db, house_id, account, share.sharer.id))
 }
 
@@ -205,7 +205,7 @@ pub spec fn has_sharer(db: State, key: (Text, Text)) -> Bool {
 
 // A closed bill has its own copy of its payer's name.
 pub spec fn payer_name(db: State, house_id: Str, id: Str) -> Text? {
-  if closed_bill(db, house_id, id) is some(closed) { return closed.payee.name }
+  if closed_bill(db, house_id, id) is some(closed) { return closed.payer.name }
   bill = try open_bill(db, house_id, id)
   housemate = try db.housemates.row((house_id, try bill.payer_id))
   housemate.name
@@ -339,7 +339,7 @@ pub spec fn debt(db: State, house_id: Str, source: LineKey) -> Debt? {
         source,
         reason: :share(closed.bill.utility, closed.bill.period),
         debtor: Party { id: debtor_id, name: share.sharer.name },
-        creditor: Party { id: closed.payee.id, name: closed.payee.name },
+        creditor: Party { id: closed.payer.id, name: closed.payer.name },
         cents: share.charge.total(),
       }
     }

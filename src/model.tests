@@ -41,7 +41,7 @@ pub data PlainBill {
   id: Text,
   charges: Charges,
   payer: Who?,
-  payee: Who? = none,
+  closed_payer: Who? = none,
   kept: List<PlainShare> = [],
   paid: Set<Who> = Set(),
 }
@@ -84,7 +84,7 @@ pub fn PlainHouse.sleepers(self, who: Who, night: Int) -> Int {
 }
 
 pub fn PlainHouse.shares(self, bill: PlainBill) -> List<PlainShare> {
-  if bill.payee is not none { return bill.kept }
+  if bill.closed_payer is not none { return bill.kept }
   var shares = List<PlainShare>()
   for who in @stays.keys() {
     lived = bill.charges.span.nights().filter(night => @lives(who, night))
@@ -125,7 +125,7 @@ fn deal(edit shares: [PlainShare], cents: Int, weight: fn(PlainShare) -> Int) {
 pub fn PlainHouse.bills_seen_by(self, who: Who) -> List<PlainBill> {
   @bills.filter(
     bill => who == @organizer
-      or bill.payee == who
+      or bill.closed_payer == who
       or bill.payer == who
       or @shares(bill).any(it => it.belongs_to(who))
   )
@@ -171,7 +171,7 @@ pub fn PlainHouse.is_listed_for(self, who: Who) -> Bool {
 }
 
 pub fn PlainBill.is_due(self, debtor: Who) -> Bool {
-  @payee != debtor and @kept.any(share => share.who == debtor and share.cents > 0)
+  @closed_payer != debtor and @kept.any(share => share.who == debtor and share.cents > 0)
 }
 
 pub fn PlainHouse.history_of(self, who: Who) -> List<PlainTransfer> {
@@ -184,11 +184,11 @@ pub data PlainLine { name: Text, cents: Int }
 pub fn PlainHouse.cards_of(self, who: Who) -> Map<Person, List<PlainLine>> {
   var debts = List<(Text, Person, Person, Int)>()
   for bill in @bills {
-    payee = bill.payee else continue
+    payer = bill.closed_payer else continue
     for share in bill.kept {
       if not bill.is_due(share.who) or bill.paid.has(share.who) { continue }
       debtor = Person { who: share.who, holder: share.holder }
-      debts.push(("{bill.id} {share.who.label}", debtor, Person { who: payee }, share.cents))
+      debts.push(("{bill.id} {share.who.label}", debtor, Person { who: payer }, share.cents))
     }
   }
 
@@ -349,13 +349,14 @@ pub fn PlainHouse.after(self, actor: Who, action: Action, id: Str) -> PlainHouse
     return none
   }
 
-  open = @bills.find_where(bill => bill.id == id and bill.payee is none)
+  open = @bills.find_where(bill => bill.id == id and bill.closed_payer is none)
   var next = PlainHouse { ..self, steps: @steps + 1 }
   match action {
     :set_away(span, is_away) => for night in span.nights() { next.away[(actor, night)] = is_away }
     :set_guests(span, count) => for night in span.nights() { next.guests[(actor, night)] = count }
     :set_stay(who, span) => next.stays[who] = span
-    :remove(who) => if who == @organizer or @bills.any(it => it.payee is none and it.payer == who) {
+    :remove(who) => if who == @organizer
+        or @bills.any(it => it.closed_payer is none and it.payer == who) {
       return none
     } else {
       next = next.after_waiting(who, :nobody(@steps))
@@ -379,11 +380,15 @@ pub fn PlainHouse.after(self, actor: Who, action: Action, id: Str) -> PlainHouse
     :delete => _ = next.bills.remove(try open)
     :close => {
       bill = @bills[try open]
-      next.bills[try open] = PlainBill { ..bill, payee: bill.payer else actor, kept: @shares(bill) }
+      next.bills[try open] = PlainBill {
+        ..bill,
+        closed_payer: bill.payer else actor,
+        kept: @shares(bill),
+      }
     }
     :set_paid(debtor, is_paid) => {
       edit bill = next.bills[try @bills.find_where(it => it.id == id)]
-      may_say = bill.payee == actor
+      may_say = bill.closed_payer == actor
         or (actor == debtor and @has_joined(actor) and bill.kept.any(it => it.belongs_to(actor)))
       if not bill.is_due(debtor) or not may_say { return none }
       name = "{id} {debtor.label}"
@@ -400,7 +405,7 @@ pub fn PlainHouse.after(self, actor: Who, action: Action, id: Str) -> PlainHouse
         next.transfers.push(PlainTransfer {
           id: name,
           sender: Person { who: debtor, holder: share.holder },
-          receiver: Person { who: try bill.payee },
+          receiver: Person { who: try bill.closed_payer },
           cents: share.cents,
           covered: none,
           recorder: actor,

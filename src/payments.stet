@@ -8,12 +8,12 @@ import ./ledger
 import ./rows { Mark, Marking, Side }
 import ./state { State }
 
-// Nothing is due on an open bill, on a share of nothing, or from the payee themselves.
+// Nothing is due on an open bill, on a share of nothing, or from the payer themselves.
 pub type Payment = not_due | unpaid | paid
 
 pub fn status(db: State, viewer: BillViewer, divided: DividedBill, share: Share) -> Payment {
-  payee = divided.payee else return :not_due
-  if not balances.is_due(db, viewer.house_id, share.sharer.id, payee.id, share.charge.total()) {
+  payer = divided.closed_payer else return :not_due
+  if not balances.is_due(db, viewer.house_id, share.sharer.id, payer.id, share.charge.total()) {
     return :not_due
   }
 

@@ -104,7 +104,7 @@ test "a bill that's closed while someone joins has their mark, or stays open for
   })
 }
 
-test "a bill that's added while both of its payers are leaving keeps one, or is refused" (
+test "a bill that's added while both of its sharers are leaving keeps one, or is refused" (
   starts: [Milliseconds; 3],
 ) {
   set_time_limit(5m)

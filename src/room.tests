@@ -3,7 +3,7 @@ import server/private_rows { Private }
 import ../share/dates { Stay, day }
 import ../share/lines { LineKey, Party }
 import ../share/split { sharer }
-import ./rows { ClosedBill, House, Housemate, OpenBill, Payee, Purpose, Stamp, Transfer }
+import ./rows { ClosedBill, House, Housemate, OpenBill, Purpose, Stamp, Transfer }
 import ./sample_house { february_bill }
 
 const open_row = Private("elm", OpenBill { bill: february_bill })
@@ -38,7 +38,7 @@ test "a house takes bills up to its limit of shares, and no further" {
 test "a house that's at or over its limit can still close and delete its bills" {
   full = house_with(each(300, 400))
   shares = split.split(3_000, 12_000, List.filled(100, sharer("a")))
-  closed = ClosedBill { bill: february_bill, shares, payee: Payee { id: "0", name: "Bo" } }
+  closed = ClosedBill { bill: february_bill, shares, payer: Party { id: "0", name: "Bo" } }
   expect has_room(full, db => db.open_bills.remove(("elm", "0")))
   expect has_room(full, db => {
     db.open_bills.remove(("elm", "0"))

@@ -61,12 +61,13 @@ pub NightIndexes is store.Indexes<(Text, Text, Date), Private<Night>> {
 // An open bill's shares aren't saved, since they follow the calendars.
 pub data OpenBill { bill: Bill }
 
-// The housemate who paid a closed bill, and so is owed its shares.
-pub data Payee { id: Text, name: Text }
-
 // This has its own copy of every name and calendar, so nothing that happens later can change it.
-pub data ClosedBill { bill: Bill, shares: List<Share>, payee: Payee }
+// `payer` is owed its shares. If `bill` names nobody, that's whoever closed it.
+pub data ClosedBill { bill: Bill, shares: List<Share>, payer: Party }
   where shares.sum(share => share.charge.total()) == bill.total()
+
+// The first releases called the payer the payee, and saved rows keep that name.
+pub ClosedBill is store.Row { payer as "payee" }
 
 // A share has a calendar, so it counts once for each 31 nights of its bill, or part of that.
 pub fn room_for_shares(count: Int, period: Period) -> Int {

@@ -166,10 +166,10 @@ fn house_has_sharers(db: State, house_id: Str) -> Bool {
 pub fn only_own_paid_shares(before: State, after: State, account: Str) -> Bool {
   after.paid_shares.all_changes(before.paid_shares, ((house_id, bill_id, debtor_id), _, _) => {
     stored = before.closed_bills.get((house_id, bill_id)) else return false
-    payee_id = stored.read(private_rows.read_as(house_id))?.payee.id else return false
-    if before.past_places.get((house_id, payee_id)) == account { return true }
+    payer_id = stored.read(private_rows.read_as(house_id))?.payer.id else return false
+    if before.past_places.get((house_id, payer_id)) == account { return true }
     ((_, id), _) = before.place_of(account, house_id) else return false
-    id == debtor_id or id == payee_id or before.past_places.get((house_id, debtor_id)) == account
+    id == debtor_id or id == payer_id or before.past_places.get((house_id, debtor_id)) == account
   })
 }
 
@@ -183,8 +183,8 @@ pub fn marks_name_their_makers(before: State, after: State, account: Str) -> Boo
     mark = now else return true
     side = mark.open().by else return false
     stored = before.closed_bills.get((house_id, bill_id)) else return false
-    payee_id = stored.read(private_rows.read_as(house_id))?.payee.id else return false
-    id = if side == :sender { debtor_id } else { payee_id }
+    payer_id = stored.read(private_rows.read_as(house_id))?.payer.id else return false
+    id = if side == :sender { debtor_id } else { payer_id }
     before.past_places.get((house_id, id)) == account
       or (before.place_of(account, house_id) is some(((_, own_id), _)) and own_id == id)
   })
@@ -250,7 +250,7 @@ fn places_in(db: State, house_id: Str, source: LineKey) -> (Text, Text)? {
 
   match source {
     :share(bill_id, debtor_id) => try db.closed_bills.read((house_id, bill_id), stored => {
-      stored.read(private_rows.read_as(house_id)).map(it => (copy debtor_id, copy it.payee.id))
+      stored.read(private_rows.read_as(house_id)).map(it => (copy debtor_id, copy it.payer.id))
     })
     :payment(id) => transfer_in(house_id, db.transfers.get((house_id, id)))
       .map(it => (copy it.receiver.id, copy it.sender.id))

@@ -4,7 +4,7 @@ import ../share/bill { Bill }
 import ../share/dates { Day, Period, Stay, day }
 import ../share/lines { Party }
 import ../share/split { Share, sharer }
-import ./rows { Marking, Payee, Place, Side, Stamp }
+import ./rows { Marking, Place, Side, Stamp }
 import ./sample_house { february_bill }
 
 const elm = House { name: "Elm Street", currency: :usd, organizer: "ann" }
@@ -13,12 +13,12 @@ fn housemate(place: Place, since_month: Int = 1) -> Housemate {
   Housemate { name: "Someone", stay: Stay { first: day(since_month, 1) }, place }
 }
 
-fn closed_bill(letters: Str, payee_id: Str = "a") -> Private<ClosedBill> {
+fn closed_bill(letters: Str, payer_id: Str = "a") -> Private<ClosedBill> {
   whole = Share { sharer: sharer(letters), charge: :even(15_000) }
   Private("elm", ClosedBill {
     bill: february_bill,
     shares: [whole],
-    payee: Payee { id: payee_id, name: "Ann" },
+    payer: Party { id: payer_id, name: "Ann" },
   })
 }
 
@@ -174,7 +174,7 @@ test "someone who has been removed can only say whether they've been paid" {
   var before = sample_state()
   before.past_places.insert(("elm", "h"), "di")
   before.past_places.insert(("elm", "e"), "ed")
-  before.closed_bills.insert(("elm", "eds"), closed_bill("h", payee_id: "e"))
+  before.closed_bills.insert(("elm", "eds"), closed_bill("h", payer_id: "e"))
   account = each("di", "ed")
   is_recorded = is_allowed_from(before, account, db => {
     db.paid_shares.put(("elm", "eds", "h"), mark(if account == "di" { :sender } else { :receiver }))

@@ -63,7 +63,7 @@ export query list(user: User, db: State, house_id: Text) -> List<ListedBill> {
     bill: divided.bill,
     payer_name: access.payer(db, viewer, divided)?.name,
     my_share: own_cents(db, viewer, divided.shares),
-    is_closed: divided.payee is not none,
+    is_closed: divided.closed_payer is not none,
   })
 }
 
@@ -177,7 +177,7 @@ pub fn statement_of(db: State, viewer: BillViewer, divided: DividedBill) -> Stat
     shares: divided.shares.map(share => {
       shown(db, viewer, divided, share, payments.status(db, viewer, divided, share))
     }),
-    stage: if divided.payee is none { :open(review_of(divided)) } else { :closed },
+    stage: if divided.closed_payer is none { :open(review_of(divided)) } else { :closed },
     comparison: comparisons.with_one_before(divided.bill, access.saved_bills(db, viewer)),
   }
 }
@@ -200,7 +200,7 @@ spec fn reports(shown_shares: [ShownShare], shares: [Share]) -> Bool {
 
 spec fn shows_payment(db: State, house_id: Str, bill_id: Str, share: ShownShare) -> Bool {
   closed = ledger.closed_bill(db, house_id, bill_id) else return share.payment == :not_due
-  is_payers = ledger.holder(db, house_id, share.id) == ledger.holder(db, house_id, closed.payee.id)
+  is_payers = ledger.holder(db, house_id, share.id) == ledger.holder(db, house_id, closed.payer.id)
   if is_payers or share.charge.total() == 0 { return share.payment == :not_due }
   share.payment
     == if ledger.is_cleared(db, house_id, :share(bill_id, share.id)) { :paid } else { :unpaid }
