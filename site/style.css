@@ -110,8 +110,8 @@ button.night:enabled:hover { box-shadow: inset 0 0 0 1.5px var(--primary-text) }
 button.night:enabled[aria-pressed=true] { box-shadow: inset 0 0 0 3px var(--primary-text) }
 .night .date { font-size: .85rem; font-weight: 600; white-space: nowrap }
 .night[aria-current] .date { padding-inline: .45rem; border-radius: 1rem; color: var(--primary-foreground); background: var(--primary) }
-.marks { display: flex; gap: .25rem; align-items: center }
-.marks svg { flex: none; width: .9rem; height: .9rem }
+.night-icons { display: flex; gap: .25rem; align-items: center }
+.night-icons svg { flex: none; width: .9rem; height: .9rem }
 .guests { padding-inline: .3rem; border-radius: 1rem; font-size: .72rem; font-weight: 700; color: var(--guest-text); background: var(--guest) }
 .legend { display: flex; flex-wrap: wrap; gap: .4rem 1.1rem; font-size: .85rem; color: var(--muted-foreground) }
 .legend > span { display: flex; gap: .4rem; align-items: center }
@@ -121,7 +121,7 @@ button.night:enabled[aria-pressed=true] { box-shadow: inset 0 0 0 3px var(--prim
   .weeks { gap: .15rem }
   .night { min-height: 3.1rem; padding: .25rem }
   .night .date { font-size: .72rem }
-  .marks { gap: .1rem }
+  .night-icons { gap: .1rem }
 }
 
 /* Signing in */

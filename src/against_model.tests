@@ -144,7 +144,7 @@ fn LiveHouse.expect_bills(self, plain: PlainHouse, viewer: Who) {
         bill.paid.has(it.who) or plain.settled.has("{bill.id} {it.who.label}"),
       )
     )
-    expect shown.map(it => it.is_waiting) == shares.map(it => it.is_marked)
+    expect shown.map(it => it.is_waiting) == shares.map(it => it.is_waiting)
     if not plain.has_joined(viewer) {
       expect shown.map(it => it.calendar.lived())
         == shares.map(it => if it.belongs_to(viewer) { it.lived } else { 0 })

@@ -125,7 +125,7 @@ pub fn is_cleared(db: State, viewer: BillViewer, source: LineKey) -> Bool {
   claim result == ledger.is_cleared(db, viewer.house_id, source)
 
   db.is_settled(viewer.house_id, source) or match source {
-    :share(bill_id, debtor_id) => db.paid_shares.has((viewer.house_id, bill_id, debtor_id))
+    :share(bill_id, debtor_id) => db.marks.has((viewer.house_id, bill_id, debtor_id))
     :payment(id) => find_transfer(db, viewer, id) is some(it) and it.reversed is not none
   }
 }
@@ -165,7 +165,7 @@ pub fn mark(db: State, viewer: BillViewer, source: LineKey) -> (Marking, Line)? 
   }
 
   :share(bill_id, debtor_id) = source else return none
-  saved = try db.paid_shares.get((viewer.house_id, bill_id, debtor_id))
+  saved = try db.marks.get((viewer.house_id, bill_id, debtor_id))
   (saved.open(), try line(db, viewer, source))
 }
 
@@ -183,7 +183,7 @@ pub fn mark_ids(db: State, viewer: BillViewer) -> List<(Text, LineKey)> {
     }
   }
 
-  db.paid_shares.all().under(viewer.house_id).keys().filter_map(((_, bill_id, debtor_id)) => {
+  db.marks.all().under(viewer.house_id).keys().filter_map(((_, bill_id, debtor_id)) => {
     source = LineKey.share(bill_id, debtor_id)
     mark(db, viewer, source).map(((marking, _)) => (marking.id, source))
   })

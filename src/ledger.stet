@@ -90,7 +90,7 @@ pub spec fn closed_bill(db: State, house_id: Str, id: Str) -> ClosedBill? {
 }
 
 // Whether this is someone who lived there then, with their own name and their own nights, and
-// marked as waiting just if nobody has taken their place.
+// waiting just if nobody has taken their place.
 spec fn is_resident(db: State, house_id: Str, period: Period, sharer: Sharer) -> Bool {
   opaque
 
@@ -372,14 +372,14 @@ pub spec fn is_settled(db: State, house_id: Str, source: LineKey) -> Bool {
 // Whether a line has been settled, or else is a share that's marked as paid or a canceled payment.
 pub spec fn is_cleared(db: State, house_id: Str, source: LineKey) -> Bool {
   is_settled(db, house_id, source) or match source {
-    :share(bill_id, debtor_id) => db.paid_shares.row((house_id, bill_id, debtor_id)) is not none
+    :share(bill_id, debtor_id) => db.marks.row((house_id, bill_id, debtor_id)) is not none
     :payment(id) => transfer(db, house_id, id) is some(it) and it.reversed is not none
   }
 }
 
 pub spec fn marking(db: State, house_id: Str, source: LineKey) -> Marking? {
   :share(bill_id, debtor_id) = source else return none
-  db.paid_shares.row((house_id, bill_id, debtor_id))?.open()
+  db.marks.row((house_id, bill_id, debtor_id))?.open()
 }
 
 // Whether the account owes this, or is owed it.

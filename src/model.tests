@@ -29,7 +29,7 @@ pub data Person { who: Who, holder: Holder = :them }
 pub data PlainShare {
   who: Who,
   holder: Holder,
-  is_marked: Bool,
+  is_waiting: Bool,
   lived: Int,
   slept: Int,
   cents: Int = 0,
@@ -89,12 +89,12 @@ pub fn PlainHouse.shares(self, bill: PlainBill) -> List<PlainShare> {
   for who in @stays.keys() {
     lived = bill.charges.span.nights().filter(night => @lives(who, night))
     if lived.is_empty() { continue }
-    is_marked = @waiting.has(who)
-    holder: Holder = if is_marked { :waiting } else { :them }
+    is_waiting = @waiting.has(who)
+    holder: Holder = if is_waiting { :waiting } else { :them }
     shares.push(PlainShare {
       who,
       holder,
-      is_marked,
+      is_waiting,
       lived: lived.size,
       slept: lived.sum(it => @sleepers(who, it)),
     })

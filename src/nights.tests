@@ -13,8 +13,8 @@ with scenarios
 // the house on that person's account, and a dot is a night that isn't shown.
 fn first_nights(asker: TestClient, house: Str) -> List<Text> {
   asker.send(Server.nights.in_month(house, day(2, 1).year_month())).people.map(shown => {
-    marks = shown.calendar.nights[..6].map(night => night.map(it => "{it.sleepers()}") else ".")
-    "{shown.name} {marks.join("")}"
+    digits = shown.calendar.nights[..6].map(night => night.map(it => "{it.sleepers()}") else ".")
+    "{shown.name} {digits.join("")}"
   })
 }
 
@@ -192,12 +192,12 @@ fn as_tooltips(line: Str) -> List<Text> {
   List.filled_by(ends[ends.size - 1] - ends[0] + 1, i => "Feb {ends[0] + i}: {what}")
 }
 
-test "the list of dates says just what a strip's tooltips do" (marks: [(Bool, Bool); 5])
+test "the list of dates says just what a strip's tooltips do" (choices: [(Bool, Bool); 5])
     with test_tabs {
   set_time_limit(5m)
   play(() => {
     (ann, house) = start_house()
-    for i, (is_away, has_guest) in marks {
+    for i, (is_away, has_guest) in choices {
       night = february(24 + i, 24 + i)
       ann.send(Server.nights.set_away(house, is_away, night))
       ann.send(Server.nights.set_guests(house, Int(has_guest), night))

@@ -3,7 +3,6 @@
 part of access
 
 import ./nights
-import ./payments
 import ./statements
 
 type Outcome<T, E> = replied(T) | refused(E)

@@ -84,7 +84,7 @@ test "a bill closes as it was seen or stays open, in a race with an absence and 
   })
 }
 
-test "a bill that's closed while someone joins has their mark, or stays open for their absence" (
+test "a bill that's closed while someone joins says they hadn't, or stays open for their absence" (
   starts: [Milliseconds; 2],
 ) {
   set_time_limit(5m)

@@ -163,8 +163,8 @@ fn house_has_sharers(db: State, house_id: Str) -> Bool {
 }
 
 // Someone who has been removed can only say whether they've been paid.
-pub fn only_own_paid_shares(before: State, after: State, account: Str) -> Bool {
-  after.paid_shares.all_changes(before.paid_shares, ((house_id, bill_id, debtor_id), _, _) => {
+pub fn only_own_marks(before: State, after: State, account: Str) -> Bool {
+  after.marks.all_changes(before.marks, ((house_id, bill_id, debtor_id), _, _) => {
     stored = before.closed_bills.get((house_id, bill_id)) else return false
     payer_id = stored.read(private_rows.read_as(house_id))?.payer.id else return false
     if before.past_places.get((house_id, payer_id)) == account { return true }
@@ -175,11 +175,11 @@ pub fn only_own_paid_shares(before: State, after: State, account: Str) -> Bool {
 
 // So marking a share again can't hide who marked it first, or when.
 pub fn marks_are_kept(before: State, after: State) -> Bool {
-  after.paid_shares.all_changes(before.paid_shares, (_, was, now) => was is none or now is none)
+  after.marks.all_changes(before.marks, (_, was, now) => was is none or now is none)
 }
 
 pub fn marks_name_their_makers(before: State, after: State, account: Str) -> Bool {
-  after.paid_shares.all_changes(before.paid_shares, ((house_id, bill_id, debtor_id), _, now) => {
+  after.marks.all_changes(before.marks, ((house_id, bill_id, debtor_id), _, now) => {
     mark = now else return true
     side = mark.open().by else return false
     stored = before.closed_bills.get((house_id, bill_id)) else return false
@@ -259,7 +259,7 @@ fn places_in(db: State, house_id: Str, source: LineKey) -> (Text, Text)? {
 
 // So undoing a settlement puts its lines back just as they were.
 pub fn settled_lines_are_kept(before: State, after: State) -> Bool {
-  after.paid_shares.all_changes(before.paid_shares, ((house_id, bill_id, debtor_id), _, _) => {
+  after.marks.all_changes(before.marks, ((house_id, bill_id, debtor_id), _, _) => {
     not before.is_settled(house_id, :share(bill_id, debtor_id))
   })
     and after.transfers.all_changes(before.transfers, ((house_id, id), was, _) => {

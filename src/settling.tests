@@ -6,19 +6,18 @@ import server/scenarios
 import ./balances
 import ./history
 import ./main { play }
-import ./payments { Payment }
 import ./page_steps { press }
 import ./sample_house {
   ElmStreet, elm_street, february_bill, fixed_bill, history_of, mark, owed_to, settling,
   three_bills,
 }
-import ./statements
+import ./statements { ShareStatus }
 import ./transfers
 
 with scenarios
 
 // Whether each share of a bill is paid, which all three have to be told alike.
-fn statuses(elm: ElmStreet, id: Str) -> List<Payment> {
+fn statuses(elm: ElmStreet, id: Str) -> List<ShareStatus> {
   seen = [elm.ann, elm.bo, elm.cy].map(
     it => it.send(Server.statements.one(elm.id, id)).shares.map(share => share.payment)
   )

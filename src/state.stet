@@ -41,14 +41,15 @@ pub type State {
   ), Private<ClosedBill>, store.InMemory, ClosedBillIndexes> = store.Table(),
 
   // The shares that are marked as paid, by house, bill and housemate.
-  pub paid_shares: store.Table<(Text, Text, Text), Mark> = store.Table(),
+  pub marks: store.Table<(Text, Text, Text), Mark> = store.Table(),
 
   // Payments and settlements, by house and id. Each is private to its house.
   pub transfers: store.Table<(Text, Text), Private<Transfer>, store.InMemory, TransferIndexes> =
     store.Table(),
 }
 
-pub State is store.Tables { paid_shares as "payments" }
+// The table of marks was named before there were real payments, and saved data keeps that name.
+pub State is store.Tables { marks as "payments" }
 
 // The key and the row of the housemate whose place this account has taken, if it has one there.
 pub fn State.place_of(self, account: Str, house_id: Str) -> ((Text, Text), Housemate)? {
@@ -104,26 +105,26 @@ pub State is saved_state.Stored {
       nights: _,
       open_bills: _,
       closed_bills: _,
-      paid_shares: _,
+      marks: _,
       transfers: _,
     } = after
 
     account = copy tx.user_id
 
-    kept_paid_shares = tx.keeps_rule(
+    kept_own_marks = tx.keeps_rule(
       "only those who owe or are owed a share can say if it's paid",
-      rules.only_own_paid_shares(before, after, account),
+      rules.only_own_marks(before, after, account),
     )
-    proved require kept_paid_shares
+    proved require kept_own_marks
 
     kept_marks = tx.keeps_rule("a mark is never edited", rules.marks_are_kept(before, after))
     proved require kept_marks
 
-    kept_markers = tx.keeps_rule(
+    kept_makers = tx.keeps_rule(
       "a mark names whoever made it",
       rules.marks_name_their_makers(before, after, account),
     )
-    proved require kept_markers
+    proved require kept_makers
 
     kept_own_transfers = tx.keeps_rule(
       "only its two people can record or reverse a payment or a settlement",

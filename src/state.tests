@@ -36,7 +36,7 @@ fn sample_state() -> State {
   db.nights.insert(("elm", "bo", day(2, 1)), Private("elm", Night { is_away: true }))
   db.open_bills.insert(("elm", "open"), Private("elm", OpenBill { bill: february_bill }))
   db.closed_bills.insert(("elm", "closed"), closed_bill("a"))
-  db.paid_shares.insert(("elm", "closed", "d"), mark(:receiver))
+  db.marks.insert(("elm", "closed", "d"), mark(:receiver))
   db
 }
 
@@ -150,23 +150,23 @@ test "a closed bill keeps its shares" {
 
 test "only those who owe or are owed a share can say if it's paid" {
   now = mark(:sender)
-  expect is_allowed("bo", db => db.paid_shares.put(("elm", "closed", "b"), now))
-  expect is_allowed("ann", db => db.paid_shares.put(("elm", "closed", "b"), mark(:receiver)))
-  expect not is_allowed(each("bo", "mal"), db => db.paid_shares.put(("elm", "closed", "c"), now))
-  expect not is_allowed("bo", db => db.paid_shares.put(("elm", "open", "b"), now))
-  expect is_allowed("bo", db => db.paid_shares.put(("elm", "closed", "old"), now))
-  expect is_allowed("ann", db => db.paid_shares.remove(("elm", "closed", "d")))
-  expect not is_allowed("bo", db => db.paid_shares.remove(("elm", "closed", "d")))
+  expect is_allowed("bo", db => db.marks.put(("elm", "closed", "b"), now))
+  expect is_allowed("ann", db => db.marks.put(("elm", "closed", "b"), mark(:receiver)))
+  expect not is_allowed(each("bo", "mal"), db => db.marks.put(("elm", "closed", "c"), now))
+  expect not is_allowed("bo", db => db.marks.put(("elm", "open", "b"), now))
+  expect is_allowed("bo", db => db.marks.put(("elm", "closed", "old"), now))
+  expect is_allowed("ann", db => db.marks.remove(("elm", "closed", "d")))
+  expect not is_allowed("bo", db => db.marks.remove(("elm", "closed", "d")))
 }
 
 test "a mark is never edited" {
   later = mark(:receiver, at: Moment.epoch() + 1s)
-  expect not is_allowed("ann", db => db.paid_shares.put(("elm", "closed", "d"), later))
+  expect not is_allowed("ann", db => db.marks.put(("elm", "closed", "d"), later))
 }
 
 test "a mark names whoever made it" {
   (account, by) = (each("ann", "bo"), each(some(Side.sender), some(Side.receiver), none))
-  is_saved = is_allowed(account, db => db.paid_shares.put(("elm", "closed", "b"), mark(by)))
+  is_saved = is_allowed(account, db => db.marks.put(("elm", "closed", "b"), mark(by)))
   expect is_saved == (by == if account == "bo" { Side.sender } else { Side.receiver })
 }
 
@@ -177,11 +177,11 @@ test "someone who has been removed can only say whether they've been paid" {
   before.closed_bills.insert(("elm", "eds"), closed_bill("h", payer_id: "e"))
   account = each("di", "ed")
   is_recorded = is_allowed_from(before, account, db => {
-    db.paid_shares.put(("elm", "eds", "h"), mark(if account == "di" { :sender } else { :receiver }))
+    db.marks.put(("elm", "eds", "h"), mark(if account == "di" { :sender } else { :receiver }))
   })
 
   expect is_recorded == (account == "ed")
-  expect not is_allowed_from(before, account, db => db.paid_shares.remove(("elm", "closed", "d")))
+  expect not is_allowed_from(before, account, db => db.marks.remove(("elm", "closed", "d")))
 }
 
 fn stamp(by: Side) -> Stamp { Stamp { by, at: Moment.epoch() } }
@@ -289,11 +289,8 @@ test "a settled share can't be marked, nor a settled payment canceled" {
 
   canceled = Private("elm", Transfer { ..paid, reversed: stamp(:sender) })
   expect is_allowed_from(before, "ann", db => db.transfers.put(("elm", "t"), canceled)) == is_undone
-  expect is_allowed_from(
-    before,
-    "ann",
-    db => db.paid_shares.put(("elm", "closed", "b"), mark(:receiver)),
-  ) == is_undone
+  expect is_allowed_from(before, "ann", db => db.marks.put(("elm", "closed", "b"), mark(:receiver)))
+    == is_undone
 }
 
 test "an open bill always has someone to pay it" {

@@ -4,11 +4,15 @@ import ../share/bill { Bill }
 import ../share/calendar { Calendar }
 import ../share/split { Charge, Share }
 import ./access { BillViewer, DividedBill }
+import ./balances
 import ./comparisons { Comparison }
 import ./ledger
-import ./payments { Payment }
 import ./rows { Housemate }
 import ./state { State }
+
+// Nothing is due on an open bill, on a share of nothing, or from the payer themselves. A share
+// is paid if it's marked or settled.
+pub type ShareStatus = not_due | unpaid | paid
 
 // The counts cover the whole bill, though the calendar has only the nights that the user may see.
 pub data ShownShare {
@@ -21,7 +25,7 @@ pub data ShownShare {
   guest_nights: Int,
   calendar: Calendar,
   charge: Charge,
-  payment: Payment,
+  payment: ShareStatus,  // It's no payment, but replies have always had this name.
   may_mark_paid: Bool,
 }
 
@@ -106,14 +110,15 @@ export query one(user: User, db: State, house_id: Text, id: Text) -> Statement {
       == result.bill.fixed.units + result.bill.usage.units
   }
 
-  // They're the shares that the saved rows give, with each person's name, mark, counts and nights.
+  // They're the shares that the saved rows give, with each person's name, counts and nights, and
+  // whether their place is waiting.
   claim if succeeds {
     any shares: List<Share> {
       ledger.has_bill(db, house_id, id, result.bill, shares) and reports(result.shares, shares)
     }
   }
 
-  // The user's own share is marked as theirs, and its calendar has every night that it counts.
+  // The user's own share says that it's theirs, and its calendar has every night that it counts.
   claim if succeeds {
     every share in result.shares {
       share.is_mine == ledger.is_own_place(db, house_id, user.id, share.id)
@@ -139,7 +144,7 @@ export query one(user: User, db: State, house_id: Text, id: Text) -> Statement {
 
   // Everyone who sees a bill is told truly which of its shares have been paid.
   claim if succeeds {
-    every share in result.shares { shows_payment(db, house_id, id, share) }
+    every share in result.shares { shows_status(db, house_id, id, share) }
   }
 
   // The Review that closes a bill has the very amounts that are shown beside it.
@@ -175,7 +180,7 @@ pub fn statement_of(db: State, viewer: BillViewer, divided: DividedBill) -> Stat
     bill: divided.bill,
     payer_name: access.payer(db, viewer, divided)?.name,
     shares: divided.shares.map(share => {
-      shown(db, viewer, divided, share, payments.status(db, viewer, divided, share))
+      shown(db, viewer, divided, share, status_of(db, viewer, divided, share))
     }),
     stage: if divided.closed_payer is none { :open(review_of(divided)) } else { :closed },
     comparison: comparisons.with_one_before(divided.bill, access.saved_bills(db, viewer)),
@@ -198,7 +203,7 @@ spec fn reports(shown_shares: [ShownShare], shares: [Share]) -> Bool {
   }
 }
 
-spec fn shows_payment(db: State, house_id: Str, bill_id: Str, share: ShownShare) -> Bool {
+spec fn shows_status(db: State, house_id: Str, bill_id: Str, share: ShownShare) -> Bool {
   closed = ledger.closed_bill(db, house_id, bill_id) else return share.payment == :not_due
   is_payers = ledger.holder(db, house_id, share.id) == ledger.holder(db, house_id, closed.payer.id)
   if is_payers or share.charge.total() == 0 { return share.payment == :not_due }
@@ -230,12 +235,21 @@ pub fn review_of(divided: DividedBill) -> Review {
   }
 }
 
+pub fn status_of(db: State, viewer: BillViewer, divided: DividedBill, share: Share) -> ShareStatus {
+  payer = divided.closed_payer else return :not_due
+  if not balances.is_due(db, viewer.house_id, share.sharer.id, payer.id, share.charge.total()) {
+    return :not_due
+  }
+
+  if access.is_cleared(db, viewer, :share(divided.id, share.sharer.id)) { :paid } else { :unpaid }
+}
+
 fn shown(
   db: State,
   viewer: BillViewer,
   divided: DividedBill,
   share: Share,
-  payment: Payment,
+  status: ShareStatus,
 ) -> ShownShare {
   claim result.charge == share.charge and result.id == share.sharer.id
   claim is_part_of(result.calendar, share.sharer.calendar)
@@ -258,7 +272,7 @@ fn shown(
     guest_nights: whole.guest_nights(),
     calendar: access.visible_part(db, viewer, share.sharer, divided.bill.period),
     charge: share.charge,
-    payment,
+    payment: status,
     may_mark_paid: access.may_mark_paid(db, viewer, divided, share.sharer.id)
       and not db.is_settled(viewer.house_id, :share(divided.id, share.sharer.id)),
   }

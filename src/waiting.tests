@@ -1,4 +1,4 @@
-// The mark on a share whose place nobody has taken, which counts as home on every night.
+// What a bill says of a waiting place, which nobody has taken and so counts as home on every night.
 import test_tabs { BrowserTab, css }
 import server/scenarios { TestClient, becomes_true }
 import ../share/dates { february }
@@ -76,7 +76,7 @@ test "a closed bill goes on saying who hadn't joined" {
   })
 }
 
-test "everyone sees the marks, and the question names only those who share the bill" {
+test "everyone sees who hasn't joined, and the question names only those who share the bill" {
   play(() => {
     pair = Pair()
     for name in ["Cy", "Di"] { _ = invite(pair.ann, pair.house, since_january(name)) }

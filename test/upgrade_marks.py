@@ -1,7 +1,7 @@
 #!/usr/bin/env python3
 """Starts the built server on data that was saved before a mark said who made it.
 
-The release at commit a3e6f8e saved before_markers.tar.gz. In it, Ann has closed a $150 electricity
+The release at commit a3e6f8e saved old_marks.tar.gz. In it, Ann has closed a $150 electricity
 bill, which Bo and Cy share. Cy paid her $1, marked his share as paid, and then paid her $2.
 """
 import subprocess
@@ -33,7 +33,7 @@ def mark(is_paid):
     call("payments/set_paid", house_id=house, bill_id=bill, debtor_id=cy_id, is_paid=is_paid)
 
 
-subprocess.run(["tar", "xzf", Path(__file__).with_name("before_markers.tar.gz")], check=True)
+subprocess.run(["tar", "xzf", Path(__file__).with_name("old_marks.tar.gz")], check=True)
 with signed_in_server(sign_in):
     bo, cy = new_browser(), new_browser()
     sign_in("Bo", bo)

@@ -34,7 +34,7 @@ pub view NightFace(date: Date, night: Night?, names_month: Bool = false) {
     if names_month { {locale.date(date, :month_and_day)} } else { "{date.day}" }
   </span>
   if night is some(lived) {
-    <span class="marks">
+    <span class="night-icons">
       <Icon name={if lived.is_away { icons.luggage } else { icons.moon }}/>
       if lived.guests > 0 { <span class="guests">"+{lived.guests}"</span> }
     </span>

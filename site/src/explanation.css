@@ -13,7 +13,7 @@ dd { text-align: end; font-variant-numeric: tabular-nums }
 
 /* The guests go beside the cost only if there's room for both. */
 @container (min-width: 5rem) {
-  .night:not(.dear) :global(.marks) { position: absolute; inset-block-start: .5rem; inset-inline-end: .5rem; flex-direction: column; align-items: end; gap: 1rem }
+  .night:not(.dear) :global(.night-icons) { position: absolute; inset-block-start: .5rem; inset-inline-end: .5rem; flex-direction: column; align-items: end; gap: 1rem }
 }
 
 @media (max-width: 36rem) { .night { padding-inline: .125rem } }

@@ -3,8 +3,8 @@ import avatar { Avatar }
 import fields
 import extra/data_table { column }
 import ../../src/houses { MyHouse }
-import ../../src/payments { Payment }
-import ../../src/statements { ShownShare, Statement }
+import ../../src/payments
+import ../../src/statements { ShareStatus, ShownShare, Statement }
 import ./marking { mark_paid }
 import ./words { money }
 
@@ -18,7 +18,7 @@ data Row {
   fixed: Int,
   usage: Int,
   total: Int,
-  payment: Payment,
+  status: ShareStatus,
   may_mark_paid: Bool,
 }
 
@@ -42,7 +42,7 @@ fn Row.new(share: ShownShare) -> Row {
     fixed,
     usage,
     total: share.charge.total(),
-    payment: share.payment,
+    status: share.payment,
     may_mark_paid: share.may_mark_paid,
   }
 }
@@ -57,7 +57,7 @@ pub view SharesTable(house: MyHouse, statement: Statement) {
     column("fixed", "Fixed", hidden: @is_even, numeric: true),
     column("usage", "For use", hidden: @is_even, numeric: true),
     column("total", "Share", numeric: true),
-    column("payment", "Payment", hidden: statement.stage is :open(_), cell_class: "wrap"),
+    column("status", "Payment", hidden: statement.stage is :open(_), cell_class: "wrap"),
   ]
   live rows = statement.shares.map(share => Row(share))
   live table = data_table.table(@rows, row => row.id, @columns, is_paged: false)
@@ -69,7 +69,7 @@ pub view SharesTable(house: MyHouse, statement: Statement) {
         "fixed" => "{money(row.fixed, house.currency)}"
         "usage" => "{money(row.usage, house.currency)}"
         "total" => <strong>{money(row.total, house.currency)}</strong>
-        "payment" => <PaymentCell house={house} bill_id={statement.id} row={row}/>
+        "status" => <StatusCell house={house} bill_id={statement.id} row={row}/>
         else => "{@table.cell_text(row, field)}"
       }
     }
@@ -94,8 +94,8 @@ view NameCell(row: Row, is_open: Bool) {
   </div>
 }
 
-view PaymentCell(house: MyHouse, bill_id: Text, row: Row) {
-  live is_paid = row.payment == :paid
+view StatusCell(house: MyHouse, bill_id: Text, row: Row) {
+  live is_paid = row.status == :paid
   live verb = if @is_paid { "Mark unpaid" } else { "Mark paid" }
 
   fn mark() {
@@ -106,7 +106,7 @@ view PaymentCell(house: MyHouse, bill_id: Text, row: Row) {
     }
   }
 
-  if row.payment == :not_due {
+  if row.status == :not_due {
     <span class="muted">"Nothing due"</span>
   } else {
     <span class="row">
