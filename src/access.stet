@@ -32,9 +32,9 @@ pub spec fn Viewer.is_as_saved(self, db: State) -> Bool {
     and @is_organizer == ledger.organizes(db, @house_id, @id)
 }
 
-// Someone who may see their own bills, cards and history in a house. `place` is none if they've
-// been removed from it, and then they get no Viewer, which is the way to everything else.
-pub check BillViewer {
+// A Viewer, or else someone who has been removed from the house, whose `place` is none. This is the
+// way to one's own bills, cards, payments and history. Everything else takes a Viewer.
+pub check ViewerOrRemoved {
   pub readonly house_id: Text,
   pub readonly house: House,
   pub readonly account: Text,
@@ -42,7 +42,7 @@ pub check BillViewer {
   reader: Reader,
 } where reader.owner == house_id
 
-pub spec fn BillViewer.is_as_saved(self, db: State) -> Bool {
+pub spec fn ViewerOrRemoved.is_as_saved(self, db: State) -> Bool {
   match @place {
     some(place) => place.house_id == @house_id and place.is_as_saved(db) and every id: Text {
       ledger.holds_place(db, @house_id, id, @account) == (id == place.id)
@@ -51,8 +51,8 @@ pub spec fn BillViewer.is_as_saved(self, db: State) -> Bool {
   }
 }
 
-// Nothing else makes a Viewer or a BillViewer, so this is the only way to a house's private rows.
-fn admit(db: State, user: User, house_id: Str) -> BillViewer? {
+// Nothing else makes either kind of viewer, so this is the only way to a house's private rows.
+fn admit(db: State, user: User, house_id: Str) -> ViewerOrRemoved? {
   claim (result is not none) == ledger.may_see_house(db, house_id, user.id)
   claim if result is some(viewer) {
     viewer.house_id == house_id and viewer.account == user.id and viewer.is_as_saved(db)
@@ -74,7 +74,7 @@ fn admit(db: State, user: User, house_id: Str) -> BillViewer? {
     reader,
   })
 
-  viewer = BillViewer { house_id, house, account: user.id, place, reader }
+  viewer = ViewerOrRemoved { house_id, house, account: user.id, place, reader }
   if viewer.place is not none or has_closed_bill(db, viewer) or has_transfer(db, viewer) {
     viewer
   } else {
@@ -83,7 +83,7 @@ fn admit(db: State, user: User, house_id: Str) -> BillViewer? {
 }
 
 // A stranger gets the same refusal whether or not there's such a house.
-pub fn bill_viewer_for(db: State, user: User, house_id: Str) -> BillViewer {
+pub fn viewer_or_removed_for(db: State, user: User, house_id: Str) -> ViewerOrRemoved {
   admit(db, user, house_id) else fail calls.not_found("That isn't one of your houses.")
 }
 
@@ -94,7 +94,7 @@ pub fn viewer_for(db: State, user: User, house_id: Str) -> Viewer {
     ledger.holds_place(db, house_id, result.id, user.id) and result.is_as_saved(db)
   }
 
-  bill_viewer_for(db, user, house_id).place
+  viewer_or_removed_for(db, user, house_id).place
     else fail calls.forbidden("You've been removed from that house.")
 }
 
@@ -113,7 +113,7 @@ fn open<T: Copy>(stored: Private<T>, reader: Reader) -> T {
 
 // Closed bills keep the id of a place that has been removed, and someone who is invited back has a
 // new one.
-pub fn BillViewer.has_held(self, db: State, id: Str) -> Bool {
+pub fn ViewerOrRemoved.has_held(self, db: State, id: Str) -> Bool {
   claim if @is_as_saved(db) { result == ledger.is_own_place(db, @house_id, @account, id) }
 
   (@place is some(place) and place.id == id) or db.past_places.get((@house_id, id)) == @account
@@ -121,7 +121,7 @@ pub fn BillViewer.has_held(self, db: State, id: Str) -> Bool {
 
 // The houses in which the user has a place, and then those that they've been removed from but have
 // a closed bill or any history in.
-pub fn houses(db: State, user: User) -> List<BillViewer> {
+pub fn houses(db: State, user: User) -> List<ViewerOrRemoved> {
   claim every viewer in result { viewer.account == user.id and viewer.is_as_saved(db) }
   claim every id: Text {
     result.any(viewer => viewer.house_id == id) == ledger.may_see_house(db, id, user.id)
@@ -269,7 +269,12 @@ pub fn visible_calendar(db: State, viewer: Viewer, sleeper: Housemate, days: [Da
 
 // People always see all of the calendar that explains their own share. Someone who has been removed
 // has no stay, and so sees no night of anyone else's.
-pub fn visible_part(db: State, viewer: BillViewer, sharer: Sharer, period: Period) -> Calendar {
+pub fn visible_part(
+  db: State,
+  viewer: ViewerOrRemoved,
+  sharer: Sharer,
+  period: Period,
+) -> Calendar {
   if viewer.has_held(db, sharer.id) { return sharer.calendar }
   days = period.dates()
   place = viewer.place else return Calendar { nights: List.filled(days.size, none) }
@@ -326,7 +331,7 @@ fn sharers(db: State, viewer: Viewer, period: Period) -> List<Sharer> {
   })
 }
 
-fn find_bill(db: State, viewer: BillViewer, id: Str) -> DividedBill? {
+fn find_bill(db: State, viewer: ViewerOrRemoved, id: Str) -> DividedBill? {
   claim if result is none and viewer.is_as_saved(db) {
     ledger.closed_bill(db, viewer.house_id, id) is none
       and (viewer.place is none or ledger.open_bill(db, viewer.house_id, id) is none)
@@ -346,12 +351,12 @@ fn find_bill(db: State, viewer: BillViewer, id: Str) -> DividedBill? {
   DividedBill { id, bill, shares: current_shares(db, place, bill), closed_payer: none }
 }
 
-fn BillViewer.shares_or_is_owed(self, db: State, shares: [Share], payer: Party) -> Bool {
+fn ViewerOrRemoved.shares_or_is_owed(self, db: State, shares: [Share], payer: Party) -> Bool {
   @has_held(db, payer.id) or shares.any(share => @has_held(db, share.sharer.id))
 }
 
 // Someone's list of houses asks this of each that they've left, so it copies no bill.
-fn has_closed_bill(db: State, viewer: BillViewer) -> Bool {
+fn has_closed_bill(db: State, viewer: ViewerOrRemoved) -> Bool {
   claim if viewer.is_as_saved(db) {
     result == any id: Text {
       ledger.is_own_closed_bill(db, viewer.house_id, viewer.account, id)
@@ -364,7 +369,7 @@ fn has_closed_bill(db: State, viewer: BillViewer) -> Bool {
     .any(key => is_own_closed_bill(db, viewer, key.1))
 }
 
-fn is_own_closed_bill(db: State, viewer: BillViewer, id: Str) -> Bool {
+fn is_own_closed_bill(db: State, viewer: ViewerOrRemoved, id: Str) -> Bool {
   claim if viewer.is_as_saved(db) {
     result == ledger.is_own_closed_bill(db, viewer.house_id, viewer.account, id)
   }
@@ -376,13 +381,13 @@ fn is_own_closed_bill(db: State, viewer: BillViewer, id: Str) -> Bool {
   is_own == true
 }
 
-spec fn BillViewer.may_see(self, db: State, bill_id: Str) -> Bool {
+spec fn ViewerOrRemoved.may_see(self, db: State, bill_id: Str) -> Bool {
   opaque
 
   ledger.may_see_bill(db, @house_id, @account, bill_id)
 }
 
-fn visible_bill(db: State, viewer: BillViewer, id: Str) -> DividedBill? {
+fn visible_bill(db: State, viewer: ViewerOrRemoved, id: Str) -> DividedBill? {
   proved require viewer.is_as_saved(db)
   claim if result is some(found) { found.id == id and found.is_as_saved(db, viewer.house_id) }
   claim (result is not none) == viewer.may_see(db, id)
@@ -398,7 +403,7 @@ fn visible_bill(db: State, viewer: BillViewer, id: Str) -> DividedBill? {
   if place.is_organizer or has_paid or found.share_of(place.id) is not none { found } else { none }
 }
 
-pub fn divided_bill(db: State, viewer: BillViewer, id: Str) -> DividedBill {
+pub fn divided_bill(db: State, viewer: ViewerOrRemoved, id: Str) -> DividedBill {
   proved require viewer.is_as_saved(db)
   claim if succeeds { result.id == id and result.is_as_saved(db, viewer.house_id) }
   claim succeeds == ledger.may_see_bill(db, viewer.house_id, viewer.account, id)
@@ -407,7 +412,7 @@ pub fn divided_bill(db: State, viewer: BillViewer, id: Str) -> DividedBill {
     else fail calls.not_found("That bill has been deleted, or isn't one of yours.")
 }
 
-pub fn divided_bills(db: State, viewer: BillViewer) -> List<DividedBill> {
+pub fn divided_bills(db: State, viewer: ViewerOrRemoved) -> List<DividedBill> {
   proved require viewer.is_as_saved(db)
   claim every divided in result { divided.is_as_saved(db, viewer.house_id) }
   claim every id: Text {
@@ -437,7 +442,7 @@ pub fn divided_bills(db: State, viewer: BillViewer) -> List<DividedBill> {
 }
 
 // The same bills as `divided_bills`. Each bill's screen asks for them, so this divides none.
-pub fn saved_bills(db: State, viewer: BillViewer) -> List<SavedBill> {
+pub fn saved_bills(db: State, viewer: ViewerOrRemoved) -> List<SavedBill> {
   proved require viewer.is_as_saved(db)
   claim every it in result {
     ledger.seen_bill(db, viewer.house_id, viewer.account, it.id) == it.bill
@@ -458,7 +463,7 @@ pub fn saved_bills(db: State, viewer: BillViewer) -> List<SavedBill> {
   keys.filter_map(((_, id)) => saved_bill(db, viewer, id).map(bill => SavedBill { id, bill }))
 }
 
-fn saved_bill(db: State, viewer: BillViewer, id: Str) -> Bill? {
+fn saved_bill(db: State, viewer: ViewerOrRemoved, id: Str) -> Bill? {
   proved require viewer.is_as_saved(db)
   claim result == ledger.seen_bill(db, viewer.house_id, viewer.account, id)
 
@@ -477,7 +482,7 @@ fn saved_bill(db: State, viewer: BillViewer, id: Str) -> Bill? {
 }
 
 // Who paid a bill, unless it's open and names nobody.
-pub fn payer(db: State, viewer: BillViewer, divided: DividedBill) -> Party? {
+pub fn payer(db: State, viewer: ViewerOrRemoved, divided: DividedBill) -> Party? {
   if divided.closed_payer is not none { return divided.closed_payer }
   id = try divided.bill.payer_id
   saved = db.housemates.get((viewer.house_id, id)) else panic("an open bill's payer lives there")
@@ -556,15 +561,20 @@ pub fn open_bills_have_sharers(db: State, organizer: Viewer) -> Bool {
 }
 
 // Whether the viewer is the one who owes this share, or the one who is owed it.
-pub fn is_party(db: State, viewer: BillViewer, divided: DividedBill, debtor_id: Str) -> Bool {
+pub fn is_party(db: State, viewer: ViewerOrRemoved, divided: DividedBill, debtor_id: Str) -> Bool {
   viewer.has_held(db, debtor_id) or is_payer(db, viewer, divided)
 }
 
-fn is_payer(db: State, viewer: BillViewer, divided: DividedBill) -> Bool {
+fn is_payer(db: State, viewer: ViewerOrRemoved, divided: DividedBill) -> Bool {
   divided.closed_payer is some(payer) and viewer.has_held(db, payer.id)
 }
 
 // Someone who has been removed may have been an intruder, so they can't say that they've paid.
-pub fn may_mark_paid(db: State, viewer: BillViewer, divided: DividedBill, debtor_id: Str) -> Bool {
+pub fn may_mark_paid(
+  db: State,
+  viewer: ViewerOrRemoved,
+  divided: DividedBill,
+  debtor_id: Str,
+) -> Bool {
   is_payer(db, viewer, divided) or (viewer.place is not none and viewer.has_held(db, debtor_id))
 }

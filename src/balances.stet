@@ -3,7 +3,7 @@ import codec
 import sha256
 import server/backend { User }
 import ../share/lines { Line, LineKey, Party }
-import ./access { BillViewer }
+import ./access { ViewerOrRemoved }
 import ./ledger
 import ./rows { Holder }
 import ./state { State }
@@ -52,7 +52,7 @@ export query cards(user: User, db: State, house_id: Text) -> List<Card> {
   claim succeeds == ledger.may_see_house(db, house_id, user.id)
   claim if succeeds { are_true_cards(db, house_id, user.id, result) }
 
-  viewer = access.bill_viewer_for(db, user, house_id)
+  viewer = access.viewer_or_removed_for(db, user, house_id)
   groups = by_person(db, viewer)
   shown = groups.map((other, lines) => card_of(db, viewer, other, lines))
   prove shown.map(card => ledger.holder(db, house_id, card.other.id)) == groups.keys()
@@ -60,7 +60,7 @@ export query cards(user: User, db: State, house_id: Text) -> List<Card> {
 }
 
 // The viewer's card with whoever holds or held this place, if they have one.
-pub fn card_with(db: State, viewer: BillViewer, other_id: Str) -> Card? {
+pub fn card_with(db: State, viewer: ViewerOrRemoved, other_id: Str) -> Card? {
   proved require viewer.is_as_saved(db)
   claim if result is some(card) {
     is_true_card(
@@ -76,7 +76,7 @@ pub fn card_with(db: State, viewer: BillViewer, other_id: Str) -> Card? {
   card_of(db, viewer, other, try by_person(db, viewer).get(other))
 }
 
-fn by_person(db: State, viewer: BillViewer) -> Map<Holder, List<Line>> {
+fn by_person(db: State, viewer: ViewerOrRemoved) -> Map<Holder, List<Line>> {
   proved require viewer.is_as_saved(db)
   claim every other, lines in result {
     not lines.is_empty() and ledger.are_all_lines(db, viewer.house_id, viewer.account, other, lines)
@@ -103,7 +103,7 @@ fn by_person(db: State, viewer: BillViewer) -> Map<Holder, List<Line>> {
 
 proof fn group_is_whole(
   db: State,
-  viewer: BillViewer,
+  viewer: ViewerOrRemoved,
   standing: [Line],
   other: Holder,
   lines: [Line],
@@ -114,7 +114,7 @@ proof fn group_is_whole(
   claim ledger.are_all_lines(db, viewer.house_id, viewer.account, other, lines)
 }
 
-spec fn are_all_that_stand(db: State, viewer: BillViewer, lines: [Line]) -> Bool {
+spec fn are_all_that_stand(db: State, viewer: ViewerOrRemoved, lines: [Line]) -> Bool {
   lines.all_distinct(line => line.debt.source)
     and lines.all(line => stands(db, viewer, line))
     and every source: LineKey {
@@ -126,7 +126,7 @@ spec fn are_all_that_stand(db: State, viewer: BillViewer, lines: [Line]) -> Bool
     }
 }
 
-fn standing_lines(db: State, viewer: BillViewer) -> List<Line> {
+fn standing_lines(db: State, viewer: ViewerOrRemoved) -> List<Line> {
   proved require viewer.is_as_saved(db)
   claim are_all_that_stand(db, viewer, result)
 
@@ -138,7 +138,7 @@ fn standing_lines(db: State, viewer: BillViewer) -> List<Line> {
   lines
 }
 
-spec fn stands(db: State, viewer: BillViewer, line: Line) -> Bool {
+spec fn stands(db: State, viewer: ViewerOrRemoved, line: Line) -> Bool {
   opaque
 
   ledger.is_own_line(db, viewer.house_id, viewer.account, line) and every other: Holder {
@@ -147,7 +147,7 @@ spec fn stands(db: State, viewer: BillViewer, line: Line) -> Bool {
   }
 }
 
-fn standing_line(db: State, viewer: BillViewer, source: LineKey) -> Line? {
+fn standing_line(db: State, viewer: ViewerOrRemoved, source: LineKey) -> Line? {
   claim match result {
     some(line) => line.debt.source == source and stands(db, viewer, line)
     none => every other: Holder {
@@ -184,7 +184,7 @@ fn grouped(db: State, house_id: Str, lines: [Line]) -> Map<Holder, List<Line>> {
   groups
 }
 
-fn card_of(db: State, viewer: BillViewer, other: Holder, lines: [Line]) -> Card {
+fn card_of(db: State, viewer: ViewerOrRemoved, other: Holder, lines: [Line]) -> Card {
   proved require ledger.are_all_lines(db, viewer.house_id, viewer.account, other, lines)
   claim is_true_card(db, viewer.house_id, viewer.account, other, result)
   claim ledger.holder(db, viewer.house_id, result.other.id) == other

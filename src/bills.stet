@@ -120,7 +120,7 @@ export mutation close(
     fail calls.invalid("This bill can't be closed until its last night, since plans may change.")
   }
 
-  divided = access.divided_bill(db, access.bill_viewer_for(db, user, house_id), id)
+  divided = access.divided_bill(db, access.viewer_or_removed_for(db, user, house_id), id)
   seen.check_unchanged(statements.review_of(divided))
   prove seen.value.bill == bill
   prove seen.value.amounts == divided.shares.map(share => (share.sharer.id, share.charge.total()))

@@ -5,7 +5,7 @@ import ../share/lines { Debt, Line, LineKey, Party }
 import ./rows { Holder, Marking, Side, Transfer }
 
 // Returns none unless the viewer owes it or is owed it.
-pub fn line(db: State, viewer: BillViewer, source: LineKey) -> Line? {
+pub fn line(db: State, viewer: ViewerOrRemoved, source: LineKey) -> Line? {
   claim (result is not none) == ledger.is_party(db, viewer.house_id, viewer.account, source)
   claim if result is some(found) {
     found.debt.source == source and ledger.is_own_line(db, viewer.house_id, viewer.account, found)
@@ -18,12 +18,12 @@ pub fn line(db: State, viewer: BillViewer, source: LineKey) -> Line? {
   Line { debt, is_owed_by_me, may_clear: viewer.place is not none or is_paid_to_me }
 }
 
-fn BillViewer.is_holder(self, db: State, id: Str) -> Bool {
+fn ViewerOrRemoved.is_holder(self, db: State, id: Str) -> Bool {
   db.holder_of(@house_id, id) == :account(@account)
 }
 
 // A card asks this of each line, so it copies no bill.
-fn find_debt(db: State, viewer: BillViewer, source: LineKey) -> Debt? {
+fn find_debt(db: State, viewer: ViewerOrRemoved, source: LineKey) -> Debt? {
   claim result == ledger.debt(db, viewer.house_id, source)
 
   match source {
@@ -53,7 +53,7 @@ fn find_debt(db: State, viewer: BillViewer, source: LineKey) -> Debt? {
 }
 
 // Every share that the viewer owes or is owed, paid or not, and then every payment of theirs.
-pub fn own_sources(db: State, viewer: BillViewer) -> List<LineKey> {
+pub fn own_sources(db: State, viewer: ViewerOrRemoved) -> List<LineKey> {
   proved require viewer.is_as_saved(db)
   claim every source: LineKey {
     if ledger.is_party(db, viewer.house_id, viewer.account, source) { result.has(source) }
@@ -78,7 +78,7 @@ pub fn own_sources(db: State, viewer: BillViewer) -> List<LineKey> {
 // Whether the list has this share, if it's the viewer's business.
 spec fn has_share(
   db: State,
-  viewer: BillViewer,
+  viewer: ViewerOrRemoved,
   bill_id: Str,
   debtor_id: Str,
   sources: [LineKey],
@@ -90,7 +90,7 @@ spec fn has_share(
   }
 }
 
-fn own_shares(db: State, viewer: BillViewer) -> List<LineKey> {
+fn own_shares(db: State, viewer: ViewerOrRemoved) -> List<LineKey> {
   claim every bill_id: Text {
     every debtor_id: Text { has_share(db, viewer, bill_id, debtor_id, result) }
   }
@@ -108,7 +108,7 @@ fn own_shares(db: State, viewer: BillViewer) -> List<LineKey> {
   shares
 }
 
-fn own_shares_of(db: State, viewer: BillViewer, bill_id: Str) -> List<LineKey> {
+fn own_shares_of(db: State, viewer: ViewerOrRemoved, bill_id: Str) -> List<LineKey> {
   claim every debtor_id: Text { has_share(db, viewer, bill_id, debtor_id, result) }
 
   ids = db.closed_bills.read((viewer.house_id, bill_id), stored => {
@@ -121,7 +121,7 @@ fn own_shares_of(db: State, viewer: BillViewer, bill_id: Str) -> List<LineKey> {
 }
 
 // Whether a line has been settled, marked as paid or canceled.
-pub fn is_cleared(db: State, viewer: BillViewer, source: LineKey) -> Bool {
+pub fn is_cleared(db: State, viewer: ViewerOrRemoved, source: LineKey) -> Bool {
   claim result == ledger.is_cleared(db, viewer.house_id, source)
 
   db.is_settled(viewer.house_id, source) or match source {
@@ -132,7 +132,7 @@ pub fn is_cleared(db: State, viewer: BillViewer, source: LineKey) -> Bool {
 
 // The place and the name that someone on a card has now. Someone who has been removed isn't told
 // who lives there, and goes by what's on their own lines.
-pub fn present_party(db: State, viewer: BillViewer, was: Party) -> Party {
+pub fn present_party(db: State, viewer: ViewerOrRemoved, was: Party) -> Party {
   claim ledger.holder(db, viewer.house_id, result.id) == ledger.holder(db, viewer.house_id, was.id)
 
   if viewer.place is none { return was }
@@ -141,7 +141,7 @@ pub fn present_party(db: State, viewer: BillViewer, was: Party) -> Party {
 }
 
 // The viewer and one of their housemates. It's none if either has been removed.
-pub fn me_and_housemate(db: State, viewer: BillViewer, id: Str) -> (Party, Party)? {
+pub fn me_and_housemate(db: State, viewer: ViewerOrRemoved, id: Str) -> (Party, Party)? {
   place = try viewer.place
   other = try db.housemates.get((viewer.house_id, id))
   if id == place.id {
@@ -154,7 +154,7 @@ pub fn me_and_housemate(db: State, viewer: BillViewer, id: Str) -> (Party, Party
 // ## Marks
 
 // Returns none unless the share is marked as paid, and the viewer owes it or is owed it.
-pub fn mark(db: State, viewer: BillViewer, source: LineKey) -> (Marking, Line)? {
+pub fn mark(db: State, viewer: ViewerOrRemoved, source: LineKey) -> (Marking, Line)? {
   claim (result is not none)
     == (ledger.marking(db, viewer.house_id, source) is not none
       and ledger.is_party(db, viewer.house_id, viewer.account, source))
@@ -170,7 +170,7 @@ pub fn mark(db: State, viewer: BillViewer, source: LineKey) -> (Marking, Line)? 
 }
 
 // The viewer's own, each with its share.
-pub fn mark_ids(db: State, viewer: BillViewer) -> List<(Text, LineKey)> {
+pub fn mark_ids(db: State, viewer: ViewerOrRemoved) -> List<(Text, LineKey)> {
   claim every (id, source) in result {
     ledger.marking(db, viewer.house_id, source)?.id == id
       and ledger.is_party(db, viewer.house_id, viewer.account, source)
@@ -191,12 +191,12 @@ pub fn mark_ids(db: State, viewer: BillViewer) -> List<(Text, LineKey)> {
 
 // ## Payments and settlements
 
-fn find_transfer(db: State, viewer: BillViewer, id: Str) -> Transfer? {
+fn find_transfer(db: State, viewer: ViewerOrRemoved, id: Str) -> Transfer? {
   (try db.transfers.get((viewer.house_id, id))).read(viewer.reader)
 }
 
 // Returns none unless the viewer is one of its two people, and otherwise says which.
-pub fn transfer(db: State, viewer: BillViewer, id: Str) -> (Transfer, Side)? {
+pub fn transfer(db: State, viewer: ViewerOrRemoved, id: Str) -> (Transfer, Side)? {
   claim (result is not none) == ledger.is_own_transfer(db, viewer.house_id, viewer.account, id)
   claim if result is some((found, side)) {
     identical(ledger.transfer(db, viewer.house_id, id), some(found))
@@ -209,7 +209,7 @@ pub fn transfer(db: State, viewer: BillViewer, id: Str) -> (Transfer, Side)? {
 }
 
 // The viewer's own, oldest first.
-pub fn transfer_ids(db: State, viewer: BillViewer) -> List<Text> {
+pub fn transfer_ids(db: State, viewer: ViewerOrRemoved) -> List<Text> {
   proved require viewer.is_as_saved(db)
   claim every id: Text {
     if ledger.is_own_transfer(db, viewer.house_id, viewer.account, id) { result.has(id) }
@@ -232,7 +232,7 @@ pub fn transfer_ids(db: State, viewer: BillViewer) -> List<Text> {
   Set.of(ids).keys().sorted()
 }
 
-fn own_places(db: State, viewer: BillViewer) -> List<(Text, Text)> {
+fn own_places(db: State, viewer: ViewerOrRemoved) -> List<(Text, Text)> {
   proved require viewer.is_as_saved(db)
   claim every id: Text {
     if ledger.holder(db, viewer.house_id, id) == :account(viewer.account) {
@@ -259,7 +259,7 @@ fn transfers_at(db: State, place: (Text, Text)) -> List<Text> {
 
 // The other person in each of the viewer's payments and settlements, oldest first, even those that
 // were canceled or undone. It's empty for someone who has been removed.
-pub fn past_partners(db: State, viewer: BillViewer) -> List<Party> {
+pub fn past_partners(db: State, viewer: ViewerOrRemoved) -> List<Party> {
   proved require viewer.is_as_saved(db)
   claim every other: Holder {
     result.any(it => ledger.holder(db, viewer.house_id, it.id) == other)
@@ -271,7 +271,7 @@ pub fn past_partners(db: State, viewer: BillViewer) -> List<Party> {
   transfer_ids(db, viewer).filter_map(id => partner_in(db, viewer, id))
 }
 
-fn partner_in(db: State, viewer: BillViewer, id: Str) -> Party? {
+fn partner_in(db: State, viewer: ViewerOrRemoved, id: Str) -> Party? {
   claim every other: Holder {
     (result is some(it) and ledger.holder(db, viewer.house_id, it.id) == other)
       == (other != :account(viewer.account)
@@ -283,7 +283,7 @@ fn partner_in(db: State, viewer: BillViewer, id: Str) -> Party? {
   if viewer.is_holder(db, other.id) { none } else { present_party(db, viewer, other) }
 }
 
-fn has_transfer(db: State, viewer: BillViewer) -> Bool {
+fn has_transfer(db: State, viewer: ViewerOrRemoved) -> Bool {
   proved require viewer.is_as_saved(db)
   claim result == any id: Text {
     ledger.is_own_transfer(db, viewer.house_id, viewer.account, id)
@@ -294,17 +294,17 @@ fn has_transfer(db: State, viewer: BillViewer) -> Bool {
 
 // For recording or canceling a payment. Someone who has been removed may have been an intruder, so
 // they can only say whether they've been paid.
-pub fn may_vouch(viewer: BillViewer, side: Side) -> Bool {
+pub fn may_vouch(viewer: ViewerOrRemoved, side: Side) -> Bool {
   viewer.place is not none or side == :receiver
 }
 
-pub fn check_may_vouch(viewer: BillViewer, side: Side) {
+pub fn check_may_vouch(viewer: ViewerOrRemoved, side: Side) {
   if not may_vouch(viewer, side) {
     fail calls.forbidden("You've been removed, so you can only record or cancel a payment to you.")
   }
 }
 
-pub fn check_may_settle(viewer: BillViewer) {
+pub fn check_may_settle(viewer: ViewerOrRemoved) {
   if viewer.place is none {
     fail calls.forbidden("You've been removed, so ask the other person to settle up.")
   }

@@ -2,7 +2,7 @@
 // that are marked as paid.
 import server/backend { User }
 import ../share/lines { Line, LineKey }
-import ./access { BillViewer }
+import ./access { ViewerOrRemoved }
 import ./ledger
 import ./rows { Marking, Side, Stamp, Transfer }
 import ./state { State }
@@ -66,7 +66,7 @@ export query page(user: User, db: State, house_id: Text, before: Text?) -> Histo
 
   claim if succeeds and result.next is some(oldest) { result.entries.last()?.id == oldest }
 
-  viewer = access.bill_viewer_for(db, user, house_id)
+  viewer = access.viewer_or_removed_for(db, user, house_id)
   items = newest_first(own_items(db, viewer), before)
   var entries = List<Entry>(), room = 0
   for done, item in items {
@@ -107,7 +107,7 @@ spec fn is_own_item(db: State, house_id: Str, account: Str, item: Item) -> Bool 
     and ledger.is_party(db, house_id, account, source)
 }
 
-fn own_items(db: State, viewer: BillViewer) -> List<Item> {
+fn own_items(db: State, viewer: ViewerOrRemoved) -> List<Item> {
   proved require viewer.is_as_saved(db)
   claim every item in result {
     item.share is none or is_own_item(db, viewer.house_id, viewer.account, item)
@@ -189,7 +189,7 @@ spec fn tells_of(saved: Transfer, stamp: Stamp, told: Act) -> Bool {
     and told.name == if stamp.by == :sender { saved.sender.name } else { saved.receiver.name }
 }
 
-fn entry(db: State, viewer: BillViewer, id: Str, transfer: Transfer, side: Side) -> Entry {
+fn entry(db: State, viewer: ViewerOrRemoved, id: Str, transfer: Transfer, side: Side) -> Entry {
   proved require ledger.transfer(db, viewer.house_id, id) == transfer
   proved require ledger.holder(db, viewer.house_id, transfer.party(side).id)
     == :account(viewer.account)

@@ -44,7 +44,7 @@ export query mine(user: User, db: State) -> List<ListedHouse> {
 export query one(user: User, db: State, house_id: Text) -> MyHouse {
   claim succeeds == ledger.may_see_house(db, house_id, user.id)
 
-  viewer = access.bill_viewer_for(db, user, house_id)
+  viewer = access.viewer_or_removed_for(db, user, house_id)
   MyHouse {
     id: house_id,
     name: viewer.house.name,

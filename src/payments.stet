@@ -33,7 +33,7 @@ export mutation set_paid(
     }
   }
 
-  viewer = access.bill_viewer_for(db, user, house_id)
+  viewer = access.viewer_or_removed_for(db, user, house_id)
   divided = access.divided_bill(db, viewer, bill_id)
   share = divided.share_of(debtor_id) else fail calls.not_found("They have no share of that bill.")
   if statements.status_of(db, viewer, divided, share) == :not_due {

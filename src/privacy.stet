@@ -75,11 +75,11 @@ pub fn other_nights_change_no_bill(
 
   first = outcome(() => statements.one(user, one, house_id, id))
   second = outcome(() => statements.one(user, other, house_id, id))
-  viewer = bill_viewer_for(one, user, house_id) catch _ {
+  viewer = viewer_or_removed_for(one, user, house_id) catch _ {
     return proof_only(identical(first, second))
   }
 
-  prove bill_viewer_for(other, user, house_id) returns same and identical(same, viewer)
+  prove viewer_or_removed_for(other, user, house_id) returns same and identical(same, viewer)
   proof if viewer.place is some(place) and ledger.open_bill(one, house_id, id) is some(bill) {
     shares_follow_their_nights(one, other, place, bill)
   }

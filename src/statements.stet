@@ -3,7 +3,7 @@ import server/backend { User }
 import ../share/bill { Bill }
 import ../share/calendar { Calendar }
 import ../share/split { Charge, Share }
-import ./access { BillViewer, DividedBill }
+import ./access { ViewerOrRemoved, DividedBill }
 import ./balances
 import ./comparisons { Comparison }
 import ./ledger
@@ -61,7 +61,7 @@ export query list(user: User, db: State, house_id: Text) -> List<ListedBill> {
     }
   }
 
-  viewer = access.bill_viewer_for(db, user, house_id)
+  viewer = access.viewer_or_removed_for(db, user, house_id)
   access.divided_bills(db, viewer).map(divided => ListedBill {
     id: divided.id,
     bill: divided.bill,
@@ -72,7 +72,7 @@ export query list(user: User, db: State, house_id: Text) -> List<ListedBill> {
 }
 
 // Someone who has held two places can have two shares of a closed bill.
-fn own_cents(db: State, viewer: BillViewer, shares: [Share]) -> Int? {
+fn own_cents(db: State, viewer: ViewerOrRemoved, shares: [Share]) -> Int? {
   claim if viewer.is_as_saved(db) {
     is_own_total(db, viewer.house_id, viewer.account, shares, result)
   }
@@ -165,11 +165,11 @@ export query one(user: User, db: State, house_id: Text, id: Text) -> Statement {
     ledger.is_comparison(db, house_id, user.id, result.bill, result.comparison)
   }
 
-  viewer = access.bill_viewer_for(db, user, house_id)
+  viewer = access.viewer_or_removed_for(db, user, house_id)
   statement_of(db, viewer, access.divided_bill(db, viewer, id))
 }
 
-pub fn statement_of(db: State, viewer: BillViewer, divided: DividedBill) -> Statement {
+pub fn statement_of(db: State, viewer: ViewerOrRemoved, divided: DividedBill) -> Statement {
   proved require viewer.is_as_saved(db)
   claim ledger.is_comparison(db, viewer.house_id, viewer.account, divided.bill, result.comparison)
   claim result.bill == divided.bill and reports(result.shares, divided.shares)
@@ -235,7 +235,12 @@ pub fn review_of(divided: DividedBill) -> Review {
   }
 }
 
-pub fn status_of(db: State, viewer: BillViewer, divided: DividedBill, share: Share) -> ShareStatus {
+pub fn status_of(
+  db: State,
+  viewer: ViewerOrRemoved,
+  divided: DividedBill,
+  share: Share,
+) -> ShareStatus {
   payer = divided.closed_payer else return :not_due
   if not balances.is_due(db, viewer.house_id, share.sharer.id, payer.id, share.charge.total()) {
     return :not_due
@@ -246,7 +251,7 @@ pub fn status_of(db: State, viewer: BillViewer, divided: DividedBill, share: Sha
 
 fn shown(
   db: State,
-  viewer: BillViewer,
+  viewer: ViewerOrRemoved,
   divided: DividedBill,
   share: Share,
   status: ShareStatus,

@@ -5,7 +5,7 @@ import server/private_rows { Private }
 import ../share/bill { Note }
 import ../share/lines { LineKey, Party }
 import ../share/money { PaymentAmount }
-import ./access { BillViewer }
+import ./access { ViewerOrRemoved }
 import ./balances { Card, Terms }
 import ./ledger
 import ./rows { Side, Stamp, Transfer }
@@ -43,7 +43,7 @@ export mutation record(
   // It marks no share as paid, and leaves every other payment and settlement alone.
   claim if succeeds { changes_only(old db, db, house_id, result) }
 
-  viewer = access.bill_viewer_for(db, user, house_id)
+  viewer = access.viewer_or_removed_for(db, user, house_id)
   access.check_may_vouch(viewer, side)
   (me, other) = parties(db, viewer, other_id)
   (sender, receiver) = if side == :sender { (me, other) } else { (other, me) }
@@ -98,7 +98,7 @@ spec fn may_deal_with(db: State, house_id: Str, account: Str, other_id: Str) -> 
   }
 }
 
-fn parties(db: State, viewer: BillViewer, other_id: Str) -> (Party, Party) {
+fn parties(db: State, viewer: ViewerOrRemoved, other_id: Str) -> (Party, Party) {
   proved require viewer.is_as_saved(db)
   claim if succeeds { may_deal_with(db, viewer.house_id, viewer.account, other_id) }
   claim if viewer.place is not none
@@ -147,7 +147,7 @@ export query removed_partners(user: User, db: State, house_id: Text) -> List<Par
     )
   }
 
-  past = access.past_partners(db, access.bill_viewer_for(db, user, house_id))
+  past = access.past_partners(db, access.viewer_or_removed_for(db, user, house_id))
   removed =
     (past + cards.map(card => card.other)).filter(it => access.is_removed(db, housemate, it.id))
   prove every it in removed { may_deal_with(db, house_id, user.id, it.id) }
@@ -161,7 +161,7 @@ export mutation cancel(user: User, edit db: State, edit tx: Tx, house_id: Text, 
     changes_only(old db, db, house_id, id) and is_reversed(db, house_id, id)
   }
 
-  viewer = access.bill_viewer_for(db, user, house_id)
+  viewer = access.viewer_or_removed_for(db, user, house_id)
   missing = calls.not_found("You have no such payment.")
   (payment, side) = access.transfer(db, viewer, id) else fail missing
   if payment.purpose is not :payment(_) { fail missing }
@@ -215,7 +215,7 @@ export mutation settle(
 
   claim if succeeds { changes_only(old db, db, house_id, result) }
 
-  viewer = access.bill_viewer_for(db, user, house_id)
+  viewer = access.viewer_or_removed_for(db, user, house_id)
   access.check_may_settle(viewer)
   card = balances.card_with(db, viewer, other_id)
     else fail calls.invalid("There's nothing left for the two of you to settle.")
@@ -243,7 +243,7 @@ export mutation undo(user: User, edit db: State, edit tx: Tx, house_id: Text, id
     changes_only(old db, db, house_id, id) and is_reversed(db, house_id, id)
   }
 
-  viewer = access.bill_viewer_for(db, user, house_id)
+  viewer = access.viewer_or_removed_for(db, user, house_id)
   missing = calls.not_found("You have no such settlement.")
   (settlement, side) = access.transfer(db, viewer, id) else fail missing
   if settlement.purpose is not :settlement(_) { fail missing }
