@@ -39,17 +39,26 @@ pub check ViewerOrRemoved {
   pub readonly house: House,
   pub readonly account: Text,
   pub readonly place: Viewer?,
+  held: Set<Text>,
   reader: Reader,
 } where reader.owner == house_id
 
 pub spec fn ViewerOrRemoved.is_as_saved(self, db: State) -> Bool {
-  match @place {
+  has_own_places = every id: Text {
+    @has_held(id) == ledger.is_own_place(db, @house_id, @account, id)
+  }
+
+  has_own_places and match @place {
     some(place) => place.house_id == @house_id and place.is_as_saved(db) and every id: Text {
       ledger.holds_place(db, @house_id, id, @account) == (id == place.id)
     }
     none => not ledger.has_place(db, @house_id, @account)
   }
 }
+
+// Whether this is their place, or one that they were removed from. Closed bills and payments keep a
+// removed place's id, and someone who is invited back has a new one.
+pub fn ViewerOrRemoved.has_held(self, id: Str) -> Bool { @held.has(id) }
 
 // Nothing else makes either kind of viewer, so this is the only way to a house's private rows.
 fn admit(db: State, user: User, house_id: Str) -> ViewerOrRemoved? {
@@ -58,14 +67,12 @@ fn admit(db: State, user: User, house_id: Str) -> ViewerOrRemoved? {
     viewer.house_id == house_id and viewer.account == user.id and viewer.is_as_saved(db)
   }
 
-  found = db.place_of(user.id, house_id)
-  if found is none and db.past_places.count_by(it => it.account, (user.id, house_id)) == 0 {
-    return none
-  }
+  held = places_held(db, user.id, house_id)
+  if held.is_empty() { return none }
 
   house = db.houses.get(house_id) else panic("a housemate's house exists")
   reader = private_rows.read_as(house_id)
-  place = found.map(((key, housemate)) => Viewer {
+  place = db.place_of(user.id, house_id).map(((key, housemate)) => Viewer {
     house_id,
     house,
     id: key.1,
@@ -74,12 +81,26 @@ fn admit(db: State, user: User, house_id: Str) -> ViewerOrRemoved? {
     reader,
   })
 
-  viewer = ViewerOrRemoved { house_id, house, account: user.id, place, reader }
+  viewer = ViewerOrRemoved { house_id, house, account: user.id, place, held, reader }
   if viewer.place is not none or has_closed_bill(db, viewer) or has_transfer(db, viewer) {
     viewer
   } else {
     none
   }
+}
+
+fn places_held(db: State, account: Str, house_id: Str) -> Set<Text> {
+  claim every id: Text {
+    result.has(id) == ledger.is_own_place(db, house_id, account, id)
+  }
+
+  keys = db.housemates.all_with_key(it => it.account, (account, house_id)).keys()
+    + db.past_places.all_with_key(it => it.account, (account, house_id)).keys()
+  prove every id: Text {
+    if ledger.is_own_place(db, house_id, account, id) { keys.has((house_id, id)) }
+  }
+
+  Set.of(keys.map(key => key.1).filter(id => db.holder_of(house_id, id) == :account(account)))
 }
 
 // A stranger gets the same refusal whether or not there's such a house.
@@ -109,14 +130,6 @@ pub fn organizer_for(db: State, user: User, house_id: Str) -> Viewer {
 
 fn open<T: Copy>(stored: Private<T>, reader: Reader) -> T {
   stored.read(reader) else panic("a row is private to the house in its key")
-}
-
-// Closed bills keep the id of a place that has been removed, and someone who is invited back has a
-// new one.
-pub fn ViewerOrRemoved.has_held(self, db: State, id: Str) -> Bool {
-  claim if @is_as_saved(db) { result == ledger.is_own_place(db, @house_id, @account, id) }
-
-  (@place is some(place) and place.id == id) or db.past_places.get((@house_id, id)) == @account
 }
 
 // The houses in which the user has a place, and then those that they've been removed from but have
@@ -269,13 +282,8 @@ pub fn visible_calendar(db: State, viewer: Viewer, sleeper: Housemate, days: [Da
 
 // People always see all of the calendar that explains their own share. Someone who has been removed
 // has no stay, and so sees no night of anyone else's.
-pub fn visible_part(
-  db: State,
-  viewer: ViewerOrRemoved,
-  sharer: Sharer,
-  period: Period,
-) -> Calendar {
-  if viewer.has_held(db, sharer.id) { return sharer.calendar }
+pub fn visible_part(viewer: ViewerOrRemoved, sharer: Sharer, period: Period) -> Calendar {
+  if viewer.has_held(sharer.id) { return sharer.calendar }
   days = period.dates()
   place = viewer.place else return Calendar { nights: List.filled(days.size, none) }
   within_stay(place, sharer.calendar, days)
@@ -351,8 +359,8 @@ fn find_bill(db: State, viewer: ViewerOrRemoved, id: Str) -> DividedBill? {
   DividedBill { id, bill, shares: current_shares(db, place, bill), closed_payer: none }
 }
 
-fn ViewerOrRemoved.shares_or_is_owed(self, db: State, shares: [Share], payer: Party) -> Bool {
-  @has_held(db, payer.id) or shares.any(share => @has_held(db, share.sharer.id))
+fn ViewerOrRemoved.shares_or_is_owed(self, shares: [Share], payer: Party) -> Bool {
+  @has_held(payer.id) or shares.any(share => @has_held(share.sharer.id))
 }
 
 // Someone's list of houses asks this of each that they've left, so it copies no bill.
@@ -375,7 +383,7 @@ fn is_own_closed_bill(db: State, viewer: ViewerOrRemoved, id: Str) -> Bool {
   }
 
   is_own = db.closed_bills.read((viewer.house_id, id), stored => {
-    stored.read(viewer.reader) is some(it) and viewer.shares_or_is_owed(db, it.shares, it.payer)
+    stored.read(viewer.reader) is some(it) and viewer.shares_or_is_owed(it.shares, it.payer)
   })
 
   is_own == true
@@ -393,7 +401,7 @@ fn visible_bill(db: State, viewer: ViewerOrRemoved, id: Str) -> DividedBill? {
   claim (result is not none) == viewer.may_see(db, id)
 
   found = try find_bill(db, viewer, id)
-  if found.closed_payer is some(payer) and viewer.shares_or_is_owed(db, found.shares, payer) {
+  if found.closed_payer is some(payer) and viewer.shares_or_is_owed(found.shares, payer) {
     return found
   }
 
@@ -561,20 +569,15 @@ pub fn open_bills_have_sharers(db: State, organizer: Viewer) -> Bool {
 }
 
 // Whether the viewer is the one who owes this share, or the one who is owed it.
-pub fn is_party(db: State, viewer: ViewerOrRemoved, divided: DividedBill, debtor_id: Str) -> Bool {
-  viewer.has_held(db, debtor_id) or is_payer(db, viewer, divided)
+pub fn is_party(viewer: ViewerOrRemoved, divided: DividedBill, debtor_id: Str) -> Bool {
+  viewer.has_held(debtor_id) or is_payer(viewer, divided)
 }
 
-fn is_payer(db: State, viewer: ViewerOrRemoved, divided: DividedBill) -> Bool {
-  divided.closed_payer is some(payer) and viewer.has_held(db, payer.id)
+fn is_payer(viewer: ViewerOrRemoved, divided: DividedBill) -> Bool {
+  divided.closed_payer is some(payer) and viewer.has_held(payer.id)
 }
 
 // Someone who has been removed may have been an intruder, so they can't say that they've paid.
-pub fn may_mark_paid(
-  db: State,
-  viewer: ViewerOrRemoved,
-  divided: DividedBill,
-  debtor_id: Str,
-) -> Bool {
-  is_payer(db, viewer, divided) or (viewer.place is not none and viewer.has_held(db, debtor_id))
+pub fn may_mark_paid(viewer: ViewerOrRemoved, divided: DividedBill, debtor_id: Str) -> Bool {
+  is_payer(viewer, divided) or (viewer.place is not none and viewer.has_held(debtor_id))
 }

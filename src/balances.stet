@@ -148,6 +148,7 @@ spec fn stands(db: State, viewer: ViewerOrRemoved, line: Line) -> Bool {
 }
 
 fn standing_line(db: State, viewer: ViewerOrRemoved, source: LineKey) -> Line? {
+  proved require viewer.is_as_saved(db)
   claim match result {
     some(line) => line.debt.source == source and stands(db, viewer, line)
     none => every other: Holder {

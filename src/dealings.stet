@@ -6,20 +6,17 @@ import ./rows { Holder, Marking, Side, Transfer }
 
 // Returns none unless the viewer owes it or is owed it.
 pub fn line(db: State, viewer: ViewerOrRemoved, source: LineKey) -> Line? {
+  proved require viewer.is_as_saved(db)
   claim (result is not none) == ledger.is_party(db, viewer.house_id, viewer.account, source)
   claim if result is some(found) {
     found.debt.source == source and ledger.is_own_line(db, viewer.house_id, viewer.account, found)
   }
 
   debt = try find_debt(db, viewer, source)
-  is_owed_by_me = viewer.is_holder(db, debt.debtor.id)
-  if not (is_owed_by_me or viewer.is_holder(db, debt.creditor.id)) { return none }
+  is_owed_by_me = viewer.has_held(debt.debtor.id)
+  if not (is_owed_by_me or viewer.has_held(debt.creditor.id)) { return none }
   is_paid_to_me = if source is :payment(_) { is_owed_by_me } else { not is_owed_by_me }
   Line { debt, is_owed_by_me, may_clear: viewer.place is not none or is_paid_to_me }
-}
-
-fn ViewerOrRemoved.is_holder(self, db: State, id: Str) -> Bool {
-  db.holder_of(@house_id, id) == :account(@account)
 }
 
 // A card asks this of each line, so it copies no bill.
@@ -84,7 +81,7 @@ spec fn has_share(
   sources: [LineKey],
 ) -> Bool {
   closed = ledger.closed_bill(db, viewer.house_id, bill_id) else return true
-  is_own = viewer.is_holder(db, closed.payer.id) or viewer.is_holder(db, debtor_id)
+  is_own = viewer.has_held(closed.payer.id) or viewer.has_held(debtor_id)
   if is_own and closed.shares.any(it => it.sharer.id == debtor_id) {
     sources.has(:share(bill_id, debtor_id))
   }
@@ -113,8 +110,8 @@ fn own_shares_of(db: State, viewer: ViewerOrRemoved, bill_id: Str) -> List<LineK
 
   ids = db.closed_bills.read((viewer.house_id, bill_id), stored => {
     closed = stored.read(viewer.reader) else panic("a row is private to the house in its key")
-    is_payer = viewer.is_holder(db, closed.payer.id)
-    closed.shares.map(it => copy it.sharer.id).filter(id => is_payer or viewer.is_holder(db, id))
+    is_payer = viewer.has_held(closed.payer.id)
+    closed.shares.map(it => copy it.sharer.id).filter(id => is_payer or viewer.has_held(id))
   })
 
   (ids else []).map(id => LineKey.share(bill_id, id))
@@ -155,6 +152,7 @@ pub fn me_and_housemate(db: State, viewer: ViewerOrRemoved, id: Str) -> (Party, 
 
 // Returns none unless the share is marked as paid, and the viewer owes it or is owed it.
 pub fn mark(db: State, viewer: ViewerOrRemoved, source: LineKey) -> (Marking, Line)? {
+  proved require viewer.is_as_saved(db)
   claim (result is not none)
     == (ledger.marking(db, viewer.house_id, source) is not none
       and ledger.is_party(db, viewer.house_id, viewer.account, source))
@@ -171,6 +169,7 @@ pub fn mark(db: State, viewer: ViewerOrRemoved, source: LineKey) -> (Marking, Li
 
 // The viewer's own, each with its share.
 pub fn mark_ids(db: State, viewer: ViewerOrRemoved) -> List<(Text, LineKey)> {
+  proved require viewer.is_as_saved(db)
   claim every (id, source) in result {
     ledger.marking(db, viewer.house_id, source)?.id == id
       and ledger.is_party(db, viewer.house_id, viewer.account, source)
@@ -183,10 +182,18 @@ pub fn mark_ids(db: State, viewer: ViewerOrRemoved) -> List<(Text, LineKey)> {
     }
   }
 
-  db.marks.all().under(viewer.house_id).keys().filter_map(((_, bill_id, debtor_id)) => {
-    source = LineKey.share(bill_id, debtor_id)
-    mark(db, viewer, source).map(((marking, _)) => (marking.id, source))
-  })
+  keys = db.marks.all().under(viewer.house_id).keys()
+  sources = keys.map(((_, bill_id, debtor_id)) => LineKey.share(bill_id, debtor_id))
+  prove every source: LineKey {
+    if ledger.marking(db, viewer.house_id, source) is not none { sources.has(source) }
+  }
+
+  ids = sources.filter_map(source => mark(db, viewer, source).map(((it, _)) => (it.id, source)))
+  prove every source in sources {
+    if mark(db, viewer, source) is some((it, _)) { ids.has((it.id, source)) }
+  }
+
+  ids
 }
 
 // ## Payments and settlements
@@ -197,6 +204,7 @@ fn find_transfer(db: State, viewer: ViewerOrRemoved, id: Str) -> Transfer? {
 
 // Returns none unless the viewer is one of its two people, and otherwise says which.
 pub fn transfer(db: State, viewer: ViewerOrRemoved, id: Str) -> (Transfer, Side)? {
+  proved require viewer.is_as_saved(db)
   claim (result is not none) == ledger.is_own_transfer(db, viewer.house_id, viewer.account, id)
   claim if result is some((found, side)) {
     identical(ledger.transfer(db, viewer.house_id, id), some(found))
@@ -204,8 +212,8 @@ pub fn transfer(db: State, viewer: ViewerOrRemoved, id: Str) -> (Transfer, Side)
   }
 
   found = try find_transfer(db, viewer, id)
-  if viewer.is_holder(db, found.receiver.id) { return (found, :receiver) }
-  if viewer.is_holder(db, found.sender.id) { (found, :sender) } else { none }
+  if viewer.has_held(found.receiver.id) { return (found, :receiver) }
+  if viewer.has_held(found.sender.id) { (found, :sender) } else { none }
 }
 
 // The viewer's own, oldest first.
@@ -219,42 +227,27 @@ pub fn transfer_ids(db: State, viewer: ViewerOrRemoved) -> List<Text> {
     every earlier in 0..later { result[earlier] < id }
   }
 
-  places = own_places(db, viewer)
-  ids = places.flat_map(place => transfers_at(db, place))
+  places = viewer.held.keys()
+  ids = places.flat_map(place_id => transfers_at(db, viewer.house_id, place_id))
   prove every id: Text {
     if ledger.transfer(db, viewer.house_id, id) is some(it)
         and ledger.is_own_transfer(db, viewer.house_id, viewer.account, id) {
-      (places.has((viewer.house_id, it.sender.id)) or places.has((viewer.house_id, it.receiver.id)))
-        and ids.has(id)
+      (places.has(it.sender.id) or places.has(it.receiver.id)) and ids.has(id)
     }
   }
 
   Set.of(ids).keys().sorted()
 }
 
-fn own_places(db: State, viewer: ViewerOrRemoved) -> List<(Text, Text)> {
-  proved require viewer.is_as_saved(db)
+fn transfers_at(db: State, house_id: Str, place_id: Str) -> List<Text> {
   claim every id: Text {
-    if ledger.holder(db, viewer.house_id, id) == :account(viewer.account) {
-      result.has((viewer.house_id, id))
-    }
-  }
-
-  var places =
-    db.past_places.all_with_key(it => it.account, (viewer.account, viewer.house_id)).keys()
-  if viewer.place is some(place) { places.push((viewer.house_id, place.id)) }
-  places
-}
-
-fn transfers_at(db: State, place: (Text, Text)) -> List<Text> {
-  claim every id: Text {
-    if ledger.transfer(db, place.0, id) is some(it)
-        and (it.sender.id == place.1 or it.receiver.id == place.1) {
+    if ledger.transfer(db, house_id, id) is some(it)
+        and (it.sender.id == place_id or it.receiver.id == place_id) {
       result.has(id)
     }
   }
 
-  db.transfers.all_with_key(it => it.place, place).keys().map(key => key.1)
+  db.transfers.all_with_key(it => it.place, (house_id, place_id)).keys().map(key => key.1)
 }
 
 // The other person in each of the viewer's payments and settlements, oldest first, even those that
@@ -268,10 +261,20 @@ pub fn past_partners(db: State, viewer: ViewerOrRemoved) -> List<Party> {
   }
 
   if viewer.place is none { return [] }
-  transfer_ids(db, viewer).filter_map(id => partner_in(db, viewer, id))
+  ids = transfer_ids(db, viewer)
+  prove every other: Holder {
+    every id: Text {
+      if ledger.is_transfer_with(db, viewer.house_id, viewer.account, other, id) { ids.has(id) }
+    }
+  }
+
+  partners = ids.filter_map(id => partner_in(db, viewer, id))
+  prove every id in ids { if partner_in(db, viewer, id) is some(it) { partners.has(it) } }
+  partners
 }
 
 fn partner_in(db: State, viewer: ViewerOrRemoved, id: Str) -> Party? {
+  proved require viewer.is_as_saved(db)
   claim every other: Holder {
     (result is some(it) and ledger.holder(db, viewer.house_id, it.id) == other)
       == (other != :account(viewer.account)
@@ -280,7 +283,7 @@ fn partner_in(db: State, viewer: ViewerOrRemoved, id: Str) -> Party? {
 
   (found, side) = try transfer(db, viewer, id)
   other = if side == :sender { found.receiver } else { found.sender }
-  if viewer.is_holder(db, other.id) { none } else { present_party(db, viewer, other) }
+  if viewer.has_held(other.id) { none } else { present_party(db, viewer, other) }
 }
 
 fn has_transfer(db: State, viewer: ViewerOrRemoved) -> Bool {

@@ -190,6 +190,7 @@ spec fn tells_of(saved: Transfer, stamp: Stamp, told: Act) -> Bool {
 }
 
 fn entry(db: State, viewer: ViewerOrRemoved, id: Str, transfer: Transfer, side: Side) -> Entry {
+  proved require viewer.is_as_saved(db)
   proved require ledger.transfer(db, viewer.house_id, id) == transfer
   proved require ledger.holder(db, viewer.house_id, transfer.party(side).id)
     == :account(viewer.account)

@@ -29,8 +29,7 @@ pub spec fn organizes(db: State, house_id: Str, housemate_id: Str) -> Bool {
 
 // Whether this is the account's place, or one that it was removed from.
 pub spec fn is_own_place(db: State, house_id: Str, account: Str, id: Str) -> Bool {
-  holds_place(db, house_id, id, account)
-    or (db.past_places.row((house_id, id)) is some(holder) and holder == account)
+  holder(db, house_id, id) == :account(account)
 }
 
 // Two places are one person's if they have the same holder.

@@ -77,8 +77,8 @@ fn own_cents(db: State, viewer: ViewerOrRemoved, shares: [Share]) -> Int? {
     is_own_total(db, viewer.house_id, viewer.account, shares, result)
   }
 
-  if not shares.any(share => viewer.has_held(db, share.sharer.id)) { return none }
-  shares.sum(share => if viewer.has_held(db, share.sharer.id) { share.charge.total() } else { 0 })
+  if not shares.any(share => viewer.has_held(share.sharer.id)) { return none }
+  shares.sum(share => if viewer.has_held(share.sharer.id) { share.charge.total() } else { 0 })
 }
 
 spec fn is_own_total(db: State, house_id: Str, account: Str, shares: [Share], cents: Int?) -> Bool {
@@ -258,9 +258,9 @@ fn shown(
 ) -> ShownShare {
   claim result.charge == share.charge and result.id == share.sharer.id
   claim is_part_of(result.calendar, share.sharer.calendar)
-  claim result.is_mine == viewer.has_held(db, result.id)
+  claim result.is_mine == viewer.has_held(result.id)
   claim if result.is_mine { result.calendar.lived() == result.lived }
-  claim viewer.has_held(db, result.id) or match viewer.place {
+  claim viewer.has_held(result.id) or match viewer.place {
     some(place) =>
       place.is_organizer or is_within_stay(result.calendar, divided.bill, place.housemate)
     none => result.calendar.lived() == 0
@@ -270,15 +270,15 @@ fn shown(
   ShownShare {
     id: share.sharer.id,
     name: share.sharer.name,
-    is_mine: viewer.has_held(db, share.sharer.id),
+    is_mine: viewer.has_held(share.sharer.id),
     is_waiting: share.sharer.is_waiting,
     lived: whole.lived(),
     at_home: whole.at_home(),
     guest_nights: whole.guest_nights(),
-    calendar: access.visible_part(db, viewer, share.sharer, divided.bill.period),
+    calendar: access.visible_part(viewer, share.sharer, divided.bill.period),
     charge: share.charge,
     payment: status,
-    may_mark_paid: access.may_mark_paid(db, viewer, divided, share.sharer.id)
+    may_mark_paid: access.may_mark_paid(viewer, divided, share.sharer.id)
       and not db.is_settled(viewer.house_id, :share(divided.id, share.sharer.id)),
   }
 }
