@@ -567,17 +567,3 @@ pub fn open_bills_have_sharers(db: State, organizer: Viewer) -> Bool {
     everyone.any(((_, it)) => it.stay.overlaps(period))
   })
 }
-
-// Whether the viewer is the one who owes this share, or the one who is owed it.
-pub fn is_party(viewer: ViewerOrRemoved, divided: DividedBill, debtor_id: Str) -> Bool {
-  viewer.has_held(debtor_id) or is_payer(viewer, divided)
-}
-
-fn is_payer(viewer: ViewerOrRemoved, divided: DividedBill) -> Bool {
-  divided.closed_payer is some(payer) and viewer.has_held(payer.id)
-}
-
-// Someone who has been removed may have been an intruder, so they can't say that they've paid.
-pub fn may_mark_paid(viewer: ViewerOrRemoved, divided: DividedBill, debtor_id: Str) -> Bool {
-  is_payer(viewer, divided) or (viewer.place is not none and viewer.has_held(debtor_id))
-}

@@ -4,6 +4,35 @@ part of access
 import ../share/lines { Debt, Line, LineKey, Party }
 import ./rows { Holder, Marking, Side, Transfer }
 
+// ## Who may say that money was paid
+
+// Whether the viewer, who is on this side of it, may mark or unmark a share, or record or cancel a
+// payment. Someone who has been removed may have been an intruder, so they can only say whether
+// they've been paid.
+pub fn may_vouch(viewer: ViewerOrRemoved, side: Side) -> Bool {
+  viewer.place is not none or side == :receiver
+}
+
+pub fn check_may_vouch(viewer: ViewerOrRemoved, side: Side) {
+  if not may_vouch(viewer, side) {
+    fail calls.forbidden("You've been removed, so you can only record or cancel a payment to you.")
+  }
+}
+
+pub fn check_may_settle(viewer: ViewerOrRemoved) {
+  if viewer.place is none {
+    fail calls.forbidden("You've been removed, so ask the other person to settle up.")
+  }
+}
+
+// Returns none unless the viewer owes this share or is owed it.
+pub fn side_of_share(viewer: ViewerOrRemoved, debtor_id: Str, closed_payer: Party?) -> Side? {
+  if closed_payer is some(payer) and viewer.has_held(payer.id) { return :receiver }
+  if viewer.has_held(debtor_id) { :sender } else { none }
+}
+
+// ## Lines
+
 // Returns none unless the viewer owes it or is owed it.
 pub fn line(db: State, viewer: ViewerOrRemoved, source: LineKey) -> Line? {
   proved require viewer.is_as_saved(db)
@@ -16,7 +45,8 @@ pub fn line(db: State, viewer: ViewerOrRemoved, source: LineKey) -> Line? {
   is_owed_by_me = viewer.has_held(debt.debtor.id)
   if not (is_owed_by_me or viewer.has_held(debt.creditor.id)) { return none }
   is_paid_to_me = if source is :payment(_) { is_owed_by_me } else { not is_owed_by_me }
-  Line { debt, is_owed_by_me, may_clear: viewer.place is not none or is_paid_to_me }
+  side: Side = if is_paid_to_me { :receiver } else { :sender }
+  Line { debt, is_owed_by_me, may_clear: may_vouch(viewer, side) }
 }
 
 // A card asks this of each line, so it copies no bill.
@@ -293,22 +323,4 @@ fn has_transfer(db: State, viewer: ViewerOrRemoved) -> Bool {
   }
 
   transfer_ids(db, viewer).any(id => transfer(db, viewer, id) is not none)
-}
-
-// For recording or canceling a payment. Someone who has been removed may have been an intruder, so
-// they can only say whether they've been paid.
-pub fn may_vouch(viewer: ViewerOrRemoved, side: Side) -> Bool {
-  viewer.place is not none or side == :receiver
-}
-
-pub fn check_may_vouch(viewer: ViewerOrRemoved, side: Side) {
-  if not may_vouch(viewer, side) {
-    fail calls.forbidden("You've been removed, so you can only record or cancel a payment to you.")
-  }
-}
-
-pub fn check_may_settle(viewer: ViewerOrRemoved) {
-  if viewer.place is none {
-    fail calls.forbidden("You've been removed, so ask the other person to settle up.")
-  }
 }

@@ -4,7 +4,7 @@ import calls
 import server/backend { Tx, User }
 import ./access
 import ./ledger
-import ./rows { Mark, Marking, Side }
+import ./rows { Mark, Marking }
 import ./state { State }
 import ./statements
 
@@ -40,11 +40,10 @@ export mutation set_paid(
     fail calls.invalid("That share isn't due.")
   }
 
-  if not access.is_party(viewer, divided, debtor_id) {
-    fail calls.forbidden("Only the person who owes a share, or is owed it, can say if it's paid.")
-  }
-
-  if not access.may_mark_paid(viewer, divided, debtor_id) {
+  side = access.side_of_share(viewer, debtor_id, divided.closed_payer) else fail calls.forbidden(
+    "Only the person who owes a share, or is owed it, can say if it's paid."
+  )
+  if not access.may_vouch(viewer, side) {
     fail calls.forbidden("You've been removed, so ask the person you owe to mark it.")
   }
 
@@ -57,7 +56,6 @@ export mutation set_paid(
   if not is_paid {
     db.marks.remove(key)
   } else if not db.marks.has(key) {
-    by: Side = if viewer.has_held(debtor_id) { :sender } else { :receiver }
-    db.marks.insert(key, Mark(Marking { id: tx.new_id(), by, at: tx.now }))
+    db.marks.insert(key, Mark(Marking { id: tx.new_id(), by: side, at: tx.now }))
   }
 }

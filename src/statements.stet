@@ -267,6 +267,7 @@ fn shown(
   }
 
   whole = share.sharer.calendar
+  side = access.side_of_share(viewer, share.sharer.id, divided.closed_payer)
   ShownShare {
     id: share.sharer.id,
     name: share.sharer.name,
@@ -278,7 +279,8 @@ fn shown(
     calendar: access.visible_part(viewer, share.sharer, divided.bill.period),
     charge: share.charge,
     payment: status,
-    may_mark_paid: access.may_mark_paid(viewer, divided, share.sharer.id)
+    may_mark_paid: side is some(mine)
+      and access.may_vouch(viewer, mine)
       and not db.is_settled(viewer.house_id, :share(divided.id, share.sharer.id)),
   }
 }
