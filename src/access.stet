@@ -13,7 +13,7 @@ import ../share/dates { Period }
 import ../share/split { Share, Sharer }
 import ./comparisons { SavedBill }
 import ./ledger
-import ./rows { House, Housemate }
+import ./rows { ClosedBill, House, Housemate }
 import ./state { State }
 
 // Someone who has a place in a house. `id` is their id as a housemate, which isn't their
@@ -291,6 +291,96 @@ pub fn visible_part(viewer: ViewerOrRemoved, sharer: Sharer, period: Period) -> 
 
 // ## Bills
 
+// This alone decides who may see a bill. One bill's screen asks it of all the others, so it copies
+// no shares.
+fn visible_bill(db: State, viewer: ViewerOrRemoved, id: Str) -> Bill? {
+  proved require viewer.is_as_saved(db)
+  claim result == ledger.seen_bill(db, viewer.house_id, viewer.account, id)
+
+  key = (viewer.house_id, id)
+  if db.closed_bills.has(key) {
+    bill = (try db.closed_bills.read(key, stored => copy stored.read(viewer.reader)?.bill))
+      else panic("a row is private to the house in its key")
+    may_see = viewer.place?.is_organizer == true or is_own_closed_bill(db, viewer, id)
+    return if may_see { bill } else { none }
+  }
+
+  place = try viewer.place
+  bill = open(try db.open_bills.get(key), viewer.reader).bill
+  is_own = bill.payer_id == place.id or place.housemate.stay.overlaps(bill.period)
+  if place.is_organizer or is_own { bill } else { none }
+}
+
+pub fn visible_bills(db: State, viewer: ViewerOrRemoved) -> List<SavedBill> {
+  proved require viewer.is_as_saved(db)
+  claim every it in result {
+    ledger.seen_bill(db, viewer.house_id, viewer.account, it.id) == it.bill
+  }
+
+  claim every id: Text {
+    ledger.seen_bill(db, viewer.house_id, viewer.account, id) is none
+      or result.any(it => it.id == id)
+  }
+
+  keys = db.open_bills.all().under(viewer.house_id).keys()
+    + db.closed_bills.all().under(viewer.house_id).keys()
+  prove every id: Text {
+    ledger.seen_bill(db, viewer.house_id, viewer.account, id) is none
+      or keys.has((viewer.house_id, id))
+  }
+
+  keys.filter_map(((_, id)) => visible_bill(db, viewer, id).map(bill => SavedBill { id, bill }))
+}
+
+// A bill that's hidden gets the same refusal as one that doesn't exist.
+pub fn saved_bill(db: State, viewer: ViewerOrRemoved, id: Str) -> SavedBill {
+  proved require viewer.is_as_saved(db)
+  claim succeeds == ledger.may_see_bill(db, viewer.house_id, viewer.account, id)
+  claim if succeeds {
+    result.id == id and ledger.seen_bill(db, viewer.house_id, viewer.account, id) == result.bill
+  }
+
+  bill = visible_bill(db, viewer, id)
+    else fail calls.not_found("That bill has been deleted, or isn't one of yours.")
+  SavedBill { id, bill }
+}
+
+// Returns none if the bill is open. Its shares have whole calendars, so pass one through
+// `visible_part` before showing it.
+pub fn closed_bill(db: State, viewer: ViewerOrRemoved, id: Str) -> ClosedBill? {
+  proved require ledger.may_see_bill(db, viewer.house_id, viewer.account, id)
+  claim identical(result, ledger.closed_bill(db, viewer.house_id, id))
+
+  open(try db.closed_bills.get((viewer.house_id, id)), viewer.reader)
+}
+
+// Someone's list of houses asks this of each that they've left, so it copies no bill.
+fn has_closed_bill(db: State, viewer: ViewerOrRemoved) -> Bool {
+  claim if viewer.is_as_saved(db) {
+    result == any id: Text {
+      ledger.is_own_closed_bill(db, viewer.house_id, viewer.account, id)
+    }
+  }
+
+  db.closed_bills.all()
+    .under(viewer.house_id)
+    .keys()
+    .any(key => is_own_closed_bill(db, viewer, key.1))
+}
+
+fn is_own_closed_bill(db: State, viewer: ViewerOrRemoved, id: Str) -> Bool {
+  claim if viewer.is_as_saved(db) {
+    result == ledger.is_own_closed_bill(db, viewer.house_id, viewer.account, id)
+  }
+
+  is_own = db.closed_bills.read((viewer.house_id, id), stored => {
+    closed = stored.read(viewer.reader) else return false
+    viewer.has_held(closed.payer.id) or closed.shares.any(it => viewer.has_held(it.sharer.id))
+  })
+
+  is_own == true
+}
+
 // The shares have whole calendars, so pass one through `visible_part` before showing it. An open
 // bill has no `closed_payer`, since its shares aren't owed to anyone yet.
 pub type DividedBill {
@@ -308,6 +398,39 @@ pub fn DividedBill.share_of(self, housemate_id: Str) -> Share? {
 pub spec fn DividedBill.is_as_saved(self, db: State, house_id: Str) -> Bool {
   ledger.has_bill(db, house_id, @id, @bill, @shares)
     and @closed_payer == ledger.closed_bill(db, house_id, @id)?.payer
+}
+
+pub fn divided_bill(db: State, viewer: ViewerOrRemoved, id: Str) -> DividedBill {
+  proved require viewer.is_as_saved(db)
+  claim if succeeds { result.id == id and result.is_as_saved(db, viewer.house_id) }
+  claim succeeds == ledger.may_see_bill(db, viewer.house_id, viewer.account, id)
+
+  divide(db, viewer, saved_bill(db, viewer, id))
+}
+
+pub fn divided_bills(db: State, viewer: ViewerOrRemoved) -> List<DividedBill> {
+  proved require viewer.is_as_saved(db)
+  claim every divided in result { divided.is_as_saved(db, viewer.house_id) }
+  claim every id: Text {
+    result.any(divided => divided.id == id)
+      == ledger.may_see_bill(db, viewer.house_id, viewer.account, id)
+  }
+
+  visible_bills(db, viewer).map(saved => divide(db, viewer, saved))
+}
+
+fn divide(db: State, viewer: ViewerOrRemoved, saved: SavedBill) -> DividedBill {
+  proved require viewer.is_as_saved(db)
+  proved require ledger.seen_bill(db, viewer.house_id, viewer.account, saved.id) == saved.bill
+  claim result.id == saved.id and result.is_as_saved(db, viewer.house_id)
+
+  SavedBill { id, bill } = saved
+  if closed_bill(db, viewer, id) is some(closed) {
+    return DividedBill { id, bill, shares: closed.shares, closed_payer: closed.payer }
+  }
+
+  place = viewer.place else panic("only a housemate sees an open bill")
+  DividedBill { id, bill, shares: current_shares(db, place, bill), closed_payer: none }
 }
 
 fn current_shares(db: State, viewer: Viewer, bill: Bill) -> List<Share> {
@@ -337,156 +460,6 @@ fn sharers(db: State, viewer: Viewer, period: Period) -> List<Sharer> {
     calendar: whole_calendar(db, viewer, resident, days),
     is_waiting: resident.account() is none,
   })
-}
-
-fn find_bill(db: State, viewer: ViewerOrRemoved, id: Str) -> DividedBill? {
-  claim if result is none and viewer.is_as_saved(db) {
-    ledger.closed_bill(db, viewer.house_id, id) is none
-      and (viewer.place is none or ledger.open_bill(db, viewer.house_id, id) is none)
-  }
-
-  claim if result is some(found) and viewer.is_as_saved(db) {
-    found.id == id and found.is_as_saved(db, viewer.house_id)
-  }
-
-  if db.closed_bills.get((viewer.house_id, id)) is some(stored) {
-    closed = open(stored, viewer.reader)
-    return DividedBill { id, bill: closed.bill, shares: closed.shares, closed_payer: closed.payer }
-  }
-
-  place = try viewer.place
-  bill = open(try db.open_bills.get((viewer.house_id, id)), viewer.reader).bill
-  DividedBill { id, bill, shares: current_shares(db, place, bill), closed_payer: none }
-}
-
-fn ViewerOrRemoved.shares_or_is_owed(self, shares: [Share], payer: Party) -> Bool {
-  @has_held(payer.id) or shares.any(share => @has_held(share.sharer.id))
-}
-
-// Someone's list of houses asks this of each that they've left, so it copies no bill.
-fn has_closed_bill(db: State, viewer: ViewerOrRemoved) -> Bool {
-  claim if viewer.is_as_saved(db) {
-    result == any id: Text {
-      ledger.is_own_closed_bill(db, viewer.house_id, viewer.account, id)
-    }
-  }
-
-  db.closed_bills.all()
-    .under(viewer.house_id)
-    .keys()
-    .any(key => is_own_closed_bill(db, viewer, key.1))
-}
-
-fn is_own_closed_bill(db: State, viewer: ViewerOrRemoved, id: Str) -> Bool {
-  claim if viewer.is_as_saved(db) {
-    result == ledger.is_own_closed_bill(db, viewer.house_id, viewer.account, id)
-  }
-
-  is_own = db.closed_bills.read((viewer.house_id, id), stored => {
-    stored.read(viewer.reader) is some(it) and viewer.shares_or_is_owed(it.shares, it.payer)
-  })
-
-  is_own == true
-}
-
-spec fn ViewerOrRemoved.may_see(self, db: State, bill_id: Str) -> Bool {
-  opaque
-
-  ledger.may_see_bill(db, @house_id, @account, bill_id)
-}
-
-fn visible_bill(db: State, viewer: ViewerOrRemoved, id: Str) -> DividedBill? {
-  proved require viewer.is_as_saved(db)
-  claim if result is some(found) { found.id == id and found.is_as_saved(db, viewer.house_id) }
-  claim (result is not none) == viewer.may_see(db, id)
-
-  found = try find_bill(db, viewer, id)
-  if found.closed_payer is some(payer) and viewer.shares_or_is_owed(found.shares, payer) {
-    return found
-  }
-
-  place = try viewer.place
-  proof ledger.residents_have_shares(db, viewer.house_id, found.bill, found.shares, place.id)
-  has_paid = found.closed_payer is none and found.bill.payer_id == place.id
-  if place.is_organizer or has_paid or found.share_of(place.id) is not none { found } else { none }
-}
-
-pub fn divided_bill(db: State, viewer: ViewerOrRemoved, id: Str) -> DividedBill {
-  proved require viewer.is_as_saved(db)
-  claim if succeeds { result.id == id and result.is_as_saved(db, viewer.house_id) }
-  claim succeeds == ledger.may_see_bill(db, viewer.house_id, viewer.account, id)
-
-  visible_bill(db, viewer, id)
-    else fail calls.not_found("That bill has been deleted, or isn't one of yours.")
-}
-
-pub fn divided_bills(db: State, viewer: ViewerOrRemoved) -> List<DividedBill> {
-  proved require viewer.is_as_saved(db)
-  claim every divided in result { divided.is_as_saved(db, viewer.house_id) }
-  claim every id: Text {
-    result.any(divided => divided.id == id) == viewer.may_see(db, id)
-  }
-
-  keys = db.open_bills.all().under(viewer.house_id).keys()
-    + db.closed_bills.all().under(viewer.house_id).keys()
-  var visible = List<DividedBill>()
-  for done, (_, id) in keys {
-    invariant every divided in visible {
-      divided.is_as_saved(db, viewer.house_id) and viewer.may_see(db, divided.id)
-    }
-
-    invariant every i in 0..done {
-      if viewer.may_see(db, keys[i].1) { visible.any(divided => divided.id == keys[i].1) }
-    }
-
-    if visible_bill(db, viewer, id) is some(divided) { visible.push(divided) }
-  }
-
-  prove every id: Text {
-    if viewer.may_see(db, id) { keys.has((viewer.house_id, id)) }
-  }
-
-  visible
-}
-
-// The same bills as `divided_bills`. Each bill's screen asks for them, so this divides none.
-pub fn saved_bills(db: State, viewer: ViewerOrRemoved) -> List<SavedBill> {
-  proved require viewer.is_as_saved(db)
-  claim every it in result {
-    ledger.seen_bill(db, viewer.house_id, viewer.account, it.id) == it.bill
-  }
-
-  claim every id: Text {
-    ledger.seen_bill(db, viewer.house_id, viewer.account, id) is none
-      or result.any(it => it.id == id)
-  }
-
-  keys = db.open_bills.all().under(viewer.house_id).keys()
-    + db.closed_bills.all().under(viewer.house_id).keys()
-  prove every id: Text {
-    ledger.seen_bill(db, viewer.house_id, viewer.account, id) is none
-      or keys.has((viewer.house_id, id))
-  }
-
-  keys.filter_map(((_, id)) => saved_bill(db, viewer, id).map(bill => SavedBill { id, bill }))
-}
-
-fn saved_bill(db: State, viewer: ViewerOrRemoved, id: Str) -> Bill? {
-  proved require viewer.is_as_saved(db)
-  claim result == ledger.seen_bill(db, viewer.house_id, viewer.account, id)
-
-  key = (viewer.house_id, id)
-  if db.closed_bills.has(key) {
-    bill = (try db.closed_bills.read(key, stored => copy stored.read(viewer.reader)?.bill))
-      else panic("a row is private to the house in its key")
-    may_see = viewer.place?.is_organizer == true or is_own_closed_bill(db, viewer, id)
-    return if may_see { bill } else { none }
-  }
-
-  place = try viewer.place
-  bill = open(try db.open_bills.get(key), viewer.reader).bill
-  is_own = bill.payer_id == place.id or place.housemate.stay.overlaps(bill.period)
-  if place.is_organizer or is_own { bill } else { none }
 }
 
 // Who paid a bill, unless it's open and names nobody.

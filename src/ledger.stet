@@ -131,13 +131,6 @@ pub spec fn are_current_shares(db: State, house_id: Str, bill: Bill, shares: [Sh
     and split.is_fair(shares, bill.fixed.units, bill.usage.units)
 }
 
-pub proof fn residents_have_shares(db: State, house_id: Str, bill: Bill, shares: [Share], id: Str) {
-  claim if are_current_shares(db, house_id, bill, shares) {
-    shares.any(share => share.sharer.id == id)
-      == (db.housemates.row((house_id, id)) is some(it) and lives_there_during(it, bill.period))
-  }
-}
-
 // Whether the house has this bill with these shares: the saved ones if it's closed, and otherwise
 // the current ones.
 pub spec fn has_bill(db: State, house_id: Str, id: Str, bill: Bill, shares: [Share]) -> Bool {

@@ -84,10 +84,6 @@ pub fn other_nights_change_no_bill(
     shares_follow_their_nights(one, other, place, bill)
   }
 
-  prove if find_bill(one, viewer, id) returns a and find_bill(other, viewer, id) returns b {
-    identical(a, b)
-  }
-
   prove if visible_bill(one, viewer, id) returns a and visible_bill(other, viewer, id) returns b {
     identical(a, b)
   }

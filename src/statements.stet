@@ -183,7 +183,7 @@ pub fn statement_of(db: State, viewer: ViewerOrRemoved, divided: DividedBill) ->
       shown(db, viewer, divided, share, status_of(db, viewer, divided, share))
     }),
     stage: if divided.closed_payer is none { :open(review_of(divided)) } else { :closed },
-    comparison: comparisons.with_one_before(divided.bill, access.saved_bills(db, viewer)),
+    comparison: comparisons.with_one_before(divided.bill, access.visible_bills(db, viewer)),
   }
 }
 
