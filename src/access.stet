@@ -1,7 +1,6 @@
 // Who may see and do what. Queries and mutations get their rows from these functions, and don't
 // test the user themselves.
 part dealings
-part privacy
 
 import calls
 import time { Date }
@@ -10,7 +9,7 @@ import server/private_rows { Private, Reader }
 import ../share/bill { Bill, Utility }
 import ../share/calendar { Calendar, Night }
 import ../share/dates { Period }
-import ../share/split { Share, Sharer }
+import ../share/split { Sharer }
 import ./comparisons { SavedBill }
 import ./ledger
 import ./rows { ClosedBill, House, Housemate }
@@ -232,7 +231,8 @@ pub fn own_night(db: State, viewer: Viewer, date: Date) -> Night {
   night_of(db, viewer, viewer.housemate, date)
 }
 
-fn whole_calendar(db: State, viewer: Viewer, sleeper: Housemate, days: [Date]) -> Calendar {
+// This has nights that the viewer may not see, so main.stet says what may call it.
+pub fn whole_calendar(db: State, viewer: Viewer, sleeper: Housemate, days: [Date]) -> Calendar {
   claim result.nights.size == days.size
   claim every i, date in days {
     result.nights[i] == ledger.night(db, viewer.house_id, sleeper, date)
@@ -379,95 +379,6 @@ fn is_own_closed_bill(db: State, viewer: ViewerOrRemoved, id: Str) -> Bool {
   })
 
   is_own == true
-}
-
-// The shares have whole calendars, so pass one through `visible_part` before showing it. An open
-// bill has no `closed_payer`, since its shares aren't owed to anyone yet.
-pub type DividedBill {
-  pub readonly id: Text,
-  pub readonly bill: Bill,
-  pub readonly shares: List<Share>,
-  pub readonly closed_payer: Party?,
-}
-  claim @shares.sum(share => share.charge.total()) == @bill.total()
-
-pub fn DividedBill.share_of(self, housemate_id: Str) -> Share? {
-  @shares.first_where(share => share.sharer.id == housemate_id)
-}
-
-pub spec fn DividedBill.is_as_saved(self, db: State, house_id: Str) -> Bool {
-  ledger.has_bill(db, house_id, @id, @bill, @shares)
-    and @closed_payer == ledger.closed_bill(db, house_id, @id)?.payer
-}
-
-pub fn divided_bill(db: State, viewer: ViewerOrRemoved, id: Str) -> DividedBill {
-  proved require viewer.is_as_saved(db)
-  claim if succeeds { result.id == id and result.is_as_saved(db, viewer.house_id) }
-  claim succeeds == ledger.may_see_bill(db, viewer.house_id, viewer.account, id)
-
-  divide(db, viewer, saved_bill(db, viewer, id))
-}
-
-pub fn divided_bills(db: State, viewer: ViewerOrRemoved) -> List<DividedBill> {
-  proved require viewer.is_as_saved(db)
-  claim every divided in result { divided.is_as_saved(db, viewer.house_id) }
-  claim every id: Text {
-    result.any(divided => divided.id == id)
-      == ledger.may_see_bill(db, viewer.house_id, viewer.account, id)
-  }
-
-  visible_bills(db, viewer).map(saved => divide(db, viewer, saved))
-}
-
-fn divide(db: State, viewer: ViewerOrRemoved, saved: SavedBill) -> DividedBill {
-  proved require viewer.is_as_saved(db)
-  proved require ledger.seen_bill(db, viewer.house_id, viewer.account, saved.id) == saved.bill
-  claim result.id == saved.id and result.is_as_saved(db, viewer.house_id)
-
-  SavedBill { id, bill } = saved
-  if closed_bill(db, viewer, id) is some(closed) {
-    return DividedBill { id, bill, shares: closed.shares, closed_payer: closed.payer }
-  }
-
-  place = viewer.place else panic("only a housemate sees an open bill")
-  DividedBill { id, bill, shares: current_shares(db, place, bill), closed_payer: none }
-}
-
-fn current_shares(db: State, viewer: Viewer, bill: Bill) -> List<Share> {
-  claim ledger.are_current_shares(db, viewer.house_id, bill, result)
-
-  split.split(bill.fixed.units, bill.usage.units, sharers(db, viewer, bill.period))
-}
-
-fn sharers(db: State, viewer: Viewer, period: Period) -> List<Sharer> {
-  claim ledger.are_the_residents(db, viewer.house_id, period, result)
-
-  days = period.dates()
-  residents = housemates(db, viewer).filter(((_, it)) => it.stay.overlaps(period))
-  prove every later, (id, _) in residents {
-    every earlier in 0..later { residents[earlier].0 < id }
-  }
-
-  prove every id: Text {
-    if db.housemates.row((viewer.house_id, id)) is some(it) and it.stay.overlaps(period) {
-      residents.has((id, it))
-    }
-  }
-
-  residents.map(((id, resident)) => Sharer {
-    id,
-    name: resident.name,
-    calendar: whole_calendar(db, viewer, resident, days),
-    is_waiting: resident.account() is none,
-  })
-}
-
-// Who paid a bill, unless it's open and names nobody.
-pub fn payer(db: State, viewer: ViewerOrRemoved, divided: DividedBill) -> Party? {
-  if divided.closed_payer is not none { return divided.closed_payer }
-  id = try divided.bill.payer_id
-  saved = db.housemates.get((viewer.house_id, id)) else panic("an open bill's payer lives there")
-  Party { id, name: saved.name }
 }
 
 // The place that whoever paid each utility's last entered bill has now, if they have one.

@@ -7,6 +7,7 @@ import ../share/bill { Bill, Utility }
 import ../share/lines { Party }
 import ./access { Viewer }
 import ./comparisons
+import ./dividing
 import ./ledger
 import ./rows { ClosedBill, OpenBill }
 import ./state { State }
@@ -120,7 +121,7 @@ export mutation close(
     fail calls.invalid("This bill can't be closed until its last night, since plans may change.")
   }
 
-  divided = access.divided_bill(db, access.viewer_or_removed_for(db, user, house_id), id)
+  divided = dividing.divided_bill(db, access.viewer_or_removed_for(db, user, house_id), id)
   seen.check_unchanged(statements.review_of(divided))
   prove seen.value.bill == bill
   prove seen.value.amounts == divided.shares.map(share => (share.sharer.id, share.charge.total()))

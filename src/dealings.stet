@@ -299,7 +299,10 @@ pub fn past_partners(db: State, viewer: ViewerOrRemoved) -> List<Party> {
   }
 
   partners = ids.filter_map(id => partner_in(db, viewer, id))
-  prove every id in ids { if partner_in(db, viewer, id) is some(it) { partners.has(it) } }
+  prove every id in ids {
+    if partner_in(db, viewer, id) is some(it) { partners.has(it) }
+  }
+
   partners
 }
 

@@ -13,6 +13,7 @@ import server/http
 import server/private_rows
 import server/saved_state
 import ./access
+import ./dividing
 import ./routes
 import ./rows
 import ./state { database }
@@ -24,6 +25,9 @@ claim never uses private_rows.read_as except [
   state.State.rules,
   state.State.invariants,
 ]
+
+// Someone's nights are only read in full to divide a bill, or to leave out those that are hidden.
+claim never uses access.whole_calendar except [access.visible_calendar, dividing.sharers]
 
 // Apart from the rules, only a share's two people can look at who marked it as paid, and when.
 claim never uses rows.Mark.open except [access.mark, state.State.rules]

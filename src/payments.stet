@@ -3,6 +3,7 @@
 import calls
 import server/backend { Tx, User }
 import ./access
+import ./dividing
 import ./ledger
 import ./rows { Mark, Marking }
 import ./state { State }
@@ -34,7 +35,7 @@ export mutation set_paid(
   }
 
   viewer = access.viewer_or_removed_for(db, user, house_id)
-  divided = access.divided_bill(db, viewer, bill_id)
+  divided = dividing.divided_bill(db, viewer, bill_id)
   share = divided.share_of(debtor_id) else fail calls.not_found("They have no share of that bill.")
   if statements.status_of(db, viewer, divided, share) == :not_due {
     fail calls.invalid("That share isn't due.")

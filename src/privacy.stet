@@ -1,8 +1,12 @@
 // Proofs that what someone may not see makes no difference to a reply, or to a refusal. Each asks
-// the same query of two States. Nothing calls this code.
-part of access
+// the same query of two States. Nothing calls this code. It's a part of dividing.stet in order to
+// follow the steps there, which are private.
+part of dividing
 
+import time { Date }
+import server/backend { User }
 import ./nights
+import ./rows { Housemate }
 import ./statements
 
 type Outcome<T, E> = replied(T) | refused(E)
@@ -42,14 +46,17 @@ pub fn hidden_nights_change_no_month(
 
   first = outcome(() => nights.in_month(user, one, house_id, month))
   second = outcome(() => nights.in_month(user, other, house_id, month))
-  viewer = viewer_for(one, user, house_id) catch _ { return proof_only(identical(first, second)) }
-  prove viewer_for(other, user, house_id) returns same and identical(same, viewer)
-  everyone = housemates(one, viewer)
-  prove identical(everyone, housemates(other, viewer))
+  viewer = access.viewer_for(one, user, house_id) catch _ {
+    return proof_only(identical(first, second))
+  }
+
+  prove access.viewer_for(other, user, house_id) returns same and identical(same, viewer)
+  everyone = access.housemates(one, viewer)
+  prove identical(everyone, access.housemates(other, viewer))
   days = dates.in_month(month)
   prove every (_, housemate) in everyone {
-    if visible_calendar(one, viewer, housemate, days) returns a
-        and visible_calendar(other, viewer, housemate, days) returns b {
+    if access.visible_calendar(one, viewer, housemate, days) returns a
+        and access.visible_calendar(other, viewer, housemate, days) returns b {
       identical(a, b)
     }
   }
@@ -75,16 +82,18 @@ pub fn other_nights_change_no_bill(
 
   first = outcome(() => statements.one(user, one, house_id, id))
   second = outcome(() => statements.one(user, other, house_id, id))
-  viewer = viewer_or_removed_for(one, user, house_id) catch _ {
+  viewer = access.viewer_or_removed_for(one, user, house_id) catch _ {
     return proof_only(identical(first, second))
   }
 
-  prove viewer_or_removed_for(other, user, house_id) returns same and identical(same, viewer)
+  prove access.viewer_or_removed_for(other, user, house_id) returns same and identical(same, viewer)
   proof if viewer.place is some(place) and ledger.open_bill(one, house_id, id) is some(bill) {
     shares_follow_their_nights(one, other, place, bill)
   }
 
-  prove if visible_bill(one, viewer, id) returns a and visible_bill(other, viewer, id) returns b {
+  prove if access.saved_bill(one, viewer, id) returns saved
+      and divide(one, viewer, saved) returns a
+      and divide(other, viewer, saved) returns b {
     identical(a, b)
   }
 
@@ -115,13 +124,13 @@ proof fn shares_follow_their_nights(one: State, other: State, viewer: Viewer, bi
     identical(a, b)
   }
 
-  prove if housemates(one, viewer) returns a and housemates(other, viewer) returns b {
+  prove if access.housemates(one, viewer) returns a and access.housemates(other, viewer) returns b {
     identical(a, b)
   }
 
   prove every housemate: Housemate {
-    if whole_calendar(one, viewer, housemate, bill.period.dates()) returns a
-        and whole_calendar(other, viewer, housemate, bill.period.dates()) returns b {
+    if access.whole_calendar(one, viewer, housemate, bill.period.dates()) returns a
+        and access.whole_calendar(other, viewer, housemate, bill.period.dates()) returns b {
       identical(a, b)
     }
   }

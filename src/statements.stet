@@ -3,9 +3,10 @@ import server/backend { User }
 import ../share/bill { Bill }
 import ../share/calendar { Calendar }
 import ../share/split { Charge, Share }
-import ./access { ViewerOrRemoved, DividedBill }
+import ./access { ViewerOrRemoved }
 import ./balances
 import ./comparisons { Comparison }
+import ./dividing { DividedBill }
 import ./ledger
 import ./rows { Housemate }
 import ./state { State }
@@ -62,10 +63,10 @@ export query list(user: User, db: State, house_id: Text) -> List<ListedBill> {
   }
 
   viewer = access.viewer_or_removed_for(db, user, house_id)
-  access.divided_bills(db, viewer).map(divided => ListedBill {
+  dividing.divided_bills(db, viewer).map(divided => ListedBill {
     id: divided.id,
     bill: divided.bill,
-    payer_name: access.payer(db, viewer, divided)?.name,
+    payer_name: dividing.payer(db, viewer, divided)?.name,
     my_share: own_cents(db, viewer, divided.shares),
     is_closed: divided.closed_payer is not none,
   })
@@ -166,7 +167,7 @@ export query one(user: User, db: State, house_id: Text, id: Text) -> Statement {
   }
 
   viewer = access.viewer_or_removed_for(db, user, house_id)
-  statement_of(db, viewer, access.divided_bill(db, viewer, id))
+  statement_of(db, viewer, dividing.divided_bill(db, viewer, id))
 }
 
 pub fn statement_of(db: State, viewer: ViewerOrRemoved, divided: DividedBill) -> Statement {
@@ -178,7 +179,7 @@ pub fn statement_of(db: State, viewer: ViewerOrRemoved, divided: DividedBill) ->
   Statement {
     id: divided.id,
     bill: divided.bill,
-    payer_name: access.payer(db, viewer, divided)?.name,
+    payer_name: dividing.payer(db, viewer, divided)?.name,
     shares: divided.shares.map(share => {
       shown(db, viewer, divided, share, status_of(db, viewer, divided, share))
     }),
