@@ -6,7 +6,7 @@ import calls
 import time { Date }
 import server/backend { User }
 import server/private_rows { Private, Reader }
-import ../share/bill { Bill, Utility }
+import ../share/bill { Bill }
 import ../share/calendar { Calendar, Night }
 import ../share/dates { Period }
 import ../share/split { Sharer }
@@ -190,16 +190,13 @@ pub fn is_removed(db: State, viewer: Viewer, id: Str) -> Bool {
 }
 
 // The place that whoever held this one has now. Someone who was invited back has a new one.
-fn present_place(db: State, house_id: Str, id: Str) -> Text? {
+// A viewer who has been removed isn't told who lives there.
+pub fn present_place(db: State, viewer: ViewerOrRemoved, id: Str) -> Text? {
+  if viewer.place is none { return none }
+  house_id = viewer.house_id
   if db.housemates.has((house_id, id)) { return id }
   (key, _) = try db.place_of(try db.past_places.get((house_id, id)), house_id)
   key.1
-}
-
-pub fn has_resident(db: State, viewer: Viewer, period: Period) -> Bool {
-  claim result == ledger.has_resident(db.housemates, viewer.house_id, period)
-
-  housemates(db, viewer).any(((_, it)) => it.stay.overlaps(period))
 }
 
 // ## Invitations
@@ -381,45 +378,6 @@ fn is_own_closed_bill(db: State, viewer: ViewerOrRemoved, id: Str) -> Bool {
   is_own == true
 }
 
-// The place that whoever paid each utility's last entered bill has now, if they have one.
-pub fn last_payers(db: State, organizer: Viewer) -> Map<Utility, Text?> {
-  proved require organizer.is_organizer
-
-  open_ones = db.open_bills.all().under(organizer.house_id).map(row => {
-    bill = open(row.value(), organizer.reader).bill
-    (row.key().1, bill.utility, bill.payer_id)
-  })
-
-  closed_ones = db.closed_bills.all().under(organizer.house_id).map(row => {
-    closed = open(row.value(), organizer.reader)
-    (row.key().1, closed.bill.utility, some(closed.payer.id))
-  })
-
-  // Ids sort in the order that they were made, and a bill keeps its own when it's closed.
-  var payers = Map<Utility, Text?>()
-  for (_, utility, payer_id) in (open_ones + closed_ones).sorted_by(it => it.0) {
-    payers[utility] = if payer_id is some(id) {
-      present_place(db, organizer.house_id, id)
-    } else {
-      none
-    }
-  }
-
-  payers
-}
-
-pub fn has_paid_open_bill(db: State, organizer: Viewer, id: Str) -> Bool {
-  proved require organizer.is_organizer
-  claim every bill_id: Text {
-    result or ledger.open_bill(db, organizer.house_id, bill_id)?.payer_id != id
-  }
-
-  db.open_bills.all()
-    .under(organizer.house_id)
-    .to_list()
-    .any(((_, row)) => { open(row, organizer.reader).bill.payer_id == id })
-}
-
 // A bill for the organizer to change.
 pub fn open_bill(db: State, organizer: Viewer, id: Str) -> Bill {
   proved require organizer.is_organizer
@@ -437,17 +395,13 @@ pub fn open_bill(db: State, organizer: Viewer, id: Str) -> Bill {
   open(stored, organizer.reader).bill
 }
 
-pub fn open_bills_have_sharers(db: State, organizer: Viewer) -> Bool {
+// For the organizer to check a change against.
+pub fn open_bills(db: State, organizer: Viewer) -> List<Bill> {
   proved require organizer.is_organizer
   claim every id: Text {
-    if result and ledger.open_bill(db, organizer.house_id, id) is some(bill) {
-      ledger.has_resident(db.housemates, organizer.house_id, bill.period)
-    }
+    if ledger.open_bill(db, organizer.house_id, id) is some(bill) { result.has(bill) }
   }
 
-  everyone = db.housemates.all().under(organizer.house_id).to_list()
-  db.open_bills.all().under(organizer.house_id).to_list().all(((_, row)) => {
-    period = open(row, organizer.reader).bill.period
-    everyone.any(((_, it)) => it.stay.overlaps(period))
-  })
+  rows = db.open_bills.all().under(organizer.house_id).to_list()
+  rows.map(((_, stored)) => open(stored, organizer.reader).bill)
 }

@@ -157,13 +157,12 @@ pub fn is_cleared(db: State, viewer: ViewerOrRemoved, source: LineKey) -> Bool {
   }
 }
 
-// The place and the name that someone on a card has now. Someone who has been removed isn't told
-// who lives there, and goes by what's on their own lines.
+// The place and the name that someone on a card has now. If either of the two has been removed, it's
+// what's on the line.
 pub fn present_party(db: State, viewer: ViewerOrRemoved, was: Party) -> Party {
   claim ledger.holder(db, viewer.house_id, result.id) == ledger.holder(db, viewer.house_id, was.id)
 
-  if viewer.place is none { return was }
-  id = present_place(db, viewer.house_id, was.id) else return was
+  id = present_place(db, viewer, was.id) else return was
   Party { id, name: db.housemates.get((viewer.house_id, id))?.name else never }
 }
 

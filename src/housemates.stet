@@ -124,7 +124,7 @@ export mutation remove(user: User, edit db: State, house_id: Text, seen: Seen<Pe
   person = Person(organizer, id, saved)
   seen.check_unchanged(person)
   if person.is_organizer { fail calls.invalid("Make someone else the organizer first.") }
-  if access.has_paid_open_bill(db, organizer, id) {
+  if access.open_bills(db, organizer).any(bill => bill.payer_id == id) {
     fail calls.invalid(
       "{saved.name} paid a bill that's still open. Close it, or change who paid it."
     )
@@ -138,8 +138,16 @@ export mutation remove(user: User, edit db: State, house_id: Text, seen: Seen<Pe
 // Call this after the change, which a failure undoes.
 fn check_bills_keep_sharers(db: State, organizer: Viewer) {
   proved require organizer.is_organizer
+  claim every id: Text {
+    if succeeds and ledger.open_bill(db, organizer.house_id, id) is some(bill) {
+      ledger.has_resident(db.housemates, organizer.house_id, bill.period)
+    }
+  }
 
-  if not access.open_bills_have_sharers(db, organizer) {
+  everyone = access.housemates(db, organizer)
+  are_shared = access.open_bills(db, organizer)
+    .all(bill => everyone.any(((_, it)) => it.stay.overlaps(bill.period)))
+  if not are_shared {
     fail calls.invalid(
       "That would leave an open bill with nobody to pay it. Change or delete the bill first."
     )
