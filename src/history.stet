@@ -12,7 +12,7 @@ pub type Covered =
   | settlement(lines: List<Line>)
   | mark(share: Line)
 
-// Who did something, and when. An old mark doesn't say who.
+// Who did something, and when. It has no name if it's an old mark (rows.Mark).
 pub data Act { name: Text?, at: Moment }
 
 // `may_reverse` says whether the user can now cancel it, or undo it.
@@ -74,18 +74,12 @@ export query page(user: User, db: State, house_id: Text, before: Text?) -> Histo
       item_of(shown) == items[i] and is_true_entry(db, house_id, user.id, shown)
     }
 
-    if item.share is some(source) {
-      (marking, share) = access.mark(db, viewer, source) else panic("it's one of their marks")
-      entries.push(mark_entry(marking, share))
-      room += 1
-    } else {
-      (transfer, side) =
-        access.transfer(db, viewer, item.id) else panic("the index has their own rows")
-      entries.push(entry(db, viewer, item.id, transfer, side))
-      room += transfer.room()
-    }
+    (entry, size) = entry_of(db, viewer, item)
+    entries.push(entry)
+    room += size
 
-    // Two old marks can have one id, and `next` couldn't point between them.
+    // An old mark was saved with only its time, and its id is made from that (rows.Mark). So two
+    // can have one id, and `next` couldn't point between them.
     if room >= page_room and items.get(done + 1) is some(older) and older.id != item.id {
       return HistoryPage { entries, next: item.id }
     }
@@ -94,34 +88,41 @@ export query page(user: User, db: State, house_id: Text, before: Text?) -> Histo
   HistoryPage { entries, next: none }
 }
 
-// What an entry is about. Only a mark has a share.
-data Item { id: Text, share: LineKey? = none }
+// What an entry is about. A transfer is a payment or a settlement.
+data Item { id: Text, kind: Kind }
+
+type Kind = transfer | mark(share: LineKey)
 
 spec fn item_of(shown: Entry) -> Item {
-  Item { id: shown.id, share: if shown.covered is :mark(line) { line.debt.source } else { none } }
+  match shown.covered {
+    :payment(_, _) | :settlement(_) => Item { id: shown.id, kind: :transfer }
+    :mark(share) => Item { id: shown.id, kind: :mark(share.debt.source) }
+  }
 }
 
 spec fn is_own_item(db: State, house_id: Str, account: Str, item: Item) -> Bool {
-  source = item.share else return ledger.is_own_transfer(db, house_id, account, item.id)
-  ledger.marking(db, house_id, source)?.id == item.id
-    and ledger.is_party(db, house_id, account, source)
+  match item.kind {
+    :transfer => ledger.is_own_transfer(db, house_id, account, item.id)
+    :mark(source) => ledger.marking(db, house_id, source)?.id == item.id
+      and ledger.is_party(db, house_id, account, source)
+  }
 }
 
 fn own_items(db: State, viewer: ViewerOrRemoved) -> List<Item> {
   proved require viewer.is_as_saved(db)
   claim every item in result {
-    item.share is none or is_own_item(db, viewer.house_id, viewer.account, item)
+    item.kind is :transfer or is_own_item(db, viewer.house_id, viewer.account, item)
   }
 
   claim every item: Item {
     if is_own_item(db, viewer.house_id, viewer.account, item) { result.has(item) }
   }
 
-  transfers = access.transfer_ids(db, viewer).map(id => Item { id })
-  marks = access.mark_ids(db, viewer).map(((id, share)) => Item { id, share })
+  transfers = access.transfer_ids(db, viewer).map(id => Item { id, kind: :transfer })
+  marks = access.mark_ids(db, viewer).map(((id, share)) => Item { id, kind: :mark(share) })
   prove every item: Item {
     if is_own_item(db, viewer.house_id, viewer.account, item) {
-      if item.share is none { transfers.has(item) } else { marks.has(item) }
+      if item.kind is :transfer { transfers.has(item) } else { marks.has(item) }
     }
   }
 
@@ -189,12 +190,37 @@ spec fn tells_of(saved: Transfer, stamp: Stamp, told: Act) -> Bool {
     and told.name == if stamp.by == :sender { saved.sender.name } else { saved.receiver.name }
 }
 
-fn entry(db: State, viewer: ViewerOrRemoved, id: Str, transfer: Transfer, side: Side) -> Entry {
+// Also returns how much of a page's room it takes.
+fn entry_of(db: State, viewer: ViewerOrRemoved, item: Item) -> (Entry, Size) {
+  proved require viewer.is_as_saved(db)
+  proved require item.kind is :transfer or is_own_item(db, viewer.house_id, viewer.account, item)
+  claim item_of(result.0) == item and is_true_entry(db, viewer.house_id, viewer.account, result.0)
+
+  match item.kind {
+    :transfer => {
+      (transfer, side) =
+        access.transfer(db, viewer, item.id) else panic("the index has their own rows")
+      (transfer_entry(db, viewer, item.id, transfer, side), transfer.room())
+    }
+    :mark(source) => {
+      (marking, share) = access.mark(db, viewer, source) else panic("it's one of their marks")
+      (mark_entry(marking, share), 1)
+    }
+  }
+}
+
+fn transfer_entry(
+  db: State,
+  viewer: ViewerOrRemoved,
+  id: Str,
+  transfer: Transfer,
+  side: Side,
+) -> Entry {
   proved require viewer.is_as_saved(db)
   proved require ledger.transfer(db, viewer.house_id, id) == transfer
   proved require ledger.holder(db, viewer.house_id, transfer.party(side).id)
     == :account(viewer.account)
-  claim item_of(result) == Item { id }
+  claim item_of(result) == Item { id, kind: :transfer }
     and is_true_entry(db, viewer.house_id, viewer.account, result)
 
   covered: Covered = match transfer.purpose {

@@ -101,10 +101,12 @@ pub fn Mark.new(marking: Marking) -> Mark { Mark { marking } }
 
 pub fn Mark.open(self) -> Marking { @marking }
 
+// An old mark is one from a release that saved only its time, before the history listed marks. It
+// can't say who made it, and its id is that time in microseconds, which is how the store's ids
+// begin. So it sorts among the payments, but two that were made in one microsecond have one id.
 pub Mark is store.Row {
   version = 2
 
-  // A mark used to be just its time. An id begins with its own, in microseconds.
   fn upgrade(take at: Moment) -> Mark { Mark(Marking { id: at.micros().hex(14), by: none, at }) }
 }
 
