@@ -2,7 +2,7 @@
 import icons { Icon }
 import locale
 import widgets/dialog
-import ../../share/lines { LineKey }
+import ../../share/lines { Line, LineKey }
 import ../../src/history { Act, Entry }
 import ../../src/houses { MyHouse }
 import ../../src/transfers
@@ -34,7 +34,7 @@ view HistoryScreen(
     </div>
   }
   <div class="stack history">
-    for entry in @page.entries key key_of(entry) { <EntryCard house={@house} entry={entry}/> }
+    for entry in @page.entries key key_of(entry) { <HistoryEntry house={@house} entry={entry}/> }
     <div class="row">
       if before is not none {
         <a class="button" href="/houses/{house_id}/history">"Newest"</a>
@@ -46,27 +46,51 @@ view HistoryScreen(
   </div>
 }
 
-// Two old marks can have one id.
+// An old mark was saved with only its time, and its id is made from that (Mark, in src/rows.stet).
+// So two can have one id, and it takes their shares to tell them apart.
 fn key_of(entry: Entry) -> (Text, LineKey?) {
   (entry.id, if entry.covered is :mark(share) { some(share.debt.source) } else { none })
 }
 
-// As in "Marked by Cy, Mar 1, 2027, 9:00 AM".
-fn told(verb: Str, act: Act) -> Text {
-  time = locale.date_time(act.at)
-  if act.name is some(name) { "{verb} by {name}, {time}" } else { "{verb} {time}" }
+view HistoryEntry(house: MyHouse, entry: Entry) {
+  match entry.covered {
+    :payment(note, is_settled) => <PaymentEntry house={house} entry={entry} note={note} is_settled={is_settled}/>
+    :settlement(lines) => <SettlementEntry house={house} entry={entry} lines={lines}/>
+    :mark(share) => <MarkEntry house={house} entry={entry} share={share}/>
+  }
 }
 
-view EntryCard(house: MyHouse, entry: Entry) {
-  live other = if entry.is_from_me { entry.receiver } else { entry.sender }
-  live amount = money(entry.cents, house.currency)
-  live paid = if entry.is_from_me {
-    "You paid {@other} {@amount}"
-  } else {
-    "{@other} paid you {@amount}"
-  }
+view PaymentEntry(house: MyHouse, entry: Entry, note: Text, is_settled: Bool) {
+  <article class="card stack" class.reversed={entry.reversed is not none}>
+    <div class="row">
+      <h2>{who_paid(house, entry)}</h2>
+      if entry.reversed is not none {
+        <span class="badge warning">"Canceled"</span>
+      } else if is_settled {
+        <span class="badge success">"Settled"</span>
+      }
+    </div>
+    if not note.is_blank() { <p>{note}</p> }
+    <div class="row">
+      <div class="acts">
+        <Told verb="Recorded" act={entry.recorded}/>
+        if entry.reversed is some(act) { <Told verb="Canceled" act={act}/> }
+      </div>
+      if entry.may_reverse {
+        <CancelButton
+          house={house}
+          id={entry.id}
+          sender={entry.sender}
+          receiver={entry.receiver}
+          cents={entry.cents}
+        />
+      }
+    </div>
+  </article>
+}
 
-  live reversal = if entry.covered is :settlement(_) { "Undone" } else { "Canceled" }
+view SettlementEntry(house: MyHouse, entry: Entry, lines: List<Line>) {
+  live other = other_in(entry)
 
   fn undo() {
     detail = "The shares and payments that it covered go back on your card with {@other}."
@@ -83,66 +107,74 @@ view EntryCard(house: MyHouse, entry: Entry) {
 
   <article class="card stack" class.reversed={entry.reversed is not none}>
     <div class="row">
-      <h2>
-        match entry.covered {
-          :payment(_, _) => "{@paid}"
-          :settlement(_) => "Settled up with {@other}"
-          :mark(_) if entry.is_from_me => "Your {@amount} to {@other} is marked as paid"
-          :mark(_) => "{@other}'s {@amount} to you is marked as paid"
-        }
-      </h2>
-      if entry.reversed is not none {
-        <span class="badge warning">{@reversal}</span>
-      } else if entry.covered is :payment(_, true) {
-        <span class="badge success">"Settled"</span>
-      }
+      <h2>"Settled up with {@other}"</h2>
+      if entry.reversed is not none { <span class="badge warning">"Undone"</span> }
     </div>
-    match entry.covered {
-      :payment(note, _) => if not note.is_blank() { <p>{note}</p> }
-      :settlement(lines) => {
-        <p>
-          if entry.cents == 0 { "There was nothing to pay." } else { "{@paid}." }
-        </p>
-        <LineList
-          lines={lines}
-          other={@other}
-          is_owed_by_me={entry.is_from_me and entry.cents > 0}
-          currency={house.currency}
-        />
-      }
-      :mark(share) => if share.debt.source is :share(bill_id, _)
-          and share.debt.reason is :share(utility, period) {
-        <p>
-          <a href="/houses/{house.id}/bills/{bill_id}">"{utility.label}, {words.period(period)}"</a>
-        </p>
-      }
-    }
+    <p>
+      if entry.cents == 0 { "There was nothing to pay." } else { "{who_paid(house, entry)}." }
+    </p>
+    <LineList
+      lines={lines}
+      other={@other}
+      is_owed_by_me={entry.is_from_me and entry.cents > 0}
+      currency={house.currency}
+    />
     <div class="row">
       <div class="acts">
-        <small class="muted">
-          {told(if entry.covered is :mark(_) { "Marked" } else { "Recorded" }, entry.recorded)}
-        </small>
-        if entry.reversed is some(act) {
-          <small class="muted">{told(@reversal, act)}</small>
-        }
+        <Told verb="Recorded" act={entry.recorded}/>
+        if entry.reversed is some(act) { <Told verb="Undone" act={act}/> }
       </div>
-      if entry.may_reverse and entry.covered is :settlement(_) {
+      if entry.may_reverse {
         <button
           class="small"
-          aria-label="Undo settling {@amount} with {@other}"
+          aria-label="Undo settling {money(entry.cents, house.currency)} with {@other}"
           on.click={await undo()}
         >
           "Undo"
         </button>
-      } else if entry.may_reverse {
-        <CancelButton
-          house={house}
-          id={entry.id}
-          sender={entry.sender}
-          receiver={entry.receiver}
-          cents={entry.cents}
-        />
       }
     </div>
   </article>
+}
+
+view MarkEntry(house: MyHouse, entry: Entry, share: Line) {
+  live amount = money(entry.cents, house.currency)
+
+  <article class="card stack">
+    <div class="row">
+      <h2>
+        if entry.is_from_me {
+          "Your {@amount} to {entry.receiver} is marked as paid"
+        } else {
+          "{entry.sender}'s {@amount} to you is marked as paid"
+        }
+      </h2>
+    </div>
+    if share.debt.source is :share(bill_id, _) and share.debt.reason is :share(utility, period) {
+      <p>
+        <a href="/houses/{house.id}/bills/{bill_id}">"{utility.label}, {words.period(period)}"</a>
+      </p>
+    }
+    <div class="row">
+      <div class="acts"><Told verb="Marked" act={entry.recorded}/></div>
+    </div>
+  </article>
+}
+
+// As in "Marked by Cy, Mar 1, 2027, 9:00 AM".
+view Told(verb: Str, act: Act) {
+  live time = locale.date_time(act.at)
+
+  <small class="muted">
+    if act.name is some(name) { "{verb} by {name}, {@time}" } else { "{verb} {@time}" }
+  </small>
+}
+
+fn other_in(entry: Entry) -> Text {
+  if entry.is_from_me { entry.receiver } else { entry.sender }
+}
+
+fn who_paid(house: MyHouse, entry: Entry) -> Text {
+  (other, amount) = (other_in(entry), money(entry.cents, house.currency))
+  if entry.is_from_me { "You paid {other} {amount}" } else { "{other} paid you {amount}" }
 }
