@@ -9,6 +9,7 @@ import server/private_rows { Private, Reader }
 import ../share/bill { Bill }
 import ../share/calendar { Calendar, Night }
 import ../share/dates { Period }
+import ../share/lines { Party }
 import ../share/split { Sharer }
 import ./comparisons { SavedBill }
 import ./ledger
@@ -40,7 +41,7 @@ pub check ViewerOrRemoved {
   pub readonly place: Viewer?,
   held: Set<Text>,
   reader: Reader,
-} where reader.owner == house_id
+} where reader.owner == house_id and (place is none or place?.house_id == house_id)
 
 pub spec fn ViewerOrRemoved.is_as_saved(self, db: State) -> Bool {
   has_own_places = every id: Text {
@@ -190,9 +191,7 @@ pub fn is_removed(db: State, viewer: Viewer, id: Str) -> Bool {
 }
 
 // The place that whoever held this one has now. Someone who was invited back has a new one.
-// A viewer who has been removed isn't told who lives there.
-pub fn present_place(db: State, viewer: ViewerOrRemoved, id: Str) -> Text? {
-  if viewer.place is none { return none }
+pub fn present_place(db: State, viewer: Viewer, id: Str) -> Text? {
   house_id = viewer.house_id
   if db.housemates.has((house_id, id)) { return id }
   (key, _) = try db.place_of(try db.past_places.get((house_id, id)), house_id)
@@ -295,17 +294,21 @@ fn visible_bill(db: State, viewer: ViewerOrRemoved, id: Str) -> Bill? {
   claim result == ledger.seen_bill(db, viewer.house_id, viewer.account, id)
 
   key = (viewer.house_id, id)
-  if db.closed_bills.has(key) {
-    bill = (try db.closed_bills.read(key, stored => copy stored.read(viewer.reader)?.bill))
-      else panic("a row is private to the house in its key")
-    may_see = viewer.place?.is_organizer == true or is_own_closed_bill(db, viewer, id)
-    return if may_see { bill } else { none }
-  }
+  if_closed = db.closed_bills.read(key, stored => {
+    closed = stored.read(viewer.reader) else panic("a row is private to the house in its key")
+    may_see = viewer.place?.is_organizer == true or viewer.shares_or_is_owed(closed)
+    if may_see { some(copy closed.bill) } else { none }
+  })
 
+  if if_closed is some(answer) { return answer }
   place = try viewer.place
   bill = open(try db.open_bills.get(key), viewer.reader).bill
   is_own = bill.payer_id == place.id or place.housemate.stay.overlaps(bill.period)
   if place.is_organizer or is_own { bill } else { none }
+}
+
+fn ViewerOrRemoved.shares_or_is_owed(self, closed: ClosedBill) -> Bool {
+  @has_held(closed.payer.id) or closed.shares.any(share => @has_held(share.sharer.id))
 }
 
 pub fn visible_bills(db: State, viewer: ViewerOrRemoved) -> List<SavedBill> {
@@ -371,12 +374,13 @@ fn is_own_closed_bill(db: State, viewer: ViewerOrRemoved, id: Str) -> Bool {
   }
 
   is_own = db.closed_bills.read((viewer.house_id, id), stored => {
-    closed = stored.read(viewer.reader) else return false
-    viewer.has_held(closed.payer.id) or closed.shares.any(it => viewer.has_held(it.sharer.id))
+    stored.read(viewer.reader) is some(closed) and viewer.shares_or_is_owed(closed)
   })
 
   is_own == true
 }
+
+// ## The organizer's bills
 
 // A bill for the organizer to change.
 pub fn open_bill(db: State, organizer: Viewer, id: Str) -> Bill {
@@ -395,13 +399,23 @@ pub fn open_bill(db: State, organizer: Viewer, id: Str) -> Bill {
   open(stored, organizer.reader).bill
 }
 
-// For the organizer to check a change against.
-pub fn open_bills(db: State, organizer: Viewer) -> List<Bill> {
+// With their ids.
+pub fn open_bills(db: State, organizer: Viewer) -> List<(Text, Bill)> {
   proved require organizer.is_organizer
   claim every id: Text {
-    if ledger.open_bill(db, organizer.house_id, id) is some(bill) { result.has(bill) }
+    if ledger.open_bill(db, organizer.house_id, id) is some(bill) { result.has((id, bill)) }
   }
 
   rows = db.open_bills.all().under(organizer.house_id).to_list()
-  rows.map(((_, stored)) => open(stored, organizer.reader).bill)
+  rows.map(((key, stored)) => (key.1, open(stored, organizer.reader).bill))
+}
+
+// With their ids and their payers, but not their shares.
+pub fn closed_bills(db: State, organizer: Viewer) -> List<(Text, Bill, Party)> {
+  proved require organizer.is_organizer
+
+  db.closed_bills.all().under(organizer.house_id).map(row => {
+    closed = open(row.value(), organizer.reader)
+    (row.key().1, closed.bill, closed.payer)
+  })
 }

@@ -5,8 +5,8 @@ import server/backend { Tx, User }
 import server/private_rows { Private }
 import ../share/bill { Bill, Utility }
 import ../share/lines { Party }
-import ./access { Viewer, ViewerOrRemoved }
-import ./comparisons { SavedBill }
+import ./access { Viewer }
+import ./comparisons
 import ./dividing
 import ./ledger
 import ./rows { ClosedBill, OpenBill }
@@ -68,25 +68,22 @@ pub data Suggestion { utility: Utility, payer_id: Text }
 // Who is likely to have paid a new bill for each utility.
 export query suggested_payers(user: User, db: State, house_id: Text) -> List<Suggestion> {
   organizer = access.organizer_for(db, user, house_id)
-  viewer = access.viewer_or_removed_for(db, user, house_id)
+  open = access.open_bills(db, organizer).map(((id, bill)) => (id, bill.utility, bill.payer_id))
+  closed = access.closed_bills(db, organizer)
+    .map(((id, bill, payer)) => (id, bill.utility, some(payer.id)))
 
   // Ids sort in the order that they were made, and a bill keeps its own when it's closed.
-  entered = access.visible_bills(db, viewer).sorted_by(it => it.id)
-  Utility.all.map(utility => Suggestion {
-    utility,
-    payer_id: last_payer(db, viewer, entered, utility) else organizer.id,
+  entered = (open + closed).sorted_by(it => it.0)
+  Utility.all.map(utility => {
+    last = entered.last_where(it => it.1 == utility)
+    place = if last is some((_, _, some(id))) {
+      access.present_place(db, organizer, id)
+    } else {
+      none
+    }
+
+    Suggestion { utility, payer_id: place else organizer.id }
   })
-}
-
-// The place that whoever paid the utility's last bill has now, if they have one.
-fn last_payer(db: State, viewer: ViewerOrRemoved, entered: [SavedBill], utility: Utility) -> Text? {
-  proved require every it in entered {
-    ledger.may_see_bill(db, viewer.house_id, viewer.account, it.id)
-  }
-
-  last = try entered.last_where(it => it.bill.utility == utility)
-  id = access.closed_bill(db, viewer, last.id)?.payer.id else try last.bill.payer_id
-  access.present_place(db, viewer, id)
 }
 
 export mutation delete(user: User, edit db: State, house_id: Text, id: Text, seen: Seen<Bill>) {

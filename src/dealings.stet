@@ -1,7 +1,7 @@
 // Who may see and change what's between two people. The organizer has no special say in it.
 part of access
 
-import ../share/lines { Debt, Line, LineKey, Party }
+import ../share/lines { Debt, Line, LineKey }
 import ./rows { Holder, Marking, Side, Transfer }
 
 // ## Who may say that money was paid
@@ -157,12 +157,13 @@ pub fn is_cleared(db: State, viewer: ViewerOrRemoved, source: LineKey) -> Bool {
   }
 }
 
-// The place and the name that someone on a card has now. If either of the two has been removed, it's
-// what's on the line.
+// The place and the name that someone on a card has now. Someone who has been removed isn't told
+// who lives there, and goes by what's on their own lines.
 pub fn present_party(db: State, viewer: ViewerOrRemoved, was: Party) -> Party {
   claim ledger.holder(db, viewer.house_id, result.id) == ledger.holder(db, viewer.house_id, was.id)
 
-  id = present_place(db, viewer, was.id) else return was
+  place = viewer.place else return was
+  id = present_place(db, place, was.id) else return was
   Party { id, name: db.housemates.get((viewer.house_id, id))?.name else never }
 }
 

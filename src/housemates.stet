@@ -124,7 +124,7 @@ export mutation remove(user: User, edit db: State, house_id: Text, seen: Seen<Pe
   person = Person(organizer, id, saved)
   seen.check_unchanged(person)
   if person.is_organizer { fail calls.invalid("Make someone else the organizer first.") }
-  if access.open_bills(db, organizer).any(bill => bill.payer_id == id) {
+  if access.open_bills(db, organizer).any(((_, bill)) => bill.payer_id == id) {
     fail calls.invalid(
       "{saved.name} paid a bill that's still open. Close it, or change who paid it."
     )
@@ -146,7 +146,7 @@ fn check_bills_keep_sharers(db: State, organizer: Viewer) {
 
   everyone = access.housemates(db, organizer)
   are_shared = access.open_bills(db, organizer)
-    .all(bill => everyone.any(((_, it)) => it.stay.overlaps(bill.period)))
+    .all(((_, bill)) => everyone.any(((_, it)) => it.stay.overlaps(bill.period)))
   if not are_shared {
     fail calls.invalid(
       "That would leave an open bill with nobody to pay it. Change or delete the bill first."

@@ -54,7 +54,12 @@ fn key_of(entry: Entry) -> (Text, LineKey?) {
 
 view HistoryEntry(house: MyHouse, entry: Entry) {
   match entry.covered {
-    :payment(note, is_settled) => <PaymentEntry house={house} entry={entry} note={note} is_settled={is_settled}/>
+    :payment(note, is_settled) => <PaymentEntry
+      house={house}
+      entry={entry}
+      note={note}
+      is_settled={is_settled}
+    />
     :settlement(lines) => <SettlementEntry house={house} entry={entry} lines={lines}/>
     :mark(share) => <MarkEntry house={house} entry={entry} share={share}/>
   }
