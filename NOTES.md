@@ -36,9 +36,8 @@ Places and nights:
 - Someone can be in several houses, with one place and one stay in each, so they can't move out and back in.
 - An invitation link works once. Making a new one, or handing over the house, ends the old one.
 - A night goes by the date of its evening. A bill, a stay and an absence each include their first and last nights.
-- Everyone counts as home until they say otherwise, including a housemate who hasn't joined yet.
-- Nights can be recorded ahead of time or afterward, even those of a closed bill, but only within one's stay, and with up to 9 guests.
-- A closed bill's share goes with its place, and so does a payment or a settlement. If the place was waiting, they belong to whoever takes it, or to nobody if it's removed first. If one person comes to hold both of its places, nothing is due on it.
+- Everyone counts as home until they say otherwise. Nights can be recorded ahead of time or afterward, even those of a closed bill, but only within one's stay, and with up to 9 guests.
+- A closed bill's share goes with its place, and so does a payment or a settlement, even if the place was waiting. If one person comes to hold both of its places, nothing is due on it.
 - Removing a housemate takes them off the open bills, but their closed shares are still owed. If they have a closed bill or any history, the house stays at the end of their list, and says that they've been removed. Otherwise they're a stranger, as is anyone removed by the first release. If they rejoin, the house is listed once, their nights count again, and they can do all that a housemate can.
 
 Bills:

@@ -1,114 +1,82 @@
 # Nights at Home
 
-Housemates split utility bills by who was home. The organizer enters each bill and says who paid it, and everyone marks their nights away and their guests. The fixed charge is shared by all who live there, and the rest goes by nights slept in the house. A calendar shows each person what every night of their share came to. Each bill but an "Other" one is compared with the one before by its cost a day, and the organizer is warned before closing one that has doubled or halved. Closing a bill makes its shares final. Each two people then have one balance, which nets what they owe each other, and they can record payments or settle it all at once.
+This web app lets housemates split utility bills by who was home. Everyone who lives in the house shares a bill's fixed charge. The charge for use goes by nights slept there, and a guest's nights count against their host. If nobody was home, the whole bill is split evenly. One server can hold many houses.
 
-    stet run --watch    # serves it at http://127.0.0.1:8081, and prints the mail that it would send
-    stet test           # needs Node 22.15 or later, and Chromium for some of the page's tests
-    stet prove
+- The **organizer** starts the house, says who lives there, and enters the bills.
+- A **place** is one housemate's name and dates in a house. The organizer adds it, and the housemate takes it by opening its invitation link. Until then it's **waiting**, and counts as home every night.
+- A bill's **payer** is the housemate who paid the supplier. The shares follow everyone's nights until the organizer **closes** the bill. Then they're final, and are owed to the payer.
+- A **card** shows what you and one other person owe each other, line by line, and adds that up to one balance. On it you can **mark** one share as paid, record a **payment** of any amount, or **settle up**, which clears every line. The money itself moves outside the app.
 
-Create an account, start a house, add your housemates, and send each their link. One server can hold many houses, and has no admin. [NOTES.md](NOTES.md) has the rules and any open questions.
+## Split your first bill
+Start the server from this folder, and wait until it says to open http://127.0.0.1:8081. It saves its data in data/.
 
-The organizer is trusted to say who lives there. They can't edit anyone's nights, but a place that nobody has taken counts as home, and the app can't know whom it's for. So if they remove someone and add them again, that person's absences don't count until they take the new link. The bill marks each such share, but can still be closed.
+    stet run --watch
 
-The app can't know whether money really changed hands. Either of the two can dispute a payment by canceling it, and a housemate can record it again, even with someone who has been removed. Their history keeps each try, with who recorded it and who canceled it, but who is right is for them to settle. Someone who has been removed can only cancel a payment to them.
+1. Open that address, and press **Create an account**. Enter ann@example.com, the name Ann and the password a-long-password, and press **Join**.
+2. The server prints its mail instead of sending it. In the terminal, find the line that ends with "Your code to join". The code is on the next line, and looks like `zkgy-847p-itrc`. Enter yours, and press **Join** again.
+3. Call the house Elm Street, give November 1, 2026 as your first night, and press **Start the house**.
+4. Press **Add a housemate**, enter Bo with the same first night, and press **Add**. Press **Invite** beside his name, then **Copy link** and **Done**.
+5. Open the link in a private window. Create an account for bo@example.com in the same way, and press **Join as Bo**.
+6. As Bo, go to **Nights**. Enter November 11 and November 20, 2026 as the first and last nights, and press **I'm away**.
+7. As Ann, go to **Bills** and press **Add a bill**. It starts as an electricity bill that she paid. Enter November 1 to November 30, 2026, with a fixed charge of 30 and a charge for use of 100, and press **Add**.
+8. Open the bill from the list, and press **Close the bill** and then **Close it**. The two slept there for 50 nights in all, so each night's use cost $2. A calendar shows what every night came to, and these shares are below it:
 
-## Where to start reading
-- share/split.stet divides a bill, and share/rounding.stet hands out its odd cents.
-- src/state.stet has the tables and the rules that every change follows, and src/access.stet says who may see what. src/room.stet limits how much can be saved. The files that src/routes.stet lists export what the page calls.
-- src/comparisons.stet compares a bill with the one before.
-- src/balances.stet works out the cards, src/transfers.stet saves payments and settlements, and src/dealings.stet says who may see and change those.
-- src/ledger.stet says what the saved rows mean, for the exports' claims. src/privacy.stet has the proofs about what's hidden, and src/mirror.stet the proof that two people's cards agree. None of them runs.
-- site/src/app.stet lists the screens. Their tests are beside the server's, in src/.
+   | Housemate | Nights home | Nights away | Fixed | For use | Share |
+   |-|-|-|-|-|-|
+   | Ann | 30 | 0 | $15.00 | $60.00 | $75.00 |
+   | Bo | 20 | 10 | $15.00 | $40.00 | $55.00 |
+
+9. As Bo, go to **Bills**, where his card says "You owe Ann $55.00". Press **Settle up**, and again to confirm. The card goes, and **History** lists the settlement, which either of them can undo.
+
+The next electricity bill will be compared with this one, and Ann will be warned before closing it if the cost a day has doubled or halved. [NOTES.md](NOTES.md) has the rules in full.
+
+## Its limits
+The app can't know whom a place is meant for, or whether money really changed hands. Either person can dispute a payment by canceling it, and their history keeps each try, but who is right is for them to agree.
+- Someone who joins by another's link keeps that place's closed shares for good.
+- A share of a place that's removed before it's taken is owed by nobody, and its card doesn't say so. The same goes for anyone who was removed by the first release.
+- The organizer can take a waiting place from a second account, and so read or cancel payments made to it.
+- If the organizer removes someone and adds them again, their absences don't count until they take the new link.
+- Any housemate, even one who moved out, can put a payment on another's card until it's canceled. Thousands of them can use up the other's room for settlements.
+- Recording a payment for a share that's already marked as paid counts it twice, and nothing asks first.
 
 ## What's proved
-What's saved:
-- Entering or correcting a bill saves all that was typed. So does recording a payment, adding or editing a housemate, and starting or renaming a house.
-- A bill is sent as it was saved, with its payer's name. So are each housemate's name and dates.
+`stet prove` shows that these hold for every input.
 
-The shares:
-- Recording an absence or guests sets that on each night that was asked for, and changes nothing else on that calendar.
-- An open bill has one share for each person whose saved stay has any of its nights, and none for anyone else. Each is worked out from that person's own saved nights, and is sent with their own name and counts.
-- A share of an open bill is sent marked as "hasn't joined" just when nobody has taken its place.
-- The shares add up to the bill. The fixed charge goes by nights lived there, and the charge for use by nights slept there, guests included. If nobody slept there, the whole bill is split evenly. Each part is less than a cent from exact.
-- Each charge's odd cents go to those who lost most by rounding down, and in a tie to the one who is listed first. An even split is rounded once, as a whole.
-- If anyone was home, someone who was away throughout and had no guests pays nothing for use. Nobody pays more for use than someone with more nights slept there.
-- The nightly costs on your calendar add up to your share, and none is negative. A night outside your stay costs nothing.
-- Your fixed part, or your even share, is spread equally over the nights that you lived there. Your part for use is spread over the nights that you and your guests slept there. Each is exact to within a cent a night, and a night away with no guests costs nothing for use.
+**Shares.** What's typed for a house, a housemate, a night, a bill or a payment is what's saved. An open bill has one share for each person who lived there during it, worked out from their own saved nights, and says whose place is waiting. The shares add up to the bill, and each part of one is less than a cent from exact. Odd cents go to those who lost most by rounding down. The nightly costs on a calendar add up to its share, and none is negative. They spread the fixed part evenly over the nights lived there, and the part for use over the nights slept there, to within a cent.
 
-Closed bills:
-- A bill closes only with the details, payer and amounts that the page says the organizer saw. Its calendars and "hasn't joined" marks are saved as they are at that moment. The shares are owed to its payer, or to whoever closed it if it named none.
-- No mutation changes or removes a closed bill. Its screen, the list of bills and the cards all get its saved shares.
-- A bill that's sent says truly which of its shares have been marked as paid or settled, and that nothing is due on the payer's own.
-- If someone who has joined is removed, their old place still counts as theirs, whether or not they're invited back. Removing them hides no closed bill that they share or are owed, and changes nobody's balances or history.
+**Closing and comparing.** A bill closes only with the details, payer and amounts that the page says the organizer saw. No change can alter or remove it afterward. A bill is compared with the one before, of those that the reader may see, and the figures follow the arithmetic in NOTES.md.
 
-Comparisons:
-- A bill is compared with the one that starts latest before it, of those for that utility and house that you may see. In a tie, it's the one entered last. If there's none, or the bill is "Other", there's no comparison.
-- A bill that's hidden from you plays no part, so your comparison can differ from the organizer's.
-- A comparison has the earlier bill's dates and total as they're saved now. Both costs a day, the percentage and whether to warn follow the arithmetic in NOTES.md exactly. It never says "up" if the cost a day fell, nor "down" if it rose.
-- Comparing saves nothing, its arithmetic can't panic, and the server doesn't use it to close a bill.
+**Cards and history.** You have one card for each person with whom you have an unpaid share, or a payment that's neither canceled nor settled. It has each of those once, and its balance is their sum. If that person has joined, their card has the opposite balance. Settling up covers just that card's lines, for the balance that the page says you saw, and undoing it puts back only those. Your history has your own payments, settlements and marks as they were saved, and its pages skip and repeat none. Removing someone who has joined changes nobody's balances or history.
 
-Balances, payments and settling up:
-- You're sent one card for each person with whom you have an unpaid share, or a payment that's neither canceled nor settled, however many places either of you has held. It has each of those once and nothing else, and its balance is their sum.
-- Anyone on your cards who has joined has you on theirs, with the opposite balance. If a place is removed before anyone takes it, its card stays with you alone.
-- You can record a payment only with another housemate, someone on your cards, or someone with whom you've had a payment or a settlement. If you've been removed, they have to be on your cards. A payment marks no share as paid.
-- While you're a housemate and have room, you're never refused a payment with someone with whom you've had one or a settlement, even if that was canceled or undone.
-- Settling up covers every line on that card and no other, so none that's already paid, canceled or settled. It's for the card's balance, the right way round, and is refused unless that's the balance that the page says you saw. That it's refused if the lines have changed and the balance hasn't is only tested.
-- Recording, canceling, settling and undoing each change that one payment or settlement, and nothing else. A line counts as settled just while a settlement that lists it hasn't been undone, so undoing one puts back only its own lines.
-- Your history has your own payments and settlements, and each share that you owe or are owed and that's marked as paid. They're as they were saved, newest first, and a page of it skips and repeats none.
-- A new mark has the time that it was made. Marking a share that's already marked or settled changes nothing.
+**Who may change what.** Nobody can change anyone's nights but their own. Only the organizer can change a house, its bills or its housemates, except that someone may take a waiting place, which then never passes to another account. An open bill always has someone to share it. Only the two people concerned can mark a share, record or cancel a payment, or make or undo a settlement, and only in their own name. Apart from that, none of those is ever edited. Someone who has been removed can only say whether they've been paid, or undo a settlement.
 
-Who may change what, by any mutation:
-- Nobody can change anyone's saved nights but their own.
-- Nobody but the organizer can change a house, its bills or its housemates, except to take a place that's waiting. No change passes a place that's taken to another account, or changes a house's currency.
-- The organizer is never removed, and a house only goes to someone who has a place in it.
-- Only the one who owes a share, or is owed it, can mark it as paid or unpaid. Someone who has been removed can only mark one that's owed to them.
-- A mark names whoever made it, and is never edited.
-- An open bill is never left with nobody to share it. Its payer has to have joined, and can't be removed.
-- Only its two people can record, cancel or undo a payment or a settlement, and only in their own name. Someone who has been removed can only record or cancel a payment to them, or undo a settlement.
-- A payment or a settlement is never edited or deleted, and is canceled or undone at most once. A settlement covers only lines between its two people.
-- A settled share's mark can't be changed, nor a settled payment canceled.
-
-Who may see what:
-- Your list has each house in which you have a place, a closed bill or any history, and no other, and says which you've been removed from.
-- A bill is sent, and listed, to the organizer and to those who share it or paid it. For someone who has been removed, that's only closed bills. Anyone else who asks for it gets the same refusal as if it didn't exist.
-- Your own share is sent marked as yours, with every night of its calendar.
-- Unless you're the organizer, a night outside your stay makes no difference to the month's calendars that you're sent, and is left off other people's calendars on a bill.
-- Once you've been removed, other people's calendars on a bill are blank, though you still see their counts and shares. You're refused the month's calendars and the list of housemates.
-- A bill that's sent depends on no saved night outside its dates, and a closed one has the counts that it closed with. The counts and shares do cover all of its nights, so they can give away many nights beyond the reader's stay. Someone who left on February 1 can tell from a count of none that the house is empty for the rest of the month.
-- Your cards and your history have no payment, settlement or mark that isn't your own.
-- Who marked a share as paid, and when, is only opened for its two people, even by a query that's added later. The store's own rules are the exception.
-- The list of housemates has invitation links only for the organizer, and accepting a link can only take the place that it's for.
-- What's written in a house's saved nights, bills, payments and settlements is only opened for someone who has a place, a closed bill or any history there. The store's own rules and indexes are the exception.
+**Who may see what.** A bill is sent to the organizer and to those who share it or paid it, and anyone else is refused as if it didn't exist. Unless you're the organizer, other people's calendars leave out the nights beyond your stay, and the list of housemates has no invitation links. Someone who has been removed is sent their own closed bills, but no other bill, no list of housemates and no night of anyone else's. Who marked a share, and when, is only opened for its two people. A house's saved nights, bills, payments and settlements are only opened for someone who has a place, a closed bill or any history there.
 
 ### Where the proofs stop
-- They assume that Stet's store and sign-in work as they say, and they don't cover a call that panics.
-- "Entered last" and "newest first" are proved of the ids that the store gives out. That those follow the order of entry is only tested. A mark from before marks had ids is given one from its time, and that's only tested too.
+- They assume that Stet's store and sign-in work as they say, and they don't cover a call that panics. The store's own rules and indexes can open any row.
+- They end at the server's replies, and at the function that works out the nightly costs. They don't cover what the page draws or sends back, or the house's name and currency that its screens are sent.
+- A bill's counts and shares cover all of its nights, so they can give away nights beyond the reader's stay. Someone who left on February 1 can tell from a count of none that the house is empty for the rest of the month.
+- "Entered last" and "newest first" are proved of the ids that the store gives out. That those follow the order of entry is only tested, as is the id that an early release's mark is given.
 - The rules about who may change what cover mutations that are added later. The claims about closing and settling, and about what's saved or sent, cover only today's exports.
 - A new query could tell a stranger the dates on which someone was away or had guests, or which shares are paid, and every proof would pass. Those can be read without opening a row.
 - The rules would let a new mutation take a waiting place without its link, or reuse a removed place's id. They'd also let a settlement have the wrong amount, or list a line that was already paid or canceled. Today's mutations do none of that.
-- Apart from recording a payment again, they don't say that a valid change is accepted, so it's the tests that show that people can do what they should.
-- They don't cover the name and currency that a house's screens are sent.
-- They end at the server's replies, and at the function that works out the nightly costs. They don't cover what the page draws or sends back.
+- They say that a housemate who has room can always record a payment with someone with whom they've had one. Otherwise they don't say that a valid change is accepted, so it's the tests that show that people can do what they should.
 
-## What's checked as it runs
-Each change is also checked against the rules about who may change what, and that closed bills and removed places are kept. It's refused if it goes over a limit in src/room.stet, or would have two settlements cover one line. A release won't start on saved rows in which an open bill has nobody to share it.
+The limits on how much can be saved are checked on each change as the server runs, and so is the rule that two settlements can't cover one line. A release won't start on saved data in which an open bill has nobody to share it.
 
 ## What's only tested
-- That deleting a bill removes it, and that any change to one bill or housemate leaves the other open bills and housemates alone. Generated histories compare the server with a plain model of a house of three.
-- The wording of a comparison, and that the question before closing has its warning, follows changes while it's open, and still closes the bill.
-- That "Mark paid" asks first if payments already count, and the figures that it gives. It's the page that asks, from the cards as they are at the press.
-- Which payer the form suggests, that the payment form leaves nobody out, the names on a card, and which buttons are offered.
-- That no house or bill is listed twice, and that no calendar leaves out a person or a night that may be seen.
-- That every housemate is listed, and in the order that they were added, which settles a tie for a cent.
-- That no other reply or refusal gives away a hidden night, bill, link, payment, settlement or mark. src/secrets.tests compares two worlds for each.
-- That houses can't see each other's housemates or payments, that a new link ends the old one, and that a bill can't be closed early.
-- Accounts and password resets, and everything that the page draws.
-- That no amount is cut off, overlaps another or breaks. test/amounts.py measures each one in Chromium, in every currency and at 13 widths from 360 to 1,280 pixels, with the fonts of the machine that runs it.
-- Races, lost replies, crashes and restarts, in simulation. Five races each get 200 generated timings in a thorough run, and four simulations try a few orders more.
-- That a house of 30 with ten years of bills fits, that one account runs out of room however it saves, that no call takes a second in a full house or on a full card, and that data from before there were payers, or before a mark said who made it, still opens. Scripts run these through the built server.
+`stet test --scripts` runs the tests, which need Node 22.15 or later, Python and Chromium.
+- Accounts, password resets and everything that the page draws are only tested. That includes the example above, the questions before closing and marking, the suggested payer, the names on cards, and that no amount is cut off on a screen of 360 to 1,280 pixels.
+- Generated steps compare the server with a plain model of a house of three. That's what shows that deleting a bill removes it, that a change leaves other bills and housemates alone, and that no list or calendar repeats something or leaves it out.
+- Tests show that a new link ends the old one, that a bill can't be closed early, and that settling up is refused if the lines have changed but the balance hasn't.
+- Other tests look for any other reply or refusal that gives away something hidden, or lets one house see another's.
+- Races, lost replies, crashes and restarts are tried in simulation.
+- Scripts run the built server with the largest houses, and with data that earlier releases saved.
 
-## The page's parts
-It uses Stet's look, data tables, dialogs, menus, tabs, toasts, tooltips, avatars and icons. The calendars and the strips of nights are drawn by hand, since there's no part for them, and they have nothing for a data table to sort or filter. Nor are the cards and the history tables, since each has a list of its own inside it, in a fixed order. The question before closing is an AlertDialog and not `dialog.confirm`, whose words can't change once it's open. Each choice is from a few options, such as one house's people, so it's a plain select and not a combobox.
+## Where things are
+The server is in src/, the page is in site/, and the sums that both use are in share/. [AGENTS.md](AGENTS.md) says where to start reading.
+
+The page uses Stet's look, data tables, dialogs, menus, tabs, toasts, tooltips, avatars and icons. The calendars are drawn by hand, since there's no part for them. The cards and the history aren't data tables, since each entry has a list of its own inside it. The question before closing is an AlertDialog, since the words of `dialog.confirm` can't change once it's open. Each choice has only a few options, so it's a plain select and not a combobox.
 
 ## Putting it online
 Stet's pages are experimental, and `stet doc KNOWN.pages` lists their known bugs.
