@@ -294,6 +294,8 @@ fn visible_bill(db: State, viewer: ViewerOrRemoved, id: Str) -> Bill? {
   claim result == ledger.seen_bill(db, viewer.house_id, viewer.account, id)
 
   key = (viewer.house_id, id)
+
+  // This is none if there's no such closed bill, and some(none) if there's one that's hidden.
   if_closed = db.closed_bills.read(key, stored => {
     closed = stored.read(viewer.reader) else panic("a row is private to the house in its key")
     may_see = viewer.place?.is_organizer == true or viewer.shares_or_is_owed(closed)
@@ -380,7 +382,7 @@ fn is_own_closed_bill(db: State, viewer: ViewerOrRemoved, id: Str) -> Bool {
   is_own == true
 }
 
-// ## The organizer's bills
+// ## For the organizer, who sees every bill
 
 // A bill for the organizer to change.
 pub fn open_bill(db: State, organizer: Viewer, id: Str) -> Bill {
