@@ -144,6 +144,14 @@ pub fn houses(db: State, user: User) -> List<ViewerOrRemoved> {
     + db.past_places.all_by(it => it.account).under(user.id).keys()
   house_ids = Set.of(places.map(((house_id, _)) => house_id)).keys()
   prove every key: (Text, Text) {
+    if ledger.holds_place(db, key.0, key.1, user.id) { places.has(key) }
+  }
+
+  prove every key: (Text, Text) {
+    if db.past_places.row(key) == user.id { places.has(key) }
+  }
+
+  prove every key: (Text, Text) {
     if ledger.is_own_place(db, key.0, user.id, key.1) { places.has(key) }
   }
 
